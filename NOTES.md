@@ -1,0 +1,44 @@
+# Notes
+
+## Open questions
+The brief leaves these open. Each has the answer that the app gives today.
+
+- **Does a miss undo a confirmed skill?** Yes. The brief says "no miss recorded after the earlier one", and that includes a miss after the later one. The learner is back at unstarted.
+- **Does a new gap apply to passes that are already recorded?** Yes, so a longer gap can take a confirmation away, and a shorter one can give it. The form says how many people that affects before it's saved.
+- **Can a gap be 0?** Yes. It then takes two observers, who may watch on the same day.
+- **Does an instructor observe?** Yes, as an assistant does. They can also record a spot check, which needs no request.
+- **Who may join?** Anyone with an email address, as a learner. One server holds one course.
+
+## Rules that always hold
+1. A skill is confirmed exactly when two different people have passed it, at least its gap in days apart, and no miss was recorded after the earlier pass. A withdrawn observation counts for nothing.
+2. The date that I'm given for a second showing is the first on which one would count.
+3. An assistant sees a waiting request, and can answer it, only if their pass today would move that skill on.
+4. Nobody records an observation of themselves.
+5. Only assistants and instructors record observations, in their own name, and dated today.
+6. Only its observer can withdraw an observation. Nobody can edit, delete or restore one.
+7. Nobody asks to be watched in my name.
+8. Only an instructor changes the skills, the course or anyone's role.
+9. A note about me is read only by me, by whoever wrote it and by the instructors.
+
+| Who | Sees | Does |
+|-|-|-|
+| A visitor | The sign-in form | Joins as a learner |
+| A learner | Their own checklist, with each observation of them | Asks to be watched, and cancels that |
+| An assistant | Also the requests that they could advance, and what they've recorded | Also records a pass or a miss, and withdraws their own |
+| An instructor | Also everyone's checklist, request and email address | Also spot checks, and manages the skills, the course and the people |
+
+## Other rules that a user would notice
+- A day is a calendar day in the course's time zone, which is UTC until an instructor sets it. Changing the zone doesn't redate an observation.
+- A skill is "seen once" while it has a pass since its last miss, but isn't confirmed.
+- Everyone has a checklist, so an assistant can be a learner too.
+- A learner has at most one request for each skill, and none for one that's confirmed or retired.
+- A learner may ask before the gap is over. Assistants see the request from the day that it would count.
+- The queue has the oldest request first. It doesn't show earlier notes or misses, so that a second opinion is independent.
+- Every observation needs a note, of up to 280 characters.
+- Withdrawing an observation on the day that it was recorded puts its request back in its old place, unless the learner has asked or been observed again since. So a slip of the finger can be put right.
+- A withdrawn observation stays in the learner's history, marked as withdrawn.
+- Observations still count after their observer is demoted or disabled. A demoted observer can still withdraw theirs.
+- A spot check answers a waiting request only if that request was in the instructor's queue.
+- No two skills have the same title. A gap is at most 365 days.
+- A skill is retired, and never deleted. It then leaves the checklists, and restoring it brings its observations back.
+- Disabling someone cancels their requests and takes them off the class overview.

@@ -12,3 +12,8 @@ pub type Criteria = Text where it.char_count() <= 1_000, "Keep this to 1,000 cha
 pub type GapDays = Int where 0 <= it <= 365, "Choose a gap from 0 to 365 days."
 
 pub data SkillDetails { title: SkillTitle, criteria: Criteria = "", gap_days: GapDays = 7 }
+
+pub type Verdict = pass | miss
+
+pub type Note = Text
+  where not it.is_blank() and it.char_count() <= 280, "Write a note of up to 280 characters."

@@ -1,0 +1,155 @@
+// When a skill counts. A history is one learner's observations of one skill, in the order that
+// they were recorded. A status is never saved, but worked out from the history each time.
+import time { Date }
+import ../share/entries { GapDays, Note, Verdict }
+import ../share/status { Status }
+
+pub data Observation {
+  observer_id: Text,
+  verdict: Verdict,
+  note: Note,
+  day: Date,
+  is_withdrawn: Bool = false,
+}
+
+// ## The brief's rule
+// These are only for proofs, and share nothing with the code below.
+
+spec fn is_standing_pass(history: [Observation], at: Int) -> Bool {
+  0 <= at < history.size
+    and history[at].verdict == :pass
+    and not history[at].is_withdrawn
+    and every later in at + 1..history.size {
+      history[later].verdict != :miss or history[later].is_withdrawn
+    }
+}
+
+spec fn is_started(history: [Observation]) -> Bool {
+  any at in 0..history.size { is_standing_pass(history, at) }
+}
+
+spec fn is_confirmed(history: [Observation], gap_days: Int) -> Bool {
+  any first in 0..history.size {
+    any second in first + 1..history.size {
+      is_standing_pass(history, first)
+        and is_standing_pass(history, second)
+        and history[first].observer_id != history[second].observer_id
+        and history[second].day.day_number() - history[first].day.day_number() >= gap_days
+    }
+  }
+}
+
+// ## Working it out
+
+// Returns the positions of the passes that no miss has followed.
+fn standing_passes(history: [Observation]) -> List<Int> {
+  claim every at: Int { result.has(at) == is_standing_pass(history, at) }
+
+  var standing = List<Int>()
+  for at, seen in history {
+    if seen.is_withdrawn { continue }
+    match seen.verdict {
+      :pass => standing.push(at)
+      :miss => standing.clear()
+    }
+  }
+
+  standing
+}
+
+fn could_follow(first: Observation, gap_days: GapDays, observer_id: Str, day: Date) -> Bool {
+  observer_id != first.observer_id and time.days_between(first.day, day) >= gap_days
+}
+
+fn confirms(history: [Observation], gap_days: GapDays, earlier: Int, later: Int) -> Bool {
+  second = history[later]
+  earlier < later and could_follow(history[earlier], gap_days, second.observer_id, second.day)
+}
+
+// Returns the pass that the gap is counted from.
+pub fn first_pass(history: [Observation]) -> Observation? {
+  history[try standing_passes(history).min_by(at => history[at].day.day_number())]
+}
+
+// Returns the two passes that first confirmed the skill, with the earlier one first.
+pub fn confirming_passes(history: [Observation], gap_days: GapDays) -> (Observation, Observation)? {
+  claim (result is not none) == is_confirmed(history, gap_days)
+
+  standing = standing_passes(history)
+  later =
+    try standing.first_where(at => standing.any(other => confirms(history, gap_days, other, at)))
+  earlier = try standing.first_where(at => confirms(history, gap_days, at, later))
+  (history[earlier], history[later])
+}
+
+pub fn status_of(history: [Observation], gap_days: GapDays) -> Status {
+  claim (result == :confirmed) == is_confirmed(history, gap_days)
+  claim (result != :unstarted) == is_started(history)
+
+  if confirming_passes(history, gap_days) is not none { return :confirmed }
+  if standing_passes(history).is_empty() { :unstarted } else { :seen_once }
+}
+
+// Returns the first date on which a second showing would count, for a skill that's been seen once.
+pub fn second_showing_from(history: [Observation], gap_days: GapDays) -> Date? {
+  if status_of(history, gap_days) != :seen_once { return none }
+  (try first_pass(history)).day.plus_days(gap_days)
+}
+
+// Returns whether a pass by this observer on this day would move the skill on.
+pub fn could_advance(
+  history: [Observation],
+  gap_days: GapDays,
+  observer_id: Str,
+  day: Date,
+) -> Bool {
+  match status_of(history, gap_days) {
+    :unstarted => true
+    :seen_once =>
+      standing_passes(history).any(at => could_follow(history[at], gap_days, observer_id, day))
+    :confirmed => false
+  }
+}
+
+// ## What follows from that
+
+// `could_advance` is true just when recording the pass would raise the status.
+pub proof fn advances_as_foretold(
+  history: [Observation],
+  pass: Observation,
+  after: [Observation],
+  gap_days: GapDays,
+) {
+  require pass.verdict == :pass and not pass.is_withdrawn and after == history + [pass]
+  claim could_advance(history, gap_days, pass.observer_id, pass.day)
+    == (Int(status_of(after, gap_days)) > Int(status_of(history, gap_days)))
+}
+
+// No showing counts before the date that a learner is given, and from then on a new observer's
+// does.
+pub proof fn date_is_the_first_that_counts(
+  history: [Observation],
+  gap_days: GapDays,
+  given: Date,
+  observer_id: Str,
+  day: Date,
+) {
+  require second_showing_from(history, gap_days) == given
+  claim if day.day_number() < given.day_number() {
+    not could_advance(history, gap_days, observer_id, day)
+  } else if every seen in history { seen.observer_id != observer_id } {
+    could_advance(history, gap_days, observer_id, day)
+  }
+}
+
+// One generous observer can't sign anybody off, however often they watch.
+pub proof fn one_observer_is_never_enough(history: [Observation], gap_days: GapDays, friend: Str) {
+  require every seen in history { seen.observer_id == friend or seen.is_withdrawn }
+  claim status_of(history, gap_days) != :confirmed
+}
+
+// Nobody is shown as having a skill that they've just been seen to get wrong.
+pub proof fn a_fresh_miss_leaves_nothing(history: [Observation], gap_days: GapDays) {
+  require history.last() is some(latest) and latest.verdict == :miss and not latest.is_withdrawn
+  claim status_of(history, gap_days) == :unstarted
+}

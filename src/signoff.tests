@@ -1,0 +1,64 @@
+fn march(day: Int) -> Date { Date.of(2027, 3, day) else panic("not a day in March") }
+
+fn pass(observer_id: Str, day: Int) -> Observation {
+  Observation { observer_id, verdict: :pass, note: "Seen.", day: march(day) }
+}
+
+fn miss(observer_id: Str, day: Int) -> Observation {
+  Observation { ..pass(observer_id, day), verdict: :miss }
+}
+
+fn withdrawn(seen: Observation) -> Observation { Observation { ..seen, is_withdrawn: true } }
+
+test "it takes two observers, at least the gap apart" {
+  expect status_of([], 7) == :unstarted
+  expect status_of([pass("ann", 1)], each(0, 7)) == :seen_once
+  expect status_of([pass("ann", 1), pass("bo", 7)], 7) == :seen_once
+  expect status_of([pass("ann", 1), pass("bo", 8)], 7) == :confirmed
+  expect status_of([pass("ann", 1), pass("ann", 30)], 7) == :seen_once
+  expect status_of([pass("ann", 1), pass("bo", 1)], 0) == :confirmed
+}
+
+test "a miss wipes out the passes that were recorded before it, even on the same day" {
+  expect status_of([miss("cy", 1), pass("ann", 1), pass("bo", 8)], 7) == :confirmed
+  expect status_of([pass("ann", 1), miss("cy", 1), pass("bo", 8)], 7) == :seen_once
+  expect status_of([pass("ann", 1), pass("bo", 8), miss("cy", 8)], 7) == :unstarted
+}
+
+test "a withdrawn observation counts for nothing" {
+  expect status_of([pass("ann", 1), withdrawn(miss("cy", 2)), pass("bo", 8)], 7) == :confirmed
+  expect second_showing_from([withdrawn(pass("ann", 1)), pass("bo", 8)], 7) == march(15)
+}
+
+test "any standing pass can be the earlier one" {
+  history = [pass("ann", 1), pass("bo", 4)]
+  expect second_showing_from(history, 7) == march(8)
+  expect could_advance(history, 7, each("bo", "cy"), march(8))
+  expect not could_advance(history, 7, "ann", march(10))
+  expect could_advance(history, 7, "ann", march(11))
+  expect confirming_passes(history + [pass("ann", 11)], 7) == (pass("bo", 4), pass("ann", 11))
+}
+
+test "only a skill that's been seen once has a date for its second showing" {
+  expect second_showing_from([], 7) is none
+  expect second_showing_from([pass("ann", 1)], 365) == Date.of(2028, 2, 29)
+  expect second_showing_from([pass("ann", 1), pass("bo", 8)], 7) is none
+}
+
+test "days that are out of order, as after a change of time zone, are counted from the earliest" {
+  expect second_showing_from([pass("ann", 2), pass("bo", 1)], 7) == march(8)
+  expect status_of([pass("ann", 2), pass("bo", 1)], 1) == :seen_once
+}
+
+type Observer = ann | bo | cy
+type DayOfMarch = Int where 1 <= it <= 20
+
+test "every skill that's been seen once has a date" (
+  steps: List<(Observer, Verdict, DayOfMarch, Bool)>,
+) {
+  history = steps.map(((observer, verdict, day, is_withdrawn)) => {
+    Observation { ..pass(observer.name, day), verdict, is_withdrawn }
+  })
+
+  expect (second_showing_from(history, 7) is not none) == (status_of(history, 7) == :seen_once)
+}

@@ -1,13 +1,82 @@
-import test_tabs
+import test_tabs { BrowserTab, css }
 import server/scenarios
+import ../share/entries { GapDays, SkillTitle }
 import ./account { joined, signed_in }
 import ./main { play }
 
 with scenarios
 
+// Has the instructor add a skill, and returns its id.
+pub fn new_skill(title: SkillTitle, gap_days: GapDays = 7) -> Text {
+  signed_in("instructor").send(Server.skills.add(SkillDetails { title, gap_days }))
+}
+
+fn titles(tab: BrowserTab) -> List<Text> { tab.texts(css(".skill-row h2")) }
+
 test "a new course has no skills, and only an instructor opens their list" with test_tabs {
   play(() => {
-    expect signed_in("instructor").open_tab("/").is_visible("No skills yet")
+    expect signed_in("instructor").open_tab("/skills").is_visible("No skills yet")
     expect joined("lea").send(Server.skills.list()) fails e and e.kind is :forbidden
+  })
+}
+
+test "an instructor adds a skill and edits it" with test_tabs {
+  play(() => {
+    tab = signed_in("instructor").open_tab("/skills")
+    tab.click("Add a skill")
+    tab.type("Title", "Knots")
+    tab.click("Add")
+    expect titles(tab) == ["Knots"] and tab.is_visible("7-day gap")
+
+    tab.click("Edit Knots")
+    tab.type("What a pass looks like", "It holds.")
+    tab.type("Days between the two passes", "0")
+    tab.click("Save")
+    expect tab.is_visible("It holds.") and tab.is_visible("No gap")
+  })
+}
+
+test "a bad gap or a title that's taken is explained" with test_tabs {
+  play(() => {
+    _ = (new_skill("Knots"), new_skill("Splices"))
+    tab = signed_in("instructor").open_tab("/skills")
+    (opener, saver) = each(("Add a skill", "Add"), ("Edit Splices", "Save"))
+    tab.click(opener)
+    tab.type("Title", " knots")
+    tab.type("Days between the two passes", each("-1", "366"))
+    tab.click(saver)
+    expect tab.is_visible("Choose a gap from 0 to 365 days.")
+    tab.type("Days between the two passes", "365")
+    tab.click(saver)
+    expect tab.is_visible("There's already a skill with that title.")
+  })
+}
+
+test "an edit from a form that's out of date doesn't undo a newer one" {
+  play(() => {
+    (ines, id, was) = (signed_in("instructor"), new_skill("Knots"), SkillDetails { title: "Knots" })
+    _ = ines.send(Server.skills.update(id, Edit.of(was, SkillDetails {
+      title: "Knots",
+      gap_days: 3,
+    })))
+
+    renaming = Edit.of(was, SkillDetails { title: "Hitches" })
+    expect ines.send(Server.skills.update(id, renaming)) fails e and e.code == "changed_elsewhere"
+  })
+}
+
+test "skills stay in the order that they're put in" with test_tabs {
+  play(() => {
+    (_, splices, _) = (new_skill("Knots"), new_skill("Splices"), new_skill("Anchoring"))
+    ines = signed_in("instructor")
+    ines.send(Server.skills.move(splices, none))
+    tab = ines.open_tab("/skills")
+    expect titles(tab) == ["Knots", "Anchoring", "Splices"]
+
+    tab.press_in("Move Splices", "space")
+    for key in ["up", "up", "space"] { tab.press(key) }
+    _ = new_skill("Rowing")
+    tab.reload()
+    expect titles(tab) == ["Splices", "Knots", "Anchoring", "Rowing"]
   })
 }

@@ -1,22 +1,40 @@
 // What the server saves, and the rules that it follows. Rows are held in memory, and each change is
 // synced to a log on disk before the reply is sent.
+import calls
+import unicode
 import server/members
 import server/saved_state
 import server/store
 import ../share/entries { Name, SkillDetails }
 import ./roles { Role }
 
-pub data Skill { details: SkillDetails }
+pub data Skill { details: SkillDetails, position: Int = 0 }
+pub data SkillIndexes { title: store.Index<Text> }
+
+pub SkillIndexes is store.Indexes<Text, Skill> {
+  fn add_keys(edit self, _id: Text, skill: Skill) {
+    @title.add_unique(unicode.name_key(skill.details.title))
+  }
+}
 
 pub type State {
   // By user id. These are shown to others, and email addresses aren't.
   pub names: store.Table<Text, Name> = store.Table(),
-  pub skills: store.Table<Text, Skill> = store.Table(),  // by id
+  pub skills: store.Table<Text, Skill, store.InMemory, SkillIndexes> = store.Table(),  // by id
 }
 
 pub State is store.Tables
 
 pub fn State.name_of(self, user_id: Str) -> Text { @names.get(user_id) else "" }
+
+pub fn State.skill(self, id: Str) -> Skill {
+  @skills.get(id) else fail calls.not_found("There's no such skill.")
+}
+
+// Returns the skills with their ids, in the instructor's order.
+pub fn State.ordered_skills(self) -> List<(Text, Skill)> {
+  @skills.all().to_list().sorted_by(((_, skill)) => skill.position)
+}
 
 pub const database = saved_state.Database<State>.new()
 

@@ -1,5 +1,24 @@
 // Small views that several screens use.
+import icons { Icon }
 
 // An input and its label. If what's typed is refused, Stet puts the reason after the label, inside
 // the div.
 pub view Field(label: Str, ...input) {<div><label>{label} <input .../></label></div>}
+
+// The top of a screen. Its children are the screen's buttons.
+pub view Heading(title: Str, lead: Str, children: view()) {
+  <title>"{title} · Twice Seen"</title>
+  <header>
+    <hgroup><h1>{title}</h1><p>{lead}</p></hgroup>
+    children()
+  </header>
+}
+
+// Takes the place of a list that has nothing in it.
+pub view Empty(icon: icons.Drawing, title: Str, children: view()) {
+  <div class="empty">
+    <Icon name={icon}/>
+    <h2>{title}</h2>
+    <p>children()</p>
+  </div>
+}

@@ -1,14 +1,73 @@
 // The instructor's list of skills.
-import ../../src/skills
+import icons { Icon }
+import extra/sortable { Sortable }
+import ../../src/skills { ListedSkill }
 import ./layout { Shell }
+import ./parts { Empty, Heading }
+import ./skill_forms { NewSkillDialog, SkillEditor }
+import ./wording
 
-view SkillsScreen() at "/" in Shell {
+view SkillsScreen() at "/skills" in Shell {
   live listed = await Server.skills.list()
+  var is_adding = false
+  var edited_id: Text? = none
 
-  <title>"Skills"</title>
-  <h1>"Skills"</h1>
-  if @listed.is_empty() { <p class="empty">"No skills yet"</p> }
-  <ul class="list">
-    for skill in @listed { <li>{skill.details.title}</li> }
-  </ul>
+  // A row stays where it was dropped while the move is being saved.
+  live shown = {
+    var order = copy @listed
+    for call in Server.skills.move.pending {
+      move_before(edit order, call.args.id, call.args.before)
+    }
+
+    order
+  }
+
+  <Heading title="Skills" lead="Every checklist has these, in this order.">
+    <button class="primary" on.click={@is_adding = true}>
+      <Icon name={icons.plus}/>"Add a skill"
+    </button>
+  </Heading>
+  if @shown.is_empty() {
+    <Empty icon={icons.clipboard_list} title="No skills yet">
+      "Add the first thing that your learners have to be seen doing."
+    </Empty>
+  } else {
+    <Sortable
+      class="skill-list"
+      items={@shown}
+      id={skill => skill.id}
+      name={skill => skill.details.title}
+      label="Skills"
+      by_handle_only={true}
+      on.move={Server.skills.move(value.id, value.before)}
+    >
+      view row(skill) {
+        <SkillRow skill={skill} on.open={@edited_id = skill.id}/>
+      }
+    </Sortable>
+  }
+
+  if @is_adding { <NewSkillDialog on.close={@is_adding = false}/> }
+  if @listed.first_where(skill => @edited_id == skill.id) is some(skill) {
+    <SkillEditor skill={skill} on.close={@edited_id = none}/>
+  }
+}
+
+fn move_before(edit order: List<ListedSkill>, id: Str, before: Text?) {
+  moved = order.remove(order.find_where(skill => skill.id == id) else return)
+  place = order.find_where(skill => before == skill.id) else order.size
+  order.insert(place, moved)
+}
+
+view SkillRow(skill: ListedSkill, on.open) {
+  live title = skill.details.title
+
+  <div class="skill-row">
+    <div>
+      <h2>{@title}</h2>
+      <p class="muted">{skill.details.criteria}</p>
+    </div>
+    <span class="badge">{wording.gap(skill.details.gap_days)}</span>
+    <button class="ghost small" aria-label="Edit {@title}" on.click={on.open()}>"Edit"</button>
+  </div>
 }

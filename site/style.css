@@ -14,6 +14,7 @@ h1 { font-size: 2rem }
 h1, h2, h3, p, li { overflow-wrap: anywhere }
 dialog h2 { font-size: 1.4rem }
 .brand { font-family: var(--font-heading); font-size: 1.25rem }
+.short-form { max-width: 30rem }
 .own-name { max-width: 12rem; overflow: hidden; text-overflow: ellipsis; white-space: nowrap }
 
 .sign-in { width: 100%; max-width: 24rem; margin-inline: auto }

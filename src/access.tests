@@ -44,7 +44,7 @@ fn set_up_users(name: Str) -> Customer {
   Customer {
     people: [user],
     staff: [copy instructor, copy assistant],  // They may see every user's data.
-    staff_only: ["/_calls/people/*", "/_calls/skills/*"],
+    staff_only: ["/_calls/course/*", "/_calls/people/*", "/_calls/skills/*"],
     refused: [(signed_out, "/_calls/account/me"), (assistant, not_for_assistants)],
     leavers: [(leaver, instructor.new_call(Server.people.set_disabled(leaver_id, true)))],
   }

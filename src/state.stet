@@ -1,12 +1,16 @@
 // What the server saves, and the rules that it follows. Rows are held in memory, and each change is
 // synced to a log on disk before the reply is sent.
 import calls
+import time { Date }
+import tzdata
 import unicode
 import server/members
 import server/saved_state
 import server/store
 import ../share/entries { Name, SkillDetails }
 import ./roles { Role }
+
+pub data Course { name: Name = "Practical skills", zone: Text = "UTC" }
 
 pub data Skill { details: SkillDetails, position: Int = 0 }
 pub data SkillIndexes { title: store.Index<Text> }
@@ -18,6 +22,8 @@ pub SkillIndexes is store.Indexes<Text, Skill> {
 }
 
 pub type State {
+  pub course: Course = Course {},
+
   // By user id. These are shown to others, and email addresses aren't.
   pub names: store.Table<Text, Name> = store.Table(),
   pub skills: store.Table<Text, Skill, store.InMemory, SkillIndexes> = store.Table(),  // by id
@@ -26,6 +32,11 @@ pub type State {
 pub State is store.Tables
 
 pub fn State.name_of(self, user_id: Str) -> Text { @names.get(user_id) else "" }
+
+pub fn State.today(self, now: Moment) -> Date {
+  zone = tzdata.load(@course.zone) else panic("only a known time zone is saved")
+  zone.to_local(now).date
+}
 
 pub fn State.skill(self, id: Str) -> Skill {
   @skills.get(id) else fail calls.not_found("There's no such skill.")
@@ -56,7 +67,7 @@ pub State is saved_state.Stored {
   // This runs after every change, and if a rule is broken, nothing is saved. Each `proved require`
   // has the prover show that no mutation can break its rule.
   fn rules(before: State, after: State, edit tx: saved_state.Tx) {
-    State { names, skills } = after  // A new table won't compile until it's listed here.
+    State { course, names, skills } = after  // A new table won't compile until it's listed here.
     is_instructor = tx.role >= Role.instructor.rank()
 
     kept_names = tx.keeps_rule(
@@ -66,8 +77,9 @@ pub State is saved_state.Stored {
     proved require kept_names
 
     kept_skills = tx.keeps_rule(
-      "only an instructor changes the skills",
-      is_instructor or skills.all_changes(before.skills, (_, _, _) => false),
+      "only an instructor changes the skills or the course",
+      is_instructor
+        or (course == before.course and skills.all_changes(before.skills, (_, _, _) => false)),
     )
     proved require kept_skills
   }

@@ -35,3 +35,8 @@ test "only an instructor changes the skills" {
   expect is_allowed("ines", db => db.skills.put(id, easier))
   expect not is_allowed(each("lea", "ann"), db => db.skills.put(id, easier))
 }
+
+test "only an instructor changes the course" {
+  expect is_allowed("ines", db => { db.course.zone = "Asia/Tokyo" })
+  expect not is_allowed(each("lea", "ann"), db => { db.course.zone = "Asia/Tokyo" })
+}

@@ -61,6 +61,9 @@ view AccountMenu(me: Me) {
         <Avatar name={me.name}/>
         <span class="wide-only own-name">{me.name}</span>
       }
+      if me.is_instructor {
+        <menus.MenuLink href="/course">"Course settings"</menus.MenuLink>
+      }
       <menus.MenuLink href="/account">"Your account"</menus.MenuLink>
       <menus.MenuItem on.click={Server.sign_out("/")}>"Sign out"</menus.MenuItem>
     </menus.Menu>

@@ -1,6 +1,7 @@
 // The instructor's list of skills.
 import icons { Icon }
 import extra/sortable { Sortable }
+import ../../src/course
 import ../../src/skills { ListedSkill }
 import ./layout { Shell }
 import ./parts { Empty, Heading }
@@ -9,6 +10,7 @@ import ./wording
 
 view SkillsScreen() at "/skills" in Shell {
   live listed = await Server.skills.list()
+  live settings = await Server.course.settings()
   var is_adding = false
   var edited_id: Text? = none
 
@@ -46,6 +48,7 @@ view SkillsScreen() at "/skills" in Shell {
       }
     </Sortable>
   }
+  <p class="muted">"Days are counted in this time zone: " <a href="/course">{@settings.zone}</a></p>
 
   if @is_adding { <NewSkillDialog on.close={@is_adding = false}/> }
   if @listed.first_where(skill => @edited_id == skill.id) is some(skill) {

@@ -1,0 +1,41 @@
+// The course's name and time zone.
+import editing { Draft }
+import locale
+import widgets/toasts
+import ../../src/course
+import ./layout { Shell }
+import ./parts { Field, Heading }
+
+view CourseScreen() at "/course" in Shell {
+  live settings = await Server.course.settings()
+  live zones = await Server.course.zones()
+  var draft = Draft.of(@settings)
+
+  <Heading
+    title="Course settings"
+    lead="Gaps are counted in calendar days, in the course's time zone."
+  />
+  <form
+    class="card short-form"
+    edits={edit @draft}
+    key={1}
+    on.submit={
+      await Server.course.update(form)
+      toasts.show("The settings are saved.", kind: :success)
+    }
+  >
+    <Field label="Course name" value={edit @draft.name} required/>
+    <label>
+      "Time zone"
+      <select value={edit @draft.zone}>
+        for zone in @zones { <option value={zone}>{zone}</option> }
+      </select>
+    </label>
+    <footer>
+      if locale.zone_name() is some(here) and @zones.has(here) and @draft.zone.text() != here {
+        <button type="button" on.click={@draft.zone.set(here)}>"Use {here}"</button>
+      }
+      <button class="primary">"Save"</button>
+    </footer>
+  </form>
+}

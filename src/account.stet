@@ -1,7 +1,7 @@
 // Joining, signing in, and a user's own account.
 import calls
 import server/backend { Password, Session, User }
-import ../share/entries { Name }
+import ../share/inputs { Name }
 import ../share/joining { anyone_may_join }
 import ./access
 import ./account_mail

@@ -2,7 +2,7 @@
 import calls { Edit }
 import tzdata
 import server/backend { Staff }
-import ../share/entries { Name }
+import ../share/inputs { Name }
 import ./state { Course, State }
 
 pub data Settings { name: Name, zone: Text }

@@ -6,7 +6,7 @@
 import server/backend { After, Staff, Tx }
 import server/members
 import server/password_reset
-import ../share/entries { Name }
+import ../share/inputs { Name }
 import ./account_mail
 import ./roles { Role }
 import ./state { database, State }

@@ -1,7 +1,7 @@
 // When a skill counts. A history is one learner's observations of one skill, in the order that
 // they were recorded. A status is never saved, but worked out from the history each time.
 import time { Date }
-import ../share/entries { GapDays, Note, Verdict }
+import ../share/inputs { GapDays, Note, Verdict }
 import ../share/status { Status }
 
 pub data Observation {

@@ -2,7 +2,7 @@
 import calls { Edit }
 import unicode
 import server/backend { Staff, Tx }
-import ../share/entries { SkillDetails }
+import ../share/inputs { SkillDetails }
 import ./state { Skill, State }
 
 pub data ListedSkill { key id: Text, details: SkillDetails }

@@ -1,6 +1,6 @@
 import test_tabs { BrowserTab, css }
 import server/scenarios
-import ../share/entries { GapDays, SkillTitle }
+import ../share/inputs { GapDays, SkillTitle }
 import ./account { joined, signed_in }
 import ./main { play }
 

@@ -5,10 +5,12 @@ import time { Date }
 import tzdata
 import unicode
 import server/members
+import server/private_rows { Private, Reader }
 import server/saved_state
 import server/store
-import ../share/entries { Name, SkillDetails }
+import ../share/inputs { Message, Name, SkillDetails }
 import ./roles { Role }
+import ./signoff { Observation }
 
 pub data Course { name: Name = "Practical skills", zone: Text = "UTC" }
 
@@ -21,12 +23,33 @@ pub SkillIndexes is store.Indexes<Text, Skill> {
   }
 }
 
+// A learner's request to be watched.
+pub data Request { asked_at: Moment, message: Message }
+
+// A saved observation. It keeps the request that it answered, so that withdrawing it can put that
+// back.
+pub data Entry { skill_id: Text, observation: Observation, answered: Request? = none }
+
+pub data EntryIndexes { history: store.Index<(Text, Text)>, observer: store.Index<Text> }
+
+pub EntryIndexes is store.Indexes<Text, Private<Entry>> {
+  fn add_keys(edit self, _id: Text, stored: Private<Entry>) {
+    entry = stored.read_for_index(@history)
+    @history.add((stored.owner, entry.skill_id))
+    @observer.add(entry.observation.observer_id)
+  }
+}
+
 pub type State {
   pub course: Course = Course {},
 
   // By user id. These are shown to others, and email addresses aren't.
   pub names: store.Table<Text, Name> = store.Table(),
   pub skills: store.Table<Text, Skill, store.InMemory, SkillIndexes> = store.Table(),  // by id
+  pub requests: store.Table<(Text, Text), Request> = store.Table(),  // by learner and skill
+
+  // By id, which is the order that they were recorded in. Each one's owner is its learner.
+  pub entries: store.Table<Text, Private<Entry>, store.InMemory, EntryIndexes> = store.Table(),
 }
 
 pub State is store.Tables
@@ -45,6 +68,16 @@ pub fn State.skill(self, id: Str) -> Skill {
 // Returns the skills with their ids, in the instructor's order.
 pub fn State.ordered_skills(self) -> List<(Text, Skill)> {
   @skills.all().to_list().sorted_by(((_, skill)) => skill.position)
+}
+
+// Returns the entries for one skill of the learner whom `reader` is for, oldest first.
+pub fn State.entries_for(self, reader: Reader, skill_id: Str) -> List<Entry> {
+  stored = @entries.all_with_key(it => it.history, (reader.owner, skill_id)).values()
+  stored.filter_map(row => copy row.read(reader))
+}
+
+pub fn State.history(self, reader: Reader, skill_id: Str) -> List<Observation> {
+  @entries_for(reader, skill_id).map(entry => entry.observation)
 }
 
 pub const database = saved_state.Database<State>.new()
@@ -67,7 +100,8 @@ pub State is saved_state.Stored {
   // This runs after every change, and if a rule is broken, nothing is saved. Each `proved require`
   // has the prover show that no mutation can break its rule.
   fn rules(before: State, after: State, edit tx: saved_state.Tx) {
-    State { course, names, skills } = after  // A new table won't compile until it's listed here.
+    // A new table won't compile until it's listed here.
+    State { course, names, skills, requests, entries } = after
     is_instructor = tx.role >= Role.instructor.rank()
 
     kept_names = tx.keeps_rule(
@@ -82,5 +116,72 @@ pub State is saved_state.Stored {
         or (course == before.course and skills.all_changes(before.skills, (_, _, _) => false)),
     )
     proved require kept_skills
+
+    own_requests = requests.all_changes(before.requests, (key, _, request) => {
+      (learner_id, skill_id) = key
+      request is none
+        or learner_id == tx.user_id
+        or before.entries_for(private_rows.read_as(learner_id), skill_id).last()?.answered
+          == request
+    })
+
+    kept_requests =
+      tx.keeps_rule("a request is the learner's own, or theirs put back", own_requests)
+    proved require kept_requests
+
+    honestly_recorded = entries.all_changes(before.entries, (_, earlier, stored) => {
+      (none, some(added)) = (earlier, stored) else return true
+      seen = opened(added).observation
+      tx.role >= Role.assistant.rank()
+        and seen.observer_id == tx.user_id
+        and seen.day == before.today(tx.now)
+    })
+
+    kept_recording =
+      tx.keeps_rule("only observers record, in their own name and dated today", honestly_recorded)
+    proved require kept_recording
+
+    of_someone_else = entries.all_new_values(
+      before.entries,
+      stored => (stored.owner, opened(stored).observation.observer_id),
+      ((learner_id, observer_id)) => learner_id != observer_id,
+    )
+    kept_others = tx.keeps_rule("nobody records an observation of themselves", of_someone_else)
+    proved require kept_others
+
+    from_the_queue = entries.all_changes(before.entries, (_, earlier, stored) => {
+      (none, some(added)) = (earlier, stored) else return true
+      is_instructor or before.was_in_queue(added)
+    })
+
+    kept_queue =
+      tx.keeps_rule("an assistant only answers a request that they could advance", from_the_queue)
+    proved require kept_queue
+
+    only_withdrawn = entries.all_changes(before.entries, (_, earlier, stored) => {
+      was = earlier else return true
+      var entry = opened(was)
+      entry.observation.is_withdrawn = true
+      entry.observation.observer_id == tx.user_id and stored == Private(was.owner, entry)
+    })
+
+    kept_history =
+      tx.keeps_rule("an observation only changes when its observer withdraws it", only_withdrawn)
+    proved require kept_history
   }
+}
+
+// Only the rules may use these two, since they look inside anyone's entries.
+fn opened(stored: Private<Entry>) -> Entry {
+  stored.read(private_rows.read_as(stored.owner)) else panic("an owner can read their row")
+}
+
+fn State.was_in_queue(self, added: Private<Entry>) -> Bool {
+  Entry { skill_id, observation, .. } = opened(added)
+  history = @history(private_rows.read_as(added.owner), skill_id)
+  @requests.has((added.owner, skill_id))
+    and @skills.get(skill_id) is some(skill)
+    and signoff.could_advance(
+      history, skill.details.gap_days, observation.observer_id, observation.day,
+    )
 }

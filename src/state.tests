@@ -8,17 +8,33 @@ table role_of(user_id: Str) -> Role {
   else          => :learner
 }
 
+// A week ago Ann passed Lea at knots. Lea and Ann are both waiting to be watched.
 fn sample_state() -> State {
   var db = State {}
   db.skills.insert("knots", Skill { details: SkillDetails { title: "Knots", gap_days: 7 } })
+  first = Entry { ..pass_by("ann", days_ago: 7), answered: asking("At the dock") }
+  db.entries.insert("1", Private("lea", first))
+  for id in ["lea", "ann"] { db.requests.insert((id, "knots"), asking("")) }
   db
+}
+
+const now = Moment.epoch()
+
+fn asking(message: Message) -> Request { Request { asked_at: now, message } }
+
+fn pass_by(observer_id: Str, days_ago: Int = 0) -> Entry {
+  day = time.date(now - 24h * days_ago)
+  Entry {
+    skill_id: "knots",
+    observation: Observation { observer_id, verdict: :pass, note: "Good.", day },
+  }
 }
 
 // Returns whether the rules let `user_id` make this edit to the sample.
 fn is_allowed(user_id: Str, make_edit: fn(edit State)) -> Bool {
   before = sample_state()
   var after = copy before
-  var tx = saved_state.fake_tx(user_id, Moment.epoch(), role_of(user_id).rank())
+  var tx = saved_state.fake_tx(user_id, now, role_of(user_id).rank())
   make_edit(edit after)
   saved_state.run_rules(before, after, edit tx)
   tx.broken_rule is none
@@ -39,4 +55,47 @@ test "only an instructor changes the skills" {
 test "only an instructor changes the course" {
   expect is_allowed("ines", db => { db.course.zone = "Asia/Tokyo" })
   expect not is_allowed(each("lea", "ann"), db => { db.course.zone = "Asia/Tokyo" })
+}
+
+test "a request is the learner's own, or theirs put back" {
+  expect is_allowed("max", db => db.requests.put(("max", "knots"), asking("")))
+  expect is_allowed("ann", db => db.requests.put(("lea", "knots"), asking("At the dock")))
+  (user_id, learner_id) = (each("ann", "ines"), each("lea", "max"))
+  expect not is_allowed(user_id, db => db.requests.put((learner_id, "knots"), asking("Forged")))
+}
+
+fn may_record(user_id: Str, learner_id: Str, entry: Entry) -> Bool {
+  is_allowed(user_id, db => db.entries.put("2", Private(learner_id, entry)))
+}
+
+test "only observers record, in their own name and dated today" {
+  expect may_record("bo", "lea", pass_by("bo"))
+  expect not may_record("max", "lea", pass_by("max"))
+  expect not may_record(each("ann", "ines"), "lea", pass_by("bo"))
+  expect not may_record("ines", "lea", pass_by("ines", days_ago: each(-1, 1)))
+}
+
+test "nobody records an observation of themselves" {
+  expect may_record("bo", "ann", pass_by("bo"))
+  user_id = each("ann", "ines")
+  expect not may_record(user_id, user_id, pass_by(user_id))
+}
+
+test "an assistant only answers a request that they could advance" {
+  expect may_record("ines", "max", pass_by("ines"))
+  expect not may_record("ann", each("lea", "max"), pass_by("ann"))
+}
+
+fn may_edit_entry(user_id: Str, owner: Str = "lea", change: fn(edit Observation)) -> Bool {
+  var entry = opened(sample_state().entries.get("1") else panic("it's in the sample"))
+  change(edit entry.observation)
+  is_allowed(user_id, db => db.entries.put("1", Private(owner, entry)))
+}
+
+test "an observation only changes when its observer withdraws it" {
+  expect may_edit_entry("ann", seen => { seen.is_withdrawn = true })
+  expect not may_edit_entry(each("lea", "bo", "ines"), seen => { seen.is_withdrawn = true })
+  expect not may_edit_entry("ann", owner: "max", seen => { seen.is_withdrawn = true })
+  expect not may_edit_entry("ann", seen => { seen.verdict = :miss })
+  expect not is_allowed(each("ann", "ines"), db => db.entries.remove("1"))
 }

@@ -1,6 +1,6 @@
 // Signing in and joining. Either one loads the page afresh, at the same address.
 import calls
-import ../../share/entries { Name }
+import ../../share/inputs { Name }
 import ../../share/joining { anyone_may_join }
 import ../../src/account
 import ./parts { Field }

@@ -1,7 +1,7 @@
 // The dialogs that add a skill and edit one.
 import editing { Draft }
 import widgets/dialog
-import ../../share/entries { SkillDetails }
+import ../../share/inputs { SkillDetails }
 import ../../src/skills { ListedSkill }
 import ./parts { Field }
 

@@ -17,3 +17,6 @@ pub type Verdict = pass | miss
 
 pub type Note = Text
   where not it.is_blank() and it.char_count() <= 280, "Write a note of up to 280 characters."
+
+// What a learner tells the assistants when they ask to be watched.
+pub type Message = Text where it.char_count() <= 140, "Keep this to 140 characters."

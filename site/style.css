@@ -7,7 +7,15 @@
   --font-size: 15px;
   --radius: 10px;
   --paper: light-dark(#f8f5ef, #141311);
+  --unstarted: light-dark(#d3cdc2, #4a463f);
+  --seen-once: light-dark(#c27a0a, #e7ab45);
+  --confirmed: light-dark(#1f7f50, #58c28b);
 }
+
+/* Whatever shows a skill's status takes its color from --stage. */
+.is-unstarted { --stage: var(--unstarted) }
+.is-seen_once { --stage: var(--seen-once) }
+.is-confirmed { --stage: var(--confirmed) }
 
 body { background: var(--paper) }
 h1 { font-size: 2rem }
@@ -16,6 +24,11 @@ dialog h2 { font-size: 1.4rem }
 .brand { font-family: var(--font-heading); font-size: 1.25rem }
 .short-form { max-width: 30rem }
 .own-name { max-width: 12rem; overflow: hidden; text-overflow: ellipsis; white-space: nowrap }
+
+.card-grid { display: grid; grid-template-columns: repeat(auto-fill, minmax(min(100%, 20rem), 1fr)); gap: 1rem }
+.badge { flex: none }
+.progress-bar { display: flex; gap: 2px; height: .6rem; overflow: hidden; border-radius: .3rem }
+.progress-bar > span { flex: 1; background: var(--stage) }
 
 .sign-in { width: 100%; max-width: 24rem; margin-inline: auto }
 .signed-out { visibility: hidden }

@@ -31,8 +31,10 @@ test "only an instructor can tell what someone's email address is" with scenario
 }
 
 // What a role may use comes after `except`, so that a route that's added later is refused too.
-const not_for_assistants =
-  "/_calls/* except /_calls/account/* /_calls/reset/* /_calls/session /_calls/sign_out"
+const not_for_assistants = """
+  /_calls/* except /_calls/account/* /_calls/reset/* /_calls/session /_calls/sign_out
+  /_calls/checklist/*
+  """
 
 // This is called for each of two users, on one server. If the test can't make an export work, it
 // prints a line to add here, and a release waits for that.

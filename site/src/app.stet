@@ -3,6 +3,7 @@
 import calls { CallError }
 import site
 import ./account_screen
+import ./checklist_screen
 import ./course_screen
 import ./home_screen
 import ./layout { Layout }

@@ -1,7 +1,12 @@
 // The first address leads to the screen that the person's role uses most.
 import router
+import ../../src/account
 import ./layout { Shell }
 
 view HomeScreen() at "/" in Shell {
-  task forward { router.replace("/skills") }
+  live me = await Server.account.me()
+
+  task forward {
+    router.replace(if @me.is_instructor { "/skills" } else { "/checklist" })
+  }
 }

@@ -38,6 +38,8 @@ pub view Shell(children: view()) in Layout {
         if @me.is_instructor {
           <NavLink section="skills"><Icon name={icons.clipboard_list}/>"Skills"</NavLink>
           <NavLink section="people"><Icon name={icons.users}/>"People"</NavLink>
+        } else {
+          <NavLink section="checklist"><Icon name={icons.list_checks}/>"My checklist"</NavLink>
         }
       </nav>
       <AccountMenu me={@me}/>
@@ -63,6 +65,7 @@ view AccountMenu(me: Me) {
       }
       if me.is_instructor {
         <menus.MenuLink href="/course">"Course settings"</menus.MenuLink>
+        <menus.MenuLink href="/checklist">"My checklist"</menus.MenuLink>
       }
       <menus.MenuLink href="/account">"Your account"</menus.MenuLink>
       <menus.MenuItem on.click={Server.sign_out("/")}>"Sign out"</menus.MenuItem>

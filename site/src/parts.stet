@@ -1,5 +1,6 @@
 // Small views that several screens use.
 import icons { Icon }
+import ../../share/status { Status }
 
 // An input and its label. If what's typed is refused, Stet puts the reason after the label, inside
 // the div.
@@ -20,5 +21,21 @@ pub view Empty(icon: icons.Drawing, title: Str, children: view()) {
     <Icon name={icon}/>
     <h2>{title}</h2>
     <p>children()</p>
+  </div>
+}
+
+pub view StatusBadge(status: Status) {
+  <span class="badge" class.warning={status == :seen_once} class.success={status == :confirmed}>
+    {status.label}
+  </span>
+}
+
+// Has a segment for each skill, with the furthest along first. Its figures are always given in
+// words beside it.
+pub view ProgressBar(statuses: [Status]) {
+  <div class="progress-bar" aria-hidden="true">
+    for i, status in statuses.sorted_by(it => -Int(it)) key i {
+      <span class="is-{status.name}"></span>
+    }
   </div>
 }

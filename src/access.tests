@@ -1,17 +1,20 @@
 import server/access_test { Customer }
-import server/scenarios { anonymous }
+import server/scenarios { TestClient, anonymous }
 import server/two_worlds
 import ./account { joined, signed_in }
 import ./main { play }
 import ./people { invited }
+import ./skills { new_skill }
+import ./requests
 
 // This fails if a learner can see or change what's another's, or if anyone can use what's above
 // their role. It finds each export by itself.
 test "each route keeps users apart" with scenarios {
   set_time_limit(5m)
-  access_test.run(play, set_up_users, [
+  access_test.run(play_with_skills, set_up_users, [
     :shared("/_calls/account/join"),
     :shared("/_calls/reset/*"),
+    :shared_input("/_calls/requests/*", "skill_id"),  // Everyone has the same skills.
   ])
 }
 
@@ -33,7 +36,7 @@ test "only an instructor can tell what someone's email address is" with scenario
 // What a role may use comes after `except`, so that a route that's added later is refused too.
 const not_for_assistants = """
   /_calls/* except /_calls/account/* /_calls/reset/* /_calls/session /_calls/sign_out
-  /_calls/checklist/*
+  /_calls/checklist/* /_calls/requests/*
   """
 
 // This is called for each of two users, on one server. If the test can't make an export work, it
@@ -43,6 +46,8 @@ fn set_up_users(name: Str) -> Customer {
   expect signed_out.post("/_calls/sign_out", "").status() == 204
   ((assistant, _), (leaver, leaver_id)) =
     (invited("assistant-{name}", :assistant), invited("left-{name}", :instructor))
+  knots = instructor.send(Server.skills.list())[0].id
+  user.send(Server.requests.ask(knots, "{name} is at the dock"))
   Customer {
     people: [user],
     staff: [copy instructor, copy assistant],  // They may see every user's data.
@@ -50,4 +55,11 @@ fn set_up_users(name: Str) -> Customer {
     refused: [(signed_out, "/_calls/account/me"), (assistant, not_for_assistants)],
     leavers: [(leaver, instructor.new_call(Server.people.set_disabled(leaver_id, true)))],
   }
+}
+
+fn play_with_skills(scene: fn()) {
+  play(() => {
+    _ = (new_skill("Knots"), new_skill("Rowing"), new_skill("Splices"))
+    scene()
+  })
 }

@@ -17,6 +17,7 @@ pub data Progress {
   first_pass: Remark?,
   second_pass: Remark?,
   second_showing_from: Date?,
+  is_requested: Bool,
   history: List<Remark>,  // newest first
 }
 
@@ -46,6 +47,7 @@ fn progress(db: State, reader: Reader, skill_id: Str, skill: SkillDetails) -> Pr
     first_pass: first.map(seen => remark(db, seen)),
     second_pass: confirming.map(((_, later)) => remark(db, later)),
     second_showing_from: signoff.second_showing_from(history, skill.gap_days),
+    is_requested: db.requests.has((reader.owner, skill_id)),
     history: history.reversed().map(seen => remark(db, seen)),
   }
 }

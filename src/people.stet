@@ -8,6 +8,7 @@ import server/members
 import server/password_reset
 import ../share/inputs { Name }
 import ./account_mail
+import ./requests
 import ./roles { Role }
 import ./state { database, State }
 
@@ -73,16 +74,17 @@ export mutation set_role(staff: Staff, edit _db: State, edit tx: Tx, id: Text, r
   members.set_role(edit tx, id, role.rank(), members.as_staff(staff), database)
 }
 
-// For someone who has left. They're signed out and can't sign in, and their rows stay.
+// For someone who has left. They're signed out and can't sign in, and their observations stay.
 export mutation set_disabled(
   staff: Staff,
-  edit _db: State,
+  edit db: State,
   edit tx: Tx,
   id: Text,
   is_disabled: Bool,
 ) {
   if is_disabled {
     members.disable(edit tx, id, members.as_staff(staff), database)
+    requests.cancel_all_by(edit db, id)
   } else {
     members.enable(edit tx, id, members.as_staff(staff), database)
   }

@@ -39,3 +39,15 @@ pub view ProgressBar(statuses: [Status]) {
     }
   </div>
 }
+
+pub view CriteriaList(criteria: Str) {
+  if criteria.is_blank() { return }
+  <div class="criteria">
+    <h3>"What a pass looks like"</h3>
+    <ul>
+      for i, line in criteria.lines() key i {
+        if not line.is_blank() { <li>{line}</li> }
+      }
+    </ul>
+  </div>
+}

@@ -1,10 +1,11 @@
 // Who may see and do what. Queries and mutations ask here, and don't test the user themselves.
 import calls
+import time { Date }
 import server/backend { User }
 import server/private_rows { Reader }
 import ./roles { Role }
 import ./signoff
-import ./state { State }
+import ./state { Request, State }
 
 pub fn may_observe(user: User) -> Bool { user.role >= Role.assistant.rank() }
 pub fn is_instructor(user: User) -> Bool { user.role >= Role.instructor.rank() }
@@ -26,4 +27,73 @@ pub fn reader(user: User, learner_id: Str) -> Reader {
 pub fn is_confirmed(db: State, learner_id: Str, skill_id: Str) -> Bool {
   history = db.history(private_rows.read_as(learner_id), skill_id)
   signoff.status_of(history, db.skill(skill_id).details.gap_days) == :confirmed
+}
+
+// ## Observing
+
+pub fn check_may_observe(user: User) {
+  if not may_observe(user) {
+    fail calls.forbidden("Only assistants and instructors can observe.")
+  }
+}
+
+pub fn check_is_someone_else(user: User, learner_id: Str) {
+  if user.id == learner_id {
+    fail calls.forbidden("You can't record an observation of yourself.")
+  }
+}
+
+// A request in someone's queue. `would_confirm` is all that they're told of the learner's history.
+pub data Answerable { learner_id: Text, skill_id: Text, request: Request, would_confirm: Bool }
+
+// Returns the request if it's in this user's queue.
+pub fn answerable(
+  db: State,
+  user: User,
+  learner_id: Str,
+  skill_id: Str,
+  today: Date,
+) -> Answerable? {
+  claim (result is not none)
+    == (user.role >= Role.assistant.rank()
+      and user.id != learner_id
+      and db.requests.has((learner_id, skill_id))
+      and db.skills.get(skill_id) is some(skill)
+      and signoff.could_advance(
+        db.history(private_rows.read_as(learner_id), skill_id),
+        skill.details.gap_days,
+        user.id,
+        today,
+      ))
+
+  if not may_observe(user) or user.id == learner_id { return none }
+  request = try db.requests.get((learner_id, skill_id))
+  gap_days = (try db.skills.get(skill_id)).details.gap_days
+  history = db.history(private_rows.read_as(learner_id), skill_id)
+  if not signoff.could_advance(history, gap_days, user.id, today) { return none }
+
+  would_confirm = signoff.status_of(history, gap_days) == :seen_once
+  Answerable { learner_id, skill_id, request, would_confirm }
+}
+
+pub fn queue(db: State, user: User, today: Date) -> List<Answerable> {
+  db.requests.all()
+    .keys()
+    .filter_map(((learner_id, skill_id)) => { answerable(db, user, learner_id, skill_id, today) })
+}
+
+// The last refusal is the same whether the request is gone or hidden, so that it gives nothing
+// away.
+pub fn request_to_answer(
+  db: State,
+  user: User,
+  learner_id: Str,
+  skill_id: Str,
+  today: Date,
+) -> Answerable {
+  check_may_observe(user)
+  check_is_someone_else(user, learner_id)
+  answerable(db, user, learner_id, skill_id, today) else fail calls.not_found(
+    "That request isn't in your queue now. It may have been answered or canceled."
+  )
 }

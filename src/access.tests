@@ -4,8 +4,9 @@ import server/two_worlds
 import ./account { joined, signed_in }
 import ./main { play }
 import ./people { invited }
-import ./skills { new_skill }
+import ./queue { watch }
 import ./requests
+import ./skills { new_skill }
 
 // This fails if a learner can see or change what's another's, or if anyone can use what's above
 // their role. It finds each export by itself.
@@ -36,7 +37,7 @@ test "only an instructor can tell what someone's email address is" with scenario
 // What a role may use comes after `except`, so that a route that's added later is refused too.
 const not_for_assistants = """
   /_calls/* except /_calls/account/* /_calls/reset/* /_calls/session /_calls/sign_out
-  /_calls/checklist/* /_calls/requests/*
+  /_calls/checklist/* /_calls/queue/* /_calls/requests/*
   """
 
 // This is called for each of two users, on one server. If the test can't make an export work, it
@@ -47,11 +48,12 @@ fn set_up_users(name: Str) -> Customer {
   ((assistant, _), (leaver, leaver_id)) =
     (invited("assistant-{name}", :assistant), invited("left-{name}", :instructor))
   knots = instructor.send(Server.skills.list())[0].id
+  watch(assistant, user, knots, :miss, "{name} let it slip.")
   user.send(Server.requests.ask(knots, "{name} is at the dock"))
   Customer {
     people: [user],
     staff: [copy instructor, copy assistant],  // They may see every user's data.
-    staff_only: ["/_calls/course/*", "/_calls/people/*", "/_calls/skills/*"],
+    staff_only: ["/_calls/course/*", "/_calls/people/*", "/_calls/queue/*", "/_calls/skills/*"],
     refused: [(signed_out, "/_calls/account/me"), (assistant, not_for_assistants)],
     leavers: [(leaver, instructor.new_call(Server.people.set_disabled(leaver_id, true)))],
   }

@@ -9,14 +9,15 @@ import ./roles { Role }
 // Returns someone whom the instructor has invited, and their account's id.
 pub fn invited(name: Str, role: Role = :learner) -> (TestClient, Text) {
   (instructor, since) = (signed_in("instructor"), checkpoint())
-  instructor.send(Server.people.invite(name, "{name}@example.com", role))
+  instructor.send(Server.people.invite(name, "{name.lower_ascii()}@example.com", role))
   anonymous().send(Server.reset.set_password(mailed_code(name, since), "a-password"))
   (signed_in(name), id_of(instructor, name))
 }
 
 fn id_of(staff: TestClient, name: Str) -> Text {
   everyone = staff.send(Server.people.list())
-  copy (everyone.first_where(it => it.email == "{name}@example.com") else panic("not listed")).id
+  copy (everyone.first_where(it => it.email.equals_no_case_ascii("{name}@example.com"))
+    else panic("not listed")).id
 }
 
 test "an instructor invites another, demotes them, and disables them" with scenarios, test_tabs {

@@ -6,6 +6,7 @@ import ./account_mail
 import ./checklist
 import ./course
 import ./people
+import ./queue
 import ./requests
 import ./reset
 import ./skills
@@ -24,6 +25,7 @@ pub fn add(edit router: backend.Router) {
   checklist.add_routes(edit router)
   course.add_routes(edit router)
   people.add_routes(edit router)
+  queue.add_routes(edit router)
   requests.add_routes(edit router)
   reset.add_routes(edit router)
   skills.add_routes(edit router)

@@ -1,0 +1,138 @@
+import tasks
+import server/scenarios { TestClient, kill, start, wait }
+import ../share/status { Status }
+import ./account { joined }
+import ./checklist
+import ./course { set_zone }
+import ./main { play }
+import ./people { invited }
+import ./requests { requested }
+import ./skills { new_skill }
+
+with scenarios
+
+pub fn assistant(name: Str) -> TestClient { invited(name, :assistant).0 }
+
+// Has a learner ask, and an observer answer.
+pub fn watch(
+  observer: TestClient,
+  learner: TestClient,
+  skill_id: Str,
+  verdict: Verdict,
+  note: Note = "Seen.",
+) {
+  learner.send(Server.requests.ask(skill_id, ""))
+  newest = observer.send(Server.queue.list()).last() else panic("it isn't in their queue")
+  observer.send(Server.queue.record(Seen.of(newest), verdict, note))
+}
+
+pub fn queue_of(observer: TestClient) -> List<Text> {
+  observer.send(Server.queue.list()).map(it => "{it.learner}: {it.skill.title}")
+}
+
+pub fn statuses(learner: TestClient) -> List<Status> {
+  learner.send(Server.checklist.mine()).skills.map(it => it.status)
+}
+
+pub fn first_waiting(observer: TestClient) -> Seen<Waiting> {
+  Seen.of(observer.send(Server.queue.list())[0])
+}
+
+test "a second showing is only offered to another observer, once the gap is over" {
+  play(() => {
+    (knots, lea, ann, bo) =
+      (new_skill("Knots", 2), joined("Lea"), assistant("Ann"), assistant("Bo"))
+    watch(ann, lea, knots, :pass)
+    lea.send(Server.requests.ask(knots, ""))
+    wait(38h)  // It's now 23:00 on the day before.
+    expect queue_of(bo).is_empty() and statuses(lea) == [:seen_once]
+    wait(1h)
+    expect queue_of(bo) == ["Lea: Knots"] and queue_of(ann).is_empty()
+
+    expect ann.send(Server.queue.record(first_waiting(bo), each(:pass, :miss), "Again.")) fails e
+      and e.message.contains("isn't in your queue")
+    bo.send(Server.queue.record(first_waiting(bo), :pass, "Good."))
+    expect statuses(lea) == [:confirmed] and requested(lea).is_empty()
+    expect lea.send(Server.requests.ask(knots, "")) fails e
+      and e.message.contains("already confirmed")
+  })
+}
+
+test "a day ends at midnight in the course's time zone" {
+  play(() => {
+    set_zone("Pacific/Auckland")  // A scene starts at 22:00 there.
+    (knots, lea, bo) = (new_skill("Knots", 1), joined("Lea"), assistant("Bo"))
+    watch(assistant("Ann"), lea, knots, :pass)
+    lea.send(Server.requests.ask(knots, ""))
+    wait(1h)
+    expect queue_of(bo).is_empty()
+    wait(1h)
+    expect queue_of(bo) == ["Lea: Knots"]
+  })
+}
+
+test "after a miss the skill starts again, and its first observer may watch" {
+  play(() => {
+    (knots, lea, ann) = (new_skill("Knots", 0), joined("Lea"), assistant("Ann"))
+    watch(ann, lea, knots, :pass)
+    watch(assistant("Bo"), lea, knots, :miss)
+    expect statuses(lea) == [:unstarted]
+    watch(ann, lea, knots, :pass)
+    expect statuses(lea) == [:seen_once]
+  })
+}
+
+test "an assistant can't answer their own request, and a learner can't answer any" {
+  play(() => {
+    (knots, lea, ann, bo) = (new_skill("Knots"), joined("Lea"), assistant("Ann"), assistant("Bo"))
+    ann.send(Server.requests.ask(knots, ""))
+    passing = Server.queue.record(first_waiting(bo), :pass, "Good.")
+    expect queue_of(ann).is_empty()
+    expect ann.send(passing) fails e and e.message == "You can't record an observation of yourself."
+    expect lea.send(passing) fails e and e.kind is :forbidden
+    expect queue_of(lea) fails e and e.kind is :forbidden
+  })
+}
+
+test "a verdict from a screen that's out of date doesn't land on a newer request" {
+  play(() => {
+    (knots, lea, ann, bo) =
+      (new_skill("Knots", 0), joined("Lea"), assistant("Ann"), assistant("Bo"))
+    lea.send(Server.requests.ask(knots, ""))
+    stale = first_waiting(bo)
+    ann.send(Server.queue.record(stale, each(:pass, :miss), "Seen."))
+    lea.send(Server.requests.ask(knots, ""))
+    expect bo.send(Server.queue.record(stale, :pass, "Good.")) fails e
+      and e.code == "changed_elsewhere"
+  })
+}
+
+test "three assistants answer one showing at once, and it only counts once" {
+  play(() => {
+    (knots, lea) = (new_skill("Knots", 0), joined("Lea"))
+    assistants = ["Ann", "Bo", "Cy"].map(name => assistant(name))
+    lea.send(Server.requests.ask(knots, ""))
+    passing = Server.queue.record(first_waiting(assistants[0]), :pass, "Good.")
+    simulate(only: [], () => {
+      replies = tasks.map_index(assistants.size, i => assistants[i].post_call(passing))
+      expect replies.count(reply => reply.status() == 200) == 1
+    })
+
+    expect statuses(lea) == [:seen_once]
+  })
+}
+
+test "a pass is saved once through a crash or a failed disk, and outlasts a restart" {
+  play(() => {
+    (knots, lea, ann) = (new_skill("Knots"), joined("Lea"), assistant("Ann"))
+    lea.send(Server.requests.ask(knots, ""))
+    passing = Server.queue.record(first_waiting(ann), :pass, "Good.")
+    same_call = ann.with_header("idempotency-key", "first-pass")
+    _ = simulate(() => same_call.post_call(passing))
+    same_call.send(passing)
+    kill()
+    start([])
+    expect lea.send(Server.checklist.mine()).skills[0].history.size == 1
+    expect statuses(lea) == [:seen_once] and requested(lea).is_empty()
+  })
+}

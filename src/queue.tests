@@ -1,5 +1,6 @@
 import tasks
-import server/scenarios { TestClient, kill, start, wait }
+import test_tabs { BrowserTab, css }
+import server/scenarios { TestClient, becomes_true, kill, start, wait }
 import ../share/status { Status }
 import ./account { joined }
 import ./checklist
@@ -134,5 +135,62 @@ test "a pass is saved once through a crash or a failed disk, and outlasts a rest
     start([])
     expect lea.send(Server.checklist.mine()).skills[0].history.size == 1
     expect statuses(lea) == [:seen_once] and requested(lea).is_empty()
+  })
+}
+
+// ## Through the page
+
+pub fn fill_in(tab: BrowserTab, verdict: Str, note: Str) {
+  tab.click(verdict)
+  tab.type("Note for the learner", note)
+}
+
+test "the queue shows what its observer could advance, oldest first" with test_tabs {
+  play(() => {
+    (knots, rowing) = (new_skill("Knots", 0), new_skill("Rowing"))
+    (lea, kim, ann, bo) = (joined("Lea"), joined("Kim"), assistant("Ann"), assistant("Bo"))
+    for skill_id in [knots, rowing] { watch(ann, lea, skill_id, :pass) }
+    kim.send(Server.requests.ask(rowing, "At the dock"))
+    wait(1m)
+    for skill_id in [knots, rowing] { lea.send(Server.requests.ask(skill_id, "")) }
+
+    tab = bo.open_tab("/")
+    expect tab.texts(css(".queue h2")) == ["Rowing", "Knots"]
+    expect tab.texts(css(".queue strong")) == ["Kim", "Lea"]
+    expect tab.texts(css(".queue .badge")) == ["First showing", "Second showing"]
+    expect tab.is_visible("“At the dock”") and tab.texts(css("nav .count")) == ["2"]
+  })
+}
+
+test "an assistant records a verdict once, whatever the network does" with test_tabs {
+  play(() => {
+    lea = joined("Lea")
+    lea.send(Server.requests.ask(new_skill("Knots"), ""))
+    tab = assistant("Ann").open_tab("/queue")
+    tab.click("Watch Lea: Knots")
+    (label, verdict) = each(("Pass", Verdict.pass), ("Miss", Verdict.miss))
+    fill_in(tab, label, " ")
+    tab.click("Record")
+    expect tab.is_visible("Write a note of up to 280 characters.")
+
+    fill_in(tab, label, "Quick hands.")
+    tab.set_network(each(:ok, :lost_request(1), :lost_reply(1)))
+    tab.click("Record")
+    wait(45s)
+    expect tab.is_visible("Nobody is waiting for you") and not tab.is_visible("Record")
+    history = lea.send(Server.checklist.mine()).skills[0].history
+    expect history.map(it => (it.verdict, it.note)) == [(verdict, "Quick hands.")]
+  })
+}
+
+test "an assistant who is writing a note is told that someone else has answered" with test_tabs {
+  play(() => {
+    joined("Lea").send(Server.requests.ask(new_skill("Knots"), ""))
+    (bo, tab) = (assistant("Bo"), assistant("Ann").open_tab("/queue"))
+    tab.click("Watch Lea: Knots")
+    fill_in(tab, "Pass", "Quick hands.")
+    bo.send(Server.queue.record(first_waiting(bo), :pass, "Good."))
+    expect becomes_true(5s, () => tab.has_text(css("dialog"), "has just left your queue"))
+    expect tab.is_disabled("Record") and tab.value("Note for the learner") == "Quick hands."
   })
 }

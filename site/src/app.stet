@@ -8,6 +8,7 @@ import ./course_screen
 import ./home_screen
 import ./layout { Layout }
 import ./people_screen
+import ./queue_screen
 import ./reset_screens
 import ./sign_in { SignInForm }
 import ./skills_screen

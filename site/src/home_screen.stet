@@ -7,6 +7,8 @@ view HomeScreen() at "/" in Shell {
   live me = await Server.account.me()
 
   task forward {
-    router.replace(if @me.is_instructor { "/skills" } else { "/checklist" })
+    router.replace(
+      if @me.is_instructor { "/skills" } else if @me.may_observe { "/queue" } else { "/checklist" }
+    )
   }
 }

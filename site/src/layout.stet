@@ -6,6 +6,7 @@ import widgets/dialog
 import widgets/menus
 import widgets/toasts
 import ../../src/account { Me }
+import ../../src/queue
 import ./sign_in { SignInAgain }
 
 // Goes around every screen, including the sign-in form.
@@ -35,6 +36,7 @@ pub view Shell(children: view()) in Layout {
     <header>
       <a class="brand" href="/"><Icon name={icons.check_check}/>"Twice Seen"</a>
       <nav aria-label="Main">
+        if @me.may_observe { <QueueLink/> }
         if @me.is_instructor {
           <NavLink section="skills"><Icon name={icons.clipboard_list}/>"Skills"</NavLink>
           <NavLink section="people"><Icon name={icons.users}/>"People"</NavLink>
@@ -54,6 +56,20 @@ view NavLink(section: Str, children: view()) {
   <a href="/{section}" aria-current={if router.segments().first() == section { "page" }}>
     children()
   </a>
+}
+
+view QueueLink() {
+  live listed = Server.queue.list()
+
+  <NavLink section="queue">
+    <Icon name={icons.eye}/>
+    <span>
+      "Queue"
+      if @listed is some(waiting) and not waiting.is_empty() {
+        " " <span class="count">"{waiting.size}"</span>
+      }
+    </span>
+  </NavLink>
 }
 
 view AccountMenu(me: Me) {

@@ -1,0 +1,6 @@
+.queue { display: grid; gap: .75rem; padding: 0; list-style: none }
+.queue > li { display: flex; flex-wrap: wrap; align-items: center; gap: .75rem 1rem; padding-block: 1rem }
+.queue button { margin-inline-start: auto }
+.about { flex: 1 1 14rem }
+.about h2 { font-size: 1.2rem }
+.message { font-style: italic }

@@ -1,7 +1,8 @@
 import test_tabs { css, open_tab }
-import server/scenarios { becomes_true }
-import ./account { join_by_form }
+import server/scenarios { becomes_true, wait }
+import ./account { join_by_form, joined }
 import ./main { play }
+import ./queue { assistant, watch }
 import ./skills { new_skill }
 
 with scenarios
@@ -17,5 +18,67 @@ test "someone who joins gets a checklist, which follows the instructor's list" w
     expect tab.texts(css(".skill .badge")) == ["Unstarted", "Unstarted"]
     expect tab.texts(css(".gap")) == ["7-day gap", "No gap"]
     expect tab.is_visible("0 of 2 confirmed")
+  })
+}
+
+test "a checklist shows each skill's status, stamps and next step" with test_tabs {
+  play(() => {
+    (knots, rowing, splices) =
+      (new_skill("Knots", 2), new_skill("Rowing", 10), new_skill("Splices"))
+    (_, lea, ann, bo) = (new_skill("Anchoring"), joined("Lea"), assistant("Ann"), assistant("Bo"))
+    for skill_id in [knots, rowing] { watch(ann, lea, skill_id, :pass) }
+    watch(ann, joined("Kim"), splices, :pass)
+    wait(72h)
+    watch(bo, lea, knots, :pass)
+    watch(bo, lea, splices, :miss, "Tuck it three times.")
+
+    tab = lea.open_tab("/checklist")
+    expect tab.is_visible("1 of 4 confirmed") and tab.is_visible("“Tuck it three times.”")
+    expect tab.texts(css("[role=tab]")) == ["All 4", "Unstarted 2", "Seen once 1", "Confirmed 1"]
+    expect Status.all.map(it => tab.count(css(".progress-bar .is-{it.name}"))) == [2, 1, 1]
+    expect tab.texts(css(".skill .badge")) == ["Confirmed", "Seen once", "Unstarted", "Unstarted"]
+    expect tab.texts(css(".given .signer")) == ["Ann", "Bo", "Ann"]
+    expect tab.texts(css(".stamp small")) == ["Mar 1", "Mar 4", "Mar 1", "from Mar 11"]
+    expect tab.texts(css(".next-step")) == [
+      "Seen by two people, 3 days apart.",
+      "A second showing counts from Mar 11, 2027, with someone other than Ann. That's in 7 days.",
+      "Bo recorded a miss on Mar 4, 2027, so it takes two new passes.",
+      "A first showing counts on any day.",
+    ]
+    expect not tab.is_visible("Ask to be watched for Knots")
+
+    tab.click("Seen once 1")
+    expect tab.texts(css(".skill h2")) == ["Rowing"]
+    expect (tab.attribute(css(".rail > div"), "style") else "").contains("30%")
+  })
+}
+
+test "a request that's made ahead joins the queue on its day, with no reload" with test_tabs {
+  play(() => {
+    lea = joined("Lea")
+    watch(assistant("Ann"), lea, new_skill("Knots", 1), :pass)
+    wait(14h + 55m)
+    tab = lea.open_tab("/checklist")
+    tab.click("Ask ahead for Knots")
+    expect tab.has_text(css("dialog"), "Assistants will see this from Mar 2, 2027")
+    tab.click("Ask")
+    expect tab.is_visible("Queued for Mar 2")
+      and tab.has_text(css(".next-step"), "That's in 1 day.")
+    wait(6m)
+    expect tab.is_visible("In the queue") and tab.has_text(css(".next-step"), "The wait is over.")
+  })
+}
+
+test "a skill's details have every note, newest first" with test_tabs {
+  play(() => {
+    (knots, lea) = (new_skill("Knots"), joined("Lea"))
+    watch(assistant("Ann"), lea, knots, :miss, "It slipped.")
+    wait(24h)
+    watch(assistant("Bo"), lea, knots, :pass, "It held.")
+    tab = lea.open_tab("/checklist")
+    tab.click("Details of Knots")
+    expect tab.texts(css(".history .row > *"))
+      == ["Pass", "Bo", "Mar 2, 2027", "Miss", "Ann", "Mar 1, 2027"]
+    expect tab.texts(css(".history p")) == ["It held.", "It slipped."]
   })
 }

@@ -1,5 +1,6 @@
 // Small views that several screens use.
 import icons { Icon }
+import ../../share/inputs { Verdict }
 import ../../share/status { Status }
 
 // An input and its label. If what's typed is refused, Stet puts the reason after the label, inside
@@ -28,6 +29,16 @@ pub view StatusBadge(status: Status) {
   <span class="badge" class.warning={status == :seen_once} class.success={status == :confirmed}>
     {status.label}
   </span>
+}
+
+pub view VerdictBadge(verdict: Verdict, is_withdrawn: Bool) {
+  if is_withdrawn {
+    <span class="badge">"Withdrawn {verdict.name}"</span>
+  } else if verdict == :pass {
+    <span class="badge success">"Pass"</span>
+  } else {
+    <span class="badge danger">"Miss"</span>
+  }
 }
 
 // Has a segment for each skill, with the furthest along first. Its figures are always given in

@@ -4,6 +4,7 @@
 .skill > footer { display: flex; flex-wrap: wrap; align-items: center; gap: .5rem; margin-top: auto }
 .next-step { color: var(--muted-foreground) }
 .is-seen_once .next-step { color: inherit }
+.advice { margin-top: -.6rem; font-style: italic }
 
 .track { display: grid; grid-template-columns: 7rem 1fr 7rem; align-items: start; min-height: 5.6rem; text-align: center }
 .track small { color: var(--muted-foreground) }

@@ -3,10 +3,13 @@ import icons { Icon }
 import locale
 import time { Date }
 import ../../src/checklist { Progress, Remark }
+import ./history_sheet { HistorySheet }
 import ./parts { StatusBadge }
 import ./wording
 
 pub view SkillCard(progress: Progress, today: Date, children: view()) {
+  var is_open = false
+
   <article class="card skill is-{progress.status.name}" aria-label={progress.skill.title}>
     <header>
       <h2>{progress.skill.title}</h2>
@@ -21,8 +24,23 @@ pub view SkillCard(progress: Progress, today: Date, children: view()) {
       <Stamp pass={progress.second_pass} title="Second pass" opens={progress.second_showing_from}/>
     </div>
     <p class="next-step">{next_step(progress, today)}</p>
-    <footer>children()</footer>
+    if progress.status == :unstarted and latest(progress.history) is some(miss) {
+      <p class="advice">"“{miss.note}”"</p>
+    }
+    <footer>
+      children()
+      <button
+        class="link end"
+        aria-label="Details of {progress.skill.title}"
+        on.click={@is_open = true}
+      >
+        "Details"
+      </button>
+    </footer>
   </article>
+  if @is_open {
+    <HistorySheet progress={progress} on.close={@is_open = false}/>
+  }
 }
 
 view Stamp(pass: Remark?, title: Str, opens: Date? = none) {
@@ -62,9 +80,11 @@ fn next_step(progress: Progress, today: Date) -> Text {
 // An unstarted skill has no standing pass, so the latest observation that counts can only be a
 // miss.
 fn first_step(history: [Remark]) -> Text {
-  match history.first_where(it => not it.is_withdrawn) {
+  match latest(history) {
     some(miss) =>
       "{miss.observer} recorded a miss on {locale.date(miss.day)}, so it takes two new passes."
     none => "A first showing counts on any day."
   }
 }
+
+fn latest(history: [Remark]) -> Remark? { history.first_where(it => not it.is_withdrawn) }

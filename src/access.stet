@@ -5,7 +5,7 @@ import server/backend { User }
 import server/private_rows { Reader }
 import ./roles { Role }
 import ./signoff
-import ./state { Request, State }
+import ./state { Entry, Request, State }
 
 pub fn may_observe(user: User) -> Bool { user.role >= Role.assistant.rank() }
 pub fn is_instructor(user: User) -> Bool { user.role >= Role.instructor.rank() }
@@ -96,4 +96,19 @@ pub fn request_to_answer(
   answerable(db, user, learner_id, skill_id, today) else fail calls.not_found(
     "That request isn't in your queue now. It may have been answered or canceled."
   )
+}
+
+pub data OwnEntry { learner_id: Text, entry: Entry }
+
+// Returns an observation that this user recorded.
+pub fn own_entry(db: State, user: User, id: Str) -> OwnEntry {
+  claim if succeeds { result.entry.observation.observer_id == user.id }
+
+  if db.entries.get(id) is some(stored)
+      and stored.read(private_rows.read_as(stored.owner)) is some(entry)
+      and entry.observation.observer_id == user.id {
+    return OwnEntry { learner_id: stored.owner, entry }
+  }
+
+  fail calls.not_found("That isn't one of your observations.")
 }

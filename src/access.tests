@@ -1,10 +1,11 @@
+import calls { Seen }
 import server/access_test { Customer }
 import server/scenarios { TestClient, anonymous }
 import server/two_worlds
 import ./account { joined, signed_in }
 import ./main { play }
 import ./people { invited }
-import ./queue { watch }
+import ./queue
 import ./requests
 import ./skills { new_skill }
 
@@ -37,7 +38,7 @@ test "only an instructor can tell what someone's email address is" with scenario
 // What a role may use comes after `except`, so that a route that's added later is refused too.
 const not_for_assistants = """
   /_calls/* except /_calls/account/* /_calls/reset/* /_calls/session /_calls/sign_out
-  /_calls/checklist/* /_calls/queue/* /_calls/requests/*
+  /_calls/checklist/* /_calls/queue/* /_calls/recorded/* /_calls/requests/*
   """
 
 // This is called for each of two users, on one server. If the test can't make an export work, it
@@ -48,12 +49,20 @@ fn set_up_users(name: Str) -> Customer {
   ((assistant, _), (leaver, leaver_id)) =
     (invited("assistant-{name}", :assistant), invited("left-{name}", :instructor))
   knots = instructor.send(Server.skills.list())[0].id
-  watch(assistant, user, knots, :miss, "{name} let it slip.")
+  for observer in [assistant, leaver] {
+    user.send(Server.requests.ask(knots, ""))
+    waiting = assistant.send(Server.queue.list()).last() else panic("they've just asked")
+    observer.send(Server.queue.record(Seen.of(waiting), :miss, "{name} let it slip."))
+  }
+
   user.send(Server.requests.ask(knots, "{name} is at the dock"))
   Customer {
     people: [user],
     staff: [copy instructor, copy assistant],  // They may see every user's data.
-    staff_only: ["/_calls/course/*", "/_calls/people/*", "/_calls/queue/*", "/_calls/skills/*"],
+    staff_only: [
+      "/_calls/course/*", "/_calls/people/*", "/_calls/queue/*", "/_calls/recorded/withdraw",
+      "/_calls/skills/*",
+    ],
     refused: [(signed_out, "/_calls/account/me"), (assistant, not_for_assistants)],
     leavers: [(leaver, instructor.new_call(Server.people.set_disabled(leaver_id, true)))],
   }

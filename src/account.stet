@@ -7,13 +7,14 @@ import ./access
 import ./account_mail
 import ./state { database, State }
 
-pub data Me { name: Text, may_observe: Bool, is_instructor: Bool }
+pub data Me { name: Text, may_observe: Bool, is_instructor: Bool, has_recorded: Bool }
 
 export query me(user: User, db: State) -> Me {
   Me {
     name: db.name_of(user.id),
     may_observe: access.may_observe(user),
     is_instructor: access.is_instructor(user),
+    has_recorded: db.entries.count_by(it => it.observer, user.id) > 0,
   }
 }
 

@@ -22,6 +22,7 @@ claim never uses private_rows.read_as except [
   access.reader,
   access.is_confirmed,
   access.answerable,
+  access.own_entry,
   state.State.rules,
 ]
 

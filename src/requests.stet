@@ -29,3 +29,8 @@ export mutation cancel(user: User, edit db: State, skill_id: Text) {
 pub fn cancel_all_by(edit db: State, learner_id: Str) {
   for key in db.requests.all().under(learner_id).keys() { db.requests.remove(key) }
 }
+
+// A skill can become confirmed with no showing, as when a miss is withdrawn.
+pub fn cancel_if_needless(edit db: State, learner_id: Str, skill_id: Str) {
+  if access.is_confirmed(db, learner_id, skill_id) { db.requests.remove((learner_id, skill_id)) }
+}

@@ -7,6 +7,7 @@ import ./checklist
 import ./course
 import ./people
 import ./queue
+import ./recorded
 import ./requests
 import ./reset
 import ./skills
@@ -26,6 +27,7 @@ pub fn add(edit router: backend.Router) {
   course.add_routes(edit router)
   people.add_routes(edit router)
   queue.add_routes(edit router)
+  recorded.add_routes(edit router)
   requests.add_routes(edit router)
   reset.add_routes(edit router)
   skills.add_routes(edit router)

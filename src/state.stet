@@ -23,8 +23,9 @@ pub SkillIndexes is store.Indexes<Text, Skill> {
   }
 }
 
-// A learner's request to be watched.
-pub data Request { asked_at: Moment, message: Message }
+// A learner's request to be watched. If a withdrawal has put it back, `put_back_from` is that
+// entry's id.
+pub data Request { asked_at: Moment, message: Message, put_back_from: Text? = none }
 
 // A saved observation. It keeps the request that it answered, so that withdrawing it can put that
 // back.
@@ -70,14 +71,14 @@ pub fn State.ordered_skills(self) -> List<(Text, Skill)> {
   @skills.all().to_list().sorted_by(((_, skill)) => skill.position)
 }
 
-// Returns the entries for one skill of the learner whom `reader` is for, oldest first.
-pub fn State.entries_for(self, reader: Reader, skill_id: Str) -> List<Entry> {
+// Returns the observations of one skill for the learner whom `reader` is for, oldest first.
+pub fn State.history(self, reader: Reader, skill_id: Str) -> List<Observation> {
   stored = @entries.all_with_key(it => it.history, (reader.owner, skill_id)).values()
-  stored.filter_map(row => copy row.read(reader))
+  stored.filter_map(row => copy row.read(reader)?.observation)
 }
 
-pub fn State.history(self, reader: Reader, skill_id: Str) -> List<Observation> {
-  @entries_for(reader, skill_id).map(entry => entry.observation)
+pub fn State.latest_entry_id(self, learner_and_skill: (Text, Text)) -> Text? {
+  @entries.all_with_key(it => it.history, learner_and_skill).keys().last()
 }
 
 pub const database = saved_state.Database<State>.new()
@@ -118,11 +119,7 @@ pub State is saved_state.Stored {
     proved require kept_skills
 
     own_requests = requests.all_changes(before.requests, (key, _, request) => {
-      (learner_id, skill_id) = key
-      request is none
-        or learner_id == tx.user_id
-        or before.entries_for(private_rows.read_as(learner_id), skill_id).last()?.answered
-          == request
+      request is none or key.0 == tx.user_id or is_put_back(before, after, key, request)
     })
 
     kept_requests =
@@ -141,11 +138,11 @@ pub State is saved_state.Stored {
       tx.keeps_rule("only observers record, in their own name and dated today", honestly_recorded)
     proved require kept_recording
 
-    of_someone_else = entries.all_new_values(
-      before.entries,
-      stored => (stored.owner, opened(stored).observation.observer_id),
-      ((learner_id, observer_id)) => learner_id != observer_id,
-    )
+    of_someone_else = entries.all_changes(before.entries, (_, earlier, stored) => {
+      (none, some(added)) = (earlier, stored) else return true
+      opened(added).observation.observer_id != added.owner
+    })
+
     kept_others = tx.keeps_rule("nobody records an observation of themselves", of_someone_else)
     proved require kept_others
 
@@ -171,7 +168,7 @@ pub State is saved_state.Stored {
   }
 }
 
-// Only the rules may use these two, since they look inside anyone's entries.
+// Only the rules may use these, since they look inside anyone's entries.
 fn opened(stored: Private<Entry>) -> Entry {
   stored.read(private_rows.read_as(stored.owner)) else panic("an owner can read their row")
 }
@@ -184,4 +181,15 @@ fn State.was_in_queue(self, added: Private<Entry>) -> Bool {
     and signoff.could_advance(
       history, skill.details.gap_days, observation.observer_id, observation.day,
     )
+}
+
+// Returns whether this change withdraws the observation that answered `request`.
+fn is_put_back(before: State, after: State, key: (Text, Text), request: Request?) -> Bool {
+  id = request?.put_back_from else return false
+  (some(was), some(stored)) = (before.entries.get(id), after.entries.get(id)) else return false
+  entry = opened(was)
+  (was.owner, entry.skill_id) == key
+    and entry.answered is some(answered)
+    and request == Request { ..answered, put_back_from: id }
+    and opened(stored).observation.is_withdrawn != entry.observation.is_withdrawn
 }

@@ -57,11 +57,20 @@ test "only an instructor changes the course" {
   expect not is_allowed(each("lea", "ann"), db => { db.course.zone = "Asia/Tokyo" })
 }
 
+fn withdraw_and_ask(edit db: State, learner_id: Str, message: Message) {
+  var entry = opened(db.entries.get("1") else panic("it's in the sample"))
+  entry.observation.is_withdrawn = true
+  db.entries.put("1", Private("lea", entry))
+  db.requests.put((learner_id, "knots"), Request { ..asking(message), put_back_from: "1" })
+}
+
 test "a request is the learner's own, or theirs put back" {
   expect is_allowed("max", db => db.requests.put(("max", "knots"), asking("")))
-  expect is_allowed("ann", db => db.requests.put(("lea", "knots"), asking("At the dock")))
-  (user_id, learner_id) = (each("ann", "ines"), each("lea", "max"))
-  expect not is_allowed(user_id, db => db.requests.put((learner_id, "knots"), asking("Forged")))
+  expect is_allowed("ann", db => withdraw_and_ask(edit db, "lea", "At the dock"))
+  expect not is_allowed("ann", db => withdraw_and_ask(edit db, "lea", "Forged"))
+  expect not is_allowed("ann", db => withdraw_and_ask(edit db, "max", "At the dock"))
+  unwithdrawn = Request { ..asking("At the dock"), put_back_from: each(none, "1") }
+  expect not is_allowed(each("ann", "ines"), db => db.requests.put(("lea", "knots"), unwithdrawn))
 }
 
 fn may_record(user_id: Str, learner_id: Str, entry: Entry) -> Bool {

@@ -9,6 +9,7 @@ import ./home_screen
 import ./layout { Layout }
 import ./people_screen
 import ./queue_screen
+import ./recorded_screen
 import ./reset_screens
 import ./sign_in { SignInForm }
 import ./skills_screen

@@ -37,6 +37,9 @@ pub view Shell(children: view()) in Layout {
       <a class="brand" href="/"><Icon name={icons.check_check}/>"Twice Seen"</a>
       <nav aria-label="Main">
         if @me.may_observe { <QueueLink/> }
+        if @me.may_observe or @me.has_recorded {
+          <NavLink section="recorded"><Icon name={icons.notebook_pen}/>"Recorded"</NavLink>
+        }
         if @me.is_instructor {
           <NavLink section="skills"><Icon name={icons.clipboard_list}/>"Skills"</NavLink>
           <NavLink section="people"><Icon name={icons.users}/>"People"</NavLink>

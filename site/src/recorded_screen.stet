@@ -1,0 +1,57 @@
+// An observer's own observations, which they can withdraw.
+import icons
+import locale
+import extra/data_table { DataTable }
+import widgets/dialog
+import ../../src/recorded { Recorded }
+import ./layout { Shell }
+import ./parts { Empty, Heading, VerdictBadge }
+
+view RecordedScreen() at "/recorded" in Shell {
+  live mine = await Server.recorded.mine()
+  live columns = [
+    data_table.column("learner", "Learner"),
+    data_table.column("skill", "Skill", filter: true, cell_class: "wrap"),
+    data_table.column("day", "Date"),
+    data_table.column("verdict", "Verdict", filter: true),
+    data_table.column("note", "Note", sortable: false, cell_class: "wrap"),
+    data_table.actions_column("Actions", width: 110),
+  ]
+  live table = data_table.table(@mine, it => it.id, @columns)
+
+  <Heading title="Recorded by you" lead="If one of these is wrong, withdraw it. Nobody else can."/>
+  if @mine.is_empty() {
+    <Empty icon={icons.notebook_pen} title="Nothing recorded yet">
+      "Each pass and miss that you record is kept here."
+    </Empty>
+    return
+  }
+  <DataTable table={@table} label="Your observations">
+    view cell(row, field) {
+      match field {
+        "day" => "{locale.date(row.day)}"
+        "verdict" => <VerdictBadge verdict={row.verdict} is_withdrawn={row.is_withdrawn}/>
+        "actions" => if not row.is_withdrawn { <WithdrawButton row={row}/> }
+        else => "{@table.cell_text(row, field)}"
+      }
+    }
+  </DataTable>
+}
+
+view WithdrawButton(row: Recorded) {
+  <button
+    class="ghost small"
+    aria-label="Withdraw the {row.verdict.name} for {row.learner}: {row.skill}"
+    on.click={
+      is_sure = await dialog.confirm(
+        "Withdraw this {row.verdict.name}?",
+        detail: "“{row.skill}” will be worked out for {row.learner} without it, and they'll see it marked as withdrawn. This can't be undone.",
+        accept: "Withdraw",
+        is_destructive: true,
+      )
+      if is_sure { await Server.recorded.withdraw(row.id) }
+    }
+  >
+    "Withdraw…"
+  </button>
+}

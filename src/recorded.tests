@@ -1,0 +1,106 @@
+import test_tabs { css }
+import server/scenarios { TestClient, wait }
+import ./account { joined, signed_in }
+import ./main { play }
+import ./people { invited }
+import ./queue { assistant, queue_of, statuses, watch }
+import ./requests { requested }
+import ./skills { new_skill }
+
+with scenarios
+
+pub fn newest_id(observer: TestClient) -> Text { observer.send(Server.recorded.mine())[0].id }
+
+pub fn withdraw_newest(observer: TestClient) {
+  observer.send(Server.recorded.withdraw(newest_id(observer)))
+}
+
+test "an observer sees just their own observations, and withdraws one" with test_tabs {
+  play(() => {
+    (knots, lea, ann) = (new_skill("Knots", 0), joined("Lea"), assistant("Ann"))
+    watch(ann, lea, knots, :miss, "It slipped.")
+    watch(ann, lea, knots, :pass, "It held.")
+    watch(assistant("Bo"), lea, knots, :pass)
+    tab = ann.open_tab("/recorded")
+    tab.click("Withdraw the pass for Lea: Knots")
+    tab.click("Withdraw")
+    expect tab.texts(css("tbody tr > *")).join("|")
+      == "Lea|Knots|Mar 1, 2027|Withdrawn pass|It held.||Lea|Knots|Mar 1, 2027|Miss|It slipped.|Withdraw…"
+
+    theirs = lea.open_tab("/checklist")
+    expect theirs.texts(css(".given .signer")) == ["Bo"] and statuses(lea) == [:seen_once]
+    theirs.click("Details of Knots")
+    expect theirs.texts(css(".history .badge")) == ["Pass", "Withdrawn pass", "Miss"]
+  })
+}
+
+test "nobody else can withdraw an observation, and its observer can only once" {
+  play(() => {
+    (lea, ann) = (joined("Lea"), assistant("Ann"))
+    watch(ann, lea, new_skill("Knots"), :miss)
+    withdrawing = Server.recorded.withdraw(newest_id(ann))
+    for other in [lea, assistant("Bo"), signed_in("instructor")] {
+      expect other.send(withdrawing) fails e and e.message == "That isn't one of your observations."
+    }
+
+    ann.send(withdrawing)
+    expect ann.send(withdrawing) fails e and e.message.contains("already withdrawn")
+  })
+}
+
+test "a slip that's withdrawn on the day puts the request back in its place" {
+  play(() => {
+    (knots, lea, ann) = (new_skill("Knots"), joined("Lea"), assistant("Ann"))
+    watch(ann, lea, knots, each(:pass, :miss))
+    wait(1m)
+    joined("Kim").send(Server.requests.ask(knots, ""))
+    withdraw_newest(ann)
+    expect queue_of(ann) == ["Lea: Knots", "Kim: Knots"]
+  })
+}
+
+test "a request doesn't come back on a later day, or once another observer has watched" {
+  play(() => {
+    (knots, lea, ann) = (new_skill("Knots"), joined("Lea"), assistant("Ann"))
+    watch(ann, lea, knots, :miss)
+    if each(true, false) { wait(24h) } else { watch(assistant("Bo"), lea, knots, :miss) }
+    withdraw_newest(ann)
+    expect requested(lea).is_empty()
+  })
+}
+
+test "a request doesn't come back for someone who has been disabled" {
+  play(() => {
+    ((lea, lea_id), ann) = (invited("Lea"), assistant("Ann"))
+    watch(ann, lea, new_skill("Knots"), :miss)
+    signed_in("instructor").send(Server.people.set_disabled(lea_id, true))
+    withdraw_newest(ann)
+    expect queue_of(ann).is_empty()
+  })
+}
+
+test "withdrawing a miss can confirm a skill, which ends its request" {
+  play(() => {
+    (knots, lea, bo) = (new_skill("Knots", 0), joined("Lea"), assistant("Bo"))
+    watch(assistant("Ann"), lea, knots, :pass)
+    watch(bo, lea, knots, :miss)
+    watch(assistant("Cy"), lea, knots, :pass)
+    lea.send(Server.requests.ask(knots, ""))
+    withdraw_newest(bo)
+    expect statuses(lea) == [:confirmed] and requested(lea).is_empty()
+  })
+}
+
+test "a demoted observer's pass counts until they withdraw it" with test_tabs {
+  play(() => {
+    (lea, (ann, ann_id)) = (joined("Lea"), invited("Ann", :assistant))
+    watch(ann, lea, new_skill("Knots"), :pass)
+    signed_in("instructor").send(Server.people.set_role(ann_id, :learner))
+    expect statuses(lea) == [:seen_once]
+    expect queue_of(ann) fails e and e.kind is :forbidden
+
+    tab = ann.open_tab("/")
+    for target in ["Recorded", "Withdraw the pass for Lea: Knots", "Withdraw"] { tab.click(target) }
+    expect statuses(lea) == [:unstarted]
+  })
+}

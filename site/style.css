@@ -30,6 +30,7 @@ dialog h2 { font-size: 1.4rem }
 .criteria h3 { font: 600 .85rem var(--font-sans); color: var(--muted-foreground) }
 .criteria ul { margin: .35rem 0 0; padding-inline-start: 1.1rem; list-style: disc }
 .count { padding: 0 .45em; border-radius: 1em; background: var(--primary); color: var(--primary-foreground); font-size: .85em }
+.email { display: block; font-weight: 400 }
 .badge { flex: none }
 .progress-bar { display: flex; gap: 2px; height: .6rem; overflow: hidden; border-radius: .3rem }
 .progress-bar > span { flex: 1; background: var(--stage) }

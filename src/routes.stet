@@ -5,6 +5,7 @@ import ./account
 import ./account_mail
 import ./checklist
 import ./course
+import ./overview
 import ./people
 import ./queue
 import ./recorded
@@ -25,6 +26,7 @@ pub fn add(edit router: backend.Router) {
   account.add_routes(edit router)
   checklist.add_routes(edit router)
   course.add_routes(edit router)
+  overview.add_routes(edit router)
   people.add_routes(edit router)
   queue.add_routes(edit router)
   recorded.add_routes(edit router)

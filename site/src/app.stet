@@ -4,9 +4,11 @@ import calls { CallError }
 import site
 import ./account_screen
 import ./checklist_screen
+import ./class_screen
 import ./course_screen
 import ./home_screen
 import ./layout { Layout }
+import ./learner_screen
 import ./people_screen
 import ./queue_screen
 import ./recorded_screen

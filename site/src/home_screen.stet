@@ -8,7 +8,7 @@ view HomeScreen() at "/" in Shell {
 
   task forward {
     router.replace(
-      if @me.is_instructor { "/skills" } else if @me.may_observe { "/queue" } else { "/checklist" }
+      if @me.is_instructor { "/class" } else if @me.may_observe { "/queue" } else { "/checklist" }
     )
   }
 }

@@ -5,6 +5,7 @@ import router
 import widgets/dialog
 import widgets/menus
 import widgets/toasts
+import widgets/tooltips
 import ../../src/account { Me }
 import ../../src/queue
 import ./sign_in { SignInAgain }
@@ -36,6 +37,9 @@ pub view Shell(children: view()) in Layout {
     <header>
       <a class="brand" href="/"><Icon name={icons.check_check}/>"Twice Seen"</a>
       <nav aria-label="Main">
+        if @me.is_instructor {
+          <NavLink section="class"><Icon name={icons.layout_grid}/>"Class"</NavLink>
+        }
         if @me.may_observe { <QueueLink/> }
         if @me.may_observe or @me.has_recorded {
           <NavLink section="recorded"><Icon name={icons.notebook_pen}/>"Recorded"</NavLink>
@@ -53,6 +57,7 @@ pub view Shell(children: view()) in Layout {
   </div>
   <dialog.ConfirmDialog/>
   <toasts.ToastList/>
+  <tooltips.Tooltips/>
 }
 
 view NavLink(section: Str, children: view()) {

@@ -1,0 +1,42 @@
+// The instructor's overview of everyone's progress.
+import icons
+import ../../share/status { Status }
+import ../../src/overview { Overview }
+import ./class_table { ClassTable }
+import ./layout { Shell }
+import ./parts { Empty, Heading }
+
+view ClassScreen() at "/class" in Shell {
+  live everyone = await Server.overview.whole_class()
+
+  <Heading
+    title={@everyone.course}
+    lead="Where everyone stands. Open a learner to read their notes."
+  />
+  if @everyone.skills.is_empty() {
+    <Empty icon={icons.clipboard_list} title="Set up your course">
+      <a href="/course">"Name it and choose its time zone"</a> ", "
+      <a href="/skills">"list its skills"</a> ", and "
+      <a href="/people">"invite your assistants"</a> "."
+    </Empty>
+  } else if @everyone.learners.is_empty() {
+    <Empty icon={icons.users} title="No learners yet">
+      "Give them this site's address, or " <a href="/people">"invite them"</a> "."
+    </Empty>
+  } else {
+    <Totals everyone={@everyone}/>
+    <ClassTable everyone={@everyone}/>
+  }
+}
+
+view Totals(everyone: Overview) {
+  live finished = everyone.learners.count(it => it.confirmed == everyone.skills.size)
+
+  <dl class="stats">
+    <div><dt>"Learners finished"</dt><dd>"{@finished} of {everyone.learners.size}"</dd></div>
+    for status in Status.all.reversed() {
+      total = everyone.learners.sum(learner => learner.statuses.count(it => it == status))
+      <div><dt>{status.label}</dt><dd>{total.with_commas()}</dd></div>
+    }
+  </dl>
+}

@@ -1,0 +1,59 @@
+import test_tabs { css }
+import server/scenarios { becomes_true }
+import ./account { joined, signed_in }
+import ./main { play }
+import ./people { invited }
+import ./queue { assistant, watch }
+import ./skills { new_skill }
+
+with scenarios
+
+test "a new course tells its instructor what to do next" with test_tabs {
+  play(() => {
+    tab = signed_in("instructor").open_tab("/")
+    expect tab.is_visible("Set up your course")
+    _ = new_skill("Knots")
+    expect becomes_true(5s, () => tab.is_visible("No learners yet"))
+  })
+}
+
+test "the overview has each learner's statuses and the totals, and opens a checklist"
+    with test_tabs {
+  play(() => {
+    (knots, rowing, instructor) =
+      (new_skill("Knots", 0), new_skill("Rowing", 0), signed_in("instructor"))
+    (lea, kim, ann, bo) = (joined("lea"), joined("kim"), assistant("ann"), assistant("bo"))
+    for observer in [ann, bo] {
+      for skill_id in [knots, rowing] { watch(observer, lea, skill_id, :pass) }
+      watch(observer, kim, rowing, :pass)
+    }
+
+    // Ann is learning too. Someone who has left, or hasn't accepted, isn't.
+    watch(bo, ann, knots, :pass)
+    instructor.send(Server.people.set_disabled(invited("gone").1, true))
+    instructor.send(Server.people.invite("new", "new@example.com", :learner))
+
+    tab = instructor.open_tab("/class")
+    expect tab.texts(css(".stats dt"))
+      == ["Learners finished", "Confirmed", "Seen once", "Unstarted"]
+    expect tab.texts(css(".stats dd")) == ["1 of 3", "3", "1", "2"]
+    expect tab.texts(css("tbody a")) == ["ann", "kim", "lea"]
+    expect tab.texts(css("tbody tr > :nth-child(2)")) == ["0 of 2", "1 of 2", "2 of 2"]
+    expect tab.texts(css("tr:has([data-tip='Knots: Seen once']) a")) == ["ann"]
+    expect tab.texts(css("tr:has([data-tip='Knots: Confirmed']) a")) == ["lea"]
+    expect tab.texts(css("tr:has(:nth-child(4) > .is-confirmed) a")) == ["kim", "lea"]
+
+    tab.click("kim")
+    expect tab.texts(css(".skill .badge")) == ["Unstarted", "Confirmed"]
+  })
+}
+
+test "only an instructor sees the class, or someone else's checklist" {
+  play(() => {
+    lea_id = invited("Lea").1
+    for other in [joined("Kim"), assistant("Ann")] {
+      expect other.send(Server.overview.whole_class()) fails e and e.kind is :forbidden
+      expect other.send(Server.overview.checklist_of(lea_id)) fails e and e.kind is :forbidden
+    }
+  })
+}

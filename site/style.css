@@ -6,7 +6,7 @@
   --font-heading: "Iowan Old Style", Charter, Georgia, "Liberation Serif", serif;
   --font-size: 15px;
   --radius: 10px;
-  --paper: light-dark(#f8f5ef, #141311);
+  --background: light-dark(#faf7f2, #141311);
   --unstarted: light-dark(#d3cdc2, #4a463f);
   --seen-once: light-dark(#c27a0a, #e7ab45);
   --confirmed: light-dark(#1f7f50, #58c28b);
@@ -17,9 +17,9 @@
 .is-seen_once { --stage: var(--seen-once) }
 .is-confirmed { --stage: var(--confirmed) }
 
-body { background: var(--paper) }
 h1 { font-size: 2rem }
 h1, h2, h3, p, li { overflow-wrap: anywhere }
+h2 { font-family: var(--font-heading); letter-spacing: 0 }
 dialog h2 { font-size: 1.4rem }
 .brand { font-family: var(--font-heading); font-size: 1.25rem }
 .short-form { max-width: 30rem }
@@ -31,9 +31,15 @@ dialog h2 { font-size: 1.4rem }
 .criteria ul { margin: .35rem 0 0; padding-inline-start: 1.1rem; list-style: disc }
 .count { padding: 0 .45em; border-radius: 1em; background: var(--primary); color: var(--primary-foreground); font-size: .85em }
 .email { display: block; font-weight: 400 }
+.stats { margin-bottom: 2rem }
 .badge { flex: none }
 .progress-bar { display: flex; gap: 2px; height: .6rem; overflow: hidden; border-radius: .3rem }
 .progress-bar > span { flex: 1; background: var(--stage) }
+
+/* Skills' titles wrap, so that more of their columns fit. */
+.class-table tr > :nth-child(n + 3) { min-width: 5.5rem; padding-inline: .4rem; text-align: center }
+.class-table thead th:nth-child(n + 3), .class-table thead th:nth-child(n + 3) * { justify-content: center; white-space: normal; line-height: 1.2 }
+.class-table thead th { padding-block: .5rem; vertical-align: bottom }
 
 .sign-in { width: 100%; max-width: 24rem; margin-inline: auto }
 .signed-out { visibility: hidden }

@@ -35,7 +35,7 @@ test "the overview has each learner's statuses and the totals, and opens a check
 
     tab = instructor.open_tab("/class")
     expect tab.texts(css(".stats dt"))
-      == ["Learners finished", "Confirmed", "Seen once", "Unstarted"]
+      == ["Learners finished", "Skills confirmed", "Skills seen once", "Skills unstarted"]
     expect tab.texts(css(".stats dd")) == ["1 of 3", "3", "1", "2"]
     expect tab.texts(css("tbody a")) == ["ann", "kim", "lea"]
     expect tab.texts(css("tbody tr > :nth-child(2)")) == ["0 of 2", "1 of 2", "2 of 2"]

@@ -25,7 +25,7 @@ test "an observer sees just their own observations, and withdraws one" with test
     tab.click("Withdraw the pass for Lea: Knots")
     tab.click("Withdraw")
     expect tab.texts(css("tbody tr > *")).join("|")
-      == "Lea|Knots|Mar 1, 2027|Withdrawn pass|It held.||Lea|Knots|Mar 1, 2027|Miss|It slipped.|Withdraw…"
+      == "Lea|Knots|Mar 1, 2027|Withdrawn pass|It held.||Lea|Knots|Mar 1, 2027|Miss|It slipped.|Withdraw"
 
     theirs = lea.open_tab("/checklist")
     expect theirs.texts(css(".given .signer")) == ["Bo"] and statuses(lea) == [:seen_once]

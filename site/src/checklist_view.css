@@ -1,2 +1,2 @@
 .summary { display: grid; gap: .5rem }
-.tally { font: 600 1.25rem var(--font-heading) }
+.tally { margin: 0; font: 600 1.25rem var(--font-heading) }

@@ -36,7 +36,7 @@ view Totals(everyone: Overview) {
     <div><dt>"Learners finished"</dt><dd>"{@finished} of {everyone.learners.size}"</dd></div>
     for status in Status.all.reversed() {
       total = everyone.learners.sum(learner => learner.statuses.count(it => it == status))
-      <div><dt>{status.label}</dt><dd>{total.with_commas()}</dd></div>
+      <div><dt>"Skills {status.label.lower_ascii()}"</dt><dd>{total.with_commas()}</dd></div>
     }
   </dl>
 }

@@ -19,7 +19,7 @@ pub view ClassTable(everyone: Overview) {
           data-tip="{everyone.skills[at].title}: {status.label}"
         />
       } else if field == "name" {
-        <a class="row-link" href="/class/{learner.id}">{learner.name}</a>
+        <a href="/class/{learner.id}">{learner.name}</a>
         <small class="muted email wide-only">{learner.email}</small>
       } else {
         "{learner.confirmed} of {learner.statuses.size}"

@@ -2,5 +2,6 @@
 .queue > li { display: flex; flex-wrap: wrap; align-items: center; gap: .75rem 1rem; padding-block: 1rem }
 .queue button { margin-inline-start: auto }
 .about { flex: 1 1 14rem }
-.about h2 { font-size: 1.2rem }
+.about > * { margin: .1rem 0 }
+.about h2 { font-size: 1.25rem }
 .message { font-style: italic }

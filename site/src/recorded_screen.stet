@@ -52,6 +52,6 @@ view WithdrawButton(row: Recorded) {
       if is_sure { await Server.recorded.withdraw(row.id) }
     }
   >
-    "Withdraw…"
+    "Withdraw"
   </button>
 }

@@ -1,12 +1,13 @@
-.skill { display: flex; flex-direction: column; gap: 1rem }
+.skill { display: flex; flex-direction: column; gap: .75rem }
+.skill > :is(header, div, p) { margin: 0 }
 .skill > header { display: flex; flex-wrap: nowrap; align-items: start; justify-content: space-between; gap: .75rem }
-.skill > header h2 { font-size: 1.2rem }
+.skill > header h2 { font-size: 1.25rem; margin: 0 }
 .skill > footer { display: flex; flex-wrap: wrap; align-items: center; gap: .5rem; margin-top: auto }
 .next-step { color: var(--muted-foreground) }
 .is-seen_once .next-step { color: inherit }
-.advice { margin-top: -.6rem; font-style: italic }
+.advice { font-style: italic }
 
-.track { display: grid; grid-template-columns: 7rem 1fr 7rem; align-items: start; min-height: 5.6rem; text-align: center }
+.track { display: grid; grid-template-columns: 7rem 1fr 7rem; align-items: start; text-align: center }
 .track small { color: var(--muted-foreground) }
 .gap { display: grid; gap: .1rem; margin-inline: -1.6rem }
 .rail { height: 4px; border-radius: 2px; background: var(--border) }

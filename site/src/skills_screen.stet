@@ -35,7 +35,6 @@ view SkillsScreen() at "/skills" in Shell {
     </Empty>
   } else {
     <Sortable
-      class="skill-list"
       items={@shown}
       id={skill => skill.id}
       name={skill => skill.details.title}
@@ -68,7 +67,9 @@ view SkillRow(skill: ListedSkill, on.open) {
   <div class="skill-row">
     <div>
       <h2>{@title}</h2>
-      <p class="muted">{skill.details.criteria}</p>
+      <p class="muted">
+        {skill.details.criteria.lines().filter(it => not it.is_blank()).join(" · ")}
+      </p>
     </div>
     <span class="badge">{wording.gap(skill.details.gap_days)}</span>
     <button class="ghost small" aria-label="Edit {@title}" on.click={on.open()}>"Edit"</button>

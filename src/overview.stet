@@ -1,6 +1,7 @@
 // What an instructor sees of the whole class.
 import calls
 import fields
+import time { Date }
 import server/backend { Now, Staff, User }
 import server/members { Member }
 import ../share/status { Status }
@@ -8,7 +9,7 @@ import ./access
 import ./checklist { Checklist }
 import ./roles { Role }
 import ./signoff
-import ./state { database, State }
+import ./state { database, Request, State }
 
 pub data SkillColumn { key id: Text, title: Text }
 
@@ -66,4 +67,44 @@ fn learner_row(db: State, user: User, member: Member) -> LearnerRow {
     confirmed: statuses.count(it => it == :confirmed),
     statuses,
   }
+}
+
+// ## The backlog
+
+// `observers` are the names of those who have it in their queue. `not_before` is the day that its
+// gap ends, if that's still to come.
+pub data OpenRequest {
+  id: Text,
+  learner: Text,
+  skill: Text,
+  asked_at: Moment,
+  observers: List<Text>,
+  not_before: Date?,
+}
+
+pub OpenRequest is fields.Fields
+
+export query backlog(staff: Staff, now: Now) -> List<OpenRequest> {
+  (db, user) = (database.state(), User.of_staff(staff))
+  today = db.today(now)
+  observer_ids = active_members().filter(it => it.role >= Role.assistant.rank()).map(it => it.id)
+
+  db.requests.all().to_list().map(((key, request)) => {
+    (learner_id, skill_id) = key
+    skill = db.skill(skill_id).details
+    history = db.history(access.reader(user, learner_id), skill_id)
+    opens = signoff.second_showing_from(history, skill.gap_days)
+    OpenRequest {
+      id: "{learner_id}/{skill_id}",
+      learner: db.name_of(learner_id),
+      skill: skill.title,
+      asked_at: request.asked_at,
+      observers: observer_ids
+        .filter(
+          id => id != learner_id and signoff.could_advance(history, skill.gap_days, id, today)
+        )
+        .map(id => db.name_of(id)),
+      not_before: if opens is some(day) and day > today { day } else { none },
+    }
+  })
 }

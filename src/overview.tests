@@ -1,10 +1,11 @@
 import test_tabs { css }
-import server/scenarios { becomes_true }
+import server/scenarios { becomes_true, wait }
 import ./account { joined, signed_in }
 import ./main { play }
 import ./people { invited }
 import ./queue { assistant, watch }
 import ./skills { new_skill }
+import ./requests
 
 with scenarios
 
@@ -55,5 +56,25 @@ test "only an instructor sees the class, or someone else's checklist" {
       expect other.send(Server.overview.whole_class()) fails e and e.kind is :forbidden
       expect other.send(Server.overview.checklist_of(lea_id)) fails e and e.kind is :forbidden
     }
+  })
+}
+
+test "the backlog says who can watch each request, and when nobody can" with test_tabs {
+  play(() => {
+    (knots, rowing, instructor) =
+      (new_skill("Knots", 0), new_skill("Rowing"), signed_in("instructor"))
+    (lea, ann) = (joined("Lea"), assistant("Ann"))
+    watch(ann, lea, rowing, :pass)
+    watch(instructor, ann, knots, :pass)
+    for (learner, skill_id) in [(lea, rowing), (ann, knots), (lea, knots)] {
+      learner.send(Server.requests.ask(skill_id, ""))
+      wait(1m)
+    }
+
+    tab = instructor.open_tab("/class")
+    expect tab.texts(css(".backlog tbody tr > :nth-child(1)")) == ["Lea", "Ann", "Lea"]
+    expect tab.texts(css(".backlog tbody tr > :nth-child(2)")) == ["Rowing", "Knots", "Knots"]
+    expect tab.texts(css(".backlog tbody tr > :nth-child(4)"))
+      == ["Not before Mar 8, 2027", "Needs another assistant", "Instructor or Ann"]
   })
 }

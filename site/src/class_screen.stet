@@ -2,12 +2,14 @@
 import icons
 import ../../share/status { Status }
 import ../../src/overview { Overview }
+import ./backlog_table { BacklogTable }
 import ./class_table { ClassTable }
 import ./layout { Shell }
 import ./parts { Empty, Heading }
 
 view ClassScreen() at "/class" in Shell {
   live everyone = await Server.overview.whole_class()
+  live backlog = await Server.overview.backlog()
 
   <Heading
     title={@everyone.course}
@@ -26,6 +28,7 @@ view ClassScreen() at "/class" in Shell {
   } else {
     <Totals everyone={@everyone}/>
     <ClassTable everyone={@everyone}/>
+    <BacklogTable requests={@backlog}/>
   }
 }
 

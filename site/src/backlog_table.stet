@@ -1,0 +1,39 @@
+// Every waiting request, with who could answer it. No queue shows one that nobody can.
+import locale
+import extra/data_table
+import widgets/relative_time { RelativeTime }
+import ../../src/overview { OpenRequest }
+
+pub view BacklogTable(requests: List<OpenRequest>) {
+  live columns = [
+    data_table.column("learner", "Learner"),
+    data_table.column("skill", "Skill", cell_class: "wrap"),
+    data_table.column("asked_at", "Asked"),
+    data_table.column("watchers", "Who can watch", cell_class: "wrap", has_data: false),
+  ]
+  live table = data_table.table(requests, it => it.id, @columns, default_sort: "asked_at")
+
+  <section class="backlog">
+    <h2>"All waiting requests"</h2>
+    <data_table.Table table={@table} label="Waiting requests" empty="Nobody is waiting.">
+      view cell(request, field) {
+        match field {
+          "asked_at" => <RelativeTime at={request.asked_at} is_past={true}/>
+          "watchers" => <Watchers request={request}/>
+          else => "{@table.cell_text(request, field)}"
+        }
+      }
+    </data_table.Table>
+    if @table.page_count > 1 { <data_table.Footer table={@table}/> }
+  </section>
+}
+
+view Watchers(request: OpenRequest) {
+  if request.not_before is some(day) {
+    <span class="muted">"Not before {locale.date(day)}"</span>
+  } else if request.observers.is_empty() {
+    <span class="badge danger">"Needs another assistant"</span>
+  } else {
+    "{locale.list(request.observers, :disjunction)}"
+  }
+}

@@ -7,10 +7,11 @@ import ./access
 import ./account_mail
 import ./state { database, State }
 
-pub data Me { name: Text, may_observe: Bool, is_instructor: Bool, has_recorded: Bool }
+pub data Me { id: Text, name: Text, may_observe: Bool, is_instructor: Bool, has_recorded: Bool }
 
 export query me(user: User, db: State) -> Me {
   Me {
+    id: user.id,
     name: db.name_of(user.id),
     may_observe: access.may_observe(user),
     is_instructor: access.is_instructor(user),

@@ -36,7 +36,7 @@ pub fn checklist_for(db: State, reader: Reader, now: Moment) -> Checklist {
   }
 }
 
-fn progress(db: State, reader: Reader, skill_id: Str, skill: SkillDetails) -> Progress {
+pub fn progress(db: State, reader: Reader, skill_id: Str, skill: SkillDetails) -> Progress {
   history = db.history(reader, skill_id)
   confirming = signoff.confirming_passes(history, skill.gap_days)
   first = if confirming is some((earlier, _)) { some(earlier) } else { signoff.first_pass(history) }

@@ -1,18 +1,60 @@
 // One learner's checklist, as an instructor sees it.
+import calls
+import widgets/dialog
+import ../../src/account
+import ../../src/checklist { Progress }
 import ../../src/overview
+import ../../src/spot_checks
 import ./checklist_view { ChecklistView }
 import ./layout { Shell }
-import ./parts { Heading }
+import ./parts { CriteriaList, Heading }
+import ./verdict_fields { VerdictFields }
 
 view LearnerScreen(id: Text) at "/class/{id}" in Shell {
   live theirs = await Server.overview.checklist_of(id)
+  live me = await Server.account.me()
 
   <Heading title={@theirs.learner} lead="Their checklist for {@theirs.course}.">
     <a class="button" href="/class">"Back to the class"</a>
   </Heading>
   <ChecklistView checklist={@theirs}>
     view buttons(progress) {
+      if id != @me.id {
+        <SpotCheck learner_id={id} learner={@theirs.learner} progress={progress}/>
+      }
       if progress.is_requested { <span class="status primary">"Has asked"</span> }
     }
   </ChecklistView>
+}
+
+view SpotCheck(learner_id: Str, learner: Str, progress: Progress) {
+  live decision = calls.deciding_on(progress)
+  var is_open = false
+
+  <button class="small" aria-label="Spot check {progress.skill.title}" on.click={@is_open = true}>
+    "Spot check"
+  </button>
+  if not @is_open { return }
+  <dialog.AlertDialog aria-label="Record a spot check" on.close={@is_open = false}>
+    <form
+      data-never-store=""
+      on.submit={
+        await Server.spot_checks.record(learner_id, @decision.seen, form)
+        @is_open = false
+      }
+    >
+      <hgroup>
+        <h2>{progress.skill.title}</h2>
+        <p>
+          "A spot check of {learner} counts like any observation. A miss starts the skill again, even if it's confirmed."
+        </p>
+      </hgroup>
+      <CriteriaList criteria={progress.skill.criteria}/>
+      <VerdictFields/>
+      <footer>
+        <button type="button" on.click={@is_open = false}>"Cancel"</button>
+        <button class="primary">"Record"</button>
+      </footer>
+    </form>
+  </dialog.AlertDialog>
 }

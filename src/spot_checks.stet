@@ -1,0 +1,32 @@
+// An instructor's observation that needs no request, as to see that a confirmed skill has lasted.
+import calls { Seen }
+import server/backend { Staff, Tx, User }
+import server/private_rows { Private }
+import ../share/inputs { Note, Verdict }
+import ./access
+import ./checklist { Progress }
+import ./signoff { Observation }
+import ./state { Entry, State }
+
+export mutation record(
+  staff: Staff,
+  edit db: State,
+  edit tx: Tx,
+  learner_id: Text,
+  seen: Seen<Progress>,
+  verdict: Verdict,
+  note: Note,
+) {
+  (user, skill_id, day) = (User.of_staff(staff), seen.value.skill_id, db.today(tx.now))
+  access.check_is_someone_else(user, learner_id)
+  if not db.names.has(learner_id) { fail calls.not_found("There's no such person.") }
+  reader = access.reader(user, learner_id)
+  seen.check_unchanged(checklist.progress(db, reader, skill_id, db.skill(skill_id).details))
+
+  // A request that's waiting for another day or another observer stays.
+  answered = access.answerable(db, user, learner_id, skill_id, day)?.request
+  if answered is not none { db.requests.remove((learner_id, skill_id)) }
+
+  observation = Observation { observer_id: user.id, verdict, note, day }
+  db.entries.insert(tx.new_id(), Private(learner_id, Entry { skill_id, observation, answered }))
+}

@@ -1,0 +1,67 @@
+import test_tabs
+import server/scenarios
+import ./account { signed_in }
+import ./main { play }
+import ./overview
+import ./people { id_of, invited }
+import ./queue { assistant, fill_in, statuses, watch }
+import ./recorded { withdraw_newest }
+import ./requests { requested }
+import ./skills { new_skill }
+
+with scenarios
+
+fn first_skill_of(learner_id: Str) -> Seen<Progress> {
+  Seen.of(signed_in("instructor").send(Server.overview.checklist_of(learner_id)).skills[0])
+}
+
+fn spot_check(learner_id: Str, seen: Seen<Progress>, verdict: Verdict) {
+  signed_in("instructor").send(Server.spot_checks.record(learner_id, seen, verdict, "Seen."))
+}
+
+test "a missed spot check undoes a confirmed skill, unless it's withdrawn" with test_tabs {
+  play(() => {
+    (knots, (lea, lea_id), instructor) =
+      (new_skill("Knots", 0), invited("Lea"), signed_in("instructor"))
+    for name in ["Ann", "Bo"] { watch(assistant(name), lea, knots, :pass) }
+    tab = instructor.open_tab("/class/{lea_id}")
+    tab.click("Spot check Knots")
+    fill_in(tab, "Miss", "It slipped.")
+    tab.click("Record")
+    expect tab.is_visible("0 of 1 confirmed") and statuses(lea) == [:unstarted]
+    withdraw_newest(instructor)
+    expect statuses(lea) == [:confirmed] and requested(lea).is_empty()
+  })
+}
+
+test "a spot check only answers a request that's in the instructor's queue" {
+  play(() => {
+    (knots, (lea, lea_id)) = (new_skill("Knots", 0), invited("Lea"))
+    for requests_left in [0, 1] {
+      lea.send(Server.requests.ask(knots, ""))
+      spot_check(lea_id, first_skill_of(lea_id), :pass)
+      expect statuses(lea) == [:seen_once] and requested(lea).size == requests_left
+    }
+  })
+}
+
+test "a spot check from a screen that's out of date is refused" {
+  play(() => {
+    (knots, (lea, lea_id)) = (new_skill("Knots"), invited("Lea"))
+    stale = first_skill_of(lea_id)
+    watch(assistant("Ann"), lea, knots, :pass)
+    expect spot_check(lea_id, stale, :miss) fails e and e.code == "changed_elsewhere"
+  })
+}
+
+test "an instructor can't spot check themselves, and an assistant can't spot check anyone"
+    with test_tabs {
+  play(() => {
+    (_, instructor) = (new_skill("Knots"), signed_in("instructor"))
+    id = id_of(instructor, "instructor")
+    expect not instructor.open_tab("/class/{id}").is_visible("Spot check Knots")
+    passing = Server.spot_checks.record(id, first_skill_of(id), :pass, "Good.")
+    expect instructor.send(passing) fails e and e.message.contains("of yourself")
+    expect assistant("Ann").send(passing) fails e and e.kind is :forbidden
+  })
+}

@@ -37,8 +37,8 @@ pub fn check_may_observe(user: User) {
   }
 }
 
-pub fn check_is_someone_else(user: User, learner_id: Str) {
-  if user.id == learner_id {
+pub fn check_is_someone_else(observer_id: Str, learner_id: Str) {
+  if observer_id == learner_id {
     fail calls.forbidden("You can't record an observation of yourself.")
   }
 }
@@ -92,7 +92,7 @@ pub fn request_to_answer(
   today: Date,
 ) -> Answerable {
   check_may_observe(user)
-  check_is_someone_else(user, learner_id)
+  check_is_someone_else(user.id, learner_id)
   answerable(db, user, learner_id, skill_id, today) else fail calls.not_found(
     "That request isn't in your queue now. It may have been answered or canceled."
   )

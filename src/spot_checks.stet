@@ -18,7 +18,7 @@ export mutation record(
   note: Note,
 ) {
   (user, skill_id, day) = (User.of_staff(staff), seen.value.skill_id, db.today(tx.now))
-  access.check_is_someone_else(user, learner_id)
+  access.check_is_someone_else(tx.user_id, learner_id)
   if not db.names.has(learner_id) { fail calls.not_found("There's no such person.") }
   reader = access.reader(user, learner_id)
   seen.check_unchanged(checklist.progress(db, reader, skill_id, db.skill(skill_id).details))
@@ -27,6 +27,6 @@ export mutation record(
   answered = access.answerable(db, user, learner_id, skill_id, day)?.request
   if answered is not none { db.requests.remove((learner_id, skill_id)) }
 
-  observation = Observation { observer_id: user.id, verdict, note, day }
+  observation = Observation { observer_id: tx.user_id, verdict, note, day }
   db.entries.insert(tx.new_id(), Private(learner_id, Entry { skill_id, observation, answered }))
 }

@@ -30,7 +30,11 @@ pub fn cancel_all_by(edit db: State, learner_id: Str) {
   for key in db.requests.all().under(learner_id).keys() { db.requests.remove(key) }
 }
 
-// A skill can become confirmed with no showing, as when a miss is withdrawn.
-pub fn cancel_if_needless(edit db: State, learner_id: Str, skill_id: Str) {
-  if access.is_confirmed(db, learner_id, skill_id) { db.requests.remove((learner_id, skill_id)) }
+// A skill can become confirmed with no showing, when a miss is withdrawn or its gap is shortened.
+pub fn cancel_needless(edit db: State, skill_id: Str) {
+  for (learner_id, asked_for) in db.requests.all().keys() {
+    if asked_for == skill_id and access.is_confirmed(db, learner_id, skill_id) {
+      db.requests.remove((learner_id, skill_id))
+    }
+  }
 }

@@ -1,8 +1,11 @@
 // The instructor's list of skills.
 import calls { Edit }
 import unicode
-import server/backend { Staff, Tx }
-import ../share/inputs { SkillDetails }
+import server/backend { Staff, Tx, User }
+import ../share/inputs { GapDays, SkillDetails }
+import ./access
+import ./requests
+import ./signoff
 import ./state { Skill, State }
 
 pub data ListedSkill { key id: Text, details: SkillDetails }
@@ -28,7 +31,25 @@ export mutation update(
   details = change.over(skill.details)
   check_title_is_free(db, id, details.title)
   db.skills.put(id, Skill { ..skill, details })
+  requests.cancel_needless(edit db, id)
   details
+}
+
+// How many people would gain a skill's confirmation if its gap were changed, and how many lose it.
+pub data GapEffect { gained: Int = 0, lost: Int = 0 }
+
+export query effect_of_gap(staff: Staff, db: State, id: Text, gap_days: GapDays) -> GapEffect {
+  saved_gap = db.skill(id).details.gap_days
+  var effect = GapEffect {}
+  for learner_id in db.names.all().keys() {
+    history = db.history(access.reader(User.of_staff(staff), learner_id), id)
+    is_confirmed = signoff.status_of(history, saved_gap) == :confirmed
+    would_be = signoff.status_of(history, gap_days) == :confirmed
+    if would_be and not is_confirmed { effect.gained += 1 }
+    if is_confirmed and not would_be { effect.lost += 1 }
+  }
+
+  effect
 }
 
 // Puts a skill before another, or at the end if `before` is none.

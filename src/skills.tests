@@ -3,6 +3,8 @@ import server/scenarios
 import ../share/inputs { GapDays, SkillTitle }
 import ./account { joined, signed_in }
 import ./main { play }
+import ./queue { assistant, statuses, watch }
+import ./requests { requested }
 
 with scenarios
 
@@ -78,5 +80,28 @@ test "skills stay in the order that they're put in" with test_tabs {
     _ = new_skill("Rowing")
     tab.reload()
     expect titles(tab) == ["Splices", "Knots", "Anchoring", "Rowing"]
+  })
+}
+
+test "a new gap applies to recorded passes, and the form says so first" with test_tabs {
+  play(() => {
+    (knots, lea, ann) = (new_skill("Knots", 0), joined("Lea"), assistant("Ann"))
+    for learner in [lea, joined("Kim")] { watch(ann, learner, knots, :pass) }
+    watch(assistant("Bo"), lea, knots, :pass)
+    tab = signed_in("instructor").open_tab("/skills")
+    tab.click("Edit Knots")
+    tab.type("Days between the two passes", "1")
+    expect tab.is_visible("With this gap, 1 person would no longer be confirmed.")
+    tab.click("Save")
+    expect statuses(lea) == [:seen_once]
+
+    lea.send(Server.requests.ask(knots, ""))
+    tab.click("Edit Knots")
+    tab.type("Days between the two passes", "5")
+    expect tab.is_visible("This gap changes nobody's status.")
+    tab.type("Days between the two passes", "0")
+    expect tab.is_visible("With this gap, 1 person would become confirmed.")
+    tab.click("Save")
+    expect statuses(lea) == [:confirmed] and requested(lea).is_empty()
   })
 }

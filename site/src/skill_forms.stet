@@ -1,7 +1,7 @@
 // The dialogs that add a skill and edit one.
 import editing { Draft }
 import widgets/dialog
-import ../../share/inputs { SkillDetails }
+import ../../share/inputs { GapDays, SkillDetails }
 import ../../src/skills { ListedSkill }
 import ./parts { Field }
 
@@ -41,6 +41,9 @@ pub view SkillEditor(skill: ListedSkill, on.close) {
     >
       <h2>"Edit skill"</h2>
       <SkillFields draft={edit @draft}/>
+      if @draft.gap_days.value() is some(gap_days) and gap_days != skill.details.gap_days {
+        <GapWarning skill_id={skill.id} gap_days={gap_days}/>
+      }
       <footer>
         <button type="button" on.click={on.close()}>"Cancel"</button>
         <button class="primary">"Save"</button>
@@ -63,3 +66,22 @@ view SkillFields(edit draft: Draft<SkillDetails>) {
   </div>
   <Field label="Days between the two passes" type="number" value={edit @draft.gap_days} required/>
 }
+
+// A new gap applies to the passes that are already recorded, so this says whom it would affect.
+view GapWarning(skill_id: Str, gap_days: GapDays) {
+  live answer = Server.skills.effect_of_gap(skill_id, gap_days)
+
+  effect = @answer else return
+
+  <p class="alert" class.warning={effect.lost > 0} role="status">
+    if effect.lost > 0 {
+      "With this gap, {people(effect.lost)} would no longer be confirmed."
+    } else if effect.gained > 0 {
+      "With this gap, {people(effect.gained)} would become confirmed."
+    } else {
+      "This gap changes nobody's status."
+    }
+  </p>
+}
+
+fn people(count: Int) -> Text { count.with_noun("person", "people") }

@@ -7,6 +7,7 @@ import ./state { Request, State }
 
 // A learner may ask before the gap is over. The request then waits unseen until it would count.
 export mutation ask(user: User, now: Now, edit db: State, skill_id: Text, message: Message) {
+  _ = db.current_skill(skill_id)
   if access.is_confirmed(db, user.id, skill_id) {
     fail calls.invalid("That skill is already confirmed, so there's nothing more to show.")
   }
@@ -30,10 +31,12 @@ pub fn cancel_all_by(edit db: State, learner_id: Str) {
   for key in db.requests.all().under(learner_id).keys() { db.requests.remove(key) }
 }
 
-// A skill can become confirmed with no showing, when a miss is withdrawn or its gap is shortened.
+// Ends a skill's requests if it's retired, and those of anyone for whom it's confirmed. That can
+// happen with no showing, when a miss is withdrawn or the gap is shortened.
 pub fn cancel_needless(edit db: State, skill_id: Str) {
+  is_retired = db.skill(skill_id).is_retired
   for (learner_id, asked_for) in db.requests.all().keys() {
-    if asked_for == skill_id and access.is_confirmed(db, learner_id, skill_id) {
+    if asked_for == skill_id and (is_retired or access.is_confirmed(db, learner_id, skill_id)) {
       db.requests.remove((learner_id, skill_id))
     }
   }

@@ -14,6 +14,11 @@ export query list(_: Staff, db: State) -> List<ListedSkill> {
   db.ordered_skills().map(((id, skill)) => ListedSkill { id, details: skill.details })
 }
 
+export query retired(_: Staff, db: State) -> List<ListedSkill> {
+  found = db.skills.all().to_list().filter(((_, skill)) => skill.is_retired)
+  found.map(((id, skill)) => ListedSkill { id, details: skill.details })
+}
+
 export mutation add(_: Staff, edit db: State, edit tx: Tx, details: SkillDetails) -> Text {
   id = tx.new_id()
   check_title_is_free(db, id, details.title)
@@ -60,8 +65,18 @@ export mutation move(_: Staff, edit db: State, id: Text, before: Text?) {
   for position, (skill_id, skill) in order { db.skills.put(skill_id, Skill { ..skill, position }) }
 }
 
+// Its observations stay, so retiring a skill loses nothing but the requests for it.
+export mutation set_retired(_: Staff, edit db: State, id: Text, is_retired: Bool) {
+  db.skills.put(id, Skill { ..db.skill(id), is_retired })
+  requests.cancel_needless(edit db, id)
+}
+
 fn check_title_is_free(db: State, id: Str, title: Str) {
-  if db.skills.find(it => it.title, unicode.name_key(title)) is some((other, _)) and other != id {
-    fail calls.invalid("There's already a skill with that title.", field: "title")
+  (other_id, other) = db.skills.find(it => it.title, unicode.name_key(title)) else return
+  if other_id == id { return }
+  if other.is_retired {
+    fail calls.invalid("A retired skill has that title. You can restore it.", field: "title")
   }
+
+  fail calls.invalid("There's already a skill with that title.", field: "title")
 }

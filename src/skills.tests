@@ -3,7 +3,8 @@ import server/scenarios
 import ../share/inputs { GapDays, SkillTitle }
 import ./account { joined, signed_in }
 import ./main { play }
-import ./queue { assistant, statuses, watch }
+import ./queue { assistant, queue_of, statuses, watch }
+import ./recorded { withdraw_newest }
 import ./requests { requested }
 
 with scenarios
@@ -103,5 +104,27 @@ test "a new gap applies to recorded passes, and the form says so first" with tes
     expect tab.is_visible("With this gap, 1 person would become confirmed.")
     tab.click("Save")
     expect statuses(lea) == [:confirmed] and requested(lea).is_empty()
+  })
+}
+
+test "a retired skill leaves the checklists and queues, and comes back with its passes"
+    with test_tabs {
+  play(() => {
+    (knots, lea, ann) = (new_skill("Knots", 0), joined("Lea"), assistant("Ann"))
+    for learner in [lea, joined("Kim")] { watch(ann, learner, knots, :pass) }
+    lea.send(Server.requests.ask(knots, ""))
+    tab = signed_in("instructor").open_tab("/skills")
+    tab.click("Retire Knots")
+    tab.click("Retire")
+    bo = assistant("Bo")
+    expect titles(tab).is_empty() and statuses(lea).is_empty() and queue_of(bo).is_empty()
+    expect lea.send(Server.requests.ask(knots, "")) fails e
+      and e.message == "That skill has been retired."
+    expect new_skill("Knots") fails e and e.message.contains("You can restore it.")
+    withdraw_newest(ann)
+    expect queue_of(bo).is_empty()
+
+    tab.click("Restore Knots")
+    expect titles(tab) == ["Knots"] and statuses(lea) == [:seen_once]
   })
 }

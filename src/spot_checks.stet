@@ -21,7 +21,7 @@ export mutation record(
   access.check_is_someone_else(tx.user_id, learner_id)
   if not db.names.has(learner_id) { fail calls.not_found("There's no such person.") }
   reader = access.reader(user, learner_id)
-  seen.check_unchanged(checklist.progress(db, reader, skill_id, db.skill(skill_id).details))
+  seen.check_unchanged(checklist.progress(db, reader, skill_id, db.current_skill(skill_id).details))
 
   // A request that's waiting for another day or another observer stays.
   answered = access.answerable(db, user, learner_id, skill_id, day)?.request

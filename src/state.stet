@@ -14,7 +14,7 @@ import ./signoff { Observation }
 
 pub data Course { name: Name = "Practical skills", zone: Text = "UTC" }
 
-pub data Skill { details: SkillDetails, position: Int = 0 }
+pub data Skill { details: SkillDetails, position: Int = 0, is_retired: Bool = false }
 pub data SkillIndexes { title: store.Index<Text> }
 
 pub SkillIndexes is store.Indexes<Text, Skill> {
@@ -66,9 +66,16 @@ pub fn State.skill(self, id: Str) -> Skill {
   @skills.get(id) else fail calls.not_found("There's no such skill.")
 }
 
-// Returns the skills with their ids, in the instructor's order.
+pub fn State.current_skill(self, id: Str) -> Skill {
+  skill = @skill(id)
+  if skill.is_retired { fail calls.invalid("That skill has been retired.") }
+  skill
+}
+
+// Returns the skills that aren't retired, with their ids, in the instructor's order.
 pub fn State.ordered_skills(self) -> List<(Text, Skill)> {
-  @skills.all().to_list().sorted_by(((_, skill)) => skill.position)
+  current = @skills.all().to_list().filter(((_, skill)) => not skill.is_retired)
+  current.sorted_by(((_, skill)) => skill.position)
 }
 
 // Returns the observations of one skill for the learner whom `reader` is for, oldest first.

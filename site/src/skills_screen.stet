@@ -1,6 +1,7 @@
 // The instructor's list of skills.
 import icons { Icon }
 import extra/sortable { Sortable }
+import widgets/dialog
 import ../../src/course
 import ../../src/skills { ListedSkill }
 import ./layout { Shell }
@@ -10,6 +11,7 @@ import ./wording
 
 view SkillsScreen() at "/skills" in Shell {
   live listed = await Server.skills.list()
+  live retired = await Server.skills.retired()
   live settings = await Server.course.settings()
   var is_adding = false
   var edited_id: Text? = none
@@ -48,6 +50,7 @@ view SkillsScreen() at "/skills" in Shell {
     </Sortable>
   }
   <p class="muted">"Days are counted in this time zone: " <a href="/course">{@settings.zone}</a></p>
+  if not @retired.is_empty() { <RetiredSkills retired={@retired}/> }
 
   if @is_adding { <NewSkillDialog on.close={@is_adding = false}/> }
   if @listed.first_where(skill => @edited_id == skill.id) is some(skill) {
@@ -73,5 +76,37 @@ view SkillRow(skill: ListedSkill, on.open) {
     </div>
     <span class="badge">{wording.gap(skill.details.gap_days)}</span>
     <button class="ghost small" aria-label="Edit {@title}" on.click={on.open()}>"Edit"</button>
+    <button class="ghost small" aria-label="Retire {@title}" on.click={await retire(skill)}>
+      "Retire"
+    </button>
   </div>
+}
+
+fn retire(skill: ListedSkill) {
+  is_sure = await dialog.confirm(
+    "Retire “{skill.details.title}”?",
+    detail: "It leaves every checklist, and its waiting requests are canceled. Its observations are kept, in case you restore it.",
+    accept: "Retire",
+  )
+  if is_sure { await Server.skills.set_retired(skill.id, true) }
+}
+
+view RetiredSkills(retired: [ListedSkill]) {
+  <section>
+    <h2>"Retired"</h2>
+    <ul class="list">
+      for skill in retired {
+        <li>
+          <div>{skill.details.title}</div>
+          <button
+            class="small"
+            aria-label="Restore {skill.details.title}"
+            on.click={await Server.skills.set_retired(skill.id, false)}
+          >
+            "Restore"
+          </button>
+        </li>
+      }
+    </ul>
+  </section>
 }

@@ -61,7 +61,7 @@ fn set_up_users(name: Str) -> Customer {
     staff: [copy instructor, copy assistant],  // They may see every user's data.
     staff_only: [
       "/_calls/course/*", "/_calls/overview/*", "/_calls/people/*", "/_calls/queue/*",
-      "/_calls/recorded/withdraw", "/_calls/skills/*", "/_calls/spot_checks/*",
+      "/_calls/recorded/withdraw", "/_calls/skills/*", "/_calls/spot_checks/*", "/sign-offs.csv",
     ],
     refused: [(signed_out, "/_calls/account/me"), (assistant, not_for_assistants)],
     leavers: [(leaver, instructor.new_call(Server.people.set_disabled(leaver_id, true)))],

@@ -44,6 +44,15 @@ test "the overview has each learner's statuses and the totals, and opens a check
     expect tab.texts(css("tr:has([data-tip='Knots: Confirmed']) a")) == ["lea"]
     expect tab.texts(css("tr:has(:nth-child(4) > .is-confirmed) a")) == ["kim", "lea"]
 
+    sheet = instructor.get(tab.attribute("Download CSV", "href") else "")
+    expect sheet.body.split_text("\r\n").list() == [
+      "\u{feff}Learner,Email,Confirmed,Knots,Rowing",
+      `"lea","lea@example.com","2","Confirmed","Confirmed"`,
+      `"kim","kim@example.com","1","Unstarted","Confirmed"`,
+      `"ann","ann@example.com","0","Seen once","Unstarted"`,
+      "",
+    ]
+
     tab.click("kim")
     expect tab.texts(css(".skill .badge")) == ["Unstarted", "Confirmed"]
   })
@@ -54,6 +63,7 @@ test "only an instructor sees the class, or someone else's checklist" {
     lea_id = invited("Lea").1
     for other in [joined("Kim"), assistant("Ann")] {
       expect other.send(Server.overview.whole_class()) fails e and e.kind is :forbidden
+      expect other.get("/sign-offs.csv").status() == 403
       expect other.send(Server.overview.checklist_of(lea_id)) fails e and e.kind is :forbidden
     }
   })

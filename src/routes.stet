@@ -1,9 +1,11 @@
 // The server's routes.
 import server/backend
 import server/http
+import server/verbs { Verbs }
 import ./account
 import ./account_mail
 import ./checklist
+import ./class_sheet
 import ./course
 import ./overview
 import ./people
@@ -35,6 +37,7 @@ pub fn add(edit router: backend.Router) {
   reset.add_routes(edit router)
   skills.add_routes(edit router)
   spot_checks.add_routes(edit router)
+  router.read("GET /sign-offs.csv", class_sheet.download)
   backend.add_sign_out(edit router, database)
   router.background(() => account_mail.send_codes(database))
   router.background(() => account_mail.send_links(database))

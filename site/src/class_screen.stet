@@ -1,5 +1,5 @@
 // The instructor's overview of everyone's progress.
-import icons
+import icons { Icon }
 import ../../share/status { Status }
 import ../../src/overview { Overview }
 import ./backlog_table { BacklogTable }
@@ -14,7 +14,13 @@ view ClassScreen() at "/class" in Shell {
   <Heading
     title={@everyone.course}
     lead="Where everyone stands. Open a learner to read their notes."
-  />
+  >
+    if not @everyone.learners.is_empty() {
+      <a class="button" href="/sign-offs.csv" download="">
+        <Icon name={icons.download}/>"Download CSV"
+      </a>
+    }
+  </Heading>
   if @everyone.skills.is_empty() {
     <Empty icon={icons.clipboard_list} title="Set up your course">
       <a href="/course">"Name it and choose its time zone"</a> ", "

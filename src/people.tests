@@ -1,4 +1,4 @@
-import test_tabs { open_tab }
+import test_tabs { css }
 import server/scenarios { TestClient, anonymous, checkpoint }
 import ./account { mailed_code, signed_in }
 import ./main { play }
@@ -24,17 +24,22 @@ test "an instructor invites another, demotes them, and disables them" with scena
   play(() => {
     (office, since) = (signed_in("instructor").open_tab("/account"), checkpoint())
     office.click("People")
+    office.click("Invite someone")
     office.type("Their name", "ann")
     office.type("Their email", "ann@example.com")
     office.type("Their role", "instructor")
     office.click("Invite")
+    expect office.texts(css("tbody .badge")) == ["instructor", "invited", "instructor"]
     anonymous().send(Server.reset.set_password(mailed_code("ann", since), "a-password"))
 
     ann = signed_in("ann")
     expect ann.send(Server.people.list()).size == 2
-    office.click("Make ann@example.com assistant")
+    office.click("Change ann@example.com")
+    office.click("Make assistant")
     expect ann.send(Server.people.list()) fails e and e.kind is :forbidden
-    office.click("Disable ann@example.com")
+    office.click("Change ann@example.com")
+    office.click("Disable")
+    expect office.texts(css("tbody .badge")) == ["assistant", "disabled", "instructor"]
     expect ann.send(Server.people.list()) fails e and e.kind is :signed_out
   })
 }

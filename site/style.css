@@ -19,8 +19,8 @@
 
 h1 { font-size: 2rem }
 h1, h2, h3, p, li { overflow-wrap: anywhere }
-h2 { font-family: var(--font-heading); letter-spacing: 0 }
-dialog h2 { font-size: 1.4rem }
+h2 { font-size: 1.3rem; font-family: var(--font-heading); letter-spacing: 0 }
+dialog h2, .sign-in h2 { font-size: 1.4rem }
 .brand { font-family: var(--font-heading); font-size: 1.25rem }
 .short-form { max-width: 30rem }
 .own-name { max-width: 12rem; overflow: hidden; text-overflow: ellipsis; white-space: nowrap }

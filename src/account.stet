@@ -1,5 +1,5 @@
 // Joining, signing in, and a user's own account.
-import calls
+import calls { Edit }
 import server/backend { Password, Session, User }
 import ../share/inputs { Name }
 import ../share/joining { anyone_may_join }
@@ -17,6 +17,16 @@ export query me(user: User, db: State) -> Me {
     is_instructor: access.is_instructor(user),
     has_recorded: db.entries.count_by(it => it.observer, user.id) > 0,
   }
+}
+
+export query own_name(user: User, db: State) -> Name {
+  db.names.get(user.id) else panic("every account is saved with a name")
+}
+
+export mutation rename(user: User, edit db: State, change: Edit<Name>) -> Name {
+  name = change.over(own_name(user, db))
+  db.names.put(user.id, name)
+  name
 }
 
 // The page calls this twice: the first call mails a code, and the second brings it. Without that, a

@@ -30,7 +30,7 @@ dialog h2, .sign-in h2 { font-size: 1.4rem }
 .criteria h3 { font: 600 .85rem var(--font-sans); color: var(--muted-foreground) }
 .criteria ul { margin: .35rem 0 0; padding-inline-start: 1.1rem; list-style: disc }
 .count { padding: 0 .45em; border-radius: 1em; background: var(--primary); color: var(--primary-foreground); font-size: .85em }
-.email { display: block; font-weight: 400 }
+.email { color: var(--muted-foreground); font-size: .85rem; font-weight: 400 }
 .stats { margin-bottom: 2rem }
 .badge { flex: none }
 .progress-bar { display: flex; gap: 2px; height: .6rem; overflow: hidden; border-radius: .3rem }
@@ -42,6 +42,7 @@ dialog h2, .sign-in h2 { font-size: 1.4rem }
 .class-table thead th { padding-block: .5rem; vertical-align: bottom }
 
 .sign-in { width: 100%; max-width: 24rem; margin-inline: auto }
+.sign-in button { width: 100% }
 .signed-out { visibility: hidden }
 .sign-in-again { width: 26rem; border: 0; background: none; box-shadow: none }
 .sign-in-again[open] { display: grid; gap: 1rem }

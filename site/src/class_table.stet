@@ -20,7 +20,7 @@ pub view ClassTable(everyone: Overview) {
         />
       } else if field == "name" {
         <a href="/class/{learner.id}">{learner.name}</a>
-        <small class="muted email wide-only">{learner.email}</small>
+        <div class="email wide-only">{learner.email}</div>
       } else {
         "{learner.confirmed} of {learner.statuses.size}"
       }
@@ -34,9 +34,7 @@ fn columns_for(everyone: Overview) -> List<Column> {
     data_table.column("confirmed", "Confirmed", searchable: false),
   ]
   for skill in everyone.skills {
-    columns.push(
-      data_table.column(skill.id, skill.title, cell_class: "skill-cell", has_data: false)
-    )
+    columns.push(data_table.column(skill.id, skill.title, has_data: false))
   }
 
   columns

@@ -12,9 +12,8 @@ import ./parts { Field, Heading }
 view PeopleScreen() at "/people" in Shell {
   live everyone = await Server.people.list()
   live columns = [
-    data_table.column("name", "Name"),
-    data_table.column("email", "Email"),
-    data_table.column("role", "Role", filter: true),
+    data_table.column("name", "Name", also_shows: ["email"]),
+    data_table.column("role", "Role", filter: true, cell_class: "card-top"),
     data_table.actions_column("Actions"),
   ]
   live table = data_table.table(@everyone, it => it.id, @columns, default_sort: "name")
@@ -31,6 +30,7 @@ view PeopleScreen() at "/people" in Shell {
   <DataTable table={@table} label="Accounts">
     view cell(person, field) {
       match field {
+        "name" => <div>{person.name}<div class="email">{person.email}</div></div>
         "role" => <RoleBadges person={person}/>
         "actions" => if person.may_change { <PersonMenu person={person}/> }
         else => "{@table.cell_text(person, field)}"

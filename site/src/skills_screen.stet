@@ -49,7 +49,9 @@ view SkillsScreen() at "/skills" in Shell {
       }
     </Sortable>
   }
-  <p class="muted">"Days are counted in this time zone: " <a href="/course">{@settings.zone}</a></p>
+  <p class="muted zone">
+    "Days are counted in this time zone: " <a href="/course">{@settings.zone}</a>
+  </p>
   if not @retired.is_empty() { <RetiredSkills retired={@retired}/> }
 
   if @is_adding { <NewSkillDialog on.close={@is_adding = false}/> }

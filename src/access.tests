@@ -5,7 +5,7 @@ import server/two_worlds
 import ./account { joined, signed_in }
 import ./main { play }
 import ./people { invited }
-import ./queue
+import ./queue { assistant, first_waiting, watch }
 import ./requests
 import ./skills { new_skill }
 
@@ -35,6 +35,43 @@ test "only an instructor can tell what someone's email address is" with scenario
   })
 }
 
+test "another learner or assistant can't tell what an observer recorded" with scenarios {
+  set_time_limit(5m)
+  two_worlds.run(play, worlds => {
+    (lea, kim, ann, bo) = (joined("Lea"), joined("Kim"), assistant("Ann"), assistant("Bo"))
+    knots = new_skill("Knots")
+    lea.send(Server.requests.ask(knots, ""))
+    seen = first_waiting(ann)
+    _ = worlds.secretly_either(
+      owner: ann,
+      outsiders: [kim, bo, anonymous()],
+      () => ann.post_call(Server.queue.record(seen, :miss, "Careless.")),
+      () => ann.post_call(Server.queue.record(seen, :miss, "Nearly there.")),
+    )
+
+    // Lea is now in Bo's queue, which mustn't bring the note with it.
+    lea.send(Server.requests.ask(knots, ""))
+  })
+}
+
+// If Ann withdraws her pass, anyone could advance the request, so it's then meant to be shown.
+test "an assistant can't tell that there's a request which they couldn't advance" with scenarios {
+  set_time_limit(5m)
+  two_worlds.run(
+    play,
+    worlds => {
+      (knots, lea, ann, bo) = (new_skill("Knots"), joined("Lea"), assistant("Ann"), assistant("Bo"))
+      watch(ann, lea, knots, :pass)
+      _ = worlds.secretly(
+        owner: lea,
+        outsiders: [ann, bo],
+        () => lea.post_call(Server.requests.ask(knots, "At the dock")),
+      )
+    },
+    except: ["POST /_calls/recorded/withdraw"],
+  )
+}
+
 // What a role may use comes after `except`, so that a route that's added later is refused too.
 const not_for_assistants = """
   /_calls/* except /_calls/account/* /_calls/reset/* /_calls/session /_calls/sign_out
@@ -46,24 +83,24 @@ const not_for_assistants = """
 fn set_up_users(name: Str) -> Customer {
   (user, signed_out, instructor) = (joined(name), joined("old-{name}"), signed_in("instructor"))
   expect signed_out.post("/_calls/sign_out", "").status() == 204
-  ((assistant, _), (leaver, leaver_id)) =
+  ((aide, _), (leaver, leaver_id)) =
     (invited("assistant-{name}", :assistant), invited("left-{name}", :instructor))
   knots = instructor.send(Server.skills.list())[0].id
-  for observer in [assistant, leaver] {
+  for observer in [aide, leaver] {
     user.send(Server.requests.ask(knots, ""))
-    waiting = assistant.send(Server.queue.list()).last() else panic("they've just asked")
+    waiting = aide.send(Server.queue.list()).last() else panic("they've just asked")
     observer.send(Server.queue.record(Seen.of(waiting), :miss, "{name} let it slip."))
   }
 
   user.send(Server.requests.ask(knots, "{name} is at the dock"))
   Customer {
     people: [user],
-    staff: [copy instructor, copy assistant],  // They may see every user's data.
+    staff: [copy instructor, copy aide],  // They may see every user's data.
     staff_only: [
       "/_calls/course/*", "/_calls/overview/*", "/_calls/people/*", "/_calls/queue/*",
       "/_calls/recorded/withdraw", "/_calls/skills/*", "/_calls/spot_checks/*", "/sign-offs.csv",
     ],
-    refused: [(signed_out, "/_calls/account/me"), (assistant, not_for_assistants)],
+    refused: [(signed_out, "/_calls/account/me"), (aide, not_for_assistants)],
     leavers: [(leaver, instructor.new_call(Server.people.set_disabled(leaver_id, true)))],
   }
 }

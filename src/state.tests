@@ -108,3 +108,12 @@ test "an observation only changes when its observer withdraws it" {
   expect not may_edit_entry("ann", seen => { seen.verdict = :miss })
   expect not is_allowed(each("ann", "ines"), db => db.entries.remove("1"))
 }
+
+test "a withdrawn observation can't be restored" {
+  var before = sample_state(), tx = saved_state.fake_tx("ann", now, Role.assistant.rank())
+  withdraw_and_ask(edit before, "lea", "At the dock")
+  var after = copy before
+  after.entries.put("1", sample_state().entries.get("1") else panic("it's in the sample"))
+  saved_state.run_rules(before, after, edit tx)
+  expect tx.broken_rule is not none
+}

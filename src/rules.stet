@@ -1,0 +1,104 @@
+// The rules that every change has to keep. If one is broken, nothing is saved. The helpers here
+// look inside anyone's entries, so nothing else may use them.
+part of state
+
+pub State is saved_state.Stored {
+  keeps_members = true
+  keeps_jobs = true
+  staff_role = Role.instructor.rank()  // The lowest rank for an export that takes `Staff`.
+
+  // Each `proved require` has the prover show that no mutation can break its rule.
+  fn rules(before: State, after: State, edit tx: saved_state.Tx) {
+    // A new table won't compile until it's listed here.
+    State { course, names, skills, requests, entries } = after
+    is_instructor = tx.role >= Role.instructor.rank()
+
+    kept_names = tx.keeps_rule(
+      "only an instructor sets someone else's name",
+      is_instructor or names.all_changes(before.names, (id, _, _) => id == tx.user_id),
+    )
+    proved require kept_names
+
+    kept_skills = tx.keeps_rule(
+      "only an instructor changes the skills or the course",
+      is_instructor
+        or (course == before.course and skills.all_changes(before.skills, (_, _, _) => false)),
+    )
+    proved require kept_skills
+
+    kept_requests = tx.keeps_rule(
+      "a request is the learner's own, or theirs put back",
+      requests.all_changes(before.requests, (key, _, request) => {
+        request is none or key.0 == tx.user_id or is_put_back(before, after, key, request)
+      }),
+    )
+    proved require kept_requests
+
+    kept_recording = tx.keeps_rule(
+      "only observers record, in their own name and dated today",
+      all_added(before, after, added => {
+        seen = opened(added).observation
+        tx.role >= Role.assistant.rank()
+          and seen.observer_id == tx.user_id
+          and seen.day == before.today(tx.now)
+      }),
+    )
+    proved require kept_recording
+
+    kept_others = tx.keeps_rule(
+      "nobody records an observation of themselves",
+      all_added(before, after, added => opened(added).observation.observer_id != added.owner),
+    )
+    proved require kept_others
+
+    kept_queue = tx.keeps_rule(
+      "an assistant only answers a request that they could advance",
+      all_added(before, after, added => is_instructor or before.was_in_queue(added)),
+    )
+    proved require kept_queue
+
+    kept_history = tx.keeps_rule(
+      "an observation only changes when its observer withdraws it",
+      entries.all_changes(before.entries, (_, earlier, stored) => {
+        was = earlier else return true
+        var entry = opened(was)
+        entry.observation.is_withdrawn = true
+        entry.observation.observer_id == tx.user_id and stored == Private(was.owner, entry)
+      }),
+    )
+    proved require kept_history
+  }
+}
+
+// Tests each entry that this change adds.
+fn all_added(before: State, after: State, rule: fn(Private<Entry>) -> Bool) -> Bool {
+  after.entries.all_changes(before.entries, (_, earlier, stored) => {
+    (none, some(added)) = (earlier, stored) else return true
+    rule(added)
+  })
+}
+
+fn opened(stored: Private<Entry>) -> Entry {
+  stored.read(private_rows.read_as(stored.owner)) else panic("an owner can read their row")
+}
+
+fn State.was_in_queue(self, added: Private<Entry>) -> Bool {
+  Entry { skill_id, observation, .. } = opened(added)
+  history = @history(private_rows.read_as(added.owner), skill_id)
+  @requests.has((added.owner, skill_id))
+    and @skills.get(skill_id) is some(skill)
+    and signoff.could_advance(
+      history, skill.details.gap_days, observation.observer_id, observation.day,
+    )
+}
+
+// Returns whether this change withdraws the observation that answered `request`.
+fn is_put_back(before: State, after: State, key: (Text, Text), request: Request?) -> Bool {
+  id = request?.put_back_from else return false
+  (some(was), some(stored)) = (before.entries.get(id), after.entries.get(id)) else return false
+  entry = opened(was)
+  (was.owner, entry.skill_id) == key
+    and entry.answered is some(answered)
+    and request == Request { ..answered, put_back_from: id }
+    and opened(stored).observation.is_withdrawn != entry.observation.is_withdrawn
+}

@@ -88,3 +88,16 @@ test "the backlog says who can watch each request, and when nobody can" with tes
       == ["Not before Mar 8, 2027", "Needs another assistant", "Instructor or Ann"]
   })
 }
+
+test "an assistant joins the class by asking, and one who is disabled can't watch them"
+    with test_tabs {
+  play(() => {
+    (knots, _, instructor) = (new_skill("Knots"), new_skill("Rowing"), signed_in("instructor"))
+    assistant("Ann").send(Server.requests.ask(knots, ""))
+    instructor.send(Server.people.set_disabled(invited("Bo", :assistant).1, true))
+    tab = instructor.open_tab("/class")
+    expect tab.texts(css(".backlog tbody tr > :nth-child(4)")) == ["Instructor"]
+    tab.click("Ann")
+    expect tab.texts(css(".skill:has(.status) h2")) == ["Knots"] and tab.is_visible("Has asked")
+  })
+}

@@ -2,7 +2,7 @@ import tasks
 import test_tabs { BrowserTab, css }
 import server/scenarios { TestClient, becomes_true, kill, start, wait }
 import ../share/status { Status }
-import ./account { joined }
+import ./account { joined, signed_in }
 import ./checklist
 import ./course { set_zone }
 import ./main { play }
@@ -192,5 +192,19 @@ test "an assistant who is writing a note is told that someone else has answered"
     bo.send(Server.queue.record(first_waiting(bo), :pass, "Good."))
     expect becomes_true(5s, () => tab.has_text(css("dialog"), "has just left your queue"))
     expect tab.is_disabled("Record") and tab.value("Note for the learner") == "Quick hands."
+  })
+}
+
+test "an observer is shown the criteria, and whether their pass would confirm" with test_tabs {
+  play(() => {
+    details = SkillDetails { title: "Knots", criteria: "It holds\n\nIt's quick", gap_days: 0 }
+    (knots, lea) = (signed_in("instructor").send(Server.skills.add(details)), joined("Lea"))
+    is_second = each(false, true)
+    if is_second { watch(assistant("Bo"), lea, knots, :pass) }
+    lea.send(Server.requests.ask(knots, ""))
+    tab = assistant("Ann").open_tab("/queue")
+    tab.click("Watch Lea: Knots")
+    expect tab.texts(css(".criteria li")) == ["It holds", "It's quick"]
+    expect tab.has_text(css("dialog"), "A pass confirms the skill") == is_second
   })
 }

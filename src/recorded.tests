@@ -104,3 +104,13 @@ test "a demoted observer's pass counts until they withdraw it" with test_tabs {
     expect statuses(lea) == [:unstarted]
   })
 }
+
+test "a withdrawn observation isn't given as the reason that a skill is unstarted" with test_tabs {
+  play(() => {
+    (lea, ann) = (joined("Lea"), assistant("Ann"))
+    watch(ann, lea, new_skill("Knots"), each(:pass, :miss))
+    withdraw_newest(ann)
+    expect lea.open_tab("/checklist").texts(css(".skill p"))
+      == ["A first showing counts on any day."]
+  })
+}

@@ -65,3 +65,12 @@ test "an instructor can't spot check themselves, and an assistant can't spot che
     expect assistant("Ann").send(passing) fails e and e.kind is :forbidden
   })
 }
+
+test "a retired skill can't be spot checked" {
+  play(() => {
+    (knots, (_, lea_id)) = (new_skill("Knots"), invited("Lea"))
+    seen = first_skill_of(lea_id)
+    signed_in("instructor").send(Server.skills.set_retired(knots, true))
+    expect spot_check(lea_id, seen, :pass) fails e and e.message == "That skill has been retired."
+  })
+}

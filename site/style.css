@@ -23,6 +23,7 @@ h2 { font-size: 1.3rem; font-family: var(--font-heading); letter-spacing: 0 }
 dialog h2, .sign-in h2 { font-size: 1.4rem }
 .brand { font-family: var(--font-heading); font-size: 1.25rem }
 .short-form { max-width: 30rem }
+.short-form [role=combobox] { width: 100%; margin-top: .4rem }
 .own-name { max-width: 12rem; overflow: hidden; text-overflow: ellipsis; white-space: nowrap }
 
 .card-grid { display: grid; grid-template-columns: repeat(auto-fill, minmax(min(100%, 20rem), 1fr)); gap: 1rem }

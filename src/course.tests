@@ -17,7 +17,8 @@ test "an instructor names the course and chooses its time zone" with test_tabs {
     tab = instructor.open_tab("/skills")
     tab.click("UTC")
     tab.type("Course name", "Seamanship")
-    tab.type("Time zone", "Pacific/Auckland")
+    tab.type("Time zone", "auck")
+    tab.click("Pacific/Auckland")
     tab.click("Save")
     expect instructor.send(Server.course.settings())
       == Settings { name: "Seamanship", zone: "Pacific/Auckland" }

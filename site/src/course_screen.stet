@@ -1,6 +1,8 @@
 // The course's name and time zone.
 import editing { Draft }
 import locale
+import text_search
+import widgets/combobox
 import widgets/toasts
 import ../../src/course
 import ./layout { Shell }
@@ -10,6 +12,8 @@ view CourseScreen() at "/course" in Shell {
   live settings = await Server.course.settings()
   live zones = await Server.course.zones()
   var draft = Draft.of(@settings)
+  live matches =
+    @zones.filter(zone => text_search.contains(zone, @draft.zone.text().replace(" ", "_")))
 
   <Heading
     title="Course settings"
@@ -25,12 +29,21 @@ view CourseScreen() at "/course" in Shell {
     }
   >
     <Field label="Course name" value={edit @draft.name} required/>
-    <label>
-      "Time zone"
-      <select value={edit @draft.zone}>
-        for zone in @zones { <option value={zone}>{zone}</option> }
-      </select>
-    </label>
+    <div>
+      <label for="zone">"Time zone"</label>
+      <combobox.Combobox
+        id="zone"
+        placeholder="Type a city"
+        text={@draft.zone.text()}
+        options={@matches}
+        mode={:auto_highlight}
+        no_options="Try the nearest large city."
+        on.input={@draft.zone.set(value)}
+        on.pick={@draft.zone.set(value)}
+      >
+        view row(zone) { {zone} }
+      </combobox.Combobox>
+    </div>
     <footer>
       if locale.zone_name() is some(here) and @zones.has(here) and @draft.zone.text() != here {
         <button type="button" on.click={@draft.zone.set(here)}>"Use {here}"</button>

@@ -30,12 +30,13 @@ The brief leaves these open. Each has the answer that the app gives today.
 ## Other rules that a user would notice
 - A day is a calendar day in the course's time zone, which is UTC until an instructor sets it. Changing the zone doesn't redate an observation.
 - A skill is "seen once" while it has a pass since its last miss, but isn't confirmed.
-- Everyone has a checklist, so an assistant can be a learner too.
+- Everyone has a checklist, so an assistant can be a learner too. The class overview lists an assistant or an instructor once they have a request or have been observed.
 - A learner has at most one request for each skill, and none for one that's confirmed or retired.
 - A learner may ask before the gap is over. Assistants see the request from the day that it would count.
 - The queue has the oldest request first. It doesn't show earlier notes or misses, so that a second opinion is independent.
-- Every observation needs a note, of up to 280 characters.
-- Withdrawing an observation on the day that it was recorded puts its request back in its old place, unless the learner has asked or been observed again since. So a slip of the finger can be put right.
+- Every observation needs a note, of up to 280 characters. A request may have a message, of up to 140.
+- One request gets one verdict. If two assistants answer at once, the second is told that it has gone.
+- Withdrawing an observation on the day that it was recorded puts its request back in its old place, unless the learner is waiting again, has been observed since, or is disabled. So a slip of the finger can be put right.
 - A withdrawn observation stays in the learner's history, marked as withdrawn.
 - Observations still count after their observer is demoted or disabled. A demoted observer can still withdraw theirs.
 - A spot check answers a waiting request only if that request was in the instructor's queue.

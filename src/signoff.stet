@@ -28,22 +28,49 @@ spec fn is_started(history: [Observation]) -> Bool {
   any at in 0..history.size { is_standing_pass(history, at) }
 }
 
+spec fn is_confirming_pair(history: [Observation], gap_days: Int, first: Int, second: Int) -> Bool {
+  first < second
+    and is_standing_pass(history, first)
+    and is_standing_pass(history, second)
+    and history[first].observer_id != history[second].observer_id
+    and history[second].day.day_number() - history[first].day.day_number() >= gap_days
+}
+
 spec fn is_confirmed(history: [Observation], gap_days: Int) -> Bool {
   any first in 0..history.size {
-    any second in first + 1..history.size {
-      is_standing_pass(history, first)
-        and is_standing_pass(history, second)
-        and history[first].observer_id != history[second].observer_id
-        and history[second].day.day_number() - history[first].day.day_number() >= gap_days
+    any second in first + 1..history.size { is_confirming_pair(history, gap_days, first, second) }
+  }
+}
+
+// Of the pairs that confirm a skill, this one was complete first, and of those it began first.
+spec fn is_first_pair(history: [Observation], gap_days: Int, first: Int, second: Int) -> Bool {
+  is_confirming_pair(history, gap_days, first, second) and every a in 0..history.size {
+    every b in 0..history.size {
+      if is_confirming_pair(history, gap_days, a, b) { second < b or (second == b and first <= a) }
     }
   }
 }
+
+// This goes by date, which after a change of time zone may not be the order of recording.
+spec fn is_earliest_pass(history: [Observation], at: Int) -> Bool {
+  is_standing_pass(history, at) and every other in 0..history.size {
+    if is_standing_pass(history, other) {
+      history[at].day.day_number() <= history[other].day.day_number()
+    }
+  }
+}
+
+// No later day has a date.
+const last_day_number = Date { year: 9999, month: 12, day: 31 }.day_number()
 
 // ## Working it out
 
 // Returns the positions of the passes that no miss has followed.
 fn standing_passes(history: [Observation]) -> List<Int> {
   claim every at: Int { result.has(at) == is_standing_pass(history, at) }
+  claim every i in 0..result.size {
+    every j in i + 1..result.size { result[i] < result[j] }
+  }
 
   var standing = List<Int>()
   for at, seen in history {
@@ -68,17 +95,36 @@ fn confirms(history: [Observation], gap_days: GapDays, earlier: Int, later: Int)
 
 // Returns the pass that the gap is counted from.
 pub fn first_pass(history: [Observation]) -> Observation? {
+  claim (result is not none) == is_started(history)
+  claim if result is some(first) {
+    any at in 0..history.size { is_earliest_pass(history, at) and first == history[at] }
+  }
+
   history[try standing_passes(history).min_by(at => history[at].day.day_number())]
 }
 
 // Returns the two passes that first confirmed the skill, with the earlier one first.
 pub fn confirming_passes(history: [Observation], gap_days: GapDays) -> (Observation, Observation)? {
   claim (result is not none) == is_confirmed(history, gap_days)
+  claim if result is some(pair) {
+    any first in 0..history.size {
+      any second in 0..history.size {
+        is_first_pair(history, gap_days, first, second)
+          and pair == (history[first], history[second])
+      }
+    }
+  }
 
   standing = standing_passes(history)
   later =
     try standing.first_where(at => standing.any(other => confirms(history, gap_days, other, at)))
   earlier = try standing.first_where(at => confirms(history, gap_days, at, later))
+  prove every a in 0..history.size {
+    every b in 0..later { not is_confirming_pair(history, gap_days, a, b) }
+  }
+
+  prove every a in 0..earlier { not is_confirming_pair(history, gap_days, a, later) }
+  prove is_first_pair(history, gap_days, earlier, later)
   (history[earlier], history[later])
 }
 
@@ -92,6 +138,14 @@ pub fn status_of(history: [Observation], gap_days: GapDays) -> Status {
 
 // Returns the first date on which a second showing would count, for a skill that's been seen once.
 pub fn second_showing_from(history: [Observation], gap_days: GapDays) -> Date? {
+  claim (result is not none)
+    == (status_of(history, gap_days) == :seen_once
+      and first_pass(history) is some(first)
+      and first.day.day_number() + gap_days <= last_day_number)
+  claim if result is some(given) {
+    first_pass(history) is some(first) and given.day_number() == first.day.day_number() + gap_days
+  }
+
   if status_of(history, gap_days) != :seen_once { return none }
   (try first_pass(history)).day.plus_days(gap_days)
 }
@@ -125,8 +179,8 @@ pub proof fn advances_as_foretold(
     == (Int(status_of(after, gap_days)) > Int(status_of(history, gap_days)))
 }
 
-// No showing counts before the date that a learner is given, and from then on a new observer's
-// does.
+// No showing counts before the date that a learner is given, and from then on anyone's does,
+// unless they gave the first pass.
 pub proof fn date_is_the_first_that_counts(
   history: [Observation],
   gap_days: GapDays,
@@ -137,7 +191,7 @@ pub proof fn date_is_the_first_that_counts(
   require second_showing_from(history, gap_days) == given
   claim if day.day_number() < given.day_number() {
     not could_advance(history, gap_days, observer_id, day)
-  } else if every seen in history { seen.observer_id != observer_id } {
+  } else if first_pass(history)?.observer_id != observer_id {
     could_advance(history, gap_days, observer_id, day)
   }
 }

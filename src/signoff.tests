@@ -39,6 +39,18 @@ test "any standing pass can be the earlier one" {
   expect confirming_passes(history + [pass("ann", 11)], 7) == (pass("bo", 4), pass("ann", 11))
 }
 
+test "the pair that's named is the first to confirm the skill since its last miss" {
+  undone = [pass("ann", 1), pass("bo", 8), miss("cy", 9)]
+  since = [pass("cy", 10), pass("bo", 11), pass("cy", 17), pass("ann", 18), pass("bo", 19)]
+  expect confirming_passes(undone[..] + since, 7) == (pass("cy", 10), pass("ann", 18))
+}
+
+test "a gap that runs past the end of the calendar has no date" {
+  late = Observation { ..pass("ann", 1), day: Date { year: 9999, month: 12, day: 30 } }
+  expect second_showing_from([late], 1) == Date.of(9999, 12, 31)
+  expect second_showing_from([late], 2) is none
+}
+
 test "only a skill that's been seen once has a date for its second showing" {
   expect second_showing_from([], 7) is none
   expect second_showing_from([pass("ann", 1)], 365) == Date.of(2028, 2, 29)

@@ -1,5 +1,6 @@
 // What the server saves. Rows are held in memory, and each change is synced to a log on disk before
 // the reply is sent.
+part histories
 part rules
 
 import calls
@@ -78,16 +79,6 @@ pub fn State.current_skill(self, id: Str) -> Skill {
 pub fn State.ordered_skills(self) -> List<(Text, Skill)> {
   current = @skills.all().to_list().filter(((_, skill)) => not skill.is_retired)
   current.sorted_by(((_, skill)) => skill.position)
-}
-
-// Returns the observations of one skill for the learner whom `reader` is for, oldest first.
-pub fn State.history(self, reader: Reader, skill_id: Str) -> List<Observation> {
-  stored = @entries.all_with_key(it => it.history, (reader.owner, skill_id)).values()
-  stored.filter_map(row => copy row.read(reader)?.observation)
-}
-
-pub fn State.latest_entry_id(self, learner_and_skill: (Text, Text)) -> Text? {
-  @entries.all_with_key(it => it.history, learner_and_skill).keys().last()
 }
 
 pub const database = saved_state.Database<State>.new()

@@ -46,6 +46,33 @@ pub fn check_is_someone_else(observer_id: Str, learner_id: Str) {
 // A request in someone's queue. `would_confirm` is all that they're told of the learner's history.
 pub data Answerable { learner_id: Text, skill_id: Text, request: Request, would_confirm: Bool }
 
+// Rule 3: a request is in someone's queue if it's waiting, it's someone else's, and they're an
+// observer whose pass today would move the skill on.
+pub spec fn is_in_queue(
+  db: State,
+  user_id: Str,
+  role: Int,
+  learner_id: Str,
+  skill_id: Str,
+  today: Date,
+) -> Bool {
+  role >= Role.assistant.rank()
+    and user_id != learner_id
+    and db.requests.has((learner_id, skill_id))
+    and db.skills.row(skill_id) is some(skill)
+    and signoff.would_advance(
+      db.observations_of(learner_id, skill_id),
+      skill.details.gap_days,
+      user_id,
+      today,
+    )
+}
+
+spec fn Answerable.is_true_of(self, db: State) -> Bool {
+  db.requests.row((@learner_id, @skill_id)) == @request
+    and @would_confirm == signoff.is_started(db.observations_of(@learner_id, @skill_id))
+}
+
 // Returns the request if it's in this user's queue.
 pub fn answerable(
   db: State,
@@ -54,17 +81,10 @@ pub fn answerable(
   skill_id: Str,
   today: Date,
 ) -> Answerable? {
-  claim (result is not none)
-    == (user.role >= Role.assistant.rank()
-      and user.id != learner_id
-      and db.requests.has((learner_id, skill_id))
-      and db.skills.get(skill_id) is some(skill)
-      and signoff.could_advance(
-        db.history(private_rows.read_as(learner_id), skill_id),
-        skill.details.gap_days,
-        user.id,
-        today,
-      ))
+  claim (result is not none) == is_in_queue(db, user.id, user.role, learner_id, skill_id, today)
+  claim if result is some(found) {
+    found.learner_id == learner_id and found.skill_id == skill_id and found.is_true_of(db)
+  }
 
   if not may_observe(user) or user.id == learner_id { return none }
   request = try db.requests.get((learner_id, skill_id))
@@ -77,6 +97,17 @@ pub fn answerable(
 }
 
 pub fn queue(db: State, user: User, today: Date) -> List<Answerable> {
+  claim every found in result {
+    is_in_queue(db, user.id, user.role, found.learner_id, found.skill_id, today)
+      and found.is_true_of(db)
+  }
+
+  claim every key: (Text, Text) {
+    if is_in_queue(db, user.id, user.role, key.0, key.1, today) {
+      any found in result { found.learner_id == key.0 and found.skill_id == key.1 }
+    }
+  }
+
   db.requests.all()
     .keys()
     .filter_map(((learner_id, skill_id)) => { answerable(db, user, learner_id, skill_id, today) })

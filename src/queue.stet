@@ -4,6 +4,7 @@ import server/backend { Now, Tx, User }
 import server/private_rows { Private }
 import ../share/inputs { Note, SkillDetails, Verdict }
 import ./access { Answerable }
+import ./roles { Role }
 import ./signoff { Observation }
 import ./state { Entry, State }
 
@@ -17,8 +18,38 @@ pub data Waiting {
   would_confirm: Bool,
 }
 
-// Gives the oldest request first.
+spec fn Waiting.is_true_of(self, db: State) -> Bool {
+  db.requests.row((@learner_id, @skill_id)) is some(request)
+    and @asked_at == request.asked_at
+    and @message == request.message
+    and @learner == (db.names.row(@learner_id) else "")
+    and db.skills.row(@skill_id)?.details == @skill
+    and @would_confirm == signoff.is_started(db.observations_of(@learner_id, @skill_id))
+}
+
+// Gives every request that's in the user's queue and no other, with the oldest first.
 export query list(user: User, now: Now, db: State) -> List<Waiting> {
+  spec today = db.today(now)
+  claim succeeds == (user.role >= Role.assistant.rank())
+  claim if succeeds {
+    every shown in result {
+      access.is_in_queue(db, user.id, user.role, shown.learner_id, shown.skill_id, today)
+        and shown.is_true_of(db)
+    }
+  }
+
+  claim if succeeds {
+    every key: (Text, Text) {
+      if access.is_in_queue(db, user.id, user.role, key.0, key.1, today) {
+        any shown in result { shown.learner_id == key.0 and shown.skill_id == key.1 }
+      }
+    }
+  }
+
+  claim if succeeds {
+    every i in 1..result.size { result[i - 1].asked_at <= result[i].asked_at }
+  }
+
   access.check_may_observe(user)
   answerable = access.queue(db, user, db.today(now))
   answerable.map(it => waiting(db, it)).sorted_by(it => it.asked_at)

@@ -24,7 +24,7 @@ spec fn is_standing_pass(history: [Observation], at: Int) -> Bool {
     }
 }
 
-spec fn is_started(history: [Observation]) -> Bool {
+pub spec fn is_started(history: [Observation]) -> Bool {
   any at in 0..history.size { is_standing_pass(history, at) }
 }
 
@@ -36,9 +36,24 @@ spec fn is_confirming_pair(history: [Observation], gap_days: Int, first: Int, se
     and history[second].day.day_number() - history[first].day.day_number() >= gap_days
 }
 
-spec fn is_confirmed(history: [Observation], gap_days: Int) -> Bool {
+pub spec fn is_confirmed(history: [Observation], gap_days: Int) -> Bool {
   any first in 0..history.size {
     any second in first + 1..history.size { is_confirming_pair(history, gap_days, first, second) }
+  }
+}
+
+// `advances_as_foretold` shows that this is just when their pass would raise the status.
+pub spec fn would_advance(
+  history: [Observation],
+  gap_days: Int,
+  observer_id: Str,
+  day: Date,
+) -> Bool {
+  if not is_started(history) { return true }
+  not is_confirmed(history, gap_days) and any at in 0..history.size {
+    is_standing_pass(history, at)
+      and history[at].observer_id != observer_id
+      and day.day_number() - history[at].day.day_number() >= gap_days
   }
 }
 
@@ -157,6 +172,8 @@ pub fn could_advance(
   observer_id: Str,
   day: Date,
 ) -> Bool {
+  claim result == would_advance(history, gap_days, observer_id, day)
+
   match status_of(history, gap_days) {
     :unstarted => true
     :seen_once =>
@@ -167,7 +184,8 @@ pub fn could_advance(
 
 // ## What follows from that
 
-// `could_advance` is true just when recording the pass would raise the status.
+// `could_advance` is true just when recording the pass would raise the status. That pass then
+// confirms the skill if it had been started, and not otherwise.
 pub proof fn advances_as_foretold(
   history: [Observation],
   pass: Observation,
@@ -177,6 +195,9 @@ pub proof fn advances_as_foretold(
   require pass.verdict == :pass and not pass.is_withdrawn and after == history + [pass]
   claim could_advance(history, gap_days, pass.observer_id, pass.day)
     == (Int(status_of(after, gap_days)) > Int(status_of(history, gap_days)))
+  claim if could_advance(history, gap_days, pass.observer_id, pass.day) {
+    is_confirmed(after, gap_days) == is_started(history)
+  }
 }
 
 // No showing counts before the date that a learner is given, and from then on anyone's does,

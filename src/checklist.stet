@@ -23,11 +23,53 @@ pub data Progress {
 
 pub data Checklist { learner: Text, course: Text, today: Date, skills: List<Progress> }
 
+spec fn tells_of(remark: Remark?, db: State, observation: Observation?) -> Bool {
+  seen = observation else return remark is none
+  remark is some(shown)
+    and shown.observer == (db.names.row(seen.observer_id) else "")
+    and shown.verdict == seen.verdict
+    and shown.note == seen.note
+    and shown.day == seen.day
+    and shown.is_withdrawn == seen.is_withdrawn
+}
+
+spec fn Progress.is_true_of(self, db: State, learner_id: Str) -> Bool {
+  history = db.observations_of(learner_id, @skill_id)
+  has_right_stamps = match signoff.confirming_passes(history, @skill.gap_days) {
+    some((earlier, later)) =>
+      tells_of(@first_pass, db, earlier) and tells_of(@second_pass, db, later)
+    none => tells_of(@first_pass, db, signoff.first_pass(history)) and @second_pass is none
+  }
+
+  has_right_stamps
+    and @status == signoff.status_of(history, @skill.gap_days)
+    and @second_showing_from == signoff.second_showing_from(history, @skill.gap_days)
+    and @is_requested == db.requests.has((learner_id, @skill_id))
+    and @history.size == history.size
+    and every at, shown in @history { tells_of(shown, db, history[history.size - 1 - at]) }
+}
+
+// It has every skill that isn't retired and no other, each as the learner's observations leave it.
+pub spec fn Checklist.is_true_of(self, db: State, learner_id: Str) -> Bool {
+  listed = db.ordered_skills()
+  @learner == (db.names.row(learner_id) else "")
+    and @skills.size == listed.size
+    and every at, shown in @skills {
+      shown.skill_id == listed[at].0
+        and shown.skill == listed[at].1.details
+        and shown.is_true_of(db, learner_id)
+    }
+}
+
 export query mine(user: User, now: Now, db: State) -> Checklist {
+  claim succeeds and result.is_true_of(db, user.id)
+
   checklist_for(db, access.reader(user, user.id), now)
 }
 
 pub fn checklist_for(db: State, reader: Reader, now: Moment) -> Checklist {
+  claim result.is_true_of(db, reader.owner)
+
   Checklist {
     learner: db.name_of(reader.owner),
     course: db.course.name,
@@ -37,6 +79,10 @@ pub fn checklist_for(db: State, reader: Reader, now: Moment) -> Checklist {
 }
 
 pub fn progress(db: State, reader: Reader, skill_id: Str, skill: SkillDetails) -> Progress {
+  claim result.skill_id == skill_id
+    and result.skill == skill
+    and result.is_true_of(db, reader.owner)
+
   history = db.history(reader, skill_id)
   confirming = signoff.confirming_passes(history, skill.gap_days)
   first = if confirming is some((earlier, _)) { some(earlier) } else { signoff.first_pass(history) }

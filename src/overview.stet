@@ -39,6 +39,8 @@ export query whole_class(staff: Staff) -> Overview {
 }
 
 export query checklist_of(staff: Staff, now: Now, db: State, learner_id: Text) -> Checklist {
+  claim if succeeds { result.is_true_of(db, learner_id) }
+
   if not db.names.has(learner_id) { fail calls.not_found("There's no such person.") }
   checklist.checklist_for(db, access.reader(User.of_staff(staff), learner_id), now)
 }

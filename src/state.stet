@@ -77,6 +77,15 @@ pub fn State.current_skill(self, id: Str) -> Skill {
 
 // Returns the skills that aren't retired, with their ids, in the instructor's order.
 pub fn State.ordered_skills(self) -> List<(Text, Skill)> {
+  claim every (id, skill) in result { @skills.row(id) == skill and not skill.is_retired }
+  claim every id: Text {
+    if @skills.row(id)?.is_retired == false {
+      any (listed, _) in result { listed == id }
+    }
+  }
+
+  claim every i in 1..result.size { result[i - 1].1.position <= result[i].1.position }
+
   current = @skills.all().to_list().filter(((_, skill)) => not skill.is_retired)
   current.sorted_by(((_, skill)) => skill.position)
 }

@@ -3,8 +3,9 @@ import calls
 import time { Date }
 import server/backend { User }
 import server/private_rows { Reader }
+import ../share/inputs { GapDays }
 import ./roles { Role }
-import ./signoff
+import ./signoff { Observation }
 import ./state { Entry, Request, State }
 
 pub fn may_observe(user: User) -> Bool { user.role >= Role.assistant.rank() }
@@ -73,6 +74,20 @@ spec fn Answerable.is_true_of(self, db: State) -> Bool {
     and @would_confirm == signoff.is_started(db.observations_of(@learner_id, @skill_id))
 }
 
+// The queues and the instructor's backlog both decide by this.
+pub fn could_watch(
+  user_id: Str,
+  role: Int,
+  learner_id: Str,
+  history: [Observation],
+  gap_days: GapDays,
+  today: Date,
+) -> Bool {
+  role >= Role.assistant.rank()
+    and user_id != learner_id
+    and signoff.could_advance(history, gap_days, user_id, today)
+}
+
 // Returns the request if it's in this user's queue.
 pub fn answerable(
   db: State,
@@ -86,11 +101,10 @@ pub fn answerable(
     found.learner_id == learner_id and found.skill_id == skill_id and found.is_true_of(db)
   }
 
-  if not may_observe(user) or user.id == learner_id { return none }
   request = try db.requests.get((learner_id, skill_id))
   gap_days = (try db.skills.get(skill_id)).details.gap_days
   history = db.history(private_rows.read_as(learner_id), skill_id)
-  if not signoff.could_advance(history, gap_days, user.id, today) { return none }
+  if not could_watch(user.id, user.role, learner_id, history, gap_days, today) { return none }
 
   would_confirm = signoff.status_of(history, gap_days) == :seen_once
   Answerable { learner_id, skill_id, request, would_confirm }

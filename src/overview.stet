@@ -26,15 +26,41 @@ pub LearnerRow is fields.Fields
 
 pub data Overview { course: Text, skills: List<SkillColumn>, learners: List<LearnerRow> }
 
+spec fn LearnerRow.is_true_of(self, db: State, member: Member) -> Bool {
+  listed = db.ordered_skills()
+  @id == member.id
+    and @name == (db.names.row(member.id) else "")
+    and @confirmed == @statuses.count(it => it == :confirmed)
+    and @statuses.size == listed.size
+    and every at, (skill_id, skill) in listed {
+      @statuses[at]
+        == signoff.status_of(db.observations_of(member.id, skill_id), skill.details.gap_days)
+    }
+}
+
 export query whole_class(staff: Staff) -> Overview {
   db = database.state()
+  learners = active_members().filter(member => is_learning(db, member))
+  overview_of(db, User.of_staff(staff), learners)
+}
+
+fn overview_of(db: State, user: User, learners: [Member]) -> Overview {
+  claim if user.role >= Role.instructor.rank() { succeeds }
+  claim if succeeds {
+    result.skills
+      == db.ordered_skills().map(((id, skill)) => SkillColumn { id, title: skill.details.title })
+  }
+
+  claim if succeeds {
+    result.learners.size == learners.size
+      and every at, row in result.learners { row.is_true_of(db, learners[at]) }
+  }
+
   Overview {
     course: db.course.name,
     skills: db.ordered_skills()
       .map(((id, skill)) => SkillColumn { id, title: skill.details.title }),
-    learners: active_members()
-      .filter(member => is_learning(db, member))
-      .map(member => learner_row(db, User.of_staff(staff), member)),
+    learners: learners.map(member => learner_row(db, user, member)),
   }
 }
 
@@ -57,6 +83,9 @@ fn is_learning(db: State, member: Member) -> Bool {
 }
 
 fn learner_row(db: State, user: User, member: Member) -> LearnerRow {
+  claim if user.role >= Role.instructor.rank() { succeeds }
+  claim if succeeds { result.is_true_of(db, member) }
+
   reader = access.reader(user, member.id)
   statuses = db.ordered_skills().map(((id, skill)) => {
     signoff.status_of(db.history(reader, id), skill.details.gap_days)
@@ -86,27 +115,65 @@ pub data OpenRequest {
 
 pub OpenRequest is fields.Fields
 
-export query backlog(staff: Staff, now: Now) -> List<OpenRequest> {
-  (db, user) = (database.state(), User.of_staff(staff))
-  today = db.today(now)
-  observer_ids = active_members().filter(it => it.role >= Role.assistant.rank()).map(it => it.id)
+spec fn OpenRequest.is_true_of(
+  self,
+  db: State,
+  key: (Text, Text),
+  people: [Member],
+  today: Date,
+) -> Bool {
+  (learner_id, skill_id) = key
+  skill = db.skills.row(skill_id)?.details else return false
+  opens = signoff.second_showing_from(db.observations_of(learner_id, skill_id), skill.gap_days)
+  @learner == (db.names.row(learner_id) else "")
+    and @skill == skill.title
+    and @observers
+      == people
+        .filter(it => access.is_in_queue(db, it.id, it.role, learner_id, skill_id, today))
+        .map(it => db.name_of(it.id))
+    and @not_before == if opens is some(day) and today < day { opens } else { none }
+}
 
-  db.requests.all().to_list().map(((key, request)) => {
-    (learner_id, skill_id) = key
-    skill = db.skill(skill_id).details
-    history = db.history(access.reader(user, learner_id), skill_id)
-    opens = signoff.second_showing_from(history, skill.gap_days)
-    OpenRequest {
-      id: "{learner_id}/{skill_id}",
-      learner: db.name_of(learner_id),
-      skill: skill.title,
-      asked_at: request.asked_at,
-      observers: observer_ids
-        .filter(
-          id => id != learner_id and signoff.could_advance(history, skill.gap_days, id, today)
-        )
-        .map(id => db.name_of(id)),
-      not_before: if opens is some(day) and day > today { day } else { none },
-    }
-  })
+export query backlog(staff: Staff, now: Now) -> List<OpenRequest> {
+  db = database.state()
+  observers = active_members().filter(it => it.role >= Role.assistant.rank())
+  open_requests(db, User.of_staff(staff), observers, db.today(now))
+}
+
+fn open_requests(db: State, user: User, people: [Member], today: Date) -> List<OpenRequest> {
+  spec waiting = db.requests.entries()
+  claim if succeeds {
+    result.size == waiting.size
+      and every at, shown in result { shown.is_true_of(db, waiting[at].0, people, today) }
+  }
+
+  db.requests.all()
+    .to_list()
+    .map(((key, request)) => open_request(db, user, key, request, people, today))
+}
+
+fn open_request(
+  db: State,
+  user: User,
+  key: (Text, Text),
+  request: Request,
+  people: [Member],
+  today: Date,
+) -> OpenRequest {
+  claim if succeeds and db.requests.has(key) { result.is_true_of(db, key, people, today) }
+
+  (learner_id, skill_id) = key
+  skill = db.skill(skill_id).details
+  history = db.history(access.reader(user, learner_id), skill_id)
+  opens = signoff.second_showing_from(history, skill.gap_days)
+  OpenRequest {
+    id: "{learner_id}/{skill_id}",
+    learner: db.name_of(learner_id),
+    skill: skill.title,
+    asked_at: request.asked_at,
+    observers: people
+      .filter(it => access.could_watch(it.id, it.role, learner_id, history, skill.gap_days, today))
+      .map(it => db.name_of(it.id)),
+    not_before: if opens is some(day) and day > today { day } else { none },
+  }
 }

@@ -10,10 +10,12 @@ import server/compression
 import server/config
 import server/earlier_pages
 import server/http
+import server/members
 import server/private_rows
 import server/saved_state
 import ./access
 import ./people
+import ./roles { Role }
 import ./routes
 import ./state { database }
 
@@ -25,6 +27,10 @@ claim never uses private_rows.read_as except [
   access.own_entry,
   state.State.rules,
 ]
+
+// Apart from the first instructor's, a role is only ever set in a change that an instructor makes.
+claim never uses members.set_role except [people.give_role]
+claim before people.give_role(tx, _, _, _) { tx.role >= Role.instructor.rank() }
 
 fn main() {
   system.private_file_modes()  // so that this machine's other users can't read what it saves

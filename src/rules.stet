@@ -26,6 +26,12 @@ pub State is saved_state.Stored {
     )
     proved require kept_skills
 
+    // A proof isn't told that a change starts with no new roles, so main.stet proves this one.
+    tx.guard_rule(
+      "only an instructor changes anyone's role",
+      is_instructor or tx.members.new_roles().is_empty(),
+    )
+
     kept_requests = tx.keeps_rule(
       "a request is the learner's own, or theirs put back",
       requests.all_changes(before.requests, (key, _, request) => {

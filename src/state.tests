@@ -57,6 +57,16 @@ test "only an instructor changes the course" {
   expect not is_allowed(each("lea", "ann"), db => { db.course.zone = "Asia/Tokyo" })
 }
 
+test "only an instructor changes anyone's role" {
+  user_id = each("lea", "ann", "ines")
+  var tx = saved_state.fake_tx(user_id, now, role_of(user_id).rank())
+  max = members.add_account(edit tx, "max", members.no_password(), database)
+  members.set_role(edit tx, max.id, Role.assistant.rank(), members.allowed_by_app(), database)
+  db = sample_state()
+  saved_state.run_rules(db, db, edit tx)
+  expect (tx.broken_rule is none) == (user_id == "ines")
+}
+
 fn withdraw_and_ask(edit db: State, learner_id: Str, message: Message) {
   var entry = opened(db.entries.get("1") else panic("it's in the sample"))
   entry.observation.is_withdrawn = true

@@ -63,6 +63,18 @@ pub State is saved_state.Stored {
     )
     proved require kept_queue
 
+    // Otherwise one showing could be counted twice, or a withdrawal put back a made-up request.
+    kept_answers = tx.keeps_rule(
+      "a verdict ends the request that it answers, and keeps a true copy",
+      all_added(before, after, added => {
+        Entry { skill_id, answered, .. } = opened(added)
+        key = (added.owner, skill_id)
+        if not before.was_in_queue(added) { return answered is none }
+        answered == before.requests.get(key) and not after.requests.has(key)
+      }),
+    )
+    proved require kept_answers
+
     kept_history = tx.keeps_rule(
       "an observation only changes when its observer withdraws it",
       entries.all_changes(before.entries, (_, earlier, stored) => {

@@ -18,6 +18,7 @@ export mutation record(
   note: Note,
 ) {
   (user, skill_id, day) = (User.of_staff(staff), seen.value.skill_id, db.today(tx.now))
+  if user.id != tx.user_id { panic("a change is made for its caller") }  // A proof isn't told so.
   access.check_is_someone_else(tx.user_id, learner_id)
   if not db.names.has(learner_id) { fail calls.not_found("There's no such person.") }
   reader = access.reader(user, learner_id)

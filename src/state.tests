@@ -30,14 +30,23 @@ fn pass_by(observer_id: Str, days_ago: Int = 0) -> Entry {
   }
 }
 
-// Returns whether the rules let `user_id` make this edit to the sample.
-fn is_allowed(user_id: Str, make_edit: fn(edit State)) -> Bool {
+// Returns the name of the first rule that's broken, or "".
+fn broken_between(before: State, after: State, user_id: Str) -> Text {
+  var tx = saved_state.fake_tx(user_id, now, role_of(user_id).rank())
+  saved_state.run_rules(before, after, edit tx)
+  if tx.broken_rule is some(rule) { "{rule.text()}" } else { "" }
+}
+
+// The same, for an edit that `user_id` makes to the sample.
+fn broken_by(user_id: Str, make_edit: fn(edit State)) -> Text {
   before = sample_state()
   var after = copy before
-  var tx = saved_state.fake_tx(user_id, now, role_of(user_id).rank())
   make_edit(edit after)
-  saved_state.run_rules(before, after, edit tx)
-  tx.broken_rule is none
+  broken_between(before, after, user_id)
+}
+
+fn is_allowed(user_id: Str, make_edit: fn(edit State)) -> Bool {
+  broken_by(user_id, make_edit) == ""
 }
 
 test "only an instructor sets someone else's name" {
@@ -83,26 +92,47 @@ test "a request is the learner's own, or theirs put back" {
   expect not is_allowed(each("ann", "ines"), db => db.requests.put(("lea", "knots"), unwithdrawn))
 }
 
-fn may_record(user_id: Str, learner_id: Str, entry: Entry) -> Bool {
-  is_allowed(user_id, db => db.entries.put("2", Private(learner_id, entry)))
+// Saves an entry as the answer to the learner's request, if they have one.
+fn broken_by_recording(user_id: Str, learner_id: Str, entry: Entry) -> Text {
+  broken_by(user_id, db => {
+    answered = db.requests.get((learner_id, "knots"))
+    db.entries.put("2", Private(learner_id, Entry { ..entry, answered }))
+    db.requests.remove((learner_id, "knots"))
+  })
 }
 
 test "only observers record, in their own name and dated today" {
-  expect may_record("bo", "lea", pass_by("bo"))
-  expect not may_record("max", "lea", pass_by("max"))
-  expect not may_record(each("ann", "ines"), "lea", pass_by("bo"))
-  expect not may_record("ines", "lea", pass_by("ines", days_ago: each(-1, 1)))
+  rule = "only observers record, in their own name and dated today"
+  expect broken_by_recording("bo", "lea", pass_by("bo")) == ""
+  expect broken_by_recording("max", "lea", pass_by("max")) == rule
+  expect broken_by_recording(each("ann", "ines"), "lea", pass_by("bo")) == rule
+  expect broken_by_recording("ines", "lea", pass_by("ines", days_ago: each(-1, 1))) == rule
 }
 
 test "nobody records an observation of themselves" {
-  expect may_record("bo", "ann", pass_by("bo"))
+  expect broken_by_recording("bo", "ann", pass_by("bo")) == ""
   user_id = each("ann", "ines")
-  expect not may_record(user_id, user_id, pass_by(user_id))
+  expect broken_by_recording(user_id, user_id, pass_by(user_id))
+    == "nobody records an observation of themselves"
 }
 
 test "an assistant only answers a request that they could advance" {
-  expect may_record("ines", "max", pass_by("ines"))
-  expect not may_record("ann", each("lea", "max"), pass_by("ann"))
+  expect broken_by_recording("ines", "max", pass_by("ines")) == ""
+  expect broken_by_recording("ann", each("lea", "max"), pass_by("ann"))
+    == "an assistant only answers a request that they could advance"
+}
+
+test "a verdict ends the request that it answers, and keeps a true copy" {
+  rule = "a verdict ends the request that it answers, and keeps a true copy"
+  answer = Entry { ..pass_by("ines"), answered: asking("") }
+  expect broken_by("ines", db => db.entries.put("2", Private("ann", answer))) == rule
+  expect broken_by("ines", db => db.entries.put("2", Private("max", answer))) == rule
+
+  untrue = Entry { ..answer, answered: each(none, asking("Forged")) }
+  expect rule == broken_by("ines", db => {
+    db.entries.put("2", Private("ann", untrue))
+    db.requests.remove(("ann", "knots"))
+  })
 }
 
 fn may_edit_entry(user_id: Str, owner: Str = "lea", change: fn(edit Observation)) -> Bool {
@@ -120,10 +150,10 @@ test "an observation only changes when its observer withdraws it" {
 }
 
 test "a withdrawn observation can't be restored" {
-  var before = sample_state(), tx = saved_state.fake_tx("ann", now, Role.assistant.rank())
+  var before = sample_state()
   withdraw_and_ask(edit before, "lea", "At the dock")
   var after = copy before
   after.entries.put("1", sample_state().entries.get("1") else panic("it's in the sample"))
-  saved_state.run_rules(before, after, edit tx)
-  expect tx.broken_rule is not none
+  expect broken_between(before, after, "ann")
+    == "an observation only changes when its observer withdraws it"
 }

@@ -26,8 +26,12 @@ pub fn reader(user: User, learner_id: Str) -> Reader {
 // This is for deciding whether a request is still needed, and isn't to be shown to the caller
 // unless they're the learner.
 pub fn is_confirmed(db: State, learner_id: Str, skill_id: Str) -> Bool {
-  history = db.history(private_rows.read_as(learner_id), skill_id)
-  signoff.status_of(history, db.skill(skill_id).details.gap_days) == :confirmed
+  claim result
+    == (db.skills.row(skill_id) is some(skill)
+      and signoff.is_confirmed(db.observations_of(learner_id, skill_id), skill.details.gap_days))
+
+  gap_days = db.skills.get(skill_id)?.details.gap_days else return false
+  signoff.status_of(db.history(private_rows.read_as(learner_id), skill_id), gap_days) == :confirmed
 }
 
 // ## Observing

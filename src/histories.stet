@@ -19,42 +19,97 @@ pub fn State.history(self, reader: Reader, skill_id: Str) -> List<Observation> {
   claim identical(result, @observations_of(reader.owner, skill_id))
 
   found = @entries.all_with_key(it => it.history, (reader.owner, skill_id)).to_list()
-
-  // The index and the table give the same ids, and both give them in order.
-  spec wanted = @rows_about(reader.owner, skill_id)
-  spec found_ids = found.map(row => row.0)
-  spec wanted_ids = wanted.map(row => row.0)
-  prove every (id, row) in found {
-    @entries.row(id) == row and is_about(row, reader.owner, skill_id)
-  }
-
-  prove every (id, row) in wanted {
-    @entries.row(id) == row and is_about(row, reader.owner, skill_id)
-  }
-
   prove every id: Text {
-    if @entries.row(id) is some(row) and is_about(row, reader.owner, skill_id) { found_ids.has(id) }
+    if @has_entry_about(id, reader.owner, skill_id) { found.map(row => row.0).has(id) }
   }
 
-  prove every id in wanted_ids { found_ids.has(id) }
-  prove every (id, _) in found {
-    any (other, _) in @entries.entries() { other == id }
-  }
-
-  prove every (id, _) in found {
-    any (other, _) in wanted { other == id }
-  }
-
-  prove every id in found_ids { wanted_ids.has(id) }
-  proof same_members_sorted(found_ids, wanted_ids, (a, b) => a < b)
-  prove found.size == wanted.size
-  prove every i in 0..found.size {
-    found_ids[i] == wanted_ids[i] and identical(found[i].1, wanted[i].1)
-  }
-
+  proof only_one_listing(self, reader.owner, skill_id, found)
   found.filter_map(((_, row)) => copy row.read(reader)?.observation)
 }
 
 pub fn State.latest_entry_id(self, learner_and_skill: (Text, Text)) -> Text? {
   @entries.all_with_key(it => it.history, learner_and_skill).keys().last()
+}
+
+pub spec fn State.is_still_to_show(self, learner_id: Str, skill_id: Str) -> Bool {
+  opaque
+  @skills.row(skill_id) is some(skill)
+    and not skill.is_retired
+    and not signoff.is_confirmed(@observations_of(learner_id, skill_id), skill.details.gap_days)
+}
+
+spec fn State.has_entry_about(self, id: Text, learner_id: Str, skill_id: Str) -> Bool {
+  @entries.row(id) is some(row) and is_about(row, learner_id, skill_id)
+}
+
+spec fn is_touched(before: State, after: State, learner_id: Str, skill_id: Str) -> Bool {
+  any id: Text {
+    not identical(before.entries.row(id), after.entries.row(id))
+      and (before.has_entry_about(id, learner_id, skill_id)
+        or after.has_entry_about(id, learner_id, skill_id))
+  }
+}
+
+proof fn untouched_histories_stay(before: State, after: State) {
+  claim every key: (Text, Text) {
+    if not is_touched(before, after, key.0, key.1) {
+      identical(after.observations_of(key.0, key.1), before.observations_of(key.0, key.1))
+    }
+  } by {
+    rows_about_lists(before, key.0, key.1)
+    only_one_listing(after, key.0, key.1, before.rows_about(key.0, key.1))
+  }
+}
+
+// These rows are all the entries about a learner's skill and no others, in the order of their ids.
+spec fn State.is_listing(
+  self,
+  learner_id: Str,
+  skill_id: Str,
+  rows: [(Text, Private<Entry>)],
+) -> Bool {
+  ids = rows.map(row => row.0)
+  ids.strictly_sorted((a, b) => a < b)
+    and (every (id, row) in rows {
+      identical(@entries.row(id), some(row)) and is_about(row, learner_id, skill_id)
+    })
+    and every id: Text {
+      if @has_entry_about(id, learner_id, skill_id) { ids.has(id) }
+    }
+}
+
+proof fn rows_about_lists(db: State, learner_id: Str, skill_id: Str) {
+  claim db.is_listing(learner_id, skill_id, db.rows_about(learner_id, skill_id))
+
+  rows = db.rows_about(learner_id, skill_id)
+  prove every id: Text {
+    if db.has_entry_about(id, learner_id, skill_id) { rows.map(row => row.0).has(id) }
+  } by {
+    prove any (other, _) in db.entries.entries() { other == id }
+    prove any (other, _) in rows { other == id }
+  }
+}
+
+proof fn only_one_listing(
+  db: State,
+  learner_id: Str,
+  skill_id: Str,
+  rows: [(Text, Private<Entry>)],
+) {
+  require db.is_listing(learner_id, skill_id, rows)
+  claim identical(rows, db.rows_about(learner_id, skill_id))
+
+  wanted = db.rows_about(learner_id, skill_id)
+  rows_about_lists(db, learner_id, skill_id)
+  (ids, wanted_ids) = (rows.map(row => row.0), wanted.map(row => row.0))
+  prove every id in wanted_ids { db.has_entry_about(id, learner_id, skill_id) and ids.has(id) }
+  prove every id in ids {
+    db.has_entry_about(id, learner_id, skill_id) and wanted_ids.has(id)
+  }
+
+  same_members_sorted(ids, wanted_ids, (a, b) => a < b)
+  prove rows.size == wanted.size
+  prove every i in 0..rows.size {
+    ids[i] == wanted_ids[i] and identical(rows[i].1, wanted[i].1)
+  }
 }

@@ -26,6 +26,7 @@ claim never uses private_rows.read_as except [
   access.answerable,
   access.own_entry,
   state.State.rules,
+  state.State.invariants,
 ]
 
 // Apart from the first instructor's, a role is only ever set in a change that an instructor makes.

@@ -34,10 +34,45 @@ pub fn cancel_all_by(edit db: State, learner_id: Str) {
 // Ends a skill's requests if it's retired, and those of anyone for whom it's confirmed. That can
 // happen with no showing, when a miss is withdrawn or the gap is shortened.
 pub fn cancel_needless(edit db: State, skill_id: Str) {
-  is_retired = db.skill(skill_id).is_retired
-  for (learner_id, asked_for) in db.requests.all().keys() {
-    if asked_for == skill_id and (is_retired or access.is_confirmed(db, learner_id, skill_id)) {
-      db.requests.remove((learner_id, skill_id))
+  claim identical(db, State { ..old db, requests: db.requests })
+  claim if succeeds {
+    every key: (Text, Text) {
+      db.requests.row(key)
+        == if key.1 == skill_id and not (old db).is_still_to_show(key.0, skill_id) {
+          none
+        } else {
+          (old db).requests.row(key)
+        }
     }
+  }
+
+  claim if succeeds {
+    every key: (Text, Text) {
+      if key.1 == skill_id and db.requests.has(key) { db.is_still_to_show(key.0, key.1) }
+    }
+  }
+
+  is_retired = db.skill(skill_id).is_retired
+  needless = db.requests.all().keys().filter(((learner_id, asked_for)) => {
+    asked_for == skill_id and (is_retired or access.is_confirmed(db, learner_id, skill_id))
+  })
+
+  prove every key in needless {
+    key.1 == skill_id and not db.is_still_to_show(key.0, skill_id)
+  }
+
+  prove every key: (Text, Text) {
+    if db.requests.has(key) and key.1 == skill_id and not db.is_still_to_show(key.0, skill_id) {
+      needless.has(key)
+    }
+  }
+
+  for done, key in needless {
+    invariant every other: (Text, Text) {
+      db.requests.row(other)
+        == if needless[..done].has(other) { none } else { (old db).requests.row(other) }
+    }
+
+    db.requests.remove(key)
   }
 }

@@ -85,7 +85,74 @@ pub State is saved_state.Stored {
       }),
     )
     proved require kept_history
+
+    // `invariants` guards this. Only the tests that break a rule on purpose skip the proof.
+    if not tx.skips_proof {
+      proof untouched_histories_stay(before, after)
+      prove every key: (Text, Text) {
+        if after.requests.has(key) and is_touched(before, after, key.0, key.1) {
+          after.is_still_to_show(key.0, key.1)
+        }
+      }
+
+      proved require if before.is_valid() { after.is_valid() }
+    }
   }
+
+  // No request waits on a retired or confirmed skill. A change to any of three tables could break
+  // that. A start also tests these on rows that an earlier release saved.
+  fn invariants(before: State, after: State, edit checks: saved_state.Checks) {
+    kept_by_requests = checks.keeps_rule(
+      "nobody asks for a retired or confirmed skill",
+      after.requests.all_changes(
+        before.requests,
+        (key, _, _) => not after.is_needless(key.0, key.1),
+      ),
+    )
+    proved require kept_by_requests
+
+    kept_by_entries = checks.keeps_rule(
+      "an observation or a withdrawal that confirms a skill ends its request",
+      after.entries.all_changes(before.entries, (_, _, stored) => {
+        row = stored else return false
+        not after.is_needless(row.owner, opened(row).skill_id)
+      }),
+    )
+    proved require kept_by_entries
+
+    kept_by_skills = checks.keeps_rule(
+      "retiring a skill or changing its gap ends the requests that it settles",
+      after.skills.all_changes(before.skills, (id, was, skill) => {
+        if was is none
+            or (was?.is_retired == skill?.is_retired
+              and was?.details.gap_days == skill?.details.gap_days) {
+          return true
+        }
+
+        after.requests.all().keys().all(key => key.1 != id or not after.is_needless(key.0, id))
+      }),
+    )
+    proved require kept_by_skills
+  }
+}
+
+// No request waits on a retired or confirmed skill.
+pub spec fn State.is_valid(self) -> Bool {
+  every key: (Text, Text) {
+    if @requests.has(key) { @is_still_to_show(key.0, key.1) }
+  }
+}
+
+pub proof fn new_state_is_valid() { claim State {}.is_valid() }
+
+fn State.is_needless(self, learner_id: Str, skill_id: Str) -> Bool {
+  claim result
+    == (@requests.has((learner_id, skill_id)) and not @is_still_to_show(learner_id, skill_id))
+
+  if not @requests.has((learner_id, skill_id)) { return false }
+  skill = @skills.get(skill_id) else return true
+  history = @history(private_rows.read_as(learner_id), skill_id)
+  skill.is_retired or signoff.status_of(history, skill.details.gap_days) == :confirmed
 }
 
 // Tests each entry that this change adds.
@@ -101,6 +168,17 @@ fn opened(stored: Private<Entry>) -> Entry {
 }
 
 fn State.was_in_queue(self, added: Private<Entry>) -> Bool {
+  spec entry = opened(added)
+  claim result
+    == (@requests.has((added.owner, entry.skill_id))
+      and @skills.row(entry.skill_id) is some(skill)
+      and signoff.would_advance(
+        @observations_of(added.owner, entry.skill_id),
+        skill.details.gap_days,
+        entry.observation.observer_id,
+        entry.observation.day,
+      ))
+
   Entry { skill_id, observation, .. } = opened(added)
   history = @history(private_rows.read_as(added.owner), skill_id)
   @requests.has((added.owner, skill_id))

@@ -5,6 +5,7 @@ import server/private_rows { Private }
 import ../share/inputs { Note, Verdict }
 import ./access
 import ./checklist { Progress }
+import ./requests
 import ./signoff { Observation }
 import ./state { Entry, State }
 
@@ -30,4 +31,8 @@ export mutation record(
 
   observation = Observation { observer_id: tx.user_id, verdict, note, day }
   db.entries.insert(tx.new_id(), Private(learner_id, Entry { skill_id, observation, answered }))
+
+  // A pass that confirms has answered the request already. But that rests on its being last in the
+  // history, and a proof isn't told that a new id sorts last.
+  requests.cancel_needless(edit db, skill_id)
 }

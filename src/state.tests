@@ -1,5 +1,6 @@
 // These tests break each rule in `State.rules` on purpose. The mutations never do, so nothing else
 // would notice if a rule were weakened or removed.
+import ../share/inputs { GapDays }
 
 // Ines is the instructor, Ann and Bo are assistants, and anyone else is a learner.
 table role_of(user_id: Str) -> Role {
@@ -156,4 +157,75 @@ test "a withdrawn observation can't be restored" {
   after.entries.put("1", sample_state().entries.get("1") else panic("it's in the sample"))
   expect broken_between(before, after, "ann")
     == "an observation only changes when its observer withdraws it"
+}
+
+// ## No request waits on a retired or confirmed skill
+
+fn add_second_pass(edit db: State) {
+  db.entries.put("3", Private("lea", Entry { ..pass_by("bo"), answered: asking("") }))
+}
+
+fn set_knots(edit db: State, gap_days: GapDays = 7, is_retired: Bool = false) {
+  db.skills.put("knots", Skill { details: SkillDetails { title: "Knots", gap_days }, is_retired })
+}
+
+// Like `broken_by`, where `prepare` has first changed the sample.
+fn broken_after(prepare: fn(edit State), user_id: Str, make_edit: fn(edit State)) -> Text {
+  var before = sample_state()
+  prepare(edit before)
+  var after = copy before
+  make_edit(edit after)
+  broken_between(before, after, user_id)
+}
+
+test "nobody asks for a retired or confirmed skill" {
+  rule = "nobody asks for a retired or confirmed skill"
+  expect broken_by("lea", db => db.requests.put(("lea", "unknown"), asking(""))) == rule
+
+  is_retired = each(false, true)
+  expect rule == broken_after(
+    db => {
+      for id in ["lea", "ann"] { db.requests.remove((id, "knots")) }
+      if is_retired { set_knots(edit db, is_retired: true) } else { add_second_pass(edit db) }
+    },
+    "lea",
+    db => db.requests.put(("lea", "knots"), asking("")),
+  )
+}
+
+test "a withdrawal that confirms a skill ends its request" {
+  var miss = pass_by("ines")
+  miss.observation.verdict = :miss
+  var withdrawn = copy miss
+  withdrawn.observation.is_withdrawn = true
+  is_ended = each(false, true)
+  broken = broken_after(
+    db => {
+      db.entries.put("2", Private("lea", miss))
+      add_second_pass(edit db)
+    },
+    "ines",
+    db => {
+      db.entries.put("2", Private("lea", withdrawn))
+      if is_ended { db.requests.remove(("lea", "knots")) }
+    },
+  )
+
+  rule = "an observation or a withdrawal that confirms a skill ends its request"
+  expect broken == if is_ended { "" } else { rule }
+}
+
+test "retiring a skill or changing its gap ends the requests that it settles" {
+  rule = "retiring a skill or changing its gap ends the requests that it settles"
+  expect is_allowed("ines", db => set_knots(edit db, gap_days: 0))
+  expect broken_by("ines", db => set_knots(edit db, is_retired: true)) == rule
+  expect broken_by("ines", db => db.skills.remove("knots")) == rule
+  expect rule == broken_after(
+    db => {
+      set_knots(edit db, gap_days: 8)
+      add_second_pass(edit db)
+    },
+    "ines",
+    db => set_knots(edit db, gap_days: 7),
+  )
 }

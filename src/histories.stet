@@ -38,8 +38,25 @@ pub spec fn State.is_still_to_show(self, learner_id: Str, skill_id: Str) -> Bool
     and not signoff.is_confirmed(@observations_of(learner_id, skill_id), skill.details.gap_days)
 }
 
-spec fn State.has_entry_about(self, id: Text, learner_id: Str, skill_id: Str) -> Bool {
+pub spec fn State.has_entry_about(self, id: Text, learner_id: Str, skill_id: Str) -> Bool {
   @entries.row(id) is some(row) and is_about(row, learner_id, skill_id)
+}
+
+pub spec fn State.has_new_entry_about(self, before: State, learner_id: Str, skill_id: Str) -> Bool {
+  any id: Text {
+    before.entries.row(id) is none and @has_entry_about(id, learner_id, skill_id)
+  }
+}
+
+// No entry has changed since `before`, and any that's new is this one.
+pub spec fn State.adds_only(self, before: State, learner_id: Str, entry: Entry) -> Bool {
+  every id: Text {
+    identical(@entries.row(id), before.entries.row(id))
+      or (before.entries.row(id) is none
+        and @entries.row(id) is some(row)
+        and row.owner == learner_id
+        and opened(row) == entry)
+  }
 }
 
 spec fn is_touched(before: State, after: State, learner_id: Str, skill_id: Str) -> Bool {

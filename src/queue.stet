@@ -65,14 +65,26 @@ export mutation record(
   verdict: Verdict,
   note: Note,
 ) {
+  spec key = (seen.value.learner_id, seen.value.skill_id)
+  claim if succeeds { db.has_new_entry_about(old db, key.0, key.1) }
+  claim if succeeds {
+    db.adds_only(old db, key.0, Entry {
+      skill_id: key.1,
+      observation: Observation { observer_id: user.id, verdict, note, day: (old db).today(tx.now) },
+      answered: (old db).requests.row(key),
+    })
+  }
+
   (learner_id, skill_id, day) = (seen.value.learner_id, seen.value.skill_id, db.today(tx.now))
   answerable = access.request_to_answer(db, user, learner_id, skill_id, day)
   seen.check_unchanged(waiting(db, answerable))
 
   observation = Observation { observer_id: user.id, verdict, note, day }
   entry = Entry { skill_id, observation, answered: answerable.request }
-  db.entries.insert(tx.new_id(), Private(learner_id, entry))
+  id = tx.new_id()
+  db.entries.insert(id, Private(learner_id, entry))
   db.requests.remove((learner_id, skill_id))
+  prove (old db).entries.row(id) is none and db.has_entry_about(id, learner_id, skill_id)
 }
 
 fn waiting(db: State, answerable: Answerable) -> Waiting {

@@ -40,6 +40,17 @@ pub State is saved_state.Stored {
     )
     proved require kept_requests
 
+    kept_places = tx.keeps_rule(
+      "nobody loses their place in the queue without a reason",
+      is_instructor or requests.all_changes(before.requests, (key, _, request) => {
+        request is not none
+          or key.0 == tx.user_id
+          or is_observed(before, after, key)
+          or after.is_settled(key.0, key.1)
+      }),
+    )
+    proved require kept_places
+
     kept_recording = tx.keeps_rule(
       "only observers record, in their own name and dated today",
       all_added(before, after, added => {
@@ -85,6 +96,15 @@ pub State is saved_state.Stored {
       }),
     )
     proved require kept_history
+
+    // What's "recorded after" a pass goes by id. A proof isn't told that a new id sorts last.
+    tx.guard_rule(
+      "a new observation comes last in its history",
+      entries.all_changes(before.entries, (id, earlier, stored) => {
+        (none, some(added)) = (earlier, stored) else return true
+        after.latest_entry_id((added.owner, opened(added).skill_id)) == id
+      }),
+    )
 
     // `invariants` guards this. Only the tests that break a rule on purpose skip the proof.
     if not tx.skips_proof {
@@ -146,10 +166,12 @@ pub spec fn State.is_valid(self) -> Bool {
 pub proof fn new_state_is_valid() { claim State {}.is_valid() }
 
 fn State.is_needless(self, learner_id: Str, skill_id: Str) -> Bool {
-  claim result
-    == (@requests.has((learner_id, skill_id)) and not @is_still_to_show(learner_id, skill_id))
+  @requests.has((learner_id, skill_id)) and @is_settled(learner_id, skill_id)
+}
 
-  if not @requests.has((learner_id, skill_id)) { return false }
+fn State.is_settled(self, learner_id: Str, skill_id: Str) -> Bool {
+  claim result != @is_still_to_show(learner_id, skill_id)
+
   skill = @skills.get(skill_id) else return true
   history = @history(private_rows.read_as(learner_id), skill_id)
   skill.is_retired or signoff.status_of(history, skill.details.gap_days) == :confirmed
@@ -186,6 +208,18 @@ fn State.was_in_queue(self, added: Private<Entry>) -> Bool {
     and signoff.could_advance(
       history, skill.details.gap_days, observation.observer_id, observation.day,
     )
+}
+
+// Returns whether this change records an observation of this learner's skill.
+fn is_observed(before: State, after: State, key: (Text, Text)) -> Bool {
+  claim if after.has_new_entry_about(before, key.0, key.1) { result }
+
+  ids = after.entries.all_with_key(it => it.history, key).keys()
+  prove every id: Text {
+    if after.has_entry_about(id, key.0, key.1) { ids.has(id) }
+  }
+
+  ids.any(id => not before.entries.has(id))
 }
 
 // Returns whether this change withdraws the observation that answered `request`.

@@ -93,6 +93,12 @@ test "a request is the learner's own, or theirs put back" {
   expect not is_allowed(each("ann", "ines"), db => db.requests.put(("lea", "knots"), unwithdrawn))
 }
 
+test "nobody loses their place in the queue without a reason" {
+  expect is_allowed(each("lea", "ines"), db => db.requests.remove(("lea", "knots")))
+  expect broken_by(each("max", "bo"), db => db.requests.remove(("lea", "knots")))
+    == "nobody loses their place in the queue without a reason"
+}
+
 // Saves an entry as the answer to the learner's request, if they have one.
 fn broken_by_recording(user_id: Str, learner_id: Str, entry: Entry) -> Text {
   broken_by(user_id, db => {
@@ -133,6 +139,14 @@ test "a verdict ends the request that it answers, and keeps a true copy" {
   expect rule == broken_by("ines", db => {
     db.entries.put("2", Private("ann", untrue))
     db.requests.remove(("ann", "knots"))
+  })
+}
+
+test "a new observation comes last in its history" {
+  (id, rule) = each(("2", ""), ("0", "a new observation comes last in its history"))
+  expect rule == broken_by("bo", db => {
+    db.entries.put(id, Private("lea", Entry { ..pass_by("bo"), answered: asking("") }))
+    db.requests.remove(("lea", "knots"))
   })
 }
 

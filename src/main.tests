@@ -1,12 +1,19 @@
 // Scenes run the real main on a simulated network, disk and clock.
-import server/scenarios { wait }
-import ../share/inputs { Verdict }
-import ../share/status { Status }
-import ./account { joined }
-import ./queue { assistant, first_waiting, queue_of, statuses }
-import ./recorded
-import ./requests { requested }
+import calls { Edit, Seen }
+import random
+import server/scenarios { TestClient, kill, start, wait }
+import ../share/inputs { SkillDetails, Verdict }
+import ./account { signed_in }
+import ./checklist { Checklist, Remark }
+import ./course { set_zone }
+import ./model { Ask, Mark, Model, Person, Topic, Zone, date_of }
+import ./overview
+import ./people { id_of, invited }
+import ./queue { Waiting }
+import ./recorded { newest_id }
+import ./requests
 import ./skills { new_skill }
+import ./spot_checks
 
 // Starts the server and runs a scene.
 pub fn play(scene: fn()) {
@@ -22,76 +29,296 @@ pub fn play(scene: fn()) {
 }
 
 // ## The whole server against a plain model
-// The proofs are about a history that's handed to them. This checks that the server finds the right
-// one, in the right order, and shows each person the answer.
+// Each step is taken on both, which have to agree on whether it's allowed, and then on all that
+// everyone is shown.
 
-type Observer = Int where 0 <= it <= 2
-type Step = pass(Observer) | miss(Observer) | withdraw(Observer) | next_day
+type Gap = Int where 0 <= it <= 3
+type Hours = Int where 1 <= it <= 72
 
-// The model forgets whatever is withdrawn.
-data Mark { observer: Int, day: Int, is_pass: Bool }
+// `withdraw` counts back from the newest observation, and is tried by `by` or else its observer.
+type Step =
+  | ask(learner: Person, topic: Topic)
+  | cancel(learner: Person, topic: Topic)
+  | answer(observer: Person, learner: Person, topic: Topic, verdict: Verdict)
+  | spot_check(learner: Person, topic: Topic, verdict: Verdict)
+  | withdraw(back: u8, by: Person?)
+  | set_gap(Topic, Gap)
+  | retire_or_restore(Topic)
+  | promote_or_demote(Person)
+  | disable_or_enable(Person)
+  | move_to(Zone)
+  | wait(Hours)
+  | restart
 
-const gap_days = 2
+// The lists are by person, by topic and by mark. `shown` has each request as it was last listed.
+type Trial {
+  model: Model,
+  clients: List<TestClient>,
+  person_ids: List<Text>,
+  skill_ids: List<Text>,
+  entry_ids: List<Text> = [],
+  shown: Map<(Text, Text), Waiting> = Map(),
+}
 
-fn modeled_status(marks: [Mark]) -> Status {
-  var status = Status.unstarted, passes = List<Mark>()
-  for mark in marks {
-    if not mark.is_pass {
-      status = :unstarted
-      passes.clear()
-      continue
+fn Trial.new(days_in: Int) -> Trial {
+  wait(24h * days_in)
+  model = Model { hour: 9 + 24 * days_in }
+  people = Person.all.map(who => match who {
+    :instructor => (signed_in(who.name), id_of(signed_in(who.name), who.name))
+    :lea => invited(who.name)
+    else => invited(who.name, :assistant)
+  })
+
+  _ = people[0].0.send(Server.account.rename(Edit.of("Instructor", "instructor")))
+  skill_ids = Topic.all.map(topic => new_skill(topic.name, model.gaps[Int(topic)]))
+  Trial { model, clients: people.map(it => it.0), person_ids: people.map(it => it.1), skill_ids }
+}
+
+fn Trial.client(self, who: Person) -> TestClient { @clients[Int(who)] }
+
+fn Trial.take_step(edit self, step: Step, number: Int) {
+  (instructor, note, day) = (@client(:instructor), "Note {number}", @model.today())
+  match step {
+    :ask(learner, topic) => {
+      is_allowed = @model.may_wait(learner, topic) and @model.ask_of(learner, topic) is none
+      reply = @client(learner).post_call(Server.requests.ask(@skill_ids[Int(topic)], "{number}"))
+      if is_accepted(reply, is_allowed) { @model.asks.push(Ask { learner, topic, place: number }) }
     }
-
-    if status == :unstarted { status = :seen_once }
-    if passes.any(it => it.observer != mark.observer and it.day + gap_days <= mark.day) {
-      status = :confirmed
+    :cancel(learner, topic) => {
+      ask = @model.ask_of(learner, topic)
+      reply = @client(learner).post_call(Server.requests.cancel(@skill_ids[Int(topic)]))
+      if is_accepted(reply, ask is not none) { @model.asks.retain(it => ask != it) }
     }
-
-    passes.push(mark)
+    :answer(observer, learner, topic, verdict) => {
+      seen = Seen.of(@shown.get((learner.name, topic.name)) else return)
+      is_allowed = @model.people().has(observer)
+        and @model.queue(observer).any(it => it.learner == learner and it.topic == topic)
+      reply = @client(observer).post_call(Server.queue.record(seen, verdict, note))
+      if is_accepted(reply, is_allowed) {
+        @record(Mark { learner, topic, observer, verdict, day, note })
+      }
+    }
+    :spot_check(learner, topic, verdict) => {
+      id = @person_ids[Int(learner)]
+      listed = instructor.send(Server.overview.checklist_of(id)).skills
+      seen = Seen.of(listed.first_where(it => it.skill.title == topic.name) else return)
+      reply = instructor.post_call(Server.spot_checks.record(id, seen, verdict, note))
+      if is_accepted(reply, learner != :instructor) {
+        @record(Mark { learner, topic, observer: :instructor, verdict, day, note })
+      }
+    }
+    :withdraw(back, by) => {
+      if @model.marks.is_empty() { return }
+      at = @model.marks.size - 1 - Int(back) % @model.marks.size
+      Mark { observer, is_withdrawn, .. } = @model.marks[at]
+      who = by else observer
+      is_allowed = who == observer and @model.people().has(who) and not is_withdrawn
+      reply = @client(who).post_call(Server.recorded.withdraw(@entry_ids[at]))
+      if is_accepted(reply, is_allowed) { @model.withdraw(at) }
+    }
+    :set_gap(topic, gap_days) => {
+      was = SkillDetails { title: topic.name, gap_days: @model.gaps[Int(topic)] }
+      change = Edit.of(was, SkillDetails { ..was, gap_days })
+      confirmed_before = Person.all.count(who => @model.standing(who, topic).status == :confirmed)
+      warning = instructor.send(Server.skills.effect_of_gap(@skill_ids[Int(topic)], gap_days))
+      _ = instructor.send(Server.skills.update(@skill_ids[Int(topic)], change))
+      @model.gaps[Int(topic)] = gap_days
+      gained =
+        Person.all.count(who => @model.standing(who, topic).status == :confirmed) - confirmed_before
+      expect (warning.gained, warning.lost) == (max(gained, 0), max(-gained, 0))
+    }
+    :retire_or_restore(topic) => {
+      is_retired = toggle(edit @model.retired, topic)
+      instructor.send(Server.skills.set_retired(@skill_ids[Int(topic)], is_retired))
+    }
+    :promote_or_demote(:instructor) | :disable_or_enable(:instructor) => {}
+    :promote_or_demote(who) => {
+      role: Role = if toggle(edit @model.observers, who) { :assistant } else { :learner }
+      instructor.send(Server.people.set_role(@person_ids[Int(who)], role))
+    }
+    :disable_or_enable(who) => {
+      is_disabled = toggle(edit @model.disabled, who)
+      instructor.send(Server.people.set_disabled(@person_ids[Int(who)], is_disabled))
+      if not is_disabled { @clients[Int(who)] = signed_in(who.name) }
+    }
+    :move_to(zone) => {
+      set_zone(zone.id)
+      @model.zone = zone
+    }
+    :wait(hours) => {
+      wait(1h * hours)
+      @model.hour += hours
+    }
+    :restart => {
+      kill()
+      start([])
+    }
   }
 
-  status
+  @model.drop_needless_asks()
 }
 
-fn modeled_queue_has_it(marks: List<Mark>, observer: Int, day: Int) -> Bool {
-  modeled_status(marks + [Mark { observer, day, is_pass: true }]) != modeled_status(marks)
+// A refusal has to be the route's own, and not the 500 of a broken rule.
+fn is_accepted(reply: scenarios.Reply, is_allowed: Bool) -> Bool {
+  expect if is_allowed { reply.status() == 200 } else { 400 <= reply.status() < 500 }
+  is_allowed
 }
 
-// A session lasts 30 days, so a run has to be shorter than that.
-test "checklists and queues follow a plain model" (steps: [Step; 24]) with scenarios {
-  set_time_limit(5m)
+// Adds the item or takes it out, and returns whether it's there now.
+fn toggle<T: Equal + Copy + Owned>(edit items: List<T>, item: T) -> Bool {
+  if items.has(item) { items.retain(it => it != item) } else { items.push(item) }
+  items.has(item)
+}
+
+fn Trial.record(edit self, mark: Mark) {
+  @entry_ids.push(newest_id(@client(mark.observer)))
+  @model.record(mark)
+}
+
+fn remark_of(mark: Mark) -> Remark {
+  Mark { observer, verdict, note, day, is_withdrawn, .. } = mark
+  Remark { observer: observer.name, verdict, note, day: date_of(day), is_withdrawn }
+}
+
+fn Trial.compare_checklist(self, who: Person) {
+  shown = @client(who).send(Server.checklist.mine())
+  expect shown.learner == who.name and shown.today == date_of(@model.today())
+  expect shown.skills.map(it => it.skill_id) == @model.topics().map(it => @skill_ids[Int(it)])
+  for at, topic in @model.topics() {
+    (progress, standing) = (shown.skills[at], @model.standing(who, topic))
+    expect progress.status == standing.status
+    expect progress.first_pass == standing.first.map(it => remark_of(it))
+    expect progress.second_pass == standing.second.map(it => remark_of(it))
+    expect progress.second_showing_from == @model.second_showing(who, topic).map(it => date_of(it))
+    expect progress.is_requested == (@model.ask_of(who, topic) is not none)
+    expect progress.history == @model.marks_of(who, topic).reversed().map(it => remark_of(it))
+  }
+}
+
+fn Trial.compare_queue(edit self, who: Person) {
+  if not @model.observers.has(who) {
+    expect @client(who).send(Server.queue.list()) fails e and e.kind is :forbidden
+    return
+  }
+
+  listed = @client(who).send(Server.queue.list())
+  expect listed.map(it => "{it.learner} {it.skill.title} {it.message} {it.would_confirm}")
+    == @model.queue(who).map(it => {
+      would_confirm = @model.status_after_pass(who, it) == :confirmed
+      "{it.learner.name} {it.topic.name} {it.place} {would_confirm}"
+    })
+
+  for waiting in listed { @shown[(waiting.learner, waiting.skill.title)] = waiting }
+}
+
+fn Trial.compare_recorded(self, who: Person) {
+  listed = @client(who).send(Server.recorded.mine())
+  theirs = @model.marks.filter(it => it.observer == who).reversed()
+  expect listed.map(it => "{it.learner} {it.skill}")
+    == theirs.map(it => "{it.learner.name} {it.topic.name}")
+  expect listed.map(it => (it.day, it.verdict, it.note, it.is_withdrawn))
+    == theirs.map(it => (date_of(it.day), it.verdict, it.note, it.is_withdrawn))
+}
+
+fn Trial.compare_class(self) {
+  rows = @client(:instructor).send(Server.overview.whole_class()).learners
+  expect rows.map(it => it.id) == @model.class().map(who => @person_ids[Int(who)])
+  expect rows.map(it => it.statuses)
+    == @model.class().map(who => @model.topics().map(topic => @model.standing(who, topic).status))
+}
+
+fn Trial.compare_backlog(self) {
+  backlog = @client(:instructor).send(Server.overview.backlog()).sorted_by(it => it.asked_at)
+  asks = @model.asks.sorted_by(it => it.place)
+  expect backlog.map(it => "{it.learner} {it.skill}")
+    == asks.map(it => "{it.learner.name} {it.topic.name}")
+  for at, ask in asks {
+    watchers = @model.people().filter(who => @model.queue(who).has(ask))
+    expect backlog[at].observers == watchers.map(who => Text(who.name))
+    opens = @model.second_showing(ask.learner, ask.topic) else @model.today()
+    expect backlog[at].not_before
+      == if opens > @model.today() { some(date_of(opens)) } else { none }
+  }
+}
+
+fn compare_with_model(steps: [Step], days_in: Int = 0) {
   play(() => {
-    (knots, lea) = (new_skill("Knots", gap_days), joined("Lea"))
-    observers = ["Ann", "Bo", "Cy"].map(name => assistant(name))
-    var marks = List<Mark>(), day = 0
-    for step in steps {
-      if modeled_status(marks) != :confirmed and requested(lea).is_empty() {
-        lea.send(Server.requests.ask(knots, ""))
+    var trial = Trial(days_in)
+    for number, step in steps {
+      wait(1s)  // so that no two requests are made at the same moment
+      trial.take_step(step, number)
+      for who in trial.model.people() {
+        trial.compare_checklist(who)
+        trial.compare_queue(who)
+        trial.compare_recorded(who)
       }
 
-      for who, observer in observers {
-        expect queue_of(observer).is_empty() != modeled_queue_has_it(marks, who, day)
-      }
-
-      match step {
-        :pass(who) | :miss(who) => {
-          if not modeled_queue_has_it(marks, who, day) { continue }
-          verdict: Verdict = if step is :pass(_) { :pass } else { :miss }
-          observers[who].send(Server.queue.record(first_waiting(observers[who]), verdict, "Seen."))
-          marks.push(Mark { observer: who, day, is_pass: verdict == :pass })
-        }
-        :withdraw(who) => {
-          _ = marks.remove(marks.find_last_where(it => it.observer == who) else continue)
-          standing = observers[who].send(Server.recorded.mine()).filter(it => not it.is_withdrawn)
-          observers[who].send(Server.recorded.withdraw(standing[0].id))
-        }
-        :next_day => {
-          wait(24h)
-          day += 1
-        }
-      }
-
-      expect statuses(lea) == [modeled_status(marks)]
+      trial.compare_class()
+      trial.compare_backlog()
     }
   })
+}
+
+type Event = showing(Person, Verdict) | withdrawal(u8) | next_day
+
+// A session lasts 30 days, so a run has to be shorter than that.
+test "one long history follows a plain model" (events: [Event; 24]) with scenarios {
+  set_time_limit(5m)
+  var steps = List<Step>()
+  for event in events {
+    steps.push(:ask(:lea, :knots))
+    steps.push(match event {
+      :showing(observer, verdict) => :answer(observer, :lea, :knots, verdict)
+      :withdrawal(back) => :withdraw(back, none)
+      :next_day => :wait(24)
+    })
+  }
+
+  compare_with_model(steps)
+}
+
+// Steps that are drawn evenly would seldom confirm a skill, so these favor passes, and two
+// learners.
+fn busy_steps(seed: u64) -> List<Step> {
+  var rng = random.new(seed), steps = List<Step>(), hours_left = 29 * 24
+  steps.push(:move_to(pick(edit rng, Zone.all)))
+  while steps.size < 60 {
+    anyone = pick(edit rng, Person.all)
+    learner = pick(edit rng, [Person.lea, :lea, :lea, :ann, anyone])
+    topic = pick(edit rng, Topic.all)
+    verdict = pick(edit rng, [Verdict.pass, :pass, :pass, :miss])
+    match rng.below(30) {
+      0..=8 => steps.extend([:ask(learner, topic), :answer(anyone, learner, topic, verdict)])
+      9..=11 => steps.push(:ask(learner, topic))
+      12..=14 => steps.push(:spot_check(learner, topic, verdict))
+      15..=18 => steps.push(:withdraw(pick(edit rng, [0, 0, 1, 2, 3, 7]), none))
+      19..=22 => {
+        hours = pick(edit rng, [1, 13, 14, 23, 24, 49])
+        hours_left -= hours
+        if hours_left > 0 { steps.push(:wait(hours)) }
+      }
+      23..=24 => steps.push(:set_gap(topic, rng.below(4)))
+      25 => steps.push(:move_to(pick(edit rng, Zone.all)))
+      else => steps.push(pick(edit rng, [
+        Step.cancel(learner, topic),
+        :withdraw(0, anyone),
+        :retire_or_restore(:rowing),
+        :promote_or_demote(anyone),
+        :disable_or_enable(:ann),
+        :restart,
+      ]))
+    }
+  }
+
+  steps
+}
+
+fn pick<T: Copy + Owned>(edit rng: random.Rng, choices: [T]) -> T {
+  choices[rng.below(choices.size)]
+}
+
+// A run starts on March 26 or April 2, just before the clocks change in Berlin or in Auckland.
+test "a busy course follows a plain model" (seed: u64, is_april: Bool) with scenarios {
+  set_time_limit(5m)
+  compare_with_model(busy_steps(seed), days_in: if is_april { 32 } else { 25 })
 }

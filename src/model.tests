@@ -1,0 +1,151 @@
+// A plain model of a course, written from NOTES.md. It shares no code with the server, and
+// main.tests compares the two.
+import time { Date }
+import ../share/inputs { Verdict }
+import ../share/status { Status }
+
+// Ann, Bo and Cy start as assistants.
+pub type Person = instructor | ann | bo | cy | lea
+pub type Topic = knots | rowing
+
+// Time is counted in hours from the start of 2027-03-01 in UTC. Berlin's summer time begins on
+// March 28, and Auckland's ends on April 4.
+pub table Zone | id: Str            | offset: Int | changes_at: Int | new_offset: Int {
+  utc          | "UTC"              | 0           | 0               | 0
+  berlin       | "Europe/Berlin"    | 1           | 27 * 24 + 1     | 2
+  auckland     | "Pacific/Auckland" | 13          | 33 * 24 + 14    | 12
+  honolulu     | "Pacific/Honolulu" | -10         | 0               | -10
+}
+
+// `place` is the number of the step that asked, and is also the request's message.
+pub data Ask { learner: Person, topic: Topic, place: Int }
+
+pub data Mark {
+  learner: Person,
+  topic: Topic,
+  observer: Person,
+  verdict: Verdict,
+  day: Int,
+  note: Text = "",
+  answered: Ask? = none,
+  is_withdrawn: Bool = false,
+}
+
+pub data Standing { status: Status = :unstarted, first: Mark? = none, second: Mark? = none }
+
+pub data Model {
+  hour: Int,
+  zone: Zone = :utc,
+  gaps: List<Int> = [2, 0],  // by topic
+  retired: List<Topic> = [],
+  observers: List<Person> = [:instructor, :ann, :bo, :cy],
+  disabled: List<Person> = [],
+  asks: List<Ask> = [],
+  marks: List<Mark> = [],
+}
+
+pub fn date_of(day: Int) -> Date {
+  Date.of(2027, 3, 1)?.plus_days(day) else panic("a scene doesn't last that long")
+}
+
+// ## What's true
+
+pub fn Model.today(self) -> Int {
+  offset = if @hour < @zone.changes_at { @zone.offset } else { @zone.new_offset }
+  (@hour + offset).floor_div(24)
+}
+
+pub fn Model.topics(self) -> List<Topic> { Topic.all.filter(it => not @retired.has(it)) }
+
+pub fn Model.people(self) -> List<Person> { Person.all.filter(it => not @disabled.has(it)) }
+
+pub fn Model.marks_of(self, learner: Person, topic: Topic) -> List<Mark> {
+  @marks.filter(it => it.learner == learner and it.topic == topic)
+}
+
+pub fn Model.ask_of(self, learner: Person, topic: Topic) -> Ask? {
+  @asks.first_where(it => it.learner == learner and it.topic == topic)
+}
+
+fn standing_after(marks: [Mark], gap: Int) -> Standing {
+  var standing = Standing {}, passes = List<Mark>()
+  for mark in marks.filter(it => not it.is_withdrawn) {
+    if mark.verdict == :miss {
+      standing = Standing {}
+      passes.clear()
+    } else if standing.status != :confirmed {
+      partner =
+        copy passes.first_where(it => it.observer != mark.observer and it.day + gap <= mark.day)
+      passes.push(mark)
+      standing = if partner is none {
+        Standing { status: :seen_once, first: passes.sorted_by(it => it.day)[0] }
+      } else {
+        Standing { status: :confirmed, first: partner, second: mark }
+      }
+    }
+  }
+
+  standing
+}
+
+pub fn Model.standing(self, learner: Person, topic: Topic) -> Standing {
+  standing_after(@marks_of(learner, topic), @gaps[Int(topic)])
+}
+
+pub fn Model.second_showing(self, learner: Person, topic: Topic) -> Int? {
+  Standing { status, first, .. } = @standing(learner, topic)
+  if status == :seen_once { (try first).day + @gaps[Int(topic)] } else { none }
+}
+
+pub fn Model.status_after_pass(self, observer: Person, ask: Ask) -> Status {
+  Ask { learner, topic, .. } = ask
+  pass = Mark { learner, topic, observer, verdict: :pass, day: @today() }
+  standing_after(@marks_of(learner, topic) + [pass], @gaps[Int(topic)]).status
+}
+
+pub fn Model.queue(self, observer: Person) -> List<Ask> {
+  if not @observers.has(observer) { return [] }
+  @asks
+    .filter(it => it.learner != observer)
+    .filter(it => @status_after_pass(observer, it) != @standing(it.learner, it.topic).status)
+    .sorted_by(it => it.place)
+}
+
+pub fn Model.class(self) -> List<Person> {
+  @people().filter(who => {
+    not @observers.has(who)
+      or @asks.any(it => it.learner == who)
+      or @marks.any(it => it.learner == who)
+  })
+}
+
+pub fn Model.may_wait(self, learner: Person, topic: Topic) -> Bool {
+  not @disabled.has(learner)
+    and not @retired.has(topic)
+    and @standing(learner, topic).status != :confirmed
+}
+
+// ## Changes
+
+pub fn Model.record(edit self, mark: Mark) {
+  answered = copy @queue(mark.observer)
+    .first_where(it => it.learner == mark.learner and it.topic == mark.topic)
+  @asks.retain(it => answered != it)
+  @marks.push(Mark { ..mark, answered })
+}
+
+pub fn Model.withdraw(edit self, at: Int) {
+  @marks[at].is_withdrawn = true
+  mark = copy @marks[at]
+  if mark.answered is some(ask)
+      and mark.day == @today()
+      and @marks_of(mark.learner, mark.topic).last() == mark
+      and @ask_of(mark.learner, mark.topic) is none {
+    @asks.push(ask)
+  }
+}
+
+// This follows every change, whether or not the server thinks that it could matter.
+pub fn Model.drop_needless_asks(edit self) {
+  @asks = @asks.filter(it => @may_wait(it.learner, it.topic))
+}

@@ -1,5 +1,6 @@
 import tasks
 import test_tabs { BrowserTab, css }
+import time
 import server/scenarios { TestClient, becomes_true, kill, start, wait }
 import ../share/status { Status }
 import ./account { joined, signed_in }
@@ -66,6 +67,48 @@ test "a day ends at midnight in the course's time zone" {
     watch(assistant("Ann"), lea, knots, :pass)
     lea.send(Server.requests.ask(knots, ""))
     wait(1h)
+    expect queue_of(bo).is_empty()
+    wait(1h)
+    expect queue_of(bo) == ["Lea: Knots"]
+  })
+}
+
+// Berlin's March 28 has 23 hours, and its October 31 has 25.
+test "a gap is counted in calendar days when summer time begins or ends" {
+  (passed_at, first_day, midnight) = each(
+    ("2027-03-27T22:30:00Z", "2027-03-29", "2027-03-28T22:00:00Z"),
+    ("2027-10-29T22:30:00Z", "2027-11-01", "2027-10-31T23:00:00Z"),
+  )
+
+  play(() => {
+    wait(time_until(passed_at))
+    set_zone("Europe/Berlin")
+    (knots, lea, bo) = (new_skill("Knots", 2), joined("Lea"), assistant("Bo"))
+    watch(assistant("Ann"), lea, knots, :pass)
+    lea.send(Server.requests.ask(knots, ""))
+    given = lea.send(Server.checklist.mine()).skills[0].second_showing_from
+    expect given is some(day) and "{day}" == first_day
+
+    wait(time_until(midnight) - 1m)
+    expect queue_of(bo).is_empty()
+    wait(1m)
+    bo.send(Server.queue.record(first_waiting(bo), :pass, "Good."))
+    expect statuses(lea) == [:confirmed]
+  })
+}
+
+fn time_until(moment: Str) -> Duration {
+  (time.parse(moment) else panic("not a moment")) - Clock.now()
+}
+
+test "a change of time zone moves today, but doesn't redate a pass" {
+  play(() => {
+    (knots, lea, bo) = (new_skill("Knots", 0), joined("Lea"), assistant("Bo"))
+    watch(assistant("Ann"), lea, knots, :pass)
+    lea.send(Server.requests.ask(knots, ""))
+    set_zone("Pacific/Honolulu")  // It's 23:00 on February 28 there.
+    shown = lea.send(Server.checklist.mine())
+    expect "{shown.today}" == "2027-02-28" and "{shown.skills[0].history[0].day}" == "2027-03-01"
     expect queue_of(bo).is_empty()
     wait(1h)
     expect queue_of(bo) == ["Lea: Knots"]

@@ -13,7 +13,7 @@ import ./skills { new_skill }
 // their role. It finds each export by itself.
 test "each route keeps users apart" with scenarios {
   set_time_limit(5m)
-  access_test.run(play_with_skills, set_up_users, [
+  access_test.run(play_with_observers, set_up_users, [
     :shared("/_calls/account/join"),
     :shared("/_calls/reset/*"),
     :shared_input("/_calls/requests/*", "skill_id"),  // Everyone has the same skills.
@@ -81,33 +81,47 @@ const not_for_assistants = """
 // This is called for each of two users, on one server. If the test can't make an export work, it
 // prints a line to add here, and a release waits for that.
 fn set_up_users(name: Str) -> Customer {
-  (user, signed_out, instructor) = (joined(name), joined("old-{name}"), signed_in("instructor"))
+  (user, signed_out, instructor) = (signed_in(name), joined("old-{name}"), signed_in("instructor"))
   expect signed_out.post("/_calls/sign_out", "").status() == 204
   ((aide, _), (leaver, leaver_id)) =
     (invited("assistant-{name}", :assistant), invited("left-{name}", :instructor))
-  knots = instructor.send(Server.skills.list())[0].id
-  for observer in [aide, leaver] {
-    user.send(Server.requests.ask(knots, ""))
-    waiting = aide.send(Server.queue.list()).last() else panic("they've just asked")
-    observer.send(Server.queue.record(Seen.of(waiting), :miss, "{name} let it slip."))
+  former = signed_in("former-{name}")
+  for skill in instructor.send(Server.skills.list()) {
+    for learner in [former, user] {
+      learner.send(Server.requests.ask(skill.id, "{name} is at the dock"))
+    }
   }
 
-  user.send(Server.requests.ask(knots, "{name} is at the dock"))
+  // A verdict only works once, so this comes last, where the test can have others try it first.
+  waiting = aide.send(Server.queue.list()).last() else panic("they've just asked")
+  leaver.send(Server.queue.record(Seen.of(waiting), :miss, "{name} let it slip."))
   Customer {
-    people: [user],
+    people: [former, copy user],
     staff: [copy instructor, copy aide],  // They may see every user's data.
     staff_only: [
       "/_calls/course/*", "/_calls/overview/*", "/_calls/people/*", "/_calls/queue/*",
-      "/_calls/recorded/withdraw", "/_calls/skills/*", "/_calls/spot_checks/*", "/sign-offs.csv",
+      "/_calls/skills/*", "/_calls/spot_checks/*", "/sign-offs.csv",
     ],
-    refused: [(signed_out, "/_calls/account/me"), (aide, not_for_assistants)],
+    refused: [
+      (signed_out, "/_calls/account/me"),
+      (user, "/_calls/recorded/withdraw"),
+      (aide, not_for_assistants),
+    ],
     leavers: [(leaver, instructor.new_call(Server.people.set_disabled(leaver_id, true)))],
   }
 }
 
-fn play_with_skills(scene: fn()) {
+// The test lets an assistant see everyone. So to keep observers apart too, each user comes with one
+// who has since been demoted, and still has an observation to list and withdraw.
+fn play_with_observers(scene: fn()) {
   play(() => {
-    _ = (new_skill("Knots"), new_skill("Rowing"), new_skill("Splices"))
+    (knots, _, _) = (new_skill("Knots"), new_skill("Rowing"), new_skill("Splices"))
+    for name in access_test.names {
+      (observer, id) = invited("former-{name}", :assistant)
+      watch(observer, joined(name), knots, :miss, "{name} dropped it.")
+      signed_in("instructor").send(Server.people.set_role(id, :learner))
+    }
+
     scene()
   })
 }

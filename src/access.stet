@@ -115,6 +115,12 @@ pub fn answerable(
 }
 
 pub fn queue(db: State, user: User, today: Date) -> List<Answerable> {
+  claim every i in 0..result.size {
+    every j in i + 1..result.size {
+      (result[i].learner_id, result[i].skill_id) < (result[j].learner_id, result[j].skill_id)
+    }
+  }
+
   claim every found in result {
     is_in_queue(db, user.id, user.role, found.learner_id, found.skill_id, today)
       and found.is_true_of(db)
@@ -152,6 +158,10 @@ pub data OwnEntry { learner_id: Text, entry: Entry }
 // Returns an observation that this user recorded.
 pub fn own_entry(db: State, user: User, id: Str) -> OwnEntry {
   claim if succeeds { result.entry.observation.observer_id == user.id }
+  claim succeeds == db.has_entry_by(id, user.id)
+  claim if succeeds {
+    db.entry(id) == result.entry and db.entries.row(id)?.owner == result.learner_id
+  }
 
   if db.entries.get(id) is some(stored)
       and stored.read(private_rows.read_as(stored.owner)) is some(entry)

@@ -42,6 +42,12 @@ pub spec fn State.has_entry_about(self, id: Text, learner_id: Str, skill_id: Str
   @entries.row(id) is some(row) and is_about(row, learner_id, skill_id)
 }
 
+pub spec fn State.entry(self, id: Text) -> Entry? { opened(try @entries.row(id)) }
+
+pub spec fn State.has_entry_by(self, id: Text, observer_id: Str) -> Bool {
+  @entries.row(id) is some(row) and opened(row).observation.observer_id == observer_id
+}
+
 pub spec fn State.has_new_entry_about(self, before: State, learner_id: Str, skill_id: Str) -> Bool {
   any id: Text {
     before.entries.row(id) is none and @has_entry_about(id, learner_id, skill_id)
@@ -59,7 +65,7 @@ pub spec fn State.adds_only(self, before: State, learner_id: Str, entry: Entry) 
   }
 }
 
-spec fn is_touched(before: State, after: State, learner_id: Str, skill_id: Str) -> Bool {
+pub spec fn is_touched(before: State, after: State, learner_id: Str, skill_id: Str) -> Bool {
   any id: Text {
     not identical(before.entries.row(id), after.entries.row(id))
       and (before.has_entry_about(id, learner_id, skill_id)
@@ -67,7 +73,7 @@ spec fn is_touched(before: State, after: State, learner_id: Str, skill_id: Str) 
   }
 }
 
-proof fn untouched_histories_stay(before: State, after: State) {
+pub proof fn untouched_histories_stay(before: State, after: State) {
   claim every key: (Text, Text) {
     if not is_touched(before, after, key.0, key.1) {
       identical(after.observations_of(key.0, key.1), before.observations_of(key.0, key.1))

@@ -27,6 +27,12 @@ spec fn Waiting.is_true_of(self, db: State) -> Bool {
     and @would_confirm == signoff.is_started(db.observations_of(@learner_id, @skill_id))
 }
 
+pub spec fn Waiting.is_ahead_of(self, other: Waiting) -> Bool {
+  @asked_at < other.asked_at
+    or (@asked_at == other.asked_at
+      and (@learner_id, @skill_id) < (other.learner_id, other.skill_id))
+}
+
 // Gives every request that's in the user's queue and no other, with the oldest first.
 export query list(user: User, now: Now, db: State) -> List<Waiting> {
   spec today = db.today(now)
@@ -46,9 +52,7 @@ export query list(user: User, now: Now, db: State) -> List<Waiting> {
     }
   }
 
-  claim if succeeds {
-    every i in 1..result.size { result[i - 1].asked_at <= result[i].asked_at }
-  }
+  claim if succeeds { result.strictly_sorted((a, b) => a.is_ahead_of(b)) }
 
   access.check_may_observe(user)
   answerable = access.queue(db, user, db.today(now))

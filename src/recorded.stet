@@ -21,22 +21,55 @@ pub data Recorded {
 
 pub Recorded is fields.Fields
 
-// Gives the newest first.
+pub spec fn Recorded.is_true_of(self, db: State) -> Bool {
+  (some(row), some(entry)) = (db.entries.row(@id), db.entry(@id)) else return false
+  @learner == (db.names.row(row.owner) else "")
+    and db.skills.row(entry.skill_id)?.details.title == @skill
+    and @day == entry.observation.day
+    and @verdict == entry.observation.verdict
+    and @note == entry.observation.note
+    and @is_withdrawn == entry.observation.is_withdrawn
+}
+
+// Gives each of the user's observations and nobody else's, with the newest first.
 export query mine(user: User, db: State) -> List<Recorded> {
-  ids = db.entries.all_with_key(it => it.observer, user.id).reversed().keys()
-  ids.map(id => {
-    OwnEntry { learner_id, entry } = access.own_entry(db, user, id)
-    seen = entry.observation
-    Recorded {
-      id,
-      day: seen.day,
-      learner: db.name_of(learner_id),
-      skill: db.skill(entry.skill_id).details.title,
-      verdict: seen.verdict,
-      note: seen.note,
-      is_withdrawn: seen.is_withdrawn,
+  claim succeeds
+    and every shown in result { db.has_entry_by(shown.id, user.id) and shown.is_true_of(db) }
+  claim if succeeds {
+    every id: Text {
+      if db.has_entry_by(id, user.id) {
+        any shown in result { shown.id == id }
+      }
     }
-  })
+  }
+
+  claim if succeeds { result.strictly_sorted((a, b) => b.id < a.id) }
+
+  ids = db.entries.all_with_key(it => it.observer, user.id).reversed().keys()
+  prove every id in ids { db.has_entry_by(id, user.id) }
+  prove every id: Text {
+    if db.has_entry_by(id, user.id) { ids.has(id) }
+  }
+
+  ids.map(id => recorded(db, user, id))
+}
+
+fn recorded(db: State, user: User, id: Text) -> Recorded {
+  claim succeeds == db.has_entry_by(id, user.id)
+  claim if succeeds { result.id == id and result.is_true_of(db) }
+
+  OwnEntry { learner_id, entry } = access.own_entry(db, user, id)
+  skill = db.skills.get(entry.skill_id) else panic("a skill is never deleted")
+  seen = entry.observation
+  Recorded {
+    id,
+    day: seen.day,
+    learner: db.name_of(learner_id),
+    skill: skill.details.title,
+    verdict: seen.verdict,
+    note: seen.note,
+    is_withdrawn: seen.is_withdrawn,
+  }
 }
 
 export mutation withdraw(user: User, edit db: State, edit tx: Tx, id: Text) {

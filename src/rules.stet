@@ -26,6 +26,12 @@ pub State is saved_state.Stored {
     )
     proved require kept_skills
 
+    kept_every_skill = tx.keeps_rule(
+      "a skill is never deleted",
+      skills.all_changes(before.skills, (_, _, skill) => skill is not none),
+    )
+    proved require kept_every_skill
+
     // A proof isn't told that a change starts with no new roles, so main.stet proves this one.
     tx.guard_rule(
       "only an instructor changes anyone's role",

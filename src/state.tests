@@ -62,6 +62,10 @@ test "only an instructor changes the skills" {
   expect not is_allowed(each("lea", "ann"), db => db.skills.put(id, easier))
 }
 
+test "a skill is never deleted" {
+  expect broken_by("ines", db => db.skills.remove("knots")) == "a skill is never deleted"
+}
+
 test "only an instructor changes the course" {
   expect is_allowed("ines", db => { db.course.zone = "Asia/Tokyo" })
   expect not is_allowed(each("lea", "ann"), db => { db.course.zone = "Asia/Tokyo" })
@@ -233,7 +237,6 @@ test "retiring a skill or changing its gap ends the requests that it settles" {
   rule = "retiring a skill or changing its gap ends the requests that it settles"
   expect is_allowed("ines", db => set_knots(edit db, gap_days: 0))
   expect broken_by("ines", db => set_knots(edit db, is_retired: true)) == rule
-  expect broken_by("ines", db => db.skills.remove("knots")) == rule
   expect rule == broken_after(
     db => {
       set_knots(edit db, gap_days: 8)

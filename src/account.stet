@@ -10,6 +10,13 @@ import ./state { database, State }
 pub data Me { id: Text, name: Text, may_observe: Bool, is_instructor: Bool, has_recorded: Bool }
 
 export query me(user: User, db: State) -> Me {
+  claim succeeds and result.has_recorded == any id: Text { db.has_entry_by(id, user.id) }
+
+  spec theirs = db.entries.rows_with(it => it.observer, user.id)
+  prove if theirs.size() > 0 {
+    theirs.has(theirs.keys()[0]) and db.has_entry_by(theirs.keys()[0], user.id)
+  }
+
   Me {
     id: user.id,
     name: db.name_of(user.id),

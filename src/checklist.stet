@@ -33,7 +33,7 @@ spec fn tells_of(remark: Remark?, db: State, observation: Observation?) -> Bool 
     and shown.is_withdrawn == seen.is_withdrawn
 }
 
-spec fn Progress.is_true_of(self, db: State, learner_id: Str) -> Bool {
+pub spec fn Progress.is_true_of(self, db: State, learner_id: Str) -> Bool {
   history = db.observations_of(learner_id, @skill_id)
   has_right_stamps = match signoff.confirming_passes(history, @skill.gap_days) {
     some((earlier, later)) =>
@@ -63,12 +63,16 @@ pub spec fn Checklist.is_true_of(self, db: State, learner_id: Str) -> Bool {
 
 export query mine(user: User, now: Now, db: State) -> Checklist {
   claim succeeds and result.is_true_of(db, user.id)
+  claim if succeeds {
+    result.course == db.course.name and result.today == db.today(now)
+  }
 
   checklist_for(db, access.reader(user, user.id), now)
 }
 
 pub fn checklist_for(db: State, reader: Reader, now: Moment) -> Checklist {
   claim result.is_true_of(db, reader.owner)
+  claim result.course == db.course.name and result.today == db.today(now)
 
   Checklist {
     learner: db.name_of(reader.owner),

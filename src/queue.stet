@@ -18,7 +18,7 @@ pub data Waiting {
   would_confirm: Bool,
 }
 
-spec fn Waiting.is_true_of(self, db: State) -> Bool {
+pub spec fn Waiting.is_true_of(self, db: State) -> Bool {
   db.requests.row((@learner_id, @skill_id)) is some(request)
     and @asked_at == request.asked_at
     and @message == request.message

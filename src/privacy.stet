@@ -1,0 +1,171 @@
+// Proves that what a learner or an assistant is sent depends only on what they may know. Each
+// function here makes the same call on two States, and compares the replies. Nothing calls them.
+import time { Date }
+import server/backend { Now, User }
+import ./access
+import ./account
+import ./checklist { Progress }
+import ./queue { Waiting }
+import ./recorded
+import ./signoff
+import ./state { State }
+
+spec fn concerns(db: State, id: Text, user: User) -> Bool {
+  db.entries.row(id)?.owner == user.id or db.has_entry_by(id, user.id)
+}
+
+// The two agree on what's public, on the user's requests, and on observations of them or by them.
+spec fn agree_on_own(a: State, b: State, user: User) -> Bool {
+  identical(a.course, b.course)
+    and identical(a.names, b.names)
+    and identical(a.skills, b.skills)
+    and (every key: (Text, Text) {
+      if key.0 == user.id { identical(a.requests.row(key), b.requests.row(key)) }
+    })
+    and every id: Text {
+      if concerns(a, id, user) or concerns(b, id, user) {
+        identical(a.entries.row(id), b.entries.row(id))
+      }
+    }
+}
+
+// All that a user may know of someone else's request: nothing, unless it's in their queue.
+spec fn known_of(db: State, user: User, key: (Text, Text), today: Date) -> (state.Request, Bool)? {
+  if not access.is_in_queue(db, user.id, user.role, key.0, key.1, today) { return none }
+  (try db.requests.row(key), signoff.is_started(db.observations_of(key.0, key.1)))
+}
+
+spec fn agree_on_queue(a: State, b: State, user: User, today: Date) -> Bool {
+  every key: (Text, Text) {
+    identical(known_of(a, user, key, today), known_of(b, user, key, today))
+  }
+}
+
+type Outcome<T, E> = replied(T) | refused(E)
+
+fn outcome<T, E>(call: fn() -> T fails E) -> Outcome<T, E> {
+  :replied(call() catch refusal { return :refused(refusal) })
+}
+
+pub fn same_checklist(a: State, b: State, user: User, now: Now) -> Bool fails nothing {
+  proved require agree_on_own(a, b, user)
+  claim result
+
+  first = checklist.mine(user, now, a) catch _ { return false }
+  second = checklist.mine(user, now, b) catch _ { return false }
+  prove identical(a.ordered_skills(), b.ordered_skills())
+  prove first.skills.size == second.skills.size
+  prove every at in 0..first.skills.size { first.skills[at] == second.skills[at] } by {
+    same_progress(a, b, user, first.skills[at], second.skills[at])
+  }
+
+  prove first.today == second.today
+
+  first == second
+}
+
+proof fn same_progress(a: State, b: State, user: User, first: Progress, second: Progress) {
+  require agree_on_own(a, b, user)
+    and first.is_true_of(a, user.id)
+    and second.is_true_of(b, user.id)
+  require first.skill_id == second.skill_id and first.skill == second.skill
+  claim first == second
+
+  same_history(a, b, user, first.skill_id)
+  prove every at in 0..first.history.size { first.history[at] == second.history[at] }
+}
+
+proof fn same_history(a: State, b: State, user: User, skill_id: Text) {
+  require agree_on_own(a, b, user)
+  claim identical(a.observations_of(user.id, skill_id), b.observations_of(user.id, skill_id))
+
+  state.untouched_histories_stay(a, b)
+  key = (user.id, skill_id)
+  prove not state.is_touched(a, b, key.0, key.1)
+}
+
+pub fn same_queue(a: State, b: State, user: User, now: Now) -> ProofOnly<Bool> fails nothing {
+  proved require agree_on_own(a, b, user)
+  claim result
+
+  today = a.today(now)
+  first = outcome(() => queue.list(user, now, a))
+  second = outcome(() => queue.list(user, now, b))
+  prove b.today(now) == today
+  if first is :replied(xs) and second is :replied(ys) {
+    prove if agree_on_queue(a, b, user, today) { identical(xs, ys) } by {
+      prove every x in xs {
+        any y in ys { identical(x, y) }
+      } by {
+        in_both_queues(a, b, user, today, x, ys)
+      }
+
+      prove every y in ys {
+        any x in xs { identical(y, x) }
+      } by {
+        in_both_queues(b, a, user, today, y, xs)
+      }
+
+      same_members_sorted(xs, ys, (x, y) => x.is_ahead_of(y))
+    }
+  }
+
+  proof_only(if agree_on_queue(a, b, user, today) { identical(first, second) })
+}
+
+proof fn in_both_queues(
+  a: State,
+  b: State,
+  user: User,
+  today: Date,
+  shown: Waiting,
+  others: [Waiting],
+) {
+  require agree_on_own(a, b, user) and agree_on_queue(a, b, user, today)
+  require access.is_in_queue(a, user.id, user.role, shown.learner_id, shown.skill_id, today)
+    and shown.is_true_of(a)
+  require every other in others { other.is_true_of(b) }
+  require every key: (Text, Text) {
+    if access.is_in_queue(b, user.id, user.role, key.0, key.1, today) {
+      any other in others { other.learner_id == key.0 and other.skill_id == key.1 }
+    }
+  }
+
+  claim any other in others { identical(shown, other) }
+
+  key = (shown.learner_id, shown.skill_id)
+  prove identical(known_of(a, user, key, today), known_of(b, user, key, today))
+  prove access.is_in_queue(b, user.id, user.role, key.0, key.1, today)
+}
+
+pub fn same_recorded(a: State, b: State, user: User) -> Bool fails nothing {
+  proved require agree_on_own(a, b, user)
+  claim result
+
+  first = recorded.mine(user, a) catch _ { return false }
+  second = recorded.mine(user, b) catch _ { return false }
+  prove every x in first {
+    any y in second { identical(x, y) }
+  } by {
+    prove concerns(a, x.id, user) and b.has_entry_by(x.id, user.id)
+  }
+
+  prove every y in second {
+    any x in first { identical(y, x) }
+  } by {
+    prove concerns(b, y.id, user) and a.has_entry_by(y.id, user.id)
+  }
+
+  proof same_members_sorted(first, second, (x, y) => y.id < x.id)
+  first == second
+}
+
+pub fn same_account(a: State, b: State, user: User) -> Bool fails nothing {
+  proved require agree_on_own(a, b, user)
+  claim result
+
+  prove every id: Text { a.has_entry_by(id, user.id) == b.has_entry_by(id, user.id) }
+  first = (account.me(user, a), account.own_name(user, a)) catch _ { return false }
+  second = (account.me(user, b), account.own_name(user, b)) catch _ { return false }
+  first == second
+}

@@ -136,3 +136,41 @@ proof fn only_one_listing(
     ids[i] == wanted_ids[i] and identical(rows[i].1, wanted[i].1)
   }
 }
+
+// The two are the same but for the note in one entry.
+pub spec fn differ_in_one_note(a: State, b: State, id: Text) -> Bool {
+  (some(was), some(entry)) = (a.entry(id), b.entry(id)) else return false
+  identical(b, State { ..a, entries: b.entries })
+    and (every other: Text {
+      other == id or identical(b.entries.row(other), a.entries.row(other))
+    })
+    and b.entries.row(id)?.owner == a.entries.row(id)?.owner
+    and entry == Entry {
+      ..was,
+      observation: Observation { ..was.observation, note: entry.observation.note },
+    }
+}
+
+pub proof fn history_keeps_all_but_a_note(
+  a: State,
+  b: State,
+  id: Text,
+  learner_id: Str,
+  skill_id: Str,
+) {
+  require differ_in_one_note(a, b, id)
+  claim signoff.differ_only_in_notes(
+    a.observations_of(learner_id, skill_id),
+    b.observations_of(learner_id, skill_id),
+  )
+
+  rows = a.rows_about(learner_id, skill_id)
+  new_rows = rows.map(((key, row)) => (key, b.entries.row(key) else row))
+  rows_about_lists(a, learner_id, skill_id)
+  prove identical(new_rows.map(row => row.0), rows.map(row => row.0))
+  prove every key: Text {
+    a.has_entry_about(key, learner_id, skill_id) == b.has_entry_about(key, learner_id, skill_id)
+  }
+
+  only_one_listing(b, learner_id, skill_id, new_rows)
+}

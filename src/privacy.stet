@@ -7,6 +7,7 @@ import ./account
 import ./checklist { Progress }
 import ./queue { Waiting }
 import ./recorded
+import ./roles { Role }
 import ./signoff
 import ./state { State }
 
@@ -40,6 +41,50 @@ spec fn agree_on_queue(a: State, b: State, user: User, today: Date) -> Bool {
     identical(known_of(a, user, key, today), known_of(b, user, key, today))
   }
 }
+
+// ## What that hides
+
+// Rule 9: a note isn't among what someone may know, unless it's about them or by them.
+pub proof fn a_note_is_hidden(a: State, b: State, id: Text, user: User, today: Date) {
+  require state.differ_in_one_note(a, b, id)
+  require a.entries.row(id)?.owner != user.id and a.entry(id)?.observation.observer_id != user.id
+  claim agree_on_own(a, b, user) and agree_on_queue(a, b, user, today)
+
+  prove every key: (Text, Text) {
+    identical(known_of(a, user, key, today), known_of(b, user, key, today))
+  } by {
+    state.history_keeps_all_but_a_note(a, b, id, key.0, key.1)
+    gap_days = a.skills.row(key.1)?.details.gap_days else 0
+    signoff.notes_are_ignored(
+      a.observations_of(key.0, key.1),
+      b.observations_of(key.0, key.1),
+      gap_days,
+      user.id,
+      today,
+    )
+  }
+}
+
+// Rule 3: nor is someone else's request that they couldn't advance, or whether there is one.
+pub proof fn a_request_is_hidden(a: State, b: State, key: (Text, Text), user: User, today: Date) {
+  require identical(b, State { ..a, requests: b.requests })
+  require every other: (Text, Text) {
+    other == key or identical(b.requests.row(other), a.requests.row(other))
+  }
+
+  require key.0 != user.id
+  require user.role == Role.learner.rank()
+    or (a.skills.row(key.1) is some(skill)
+      and not signoff.would_advance(
+        a.observations_of(key.0, key.1),
+        skill.details.gap_days,
+        user.id,
+        today,
+      ))
+  claim agree_on_own(a, b, user) and agree_on_queue(a, b, user, today)
+}
+
+// ## Every query that isn't only for instructors
 
 type Outcome<T, E> = replied(T) | refused(E)
 

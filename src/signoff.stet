@@ -228,3 +228,30 @@ pub proof fn a_fresh_miss_leaves_nothing(history: [Observation], gap_days: GapDa
   require history.last() is some(latest) and latest.verdict == :miss and not latest.is_withdrawn
   claim status_of(history, gap_days) == :unstarted
 }
+
+pub spec fn differ_only_in_notes(a: [Observation], b: [Observation]) -> Bool {
+  a.size == b.size and every at in 0..a.size { b[at] == Observation { ..a[at], note: b[at].note } }
+}
+
+// What's written in a note makes no difference to anyone's queue.
+pub proof fn notes_are_ignored(
+  a: [Observation],
+  b: [Observation],
+  gap_days: Int,
+  observer_id: Str,
+  day: Date,
+) {
+  require differ_only_in_notes(a, b)
+  claim is_started(a) == is_started(b)
+  claim would_advance(a, gap_days, observer_id, day) == would_advance(b, gap_days, observer_id, day)
+
+  prove every at in 0..a.size { is_standing_pass(a, at) == is_standing_pass(b, at) }
+  prove every first in 0..a.size {
+    every second in 0..a.size {
+      is_confirming_pair(a, gap_days, first, second)
+        == is_confirming_pair(b, gap_days, first, second)
+    }
+  }
+
+  prove is_confirmed(a, gap_days) == is_confirmed(b, gap_days)
+}

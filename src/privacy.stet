@@ -1,12 +1,15 @@
 // Proves that what a learner or an assistant is sent depends only on what they may know. Each
 // function here makes the same call on two States, and compares the replies. Nothing calls them.
+import calls { Seen }
 import time { Date }
-import server/backend { Now, User }
+import server/backend { Now, Tx, User }
+import ../share/inputs { Message, Note, Verdict }
 import ./access
 import ./account
 import ./checklist { Progress }
 import ./queue { Waiting }
 import ./recorded
+import ./requests
 import ./roles { Role }
 import ./signoff
 import ./state { State }
@@ -213,4 +216,78 @@ pub fn same_account(a: State, b: State, user: User) -> Bool fails nothing {
   first = (account.me(user, a), account.own_name(user, a)) catch _ { return false }
   second = (account.me(user, b), account.own_name(user, b)) catch _ { return false }
   first == second
+}
+
+// ## Their mutations' refusals
+
+pub fn same_reply_to_asking(
+  edit a: State,
+  edit b: State,
+  user: User,
+  now: Now,
+  skill_id: Text,
+  message: Message,
+) -> ProofOnly<Bool> fails nothing {
+  proved require agree_on_own(a, b, user)
+  claim result
+
+  proof same_history(a, b, user, skill_id)
+  first = outcome(() => requests.ask(user, now, edit a, skill_id, message))
+  second = outcome(() => requests.ask(user, now, edit b, skill_id, message))
+  proof_only(identical(first, second))
+}
+
+pub fn same_reply_to_canceling(
+  edit a: State,
+  edit b: State,
+  user: User,
+  skill_id: Text,
+) -> ProofOnly<Bool> fails nothing {
+  proved require agree_on_own(a, b, user)
+  claim result
+
+  first = outcome(() => requests.cancel(user, edit a, skill_id))
+  second = outcome(() => requests.cancel(user, edit b, skill_id))
+  proof_only(identical(first, second))
+}
+
+pub fn same_reply_to_recording(
+  edit a: State,
+  edit b: State,
+  edit tx: Tx,
+  edit other_tx: Tx,
+  user: User,
+  seen: Seen<Waiting>,
+  verdict: Verdict,
+  note: Note,
+) -> ProofOnly<Bool> fails nothing {
+  proved require agree_on_own(a, b, user) and tx.now == other_tx.now
+  claim result
+
+  today = a.today(tx.now)
+  spec do_queues_agree = agree_on_queue(a, b, user, today)
+  spec key = (seen.value.learner_id, seen.value.skill_id)
+  prove if do_queues_agree {
+    identical(known_of(a, user, key, today), known_of(b, user, key, today))
+  }
+
+  first = outcome(() => queue.record(user, edit a, edit tx, seen, verdict, note))
+  second = outcome(() => queue.record(user, edit b, edit other_tx, seen, verdict, note))
+  proof_only(if do_queues_agree { identical(first, second) })
+}
+
+pub fn same_reply_to_withdrawing(
+  edit a: State,
+  edit b: State,
+  edit tx: Tx,
+  edit other_tx: Tx,
+  user: User,
+  id: Text,
+) -> ProofOnly<Bool> fails nothing {
+  proved require agree_on_own(a, b, user)
+  claim result
+
+  first = outcome(() => recorded.withdraw(user, edit a, edit tx, id))
+  second = outcome(() => recorded.withdraw(user, edit b, edit other_tx, id))
+  proof_only(identical(first, second))
 }

@@ -43,7 +43,26 @@ export mutation update(
 // How many people would gain a skill's confirmation if its gap were changed, and how many lose it.
 pub data GapEffect { gained: Int = 0, lost: Int = 0 }
 
+// Whether the skill is confirmed with the first gap, and not with the other.
+spec fn is_confirmed_only_with(
+  db: State,
+  learner_id: Str,
+  id: Str,
+  gap_days: Int,
+  other: Int,
+) -> Bool {
+  history = db.observations_of(learner_id, id)
+  signoff.is_confirmed(history, gap_days) and not signoff.is_confirmed(history, other)
+}
+
 export query effect_of_gap(staff: Staff, db: State, id: Text, gap_days: GapDays) -> GapEffect {
+  spec people = db.names.entries().map(row => row.0)
+  claim if succeeds {
+    db.skills.row(id)?.details.gap_days is some(was)
+      and result.gained == people.count(who => is_confirmed_only_with(db, who, id, gap_days, was))
+      and result.lost == people.count(who => is_confirmed_only_with(db, who, id, was, gap_days))
+  }
+
   saved_gap = db.skill(id).details.gap_days
   var effect = GapEffect {}
   for learner_id in db.names.all().keys() {

@@ -11,7 +11,7 @@ The brief leaves these open. Each has the answer that the app gives today.
 
 ## Rules that always hold
 1. A skill is confirmed exactly when two different people have passed it, at least its gap in days apart, and no miss was recorded after the earlier pass. A withdrawn observation counts for nothing.
-2. The date that I'm given for a second showing is the first on which one would count.
+2. While a skill is seen once, I'm given a date for a second showing, which is the first on which one would count.
 3. An assistant sees a waiting request, and can answer it, only if their pass today would move that skill on.
 4. Nobody records an observation of themselves.
 5. Only assistants and instructors record observations, in their own name, and dated today.
@@ -19,6 +19,8 @@ The brief leaves these open. Each has the answer that the app gives today.
 7. Nobody asks to be watched in my name.
 8. Only an instructor changes the skills, the course or anyone's role.
 9. A note about me is read only by me, by whoever wrote it and by the instructors.
+10. One request gets one verdict, and none waits on a confirmed or retired skill.
+11. Unless I or an instructor end my request, it waits until I'm observed or have nothing left to show.
 
 | Who | Sees | Does |
 |-|-|-|
@@ -28,14 +30,15 @@ The brief leaves these open. Each has the answer that the app gives today.
 | An instructor | Also everyone's checklist, request and email address | Also spot checks, and manages the skills, the course and the people |
 
 ## Other rules that a user would notice
-- A day is a calendar day in the course's time zone, which is UTC until an instructor sets it. Changing the zone doesn't redate an observation.
+- A day is a calendar day in the course's time zone, which is UTC until an instructor sets it. Changing the zone doesn't redate an observation. So if it moves today back, even a gap of 0 waits for the first pass's date to come round again.
 - A skill is "seen once" while it has a pass since its last miss, but isn't confirmed.
+- A confirmed skill names the first pair of passes that confirmed it. One that's seen once names its earliest pass since the last miss.
 - Everyone has a checklist, so an assistant can be a learner too. The class overview lists an assistant or an instructor once they have a request or have been observed.
-- A learner has at most one request for each skill, and none for one that's confirmed or retired.
+- A learner has at most one request for each skill.
 - A learner may ask before the gap is over. Assistants see the request from the day that it would count.
 - The queue has the oldest request first. It doesn't show earlier notes or misses, so that a second opinion is independent.
 - Every observation needs a note, of up to 280 characters. A request may have a message, of up to 140.
-- One request gets one verdict. If two assistants answer at once, the second is told that it has gone.
+- If two assistants answer at once, the second is told that it has gone.
 - Withdrawing an observation on the day that it was recorded puts its request back in its old place, unless the learner is waiting again, has been observed since, or is disabled. So a slip of the finger can be put right.
 - A withdrawn observation stays in the learner's history, marked as withdrawn.
 - Observations still count after their observer is demoted or disabled. A demoted observer can still withdraw theirs.

@@ -19,35 +19,57 @@ Open http://127.0.0.1:8081 and sign in. Name the course, choose its time zone, a
     stet accept             # records the saved types, after they change
 
 ## What's proved
-Given a learner's observations of a skill (src/signoff.stet):
+The proofs take Stet's store and its sign-in on trust. They're about calls that return, and stop at the value that the server sends, so they don't cover the page.
+
+**The sign-off rule** (src/signoff.stet), for a learner's observations of a skill:
 - It's confirmed exactly when two different people have passed it, at least the gap apart, with no miss after the earlier pass. Otherwise it's seen once exactly when it has a pass with no miss after it. Withdrawn observations don't count.
 - One observer is never enough, and a fresh miss always leaves it unstarted.
-- If a date is given for a second showing, no pass counts before it, and a new observer's counts from then on.
+- The two passes that are named are the first pair to confirm it. Until then, the one that's named is the earliest that still counts.
+- A date for a second showing is given exactly when it's been seen once, unless that would be after the year 9999. No pass counts before that date, and from then on anyone's does, unless they gave the pass that's named.
 - "Could advance" is true exactly when that observer's pass would raise the status.
+- The observations that are used are all those saved for that learner and skill, and no others, in the order of their ids (src/histories.stet).
 
-Of every change that the server can make (src/rules.stet), taking Stet's store on trust:
+**What people are sent,** given today's date:
+- A checklist has every skill that isn't retired and no other, with that status, those passes, that date, whether it's requested, and each observation, newest first.
+- A queue is given to every observer and no learner. It has exactly the other people's requests that they could advance, once each and oldest first, and says rightly whether a pass would confirm.
+- An observer's own list has exactly their observations, newest first.
+- The class overview has the same statuses as the checklists. The backlog has every request, with the day that its gap ends, and names just the observers who have it in their queue. Choosing whom those two list or consider is only tested.
+- The warning about a new gap counts exactly the people who would gain or lose a confirmation.
+
+**What a learner or an assistant can't learn** (src/privacy.stet):
+- Their checklist, queue, own list and account depend only on the course, its skills, people's names, their own requests, observations of them or by them, and the requests in their queue, with whether each is a second showing. So does the reply when they ask, cancel, record or withdraw, even if it's a refusal.
+- So anyone else's note makes no difference to those replies, and nor does someone else's request that they couldn't advance.
+- That's about one call at a time, and not how long it takes. It covers only the exports that the file lists, so add any new one there.
+
+**Every change that the server can make** (src/rules.stet). Each change is checked against these as it's saved, too.
 - Nobody records an observation of themselves.
 - Only assistants and instructors record, in their own name, and with the course's current date.
-- An assistant only records against a waiting request that they could advance.
+- An assistant only records against a waiting request that they could advance. A verdict ends the request that it answers.
 - An observation is never deleted, and only changes when its own observer withdraws it.
-- A request is made by its learner, or is theirs put back by a withdrawal.
-- Only an instructor changes the skills, the course or someone else's name.
+- A request is made by its learner, or is theirs put back by a withdrawal. Unless its learner or an instructor ends it, it only ends with an observation, or when there's nothing left to show.
+- No request waits on a retired or confirmed skill. Data that an earlier release saved is checked for that when this one first starts.
+- Only an instructor changes the skills, the course or someone else's name, and no skill is deleted.
+- Only an instructor sets a role (src/main.stet), apart from the one that INSTRUCTOR_EMAIL gives.
 
-Of the checks in src/access.stet:
-- The queue's check passes a request exactly when it's waiting, it's someone else's, and the user is an observer who could advance it.
-- The check for a checklist passes exactly its learner and the instructors. The check for one's own observation passes nobody but its observer.
+It's also proved that an answer from the queue is saved as it was typed, and that the check for a checklist passes exactly its learner and the instructors.
+
+## What's only checked as it runs
+- That a new observation's id puts it last in its history.
 
 ## What's only tested
-- Finding the right observations for a learner and a skill, in order, and working out today's date in the course's zone. The proofs above rest on both. src/main.tests compares the whole server with a plain model.
-- That a skill which has been seen once is always given its date, and that a rightful change is accepted and saved as it was typed.
-- That no reply leaks a note, a hidden request or an email address (src/access.tests). Observations are private rows, and the compiler checks that only the functions listed in src/main.stet can unlock them.
-- Accounts and roles, ending and putting back requests, races, stale screens, lost replies and crashes.
+src/main.tests compares the whole server with a plain model, in src/model.tests. It has five people and two skills, with requests, verdicts, spot checks, withdrawals, new gaps, zones and roles, retiring, disabling and restarts.
+- Working out today's date in the course's zone, including when summer time begins and ends.
+- That a rightful change is accepted, that an instructor's queries are answered, and that a spot check, a request or a skill is saved as it was typed.
+- When a withdrawal puts a request back, and that disabling someone ends theirs.
+- Who is listed in the class, and the CSV.
+- That only instructors can use their routes, and that no reply leaks an email address (src/access.tests). Those tests try every route, including any that's added later, and look for leaked notes and requests too. Observations are private rows, and the compiler checks that only the functions listed in src/main.stet can unlock them.
+- Accounts, races, stale screens, lost replies and crashes.
 - Everything that the page shows.
 
 The app can't tell that two accounts are two people, so an instructor should know whom they make an assistant.
 
 ## Reading the code
-Start with src/signoff.stet, and then state, rules and access.stet. Most other files in src/ export what a screen in site/src/ calls, and have their tests beside them. share/ has the types that both sides use.
+Start with src/signoff.stet, and then state, histories, rules and access.stet. Most other files in src/ export what a screen in site/src/ calls, and have their tests beside them. share/ has the types that both sides use.
 
 The page uses Stet's look, data_table, sortable, dialog, toasts, tabs, menus, tooltips and combobox. The checklist and the queue are cards and not data tables, since they're used on a phone, in a fixed order, with one thing to do on each.
 

@@ -51,7 +51,7 @@ The proofs take Stet's store and its sign-in on trust. They're about calls that 
 - Only an instructor changes the skills, the course or someone else's name, and no skill is deleted.
 - Only an instructor sets a role (src/main.stet), apart from the one that INSTRUCTOR_EMAIL gives.
 
-It's also proved that an answer from the queue is saved as it was typed, and that the check for a checklist passes exactly its learner and the instructors.
+It's also proved that an observation which is saved has the verdict and the note that were typed, and that the check for a checklist passes exactly its learner and the instructors.
 
 ## What's only checked as it runs
 - That a new observation's id puts it last in its history.
@@ -59,7 +59,7 @@ It's also proved that an answer from the queue is saved as it was typed, and tha
 ## What's only tested
 src/main.tests compares the whole server with a plain model, in src/model.tests. It has five people and two skills, with requests, verdicts, spot checks, withdrawals, new gaps, zones and roles, retiring, disabling and restarts.
 - Working out today's date in the course's zone, including when summer time begins and ends.
-- That a rightful change is accepted, that an instructor's queries are answered, and that a spot check, a request or a skill is saved as it was typed.
+- That a rightful change is accepted, that an instructor's queries are answered, and that a request or a skill is saved as it was typed.
 - When a withdrawal puts a request back, and that disabling someone ends theirs.
 - Who is listed in the class, and the CSV.
 - That only instructors can use their routes, and that no reply leaks an email address (src/access.tests). Those tests try every route, including any that's added later, and look for leaked notes and requests too. Observations are private rows, and the compiler checks that only the functions listed in src/main.stet can unlock them.

@@ -6,6 +6,7 @@ import ../share/inputs { Note, Verdict }
 import ./access
 import ./checklist { Progress }
 import ./requests
+import ./roles { Role }
 import ./signoff { Observation }
 import ./state { Entry, State }
 
@@ -18,6 +19,19 @@ export mutation record(
   verdict: Verdict,
   note: Note,
 ) {
+  spec today = (old db).today((old tx).now)
+  spec key = (learner_id, seen.value.skill_id)
+  spec is_answer =
+    access.is_in_queue(old db, (old tx).user_id, Role.instructor.rank(), key.0, key.1, today)
+  claim if succeeds and is_answer { not db.requests.has(key) }
+  claim if succeeds {
+    db.adds_only(old db, learner_id, Entry {
+      skill_id: key.1,
+      observation: Observation { observer_id: tx.user_id, verdict, note, day: today },
+      answered: if is_answer { (old db).requests.row(key) } else { none },
+    })
+  }
+
   (user, skill_id, day) = (User.of_staff(staff), seen.value.skill_id, db.today(tx.now))
   if user.id != tx.user_id { panic("a change is made for its caller") }  // A proof isn't told so.
   access.check_is_someone_else(tx.user_id, learner_id)

@@ -18,13 +18,34 @@ pub spec fn State.observations_of(self, learner_id: Str, skill_id: Str) -> List<
 pub fn State.history(self, reader: Reader, skill_id: Str) -> List<Observation> {
   claim identical(result, @observations_of(reader.owner, skill_id))
 
-  found = @entries.all_with_key(it => it.history, (reader.owner, skill_id)).to_list()
-  prove every id: Text {
-    if @has_entry_about(id, reader.owner, skill_id) { found.map(row => row.0).has(id) }
+  var seen = List<Observation>()
+  spec var found = List<(Text, Private<Entry>)>()
+  for row in @entries.all_with_key(it => it.history, (reader.owner, skill_id)) {
+    invariant identical(seen, found.map(((_, stored)) => opened(stored).observation))
+    invariant every (id, stored) in found {
+      identical(@entries.row(id), some(stored)) and is_about(stored, reader.owner, skill_id)
+    }
+
+    invariant every id: Text {
+      if @has_entry_about(id, reader.owner, skill_id) {
+        found.map(it => it.0).has(id) or _rest.rows_left().has(id)
+      }
+    }
+
+    invariant every (id, _) in found {
+      every later: Text {
+        if _rest.rows_left().has(later) { id < later }
+      }
+    }
+
+    invariant found.map(it => it.0).strictly_sorted((a, b) => a < b)
+
+    spec found = found + [(row.key(), row.value())]
+    seen.push(row.read(stored => copy stored.read(reader)?.observation) else panic("it's theirs"))
   }
 
   proof only_one_listing(self, reader.owner, skill_id, found)
-  found.filter_map(((_, row)) => copy row.read(reader)?.observation)
+  seen
 }
 
 pub fn State.latest_entry_id(self, learner_and_skill: (Text, Text)) -> Text? {

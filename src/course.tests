@@ -1,7 +1,12 @@
 import test_tabs
-import server/scenarios
-import ./account { signed_in }
+import server/scenarios { wait }
+import ./account { joined, signed_in }
 import ./main { play }
+import ./people { invited }
+import ./queue { assistant, queue_of, statuses, watch }
+import ./requests
+import ./skills { new_skill }
+import ./spot_checks { first_skill_of, spot_check }
 
 with scenarios
 
@@ -29,5 +34,30 @@ test "a time zone that doesn't exist is refused" {
   play(() => {
     expect set_zone(each("Mars/Olympus", "")) fails e
       and e.message == "Choose a time zone from the list."
+  })
+}
+
+test "setting the time zone late doesn't cut a gap short" {
+  play(() => {
+    wait(12h)  // It's 21:00 on Monday in UTC, and 10:00 on Tuesday in Auckland.
+    gap_days = each(1, 7)
+    (knots, lea, bo) = (new_skill("Knots", gap_days), joined("Lea"), assistant("Bo"))
+    watch(assistant("Ann"), lea, knots, :pass)
+    lea.send(Server.requests.ask(knots, ""))
+    set_zone("Pacific/Auckland")
+    wait(24h * (gap_days - 1))
+    expect queue_of(bo).is_empty()
+    wait(14h)
+    expect queue_of(bo) == ["Lea: Knots"]
+  })
+}
+
+test "two observers confirm a skill that has no gap, even if a new zone has moved today back" {
+  play(() => {
+    (knots, (lea, lea_id)) = (new_skill("Knots", 0), invited("Lea"))
+    watch(assistant("Ann"), lea, knots, :pass)
+    set_zone("Pacific/Honolulu")
+    spot_check(lea_id, first_skill_of(lea_id), :pass)
+    expect statuses(lea) == [:confirmed]
   })
 }

@@ -11,11 +11,11 @@ import ./skills { new_skill }
 
 with scenarios
 
-fn first_skill_of(learner_id: Str) -> Seen<Progress> {
+pub fn first_skill_of(learner_id: Str) -> Seen<Progress> {
   Seen.of(signed_in("instructor").send(Server.overview.checklist_of(learner_id)).skills[0])
 }
 
-fn spot_check(learner_id: Str, seen: Seen<Progress>, verdict: Verdict) {
+pub fn spot_check(learner_id: Str, seen: Seen<Progress>, verdict: Verdict) {
   signed_in("instructor").send(Server.spot_checks.record(learner_id, seen, verdict, "Seen."))
 }
 

@@ -76,6 +76,7 @@ export mutation record(
       skill_id: key.1,
       observation: Observation { observer_id: user.id, verdict, note, day: (old db).today(tx.now) },
       answered: (old db).requests.row(key),
+      recorded_at: tx.now,
     })
   }
 
@@ -84,7 +85,7 @@ export mutation record(
   seen.check_unchanged(waiting(db, answerable))
 
   observation = Observation { observer_id: user.id, verdict, note, day }
-  entry = Entry { skill_id, observation, answered: answerable.request }
+  entry = Entry { skill_id, observation, answered: answerable.request, recorded_at: tx.now }
   id = tx.new_id()
   db.entries.insert(id, Private(learner_id, entry))
   db.requests.remove((learner_id, skill_id))

@@ -64,9 +64,20 @@ pub State is saved_state.Stored {
         tx.role >= Role.assistant.rank()
           and seen.observer_id == tx.user_id
           and seen.day == before.today(tx.now)
+          and opened(added).recorded_at == tx.now
       }),
     )
     proved require kept_recording
+
+    // The days between two dates only measure a gap if both are from the same calendar.
+    kept_calendar = tx.keeps_rule(
+      "every observation is dated in the course's time zone",
+      course.zone == before.course.zone or entries.all().values().all(stored => {
+        Entry { observation, recorded_at, .. } = opened(stored)
+        observation.day == course.date_of(recorded_at else return true)
+      }),
+    )
+    proved require kept_calendar
 
     kept_others = tx.keeps_rule(
       "nobody records an observation of themselves",

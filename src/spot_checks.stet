@@ -29,6 +29,7 @@ export mutation record(
       skill_id: key.1,
       observation: Observation { observer_id: tx.user_id, verdict, note, day: today },
       answered: if is_answer { (old db).requests.row(key) } else { none },
+      recorded_at: tx.now,
     })
   }
 
@@ -44,7 +45,8 @@ export mutation record(
   if answered is not none { db.requests.remove((learner_id, skill_id)) }
 
   observation = Observation { observer_id: tx.user_id, verdict, note, day }
-  db.entries.insert(tx.new_id(), Private(learner_id, Entry { skill_id, observation, answered }))
+  entry = Entry { skill_id, observation, answered, recorded_at: tx.now }
+  db.entries.insert(tx.new_id(), Private(learner_id, entry))
 
   // A pass that confirms has answered the request already. But that rests on its being last in the
   // history, and a proof isn't told that a new id sorts last.

@@ -18,6 +18,11 @@ import ./signoff { Observation }
 
 pub data Course { name: Name = "Practical skills", zone: Text = "UTC" }
 
+pub fn Course.date_of(self, moment: Moment) -> Date {
+  zone = tzdata.load(@zone) else panic("only a known time zone is saved")
+  zone.to_local(moment).date
+}
+
 pub data Skill { details: SkillDetails, position: Int = 0, is_retired: Bool = false }
 pub data SkillIndexes { title: store.Index<Text> }
 
@@ -32,8 +37,13 @@ pub SkillIndexes is store.Indexes<Text, Skill> {
 pub data Request { asked_at: Moment, message: Message, put_back_from: Text? = none }
 
 // A saved observation. It keeps the request that it answered, so that withdrawing it can put that
-// back.
-pub data Entry { skill_id: Text, observation: Observation, answered: Request? = none }
+// back. Only an entry from an earlier release has no `recorded_at`.
+pub data Entry {
+  skill_id: Text,
+  observation: Observation,
+  answered: Request? = none,
+  recorded_at: Moment? = none,
+}
 
 pub data EntryIndexes { history: store.Index<(Text, Text)>, observer: store.Index<Text> }
 
@@ -61,10 +71,7 @@ pub State is store.Tables
 
 pub fn State.name_of(self, user_id: Str) -> Text { @names.get(user_id) else "" }
 
-pub fn State.today(self, now: Moment) -> Date {
-  zone = tzdata.load(@course.zone) else panic("only a known time zone is saved")
-  zone.to_local(now).date
-}
+pub fn State.today(self, now: Moment) -> Date { @course.date_of(now) }
 
 pub fn State.skill(self, id: Str) -> Skill {
   @skills.get(id) else fail calls.not_found("There's no such skill.")

@@ -24,10 +24,12 @@ const now = Moment.epoch()
 fn asking(message: Message) -> Request { Request { asked_at: now, message } }
 
 fn pass_by(observer_id: Str, days_ago: Int = 0) -> Entry {
-  day = time.date(now - 24h * days_ago)
+  recorded_at = now - 24h * days_ago
+  day = time.date(recorded_at)
   Entry {
     skill_id: "knots",
     observation: Observation { observer_id, verdict: :pass, note: "Good.", day },
+    recorded_at,
   }
 }
 
@@ -118,6 +120,14 @@ test "only observers record, in their own name and dated today" {
   expect broken_by_recording("max", "lea", pass_by("max")) == rule
   expect broken_by_recording(each("ann", "ines"), "lea", pass_by("bo")) == rule
   expect broken_by_recording("ines", "lea", pass_by("ines", days_ago: each(-1, 1))) == rule
+  mistimed = Entry { ..pass_by("bo"), recorded_at: each(none, now + 1h) }
+  expect broken_by_recording("bo", "lea", mistimed) == rule
+}
+
+// At midnight in UTC, it's still the day before in Honolulu.
+test "every observation is dated in the course's time zone" {
+  expect broken_by("ines", db => { db.course.zone = "Pacific/Honolulu" })
+    == "every observation is dated in the course's time zone"
 }
 
 test "nobody records an observation of themselves" {

@@ -5,6 +5,7 @@ The brief leaves these open. Each has the answer that the app gives today.
 
 - **Does a miss undo a confirmed skill?** Yes. The brief says "no miss recorded after the earlier one", and that includes a miss after the later one. The learner is back at unstarted.
 - **Does a new gap apply to passes that are already recorded?** Yes, so a longer gap can take a confirmation away, and a shorter one can give it. The form says how many people that affects before it's saved.
+- **Does a new time zone apply to them too?** Yes. Every observation is dated in the course's current zone, so that a gap is counted on one calendar. That can give or take a confirmation, which the form says, with no count. The alternative is to fix the zone once anything has been recorded.
 - **Can a gap be 0?** Yes. It then takes two observers, who may watch on the same day.
 - **Does an instructor observe?** Yes, as an assistant does. They can also record a spot check, which needs no request.
 - **Who may join?** Anyone with an email address, as a learner. One server holds one course.
@@ -15,7 +16,7 @@ The brief leaves these open. Each has the answer that the app gives today.
 3. An assistant sees a waiting request, and can answer it, only if their pass today would move that skill on.
 4. Nobody records an observation of themselves.
 5. Only assistants and instructors record observations, in their own name, and dated today.
-6. Only its observer can withdraw an observation. Nobody can edit, delete or restore one.
+6. Only its observer can withdraw an observation. Nobody can edit, delete or restore one, and its date only changes with the course's time zone.
 7. Nobody asks to be watched in my name.
 8. Only an instructor changes the skills, the course or anyone's role.
 9. A note about me is read only by me, by whoever wrote it and by the instructors.
@@ -30,7 +31,7 @@ The brief leaves these open. Each has the answer that the app gives today.
 | An instructor | Also everyone's checklist, request and email address | Also spot checks, and manages the skills, the course and the people |
 
 ## Other rules that a user would notice
-- A day is a calendar day in the course's time zone, which is UTC until an instructor sets it. Changing the zone doesn't redate an observation. So if it moves today back, even a gap of 0 waits for the first pass's date to come round again.
+- A day is a calendar day in the course's time zone, which is UTC until an instructor sets it. An observation that an earlier release saved has no time of day, so it keeps its date if the zone changes.
 - A skill is "seen once" while it has a pass since its last miss, but isn't confirmed.
 - A confirmed skill names the first pair of passes that confirmed it. One that's seen once names its earliest pass since the last miss.
 - Everyone has a checklist, so an assistant can be a learner too. The class overview lists an assistant or an instructor once they have a request or have been observed.

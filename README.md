@@ -45,7 +45,8 @@ The proofs take Stet's store and its sign-in on trust. They're about calls that 
 - Nobody records an observation of themselves.
 - Only assistants and instructors record, in their own name, and with the course's current date.
 - An assistant only records against a waiting request that they could advance. A verdict ends the request that it answers.
-- An observation is never deleted, and only changes when its own observer withdraws it.
+- An observation is never deleted, and only changes when its own observer withdraws it, or in its date when the time zone changes.
+- A new time zone dates every observation in that zone, apart from any that an earlier release saved with no time of day.
 - A request is made by its learner, or is theirs put back by a withdrawal. Unless its learner or an instructor ends it, it only ends with an observation, or when there's nothing left to show.
 - No request waits on a retired or confirmed skill. Data that an earlier release saved is checked for that when this one first starts.
 - Only an instructor changes the skills, the course or someone else's name, and no skill is deleted.

@@ -1,10 +1,11 @@
-import test_tabs
+import test_tabs { css }
+import time
 import server/scenarios { wait }
 import ./account { joined, signed_in }
 import ./main { play }
 import ./people { invited }
 import ./queue { assistant, queue_of, statuses, watch }
-import ./requests
+import ./requests { requested }
 import ./skills { new_skill }
 import ./spot_checks { first_skill_of, spot_check }
 
@@ -22,8 +23,10 @@ test "an instructor names the course and chooses its time zone" with test_tabs {
     tab = instructor.open_tab("/skills")
     tab.click("UTC")
     tab.type("Course name", "Seamanship")
+    expect tab.count(css("form .alert")) == 0
     tab.type("Time zone", "auck")
     tab.click("Pacific/Auckland")
+    expect tab.has_text(css("form .alert"), "can give a confirmation or take one away")
     tab.click("Save")
     expect instructor.send(Server.course.settings())
       == Settings { name: "Seamanship", zone: "Pacific/Auckland" }
@@ -60,4 +63,25 @@ test "two observers confirm a skill that has no gap, even if a new zone has move
     spot_check(lea_id, first_skill_of(lea_id), :pass)
     expect statuses(lea) == [:confirmed]
   })
+}
+
+test "a new time zone can confirm a skill, which ends its request, and can take that back" {
+  play(() => {
+    (knots, (lea, lea_id)) = (new_skill("Knots", 1), invited("Lea"))
+    watch(assistant("Ann"), lea, knots, :pass)
+    wait(3h)  // Midnight has passed in Auckland, but not in UTC.
+    spot_check(lea_id, first_skill_of(lea_id), :pass)
+    lea.send(Server.requests.ask(knots, ""))
+    set_zone("Pacific/Auckland")
+    expect statuses(lea) == [:confirmed] and requested(lea).is_empty()
+    set_zone("UTC")
+    expect statuses(lea) == [:seen_once]
+  })
+}
+
+test "an observation that an earlier release saved with no time keeps its date" {
+  day = time.date(Moment.epoch())
+  observation = Observation { observer_id: "ann", verdict: :pass, note: "Good.", day }
+  entry = Entry { skill_id: "knots", observation }
+  expect redated(entry, Course { zone: "Pacific/Honolulu" }) == entry
 }

@@ -77,7 +77,7 @@ fn Trial.new(days_in: Int) -> Trial {
 fn Trial.client(self, who: Person) -> TestClient { @clients[Int(who)] }
 
 fn Trial.take_step(edit self, step: Step, number: Int) {
-  (instructor, note, day) = (@client(:instructor), "Note {number}", @model.today())
+  (instructor, note, hour) = (@client(:instructor), "Note {number}", @model.hour)
   match step {
     :ask(learner, topic) => {
       is_allowed = @model.may_wait(learner, topic) and @model.ask_of(learner, topic) is none
@@ -95,7 +95,7 @@ fn Trial.take_step(edit self, step: Step, number: Int) {
         and @model.queue(observer).any(it => it.learner == learner and it.topic == topic)
       reply = @client(observer).post_call(Server.queue.record(seen, verdict, note))
       if is_accepted(reply, is_allowed) {
-        @record(Mark { learner, topic, observer, verdict, day, note })
+        @record(Mark { learner, topic, observer, verdict, hour, note })
       }
     }
     :spot_check(learner, topic, verdict) => {
@@ -104,7 +104,7 @@ fn Trial.take_step(edit self, step: Step, number: Int) {
       seen = Seen.of(listed.first_where(it => it.skill.title == topic.name) else return)
       reply = instructor.post_call(Server.spot_checks.record(id, seen, verdict, note))
       if is_accepted(reply, learner != :instructor) {
-        @record(Mark { learner, topic, observer: :instructor, verdict, day, note })
+        @record(Mark { learner, topic, observer: :instructor, verdict, hour, note })
       }
     }
     :withdraw(back, by) => {
@@ -175,9 +175,9 @@ fn Trial.record(edit self, mark: Mark) {
   @model.record(mark)
 }
 
-fn remark_of(mark: Mark) -> Remark {
-  Mark { observer, verdict, note, day, is_withdrawn, .. } = mark
-  Remark { observer: observer.name, verdict, note, day: date_of(day), is_withdrawn }
+fn Trial.remark_of(self, mark: Mark) -> Remark {
+  Mark { observer, verdict, note, hour, is_withdrawn, .. } = mark
+  Remark { observer: observer.name, verdict, note, day: date_of(@model.day_at(hour)), is_withdrawn }
 }
 
 fn Trial.compare_checklist(self, who: Person) {
@@ -187,11 +187,11 @@ fn Trial.compare_checklist(self, who: Person) {
   for at, topic in @model.topics() {
     (progress, standing) = (shown.skills[at], @model.standing(who, topic))
     expect progress.status == standing.status
-    expect progress.first_pass == standing.first.map(it => remark_of(it))
-    expect progress.second_pass == standing.second.map(it => remark_of(it))
+    expect progress.first_pass == standing.first.map(it => @remark_of(it))
+    expect progress.second_pass == standing.second.map(it => @remark_of(it))
     expect progress.second_showing_from == @model.second_showing(who, topic).map(it => date_of(it))
     expect progress.is_requested == (@model.ask_of(who, topic) is not none)
-    expect progress.history == @model.marks_of(who, topic).reversed().map(it => remark_of(it))
+    expect progress.history == @model.marks_of(who, topic).reversed().map(it => @remark_of(it))
   }
 }
 
@@ -217,7 +217,7 @@ fn Trial.compare_recorded(self, who: Person) {
   expect listed.map(it => "{it.learner} {it.skill}")
     == theirs.map(it => "{it.learner.name} {it.topic.name}")
   expect listed.map(it => (it.day, it.verdict, it.note, it.is_withdrawn))
-    == theirs.map(it => (date_of(it.day), it.verdict, it.note, it.is_withdrawn))
+    == theirs.map(it => (date_of(@model.day_at(it.hour)), it.verdict, it.note, it.is_withdrawn))
 }
 
 fn Trial.compare_class(self) {

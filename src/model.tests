@@ -25,7 +25,7 @@ pub data Mark {
   topic: Topic,
   observer: Person,
   verdict: Verdict,
-  day: Int,
+  hour: Int,
   note: Text = "",
   answered: Ask? = none,
   is_withdrawn: Bool = false,
@@ -50,10 +50,12 @@ pub fn date_of(day: Int) -> Date {
 
 // ## What's true
 
-pub fn Model.today(self) -> Int {
-  offset = if @hour < @zone.changes_at { @zone.offset } else { @zone.new_offset }
-  (@hour + offset).floor_div(24)
+pub fn Model.day_at(self, hour: Int) -> Int {
+  offset = if hour < @zone.changes_at { @zone.offset } else { @zone.new_offset }
+  (hour + offset).floor_div(24)
 }
+
+pub fn Model.today(self) -> Int { @day_at(@hour) }
 
 pub fn Model.topics(self) -> List<Topic> { Topic.all.filter(it => not @retired.has(it)) }
 
@@ -67,18 +69,19 @@ pub fn Model.ask_of(self, learner: Person, topic: Topic) -> Ask? {
   @asks.first_where(it => it.learner == learner and it.topic == topic)
 }
 
-fn standing_after(marks: [Mark], gap: Int) -> Standing {
+fn Model.standing_after(self, marks: [Mark], gap: Int) -> Standing {
   var standing = Standing {}, passes = List<Mark>()
   for mark in marks.filter(it => not it.is_withdrawn) {
     if mark.verdict == :miss {
       standing = Standing {}
       passes.clear()
     } else if standing.status != :confirmed {
-      partner =
-        copy passes.first_where(it => it.observer != mark.observer and it.day + gap <= mark.day)
+      partner = copy passes.first_where(
+        it => it.observer != mark.observer and @day_at(it.hour) + gap <= @day_at(mark.hour)
+      )
       passes.push(mark)
       standing = if partner is none {
-        Standing { status: :seen_once, first: passes.sorted_by(it => it.day)[0] }
+        Standing { status: :seen_once, first: passes[0] }
       } else {
         Standing { status: :confirmed, first: partner, second: mark }
       }
@@ -89,18 +92,18 @@ fn standing_after(marks: [Mark], gap: Int) -> Standing {
 }
 
 pub fn Model.standing(self, learner: Person, topic: Topic) -> Standing {
-  standing_after(@marks_of(learner, topic), @gaps[Int(topic)])
+  @standing_after(@marks_of(learner, topic), @gaps[Int(topic)])
 }
 
 pub fn Model.second_showing(self, learner: Person, topic: Topic) -> Int? {
   Standing { status, first, .. } = @standing(learner, topic)
-  if status == :seen_once { (try first).day + @gaps[Int(topic)] } else { none }
+  if status == :seen_once { @day_at((try first).hour) + @gaps[Int(topic)] } else { none }
 }
 
 pub fn Model.status_after_pass(self, observer: Person, ask: Ask) -> Status {
   Ask { learner, topic, .. } = ask
-  pass = Mark { learner, topic, observer, verdict: :pass, day: @today() }
-  standing_after(@marks_of(learner, topic) + [pass], @gaps[Int(topic)]).status
+  pass = Mark { learner, topic, observer, verdict: :pass, hour: @hour }
+  @standing_after(@marks_of(learner, topic) + [pass], @gaps[Int(topic)]).status
 }
 
 pub fn Model.queue(self, observer: Person) -> List<Ask> {
@@ -138,7 +141,7 @@ pub fn Model.withdraw(edit self, at: Int) {
   @marks[at].is_withdrawn = true
   mark = copy @marks[at]
   if mark.answered is some(ask)
-      and mark.day == @today()
+      and @day_at(mark.hour) == @today()
       and @marks_of(mark.learner, mark.topic).last() == mark
       and @ask_of(mark.learner, mark.topic) is none {
     @asks.push(ask)

@@ -101,16 +101,14 @@ fn time_until(moment: Str) -> Duration {
   (time.parse(moment) else panic("not a moment")) - Clock.now()
 }
 
-test "a change of time zone moves today, but doesn't redate a pass" {
+test "a change of time zone moves today, and redates a pass" {
   play(() => {
     (knots, lea, bo) = (new_skill("Knots", 0), joined("Lea"), assistant("Bo"))
     watch(assistant("Ann"), lea, knots, :pass)
     lea.send(Server.requests.ask(knots, ""))
     set_zone("Pacific/Honolulu")  // It's 23:00 on February 28 there.
     shown = lea.send(Server.checklist.mine())
-    expect "{shown.today}" == "2027-02-28" and "{shown.skills[0].history[0].day}" == "2027-03-01"
-    expect queue_of(bo).is_empty()
-    wait(1h)
+    expect "{shown.today}" == "2027-02-28" and "{shown.skills[0].history[0].day}" == "2027-02-28"
     expect queue_of(bo) == ["Lea: Knots"]
   })
 }

@@ -91,5 +91,5 @@ export mutation withdraw(user: User, edit db: State, edit tx: Tx, id: Text) {
   var withdrawn = copy entry
   withdrawn.observation.is_withdrawn = true
   db.entries.put(id, Private(learner_id, withdrawn))
-  requests.cancel_needless(edit db, entry.skill_id)
+  requests.cancel_needless(edit db)
 }

@@ -31,40 +31,26 @@ pub fn cancel_all_by(edit db: State, learner_id: Str) {
   for key in db.requests.all().under(learner_id).keys() { db.requests.remove(key) }
 }
 
-// Ends a skill's requests if it's retired, and those of anyone for whom it's confirmed. That can
-// happen with no showing, when a miss is withdrawn or the gap is shortened.
-pub fn cancel_needless(edit db: State, skill_id: Str) {
+// Ends the requests for skills that are retired or confirmed. One can be confirmed with no showing,
+// when a miss is withdrawn, the gap is shortened or the time zone is changed.
+pub fn cancel_needless(edit db: State) {
   claim identical(db, State { ..old db, requests: db.requests })
-  claim if succeeds {
-    every key: (Text, Text) {
-      db.requests.row(key)
-        == if key.1 == skill_id and not (old db).is_still_to_show(key.0, skill_id) {
-          none
-        } else {
-          (old db).requests.row(key)
-        }
-    }
+  claim every key: (Text, Text) {
+    db.requests.row(key)
+      == if (old db).is_still_to_show(key.0, key.1) { (old db).requests.row(key) } else { none }
   }
 
-  claim if succeeds {
-    every key: (Text, Text) {
-      if key.1 == skill_id and db.requests.has(key) { db.is_still_to_show(key.0, key.1) }
-    }
+  claim every key: (Text, Text) {
+    if db.requests.has(key) { db.is_still_to_show(key.0, key.1) }
   }
 
-  is_retired = db.skill(skill_id).is_retired
-  needless = db.requests.all().keys().filter(((learner_id, asked_for)) => {
-    asked_for == skill_id and (is_retired or access.is_confirmed(db, learner_id, skill_id))
+  needless = db.requests.all().keys().filter(((learner_id, skill_id)) => {
+    db.skills.get(skill_id)?.is_retired != false or access.is_confirmed(db, learner_id, skill_id)
   })
 
-  prove every key in needless {
-    key.1 == skill_id and not db.is_still_to_show(key.0, skill_id)
-  }
-
+  prove every key in needless { not db.is_still_to_show(key.0, key.1) }
   prove every key: (Text, Text) {
-    if db.requests.has(key) and key.1 == skill_id and not db.is_still_to_show(key.0, skill_id) {
-      needless.has(key)
-    }
+    if db.requests.has(key) and not db.is_still_to_show(key.0, key.1) { needless.has(key) }
   }
 
   for done, key in needless {

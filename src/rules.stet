@@ -104,10 +104,15 @@ pub State is saved_state.Stored {
     proved require kept_answers
 
     kept_history = tx.keeps_rule(
-      "an observation only changes when its observer withdraws it",
+      "an observation only changes when its observer withdraws it, or a new zone redates it",
       entries.all_changes(before.entries, (_, earlier, stored) => {
         was = earlier else return true
         var entry = opened(was)
+        if course.zone != before.course.zone {
+          entry.observation.day = course.date_of(entry.recorded_at else return false)
+          return stored == Private(was.owner, entry)
+        }
+
         entry.observation.is_withdrawn = true
         entry.observation.observer_id == tx.user_id and stored == Private(was.owner, entry)
       }),

@@ -66,7 +66,7 @@ spec fn is_first_pair(history: [Observation], gap_days: Int, first: Int, second:
   }
 }
 
-// This goes by date, which after a change of time zone may not be the order of recording.
+// This goes by date, which isn't the order of recording if the server's clock has been set back.
 spec fn is_earliest_pass(history: [Observation], at: Int) -> Bool {
   is_standing_pass(history, at) and every other in 0..history.size {
     if is_standing_pass(history, other) {

@@ -57,7 +57,7 @@ test "only a skill that's been seen once has a date for its second showing" {
   expect second_showing_from([pass("ann", 1), pass("bo", 8)], 7) is none
 }
 
-test "days that are out of order, as after a change of time zone, are counted from the earliest" {
+test "days that are out of order, as after the clock is set back, are counted from the earliest" {
   expect second_showing_from([pass("ann", 2), pass("bo", 1)], 7) == march(8)
   expect status_of([pass("ann", 2), pass("bo", 1)], 1) == :seen_once
 }

@@ -36,7 +36,7 @@ export mutation update(
   details = change.over(skill.details)
   check_title_is_free(db, id, details.title)
   db.skills.put(id, Skill { ..skill, details })
-  requests.cancel_needless(edit db, id)
+  requests.cancel_needless(edit db)
   details
 }
 
@@ -87,7 +87,7 @@ export mutation move(_: Staff, edit db: State, id: Text, before: Text?) {
 // Its observations stay, so retiring a skill loses nothing but the requests for it.
 export mutation set_retired(_: Staff, edit db: State, id: Text, is_retired: Bool) {
   db.skills.put(id, Skill { ..db.skill(id), is_retired })
-  requests.cancel_needless(edit db, id)
+  requests.cancel_needless(edit db)
 }
 
 fn check_title_is_free(db: State, id: Str, title: Str) {

@@ -50,5 +50,5 @@ export mutation record(
 
   // A pass that confirms has answered the request already. But that rests on its being last in the
   // history, and a proof isn't told that a new id sorts last.
-  requests.cancel_needless(edit db, skill_id)
+  requests.cancel_needless(edit db)
 }

@@ -1,6 +1,6 @@
 // These tests break each rule in `State.rules` on purpose. The mutations never do, so nothing else
 // would notice if a rule were weakened or removed.
-import ../share/inputs { GapDays }
+import ../share/inputs { GapDays, Verdict }
 
 // Ines is the instructor, Ann and Bo are assistants, and anyone else is a learner.
 table role_of(user_id: Str) -> Role {
@@ -178,13 +178,24 @@ test "an observation only changes when its observer withdraws it" {
   expect not is_allowed(each("ann", "ines"), db => db.entries.remove("1"))
 }
 
+test "a new time zone changes nothing in an observation but its date" {
+  (verdict, is_withdrawn) = each((Verdict.pass, false), (Verdict.miss, false), (Verdict.pass, true))
+  expect (verdict == :pass and not is_withdrawn) == is_allowed("ines", db => {
+    db.course.zone = "Pacific/Honolulu"
+    var entry = opened(db.entries.get("1") else panic("it's in the sample"))
+    day = time.date(now - 24h * 8)
+    entry.observation = Observation { ..entry.observation, day, verdict, is_withdrawn }
+    db.entries.put("1", Private("lea", entry))
+  })
+}
+
 test "a withdrawn observation can't be restored" {
   var before = sample_state()
   withdraw_and_ask(edit before, "lea", "At the dock")
   var after = copy before
   after.entries.put("1", sample_state().entries.get("1") else panic("it's in the sample"))
   expect broken_between(before, after, "ann")
-    == "an observation only changes when its observer withdraws it"
+    == "an observation only changes when its observer withdraws it, or a new zone redates it"
 }
 
 // ## No request waits on a retired or confirmed skill

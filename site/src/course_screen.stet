@@ -44,6 +44,11 @@ view CourseScreen() at "/course" in Shell {
         view row(zone) { {zone} }
       </combobox.Combobox>
     </div>
+    if @draft.zone.text() != @settings.zone {
+      <p class="alert" role="status">
+        "Any observations so far will be dated in the new zone. Where two passes are close to their gap, that can give a confirmation or take one away."
+      </p>
+    }
     <footer>
       if locale.zone_name() is some(here) and @zones.has(here) and @draft.zone.text() != here {
         <button type="button" on.click={@draft.zone.set(here)}>"Use {here}"</button>

@@ -74,3 +74,15 @@ test "a retired skill can't be spot checked" {
     expect spot_check(lea_id, seen, :pass) fails e and e.message == "That skill has been retired."
   })
 }
+
+// The server refuses a call of over 2 MB, and nothing limits a history.
+test "a spot check's call doesn't grow with the skill's history" {
+  play(() => {
+    (knots, (lea, lea_id), ann) = (new_skill("Knots"), invited("Lea"), assistant("Ann"))
+    for _ in 0..20 { watch(ann, lea, knots, :miss, "x".repeat(280)) }
+    passing = Server.spot_checks.record(lea_id, first_skill_of(lea_id), :pass, "Seen.")
+    call = signed_in("instructor").new_call(passing)
+    expect call.body.size < 400
+    expect call.send().status() == 200 and statuses(lea) == [:seen_once]
+  })
+}

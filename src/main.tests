@@ -76,24 +76,32 @@ fn Trial.new(days_in: Int) -> Trial {
 
 fn Trial.client(self, who: Person) -> TestClient { @clients[Int(who)] }
 
+// A call holds what was typed and a few ids. One that grew with the saved data would in the end be
+// too large to send.
+fn Trial.post<T: Owned>(self, who: Person, mutation: calls.ExportCall<T>) -> scenarios.Reply {
+  call = @client(who).new_call(mutation)
+  expect call.body.size < 400
+  call.send()
+}
+
 fn Trial.take_step(edit self, step: Step, number: Int) {
   (instructor, note, hour) = (@client(:instructor), "Note {number}", @model.hour)
   match step {
     :ask(learner, topic) => {
       is_allowed = @model.may_wait(learner, topic) and @model.ask_of(learner, topic) is none
-      reply = @client(learner).post_call(Server.requests.ask(@skill_ids[Int(topic)], "{number}"))
+      reply = @post(learner, Server.requests.ask(@skill_ids[Int(topic)], "{number}"))
       if is_accepted(reply, is_allowed) { @model.asks.push(Ask { learner, topic, place: number }) }
     }
     :cancel(learner, topic) => {
       ask = @model.ask_of(learner, topic)
-      reply = @client(learner).post_call(Server.requests.cancel(@skill_ids[Int(topic)]))
+      reply = @post(learner, Server.requests.cancel(@skill_ids[Int(topic)]))
       if is_accepted(reply, ask is not none) { @model.asks.retain(it => ask != it) }
     }
     :answer(observer, learner, topic, verdict) => {
       seen = Seen.of(@shown.get((learner.name, topic.name)) else return)
       is_allowed = @model.people().has(observer)
         and @model.queue(observer).any(it => it.learner == learner and it.topic == topic)
-      reply = @client(observer).post_call(Server.queue.record(seen, verdict, note))
+      reply = @post(observer, Server.queue.record(seen, verdict, note))
       if is_accepted(reply, is_allowed) {
         @record(Mark { learner, topic, observer, verdict, hour, note })
       }
@@ -102,7 +110,7 @@ fn Trial.take_step(edit self, step: Step, number: Int) {
       id = @person_ids[Int(learner)]
       listed = instructor.send(Server.overview.checklist_of(id)).skills
       seen = Seen.of(listed.first_where(it => it.skill.title == topic.name) else return)
-      reply = instructor.post_call(Server.spot_checks.record(id, seen, verdict, note))
+      reply = @post(:instructor, Server.spot_checks.record(id, seen, verdict, note))
       if is_accepted(reply, learner != :instructor) {
         @record(Mark { learner, topic, observer: :instructor, verdict, hour, note })
       }
@@ -113,7 +121,7 @@ fn Trial.take_step(edit self, step: Step, number: Int) {
       Mark { observer, is_withdrawn, .. } = @model.marks[at]
       who = by else observer
       is_allowed = who == observer and @model.people().has(who) and not is_withdrawn
-      reply = @client(who).post_call(Server.recorded.withdraw(@entry_ids[at]))
+      reply = @post(who, Server.recorded.withdraw(@entry_ids[at]))
       if is_accepted(reply, is_allowed) { @model.withdraw(at) }
     }
     :set_gap(topic, gap_days) => {

@@ -109,7 +109,8 @@ fn Trial.take_step(edit self, step: Step, number: Int) {
     :spot_check(learner, topic, verdict) => {
       id = @person_ids[Int(learner)]
       listed = instructor.send(Server.overview.checklist_of(id)).skills
-      seen = Seen.of(listed.first_where(it => it.skill.title == topic.name) else return)
+      progress = listed.first_where(it => it.skill.title == topic.name) else return
+      seen = Seen.of(spot_checks.outline_of(progress))
       reply = @post(:instructor, Server.spot_checks.record(id, seen, verdict, note))
       if is_accepted(reply, learner != :instructor) {
         @record(Mark { learner, topic, observer: :instructor, verdict, hour, note })

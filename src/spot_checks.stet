@@ -2,7 +2,8 @@
 import calls { Seen }
 import server/backend { Staff, Tx, User }
 import server/private_rows { Private }
-import ../share/inputs { Note, Verdict }
+import ../share/inputs { Note, SkillDetails, Verdict }
+import ../share/status { Status }
 import ./access
 import ./checklist { Progress }
 import ./requests
@@ -10,12 +11,29 @@ import ./roles { Role }
 import ./signoff { Observation }
 import ./state { Entry, State }
 
+// What an instructor was shown of a skill, without the notes, which could outgrow a call. An
+// observation is never removed or restored, so any new verdict or withdrawal changes a count.
+pub data Outline {
+  skill_id: Text,
+  skill: SkillDetails,
+  status: Status,
+  is_requested: Bool,
+  recorded: Int,
+  withdrawn: Int,
+}
+
+pub fn outline_of(progress: Progress) -> Outline {
+  Progress { skill_id, skill, status, is_requested, history, .. } = progress
+  withdrawn = history.count(it => it.is_withdrawn)
+  Outline { skill_id, skill, status, is_requested, recorded: history.size, withdrawn }
+}
+
 export mutation record(
   staff: Staff,
   edit db: State,
   edit tx: Tx,
   learner_id: Text,
-  seen: Seen<Progress>,
+  seen: Seen<Outline>,
   verdict: Verdict,
   note: Note,
 ) {
@@ -38,7 +56,8 @@ export mutation record(
   access.check_is_someone_else(tx.user_id, learner_id)
   if not db.names.has(learner_id) { fail calls.not_found("There's no such person.") }
   reader = access.reader(user, learner_id)
-  seen.check_unchanged(checklist.progress(db, reader, skill_id, db.current_skill(skill_id).details))
+  progress = checklist.progress(db, reader, skill_id, db.current_skill(skill_id).details)
+  seen.check_unchanged(outline_of(progress))
 
   // A request that's waiting for another day or another observer stays.
   answered = access.answerable(db, user, learner_id, skill_id, day)?.request

@@ -11,11 +11,12 @@ import ./skills { new_skill }
 
 with scenarios
 
-pub fn first_skill_of(learner_id: Str) -> Seen<Progress> {
-  Seen.of(signed_in("instructor").send(Server.overview.checklist_of(learner_id)).skills[0])
+pub fn first_skill_of(learner_id: Str) -> Seen<Outline> {
+  theirs = signed_in("instructor").send(Server.overview.checklist_of(learner_id))
+  Seen.of(outline_of(theirs.skills[0]))
 }
 
-pub fn spot_check(learner_id: Str, seen: Seen<Progress>, verdict: Verdict) {
+pub fn spot_check(learner_id: Str, seen: Seen<Outline>, verdict: Verdict) {
   signed_in("instructor").send(Server.spot_checks.record(learner_id, seen, verdict, "Seen."))
 }
 
@@ -51,6 +52,23 @@ test "a spot check from a screen that's out of date is refused" {
     stale = first_skill_of(lea_id)
     watch(assistant("Ann"), lea, knots, :pass)
     expect spot_check(lea_id, stale, :miss) fails e and e.code == "changed_elsewhere"
+  })
+}
+
+test "a verdict or a withdrawal that leaves the status alone still outdates a screen"
+    with test_tabs {
+  play(() => {
+    (knots, (lea, lea_id), ann) = (new_skill("Knots"), invited("Lea"), assistant("Ann"))
+    for observer in [ann, assistant("Bo")] { watch(observer, lea, knots, :miss) }
+    stale = first_skill_of(lea_id)
+    if each(true, false) { withdraw_newest(ann) } else { watch(ann, lea, knots, :miss) }
+    expect spot_check(lea_id, stale, :pass) fails e and e.code == "changed_elsewhere"
+
+    tab = signed_in("instructor").open_tab("/class/{lea_id}")
+    tab.click("Spot check Knots")
+    fill_in(tab, "Pass", "It held.")
+    tab.click("Record")
+    expect statuses(lea) == [:seen_once]
   })
 }
 

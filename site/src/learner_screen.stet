@@ -4,7 +4,7 @@ import widgets/dialog
 import ../../src/account
 import ../../src/checklist { Progress }
 import ../../src/overview
-import ../../src/spot_checks
+import ../../src/spot_checks { Outline }
 import ./checklist_view { ChecklistView }
 import ./layout { Shell }
 import ./parts { CriteriaList, Heading }
@@ -28,7 +28,15 @@ view LearnerScreen(id: Text) at "/class/{id}" in Shell {
 }
 
 view SpotCheck(learner_id: Str, learner: Str, progress: Progress) {
-  live decision = calls.deciding_on(progress)
+  live decision = calls.deciding_on(Outline {
+    skill_id: progress.skill_id,
+    skill: progress.skill,
+    status: progress.status,
+    is_requested: progress.is_requested,
+    recorded: progress.history.size,
+    withdrawn: progress.history.count(it => it.is_withdrawn),
+  })
+
   var is_open = false
 
   <button class="small" aria-label="Spot check {progress.skill.title}" on.click={@is_open = true}>

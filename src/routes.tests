@@ -1,0 +1,22 @@
+import server/scenarios { wait }
+import ./account { joined }
+import ./main { play }
+import ./requests { requested }
+import ./skills { new_skill }
+
+test "one account's flood of calls is cut off, and nobody else's calls are" with scenarios {
+  play(() => {
+    (knots, lea, kim) = (new_skill("Knots"), joined("Lea"), joined("Kim"))
+    var statuses = List<Int>()
+    for _ in 0..250 {
+      statuses.push(lea.post_call(Server.requests.ask(knots, "")).status())
+      statuses.push(lea.post_call(Server.requests.cancel(knots)).status())
+    }
+
+    expect statuses[..200].all(it => it == 200) and statuses.has(429)
+    kim.send(Server.requests.ask(knots, ""))
+    expect requested(kim) == ["Knots"]
+    wait(1s)
+    expect requested(lea) succeeds
+  })
+}

@@ -17,10 +17,13 @@ import ./skills
 import ./spot_checks
 import ./state { database }
 
-// To keep one user from filling the server, add `calls_per_tenant` (`stet doc OVERLOAD`).
 pub fn config() -> http.Config {
   http.Config {
     logged_params: ["id"],  // The log shows each mutation's id, so it mustn't be a secret.
+
+    // Anyone may join, so these keep one account from filling the server.
+    calls_per_tenant: 100,
+    calls_per_tenant_per_second: 50,
   }
 }
 

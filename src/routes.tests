@@ -1,5 +1,6 @@
-import server/scenarios { wait }
-import ./account { joined }
+import test_tabs
+import server/scenarios { becomes_true, wait }
+import ./account { joined, signed_in }
 import ./main { play }
 import ./requests { requested }
 import ./skills { new_skill }
@@ -18,5 +19,14 @@ test "one account's flood of calls is cut off, and nobody else's calls are" with
     expect requested(kim) == ["Knots"]
     wait(1s)
     expect requested(lea) succeeds
+  })
+}
+
+test "an instructor with twenty tabs open is within the limits" with scenarios, test_tabs {
+  play(() => {
+    (knots, lea, instructor) = (new_skill("Knots"), joined("Lea"), signed_in("instructor"))
+    tabs = List.filled_by(20, i => instructor.open_tab("/queue", browser: "device {i}"))
+    lea.send(Server.requests.ask(knots, ""))
+    expect becomes_true(2s, () => tabs.all(tab => tab.is_visible("Watch Lea: Knots")))
   })
 }

@@ -3,8 +3,11 @@ import server/scenarios { TestClient, anonymous, checkpoint }
 import ./account { mailed_code, signed_in }
 import ./main { play }
 import ./people
+import ./recorded
 import ./reset
 import ./roles { Role }
+import ./skills { new_skill }
+import ./spot_checks { first_skill_of, spot_check }
 
 // Returns someone whom the instructor has invited, and their account's id.
 pub fn invited(name: Str, role: Role = :learner) -> (TestClient, Text) {
@@ -63,5 +66,22 @@ test "an instructor can disable another, even the first, but not themselves" wit
     ann.send(Server.people.set_disabled(id_of(ann, "instructor"), true))
     expect first.send(Server.people.list()) fails e and e.kind is :signed_out
     expect ann.send(Server.people.set_disabled(ann_id, true)) fails e and e.kind is :forbidden
+  })
+}
+
+test "an invitation can be canceled, unless its learner has been observed" with scenarios {
+  play(() => {
+    (_, instructor) = (new_skill("Knots"), signed_in("instructor"))
+    for name in ["lea", "kim"] {
+      instructor.send(Server.people.invite(name, "{name}@example.com", :learner))
+    }
+
+    (lea_id, kim_id) = (id_of(instructor, "lea"), id_of(instructor, "kim"))
+    spot_check(lea_id, first_skill_of(lea_id), :pass)
+    instructor.send(Server.people.withdraw(kim_id))
+    reply = instructor.post_call(Server.people.withdraw(lea_id))
+    expect instructor.send(Server.recorded.mine()).map(it => it.learner) == ["lea"]
+    expect reply.contains("You can disable them instead.")
+    expect instructor.send(Server.people.list()).map(it => it.name) == ["Instructor", "lea"]
   })
 }

@@ -22,7 +22,7 @@ export query me(user: User, db: State) -> Me {
     name: db.name_of(user.id),
     may_observe: access.may_observe(user),
     is_instructor: access.is_instructor(user),
-    has_recorded: db.entries.count_by(it => it.observer, user.id) > 0,
+    has_recorded: db.has_recorded(user.id),
   }
 }
 

@@ -52,6 +52,14 @@ pub fn State.latest_entry_id(self, learner_and_skill: (Text, Text)) -> Text? {
   @entries.all_with_key(it => it.history, learner_and_skill).keys().last()
 }
 
+pub fn State.has_been_observed(self, user_id: Str) -> Bool {
+  @entries.all_by(it => it.history).under(user_id).count() > 0
+}
+
+pub fn State.has_recorded(self, user_id: Str) -> Bool {
+  @entries.count_by(it => it.observer, user_id) > 0
+}
+
 // ## Words for claims
 
 pub spec fn State.is_still_to_show(self, learner_id: Str, skill_id: Str) -> Bool {

@@ -79,7 +79,7 @@ fn active_members() -> List<Member> {
 fn is_learning(db: State, member: Member) -> Bool {
   member.role == Role.learner.rank()
     or db.requests.count_under(member.id) > 0
-    or db.entries.all_by(it => it.history).under(member.id).count() > 0
+    or db.has_been_observed(member.id)
 }
 
 fn learner_row(db: State, user: User, member: Member) -> LearnerRow {

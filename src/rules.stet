@@ -19,6 +19,14 @@ pub State is saved_state.Stored {
     )
     proved require kept_names
 
+    kept_every_name = tx.keeps_rule(
+      "an observation's learner and observer keep their names",
+      names.all_changes(before.names, (id, _, name) => {
+        name is not none or not (after.has_been_observed(id) or after.has_recorded(id))
+      }),
+    )
+    proved require kept_every_name
+
     kept_skills = tx.keeps_rule(
       "only an instructor changes the skills or the course",
       is_instructor

@@ -57,6 +57,12 @@ test "only an instructor sets someone else's name" {
   expect not is_allowed(each("max", "ann"), db => db.names.put("lea", "Lea"))
 }
 
+test "an observation's learner and observer keep their names" {
+  id = each("lea", "ann", "max")
+  broken = broken_after(db => db.names.put(id, "A name"), "ines", db => db.names.remove(id))
+  expect (broken == "") == (id == "max")
+}
+
 test "only an instructor changes the skills" {
   easier = Skill { details: SkillDetails { title: "Knots", gap_days: 0 } }
   id = each("knots", "new")

@@ -50,6 +50,7 @@ The proofs take Stet's store and its sign-in on trust. They're about calls that 
 - A request is made by its learner, or is theirs put back by a withdrawal. Unless its learner or an instructor ends it, it only ends with an observation, or when there's nothing left to show.
 - No request waits on a retired or confirmed skill. Data that an earlier release saved is checked for that when this one first starts.
 - Only an instructor changes the skills, the course or someone else's name, and no skill is deleted.
+- A name is only removed if no observation of or by that person was found. Finding those of them is only tested.
 - Only an instructor sets a role (src/main.stet), apart from the one that INSTRUCTOR_EMAIL gives.
 
 It's also proved that an observation which is saved has the verdict and the note that were typed, and that the check for a checklist passes exactly its learner and the instructors.

@@ -1,5 +1,5 @@
 import test_tabs { BrowserTab, css }
-import server/scenarios
+import server/scenarios { TestClient }
 import ../share/inputs { GapDays, SkillTitle }
 import ./account { joined, signed_in }
 import ./main { play }
@@ -81,6 +81,20 @@ test "skills stay in the order that they're put in" with test_tabs {
     _ = new_skill("Rowing")
     tab.reload()
     expect titles(tab) == ["Splices", "Knots", "Anchoring", "Rowing"]
+  })
+}
+
+fn listed_ids(instructor: TestClient) -> List<Text> {
+  instructor.send(Server.skills.list()).map(it => it.id)
+}
+
+test "a skill that's dropped above one which has just been retired lands there" {
+  play(() => {
+    (knots, rowing, splices) = (new_skill("Knots"), new_skill("Rowing"), new_skill("Splices"))
+    ines = signed_in("instructor")
+    ines.send(Server.skills.set_retired(knots, true))
+    ines.send(Server.skills.move(splices, knots))
+    expect listed_ids(ines) == [splices, rowing]
   })
 }
 

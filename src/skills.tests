@@ -98,6 +98,33 @@ test "a skill that's dropped above one which has just been retired lands there" 
   })
 }
 
+type Which = Int where 0 <= it <= 3
+type Rearrangement = move(Which, before: Which?) | set_retired(Which, Bool)
+
+test "a skill keeps its place among the others until it's moved" (steps: [Rearrangement; 12]) {
+  play(() => {
+    (ids, ines) = (List.filled_by(4, i => new_skill("Skill {i}")), signed_in("instructor"))
+    var order: List<Which> = [0, 1, 2, 3], are_retired = [false; 4]
+    for step in steps {
+      match step {
+        :move(moved, before) => {
+          ines.send(Server.skills.move(ids[moved], before.map(it => copy ids[it])))
+          if before != moved {
+            order.retain(it => it != moved)
+            order.insert(order.find_where(it => before == it) else order.size, moved)
+          }
+        }
+        :set_retired(which, is_retired) => {
+          ines.send(Server.skills.set_retired(ids[which], is_retired))
+          are_retired[which] = is_retired
+        }
+      }
+
+      expect listed_ids(ines) == order.filter(it => not are_retired[it]).map(it => ids[it])
+    }
+  })
+}
+
 test "a new gap applies to recorded passes, and the form says so first" with test_tabs {
   play(() => {
     (knots, lea, ann) = (new_skill("Knots", 0), joined("Lea"), assistant("Ann"))

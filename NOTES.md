@@ -45,7 +45,7 @@ The brief leaves these open. Each has the answer that the app gives today.
 - Observations still count after their observer is demoted or disabled. A demoted observer can still withdraw theirs.
 - A spot check answers a waiting request only if that request was in the instructor's queue.
 - No two skills have the same title. A gap is at most 365 days.
-- A skill is retired, and never deleted. It then leaves the checklists, and restoring it brings its observations back.
+- A skill is retired, and never deleted. It then leaves the checklists, and restoring it brings back its observations and its place in the order.
 - An invitation can't be canceled once its learner has been observed.
 - Disabling someone cancels their requests and takes them off the class overview.
 - One account may make 50 calls a second, in bursts of up to 250, and have 100 open at once. More are refused for a moment.

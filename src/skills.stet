@@ -76,10 +76,19 @@ export query effect_of_gap(staff: Staff, db: State, id: Text, gap_days: GapDays)
   effect
 }
 
-// Puts a skill before another, or at the end if `before` is none.
+// Puts a skill before another, or at the end if `before` is none. Retired skills keep their places
+// in the order, for when they're restored.
 export mutation move(_: Staff, edit db: State, id: Text, before: Text?) {
-  var order = db.ordered_skills().filter(((other, _)) => other != id)
-  place = order.find_where(((other, _)) => before == other) else order.size
+  if before == id { return }
+  var order = db.skills.all().to_list().filter(((other, _)) => other != id)
+  order.sort_by(((_, skill)) => skill.position)
+  place = if before is none {
+    order.size
+  } else {
+    order.find_where(((other, _)) => before == other)
+      else fail calls.not_found("There's no such skill.")
+  }
+
   order.insert(place, (id, db.skill(id)))
   for position, (skill_id, skill) in order { db.skills.put(skill_id, Skill { ..skill, position }) }
 }

@@ -95,6 +95,7 @@ test "a skill that's dropped above one which has just been retired lands there" 
     ines.send(Server.skills.set_retired(knots, true))
     ines.send(Server.skills.move(splices, knots))
     expect listed_ids(ines) == [splices, rowing]
+    expect ines.send(Server.skills.move(splices, "unknown")) fails e and e.kind is :not_found
   })
 }
 

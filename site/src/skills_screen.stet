@@ -61,6 +61,7 @@ view SkillsScreen() at "/skills" in Shell {
 }
 
 fn move_before(edit order: List<ListedSkill>, id: Str, before: Text?) {
+  if before is not none and not order.any(skill => before == skill.id) { return }
   moved = order.remove(order.find_where(skill => skill.id == id) else return)
   place = order.find_where(skill => before == skill.id) else order.size
   order.insert(place, moved)

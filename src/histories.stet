@@ -85,13 +85,25 @@ pub spec fn State.has_new_entry_about(self, before: State, learner_id: Str, skil
   }
 }
 
-// No entry has changed since `before`, and any that's new is this one.
+// The entries are those of `before`, and just one more, which is this one.
 pub spec fn State.adds_only(self, before: State, learner_id: Str, entry: Entry) -> Bool {
-  every id: Text {
-    identical(@entries.row(id), before.entries.row(id))
-      or (before.entries.row(id) is none
-        and @entries.row(id) is some(row)
-        and row.owner == learner_id
-        and opened(row) == entry)
+  any id: Text {
+    before.entries.row(id) is none and @changes_only(before, id, learner_id, entry)
   }
+}
+
+// `id` now holds this entry, and every other is as it was in `before`.
+pub spec fn State.changes_only(
+  self,
+  before: State,
+  id: Text,
+  learner_id: Str,
+  entry: Entry,
+) -> Bool {
+  @entries.row(id) is some(row)
+    and row.owner == learner_id
+    and opened(row) == entry
+    and every other: Text {
+      other == id or identical(@entries.row(other), before.entries.row(other))
+    }
 }

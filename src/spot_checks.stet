@@ -65,9 +65,12 @@ export mutation record(
 
   observation = Observation { observer_id: tx.user_id, verdict, note, day }
   entry = Entry { skill_id, observation, answered, recorded_at: tx.now }
-  db.entries.insert(tx.new_id(), Private(learner_id, entry))
+  spec saved = entry
+  id = tx.new_id()
+  db.entries.insert(id, Private(learner_id, entry))
 
   // A pass that confirms has answered the request already. But that rests on its being last in the
   // history, and a proof isn't told that a new id sorts last.
   requests.cancel_needless(edit db)
+  prove (old db).entries.row(id) is none and db.changes_only(old db, id, learner_id, saved)
 }

@@ -53,7 +53,7 @@ The proofs take Stet's store and its sign-in on trust. They're about calls that 
 - A name is only removed if no observation of or by that person was found. Finding those of them is only tested.
 - Only an instructor sets a role (src/main.stet), apart from the one that INSTRUCTOR_EMAIL gives.
 
-It's also proved that an accepted verdict saves exactly one observation, as it was typed, and that the check for a checklist passes exactly its learner and the instructors.
+It's also proved that an accepted verdict saves exactly one observation, as it was typed, that an observer can always withdraw their own, once, which changes no other, and that the check for a checklist passes exactly its learner and the instructors.
 
 ## What's only checked as it runs
 - That a new observation's id puts it last in its history.

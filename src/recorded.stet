@@ -7,7 +7,8 @@ import server/private_rows { Private }
 import ../share/inputs { Verdict }
 import ./access { OwnEntry }
 import ./requests
-import ./state { Request, State }
+import ./signoff { Observation }
+import ./state { Entry, Request, State }
 
 pub data Recorded {
   key id: Text,
@@ -73,6 +74,18 @@ fn recorded(db: State, user: User, id: Text) -> Recorded {
 }
 
 export mutation withdraw(user: User, edit db: State, edit tx: Tx, id: Text) {
+  spec saved = (old db).entry(id)
+  claim succeeds
+    == ((old db).has_entry_by(id, user.id) and saved?.observation.is_withdrawn == false)
+  claim if succeeds {
+    (old db).entries.row(id) is some(row)
+      and saved is some(was)
+      and db.changes_only(old db, id, row.owner, Entry {
+        ..was,
+        observation: Observation { ..was.observation, is_withdrawn: true },
+      })
+  }
+
   OwnEntry { learner_id, entry } = access.own_entry(db, user, id)
   if entry.observation.is_withdrawn {
     fail calls.invalid("You've already withdrawn that observation.")

@@ -252,12 +252,14 @@ fn is_observed(before: State, after: State, key: (Text, Text)) -> Bool {
   ids.any(id => not before.entries.has(id))
 }
 
-// Returns whether this change withdraws the observation that answered `request`.
+// Returns whether this change withdraws the observation that answered `request`, and no newer
+// request is lost to it.
 fn is_put_back(before: State, after: State, key: (Text, Text), request: Request?) -> Bool {
   id = request?.put_back_from else return false
   (some(was), some(stored)) = (before.entries.get(id), after.entries.get(id)) else return false
   entry = opened(was)
   (was.owner, entry.skill_id) == key
+    and not before.requests.has(key)
     and entry.answered is some(answered)
     and request == Request { ..answered, put_back_from: id }
     and opened(stored).observation.is_withdrawn != entry.observation.is_withdrawn

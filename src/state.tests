@@ -98,11 +98,20 @@ fn withdraw_and_ask(edit db: State, learner_id: Str, message: Message) {
 
 test "a request is the learner's own, or theirs put back" {
   expect is_allowed("max", db => db.requests.put(("max", "knots"), asking("")))
-  expect is_allowed("ann", db => withdraw_and_ask(edit db, "lea", "At the dock"))
-  expect not is_allowed("ann", db => withdraw_and_ask(edit db, "lea", "Forged"))
-  expect not is_allowed("ann", db => withdraw_and_ask(edit db, "max", "At the dock"))
+  expect may_put_back("ann", db => withdraw_and_ask(edit db, "lea", "At the dock"))
+  expect not may_put_back("ann", db => withdraw_and_ask(edit db, "lea", "Forged"))
+  expect not may_put_back("ann", db => withdraw_and_ask(edit db, "max", "At the dock"))
   unwithdrawn = Request { ..asking("At the dock"), put_back_from: each(none, "1") }
-  expect not is_allowed(each("ann", "ines"), db => db.requests.put(("lea", "knots"), unwithdrawn))
+  expect not may_put_back(each("ann", "ines"), db => db.requests.put(("lea", "knots"), unwithdrawn))
+}
+
+// Like `is_allowed`, where Lea isn't waiting.
+fn may_put_back(user_id: Str, make_edit: fn(edit State)) -> Bool {
+  broken_after(db => db.requests.remove(("lea", "knots")), user_id, make_edit) == ""
+}
+
+test "a request that's put back doesn't replace a newer one" {
+  expect not is_allowed("ann", db => withdraw_and_ask(edit db, "lea", "At the dock"))
 }
 
 test "nobody loses their place in the queue without a reason" {

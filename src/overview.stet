@@ -30,6 +30,7 @@ spec fn LearnerRow.is_true_of(self, db: State, member: Member) -> Bool {
   listed = db.ordered_skills()
   @id == member.id
     and @name == (db.names.row(member.id) else "")
+    and @email == member.name
     and @confirmed == @statuses.count(it => it == :confirmed)
     and @statuses.size == listed.size
     and every at, (skill_id, skill) in listed {
@@ -127,6 +128,7 @@ spec fn OpenRequest.is_true_of(
   opens = signoff.second_showing_from(db.observations_of(learner_id, skill_id), skill.gap_days)
   @learner == (db.names.row(learner_id) else "")
     and @skill == skill.title
+    and db.requests.row(key)?.asked_at == @asked_at
     and @observers
       == people
         .filter(it => access.is_in_queue(db, it.id, it.role, learner_id, skill_id, today))
@@ -160,7 +162,9 @@ fn open_request(
   people: [Member],
   today: Date,
 ) -> OpenRequest {
-  claim if succeeds and db.requests.has(key) { result.is_true_of(db, key, people, today) }
+  claim if succeeds and db.requests.row(key) == request {
+    result.is_true_of(db, key, people, today)
+  }
 
   (learner_id, skill_id) = key
   skill = db.skill(skill_id).details

@@ -10,6 +10,9 @@ pub table Role.rank(self) -> Int {
   :instructor => 5
 }
 
+// Every claim about who may do what compares these ranks, and anyone who joins is given 0.
+claim Role.learner.rank() == 0 and 0 < Role.assistant.rank() < Role.instructor.rank()
+
 pub fn with_rank(rank: Int) -> Role {
   Role.all.filter(role => role.rank() <= rank).max_by(role => role.rank()) else :learner
 }

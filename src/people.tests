@@ -1,9 +1,12 @@
+import tasks
 import test_tabs { css }
 import server/scenarios { TestClient, anonymous, checkpoint }
 import ./account { mailed_code, signed_in }
 import ./main { play }
+import ./overview
 import ./people
 import ./recorded
+import ./requests
 import ./reset
 import ./roles { Role }
 import ./skills { new_skill }
@@ -83,5 +86,35 @@ test "an invitation can be canceled, unless its learner has been observed" with 
     expect instructor.send(Server.recorded.mine()).map(it => it.learner) == ["lea"]
     expect reply.contains("You can disable them instead.")
     expect instructor.send(Server.people.list()).map(it => it.name) == ["Instructor", "lea"]
+  })
+}
+
+test "two instructors who remove each other at once leave one" with scenarios {
+  play(() => {
+    ((ann, ann_id), first) = (invited("ann", :instructor), signed_in("instructor"))
+    (rivals, is_disabling) = ([(ann, id_of(ann, "instructor")), (first, ann_id)], each(true, false))
+    _ = simulate(only: [], () => tasks.map_index(2, i => {
+      (client, id) = rivals[i]
+      if is_disabling {
+        client.post_call(Server.people.set_disabled(id, true))
+      } else {
+        client.post_call(Server.people.set_role(id, :learner))
+      }
+    }))
+
+    expect rivals.count(it => it.0.post_call(Server.people.list()).status() == 200) == 1
+  })
+}
+
+test "someone who asks just as they're disabled leaves no request" with scenarios {
+  play(() => {
+    (knots, (lea, id), instructor) = (new_skill("Knots"), invited("lea"), signed_in("instructor"))
+    racing = [
+      lea.new_call(Server.requests.ask(knots, "")),
+      instructor.new_call(Server.people.set_disabled(id, true)),
+    ]
+
+    _ = simulate(only: [], () => tasks.map_index(2, i => racing[i].send()))
+    expect instructor.send(Server.overview.backlog()).is_empty()
   })
 }

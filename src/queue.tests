@@ -1,7 +1,7 @@
 import tasks
 import test_tabs { BrowserTab, css }
 import time
-import server/scenarios { TestClient, becomes_true, kill, start, wait }
+import server/scenarios { TestClient, becomes_true, kill, move_clock, start, wait }
 import ../share/status { Status }
 import ./account { joined, signed_in }
 import ./checklist
@@ -10,6 +10,7 @@ import ./main { play }
 import ./people { invited }
 import ./requests { requested }
 import ./skills { new_skill }
+import ./spot_checks { first_skill_of, spot_check }
 
 with scenarios
 
@@ -110,6 +111,18 @@ test "a change of time zone moves today, and redates a pass" {
     shown = lea.send(Server.checklist.mine())
     expect "{shown.today}" == "2027-02-28" and "{shown.skills[0].history[0].day}" == "2027-02-28"
     expect queue_of(bo) == ["Lea: Knots"]
+  })
+}
+
+test "a miss comes after the pass before it, even if the clock is set back in between" {
+  play(() => {
+    (knots, (lea, lea_id)) = (new_skill("Knots"), invited("Lea"))
+    watch(assistant("Ann"), lea, knots, :pass)
+    kill()
+    move_clock(-1h)
+    start([])
+    spot_check(lea_id, first_skill_of(lea_id), :miss)
+    expect statuses(signed_in("Lea")) == [:unstarted]
   })
 }
 

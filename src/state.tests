@@ -282,3 +282,24 @@ test "retiring a skill or changing its gap ends the requests that it settles" {
     db => set_knots(edit db, gap_days: 7),
   )
 }
+
+// ## Time
+
+// If the rules read a history once for each of its entries, this would take minutes.
+test "a change to every entry is checked in one pass" {
+  set_time_limit(30s)
+  var before = sample_state()
+  var miss = pass_by("bo")
+  miss.observation.verdict = :miss
+  for i in 0..20_000 { before.entries.put("2-{i}", Private("lea", miss)) }
+
+  var after = copy before
+  after.course.zone = "Pacific/Honolulu"
+  for (id, stored) in before.entries.all().to_list() {
+    var entry = opened(stored)
+    entry.observation.day = entry.observation.day.plus_days(-1) else panic("it's about 1970")
+    after.entries.put(id, Private(stored.owner, entry))
+  }
+
+  expect broken_between(before, after, "ines") == ""
+}

@@ -285,13 +285,19 @@ test "retiring a skill or changing its gap ends the requests that it settles" {
 
 // ## Time
 
-// If the rules read a history once for each of its entries, this would take minutes.
-test "a change to every entry is checked in one pass" {
-  set_time_limit(30s)
+// If the rules read a history or a table once for each entry, this would take minutes.
+test "a change to every entry is checked in one pass, however they're spread" {
+  set_time_limit(1m)
+  (learners, skills) = each((1, 1), (5_000, 1), (1, 5_000), (70, 71))
   var before = sample_state()
-  var miss = pass_by("bo")
-  miss.observation.verdict = :miss
-  for i in 0..20_000 { before.entries.put("2-{i}", Private("lea", miss)) }
+  for i in 0..20_000 {
+    (learner_id, skill_id) = ("learner {i % learners}", "skill {i % skills}")
+    var miss = Entry { ..pass_by("bo"), skill_id }
+    miss.observation.verdict = :miss
+    before.skills.put(skill_id, Skill { details: SkillDetails { title: skill_id } })
+    before.requests.put((learner_id, skill_id), asking(""))
+    before.entries.put("2-{i}", Private(learner_id, miss))
+  }
 
   var after = copy before
   after.course.zone = "Pacific/Honolulu"

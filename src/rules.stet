@@ -161,9 +161,14 @@ pub State is saved_state.Stored {
     )
     proved require kept_by_requests
 
+    // A start or a new time zone can change every entry, and then it's far quicker to go by
+    // request.
+    is_sweeping = before.entries.size() == 0 or before.course.zone != after.course.zone
+    are_all_needed =
+      is_sweeping and after.requests.all().keys().all(key => not after.is_needless(key.0, key.1))
     kept_by_entries = checks.keeps_rule(
       "an observation or a withdrawal that confirms a skill ends its request",
-      after.entries.all_changes(before.entries, (_, _, stored) => {
+      are_all_needed or after.entries.all_changes(before.entries, (_, _, stored) => {
         row = stored else return false
         not after.is_needless(row.owner, opened(row).skill_id)
       }),

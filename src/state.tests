@@ -283,7 +283,28 @@ test "retiring a skill or changing its gap ends the requests that it settles" {
   )
 }
 
-// ## Time
+fn move_to_honolulu(edit db: State) {
+  db.course.zone = "Pacific/Honolulu"
+  for (id, stored) in db.entries.all().to_list() {
+    var entry = opened(stored)
+    entry.observation.day = time.date((entry.recorded_at else panic("each has a time")) - 10h)
+    db.entries.put(id, Private(stored.owner, entry))
+  }
+}
+
+test "a new time zone that confirms a skill ends its request" {
+  rule = "an observation or a withdrawal that confirms a skill ends its request"
+  expect rule == broken_after(
+    db => {
+      set_knots(edit db, gap_days: 8)
+      db.entries.put("3", Private("lea", Entry { ..pass_by("bo"), recorded_at: now + 12h }))
+    },
+    "ines",
+    db => move_to_honolulu(edit db),
+  )
+}
+
+// ## How long the rules take
 
 // If the rules read a history or a table once for each entry, this would take minutes.
 test "a change to every entry is checked in one pass, however they're spread" {
@@ -300,12 +321,6 @@ test "a change to every entry is checked in one pass, however they're spread" {
   }
 
   var after = copy before
-  after.course.zone = "Pacific/Honolulu"
-  for (id, stored) in before.entries.all().to_list() {
-    var entry = opened(stored)
-    entry.observation.day = entry.observation.day.plus_days(-1) else panic("it's about 1970")
-    after.entries.put(id, Private(stored.owner, entry))
-  }
-
+  move_to_honolulu(edit after)
   expect broken_between(before, after, "ines") == ""
 }

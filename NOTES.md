@@ -9,6 +9,9 @@ The brief leaves these open. Each has the answer that the app gives today.
 - **Can a gap be 0?** Yes. It then takes two observers, who may watch on the same day.
 - **Does an instructor observe?** Yes, as an assistant does. They can also record a spot check, which needs no request.
 - **Who may join?** Anyone with an email address, as a learner. One server holds one course.
+- **May two people have the same name?** Yes, and anyone can change theirs. A queue shows only names, so a learner who takes another's name can be given the pass that the other earned. The alternatives are names that only an instructor sets, or showing observers an email address.
+- **Should a withdrawal put a request back if its learner has since asked again and canceled?** It does, and they have to cancel again. The alternative is to remember each cancellation.
+- **What should be undone when someone is demoted or disabled?** Nothing that they did is. Their passes count until a spot check records a miss, and an invitation that they sent still works, even one to be an instructor. If they're only demoted, they can still withdraw their passes, which takes confirmations away.
 
 ## Rules that always hold
 1. A skill is confirmed exactly when two different people have passed it, at least its gap in days apart, and no miss was recorded after the earlier pass. A withdrawn observation counts for nothing.
@@ -42,7 +45,6 @@ The brief leaves these open. Each has the answer that the app gives today.
 - If two assistants answer at once, the second is told that it has gone.
 - Withdrawing an observation on the day that it was recorded puts its request back in its old place, unless the learner is waiting again, has been observed since, or is disabled. So a slip of the finger can be put right.
 - A withdrawn observation stays in the learner's history, marked as withdrawn.
-- Observations still count after their observer is demoted or disabled. A demoted observer can still withdraw theirs.
 - A spot check answers a waiting request only if that request was in the instructor's queue.
 - No two skills have the same title. A gap is at most 365 days.
 - A skill is retired, and never deleted. It then leaves the checklists, and restoring it brings back its observations and its place in the order.

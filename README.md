@@ -53,19 +53,22 @@ The proofs take Stet's store and its sign-in on trust. They're about calls that 
 - A name is only removed if no observation of or by that person was found. Finding those of them is only tested.
 - Only an instructor sets a role (src/main.stet), apart from the one that INSTRUCTOR_EMAIL gives.
 
-It's also proved that an accepted verdict saves exactly one observation, as it was typed, that an observer can always withdraw their own, once, which changes no other, and that the check for a checklist passes exactly its learner and the instructors.
+**Single calls:**
+- A verdict or a spot check that's accepted saves exactly one observation, as it was typed.
+- A withdrawal is accepted exactly when the observation is the caller's and isn't yet withdrawn. It withdraws that one, and changes no other.
+- The check for a checklist passes exactly its learner and the instructors.
 
 ## What's only checked as it runs
 - That a new observation's id puts it last in its history.
 
 ## What's only tested
 src/main.tests compares the whole server with a plain model, in src/model.tests. It has five people and two skills, with requests, verdicts, spot checks, withdrawals, new gaps, zones and roles, retiring, disabling and restarts.
-- Working out today's date in the course's zone, including when summer time begins and ends.
-- That a rightful change is accepted, that an instructor's queries are answered, and that a request or a skill is saved as it was typed.
+- Working out a date in the course's zone, including when summer time begins and ends.
+- That a rightful change other than a withdrawal is accepted, that an instructor's queries are answered, and that a request or a skill is saved as it was typed.
 - When a withdrawal puts a request back, and that disabling someone ends theirs.
-- Who is listed in the class, and the CSV.
+- Who is listed in the class, moving a skill, and the CSV.
 - That only instructors can use their routes, and that no reply leaks an email address (src/access.tests). Those tests try every route, including any that's added later, and look for leaked notes and requests too. Observations are private rows, and the compiler checks that only the functions listed in src/main.stet can unlock them.
-- Accounts, races, stale screens, lost replies and crashes.
+- Accounts, the limit on an account's calls, races, stale screens, lost replies and crashes.
 - Everything that the page shows.
 
 The app can't tell that two accounts are two people, so an instructor should know whom they make an assistant.
@@ -79,6 +82,7 @@ The page uses Stet's look, data_table, sortable, dialog, toasts, tabs, menus, to
 Stet's pages are experimental, and `stet doc KNOWN.pages` lists their known bugs.
 
 For a hosting service, run `stet release --verify --target x86_64-linux-gnu` and then `stet deploy docker`, which adds a Dockerfile and out/backup. Ship everything in out/, and give it these settings. `stet doc DEPLOY BACKUPS` has the rest.
+- Back up before you upgrade. A release from before observations had a time of day refuses this one's data.
 - HOST=0.0.0.0 serves other machines, and PORT is 8080 by default. HOSTS lists the names that people call it by, separated by commas, such as notes.example.com or a router's nas.lan or nas.fritz.box. The server refuses any other, apart from an address or a local name such as localhost.
 - STET_BEHIND_PROXY=https says that a proxy in front of it handles TLS. With no proxy, as on a local network, set it to `none`. Passwords and cookies then travel unencrypted.
 - DATA is the folder that it saves in, which has to be on a disk that lasts. After the first start, set DATA_THERE=1, so that it won't start empty if that disk is missing. Back it up with `out/backup --from FOLDER --to NEW_FOLDER`, and never with cp.

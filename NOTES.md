@@ -1,17 +1,7 @@
 # Notes
 
 ## Open questions
-The brief leaves these open. Each has the answer that the app gives today.
-
-- **Does a miss undo a confirmed skill?** Yes. The brief says "no miss recorded after the earlier one", and that includes a miss after the later one. The learner is back at unstarted.
-- **Does a new gap apply to passes that are already recorded?** Yes, so a longer gap can take a confirmation away, and a shorter one can give it. The form says how many people that affects before it's saved.
-- **Does a new time zone apply to them too?** Yes. Every observation is dated in the course's current zone, so that a gap is counted on one calendar. That can give or take a confirmation, which the form says, with no count. The alternative is to fix the zone once anything has been recorded.
-- **Can a gap be 0?** Yes. It then takes two observers, who may watch on the same day.
-- **Does an instructor observe?** Yes, as an assistant does. They can also record a spot check, which needs no request.
-- **Who may join?** Anyone with an email address, as a learner. One server holds one course.
-- **May two people have the same name?** Yes, and anyone can change theirs. A queue shows only names, so a learner who takes another's name can be given the pass that the other earned. The alternatives are names that only an instructor sets, or showing observers an email address.
-- **Should a withdrawal put a request back if its learner has since asked again and canceled?** It does, and they have to cancel again. The alternative is to remember each cancellation.
-- **What should be undone when someone is demoted or disabled?** Nothing that they did is. Their passes count until a spot check records a miss, and an invitation that they sent still works, even one to be an instructor. If they're only demoted, they can still withdraw their passes, which takes confirmations away.
+There are none.
 
 ## Rules that always hold
 1. A skill is confirmed exactly when two different people have passed it, at least its gap in days apart, and no miss was recorded after the earlier pass. A withdrawn observation counts for nothing.
@@ -34,7 +24,13 @@ The brief leaves these open. Each has the answer that the app gives today.
 | An instructor | Also everyone's checklist, request and email address | Also spot checks, and manages the skills, the course and the people |
 
 ## Other rules that a user would notice
+- Anyone with an email address may join, as a learner. One server holds one course.
+- People choose their own names, and may share one.
 - A day is a calendar day in the course's time zone, which is UTC until an instructor sets it. An observation that an earlier release saved has no time of day, so it keeps its date if the zone changes.
+- A new time zone redates the other observations, so that a gap is counted on one calendar. That can give or take a confirmation, which the form says, with no count.
+- A miss undoes even a confirmed skill, and the learner is back at unstarted.
+- A new gap applies to passes that are already recorded, so it can give or take a confirmation. The form says how many people that affects before it's saved.
+- A gap can be 0. It then takes two observers, who may watch on the same day.
 - A skill is "seen once" while it has a pass since its last miss, but isn't confirmed.
 - A confirmed skill names the first pair of passes that confirmed it. One that's seen once names its earliest pass since the last miss.
 - Everyone has a checklist, so an assistant can be a learner too. The class overview lists an assistant or an instructor once they have a request or have been observed.
@@ -43,11 +39,12 @@ The brief leaves these open. Each has the answer that the app gives today.
 - The queue has the oldest request first. It doesn't show earlier notes or misses, so that a second opinion is independent.
 - Every observation needs a note, of up to 280 characters. A request may have a message, of up to 140.
 - If two assistants answer at once, the second is told that it has gone.
-- Withdrawing an observation on the day that it was recorded puts its request back in its old place, unless the learner is waiting again, has been observed since, or is disabled. So a slip of the finger can be put right.
+- Withdrawing an observation on the day that it was recorded puts its request back in its old place, unless the learner is waiting again, has been observed since, or is disabled. So a slip of the finger can be put right. It comes back even if they have since asked again and canceled.
 - A withdrawn observation stays in the learner's history, marked as withdrawn.
-- A spot check answers a waiting request only if that request was in the instructor's queue.
+- An instructor observes as an assistant does, and can also record a spot check, which needs no request. It answers a waiting request only if that request was in the instructor's queue.
 - No two skills have the same title. A gap is at most 365 days.
 - A skill is retired, and never deleted. It then leaves the checklists, and restoring it brings back its observations and its place in the order.
+- Demoting or disabling someone undoes nothing that they did. Their observations go on counting, and an invitation that they sent still works, even one to be an instructor.
 - An invitation can't be canceled once its learner has been observed.
 - Disabling someone cancels their requests and takes them off the class overview.
 - One account may make 50 calls a second, in bursts of up to 250, and have 100 open at once. More are refused for a moment.

@@ -26,6 +26,10 @@ pub fn id_of(staff: TestClient, name: Str) -> Text {
     else panic("not listed")).id
 }
 
+pub fn change_role(id: Str, role: Role) {
+  signed_in("instructor").send(Server.people.set_role(id, role))
+}
+
 test "an instructor invites another, demotes them, and disables them" with scenarios, test_tabs {
   play(() => {
     (office, since) = (signed_in("instructor").open_tab("/account"), checkpoint())

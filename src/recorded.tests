@@ -1,8 +1,9 @@
 import test_tabs { css }
 import server/scenarios { TestClient, wait }
 import ./account { joined, signed_in }
+import ./checklist
 import ./main { play }
-import ./people { invited }
+import ./people { change_role, invited }
 import ./queue { assistant, queue_of, statuses, watch }
 import ./requests { requested }
 import ./skills { new_skill }
@@ -102,6 +103,33 @@ test "a demoted observer's pass counts until they withdraw it" with test_tabs {
     tab = ann.open_tab("/")
     for target in ["Recorded", "Withdraw the pass for Lea: Knots", "Withdraw"] { tab.click(target) }
     expect statuses(lea) == [:unstarted]
+  })
+}
+
+test "a former observer can't undo a confirmation until they're an observer again" {
+  play(() => {
+    (knots, lea, (ann, ann_id)) = (new_skill("Knots", 0), joined("Lea"), invited("Ann", :assistant))
+    for observer in [ann, assistant("Bo")] { watch(observer, lea, knots, :pass) }
+    change_role(ann_id, :learner)
+    expect withdraw_newest(ann) fails e and e.kind is :forbidden
+    expect statuses(lea) == [:confirmed]
+
+    change_role(ann_id, each(:assistant, :instructor))
+    withdraw_newest(ann)
+    progress = lea.send(Server.checklist.mine()).skills[0]
+    expect progress.status == :seen_once and progress.first_pass?.observer == "Bo"
+  })
+}
+
+test "a former observer's miss stands, and its request isn't put back" {
+  play(() => {
+    (lea, (ann, ann_id)) = (joined("Lea"), invited("Ann", :assistant))
+    watch(ann, lea, new_skill("Knots", 0), :miss)
+    change_role(ann_id, :learner)
+    expect withdraw_newest(ann) fails e and e.kind is :forbidden
+    history = lea.send(Server.checklist.mine()).skills[0].history
+    expect history.map(it => (it.verdict, it.is_withdrawn)) == [(:miss, false)]
+    expect requested(lea).is_empty()
   })
 }
 

@@ -121,7 +121,10 @@ fn Trial.take_step(edit self, step: Step, number: Int) {
       at = @model.marks.size - 1 - Int(back) % @model.marks.size
       Mark { observer, is_withdrawn, .. } = @model.marks[at]
       who = by else observer
-      is_allowed = who == observer and @model.people().has(who) and not is_withdrawn
+      is_allowed = who == observer
+        and @model.people().has(who)
+        and @model.observers.has(who)
+        and not is_withdrawn
       reply = @post(who, Server.recorded.withdraw(@entry_ids[at]))
       if is_accepted(reply, is_allowed) { @model.withdraw(at) }
     }

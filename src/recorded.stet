@@ -7,6 +7,7 @@ import server/private_rows { Private }
 import ../share/inputs { Verdict }
 import ./access { OwnEntry }
 import ./requests
+import ./roles { Role }
 import ./signoff { Observation }
 import ./state { Entry, Request, State }
 
@@ -76,7 +77,7 @@ fn recorded(db: State, user: User, id: Text) -> Recorded {
 export mutation withdraw(user: User, edit db: State, edit tx: Tx, id: Text) {
   spec saved = (old db).entry(id)
   claim succeeds
-    == ((old db).has_entry_by(id, user.id) and saved?.observation.is_withdrawn == false)
+    == (user.role >= Role.assistant.rank() and (old db).has_entry_by(id, user.id) and saved?.observation.is_withdrawn == false)
   claim if succeeds {
     (old db).entries.row(id) is some(row)
       and saved is some(was)

@@ -127,6 +127,12 @@ pub State is saved_state.Stored {
     )
     proved require kept_history
 
+    kept_sign_offs = tx.keeps_rule(
+      "only someone who is an observer now changes an observation",
+      tx.role >= Role.assistant.rank() or entries.all_changes(before.entries, (_, _, _) => false),
+    )
+    proved require kept_sign_offs
+
     // What's "recorded after" a pass goes by id. A proof isn't told that a new id sorts last.
     tx.guard_rule(
       "a new observation comes last in its history",

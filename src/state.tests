@@ -193,6 +193,17 @@ test "an observation only changes when its observer withdraws it" {
   expect not is_allowed(each("ann", "ines"), db => db.entries.remove("1"))
 }
 
+test "only someone who is an observer now changes an observation" {
+  role = each(Role.learner, Role.assistant, Role.instructor)
+  var before = sample_state()
+  before.requests.remove(("lea", "knots"))
+  var after = copy before
+  withdraw_and_ask(edit after, "lea", "At the dock")
+  var tx = saved_state.fake_tx("ann", now, role.rank())
+  saved_state.run_rules(before, after, edit tx)
+  expect (tx.broken_rule is none) == (role != :learner)
+}
+
 test "a new time zone changes nothing in an observation but its date" {
   (verdict, is_withdrawn) = each((Verdict.pass, false), (Verdict.miss, false), (Verdict.pass, true))
   expect (verdict == :pass and not is_withdrawn) == is_allowed("ines", db => {

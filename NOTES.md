@@ -9,7 +9,7 @@ There are none.
 3. An assistant sees a waiting request, and can answer it, only if their pass today would move that skill on.
 4. Nobody records an observation of themselves.
 5. Only assistants and instructors record observations, in their own name, and dated today.
-6. Only its observer can withdraw an observation. Nobody can edit, delete or restore one, and its date only changes with the course's time zone.
+6. An observation is withdrawn only by its own observer, while they are an assistant or an instructor. Nobody can edit, delete or restore one, and its date only changes with the course's time zone.
 7. Nobody asks to be watched in my name.
 8. Only an instructor changes the skills, the course or anyone's role.
 9. A note about me is read only by me, by whoever wrote it and by the instructors.
@@ -19,7 +19,7 @@ There are none.
 | Who | Sees | Does |
 |-|-|-|
 | A visitor | The sign-in form | Joins as a learner |
-| A learner | Their own checklist, with each observation of them | Asks to be watched, and cancels that |
+| A learner | Their own checklist, with each observation of them, and any that they recorded as an observer | Asks to be watched, and cancels that |
 | An assistant | Also the requests that they could advance, and what they've recorded | Also records a pass or a miss, and withdraws their own |
 | An instructor | Also everyone's checklist, request and email address | Also spot checks, and manages the skills, the course and the people |
 
@@ -40,6 +40,7 @@ There are none.
 - Every observation needs a note, of up to 280 characters. A request may have a message, of up to 140.
 - If two assistants answer at once, the second is told that it has gone.
 - Withdrawing an observation on the day that it was recorded puts its request back in its old place, unless the learner is waiting again, has been observed since, or is disabled. So a slip of the finger can be put right. It comes back even if they have since asked again and canceled.
+- A former observer can still read their Recorded list, which has no Withdraw button and says why. If they're made an observer again, they can withdraw those observations again.
 - A withdrawn observation stays in the learner's history, marked as withdrawn.
 - An instructor observes as an assistant does, and can also record a spot check, which needs no request. It answers a waiting request only if that request was in the instructor's queue.
 - No two skills have the same title. A gap is at most 365 days.

@@ -45,7 +45,7 @@ The proofs take Stet's store and its sign-in on trust. They're about calls that 
 - Nobody records an observation of themselves.
 - Only assistants and instructors record, in their own name, and with the course's current date.
 - An assistant only records against a waiting request that they could advance. A verdict ends the request that it answers.
-- An observation is never deleted, and only changes when its own observer withdraws it, or in its date when the time zone changes.
+- An observation is never deleted, and only changes when its own observer withdraws it, or in its date when the time zone changes. Someone whose role is now learner changes none.
 - A new time zone dates every observation in that zone, apart from any that an earlier release saved with no time of day.
 - A request is made by its learner, or is theirs put back by a withdrawal. Unless its learner or an instructor ends it, it only ends with an observation, or when there's nothing left to show.
 - No request waits on a retired or confirmed skill. Data that an earlier release saved is checked for that when this one first starts.
@@ -55,7 +55,7 @@ The proofs take Stet's store and its sign-in on trust. They're about calls that 
 
 **Single calls:**
 - A verdict or a spot check that's accepted saves exactly one observation, as it was typed.
-- A withdrawal is accepted exactly when the observation is the caller's and isn't yet withdrawn. It withdraws that one, and changes no other.
+- A withdrawal is accepted exactly when the caller is an assistant or an instructor, and the observation is theirs and isn't yet withdrawn. It withdraws that one, and changes no other.
 - The check for a checklist passes exactly its learner and the instructors.
 
 ## What's only checked as it runs

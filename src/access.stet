@@ -42,6 +42,12 @@ pub fn check_may_observe(user: User) {
   }
 }
 
+pub fn check_may_withdraw(user: User) {
+  if not may_observe(user) {
+    fail calls.forbidden("Only assistants and instructors can withdraw an observation.")
+  }
+}
+
 pub fn check_is_someone_else(observer_id: Str, learner_id: Str) {
   if observer_id == learner_id {
     fail calls.forbidden("You can't record an observation of yourself.")

@@ -6,6 +6,7 @@ import ./account { joined, signed_in }
 import ./main { play }
 import ./people { invited }
 import ./queue { assistant, first_waiting, watch }
+import ./recorded { withdraw_newest }
 import ./requests
 import ./skills { new_skill }
 
@@ -92,15 +93,16 @@ fn set_up_users(name: Str) -> Customer {
     }
   }
 
-  // A verdict only works once, so this comes last, where the test can have others try it first.
+  // These only work once, so they come last, where the test can have others try them first.
   waiting = aide.send(Server.queue.list()).last() else panic("they've just asked")
   leaver.send(Server.queue.record(Seen.of(waiting), :miss, "{name} let it slip."))
+  withdraw_newest(leaver)
   Customer {
     people: [former, copy user],
     staff: [copy instructor, copy aide],  // They may see every user's data.
     staff_only: [
       "/_calls/course/*", "/_calls/overview/*", "/_calls/people/*", "/_calls/queue/*",
-      "/_calls/skills/*", "/_calls/spot_checks/*", "/sign-offs.csv",
+      "/_calls/recorded/withdraw", "/_calls/skills/*", "/_calls/spot_checks/*", "/sign-offs.csv",
     ],
     refused: [
       (signed_out, "/_calls/account/me"),
@@ -112,7 +114,7 @@ fn set_up_users(name: Str) -> Customer {
 }
 
 // The test lets an assistant see everyone. So to keep observers apart too, each user comes with one
-// who has since been demoted, and still has an observation to list and withdraw.
+// who has since been demoted, and still has an observation, which they may list but not withdraw.
 fn play_with_observers(scene: fn()) {
   play(() => {
     (knots, _, _) = (new_skill("Knots"), new_skill("Rowing"), new_skill("Splices"))

@@ -77,7 +77,9 @@ fn recorded(db: State, user: User, id: Text) -> Recorded {
 export mutation withdraw(user: User, edit db: State, edit tx: Tx, id: Text) {
   spec saved = (old db).entry(id)
   claim succeeds
-    == (user.role >= Role.assistant.rank() and (old db).has_entry_by(id, user.id) and saved?.observation.is_withdrawn == false)
+    == (user.role >= Role.assistant.rank()
+      and (old db).has_entry_by(id, user.id)
+      and saved?.observation.is_withdrawn == false)
   claim if succeeds {
     (old db).entries.row(id) is some(row)
       and saved is some(was)
@@ -88,6 +90,7 @@ export mutation withdraw(user: User, edit db: State, edit tx: Tx, id: Text) {
   }
 
   OwnEntry { learner_id, entry } = access.own_entry(db, user, id)
+  access.check_may_withdraw(user)
   if entry.observation.is_withdrawn {
     fail calls.invalid("You've already withdrawn that observation.")
   }

@@ -1,5 +1,6 @@
+import tasks
 import test_tabs { css }
-import server/scenarios { TestClient, wait }
+import server/scenarios { Call, TestClient, wait }
 import ./account { joined, signed_in }
 import ./checklist
 import ./main { play }
@@ -92,16 +93,23 @@ test "withdrawing a miss can confirm a skill, which ends its request" {
   })
 }
 
-test "a demoted observer's pass counts until they withdraw it" with test_tabs {
+test "a former observer's pass counts, and their list says why they can't withdraw it"
+    with test_tabs {
   play(() => {
     (lea, (ann, ann_id)) = (joined("Lea"), invited("Ann", :assistant))
-    watch(ann, lea, new_skill("Knots"), :pass)
-    signed_in("instructor").send(Server.people.set_role(ann_id, :learner))
+    watch(ann, lea, new_skill("Knots"), :pass, "It held.")
+    change_role(ann_id, :learner)
     expect statuses(lea) == [:seen_once]
     expect queue_of(ann) fails e and e.kind is :forbidden
 
     tab = ann.open_tab("/")
-    for target in ["Recorded", "Withdraw the pass for Lea: Knots", "Withdraw"] { tab.click(target) }
+    tab.click("Recorded")
+    expect tab.texts(css("tbody tr > *")) == ["Lea", "Knots", "Mar 1, 2027", "Pass", "It held."]
+    expect tab.has_text(css("hgroup"), "only assistants and instructors can withdraw")
+
+    change_role(ann_id, :assistant)
+    wait(1s)
+    for target in ["Withdraw the pass for Lea: Knots", "Withdraw"] { tab.click(target) }
     expect statuses(lea) == [:unstarted]
   })
 }
@@ -130,6 +138,18 @@ test "a former observer's miss stands, and its request isn't put back" {
     history = lea.send(Server.checklist.mine()).skills[0].history
     expect history.map(it => (it.verdict, it.is_withdrawn)) == [(:miss, false)]
     expect requested(lea).is_empty()
+  })
+}
+
+test "a withdrawal that's on its way when its observer is demoted is refused" {
+  play(() => {
+    (lea, (ann, ann_id)) = (joined("Lea"), invited("Ann", :assistant))
+    watch(ann, lea, new_skill("Knots"), :pass)
+    withdrawing = ann.new_call(Server.recorded.withdraw(newest_id(ann)))
+    demoting = signed_in("instructor").new_call(Server.people.set_role(ann_id, :learner))
+    racing = [Call { ..withdrawing, send_duration: 2s }, Call { ..demoting, send_duration: 1s }]
+    expect tasks.map_index(2, i => racing[i].send().status()) == [403, 200]
+    expect statuses(lea) == [:seen_once]
   })
 }
 

@@ -1,25 +1,29 @@
-// An observer's own observations, which they can withdraw.
+// Someone's own observations, which they can withdraw while they're an observer.
 import icons
 import locale
-import extra/data_table { DataTable }
+import extra/data_table { Column, DataTable }
 import widgets/dialog
+import ../../src/account
 import ../../src/recorded { Recorded }
 import ./layout { Shell }
 import ./parts { Empty, Heading, VerdictBadge }
 
 view RecordedScreen() at "/recorded" in Shell {
   live mine = await Server.recorded.mine()
-  live columns = [
-    data_table.column("learner", "Learner"),
-    data_table.column("skill", "Skill", filter: true, cell_class: "wrap"),
-    data_table.column("day", "Date"),
-    data_table.column("verdict", "Verdict", filter: true),
-    data_table.column("note", "Note", sortable: false, cell_class: "wrap"),
-    data_table.actions_column("Actions", width: 110),
-  ]
+  live me = await Server.account.me()
+  live columns = columns_for(@me.may_observe)
   live table = data_table.table(@mine, it => it.id, @columns)
 
-  <Heading title="Recorded by you" lead="If one of these is wrong, withdraw it. Nobody else can."/>
+  <Heading
+    title="Recorded by you"
+    lead={
+      if @me.may_observe {
+        "If one of these is wrong, withdraw it. Nobody else can."
+      } else {
+        "You're a learner now, and only assistants and instructors can withdraw an observation."
+      }
+    }
+  />
   if @mine.is_empty() {
     <Empty icon={icons.notebook_pen} title="Nothing recorded yet">
       "Each pass and miss that you record is kept here."
@@ -36,6 +40,18 @@ view RecordedScreen() at "/recorded" in Shell {
       }
     }
   </DataTable>
+}
+
+fn columns_for(may_withdraw: Bool) -> List<Column> {
+  var columns: List<Column> = [
+    data_table.column("learner", "Learner"),
+    data_table.column("skill", "Skill", filter: true, cell_class: "wrap"),
+    data_table.column("day", "Date"),
+    data_table.column("verdict", "Verdict", filter: true),
+    data_table.column("note", "Note", sortable: false, cell_class: "wrap"),
+  ]
+  if may_withdraw { columns.push(data_table.actions_column("Actions", width: 110)) }
+  columns
 }
 
 view WithdrawButton(row: Recorded) {

@@ -16,7 +16,8 @@ pub fn joined(name: Str) -> TestClient {
 }
 
 fn post_join(name: Str, code: Text?) -> Reply {
-  anonymous().post_call(Server.account.join(name, "{name}@example.com", "a-password", code))
+  email = "{name.lower_ascii()}@example.com"
+  anonymous().post_call(Server.account.join(name, email, "a-password", code))
 }
 
 // Returns the code in the newest mail to them, which starts with that or with a link that ends in
@@ -32,6 +33,11 @@ pub fn mailed_code(name: Str, since: Checkpoint) -> Text {
 pub fn signed_in(name: Str) -> TestClient {
   signing_in = Server.account.sign_in("{name}@example.com", "a-password")
   as_user(name).with_login(anonymous().post_call(signing_in))
+}
+
+pub fn take_name(client: TestClient, name: Name) {
+  was = client.send(Server.account.own_name())
+  expect client.send(Server.account.rename(Edit.of(was, name))) == name
 }
 
 pub fn join_by_form(tab: BrowserTab, name: Str) {

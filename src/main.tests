@@ -3,7 +3,7 @@ import calls { Edit, Seen }
 import random
 import server/scenarios { TestClient, kill, start, wait }
 import ../share/inputs { SkillDetails, Verdict }
-import ./account { signed_in }
+import ./account { signed_in, take_name }
 import ./checklist { Checklist, Remark }
 import ./course { set_zone }
 import ./model { Ask, Mark, Model, Person, Topic, Zone, date_of }
@@ -44,6 +44,7 @@ type Step =
   | withdraw(back: u8, by: Person?)
   | set_gap(Topic, Gap)
   | retire_or_restore(Topic)
+  | rename(who: Person, after: Person)
   | promote_or_demote(Person)
   | disable_or_enable(Person)
   | move_to(Zone)
@@ -69,7 +70,7 @@ fn Trial.new(days_in: Int) -> Trial {
     else => invited(who.name, :assistant)
   })
 
-  _ = people[0].0.send(Server.account.rename(Edit.of("Instructor", "instructor")))
+  take_name(people[0].0, "instructor")
   skill_ids = Topic.all.map(topic => new_skill(topic.name, model.gaps[Int(topic)]))
   Trial { model, clients: people.map(it => it.0), person_ids: people.map(it => it.1), skill_ids }
 }
@@ -82,6 +83,14 @@ fn Trial.post<T: Owned>(self, who: Person, mutation: calls.ExportCall<T>) -> sce
   call = @client(who).new_call(mutation)
   expect call.body.size < 400
   call.send()
+}
+
+// The reply has to have just these people's email addresses, in this order, whichever fields
+// they're in.
+fn Trial.fetch<T: Owned>(self, who: Person, query: calls.ExportCall<T>, addresses: [Person]) -> T {
+  sent = @client(who).post_call(query).body.split('"').list().filter(it => it.has('@'))
+  expect sent.join(" ") == addresses.map(it => "{it.name}@example.com").join(" ")
+  @client(who).send(query)
 }
 
 fn Trial.take_step(edit self, step: Step, number: Int) {
@@ -98,7 +107,7 @@ fn Trial.take_step(edit self, step: Step, number: Int) {
       if is_accepted(reply, ask is not none) { @model.asks.retain(it => ask != it) }
     }
     :answer(observer, learner, topic, verdict) => {
-      seen = Seen.of(@shown.get((learner.name, topic.name)) else return)
+      seen = Seen.of(@shown.get((@person_ids[Int(learner)], @skill_ids[Int(topic)])) else return)
       is_allowed = @model.people().has(observer)
         and @model.queue(observer).any(it => it.learner == learner and it.topic == topic)
       reply = @post(observer, Server.queue.record(seen, verdict, note))
@@ -142,6 +151,11 @@ fn Trial.take_step(edit self, step: Step, number: Int) {
     :retire_or_restore(topic) => {
       is_retired = toggle(edit @model.retired, topic)
       instructor.send(Server.skills.set_retired(@skill_ids[Int(topic)], is_retired))
+    }
+    :rename(who, after) => {
+      if @model.disabled.has(who) { return }
+      take_name(@client(who), after.name)
+      @model.names[Int(who)] = after.name
     }
     :promote_or_demote(:instructor) | :disable_or_enable(:instructor) => {}
     :promote_or_demote(who) => {
@@ -189,12 +203,18 @@ fn Trial.record(edit self, mark: Mark) {
 
 fn Trial.remark_of(self, mark: Mark) -> Remark {
   Mark { observer, verdict, note, hour, is_withdrawn, .. } = mark
-  Remark { observer: observer.name, verdict, note, day: date_of(@model.day_at(hour)), is_withdrawn }
+  Remark {
+    observer: @model.name_of(observer),
+    verdict,
+    note,
+    day: date_of(@model.day_at(hour)),
+    is_withdrawn,
+  }
 }
 
 fn Trial.compare_checklist(self, who: Person) {
-  shown = @client(who).send(Server.checklist.mine())
-  expect shown.learner == who.name and shown.today == date_of(@model.today())
+  shown = @fetch(who, Server.checklist.mine(), addresses: [])
+  expect shown.learner == @model.name_of(who) and shown.today == date_of(@model.today())
   expect shown.skills.map(it => it.skill_id) == @model.topics().map(it => @skill_ids[Int(it)])
   for at, topic in @model.topics() {
     (progress, standing) = (shown.skills[at], @model.standing(who, topic))
@@ -213,37 +233,40 @@ fn Trial.compare_queue(edit self, who: Person) {
     return
   }
 
-  listed = @client(who).send(Server.queue.list())
+  asks = @model.queue(who)
+  listed = @fetch(who, Server.queue.list(), addresses: asks.map(it => it.learner))
   expect listed.map(it => "{it.learner} {it.skill.title} {it.message} {it.would_confirm}")
-    == @model.queue(who).map(it => {
+    == asks.map(it => {
       would_confirm = @model.status_after_pass(who, it) == :confirmed
-      "{it.learner.name} {it.topic.name} {it.place} {would_confirm}"
+      "{@model.name_of(it.learner)} {it.topic.name} {it.place} {would_confirm}"
     })
 
-  for waiting in listed { @shown[(waiting.learner, waiting.skill.title)] = waiting }
+  for waiting in listed { @shown[(waiting.learner_id, waiting.skill_id)] = waiting }
 }
 
 fn Trial.compare_recorded(self, who: Person) {
-  listed = @client(who).send(Server.recorded.mine())
   theirs = @model.marks.filter(it => it.observer == who).reversed()
+  addresses = if @model.observers.has(who) { theirs.map(it => it.learner) } else { [] }
+  listed = @fetch(who, Server.recorded.mine(), addresses)
   expect listed.map(it => "{it.learner} {it.skill}")
-    == theirs.map(it => "{it.learner.name} {it.topic.name}")
+    == theirs.map(it => "{@model.name_of(it.learner)} {it.topic.name}")
   expect listed.map(it => (it.day, it.verdict, it.note, it.is_withdrawn))
     == theirs.map(it => (date_of(@model.day_at(it.hour)), it.verdict, it.note, it.is_withdrawn))
 }
 
 fn Trial.compare_class(self) {
-  rows = @client(:instructor).send(Server.overview.whole_class()).learners
+  rows = @fetch(:instructor, Server.overview.whole_class(), addresses: @model.class()).learners
   expect rows.map(it => it.id) == @model.class().map(who => @person_ids[Int(who)])
   expect rows.map(it => it.statuses)
     == @model.class().map(who => @model.topics().map(topic => @model.standing(who, topic).status))
 }
 
 fn Trial.compare_backlog(self) {
-  backlog = @client(:instructor).send(Server.overview.backlog()).sorted_by(it => it.asked_at)
+  addresses = @model.asks.map(it => it.learner).sorted_by(who => @person_ids[Int(who)])
+  backlog = @fetch(:instructor, Server.overview.backlog(), addresses).sorted_by(it => it.asked_at)
   asks = @model.asks.sorted_by(it => it.place)
   expect backlog.map(it => "{it.learner} {it.skill}")
-    == asks.map(it => "{it.learner.name} {it.topic.name}")
+    == asks.map(it => "{@model.name_of(it.learner)} {it.topic.name}")
   for at, ask in asks {
     watchers = @model.people().filter(who => @model.queue(who).has(ask))
     expect backlog[at].observers == watchers.map(who => Text(who.name))
@@ -299,7 +322,7 @@ fn busy_steps(seed: u64) -> List<Step> {
     learner = pick(edit rng, [Person.lea, :lea, :lea, :ann, anyone])
     topic = pick(edit rng, Topic.all)
     verdict = pick(edit rng, [Verdict.pass, :pass, :pass, :miss])
-    match rng.below(30) {
+    match rng.below(32) {
       0..=8 => steps.extend([:ask(learner, topic), :answer(anyone, learner, topic, verdict)])
       9..=11 => steps.push(:ask(learner, topic))
       12..=14 => steps.push(:spot_check(learner, topic, verdict))
@@ -311,6 +334,12 @@ fn busy_steps(seed: u64) -> List<Step> {
       }
       23..=24 => steps.push(:set_gap(topic, rng.below(4)))
       25 => steps.push(:move_to(pick(edit rng, Zone.all)))
+      26 => steps.push(:rename(anyone, after: learner))
+      27 => steps.extend([
+        :promote_or_demote(anyone),
+        :withdraw(0, none),
+        :promote_or_demote(anyone),
+      ])
       else => steps.push(pick(edit rng, [
         Step.cancel(learner, topic),
         :withdraw(0, anyone),

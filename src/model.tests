@@ -36,6 +36,7 @@ pub data Standing { status: Status = :unstarted, first: Mark? = none, second: Ma
 pub data Model {
   hour: Int,
   zone: Zone = :utc,
+  names: List<Text> = Person.all.map(who => Text(who.name)),  // by person
   gaps: List<Int> = [2, 0],  // by topic
   retired: List<Topic> = [],
   observers: List<Person> = [:instructor, :ann, :bo, :cy],
@@ -60,6 +61,8 @@ pub fn Model.today(self) -> Int { @day_at(@hour) }
 pub fn Model.topics(self) -> List<Topic> { Topic.all.filter(it => not @retired.has(it)) }
 
 pub fn Model.people(self) -> List<Person> { Person.all.filter(it => not @disabled.has(it)) }
+
+pub fn Model.name_of(self, who: Person) -> Text { @names[Int(who)] }
 
 pub fn Model.marks_of(self, learner: Person, topic: Topic) -> List<Mark> {
   @marks.filter(it => it.learner == learner and it.topic == topic)

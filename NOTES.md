@@ -15,17 +15,19 @@ There are none.
 9. A note about me is read only by me, by whoever wrote it and by the instructors.
 10. One request gets one verdict, and none waits on a confirmed or retired skill.
 11. Unless I or an instructor end my request, it waits until I'm observed or have nothing left to show.
+12. My email address is seen only by me, by the instructors, and by an assistant who has my request in their queue now or has observed me, even if they withdrew that. Someone whose role is now learner is told nobody else's.
 
 | Who | Sees | Does |
 |-|-|-|
 | A visitor | The sign-in form | Joins as a learner |
 | A learner | Their own checklist, with each observation of them, and any that they recorded as an observer | Asks to be watched, and cancels that |
-| An assistant | Also the requests that they could advance, and what they've recorded | Also records a pass or a miss, and withdraws their own |
+| An assistant | Also the requests that they could advance, and what they've recorded, with those learners' email addresses | Also records a pass or a miss, and withdraws their own |
 | An instructor | Also everyone's checklist, request and email address | Also spot checks, and manages the skills, the course and the people |
 
 ## Other rules that a user would notice
 - Anyone with an email address may join, as a learner. One server holds one course.
-- People choose their own names, and may share one.
+- People choose their own names, and may share one. So a learner's email address is always shown with their name in a queue and its verdict form, in an observer's Recorded list and the question before a withdrawal, and in the instructor's list of waiting requests, their view of a checklist and their spot check form.
+- If a request leaves the queue while its form is open, the form keeps what was typed, and stops showing the address.
 - A day is a calendar day in the course's time zone, which is UTC until an instructor sets it. An observation that an earlier release saved has no time of day, so it keeps its date if the zone changes.
 - A new time zone redates the other observations, so that a gap is counted on one calendar. That can give or take a confirmation, which the form says, with no count.
 - A miss undoes even a confirmed skill, and the learner is back at unstarted.

@@ -2,6 +2,7 @@
 import calls
 import time { Date }
 import server/backend { User }
+import server/members { Members }
 import server/private_rows { Reader }
 import ../share/inputs { GapDays }
 import ./roles { Role }
@@ -176,4 +177,18 @@ pub fn own_entry(db: State, user: User, id: Str) -> OwnEntry {
   }
 
   fail calls.not_found("That isn't one of your observations.")
+}
+
+// ## Email addresses
+
+// The library keeps a person's email address as their account's `name`.
+pub spec fn email_of(accounts: Members, id: Str) -> Text? { accounts.get(id)?.name }
+
+pub fn Answerable.email(self, accounts: Members) -> Text {
+  accounts.get(@learner_id)?.name else panic("whoever has asked has an account")
+}
+
+// Returns none to a former observer, or if an earlier release removed the learner's invitation.
+pub fn OwnEntry.email_for(self, user: User, accounts: Members) -> Text? {
+  if may_observe(user) { accounts.get(@learner_id)?.name } else { none }
 }

@@ -269,7 +269,7 @@ fn Trial.compare_backlog(self) {
     == asks.map(it => "{@model.name_of(it.learner)} {it.topic.name}")
   for at, ask in asks {
     watchers = @model.people().filter(who => @model.queue(who).has(ask))
-    expect backlog[at].observers == watchers.map(who => Text(who.name))
+    expect backlog[at].observers == watchers.map(who => @model.name_of(who))
     opens = @model.second_showing(ask.learner, ask.topic) else @model.today()
     expect backlog[at].not_before
       == if opens > @model.today() { some(date_of(opens)) } else { none }

@@ -37,7 +37,7 @@ pub data Model {
   hour: Int,
   zone: Zone = :utc,
   names: List<Text> = Person.all.map(who => Text(who.name)),  // by person
-  gaps: List<Int> = [2, 0],  // by topic
+  gaps: List<Int> = [2, 0],                                   // by topic
   retired: List<Topic> = [],
   observers: List<Person> = [:instructor, :ann, :bo, :cy],
   disabled: List<Person> = [],

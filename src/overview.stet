@@ -3,7 +3,7 @@ import calls
 import fields
 import time { Date }
 import server/backend { Now, Staff, User }
-import server/members { Member }
+import server/members { Member, Members }
 import ../share/status { Status }
 import ./access
 import ./checklist { Checklist }
@@ -108,6 +108,7 @@ fn learner_row(db: State, user: User, member: Member) -> LearnerRow {
 pub data OpenRequest {
   id: Text,
   learner: Text,
+  email: Text?,
   skill: Text,
   asked_at: Moment,
   observers: List<Text>,
@@ -119,6 +120,7 @@ pub OpenRequest is fields.Fields
 spec fn OpenRequest.is_true_of(
   self,
   db: State,
+  accounts: Members,
   key: (Text, Text),
   people: [Member],
   today: Date,
@@ -127,6 +129,7 @@ spec fn OpenRequest.is_true_of(
   skill = db.skills.row(skill_id)?.details else return false
   opens = signoff.second_showing_from(db.observations_of(learner_id, skill_id), skill.gap_days)
   @learner == (db.names.row(learner_id) else "")
+    and @email == access.email_of(accounts, learner_id)
     and @skill == skill.title
     and db.requests.row(key)?.asked_at == @asked_at
     and @observers
@@ -139,23 +142,30 @@ spec fn OpenRequest.is_true_of(
 export query backlog(staff: Staff, now: Now) -> List<OpenRequest> {
   db = database.state()
   observers = active_members().filter(it => it.role >= Role.assistant.rank())
-  open_requests(db, User.of_staff(staff), observers, db.today(now))
+  open_requests(db, database.members(), User.of_staff(staff), observers, db.today(now))
 }
 
-fn open_requests(db: State, user: User, people: [Member], today: Date) -> List<OpenRequest> {
+fn open_requests(
+  db: State,
+  accounts: Members,
+  user: User,
+  people: [Member],
+  today: Date,
+) -> List<OpenRequest> {
   spec waiting = db.requests.entries()
   claim if succeeds {
     result.size == waiting.size
-      and every at, shown in result { shown.is_true_of(db, waiting[at].0, people, today) }
+      and every at, shown in result { shown.is_true_of(db, accounts, waiting[at].0, people, today) }
   }
 
   db.requests.all()
     .to_list()
-    .map(((key, request)) => open_request(db, user, key, request, people, today))
+    .map(((key, request)) => open_request(db, accounts, user, key, request, people, today))
 }
 
 fn open_request(
   db: State,
+  accounts: Members,
   user: User,
   key: (Text, Text),
   request: Request,
@@ -163,7 +173,7 @@ fn open_request(
   today: Date,
 ) -> OpenRequest {
   claim if succeeds and db.requests.row(key) == request {
-    result.is_true_of(db, key, people, today)
+    result.is_true_of(db, accounts, key, people, today)
   }
 
   (learner_id, skill_id) = key
@@ -173,6 +183,7 @@ fn open_request(
   OpenRequest {
     id: "{learner_id}/{skill_id}",
     learner: db.name_of(learner_id),
+    email: accounts.get(learner_id)?.name,
     skill: skill.title,
     asked_at: request.asked_at,
     observers: people

@@ -82,7 +82,8 @@ test "the backlog says who can watch each request, and when nobody can" with tes
     }
 
     tab = instructor.open_tab("/class")
-    expect tab.texts(css(".backlog tbody tr > :nth-child(1)")) == ["Lea", "Ann", "Lea"]
+    expect tab.texts(css(".backlog tbody tr > :nth-child(1)"))
+      == ["Lea lea@example.com", "Ann ann@example.com", "Lea lea@example.com"]
     expect tab.texts(css(".backlog tbody tr > :nth-child(2)")) == ["Rowing", "Knots", "Knots"]
     expect tab.texts(css(".backlog tbody tr > :nth-child(4)"))
       == ["Not before Mar 8, 2027", "Needs another assistant", "Instructor or Ann"]

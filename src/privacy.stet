@@ -3,6 +3,7 @@
 import calls { Seen }
 import time { Date }
 import server/backend { Now, Tx, User }
+import server/members { Members }
 import ../share/inputs { Message, Note, Verdict }
 import ./access
 import ./account
@@ -132,26 +133,27 @@ proof fn same_history(a: State, b: State, user: User, skill_id: Text) {
   prove not state.is_touched(a, b, key.0, key.1)
 }
 
-pub fn same_queue(a: State, b: State, user: User, now: Now) -> ProofOnly<Bool> fails nothing {
+pub fn same_queue(a: State, b: State, accounts: Members, user: User, now: Now) -> ProofOnly<Bool>
+    fails nothing {
   proved require agree_on_own(a, b, user)
   claim result
 
   today = a.today(now)
-  first = outcome(() => queue.list(user, now, a))
-  second = outcome(() => queue.list(user, now, b))
+  first = outcome(() => queue.list_for(user, now, a, accounts))
+  second = outcome(() => queue.list_for(user, now, b, accounts))
   prove b.today(now) == today
   if first is :replied(xs) and second is :replied(ys) {
     prove if agree_on_queue(a, b, user, today) { identical(xs, ys) } by {
       prove every x in xs {
         any y in ys { identical(x, y) }
       } by {
-        in_both_queues(a, b, user, today, x, ys)
+        in_both_queues(a, b, accounts, user, today, x, ys)
       }
 
       prove every y in ys {
         any x in xs { identical(y, x) }
       } by {
-        in_both_queues(b, a, user, today, y, xs)
+        in_both_queues(b, a, accounts, user, today, y, xs)
       }
 
       same_members_sorted(xs, ys, (x, y) => x.is_ahead_of(y))
@@ -164,6 +166,7 @@ pub fn same_queue(a: State, b: State, user: User, now: Now) -> ProofOnly<Bool> f
 proof fn in_both_queues(
   a: State,
   b: State,
+  accounts: Members,
   user: User,
   today: Date,
   shown: Waiting,
@@ -171,8 +174,8 @@ proof fn in_both_queues(
 ) {
   require agree_on_own(a, b, user) and agree_on_queue(a, b, user, today)
   require access.is_in_queue(a, user.id, user.role, shown.learner_id, shown.skill_id, today)
-    and shown.is_true_of(a)
-  require every other in others { other.is_true_of(b) }
+    and shown.is_true_of(a, accounts)
+  require every other in others { other.is_true_of(b, accounts) }
   require every key: (Text, Text) {
     if access.is_in_queue(b, user.id, user.role, key.0, key.1, today) {
       any other in others { other.learner_id == key.0 and other.skill_id == key.1 }
@@ -186,12 +189,12 @@ proof fn in_both_queues(
   prove access.is_in_queue(b, user.id, user.role, key.0, key.1, today)
 }
 
-pub fn same_recorded(a: State, b: State, user: User) -> Bool fails nothing {
+pub fn same_recorded(a: State, b: State, accounts: Members, user: User) -> Bool fails nothing {
   proved require agree_on_own(a, b, user)
   claim result
 
-  first = recorded.mine(user, a) catch _ { return false }
-  second = recorded.mine(user, b) catch _ { return false }
+  first = recorded.list_for(user, a, accounts) catch _ { return false }
+  second = recorded.list_for(user, b, accounts) catch _ { return false }
   prove every x in first {
     any y in second { identical(x, y) }
   } by {

@@ -1,6 +1,7 @@
 // The requests that an observer could advance, and their answers.
 import calls { Seen }
 import server/backend { Now, Tx, User }
+import server/members { Members }
 import server/private_rows { Private }
 import ../share/inputs { Note, SkillDetails, Verdict }
 import ./access { Answerable }
@@ -11,6 +12,7 @@ import ./state { Entry, State }
 pub data Waiting {
   learner_id: Text,
   learner: Text,
+  email: Text,
   skill_id: Text,
   skill: SkillDetails,
   asked_at: Moment,
@@ -18,11 +20,12 @@ pub data Waiting {
   would_confirm: Bool,
 }
 
-pub spec fn Waiting.is_true_of(self, db: State) -> Bool {
+pub spec fn Waiting.is_true_of(self, db: State, accounts: Members) -> Bool {
   db.requests.row((@learner_id, @skill_id)) is some(request)
     and @asked_at == request.asked_at
     and @message == request.message
     and @learner == (db.names.row(@learner_id) else "")
+    and access.email_of(accounts, @learner_id) == @email
     and db.skills.row(@skill_id)?.details == @skill
     and @would_confirm == signoff.is_started(db.observations_of(@learner_id, @skill_id))
 }
@@ -33,14 +36,24 @@ pub spec fn Waiting.is_ahead_of(self, other: Waiting) -> Bool {
       and (@learner_id, @skill_id) < (other.learner_id, other.skill_id))
 }
 
+export query list(user: User, now: Now) -> List<Waiting> {
+  claim if succeeds {
+    any list_for(caller, at, _, _) returned listed {
+      identical((caller, at, listed), (user, now, result))
+    }
+  }
+
+  state.read_with_accounts((db, accounts) => list_for(user, now, db, accounts))
+}
+
 // Gives every request that's in the user's queue and no other, with the oldest first.
-export query list(user: User, now: Now, db: State) -> List<Waiting> {
+pub fn list_for(user: User, now: Now, db: State, accounts: Members) -> List<Waiting> {
   spec today = db.today(now)
   claim succeeds == (user.role >= Role.assistant.rank())
   claim if succeeds {
     every shown in result {
       access.is_in_queue(db, user.id, user.role, shown.learner_id, shown.skill_id, today)
-        and shown.is_true_of(db)
+        and shown.is_true_of(db, accounts)
     }
   }
 
@@ -56,7 +69,7 @@ export query list(user: User, now: Now, db: State) -> List<Waiting> {
 
   access.check_may_observe(user)
   answerable = access.queue(db, user, db.today(now))
-  answerable.map(it => waiting(db, it)).sorted_by(it => it.asked_at)
+  answerable.map(it => waiting(db, accounts, it)).sorted_by(it => it.asked_at)
 }
 
 // `seen` is the request as the observer was shown it, so that their verdict can't land on a newer
@@ -82,7 +95,7 @@ export mutation record(
 
   (learner_id, skill_id, day) = (seen.value.learner_id, seen.value.skill_id, db.today(tx.now))
   answerable = access.request_to_answer(db, user, learner_id, skill_id, day)
-  seen.check_unchanged(waiting(db, answerable))
+  seen.check_unchanged(waiting(db, tx.members, answerable))
 
   observation = Observation { observer_id: user.id, verdict, note, day }
   entry = Entry { skill_id, observation, answered: answerable.request, recorded_at: tx.now }
@@ -92,11 +105,12 @@ export mutation record(
   prove (old db).entries.row(id) is none and db.has_entry_about(id, learner_id, skill_id)
 }
 
-fn waiting(db: State, answerable: Answerable) -> Waiting {
+fn waiting(db: State, accounts: Members, answerable: Answerable) -> Waiting {
   Answerable { learner_id, skill_id, request, would_confirm } = answerable
   Waiting {
     learner_id,
     learner: db.name_of(learner_id),
+    email: answerable.email(accounts),
     skill_id,
     skill: db.skill(skill_id).details,
     asked_at: request.asked_at,

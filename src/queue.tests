@@ -246,6 +246,7 @@ test "an assistant who is writing a note is told that someone else has answered"
     bo.send(Server.queue.record(first_waiting(bo), :pass, "Good."))
     expect becomes_true(5s, () => tab.has_text(css("dialog"), "has just left your queue"))
     expect tab.is_disabled("Record") and tab.value("Note for the learner") == "Quick hands."
+    expect not tab.screen().contains("lea@example.com")
   })
 }
 

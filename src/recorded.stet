@@ -3,6 +3,7 @@ import calls
 import fields
 import time { Date }
 import server/backend { Tx, User }
+import server/members { Members }
 import server/private_rows { Private }
 import ../share/inputs { Verdict }
 import ./access { OwnEntry }
@@ -15,6 +16,7 @@ pub data Recorded {
   key id: Text,
   day: Date,
   learner: Text,
+  email: Text?,
   skill: Text,
   verdict: Verdict,
   note: Text,
@@ -23,9 +25,15 @@ pub data Recorded {
 
 pub Recorded is fields.Fields
 
-pub spec fn Recorded.is_true_of(self, db: State) -> Bool {
+pub spec fn Recorded.is_true_of(self, db: State, accounts: Members, user: User) -> Bool {
   (some(row), some(entry)) = (db.entries.row(@id), db.entry(@id)) else return false
   @learner == (db.names.row(row.owner) else "")
+    and @email
+      == if user.role >= Role.assistant.rank() {
+        access.email_of(accounts, row.owner)
+      } else {
+        none
+      }
     and db.skills.row(entry.skill_id)?.details.title == @skill
     and @day == entry.observation.day
     and @verdict == entry.observation.verdict
@@ -33,10 +41,20 @@ pub spec fn Recorded.is_true_of(self, db: State) -> Bool {
     and @is_withdrawn == entry.observation.is_withdrawn
 }
 
+export query mine(user: User) -> List<Recorded> {
+  claim if succeeds {
+    any list_for(caller, _, _) returned listed { identical((caller, listed), (user, result)) }
+  }
+
+  state.read_with_accounts((db, accounts) => list_for(user, db, accounts))
+}
+
 // Gives each of the user's observations and nobody else's, with the newest first.
-export query mine(user: User, db: State) -> List<Recorded> {
-  claim succeeds
-    and every shown in result { db.has_entry_by(shown.id, user.id) and shown.is_true_of(db) }
+pub fn list_for(user: User, db: State, accounts: Members) -> List<Recorded> {
+  claim succeeds and every shown in result {
+    db.has_entry_by(shown.id, user.id) and shown.is_true_of(db, accounts, user)
+  }
+
   claim if succeeds {
     every id: Text {
       if db.has_entry_by(id, user.id) {
@@ -53,20 +71,22 @@ export query mine(user: User, db: State) -> List<Recorded> {
     if db.has_entry_by(id, user.id) { ids.has(id) }
   }
 
-  ids.map(id => recorded(db, user, id))
+  ids.map(id => recorded(db, accounts, user, id))
 }
 
-fn recorded(db: State, user: User, id: Text) -> Recorded {
+fn recorded(db: State, accounts: Members, user: User, id: Text) -> Recorded {
   claim succeeds == db.has_entry_by(id, user.id)
-  claim if succeeds { result.id == id and result.is_true_of(db) }
+  claim if succeeds { result.id == id and result.is_true_of(db, accounts, user) }
 
-  OwnEntry { learner_id, entry } = access.own_entry(db, user, id)
+  own = access.own_entry(db, user, id)
+  OwnEntry { learner_id, entry } = own
   skill = db.skills.get(entry.skill_id) else panic("a skill is never deleted")
   seen = entry.observation
   Recorded {
     id,
     day: seen.day,
     learner: db.name_of(learner_id),
+    email: own.email_for(user, accounts),
     skill: skill.details.title,
     verdict: seen.verdict,
     note: seen.note,

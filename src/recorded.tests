@@ -8,6 +8,7 @@ import ./people { change_role, invited }
 import ./queue { assistant, queue_of, statuses, watch }
 import ./requests { requested }
 import ./skills { new_skill }
+import ./spot_checks { first_skill_of }
 
 with scenarios
 
@@ -27,7 +28,7 @@ test "an observer sees just their own observations, and withdraws one" with test
     tab.click("Withdraw the pass for Lea: Knots")
     tab.click("Withdraw")
     expect tab.texts(css("tbody tr > *")).join("|")
-      == "Lea|Knots|Mar 1, 2027|Withdrawn pass|It held.||Lea|Knots|Mar 1, 2027|Miss|It slipped.|Withdraw"
+      == "Lea lea@example.com|Knots|Mar 1, 2027|Withdrawn pass|It held.||Lea lea@example.com|Knots|Mar 1, 2027|Miss|It slipped.|Withdraw"
 
     theirs = lea.open_tab("/checklist")
     expect theirs.texts(css(".given .signer")) == ["Bo"] and statuses(lea) == [:seen_once]
@@ -106,9 +107,11 @@ test "a former observer's pass counts, and their list says why they can't withdr
     tab.click("Recorded")
     expect tab.texts(css("tbody tr > *")) == ["Lea", "Knots", "Mar 1, 2027", "Pass", "It held."]
     expect tab.has_text(css("hgroup"), "only assistants and instructors can withdraw")
+    expect tab.received_text().contains("It held.") and not tab.received_text().contains("lea@")
 
     change_role(ann_id, :assistant)
     wait(1s)
+    expect tab.is_visible("lea@example.com")
     for target in ["Withdraw the pass for Lea: Knots", "Withdraw"] { tab.click(target) }
     expect statuses(lea) == [:unstarted]
   })
@@ -138,6 +141,21 @@ test "a former observer's miss stands, and its request isn't put back" {
     history = lea.send(Server.checklist.mine()).skills[0].history
     expect history.map(it => (it.verdict, it.is_withdrawn)) == [(:miss, false)]
     expect requested(lea).is_empty()
+  })
+}
+
+test "an instructor who is made an assistant can withdraw a spot check, and keeps its address"
+    with test_tabs {
+  play(() => {
+    (_, (kim, kim_id), (ida, ida_id)) =
+      (new_skill("Knots", 0), invited("Kim"), invited("Ida", :instructor))
+    ida.send(Server.spot_checks.record(kim_id, first_skill_of(kim_id), :pass, "It held."))
+    change_role(ida_id, :assistant)
+    tab = ida.open_tab("/recorded")
+    expect tab.is_visible("kim@example.com")
+    for target in ["Withdraw the pass for Kim: Knots", "Withdraw"] { tab.click(target) }
+    expect statuses(kim) == [:unstarted]
+    expect tab.is_visible("Withdrawn pass") and tab.is_visible("kim@example.com")
   })
 }
 

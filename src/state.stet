@@ -5,10 +5,12 @@ part history_lemmas
 part rules
 
 import calls
+import cores
+import error
 import time { Date }
 import tzdata
 import unicode
-import server/members
+import server/members { Members }
 import server/private_rows { Private, Reader }
 import server/saved_state
 import server/store
@@ -58,7 +60,7 @@ pub EntryIndexes is store.Indexes<Text, Private<Entry>> {
 pub type State {
   pub course: Course = Course {},
 
-  // By user id. These are shown to others, and email addresses aren't.
+  // By user id. People choose their own, and may share one. Email addresses are in the accounts.
   pub names: store.Table<Text, Name> = store.Table(),
   pub skills: store.Table<Text, Skill, store.InMemory, SkillIndexes> = store.Table(),  // by id
   pub requests: store.Table<(Text, Text), Request> = store.Table(),  // by learner and skill
@@ -99,6 +101,15 @@ pub fn State.ordered_skills(self) -> List<(Text, Skill)> {
 }
 
 pub const database = saved_state.Database<State>.new()
+
+// For a query that needs email addresses, and so can't take `db`. Other requests are served while
+// it runs. The accounts are fetched last, so that they have even the State's newest learner.
+pub fn read_with_accounts<T: Copy + Owned>(
+  reply: pure fn(State, Members) -> T fails calls.CallError,
+) -> T {
+  (db, accounts) = (database.state(), database.members())
+  cores.compute(() => reply(db, accounts)) else fail error.unavailable("too many long reads")
+}
 
 // Users sign in with an email address that they've shown is theirs. Their session is in a cookie.
 pub const store_options: saved_state.Options = saved_state.Options {

@@ -3,10 +3,11 @@ import locale
 import extra/data_table
 import widgets/relative_time { RelativeTime }
 import ../../src/overview { OpenRequest }
+import ./parts { NameWithEmail }
 
 pub view BacklogTable(requests: List<OpenRequest>) {
   live columns = [
-    data_table.column("learner", "Learner"),
+    data_table.column("learner", "Learner", also_shows: ["email"]),
     data_table.column("skill", "Skill", cell_class: "wrap"),
     data_table.column("asked_at", "Asked"),
     data_table.column("watchers", "Who can watch", cell_class: "wrap", has_data: false),
@@ -18,6 +19,7 @@ pub view BacklogTable(requests: List<OpenRequest>) {
     <data_table.Table table={@table} label="Waiting requests" empty="Nobody is waiting.">
       view cell(request, field) {
         match field {
+          "learner" => <NameWithEmail name={request.learner} email={request.email}/>
           "asked_at" => <RelativeTime at={request.asked_at} is_past={true}/>
           "watchers" => <Watchers request={request}/>
           else => "{@table.cell_text(request, field)}"

@@ -4,23 +4,30 @@ import widgets/dialog
 import ../../src/account
 import ../../src/checklist { Progress }
 import ../../src/overview
+import ../../src/people
 import ../../src/spot_checks { Outline }
 import ./checklist_view { ChecklistView }
 import ./layout { Shell }
 import ./parts { CriteriaList, Heading }
 import ./verdict_fields { VerdictFields }
+import ./wording { name_with_email }
 
 view LearnerScreen(id: Text) at "/class/{id}" in Shell {
   live theirs = await Server.overview.checklist_of(id)
+  live email = await Server.people.email_of(id)
   live me = await Server.account.me()
 
-  <Heading title={@theirs.learner} lead="Their checklist for {@theirs.course}.">
+  <Heading title={@theirs.learner} lead="{@email} · Their checklist for {@theirs.course}.">
     <a class="button" href="/class">"Back to the class"</a>
   </Heading>
   <ChecklistView checklist={@theirs}>
     view buttons(progress) {
       if id != @me.id {
-        <SpotCheck learner_id={id} learner={@theirs.learner} progress={progress}/>
+        <SpotCheck
+          learner_id={id}
+          learner={name_with_email(@theirs.learner, @email)}
+          progress={progress}
+        />
       }
       if progress.is_requested { <span class="status primary">"Has asked"</span> }
     }

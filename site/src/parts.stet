@@ -25,6 +25,14 @@ pub view Empty(icon: icons.Drawing, title: Str, children: view()) {
   </div>
 }
 
+// People may share a name, so this is how a table's cell says who is meant.
+pub view NameWithEmail(name: Str, email: Str?) {
+  <div>
+    {name}
+    if email is some(address) { <div class="email">{address}</div> }
+  </div>
+}
+
 pub view StatusBadge(status: Status) {
   <span class="badge" class.warning={status == :seen_once} class.success={status == :confirmed}>
     {status.label}

@@ -9,6 +9,7 @@ import ../../src/queue { Waiting }
 import ./layout { Shell }
 import ./parts { CriteriaList, Empty, Heading }
 import ./verdict_fields { VerdictFields }
+import ./wording { name_with_email }
 
 view QueueScreen() at "/queue" in Shell {
   live listed = await Server.queue.list()
@@ -55,12 +56,17 @@ view QueueRow(waiting: Waiting, on.watch) {
         <strong>{waiting.learner}</strong>
         <span class="muted">" asked " <RelativeTime at={waiting.asked_at} is_past={true}/></span>
       </p>
+      <p class="email">{waiting.email}</p>
       if not waiting.message.is_blank() { <p class="message">"“{waiting.message}”"</p> }
     </div>
     <span class="badge" class.success={waiting.would_confirm}>
       if waiting.would_confirm { "Second showing" } else { "First showing" }
     </span>
-    <button aria-label="Watch {waiting.learner}: {waiting.skill.title}" on.click={on.watch()}>
+    <button
+      aria-label="Watch {waiting.learner}: {waiting.skill.title}"
+      aria-description={waiting.email}
+      on.click={on.watch()}
+    >
       <Icon name={icons.eye}/>"Watch"
     </button>
   </li>
@@ -68,6 +74,8 @@ view QueueRow(waiting: Waiting, on.watch) {
 
 view RecordDialog(waiting: Waiting, is_gone: Bool, on.close) {
   live decision = calls.deciding_on(waiting)
+  live has_left = is_gone and Server.queue.record.pending.is_empty()
+  live email = if @has_left { none } else { some(waiting.email) }
 
   <dialog.AlertDialog aria-label="Record an observation" on.close={on.close()}>
     <form
@@ -81,11 +89,11 @@ view RecordDialog(waiting: Waiting, is_gone: Bool, on.close) {
       <hgroup>
         <h2>{waiting.skill.title}</h2>
         <p>
-          "You're watching {waiting.learner}."
+          "You're watching {name_with_email(waiting.learner, @email)}."
           if waiting.would_confirm { " A pass confirms the skill, and a miss starts it again." }
         </p>
       </hgroup>
-      if is_gone and Server.queue.record.pending.is_empty() {
+      if @has_left {
         <p class="alert warning" role="alert">
           "This request has just left your queue. It may have been answered or canceled."
         </p>

@@ -6,7 +6,8 @@ import widgets/dialog
 import ../../src/account
 import ../../src/recorded { Recorded }
 import ./layout { Shell }
-import ./parts { Empty, Heading, VerdictBadge }
+import ./parts { Empty, Heading, NameWithEmail, VerdictBadge }
+import ./wording { name_with_email }
 
 view RecordedScreen() at "/recorded" in Shell {
   live mine = await Server.recorded.mine()
@@ -33,6 +34,7 @@ view RecordedScreen() at "/recorded" in Shell {
   <DataTable table={@table} label="Your observations">
     view cell(row, field) {
       match field {
+        "learner" => <NameWithEmail name={row.learner} email={row.email}/>
         "day" => "{locale.date(row.day)}"
         "verdict" => <VerdictBadge verdict={row.verdict} is_withdrawn={row.is_withdrawn}/>
         "actions" => if not row.is_withdrawn { <WithdrawButton row={row}/> }
@@ -44,13 +46,16 @@ view RecordedScreen() at "/recorded" in Shell {
 
 fn columns_for(may_withdraw: Bool) -> List<Column> {
   var columns: List<Column> = [
-    data_table.column("learner", "Learner"),
+    data_table.column("learner", "Learner", also_shows: ["email"]),
     data_table.column("skill", "Skill", filter: true, cell_class: "wrap"),
     data_table.column("day", "Date"),
     data_table.column("verdict", "Verdict", filter: true),
     data_table.column("note", "Note", sortable: false, cell_class: "wrap"),
   ]
-  if may_withdraw { columns.push(data_table.actions_column("Actions", width: 110)) }
+  if may_withdraw {
+    columns.push(data_table.actions_column("Actions", width: 110))
+  }
+
   columns
 }
 
@@ -58,10 +63,11 @@ view WithdrawButton(row: Recorded) {
   <button
     class="ghost small"
     aria-label="Withdraw the {row.verdict.name} for {row.learner}: {row.skill}"
+    aria-description={row.email}
     on.click={
       is_sure = await dialog.confirm(
         "Withdraw this {row.verdict.name}?",
-        detail: "“{row.skill}” will be worked out for {row.learner} without it, and they'll see it marked as withdrawn. This can't be undone.",
+        detail: "“{row.skill}” will be worked out for {name_with_email(row.learner, row.email)} without it, and they'll see it marked as withdrawn. This can't be undone.",
         accept: "Withdraw",
         is_destructive: true,
       )

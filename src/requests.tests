@@ -20,6 +20,7 @@ test "a learner asks to be watched, and then cancels" with test_tabs {
     (_, _, lea) = (new_skill("Knots"), new_skill("Rowing"), joined("Lea"))
     tab = lea.open_tab("/checklist")
     tab.click("Ask to be watched for Rowing")
+    expect tab.is_visible("Observers will see your name and email address.")
     tab.click("Ask")
     expect tab.is_visible("In the queue") and requested(lea) == ["Rowing"]
     tab.click("Cancel the request for Rowing")

@@ -86,6 +86,7 @@ view AskDialog(progress: Progress, opens: Date?, on.close) {
         placeholder="Bench 4, after lunch"
         autofocus
       />
+      <p class="muted">"Observers will see your name and email address."</p>
       <footer>
         <button type="button" on.click={on.close()}>"Not yet"</button>
         <button class="primary">"Ask"</button>

@@ -20,18 +20,24 @@ fn post_join(name: Str, code: Text?) -> Reply {
   anonymous().post_call(Server.account.join(name, email, "a-password", code))
 }
 
+pub fn mailed_code(name: Str, since: Checkpoint) -> Text {
+  code_mailed_to("{name.lower_ascii()}@example.com", since)
+}
+
 // Returns the code in the newest mail to them, which starts with that or with a link that ends in
 // it.
-pub fn mailed_code(name: Str, since: Checkpoint) -> Text {
-  to_them: Text = "MAIL {name.lower_ascii()}@example.com"
+pub fn code_mailed_to(email: Str, since: Checkpoint) -> Text {
+  to_them: Text = "MAIL {email}"
   expect becomes_true(20s, () => not since.outgoing_calls(to_them).is_empty())
   line = copy last_as_reply(since.outgoing_calls(to_them)).body.lines()[0]
   Text(line.cut('#').1 else line)
 }
 
 // The settings in `play` add an instructor, who is `signed_in("instructor")`.
-pub fn signed_in(name: Str) -> TestClient {
-  signing_in = Server.account.sign_in("{name}@example.com", "a-password")
+pub fn signed_in(name: Str) -> TestClient { signed_in_at("{name}@example.com", name) }
+
+pub fn signed_in_at(email: Str, name: Str) -> TestClient {
+  signing_in = Server.account.sign_in(email, "a-password")
   as_user(name).with_login(anonymous().post_call(signing_in))
 }
 

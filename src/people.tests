@@ -1,7 +1,7 @@
 import tasks
 import test_tabs { css }
 import server/scenarios { TestClient, anonymous, checkpoint }
-import ./account { mailed_code, signed_in }
+import ./account { code_mailed_to, mailed_code, signed_in, signed_in_at }
 import ./main { play }
 import ./overview
 import ./people
@@ -14,10 +14,15 @@ import ./spot_checks { first_skill_of, spot_check }
 
 // Returns someone whom the instructor has invited, and their account's id.
 pub fn invited(name: Str, role: Role = :learner) -> (TestClient, Text) {
+  client = invited_at("{name.lower_ascii()}@example.com", name, role)
+  (client, client.send(Server.account.me()).id)
+}
+
+pub fn invited_at(email: Str, name: Str, role: Role = :learner) -> TestClient {
   (instructor, since) = (signed_in("instructor"), checkpoint())
-  instructor.send(Server.people.invite(name, "{name.lower_ascii()}@example.com", role))
-  anonymous().send(Server.reset.set_password(mailed_code(name, since), "a-password"))
-  (signed_in(name), id_of(instructor, name))
+  instructor.send(Server.people.invite(name, email, role))
+  anonymous().send(Server.reset.set_password(code_mailed_to(email, since), "a-password"))
+  signed_in_at(email, name)
 }
 
 pub fn id_of(staff: TestClient, name: Str) -> Text {

@@ -7,7 +7,7 @@ import ./parts { NameWithEmail }
 
 pub view BacklogTable(requests: List<OpenRequest>) {
   live columns = [
-    data_table.column("learner", "Learner", also_shows: ["email"]),
+    data_table.column("learner", "Learner", cell_class: "wrap", also_shows: ["email"]),
     data_table.column("skill", "Skill", cell_class: "wrap"),
     data_table.column("asked_at", "Asked"),
     data_table.column("watchers", "Who can watch", cell_class: "wrap", has_data: false),

@@ -46,7 +46,7 @@ view RecordedScreen() at "/recorded" in Shell {
 
 fn columns_for(may_withdraw: Bool) -> List<Column> {
   var columns: List<Column> = [
-    data_table.column("learner", "Learner", also_shows: ["email"]),
+    data_table.column("learner", "Learner", cell_class: "wrap", also_shows: ["email"]),
     data_table.column("skill", "Skill", filter: true, cell_class: "wrap"),
     data_table.column("day", "Date"),
     data_table.column("verdict", "Verdict", filter: true),

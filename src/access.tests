@@ -1,14 +1,15 @@
 import calls { Seen }
 import server/access_test { Customer }
-import server/scenarios { TestClient, anonymous }
+import server/scenarios { Reply, TestClient, anonymous, wait }
 import server/two_worlds
 import ./account { joined, signed_in }
 import ./main { play }
-import ./people { invited }
+import ./people { change_role, invited, invited_at }
 import ./queue { assistant, first_waiting, watch }
 import ./recorded { withdraw_newest }
 import ./requests
 import ./skills { new_skill }
+import ./spot_checks { first_skill_of }
 
 // This fails if a learner can see or change what's another's, or if anyone can use what's above
 // their role. It finds each export by itself.
@@ -23,17 +24,85 @@ test "each route keeps users apart" with scenarios {
 
 // Each of the next tests plays a scene twice, changing only a secret, and fails if any route then
 // sends an outsider something different.
-test "only an instructor can tell what someone's email address is" with scenarios {
+test "only an instructor can tell what address was invited" with scenarios {
   set_time_limit(5m)
   two_worlds.run(play, worlds => {
     (instructor, (bo, _)) = (signed_in("instructor"), invited("bo"))
     _ = worlds.secretly_either(
       owner: instructor,
-      outsiders: [bo, anonymous()],
+      outsiders: [bo, assistant("Cy"), anonymous()],
       () => instructor.post_call(Server.people.invite("Ann", "ann@example.com", :learner)),
       () => instructor.post_call(Server.people.invite("Ann", "amy@example.com", :learner)),
     )
   })
+}
+
+// An outsider is handed the scene's passwords, so they could just sign in at the secret address.
+const signing_in = "POST /_calls/account/sign_in"
+
+// Kim never asks. Lea is passed by `observer`, and asks again. Both have an address at `domain`.
+fn enroll_at(domain: Str, observer: TestClient, skill_id: Str) -> Reply {
+  (lea, _) = (invited_at("lea@{domain}", "Lea"), invited_at("kim@{domain}", "Kim"))
+  watch(observer, lea, skill_id, :pass)
+  lea.post_call(Server.requests.ask(skill_id, ""))
+}
+
+// Lea's request reaches Bo's queue on March 8. He looks the day before, or once Cy has answered it.
+test "an assistant can't tell the address of a learner outside their queue and Recorded list"
+    with scenarios {
+  set_time_limit(5m)
+  is_answered = each(false, true)
+  two_worlds.run(
+    play,
+    worlds => {
+      (splices, ann, bo, cy) =
+        (new_skill("Splices", 7), assistant("Ann"), assistant("Bo"), assistant("Cy"))
+      _ = worlds.secretly_either(
+        owner: ann,
+        outsiders: [bo],
+        () => enroll_at("example.com", ann, splices),
+        () => enroll_at("example.org", ann, splices),
+      )
+
+      // Max gives each of Bo's lists a row, in which another's address could come along.
+      max = joined("Max")
+      watch(bo, max, splices, :miss)
+      max.send(Server.requests.ask(splices, ""))
+      wait(6 * 24h)
+      if is_answered {
+        wait(24h)
+        cy.send(Server.queue.record(first_waiting(cy), :pass, "It held."))
+      }
+    },
+    except: [signing_in],
+  )
+}
+
+test "a learner can't tell the address of their observer, or of someone whom they once observed"
+    with scenarios {
+  set_time_limit(5m)
+  two_worlds.run(
+    play,
+    worlds => {
+      (knots, (ida, ida_id)) = (new_skill("Knots"), invited("Ida", :instructor))
+      _ = worlds.secretly_either(
+        owner: signed_in("instructor"),
+        outsiders: [ida],
+        () => watch_each_other(ida, "ann@example.com", knots),
+        () => watch_each_other(ida, "amy@example.com", knots),
+      )
+      change_role(ida_id, :learner)
+    },
+    except: [signing_in],
+  )
+}
+
+// Ida records a spot check, since a queue would have shown her the address.
+fn watch_each_other(ida: TestClient, email: Str, skill_id: Str) -> Reply {
+  ann = invited_at(email, "Ann", :assistant)
+  watch(ann, ida, skill_id, :pass)
+  id = ann.send(Server.account.me()).id
+  ida.post_call(Server.spot_checks.record(id, first_skill_of(id), :pass, "It held."))
 }
 
 test "another learner or assistant can't tell what an observer recorded" with scenarios {

@@ -1,12 +1,14 @@
 // People may share a name, so an observer is shown a learner's email address with it.
 import test_tabs { BrowserTab, css, in_row }
-import server/scenarios { wait }
+import server/scenarios { TestClient, wait }
 import ./account { joined, signed_in, take_name }
 import ./main { play }
 import ./people { invited_at }
-import ./queue { assistant, fill_in, statuses }
+import ./queue { assistant, fill_in, first_waiting, statuses, watch }
 import ./requests { requested }
 import ./skills { new_skill }
+import ./recorded
+import ./checklist
 
 with scenarios
 
@@ -56,6 +58,35 @@ test "an instructor can tell who is waiting, and whom they're spot checking" wit
     fill_in(tab, "Pass", "It held.")
     tab.click("Record")
     expect statuses(kim) == [:seen_once] and statuses(lea) == [:unstarted]
+  })
+}
+
+// Returns the replies that fill the queue, the Recorded list and the checklist.
+fn sent_to(client: TestClient) -> Text {
+  client.post_call(Server.queue.list()).body
+    + client.post_call(Server.recorded.mine()).body
+    + client.post_call(Server.checklist.mine()).body
+}
+
+test "an assistant is told an address while its request is in their queue, or once they've answered" {
+  play(() => {
+    (splices, lea) = (new_skill("Splices", 7), joined("Lea"))
+    (ann, bo, cy) = (assistant("Ann"), assistant("Bo"), assistant("Cy"))
+    watch(ann, lea, splices, :pass)
+    lea.send(Server.requests.ask(splices, ""))
+    wait(6 * 24h)
+    expect not sent_to(bo).has('@')
+    wait(24h)
+    expect bo.send(Server.queue.list()).map(it => it.email) == ["lea@example.com"]
+
+    cy.send(Server.queue.record(first_waiting(cy), :pass, "It held."))
+    expect not sent_to(bo).has('@') and not sent_to(lea).has('@')
+    for observer in [ann, cy] {
+      expect observer.send(Server.recorded.mine())[0].email == "lea@example.com"
+    }
+
+    expect lea.send(Server.checklist.mine()).skills[0].history.map(it => it.observer)
+      == ["Cy", "Ann"]
   })
 }
 

@@ -3,10 +3,10 @@
 A checklist of practical skills, where a skill only counts once two different observers have seen it done well, on days far enough apart.
 
 - **Learners** see which skills are unstarted, seen once or confirmed, and the first date on which a second showing would count. They ask to be watched, and read the notes.
-- **Assistants** have a live queue of just the requests that they could advance. They record a pass or a miss, and can withdraw their own.
+- **Assistants** have a live queue of just the requests that they could advance. Each has the learner's email address, since people may share a name. They record a pass or a miss, and can withdraw their own for as long as they're an observer.
 - **Instructors** list the skills and their gaps, follow the whole class, spot check, download the results, and give out roles. Any instructor can demote or disable another.
 
-NOTES.md has the rules in full, and the questions that the brief left open.
+NOTES.md has the rules in full.
 
 ## Starting it
 
@@ -33,11 +33,13 @@ The proofs take Stet's store and its sign-in on trust. They're about calls that 
 - A checklist has every skill that isn't retired and no other, with that status, those passes, that date, whether it's requested, and each observation, newest first.
 - A queue is given to every observer and no learner. It has exactly the other people's requests that they could advance, once each and oldest first, and says rightly whether a pass would confirm.
 - An observer's own list has exactly their observations, newest first.
+- Each row of a queue, of that list and of the backlog has its own learner's email address. A former observer's list has none.
 - The class overview has the same statuses as the checklists. The backlog has every request, with the day that its gap ends, and names just the observers who have it in their queue. Choosing whom those two list or consider is only tested.
 - The warning about a new gap counts exactly the people who would gain or lose a confirmation.
 
 **What a learner or an assistant can't learn** (src/privacy.stet):
-- Their checklist, queue, own list and account depend only on the course, its skills, people's names, their own requests, observations of them or by them, and the requests in their queue, with whether each is a second showing. So does the reply when they ask, cancel, record or withdraw, even if it's a refusal.
+- Their checklist, queue, own list and account depend only on the course, its skills, people's names, their own requests, observations of them or by them, and the requests in their queue, with whether each is a second showing, and the addresses in the next line. So does the reply when they ask, cancel, record or withdraw, even if it's a refusal.
+- Of other people's email addresses, an assistant's replies depend only on those of learners who are in their queue or whom they have observed. A learner's depend on none, even if they were once an observer.
 - So anyone else's note makes no difference to those replies, and nor does someone else's request that they couldn't advance.
 - That's about one call at a time, and not how long it takes. It covers only the exports that the file lists, so add any new one there.
 
@@ -62,12 +64,13 @@ The proofs take Stet's store and its sign-in on trust. They're about calls that 
 - That a new observation's id puts it last in its history.
 
 ## What's only tested
-src/main.tests compares the whole server with a plain model, in src/model.tests. It has five people and two skills, with requests, verdicts, spot checks, withdrawals, new gaps, zones and roles, retiring, disabling and restarts.
+src/main.tests compares the whole server with a plain model, in src/model.tests. It has five people and two skills, with requests, verdicts, spot checks, withdrawals, new gaps, zones, names and roles, retiring, disabling and restarts.
 - Working out a date in the course's zone, including when summer time begins and ends.
 - That a rightful change other than a withdrawal is accepted, that an instructor's queries are answered, and that a request or a skill is saved as it was typed.
 - When a withdrawal puts a request back, and that disabling someone ends theirs.
-- Who is listed in the class, moving a skill, and the CSV.
-- That only instructors can use their routes, and that no reply leaks an email address (src/access.tests). Those tests try every route, including any that's added later, and look for leaked notes and requests too. Observations are private rows, and the compiler checks that only the functions listed in src/main.stet can unlock them.
+- Fetching the saved data and the accounts for a queue or a Recorded list (`read_with_accounts`). The proofs start from what it fetched.
+- Who is listed in the class, the address on a checklist that an instructor opens, moving a skill, and the CSV.
+- That only instructors can use their routes, and that no reply leaks an email address to a visitor, a learner or an assistant (src/access.tests). Apart from the exceptions that they name, those tests try every route, including any that's added later, and look for leaked notes and requests too. Observations are private rows, and the compiler checks that only the functions listed in src/main.stet can unlock them.
 - Accounts, the limit on an account's calls, races, stale screens, lost replies and crashes.
 - Everything that the page shows.
 

@@ -80,7 +80,7 @@ pub spec fn is_in_queue(
     )
 }
 
-spec fn Answerable.is_true_of(self, db: State) -> Bool {
+pub spec fn Answerable.is_true_of(self, db: State) -> Bool {
   db.requests.row((@learner_id, @skill_id)) == @request
     and @would_confirm == signoff.is_started(db.observations_of(@learner_id, @skill_id))
 }

@@ -46,6 +46,34 @@ spec fn agree_on_queue(a: State, b: State, user: User, today: Date) -> Bool {
   }
 }
 
+// Rule 12: besides their own, a learner may know no email address, and an assistant just those of
+// the people who are in their queue or whom they have observed.
+spec fn may_know_email(db: State, user: User, person_id: Str, today: Date) -> Bool {
+  is_queued = any skill_id: Text {
+    access.is_in_queue(db, user.id, user.role, person_id, skill_id, today)
+  }
+
+  is_observed = any id: Text {
+    db.has_entry_by(id, user.id) and db.entries.row(id)?.owner == person_id
+  }
+
+  person_id == user.id or (user.role >= Role.assistant.rank() and (is_queued or is_observed))
+}
+
+spec fn agree_on_emails(
+  db: State,
+  accounts: Members,
+  other_accounts: Members,
+  user: User,
+  today: Date,
+) -> Bool {
+  every id: Text {
+    if may_know_email(db, user, id, today) {
+      access.email_of(accounts, id) == access.email_of(other_accounts, id)
+    }
+  }
+}
+
 // ## What that hides
 
 // Rule 9: a note isn't among what someone may know, unless it's about them or by them.
@@ -133,40 +161,52 @@ proof fn same_history(a: State, b: State, user: User, skill_id: Text) {
   prove not state.is_touched(a, b, key.0, key.1)
 }
 
-pub fn same_queue(a: State, b: State, accounts: Members, user: User, now: Now) -> ProofOnly<Bool>
-    fails nothing {
+pub fn same_queue(
+  a: State,
+  b: State,
+  accounts: Members,
+  other_accounts: Members,
+  user: User,
+  now: Now,
+) -> ProofOnly<Bool> fails nothing {
   proved require agree_on_own(a, b, user)
   claim result
 
   today = a.today(now)
+  spec do_agree =
+    agree_on_queue(a, b, user, today) and agree_on_emails(a, accounts, other_accounts, user, today)
   first = outcome(() => queue.list_for(user, now, a, accounts))
-  second = outcome(() => queue.list_for(user, now, b, accounts))
+  second = outcome(() => queue.list_for(user, now, b, other_accounts))
   prove b.today(now) == today
   if first is :replied(xs) and second is :replied(ys) {
-    prove if agree_on_queue(a, b, user, today) { identical(xs, ys) } by {
+    prove if do_agree { identical(xs, ys) } by {
       prove every x in xs {
         any y in ys { identical(x, y) }
       } by {
-        in_both_queues(a, b, accounts, user, today, x, ys)
+        prove may_know_email(a, user, x.learner_id, today)
+        in_both_queues(a, b, accounts, other_accounts, user, today, x, ys)
       }
 
       prove every y in ys {
         any x in xs { identical(y, x) }
       } by {
-        in_both_queues(b, a, accounts, user, today, y, xs)
+        prove known_of(a, user, (y.learner_id, y.skill_id), today) is not none
+        prove may_know_email(a, user, y.learner_id, today)
+        in_both_queues(b, a, other_accounts, accounts, user, today, y, xs)
       }
 
       same_members_sorted(xs, ys, (x, y) => x.is_ahead_of(y))
     }
   }
 
-  proof_only(if agree_on_queue(a, b, user, today) { identical(first, second) })
+  proof_only(if do_agree { identical(first, second) })
 }
 
 proof fn in_both_queues(
   a: State,
   b: State,
   accounts: Members,
+  other_accounts: Members,
   user: User,
   today: Date,
   shown: Waiting,
@@ -175,7 +215,9 @@ proof fn in_both_queues(
   require agree_on_own(a, b, user) and agree_on_queue(a, b, user, today)
   require access.is_in_queue(a, user.id, user.role, shown.learner_id, shown.skill_id, today)
     and shown.is_true_of(a, accounts)
-  require every other in others { other.is_true_of(b, accounts) }
+  require access.email_of(accounts, shown.learner_id)
+    == access.email_of(other_accounts, shown.learner_id)
+  require every other in others { other.is_true_of(b, other_accounts) }
   require every key: (Text, Text) {
     if access.is_in_queue(b, user.id, user.role, key.0, key.1, today) {
       any other in others { other.learner_id == key.0 and other.skill_id == key.1 }
@@ -189,22 +231,36 @@ proof fn in_both_queues(
   prove access.is_in_queue(b, user.id, user.role, key.0, key.1, today)
 }
 
-pub fn same_recorded(a: State, b: State, accounts: Members, user: User) -> Bool fails nothing {
+pub fn same_recorded(
+  a: State,
+  b: State,
+  accounts: Members,
+  other_accounts: Members,
+  user: User,
+  today: Date,
+) -> Bool fails nothing {
   proved require agree_on_own(a, b, user)
+    and agree_on_emails(a, accounts, other_accounts, user, today)
   claim result
 
   first = recorded.list_for(user, a, accounts) catch _ { return false }
-  second = recorded.list_for(user, b, accounts) catch _ { return false }
+  second = recorded.list_for(user, b, other_accounts) catch _ { return false }
   prove every x in first {
     any y in second { identical(x, y) }
   } by {
     prove concerns(a, x.id, user) and b.has_entry_by(x.id, user.id)
+    prove if user.role >= Role.assistant.rank() and a.entries.row(x.id) is some(row) {
+      may_know_email(a, user, row.owner, today)
+    }
   }
 
   prove every y in second {
     any x in first { identical(y, x) }
   } by {
     prove concerns(b, y.id, user) and a.has_entry_by(y.id, user.id)
+    prove if user.role >= Role.assistant.rank() and a.entries.row(y.id) is some(row) {
+      may_know_email(a, user, row.owner, today)
+    }
   }
 
   proof same_members_sorted(first, second, (x, y) => y.id < x.id)
@@ -268,15 +324,16 @@ pub fn same_reply_to_recording(
   claim result
 
   today = a.today(tx.now)
-  spec do_queues_agree = agree_on_queue(a, b, user, today)
+  spec do_agree = agree_on_queue(a, b, user, today)
+    and agree_on_emails(a, tx.members, other_tx.members, user, today)
   spec key = (seen.value.learner_id, seen.value.skill_id)
-  prove if do_queues_agree {
+  prove if do_agree {
     identical(known_of(a, user, key, today), known_of(b, user, key, today))
   }
 
   first = outcome(() => queue.record(user, edit a, edit tx, seen, verdict, note))
   second = outcome(() => queue.record(user, edit b, edit other_tx, seen, verdict, note))
-  proof_only(if do_queues_agree { identical(first, second) })
+  proof_only(if do_agree { identical(first, second) })
 }
 
 pub fn same_reply_to_withdrawing(

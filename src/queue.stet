@@ -69,7 +69,14 @@ pub fn list_for(user: User, now: Now, db: State, accounts: Members) -> List<Wait
 
   access.check_may_observe(user)
   answerable = access.queue(db, user, db.today(now))
-  answerable.map(it => waiting(db, accounts, it)).sorted_by(it => it.asked_at)
+  rows = answerable.map(it => waiting(db, accounts, it))
+  prove every i in 0..rows.size {
+    every j in i + 1..rows.size {
+      (rows[i].learner_id, rows[i].skill_id) < (rows[j].learner_id, rows[j].skill_id)
+    }
+  }
+
+  rows.sorted_by(it => it.asked_at)
 }
 
 // `seen` is the request as the observer was shown it, so that their verdict can't land on a newer
@@ -106,6 +113,12 @@ export mutation record(
 }
 
 fn waiting(db: State, accounts: Members, answerable: Answerable) -> Waiting {
+  claim succeeds == db.skills.has(answerable.skill_id)
+  claim if succeeds and answerable.is_true_of(db) { result.is_true_of(db, accounts) }
+  claim if succeeds {
+    result.learner_id == answerable.learner_id and result.skill_id == answerable.skill_id
+  }
+
   Answerable { learner_id, skill_id, request, would_confirm } = answerable
   Waiting {
     learner_id,

@@ -16,6 +16,7 @@ There are none.
 10. One request gets one verdict, and none waits on a confirmed or retired skill.
 11. Unless I or an instructor end my request, it waits until I'm observed or have nothing left to show.
 12. My email address is seen only by me, by the instructors, and by an assistant who has my request in their queue now or has observed me, even if they withdrew that. Someone whose role is now learner is told nobody else's.
+13. Changing someone's name or role never changes the status of anyone's skill.
 
 | Who | Sees | Does |
 |-|-|-|

@@ -58,6 +58,7 @@ The proofs take Stet's store and its sign-in on trust. They're about calls that 
 **Single calls:**
 - A verdict or a spot check that's accepted saves exactly one observation, as it was typed.
 - A withdrawal is accepted exactly when the caller is an assistant or an instructor, and the observation is theirs and isn't yet withdrawn. It withdraws that one, and changes no other.
+- Renaming, inviting and giving a role change no observation, skill or request, and so nobody's status.
 - The check for a checklist passes exactly its learner and the instructors.
 
 ## What's only checked as it runs

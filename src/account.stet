@@ -31,6 +31,8 @@ export query own_name(user: User, db: State) -> Name {
 }
 
 export mutation rename(user: User, edit db: State, change: Edit<Name>) -> Name {
+  claim db.differs_only_in_names(old db)
+
   name = change.over(own_name(user, db))
   db.names.put(user.id, name)
   name

@@ -107,3 +107,8 @@ pub spec fn State.changes_only(
       other == id or identical(@entries.row(other), before.entries.row(other))
     }
 }
+
+// Rule 13: a status comes from the entries and the skills alone, so every status is as it was.
+pub spec fn State.differs_only_in_names(self, before: State) -> Bool {
+  identical(self, State { ..before, names: @names })
+}

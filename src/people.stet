@@ -66,6 +66,8 @@ data Invitation { name: Name, email: Text, role: Role }
 
 Invitation is backend.Change {
   fn save(self, staff: Staff, edit db: State, edit tx: Tx) {
+    claim db.differs_only_in_names(old db)
+
     member = password_reset.invite(edit tx, @email, members.as_staff(staff), database)
     give_role(edit tx, staff, member.id, @role)
     db.names.put(member.id, @name)
@@ -83,6 +85,8 @@ export mutation withdraw(staff: Staff, edit db: State, edit tx: Tx, id: Text) {
 }
 
 export mutation set_role(staff: Staff, edit _db: State, edit tx: Tx, id: Text, role: Role) {
+  claim identical(_db, old _db)
+
   give_role(edit tx, staff, id, role)
 }
 

@@ -69,7 +69,7 @@ src/main.tests compares the whole server with a plain model, in src/model.tests.
 - Working out a date in the course's zone, including when summer time begins and ends.
 - That a rightful change other than a withdrawal is accepted, that an instructor's queries are answered, and that a request or a skill is saved as it was typed.
 - When a withdrawal puts a request back, and that disabling someone ends theirs.
-- Fetching the saved data and the accounts for a queue or a Recorded list (`read_with_accounts`). The proofs start from what it fetched.
+- Fetching the saved data and the accounts for a queue or a Recorded list (`read_with_accounts`), and that this only fails on an overloaded server. The proofs about those two lists start from what was fetched.
 - Who is listed in the class, the address on a checklist that an instructor opens, moving a skill, and the CSV.
 - That only instructors can use their routes, and that no reply leaks an email address to a visitor, a learner or an assistant (src/access.tests). Apart from the exceptions that they name, those tests try every route, including any that's added later, and look for leaked notes and requests too. Observations are private rows, and the compiler checks that only the functions listed in src/main.stet can unlock them.
 - Accounts, the limit on an account's calls, races, stale screens, lost replies and crashes.

@@ -17,13 +17,18 @@ There are none.
 11. Unless I or an instructor end my request, it waits until I'm observed or have nothing left to show.
 12. My email address is seen only by me, by the instructors, and by an assistant who has my request in their queue now or has observed me, even if they withdrew that. Someone whose role is now learner is told nobody else's.
 13. Changing someone's name or role never changes the status of anyone's skill.
+14. At most one observer holds a request of mine, and while they do, nobody else records an observation of me.
+15. An observer holds at most one request, and only one that their pass could advance now.
+16. Taking, keeping, handing back, freeing and lapsing never change anyone's status, or end a request, or cost it its place.
+17. A hold that has ended never comes back, even if its cause is undone.
+18. Who holds my request is told only to them, to me and to the instructors. To any other assistant, it's just as if my requests had gone.
 
 | Who | Sees | Does |
 |-|-|-|
 | A visitor | The sign-in form | Joins as a learner |
-| A learner | Their own checklist, with each observation of them, and any that they recorded as an observer | Asks to be watched, and cancels that |
-| An assistant | Also the requests that they could advance, and what they've recorded, with those learners' email addresses | Also records a pass or a miss, and withdraws their own |
-| An instructor | Also everyone's checklist, request and email address | Also spot checks, and manages the skills, the course and the people |
+| A learner | Their own checklist, with each observation of them and the name of whoever is watching, and any that they recorded as an observer | Asks to be watched, and cancels that |
+| An assistant | Also the requests that they could advance, unless someone else holds that learner, and what they've recorded, with those learners' email addresses | Also takes a request, keeps it or hands it back, records a pass or a miss, and withdraws their own |
+| An instructor | Also everyone's checklist, request, hold and email address | Also spot checks, frees a hold, and manages the skills, the course and the people |
 
 ## Other rules that a user would notice
 - Anyone with an email address may join, as a learner. One server holds one course.
@@ -39,10 +44,18 @@ There are none.
 - Everyone has a checklist, so an assistant can be a learner too. The class overview lists an assistant or an instructor once they have a request or have been observed.
 - A learner has at most one request for each skill.
 - A learner may ask before the gap is over. Assistants see the request from the day that it would count.
-- The queue has the oldest request first. It doesn't show earlier notes or misses, so that a second opinion is independent.
+- The queue has the request that its observer holds first, and then the oldest. It doesn't show earlier notes or misses, so that a second opinion is independent.
 - Every observation needs a note, of up to 280 characters. A request may have a message, of up to 140.
-- If two assistants answer at once, the second is told that it has gone.
-- Withdrawing an observation on the day that it was recorded puts its request back in its old place, unless the learner is waiting again, has been observed since, or is disabled. So a slip of the finger can be put right. It comes back even if they have since asked again and canceled.
+- If two assistants answer or take at once, the second is told that it has gone.
+- Watch takes a request that's in the observer's queue, and opens its form. It's refused while they hold another. Taking the one that they already hold only opens its form, and doesn't move its end.
+- While someone holds one of a learner's requests, all that learner's requests are out of everyone else's queue, instructors included. Anyone else's spot check of that learner, at any skill, is refused and names the holder.
+- A hold lapses exactly 30 minutes after it was taken, or after its holder last pressed Keep watching, which is in the form too. Closing the form, reloading or a restart doesn't end it.
+- A hold also ends when its holder hands it back, an instructor frees it, its request ends, or its holder could no longer advance it, is made a learner or is disabled.
+- Keep watching, Hand back and Free are for the hold that was on the screen. Once that has ended they're refused, even if the request has been taken again.
+- A verdict needs no hold, only a request that's in that observer's queue. So a showing that runs over can be recorded, unless someone else now holds that learner or has answered it. A verdict on another request leaves its observer's hold as it is.
+- A learner's card names who is watching that skill, and they can still cancel. The instructor's list of waiting requests has the holder and the end time, and shows the learner's other requests as waiting for that holder. End times are in the course's zone.
+- An observer can narrow their queue to one skill. The counts are of their whole queue, with what they hold, and that is shown whichever skill they choose. The choice lasts until they change it or reload, even if nobody is left waiting for that skill.
+- Withdrawing an observation on the day that it was recorded puts its request back in its old place, unless the learner is waiting again, has been observed since, or is disabled. So a slip of the finger can be put right. It comes back untaken, and even if they have since asked again and canceled.
 - A former observer can still read their Recorded list, which has no Withdraw button and says why. If they're made an observer again, they can withdraw those observations again.
 - A withdrawn observation stays in the learner's history, marked as withdrawn.
 - An instructor observes as an assistant does, and can also record a spot check, which needs no request. It answers a waiting request only if that request was in the instructor's queue.

@@ -7,7 +7,7 @@ import server/private_rows { Reader }
 import ../share/inputs { GapDays }
 import ./roles { Role }
 import ./signoff { Observation }
-import ./state { Entry, Request, State }
+import ./state { Entry, Hold, Request, State }
 
 pub fn may_observe(user: User) -> Bool { user.role >= Role.assistant.rank() }
 pub fn is_instructor(user: User) -> Bool { user.role >= Role.instructor.rank() }
@@ -55,34 +55,51 @@ pub fn check_is_someone_else(observer_id: Str, learner_id: Str) {
   }
 }
 
-// A request in someone's queue. `would_confirm` is all that they're told of the learner's history.
-pub data Answerable { learner_id: Text, skill_id: Text, request: Request, would_confirm: Bool }
+// Unlike an assistant, an instructor may be told who holds what.
+pub fn check_may_spot_check(db: State, user: User, learner_id: Str, now: Moment) {
+  if db.hold_on(learner_id, now) is some(hold) and hold.observer_id != user.id {
+    holder = db.name_of(hold.observer_id)
+    fail calls.invalid("{holder} is watching this learner. Wait for them, or free their hold.")
+  }
+}
 
-// Rule 3: a request is in someone's queue if it's waiting, it's someone else's, and they're an
-// observer whose pass today would move the skill on.
+// A request in someone's queue. `would_confirm` is all that they're told of the learner's history,
+// and `hold` is their own hold on it.
+pub data Answerable {
+  learner_id: Text,
+  skill_id: Text,
+  request: Request,
+  would_confirm: Bool,
+  hold: Hold?,
+}
+
+// Rule 3: a request is in someone's queue if it's waiting, it's someone else's, nobody else holds
+// that learner, and they're an observer whose pass today would move the skill on.
 pub spec fn is_in_queue(
   db: State,
   user_id: Str,
   role: Int,
   learner_id: Str,
   skill_id: Str,
-  today: Date,
+  now: Moment,
 ) -> Bool {
   role >= Role.assistant.rank()
     and user_id != learner_id
+    and not db.is_held_by_another(learner_id, user_id, now)
     and db.requests.has((learner_id, skill_id))
     and db.skills.row(skill_id) is some(skill)
     and signoff.would_advance(
       db.observations_of(learner_id, skill_id),
       skill.details.gap_days,
       user_id,
-      today,
+      db.today(now),
     )
 }
 
-pub spec fn Answerable.is_true_of(self, db: State) -> Bool {
+pub spec fn Answerable.is_true_of(self, db: State, now: Moment) -> Bool {
   db.requests.row((@learner_id, @skill_id)) == @request
     and @would_confirm == signoff.is_started(db.observations_of(@learner_id, @skill_id))
+    and @hold == db.hold_of_request(@learner_id, @skill_id, now)
 }
 
 // The queues and the instructor's backlog both decide by this.
@@ -90,38 +107,44 @@ pub fn could_watch(
   user_id: Str,
   role: Int,
   learner_id: Str,
+  hold: Hold?,
   history: [Observation],
   gap_days: GapDays,
   today: Date,
 ) -> Bool {
   role >= Role.assistant.rank()
     and user_id != learner_id
+    and (hold is none or hold?.observer_id == user_id)
     and signoff.could_advance(history, gap_days, user_id, today)
 }
 
-// Returns the request if it's in this user's queue.
+// Returns the request if it's in this user's queue. `today` saves working that out for each one.
 pub fn answerable(
   db: State,
   user: User,
   learner_id: Str,
   skill_id: Str,
+  now: Moment,
   today: Date,
 ) -> Answerable? {
-  claim (result is not none) == is_in_queue(db, user.id, user.role, learner_id, skill_id, today)
+  proved require today == db.today(now)
+  claim (result is not none) == is_in_queue(db, user.id, user.role, learner_id, skill_id, now)
   claim if result is some(found) {
-    found.learner_id == learner_id and found.skill_id == skill_id and found.is_true_of(db)
+    found.learner_id == learner_id and found.skill_id == skill_id and found.is_true_of(db, now)
   }
 
   request = try db.requests.get((learner_id, skill_id))
   gap_days = (try db.skills.get(skill_id)).details.gap_days
   history = db.history(private_rows.read_as(learner_id), skill_id)
-  if not could_watch(user.id, user.role, learner_id, history, gap_days, today) { return none }
+  held = db.hold_on(learner_id, now)
+  if not could_watch(user.id, user.role, learner_id, held, history, gap_days, today) { return none }
 
   would_confirm = signoff.status_of(history, gap_days) == :seen_once
-  Answerable { learner_id, skill_id, request, would_confirm }
+  hold = if held?.skill_id == skill_id { held } else { none }
+  Answerable { learner_id, skill_id, request, would_confirm, hold }
 }
 
-pub fn queue(db: State, user: User, today: Date) -> List<Answerable> {
+pub fn queue(db: State, user: User, now: Moment) -> List<Answerable> {
   claim every i in 0..result.size {
     every j in i + 1..result.size {
       (result[i].learner_id, result[i].skill_id) < (result[j].learner_id, result[j].skill_id)
@@ -129,35 +152,41 @@ pub fn queue(db: State, user: User, today: Date) -> List<Answerable> {
   }
 
   claim every found in result {
-    is_in_queue(db, user.id, user.role, found.learner_id, found.skill_id, today)
-      and found.is_true_of(db)
+    is_in_queue(db, user.id, user.role, found.learner_id, found.skill_id, now)
+      and found.is_true_of(db, now)
   }
 
   claim every key: (Text, Text) {
-    if is_in_queue(db, user.id, user.role, key.0, key.1, today) {
+    if is_in_queue(db, user.id, user.role, key.0, key.1, now) {
       any found in result { found.learner_id == key.0 and found.skill_id == key.1 }
     }
   }
 
-  db.requests.all()
-    .keys()
-    .filter_map(((learner_id, skill_id)) => { answerable(db, user, learner_id, skill_id, today) })
+  today = db.today(now)
+  db.requests.all().keys().filter_map(((learner_id, skill_id)) => {
+    answerable(db, user, learner_id, skill_id, now, today)
+  })
 }
 
-// The last refusal is the same whether the request is gone or hidden, so that it gives nothing
-// away.
+// This is the same whether the request is gone or hidden, so that it gives nothing away.
+pub fn request_has_gone() -> calls.CallError {
+  calls.not_found("That request isn't in your queue now. It may have been answered or canceled.")
+}
+
 pub fn request_to_answer(
   db: State,
   user: User,
   learner_id: Str,
   skill_id: Str,
-  today: Date,
+  now: Moment,
 ) -> Answerable {
   check_may_observe(user)
   check_is_someone_else(user.id, learner_id)
-  answerable(db, user, learner_id, skill_id, today) else fail calls.not_found(
-    "That request isn't in your queue now. It may have been answered or canceled."
-  )
+  answerable(db, user, learner_id, skill_id, now, db.today(now)) else fail request_has_gone()
+}
+
+pub fn is_holding(db: State, user: User, now: Moment) -> Bool {
+  db.holds.all().keys().any(learner_id => db.hold_on(learner_id, now)?.observer_id == user.id)
 }
 
 pub data OwnEntry { learner_id: Text, entry: Entry }

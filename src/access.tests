@@ -146,6 +146,7 @@ test "an assistant can't tell that there's a request which they couldn't advance
 const not_for_assistants = """
   /_calls/* except /_calls/account/* /_calls/reset/* /_calls/session /_calls/sign_out
   /_calls/checklist/* /_calls/queue/* /_calls/recorded/* /_calls/requests/*
+  /_calls/holds/take_request
   """
 
 // This is called for each of two users, on one server. If the test can't make an export work, it
@@ -170,7 +171,7 @@ fn set_up_users(name: Str) -> Customer {
     people: [former, copy user],
     staff: [copy instructor, copy aide],  // They may see every user's data.
     staff_only: [
-      "/_calls/course/*", "/_calls/overview/*", "/_calls/people/*", "/_calls/queue/*",
+      "/_calls/course/*", "/_calls/holds/*", "/_calls/overview/*", "/_calls/people/*", "/_calls/queue/*",
       "/_calls/recorded/withdraw", "/_calls/skills/*", "/_calls/spot_checks/*", "/sign-offs.csv",
     ],
     refused: [

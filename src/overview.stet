@@ -123,9 +123,9 @@ spec fn OpenRequest.is_true_of(
   accounts: Members,
   key: (Text, Text),
   people: [Member],
-  today: Date,
+  now: Moment,
 ) -> Bool {
-  (learner_id, skill_id) = key
+  ((learner_id, skill_id), today) = (key, db.today(now))
   skill = db.skills.row(skill_id)?.details else return false
   opens = signoff.second_showing_from(db.observations_of(learner_id, skill_id), skill.gap_days)
   @learner == (db.names.row(learner_id) else "")
@@ -134,7 +134,7 @@ spec fn OpenRequest.is_true_of(
     and db.requests.row(key)?.asked_at == @asked_at
     and @observers
       == people
-        .filter(it => access.is_in_queue(db, it.id, it.role, learner_id, skill_id, today))
+        .filter(it => access.is_in_queue(db, it.id, it.role, learner_id, skill_id, now))
         .map(it => db.name_of(it.id))
     and @not_before == if opens is some(day) and today < day { opens } else { none }
 }
@@ -142,7 +142,7 @@ spec fn OpenRequest.is_true_of(
 export query backlog(staff: Staff, now: Now) -> List<OpenRequest> {
   db = database.state()
   observers = active_members().filter(it => it.role >= Role.assistant.rank())
-  open_requests(db, database.members(), User.of_staff(staff), observers, db.today(now))
+  open_requests(db, database.members(), User.of_staff(staff), observers, now)
 }
 
 fn open_requests(
@@ -150,17 +150,18 @@ fn open_requests(
   accounts: Members,
   user: User,
   people: [Member],
-  today: Date,
+  now: Moment,
 ) -> List<OpenRequest> {
   spec waiting = db.requests.entries()
   claim if succeeds {
     result.size == waiting.size
-      and every at, shown in result { shown.is_true_of(db, accounts, waiting[at].0, people, today) }
+      and every at, shown in result { shown.is_true_of(db, accounts, waiting[at].0, people, now) }
   }
 
+  today = db.today(now)
   db.requests.all()
     .to_list()
-    .map(((key, request)) => open_request(db, accounts, user, key, request, people, today))
+    .map(((key, request)) => open_request(db, accounts, user, key, request, people, now, today))
 }
 
 fn open_request(
@@ -170,16 +171,19 @@ fn open_request(
   key: (Text, Text),
   request: Request,
   people: [Member],
+  now: Moment,
   today: Date,
 ) -> OpenRequest {
+  proved require today == db.today(now)
   claim if succeeds and db.requests.row(key) == request {
-    result.is_true_of(db, accounts, key, people, today)
+    result.is_true_of(db, accounts, key, people, now)
   }
 
   (learner_id, skill_id) = key
   skill = db.skill(skill_id).details
   history = db.history(access.reader(user, learner_id), skill_id)
   opens = signoff.second_showing_from(history, skill.gap_days)
+  hold = db.hold_on(learner_id, now)
   OpenRequest {
     id: "{learner_id}/{skill_id}",
     learner: db.name_of(learner_id),
@@ -187,7 +191,9 @@ fn open_request(
     skill: skill.title,
     asked_at: request.asked_at,
     observers: people
-      .filter(it => access.could_watch(it.id, it.role, learner_id, history, skill.gap_days, today))
+      .filter(
+        it => access.could_watch(it.id, it.role, learner_id, hold, history, skill.gap_days, today)
+      )
       .map(it => db.name_of(it.id)),
     not_before: if opens is some(day) and day > today { day } else { none },
   }

@@ -1,7 +1,6 @@
 // Proves that what a learner or an assistant is sent depends only on what they may know. Each
 // function here makes the same call on two States, and compares the replies. Nothing calls them.
 import calls { Seen }
-import time { Date }
 import server/backend { Now, Tx, User }
 import server/members { Members }
 import ../share/inputs { Message, Note, Verdict }
@@ -35,22 +34,22 @@ spec fn agree_on_own(a: State, b: State, user: User) -> Bool {
 }
 
 // All that a user may know of someone else's request: nothing, unless it's in their queue.
-spec fn known_of(db: State, user: User, key: (Text, Text), today: Date) -> (state.Request, Bool)? {
-  if not access.is_in_queue(db, user.id, user.role, key.0, key.1, today) { return none }
+spec fn known_of(db: State, user: User, key: (Text, Text), now: Moment) -> (state.Request, Bool)? {
+  if not access.is_in_queue(db, user.id, user.role, key.0, key.1, now) { return none }
   (try db.requests.row(key), signoff.is_started(db.observations_of(key.0, key.1)))
 }
 
-spec fn agree_on_queue(a: State, b: State, user: User, today: Date) -> Bool {
+spec fn agree_on_queue(a: State, b: State, user: User, now: Moment) -> Bool {
   every key: (Text, Text) {
-    identical(known_of(a, user, key, today), known_of(b, user, key, today))
+    identical(known_of(a, user, key, now), known_of(b, user, key, now))
   }
 }
 
 // Rule 12: besides their own, a learner may know no email address, and an assistant just those of
 // the people who are in their queue or whom they have observed.
-spec fn may_know_email(db: State, user: User, person_id: Str, today: Date) -> Bool {
+spec fn may_know_email(db: State, user: User, person_id: Str, now: Moment) -> Bool {
   is_queued = any skill_id: Text {
-    access.is_in_queue(db, user.id, user.role, person_id, skill_id, today)
+    access.is_in_queue(db, user.id, user.role, person_id, skill_id, now)
   }
 
   is_observed = any id: Text {
@@ -65,10 +64,10 @@ spec fn agree_on_emails(
   accounts: Members,
   other_accounts: Members,
   user: User,
-  today: Date,
+  now: Moment,
 ) -> Bool {
   every id: Text {
-    if may_know_email(db, user, id, today) {
+    if may_know_email(db, user, id, now) {
       access.email_of(accounts, id) == access.email_of(other_accounts, id)
     }
   }
@@ -77,13 +76,13 @@ spec fn agree_on_emails(
 // ## What that hides
 
 // Rule 9: a note isn't among what someone may know, unless it's about them or by them.
-pub proof fn a_note_is_hidden(a: State, b: State, id: Text, user: User, today: Date) {
+pub proof fn a_note_is_hidden(a: State, b: State, id: Text, user: User, now: Moment) {
   require state.differ_in_one_note(a, b, id)
   require a.entries.row(id)?.owner != user.id and a.entry(id)?.observation.observer_id != user.id
-  claim agree_on_own(a, b, user) and agree_on_queue(a, b, user, today)
+  claim agree_on_own(a, b, user) and agree_on_queue(a, b, user, now)
 
   prove every key: (Text, Text) {
-    identical(known_of(a, user, key, today), known_of(b, user, key, today))
+    identical(known_of(a, user, key, now), known_of(b, user, key, now))
   } by {
     state.history_keeps_all_but_a_note(a, b, id, key.0, key.1)
     gap_days = a.skills.row(key.1)?.details.gap_days else 0
@@ -92,13 +91,13 @@ pub proof fn a_note_is_hidden(a: State, b: State, id: Text, user: User, today: D
       b.observations_of(key.0, key.1),
       gap_days,
       user.id,
-      today,
+      a.today(now),
     )
   }
 }
 
 // Rule 3: nor is someone else's request that they couldn't advance, or whether there is one.
-pub proof fn a_request_is_hidden(a: State, b: State, key: (Text, Text), user: User, today: Date) {
+pub proof fn a_request_is_hidden(a: State, b: State, key: (Text, Text), user: User, now: Moment) {
   require identical(b, State { ..a, requests: b.requests })
   require every other: (Text, Text) {
     other == key or identical(b.requests.row(other), a.requests.row(other))
@@ -111,9 +110,9 @@ pub proof fn a_request_is_hidden(a: State, b: State, key: (Text, Text), user: Us
         a.observations_of(key.0, key.1),
         skill.details.gap_days,
         user.id,
-        today,
+        a.today(now),
       ))
-  claim agree_on_own(a, b, user) and agree_on_queue(a, b, user, today)
+  claim agree_on_own(a, b, user) and agree_on_queue(a, b, user, now)
 }
 
 // ## Every query that isn't only for instructors
@@ -172,27 +171,26 @@ pub fn same_queue(
   proved require agree_on_own(a, b, user)
   claim result
 
-  today = a.today(now)
   spec do_agree =
-    agree_on_queue(a, b, user, today) and agree_on_emails(a, accounts, other_accounts, user, today)
+    agree_on_queue(a, b, user, now) and agree_on_emails(a, accounts, other_accounts, user, now)
   first = outcome(() => queue.list_for(user, now, a, accounts))
   second = outcome(() => queue.list_for(user, now, b, other_accounts))
-  prove b.today(now) == today
+  prove b.today(now) == a.today(now)
   if first is :replied(xs) and second is :replied(ys) {
     prove if do_agree { identical(xs, ys) } by {
       prove every x in xs {
         any y in ys { identical(x, y) }
       } by {
-        prove may_know_email(a, user, x.learner_id, today)
-        in_both_queues(a, b, accounts, other_accounts, user, today, x, ys)
+        prove may_know_email(a, user, x.learner_id, now)
+        in_both_queues(a, b, accounts, other_accounts, user, now, x, ys)
       }
 
       prove every y in ys {
         any x in xs { identical(y, x) }
       } by {
-        prove known_of(a, user, (y.learner_id, y.skill_id), today) is not none
-        prove may_know_email(a, user, y.learner_id, today)
-        in_both_queues(b, a, other_accounts, accounts, user, today, y, xs)
+        prove known_of(a, user, (y.learner_id, y.skill_id), now) is not none
+        prove may_know_email(a, user, y.learner_id, now)
+        in_both_queues(b, a, other_accounts, accounts, user, now, y, xs)
       }
 
       same_members_sorted(xs, ys, (x, y) => x.is_ahead_of(y))
@@ -208,18 +206,18 @@ proof fn in_both_queues(
   accounts: Members,
   other_accounts: Members,
   user: User,
-  today: Date,
+  now: Moment,
   shown: Waiting,
   others: [Waiting],
 ) {
-  require agree_on_own(a, b, user) and agree_on_queue(a, b, user, today)
-  require access.is_in_queue(a, user.id, user.role, shown.learner_id, shown.skill_id, today)
-    and shown.is_true_of(a, accounts)
+  require agree_on_own(a, b, user) and agree_on_queue(a, b, user, now)
+  require access.is_in_queue(a, user.id, user.role, shown.learner_id, shown.skill_id, now)
+    and shown.is_true_of(a, accounts, now)
   require access.email_of(accounts, shown.learner_id)
     == access.email_of(other_accounts, shown.learner_id)
-  require every other in others { other.is_true_of(b, other_accounts) }
+  require every other in others { other.is_true_of(b, other_accounts, now) }
   require every key: (Text, Text) {
-    if access.is_in_queue(b, user.id, user.role, key.0, key.1, today) {
+    if access.is_in_queue(b, user.id, user.role, key.0, key.1, now) {
       any other in others { other.learner_id == key.0 and other.skill_id == key.1 }
     }
   }
@@ -227,8 +225,8 @@ proof fn in_both_queues(
   claim any other in others { identical(shown, other) }
 
   key = (shown.learner_id, shown.skill_id)
-  prove identical(known_of(a, user, key, today), known_of(b, user, key, today))
-  prove access.is_in_queue(b, user.id, user.role, key.0, key.1, today)
+  prove identical(known_of(a, user, key, now), known_of(b, user, key, now))
+  prove access.is_in_queue(b, user.id, user.role, key.0, key.1, now)
 }
 
 pub fn same_recorded(
@@ -237,10 +235,10 @@ pub fn same_recorded(
   accounts: Members,
   other_accounts: Members,
   user: User,
-  today: Date,
+  now: Moment,
 ) -> Bool fails nothing {
   proved require agree_on_own(a, b, user)
-    and agree_on_emails(a, accounts, other_accounts, user, today)
+    and agree_on_emails(a, accounts, other_accounts, user, now)
   claim result
 
   first = recorded.list_for(user, a, accounts) catch _ { return false }
@@ -250,7 +248,7 @@ pub fn same_recorded(
   } by {
     prove concerns(a, x.id, user) and b.has_entry_by(x.id, user.id)
     prove if user.role >= Role.assistant.rank() and a.entries.row(x.id) is some(row) {
-      may_know_email(a, user, row.owner, today)
+      may_know_email(a, user, row.owner, now)
     }
   }
 
@@ -259,7 +257,7 @@ pub fn same_recorded(
   } by {
     prove concerns(b, y.id, user) and a.has_entry_by(y.id, user.id)
     prove if user.role >= Role.assistant.rank() and a.entries.row(y.id) is some(row) {
-      may_know_email(a, user, row.owner, today)
+      may_know_email(a, user, row.owner, now)
     }
   }
 
@@ -323,12 +321,12 @@ pub fn same_reply_to_recording(
   proved require agree_on_own(a, b, user) and tx.now == other_tx.now
   claim result
 
-  today = a.today(tx.now)
-  spec do_agree = agree_on_queue(a, b, user, today)
-    and agree_on_emails(a, tx.members, other_tx.members, user, today)
+  now = tx.now
+  spec do_agree =
+    agree_on_queue(a, b, user, now) and agree_on_emails(a, tx.members, other_tx.members, user, now)
   spec key = (seen.value.learner_id, seen.value.skill_id)
   prove if do_agree {
-    identical(known_of(a, user, key, today), known_of(b, user, key, today))
+    identical(known_of(a, user, key, now), known_of(b, user, key, now))
   }
 
   first = outcome(() => queue.record(user, edit a, edit tx, seen, verdict, note))

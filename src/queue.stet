@@ -1,5 +1,6 @@
 // The requests that an observer could advance, and their answers.
 import calls { Seen }
+import time { TimeOfDay }
 import server/backend { Now, Tx, User }
 import server/members { Members }
 import server/private_rows { Private }
@@ -8,6 +9,9 @@ import ./access { Answerable }
 import ./roles { Role }
 import ./signoff { Observation }
 import ./state { Entry, State }
+
+// An observer's own hold. `until` is in the course's time zone.
+pub data OwnHold { id: Text, until: TimeOfDay }
 
 pub data Waiting {
   learner_id: Text,
@@ -18,9 +22,10 @@ pub data Waiting {
   asked_at: Moment,
   message: Text,
   would_confirm: Bool,
+  hold: OwnHold?,
 }
 
-pub spec fn Waiting.is_true_of(self, db: State, accounts: Members) -> Bool {
+pub spec fn Waiting.is_true_of(self, db: State, accounts: Members, now: Moment) -> Bool {
   db.requests.row((@learner_id, @skill_id)) is some(request)
     and @asked_at == request.asked_at
     and @message == request.message
@@ -28,9 +33,14 @@ pub spec fn Waiting.is_true_of(self, db: State, accounts: Members) -> Bool {
     and access.email_of(accounts, @learner_id) == @email
     and db.skills.row(@skill_id)?.details == @skill
     and @would_confirm == signoff.is_started(db.observations_of(@learner_id, @skill_id))
+    and match db.hold_of_request(@learner_id, @skill_id, now) {
+      some(hold) => @hold == OwnHold { id: hold.id, until: db.course.time_of(hold.ends_at) }
+      none => @hold is none
+    }
 }
 
 pub spec fn Waiting.is_ahead_of(self, other: Waiting) -> Bool {
+  if (@hold is none) != (other.hold is none) { return other.hold is none }
   @asked_at < other.asked_at
     or (@asked_at == other.asked_at
       and (@learner_id, @skill_id) < (other.learner_id, other.skill_id))
@@ -46,20 +56,20 @@ export query list(user: User, now: Now) -> List<Waiting> {
   state.read_with_accounts((db, accounts) => list_for(user, now, db, accounts))
 }
 
-// Gives every request that's in the user's queue and no other, with the oldest first.
+// Gives every request that's in the user's queue and no other, with the one that they hold first,
+// and then the oldest.
 pub fn list_for(user: User, now: Now, db: State, accounts: Members) -> List<Waiting> {
-  spec today = db.today(now)
   claim succeeds == (user.role >= Role.assistant.rank())
   claim if succeeds {
     every shown in result {
-      access.is_in_queue(db, user.id, user.role, shown.learner_id, shown.skill_id, today)
-        and shown.is_true_of(db, accounts)
+      access.is_in_queue(db, user.id, user.role, shown.learner_id, shown.skill_id, now)
+        and shown.is_true_of(db, accounts, now)
     }
   }
 
   claim if succeeds {
     every key: (Text, Text) {
-      if access.is_in_queue(db, user.id, user.role, key.0, key.1, today) {
+      if access.is_in_queue(db, user.id, user.role, key.0, key.1, now) {
         any shown in result { shown.learner_id == key.0 and shown.skill_id == key.1 }
       }
     }
@@ -68,7 +78,7 @@ pub fn list_for(user: User, now: Now, db: State, accounts: Members) -> List<Wait
   claim if succeeds { result.strictly_sorted((a, b) => a.is_ahead_of(b)) }
 
   access.check_may_observe(user)
-  answerable = access.queue(db, user, db.today(now))
+  answerable = access.queue(db, user, now)
   rows = answerable.map(it => waiting(db, accounts, it))
   prove every i in 0..rows.size {
     every j in i + 1..rows.size {
@@ -76,11 +86,11 @@ pub fn list_for(user: User, now: Now, db: State, accounts: Members) -> List<Wait
     }
   }
 
-  rows.sorted_by(it => it.asked_at)
+  rows.sorted_by(it => (it.hold is none, it.asked_at))
 }
 
 // `seen` is the request as the observer was shown it, so that their verdict can't land on a newer
-// request, or on criteria that they haven't read.
+// request, or on criteria that they haven't read. A verdict needs no hold, so that part is ignored.
 export mutation record(
   user: User,
   edit db: State,
@@ -101,8 +111,8 @@ export mutation record(
   }
 
   (learner_id, skill_id, day) = (seen.value.learner_id, seen.value.skill_id, db.today(tx.now))
-  answerable = access.request_to_answer(db, user, learner_id, skill_id, day)
-  seen.check_unchanged(waiting(db, tx.members, answerable))
+  answerable = access.request_to_answer(db, user, learner_id, skill_id, tx.now)
+  seen.check_unchanged(Waiting { ..waiting(db, tx.members, answerable), hold: seen.value.hold })
 
   observation = Observation { observer_id: user.id, verdict, note, day }
   entry = Entry { skill_id, observation, answered: answerable.request, recorded_at: tx.now }
@@ -114,12 +124,17 @@ export mutation record(
 
 fn waiting(db: State, accounts: Members, answerable: Answerable) -> Waiting {
   claim succeeds == db.skills.has(answerable.skill_id)
-  claim if succeeds and answerable.is_true_of(db) { result.is_true_of(db, accounts) }
+  claim if succeeds {
+    every now: Moment {
+      if answerable.is_true_of(db, now) { result.is_true_of(db, accounts, now) }
+    }
+  }
+
   claim if succeeds {
     result.learner_id == answerable.learner_id and result.skill_id == answerable.skill_id
   }
 
-  Answerable { learner_id, skill_id, request, would_confirm } = answerable
+  Answerable { learner_id, skill_id, request, would_confirm, hold } = answerable
   Waiting {
     learner_id,
     learner: db.name_of(learner_id),
@@ -129,5 +144,6 @@ fn waiting(db: State, accounts: Members, answerable: Answerable) -> Waiting {
     asked_at: request.asked_at,
     message: request.message,
     would_confirm,
+    hold: hold.map(it => OwnHold { id: it.id, until: db.course.time_of(it.ends_at) }),
   }
 }

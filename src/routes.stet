@@ -1,12 +1,14 @@
 // The server's routes.
 import server/backend
 import server/http
+import server/jobs
 import server/verbs { Verbs }
 import ./account
 import ./account_mail
 import ./checklist
 import ./class_sheet
 import ./course
+import ./holds
 import ./overview
 import ./people
 import ./queue
@@ -32,6 +34,7 @@ pub fn add(edit router: backend.Router) {
   account.add_routes(edit router)
   checklist.add_routes(edit router)
   course.add_routes(edit router)
+  holds.add_routes(edit router)
   overview.add_routes(edit router)
   people.add_routes(edit router)
   queue.add_routes(edit router)
@@ -44,6 +47,9 @@ pub fn add(edit router: backend.Router) {
   backend.add_sign_out(edit router, database)
   router.background(() => account_mail.send_codes(database))
   router.background(() => account_mail.send_links(database))
+  router.background(
+    () => jobs.when_due(database, db => db.holds.times(it => it.lapses), holds.lapse)
+  )
 }
 
 // Says who sent each request.

@@ -7,10 +7,15 @@ pub State is saved_state.Stored {
   keeps_jobs = true
   staff_role = Role.instructor.rank()  // The lowest rank for an export that takes `Staff`.
 
+  // A hold ends in the very change that ends its reason, whichever route or job makes that.
+  fn add_to_change(_before: State, edit after: State, edit tx: saved_state.Tx) {
+    after.remove_ended_holds(tx.members, tx.now)
+  }
+
   // Each `proved require` has the prover show that no mutation can break its rule.
   fn rules(before: State, after: State, edit tx: saved_state.Tx) {
     // A new table won't compile until it's listed here.
-    State { course, names, skills, requests, entries } = after
+    State { course, names, skills, requests, entries, holds } = after
     is_instructor = tx.role >= Role.instructor.rank()
 
     kept_names = tx.keeps_rule(
@@ -132,6 +137,21 @@ pub State is saved_state.Stored {
       tx.role >= Role.assistant.rank() or entries.all_changes(before.entries, (_, _, _) => false),
     )
     proved require kept_sign_offs
+
+    kept_watching = tx.keeps_rule(
+      "while someone holds a learner's request, nobody else observes that learner",
+      all_added(before, after, added => {
+        hold = before.hold_on(added.owner, tx.now) else return true
+        hold.observer_id == tx.user_id
+      }),
+    )
+    proved require kept_watching
+
+    kept_holds = tx.keeps_rule(
+      "a hold is on a waiting request that its holder, who is an observer, could advance now",
+      holds.all().keys().all(id => after.may_stay_held(tx.members, id, tx.now)),
+    )
+    proved require kept_holds
 
     // What's "recorded after" a pass goes by id. A proof isn't told that a new id sorts last.
     tx.guard_rule(

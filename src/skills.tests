@@ -14,6 +14,13 @@ pub fn new_skill(title: SkillTitle, gap_days: GapDays = 7) -> Text {
   signed_in("instructor").send(Server.skills.add(SkillDetails { title, gap_days }))
 }
 
+pub fn set_gap(id: Str, gap_days: GapDays) {
+  instructor = signed_in("instructor")
+  was = instructor.send(Server.skills.list()).first_where(it => it.id == id)?.details
+    else panic("there's no such skill")
+  _ = instructor.send(Server.skills.update(id, Edit.of(was, SkillDetails { ..was, gap_days })))
+}
+
 fn titles(tab: BrowserTab) -> List<Text> { tab.texts(css(".skill-row h2")) }
 
 test "a new course has no skills, and only an instructor opens their list" with test_tabs {

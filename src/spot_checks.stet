@@ -40,7 +40,7 @@ export mutation record(
   spec today = (old db).today((old tx).now)
   spec key = (learner_id, seen.value.skill_id)
   spec is_answer =
-    access.is_in_queue(old db, (old tx).user_id, Role.instructor.rank(), key.0, key.1, today)
+    access.is_in_queue(old db, (old tx).user_id, Role.instructor.rank(), key.0, key.1, (old tx).now)
   claim if succeeds and is_answer { not db.requests.has(key) }
   claim if succeeds {
     db.adds_only(old db, learner_id, Entry {
@@ -55,12 +55,13 @@ export mutation record(
   if user.id != tx.user_id { panic("a change is made for its caller") }  // A proof isn't told so.
   access.check_is_someone_else(tx.user_id, learner_id)
   if not db.names.has(learner_id) { fail calls.not_found("There's no such person.") }
+  access.check_may_spot_check(db, user, learner_id, tx.now)
   reader = access.reader(user, learner_id)
   progress = checklist.progress(db, reader, skill_id, db.current_skill(skill_id).details)
   seen.check_unchanged(outline_of(progress))
 
   // A request that's waiting for another day or another observer stays.
-  answered = access.answerable(db, user, learner_id, skill_id, day)?.request
+  answered = access.answerable(db, user, learner_id, skill_id, tx.now, day)?.request
   if answered is not none { db.requests.remove((learner_id, skill_id)) }
 
   observation = Observation { observer_id: tx.user_id, verdict, note, day }

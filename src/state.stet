@@ -2,14 +2,16 @@
 // the reply is sent.
 part histories
 part history_lemmas
+part holding
 part rules
 
 import calls
 import cores
 import error
-import time { Date }
+import time { Date, TimeOfDay }
 import tzdata
 import unicode
+import zone { LocalTime }
 import server/members { Members }
 import server/private_rows { Private, Reader }
 import server/saved_state
@@ -20,10 +22,12 @@ import ./signoff { Observation }
 
 pub data Course { name: Name = "Practical skills", zone: Text = "UTC" }
 
-pub fn Course.date_of(self, moment: Moment) -> Date {
-  zone = tzdata.load(@zone) else panic("only a known time zone is saved")
-  zone.to_local(moment).date
+fn Course.local(self, moment: Moment) -> LocalTime {
+  (tzdata.load(@zone) else panic("only a known time zone is saved")).to_local(moment)
 }
+
+pub fn Course.date_of(self, moment: Moment) -> Date { @local(moment).date }
+pub fn Course.time_of(self, moment: Moment) -> TimeOfDay { @local(moment).time }
 
 pub data Skill { details: SkillDetails, position: Int = 0, is_retired: Bool = false }
 pub data SkillIndexes { title: store.Index<Text> }
@@ -37,6 +41,15 @@ pub SkillIndexes is store.Indexes<Text, Skill> {
 // A learner's request to be watched. If a withdrawal has put it back, `put_back_from` is that
 // entry's id.
 pub data Request { asked_at: Moment, message: Message, put_back_from: Text? = none }
+
+// An observer has taken a learner's request for this skill. Each take has a new `id`, so that a
+// late press can't keep or end a newer hold.
+pub data Hold { id: Text, skill_id: Text, observer_id: Text, ends_at: Moment }
+pub data HoldIndexes { lapses: store.Due }
+
+pub HoldIndexes is store.Indexes<Text, Hold> {
+  fn add_keys(edit self, _learner_id: Text, hold: Hold) { @lapses.add(hold.ends_at) }
+}
 
 // A saved observation. It keeps the request that it answered, so that withdrawing it can put that
 // back. Only an entry from an earlier release has no `recorded_at`.
@@ -67,6 +80,9 @@ pub type State {
 
   // By id, which is the order that they were recorded in. Each one's owner is its learner.
   pub entries: store.Table<Text, Private<Entry>, store.InMemory, EntryIndexes> = store.Table(),
+
+  // By learner, who is only ever in one place. Read one with `hold_on`.
+  pub holds: store.Table<Text, Hold, store.InMemory, HoldIndexes> = store.Table(),
 }
 
 pub State is store.Tables

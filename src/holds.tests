@@ -1,0 +1,346 @@
+// Taking a request. A test whose title begins with a number is that case of the ticket for holds.
+import tasks
+import server/scenarios { Reply, TestClient, kill, move_clock, start, wait }
+import ../share/inputs { Verdict }
+import ./account { signed_in }
+import ./checklist
+import ./course { set_zone }
+import ./main { play }
+import ./people { change_role, invited }
+import ./queue { Waiting, assistant, queue_of, statuses, watch }
+import ./recorded { withdraw_newest }
+import ./requests { requested }
+import ./roles { Role }
+import ./skills { new_skill, set_gap }
+import ./spot_checks
+
+with scenarios
+
+// Ann, Bo and Cy are assistants, and Ida is an instructor.
+pub data Lab {
+  knots: Text,
+  splices: Text,
+  ann: TestClient,
+  bo: TestClient,
+  cy: TestClient,
+  ida: TestClient,
+  lea: TestClient,
+  kim: TestClient,
+}
+
+pub const all_three: List<Text> = ["Lea: Knots", "Lea: Splices", "Kim: Knots"]
+
+// Knots has a gap of 0 and Splices of 7, and `all_three` are waiting.
+pub fn Lab.new() -> Lab {
+  lab = Lab {
+    knots: new_skill("Knots", 0),
+    splices: new_skill("Splices", 7),
+    ann: assistant("Ann"),
+    bo: assistant("Bo"),
+    cy: assistant("Cy"),
+    ida: invited("Ida", :instructor).0,
+    lea: invited("Lea").0,
+    kim: invited("Kim").0,
+  }
+
+  for (learner, skill_id) in [(lab.lea, lab.knots), (lab.lea, lab.splices), (lab.kim, lab.knots)] {
+    ask(learner, skill_id)
+  }
+
+  lab
+}
+
+pub fn Lab.observers(self) -> List<TestClient> { [@ann, @bo, @cy, @ida] }
+
+// No two requests are made at the same moment.
+pub fn ask(learner: TestClient, skill_id: Str) {
+  wait(10ms)
+  learner.send(Server.requests.ask(skill_id, ""))
+}
+
+fn id_of(client: TestClient) -> Text { client.send(Server.account.me()).id }
+
+// `request` is as `queue_of` gives it.
+pub fn row_of(observer: TestClient, request: Str) -> Waiting {
+  listed = observer.send(Server.queue.list())
+  listed.first_where(it => "{it.learner}: {it.skill.title}" == request)
+    else panic("it isn't in their queue")
+}
+
+pub fn taking(row: Waiting) -> calls.ExportCall<()> {
+  Server.holds.take_request(row.learner_id, row.skill_id, row.asked_at)
+}
+
+pub fn hold(observer: TestClient, request: Str) { observer.send(taking(row_of(observer, request))) }
+
+fn answering(row: Waiting, verdict: Verdict = :pass) -> calls.ExportCall<()> {
+  Server.queue.record(calls.Seen.of(row), verdict, "Seen.")
+}
+
+pub fn answer(observer: TestClient, request: Str, verdict: Verdict) {
+  observer.send(answering(row_of(observer, request), verdict))
+}
+
+pub fn held_by(observer: TestClient) -> List<Text> {
+  observer.send(Server.queue.list()).filter_map(it => {
+    until = (try it.hold).until
+    "{it.learner}: {it.skill.title} until {until.hour}:{until.minute.zero_pad(2)}"
+  })
+}
+
+fn history_size(learner: TestClient) -> Int {
+  learner.send(Server.checklist.mine()).skills.sum(it => it.history.size)
+}
+
+fn Lab.spot_check_splices(self, learner: TestClient) {
+  seen = calls.Seen.of(spot_checks.outline_of(learner.send(Server.checklist.mine()).skills[1]))
+  @ida.send(Server.spot_checks.record(id_of(learner), seen, :pass, "Seen."))
+}
+
+test "1. a learner who is taken is out of everyone else's queue, even after a restart" {
+  play(() => {
+    Lab { ann, bo, ida, lea, .. } = Lab()
+    hold(ann, "Lea: Splices")
+    for _ in 0..2 {
+      expect queue_of(ann) == ["Lea: Splices", "Lea: Knots", "Kim: Knots"]
+      expect held_by(ann) == ["Lea: Splices until 9:30"]
+      expect queue_of(bo) == ["Kim: Knots"] and queue_of(ida) == ["Kim: Knots"]
+      sent = bo.post_call(Server.queue.list()).body
+      for secret in ["lea@", "Ann", id_of(ann)] { expect not sent.contains(secret) }
+      kill()
+      start([])
+    }
+
+    answer(ann, "Lea: Splices", :pass)
+    expect statuses(lea) == [:unstarted, :seen_once] and held_by(ann).is_empty()
+    expect queue_of(bo) == ["Lea: Knots", "Kim: Knots"]
+  })
+}
+
+fn refusal(reply: Reply) -> (Int, Text) { (reply.status(), reply.body) }
+
+test "2. of two who take one learner at once, the other is told that the request has gone" {
+  play(() => {
+    Lab { knots, ann, bo, cy, lea, kim, .. } = Lab()
+    (rivals, rows) = ([ann, bo], [row_of(ann, "Lea: Knots"), row_of(bo, "Lea: Splices")])
+    canceled = row_of(cy, "Kim: Knots")
+    kim.send(Server.requests.cancel(knots))
+    gone = refusal(cy.post_call(answering(canceled)))
+    ask(kim, knots)
+    expect refusal(cy.post_call(taking(canceled))) == gone
+
+    replies =
+      simulate(only: [], () => tasks.map_index(2, i => rivals[i].post_call(taking(rows[i]))))
+    expect replies.count(it => it.status() == 200) == 1
+    loser = replies.find_where(it => refusal(it) == gone) else panic("nobody was told that")
+    for row in rows { expect refusal(cy.post_call(answering(row))) == gone }
+    expect history_size(lea) == 0 and held_by(rivals[loser]).is_empty()
+    hold(rivals[loser], "Kim: Knots")
+  })
+}
+
+test "an observer who takes two learners at once gets one" {
+  play(() => {
+    Lab { ann, .. } = Lab()
+    rows = [row_of(ann, "Lea: Knots"), row_of(ann, "Kim: Knots")]
+    replies = simulate(only: [], () => tasks.map_index(2, i => ann.post_call(taking(rows[i]))))
+    expect replies.count(it => it.status() == 200) == 1 and held_by(ann).size == 1
+  })
+}
+
+test "a take races a verdict on that learner, or its observer's demotion" {
+  play(() => {
+    Lab { ann, bo, cy, ida, lea, .. } = Lab()
+    (ann_id, is_demoted) = (id_of(ann), each(false, true))
+    rival = if is_demoted {
+      ida.new_call(Server.people.set_role(ann_id, :learner))
+    } else {
+      bo.new_call(answering(row_of(bo, "Lea: Knots")))
+    }
+
+    racing = [ann.new_call(taking(row_of(ann, "Lea: Knots"))), rival]
+    replies = simulate(only: [], () => tasks.map_index(2, i => racing[i].send()))
+    expect replies.all(it => it.status() < 500)
+    if is_demoted {
+      expect queue_of(cy) == all_three
+    } else {
+      expect held_by(ann).size + history_size(lea) == 1
+    }
+  })
+}
+
+test "only a request that's in the caller's queue can be taken" {
+  play(() => {
+    Lab { knots, ann, bo, cy, kim, .. } = Lab()
+    expect kim.send(taking(row_of(bo, "Lea: Knots"))) fails e and e.kind is :forbidden
+    ask(ann, knots)
+    expect ann.send(taking(row_of(bo, "Ann: Knots"))) fails e and e.kind is :forbidden
+    answer(cy, "Kim: Knots", :pass)
+    ask(kim, knots)
+    expect cy.send(taking(row_of(bo, "Kim: Knots"))) fails e and e.kind is :not_found
+    expect queue_of(bo).size == 4
+  })
+}
+
+test "taking a request again doesn't move its end, and nor does a verdict on another" {
+  play(() => {
+    Lab { ann, .. } = Lab()
+    hold(ann, "Lea: Knots")
+    wait(10m)
+    hold(ann, "Lea: Knots")
+    for other in ["Lea: Splices", "Kim: Knots"] { answer(ann, other, :pass) }
+    expect held_by(ann) == ["Lea: Knots until 9:30"]
+  })
+}
+
+test "a hold lapses after 30 minutes, and setting the clock back doesn't revive it" {
+  play(() => {
+    Lab { ann, bo, .. } = Lab()
+    hold(ann, "Lea: Splices")
+    wait(30m - 1s)
+    expect queue_of(bo) == ["Kim: Knots"]
+    wait(1s)
+    expect queue_of(bo) == all_three and queue_of(ann) == all_three
+    wait(1s)
+    move_clock(-10m)
+    expect queue_of(bo) == all_three and held_by(ann).is_empty()
+  })
+}
+
+test "a hold stops counting at its very end, even if its row is still saved" {
+  (taken_at, learner) = (Moment.epoch(), "lea")
+  var db = State {}
+  db.skills.insert("knots", state.Skill { details: inputs.SkillDetails { title: "Knots" } })
+  db.requests.insert((learner, "knots"), state.Request { asked_at: taken_at, message: "" })
+  ends_at = taken_at + 30m
+  db.holds.insert(learner, Hold { id: "1", skill_id: "knots", observer_id: "ann", ends_at })
+  expect db.hold_on(learner, ends_at - 1ms) is not none and db.hold_on(learner, ends_at) is none
+}
+
+test "nobody else spot checks a learner who is held, but their holder may" {
+  play(() => {
+    lab = Lab()
+    is_own = each(false, true)
+    hold(if is_own { lab.ida } else { lab.ann }, "Lea: Knots")
+    if is_own {
+      lab.spot_check_splices(lab.lea)
+      expect held_by(lab.ida) == ["Lea: Knots until 9:30"] and requested(lab.lea) == ["Knots"]
+    } else {
+      expect lab.spot_check_splices(lab.lea) fails e and e.message.starts_with("Ann is watching")
+      expect history_size(lab.lea) == 0
+    }
+  })
+}
+
+test "6. a new gap or role ends a hold, and undoing that doesn't bring it back" {
+  play(() => {
+    Lab { knots, ann, bo, cy, lea, .. } = Lab()
+    hold(ann, "Lea: Knots")
+    answer(ann, "Lea: Knots", :pass)
+    ask(lea, knots)
+    hold(bo, "Lea: Knots")
+    set_gap(knots, 7)
+    for observer in [bo, cy] { expect queue_of(observer) == ["Lea: Splices", "Kim: Knots"] }
+    expect held_by(bo).is_empty()
+
+    set_gap(knots, 0)
+    reordered: List<Text> = ["Lea: Splices", "Kim: Knots", "Lea: Knots"]
+    expect queue_of(bo) == reordered and queue_of(cy) == reordered and held_by(bo).is_empty()
+    hold(cy, "Lea: Knots")
+    for role in [Role.learner, :assistant] { change_role(id_of(cy), role) }
+    expect held_by(cy).is_empty() and queue_of(bo) == reordered
+  })
+}
+
+test "7. a request that's put back or asked for again is untaken" {
+  play(() => {
+    lab = Lab()
+    Lab { splices, ann, bo, cy, lea, .. } = lab
+    hold(ann, "Lea: Knots")
+    answer(ann, "Lea: Knots", :miss)
+    hold(bo, "Lea: Splices")
+    wait(5m)
+    withdraw_newest(ann)
+    expect queue_of(bo) == ["Lea: Splices", "Lea: Knots", "Kim: Knots"]
+    expect held_by(bo) == ["Lea: Splices until 9:30"]
+    expect queue_of(ann) == ["Kim: Knots"] and queue_of(cy) == ["Kim: Knots"]
+
+    lea.send(Server.requests.cancel(splices))
+    ask(lea, splices)
+    expect held_by(bo).is_empty()
+    for observer in lab.observers() {
+      expect queue_of(observer) == ["Lea: Knots", "Kim: Knots", "Lea: Splices"]
+    }
+  })
+}
+
+test "disabling its holder or its learner ends a hold, and so does retiring its skill" {
+  play(() => {
+    Lab { knots, ann, ida, lea, .. } = Lab()
+    (ann_id, lea_id, cause) = (id_of(ann), id_of(lea), each("ann", "lea", "knots"))
+    hold(ann, "Lea: Knots")
+    for is_done in [true, false] {
+      ida.send(match cause {
+        "ann" => Server.people.set_disabled(ann_id, is_done)
+        "lea" => Server.people.set_disabled(lea_id, is_done)
+        else => Server.skills.set_retired(knots, is_done)
+      })
+    }
+
+    if cause != "ann" { ask(signed_in("Lea"), knots) }
+    expect held_by(signed_in("Ann")).is_empty() and queue_of(ida).has("Lea: Knots")
+  })
+}
+
+test "a hold outlasts a change between assistant and instructor" {
+  play(() => {
+    Lab { ann, .. } = Lab()
+    hold(ann, "Lea: Knots")
+    for role in [Role.instructor, :assistant] { change_role(id_of(ann), role) }
+    expect held_by(ann) == ["Lea: Knots until 9:30"]
+  })
+}
+
+test "a withdrawal ends a hold that its holder could then no longer advance" {
+  play(() => {
+    Lab { knots, ann, bo, cy, lea, .. } = Lab()
+    answer(ann, "Lea: Knots", :pass)
+    watch(bo, lea, knots, :miss)
+    ask(lea, knots)
+    hold(ann, "Lea: Knots")
+    withdraw_newest(bo)
+    expect held_by(ann).is_empty() and queue_of(cy).has("Lea: Knots")
+    withdraw_newest(ann)
+    expect held_by(ann).is_empty() and queue_of(ann).has("Lea: Knots")
+  })
+}
+
+test "a new time zone moves a hold's end time, or ends it if its gap is no longer over" {
+  play(() => {
+    Lab { knots, ann, bo, cy, lea, .. } = Lab()
+    set_gap(knots, 1)
+    answer(ann, "Lea: Knots", :pass)
+    ask(lea, knots)
+    wait(15h + 5m)  // It's just past midnight in UTC, but the same day as the pass in New York.
+    hold(bo, "Lea: Knots")
+    hold(cy, "Kim: Knots")
+    set_zone("America/New_York")
+    expect held_by(bo).is_empty() and held_by(cy) == ["Kim: Knots until 19:35"]
+    set_zone("UTC")
+    expect held_by(bo).is_empty() and queue_of(bo) == ["Lea: Splices", "Lea: Knots"]
+  })
+}
+
+test "a hold doesn't count if the clock is set back to before its gap was over" {
+  play(() => {
+    Lab { knots, ann, bo, cy, lea, .. } = Lab()
+    set_gap(knots, 1)
+    answer(ann, "Lea: Knots", :pass)
+    ask(lea, knots)
+    wait(15h + 5m)
+    hold(bo, "Lea: Knots")
+    move_clock(-10m)
+    expect queue_of(cy) == ["Lea: Splices", "Kim: Knots"]
+    hold(bo, "Kim: Knots")
+  })
+}

@@ -186,7 +186,15 @@ pub fn request_to_answer(
 }
 
 pub fn is_holding(db: State, user: User, now: Moment) -> Bool {
-  db.holds.all().keys().any(learner_id => db.hold_on(learner_id, now)?.observer_id == user.id)
+  db.find_hold(now, hold => hold.observer_id == user.id) is not none
+}
+
+// Returns this user's hold, with its learner's id. The refusal is the same whether it has ended or
+// is someone else's.
+pub fn own_hold(db: State, user: User, id: Str, now: Moment) -> (Text, Hold) {
+  check_may_observe(user)
+  db.find_hold(now, hold => hold.id == id and hold.observer_id == user.id)
+    else fail calls.not_found("You no longer hold that request.")
 }
 
 pub data OwnEntry { learner_id: Text, entry: Entry }

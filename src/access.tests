@@ -3,6 +3,7 @@ import server/access_test { Customer }
 import server/scenarios { Reply, TestClient, anonymous, wait }
 import server/two_worlds
 import ./account { joined, signed_in }
+import ./holds { taking }
 import ./main { play }
 import ./people { change_role, invited, invited_at }
 import ./queue { assistant, first_waiting, watch }
@@ -146,7 +147,7 @@ test "an assistant can't tell that there's a request which they couldn't advance
 const not_for_assistants = """
   /_calls/* except /_calls/account/* /_calls/reset/* /_calls/session /_calls/sign_out
   /_calls/checklist/* /_calls/queue/* /_calls/recorded/* /_calls/requests/*
-  /_calls/holds/take_request
+  /_calls/holds/take_request /_calls/holds/keep /_calls/holds/hand_back
   """
 
 // This is called for each of two users, on one server. If the test can't make an export work, it
@@ -167,6 +168,7 @@ fn set_up_users(name: Str) -> Customer {
   waiting = aide.send(Server.queue.list()).last() else panic("they've just asked")
   leaver.send(Server.queue.record(Seen.of(waiting), :miss, "{name} let it slip."))
   withdraw_newest(leaver)
+  aide.send(taking(waiting))
   Customer {
     people: [former, copy user],
     staff: [copy instructor, copy aide],  // They may see every user's data.

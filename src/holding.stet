@@ -35,27 +35,43 @@ pub spec fn State.differs_only_in_holds(self, before: State) -> Bool {
   identical(self, State { ..before, holds: @holds })
 }
 
+fn State.supports(self, learner_id: Str, hold: Hold, now: Moment) -> Bool {
+  claim result == hold.stands(self, learner_id, now)
+
+  if now >= hold.ends_at or not @requests.has((learner_id, hold.skill_id)) { return false }
+  skill = @skills.get(hold.skill_id) else return false
+  history = @history(private_rows.read_as(learner_id), hold.skill_id)
+  signoff.could_advance(history, skill.details.gap_days, hold.observer_id, @today(now))
+}
+
 // A saved row isn't enough, since the clock may have moved since the last change.
 pub fn State.hold_on(self, learner_id: Str, now: Moment) -> Hold? {
   claim identical(result, @standing_hold(learner_id, now))
 
   hold = try @holds.get(learner_id)
-  if now >= hold.ends_at or not @requests.has((learner_id, hold.skill_id)) { return none }
-  gap_days = (try @skills.get(hold.skill_id)).details.gap_days
-  history = @history(private_rows.read_as(learner_id), hold.skill_id)
-  if signoff.could_advance(history, gap_days, hold.observer_id, @today(now)) { hold } else { none }
+  if @supports(learner_id, hold, now) { hold } else { none }
 }
 
-fn is_active_observer(accounts: Members, id: Str) -> Bool {
-  accounts.get(id) is some(member) and member.role >= Role.assistant.rank() and not member.disabled
+// Returns a hold that stands, with its learner's id.
+pub fn State.find_hold(self, now: Moment, is_wanted: fn(Hold) -> Bool) -> (Text, Hold)? {
+  learner_id =
+    try @holds.all().keys().first_where(id => @hold_on(id, now) is some(hold) and is_wanted(hold))
+  (learner_id, try @holds.get(learner_id))
 }
 
-fn State.may_stay_held(self, accounts: Members, learner_id: Str, now: Moment) -> Bool {
-  @hold_on(learner_id, now) is some(hold) and is_active_observer(accounts, hold.observer_id)
+fn State.may_hold(self, accounts: Members, learner_id: Str, hold: Hold, now: Moment) -> Bool {
+  holder = accounts.get(hold.observer_id) else return false
+  holder.role >= Role.assistant.rank() and not holder.disabled and @supports(learner_id, hold, now)
 }
 
-// There's at most one for each observer, so this is cheap enough for every change.
+// Returns their learners' ids. There's at most one hold for each observer, so this is cheap enough
+// for every change.
+fn State.ended_holds(self, accounts: Members, now: Moment) -> List<Text> {
+  @holds.all()
+    .keys()
+    .filter(id => @holds.get(id) is some(hold) and not @may_hold(accounts, id, hold, now))
+}
+
 fn State.remove_ended_holds(edit self, accounts: Members, now: Moment) {
-  ended = @holds.all().keys().filter(id => not @may_stay_held(accounts, id, now))
-  for learner_id in ended { @holds.remove(learner_id) }
+  for learner_id in @ended_holds(accounts, now) { @holds.remove(learner_id) }
 }

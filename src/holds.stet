@@ -1,6 +1,6 @@
 // Taking a request, so that nobody else sets off to watch that learner.
 import calls
-import server/backend { Tx, User }
+import server/backend { Staff, Tx, User }
 import ./access
 import ./state { Hold, State }
 
@@ -26,6 +26,28 @@ export mutation take_request(
 
   ends_at = tx.now + state.hold_time
   db.holds.put(learner_id, Hold { id: tx.new_id(), skill_id, observer_id: user.id, ends_at })
+}
+
+export mutation keep(user: User, edit db: State, edit tx: Tx, id: Text) {
+  claim db.differs_only_in_holds(old db)
+
+  (learner_id, hold) = access.own_hold(db, user, id, tx.now)
+  db.holds.put(learner_id, Hold { ..hold, ends_at: tx.now + state.hold_time })
+}
+
+export mutation hand_back(user: User, edit db: State, edit tx: Tx, id: Text) {
+  claim db.differs_only_in_holds(old db)
+
+  (learner_id, _) = access.own_hold(db, user, id, tx.now)
+  db.holds.remove(learner_id)
+}
+
+export mutation free(_: Staff, edit db: State, edit tx: Tx, id: Text) {
+  claim db.differs_only_in_holds(old db)
+
+  (learner_id, _) = db.find_hold(tx.now, hold => hold.id == id)
+    else fail calls.not_found("That hold has already ended.")
+  db.holds.remove(learner_id)
 }
 
 // A hold stops counting on time without this. But its row would count again if the clock were then

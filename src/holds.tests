@@ -73,6 +73,10 @@ pub fn taking(row: Waiting) -> calls.ExportCall<()> {
 
 pub fn hold(observer: TestClient, request: Str) { observer.send(taking(row_of(observer, request))) }
 
+fn hold_id(observer: TestClient) -> Text {
+  observer.send(Server.queue.list())[0].hold?.id else panic("they hold nothing")
+}
+
 fn answering(row: Waiting, verdict: Verdict = :pass) -> calls.ExportCall<()> {
   Server.queue.record(calls.Seen.of(row), verdict, "Seen.")
 }
@@ -136,6 +140,79 @@ test "2. of two who take one learner at once, the other is told that the request
     for row in rows { expect refusal(cy.post_call(answering(row))) == gone }
     expect history_size(lea) == 0 and held_by(rivals[loser]).is_empty()
     hold(rivals[loser], "Kim: Knots")
+  })
+}
+
+test "3. a hold that's kept lapses 30 minutes later, and a verdict can still follow" {
+  play(() => {
+    Lab { ann, bo, lea, .. } = Lab()
+    hold(ann, "Lea: Knots")
+    (id, passing) = (hold_id(ann), answering(row_of(ann, "Lea: Knots")))
+    wait(20m)
+    ann.send(Server.holds.keep(id))
+    expect held_by(ann) == ["Lea: Knots until 9:50"]
+    wait(30m - 1s)
+    expect queue_of(bo) == ["Kim: Knots"]
+    wait(1s)
+    expect queue_of(bo) == all_three
+    expect ann.send(Server.holds.keep(id)) fails e and e.kind is :not_found
+
+    wait(2m)
+    is_taken = each(false, true)
+    if is_taken { hold(bo, "Lea: Splices") }
+    wait(3m)
+    expect ann.post_call(passing).status() == if is_taken { 404 } else { 200 }
+    expect statuses(lea)[0] == if is_taken { :unstarted } else { :seen_once }
+  })
+}
+
+fn changes_to(id: Str) -> List<calls.ExportCall<()>> {
+  [Server.holds.hand_back(id), Server.holds.free(id), Server.holds.keep(id)]
+}
+
+test "4. an observer holds one request, which only they can keep or hand back" {
+  play(() => {
+    lab = Lab()
+    Lab { ann, bo, ida, lea, kim, .. } = lab
+    hold(ann, "Lea: Knots")
+    expect hold(ann, each("Kim: Knots", "Lea: Splices")) fails e
+      and e.message.starts_with("You already hold a request.")
+    id = hold_id(ann)
+    wait(5m)
+    for other in [bo, lea, kim] {
+      for change in changes_to(id) { expect 403 <= other.post_call(change).status() <= 404 }
+    }
+
+    expect ida.send(Server.holds.keep(id)) fails e and e.kind is :not_found
+    expect held_by(ann) == ["Lea: Knots until 9:30"]
+    ann.send(Server.holds.hand_back(id))
+    for observer in lab.observers() { expect queue_of(observer) == all_three }
+    expect history_size(lea) == 0
+    hold(ann, "Kim: Knots")
+  })
+}
+
+test "a late press doesn't keep or end a newer hold on the same request" {
+  play(() => {
+    Lab { ida, .. } = Lab()
+    hold(ida, "Lea: Knots")
+    earlier = hold_id(ida)
+    ida.send(Server.holds.hand_back(earlier))
+    hold(ida, "Lea: Knots")
+    wait(5m)
+    for change in changes_to(earlier) { expect ida.send(change) fails e and e.kind is :not_found }
+    expect held_by(ida) == ["Lea: Knots until 9:30"]
+  })
+}
+
+test "a hold that's freed just as it's kept stays ended" {
+  play(() => {
+    Lab { ann, bo, ida, .. } = Lab()
+    hold(ann, "Lea: Knots")
+    id = hold_id(ann)
+    racing = [ann.new_call(Server.holds.keep(id)), ida.new_call(Server.holds.free(id))]
+    replies = simulate(only: [], () => tasks.map_index(2, i => racing[i].send()))
+    expect replies[1].status() == 200 and queue_of(bo) == all_three
   })
 }
 
@@ -217,18 +294,26 @@ test "a hold stops counting at its very end, even if its row is still saved" {
   expect db.hold_on(learner, ends_at - 1ms) is not none and db.hold_on(learner, ends_at) is none
 }
 
-test "nobody else spot checks a learner who is held, but their holder may" {
+test "5. nobody else spot checks a learner who is held, until an instructor frees them" {
   play(() => {
     lab = Lab()
-    is_own = each(false, true)
-    hold(if is_own { lab.ida } else { lab.ann }, "Lea: Knots")
-    if is_own {
-      lab.spot_check_splices(lab.lea)
-      expect held_by(lab.ida) == ["Lea: Knots until 9:30"] and requested(lab.lea) == ["Knots"]
-    } else {
-      expect lab.spot_check_splices(lab.lea) fails e and e.message.starts_with("Ann is watching")
-      expect history_size(lab.lea) == 0
-    }
+    Lab { ann, bo, ida, lea, kim, .. } = lab
+    hold(ann, "Lea: Knots")
+    expect lab.spot_check_splices(lea) fails e and e.message.starts_with("Ann is watching")
+    expect history_size(lea) == 0
+    lab.spot_check_splices(kim)
+    ida.send(Server.holds.free(hold_id(ann)))
+    lab.spot_check_splices(lea)
+    expect requested(lea) == ["Knots"] and queue_of(bo) == ["Lea: Knots", "Kim: Knots"]
+  })
+}
+
+test "an instructor may spot check the learner whom they hold" {
+  play(() => {
+    lab = Lab()
+    hold(lab.ida, "Lea: Knots")
+    lab.spot_check_splices(lab.lea)
+    expect held_by(lab.ida) == ["Lea: Knots until 9:30"] and requested(lab.lea) == ["Knots"]
   })
 }
 

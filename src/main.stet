@@ -26,7 +26,7 @@ claim never uses private_rows.read_as except [
   access.is_confirmed,
   access.answerable,
   access.own_entry,
-  state.State.hold_on,
+  state.State.supports,
   state.State.rules,
   state.State.invariants,
 ]

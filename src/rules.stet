@@ -45,12 +45,6 @@ pub State is saved_state.Stored {
     )
     proved require kept_every_skill
 
-    // A proof isn't told that a change starts with no new roles, so main.stet proves this one.
-    tx.guard_rule(
-      "only an instructor changes anyone's role",
-      is_instructor or tx.members.new_roles().is_empty(),
-    )
-
     kept_requests = tx.keeps_rule(
       "a request is the learner's own, or theirs put back",
       requests.all_changes(before.requests, (key, _, request) => {
@@ -149,9 +143,43 @@ pub State is saved_state.Stored {
 
     kept_holds = tx.keeps_rule(
       "a hold is on a waiting request that its holder, who is an observer, could advance now",
-      holds.all().keys().all(id => after.may_stay_held(tx.members, id, tx.now)),
+      after.ended_holds(tx.members, tx.now).is_empty(),
     )
     proved require kept_holds
+
+    kept_taking = tx.keeps_rule(
+      "a hold is the caller's own, for 30 minutes, and is taken from nobody",
+      holds.all_changes(before.holds, (learner_id, _, stored) => {
+        hold = stored else return true
+        if before.hold_on(learner_id, tx.now) is some(was)
+            and hold != Hold { ..was, ends_at: hold.ends_at } {
+          return false
+        }
+
+        hold.observer_id == tx.user_id and learner_id != tx.user_id and hold.ends_at == tx.now + 30m
+      }),
+    )
+    proved require kept_taking
+
+    kept_one_each = tx.keeps_rule(
+      "an observer holds at most one request",
+      holds.all_changes(before.holds, (learner_id, _, stored) => {
+        hold = stored else return true
+        before.hold_on(learner_id, tx.now) is not none or holds.all().keys().all(other => {
+          other == learner_id or holds.get(other)?.observer_id != hold.observer_id
+        })
+      }),
+    )
+    proved require kept_one_each
+
+    kept_holding = tx.keeps_rule(
+      "only its holder or an instructor ends a hold that could go on",
+      is_instructor or holds.all_changes(before.holds, (learner_id, earlier, stored) => {
+        (some(was), none) = (earlier, stored) else return true
+        was.observer_id == tx.user_id or not after.may_hold(tx.members, learner_id, was, tx.now)
+      }),
+    )
+    proved require kept_holding
 
     // What's "recorded after" a pass goes by id. A proof isn't told that a new id sorts last.
     tx.guard_rule(
@@ -160,6 +188,12 @@ pub State is saved_state.Stored {
         (none, some(added)) = (earlier, stored) else return true
         after.latest_entry_id((added.owner, opened(added).skill_id)) == id
       }),
+    )
+
+    // A proof isn't told that a change starts with no new roles, so main.stet proves this one.
+    tx.guard_rule(
+      "only an instructor changes anyone's role",
+      is_instructor or tx.members.new_roles().is_empty(),
     )
 
     // `invariants` guards this. Only the tests that break a rule on purpose skip the proof.

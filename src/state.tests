@@ -224,6 +224,100 @@ test "a withdrawn observation can't be restored" {
     == "an observation only changes when its observer withdraws it, or a new zone redates it"
 }
 
+// ## Holds
+
+// Accounts get ids of their own, so these tests name people by them.
+data Bench { db: State, tx: saved_state.Tx, ann: Text, bo: Text }
+
+// Ann and Bo are assistants, and Ann holds Lea's request. Max and Bo are waiting too.
+fn bench(caller: Str) -> Bench {
+  var setup = saved_state.fake_tx("ines", now, Role.instructor.rank())
+  ids = ["ann", "bo"].map(name => {
+    id = members.add_account(edit setup, name, members.no_password(), database).id
+    members.set_role(edit setup, id, Role.assistant.rank(), members.allowed_by_app(), database)
+    id
+  })
+
+  (ann, bo) = (ids[0], ids[1])
+  var db = sample_state()
+  for id in ["max", bo] { db.requests.insert((id, "knots"), asking("")) }
+  db.holds.insert("lea", hold_by(ann, 10m))
+  user_id = if caller == "ann" { ann } else if caller == "bo" { bo } else { Text(caller) }
+  var tx = saved_state.fake_tx(user_id, now, role_of(caller).rank())
+  tx.members = setup.members
+  Bench { db, tx, ann, bo }
+}
+
+fn hold_by(observer_id: Str, lasting: Duration = 30m) -> Hold {
+  Hold { id: "1", skill_id: "knots", observer_id, ends_at: now + lasting }
+}
+
+fn broken_at_bench(caller: Str, make_edit: fn(edit Bench)) -> Text {
+  before = bench(caller)
+  var after = copy before
+  make_edit(edit after)
+  saved_state.run_rules(before.db, after.db, edit after.tx)
+  broken = if after.tx.broken_rule is some(rule) { "{rule.text()}" } else { "" }
+
+  // A fake change is blamed for the roles that set it up, but only after the other rules pass.
+  if broken == "only an instructor changes anyone's role" { "" } else { broken }
+}
+
+test "while someone holds a learner's request, nobody else observes that learner" {
+  rule = "while someone holds a learner's request, nobody else observes that learner"
+  caller = each("ann", "bo", "ines")
+  broken = broken_at_bench(caller, it => {
+    it.db.entries.put("2", Private("lea", Entry { ..pass_by(it.tx.user_id), answered: asking("") }))
+    it.db.requests.remove(("lea", "knots"))
+    it.db.holds.remove("lea")
+  })
+
+  expect broken == if caller == "ann" { "" } else { rule }
+}
+
+// Returns whose holds the edit has ended. Those are removed before the rules run, so none breaks.
+fn ended_by(make_edit: fn(edit Bench)) -> List<Text> {
+  expect broken_at_bench("ines", make_edit) == ""
+  var after = bench("ines")
+  make_edit(edit after)
+  after.db.ended_holds(after.tx.members, now)
+}
+
+test "a hold is on a waiting request that its holder, who is an observer, could advance now" {
+  expect ended_by(_ => {}).is_empty()
+  expect ended_by(it => it.db.requests.remove(("lea", "knots"))) == ["lea"]
+  expect ended_by(it => set_knots(edit it.db, gap_days: 8)) == ["lea"]
+  expect ended_by(it => it.db.holds.put("max", hold_by("lea"))) == ["max"]
+  expect ended_by(it => it.db.holds.put("lea", hold_by(it.ann, 0s))) == ["lea"]
+  demoted = ended_by(it => {
+    members.set_role(edit it.tx, it.ann, Role.learner.rank(), members.allowed_by_app(), database)
+  })
+
+  disabled = ended_by(it => members.disable(edit it.tx, it.ann, members.allowed_by_app(), database))
+  expect demoted == ["lea"] and disabled == ["lea"]
+}
+
+test "a hold is the caller's own, for 30 minutes, and is taken from nobody" {
+  rule = "a hold is the caller's own, for 30 minutes, and is taken from nobody"
+  expect broken_at_bench("bo", it => it.db.holds.put("max", hold_by(it.bo))) == ""
+  expect broken_at_bench("ann", it => it.db.holds.put("lea", hold_by(it.ann))) == ""
+  expect broken_at_bench("ines", it => it.db.holds.put("max", hold_by(it.bo))) == rule
+  expect broken_at_bench("bo", it => it.db.holds.put("max", hold_by(it.bo, 31m))) == rule
+  expect broken_at_bench("bo", it => it.db.holds.put("lea", hold_by(it.bo))) == rule
+  expect broken_at_bench("bo", it => it.db.holds.put(it.bo, hold_by(it.bo))) == rule
+}
+
+test "an observer holds at most one request" {
+  expect broken_at_bench("ann", it => it.db.holds.put("max", hold_by(it.ann)))
+    == "an observer holds at most one request"
+}
+
+test "only its holder or an instructor ends a hold that could go on" {
+  expect broken_at_bench(each("ann", "ines"), it => it.db.holds.remove("lea")) == ""
+  expect broken_at_bench(each("bo", "lea", ""), it => it.db.holds.remove("lea"))
+    == "only its holder or an instructor ends a hold that could go on"
+}
+
 // ## No request waits on a retired or confirmed skill
 
 fn add_second_pass(edit db: State) {

@@ -18,6 +18,7 @@ pub data Progress {
   second_pass: Remark?,
   second_showing_from: Date?,
   is_requested: Bool,
+  watcher: Text?,         // the name of whoever holds that request
   history: List<Remark>,  // newest first
 }
 
@@ -33,7 +34,11 @@ spec fn tells_of(remark: Remark?, db: State, observation: Observation?) -> Bool 
     and shown.is_withdrawn == seen.is_withdrawn
 }
 
-pub spec fn Progress.is_true_of(self, db: State, learner_id: Str) -> Bool {
+pub spec fn watcher_of(db: State, learner_id: Str, skill_id: Str, now: Moment) -> Text? {
+  db.names.row((try db.hold_of_request(learner_id, skill_id, now)).observer_id) else ""
+}
+
+pub spec fn Progress.is_true_of(self, db: State, learner_id: Str, now: Moment) -> Bool {
   history = db.observations_of(learner_id, @skill_id)
   has_right_stamps = match signoff.confirming_passes(history, @skill.gap_days) {
     some((earlier, later)) =>
@@ -45,24 +50,25 @@ pub spec fn Progress.is_true_of(self, db: State, learner_id: Str) -> Bool {
     and @status == signoff.status_of(history, @skill.gap_days)
     and @second_showing_from == signoff.second_showing_from(history, @skill.gap_days)
     and @is_requested == db.requests.has((learner_id, @skill_id))
+    and @watcher == watcher_of(db, learner_id, @skill_id, now)
     and @history.size == history.size
     and every at, shown in @history { tells_of(shown, db, history[history.size - 1 - at]) }
 }
 
 // It has every skill that isn't retired and no other, each as the learner's observations leave it.
-pub spec fn Checklist.is_true_of(self, db: State, learner_id: Str) -> Bool {
+pub spec fn Checklist.is_true_of(self, db: State, learner_id: Str, now: Moment) -> Bool {
   listed = db.ordered_skills()
   @learner == (db.names.row(learner_id) else "")
     and @skills.size == listed.size
     and every at, shown in @skills {
       shown.skill_id == listed[at].0
         and shown.skill == listed[at].1.details
-        and shown.is_true_of(db, learner_id)
+        and shown.is_true_of(db, learner_id, now)
     }
 }
 
 export query mine(user: User, now: Now, db: State) -> Checklist {
-  claim succeeds and result.is_true_of(db, user.id)
+  claim succeeds and result.is_true_of(db, user.id, now)
   claim if succeeds {
     result.course == db.course.name and result.today == db.today(now)
   }
@@ -71,25 +77,32 @@ export query mine(user: User, now: Now, db: State) -> Checklist {
 }
 
 pub fn checklist_for(db: State, reader: Reader, now: Moment) -> Checklist {
-  claim result.is_true_of(db, reader.owner)
+  claim result.is_true_of(db, reader.owner, now)
   claim result.course == db.course.name and result.today == db.today(now)
 
   Checklist {
     learner: db.name_of(reader.owner),
     course: db.course.name,
     today: db.today(now),
-    skills: db.ordered_skills().map(((id, skill)) => progress(db, reader, id, skill.details)),
+    skills: db.ordered_skills().map(((id, skill)) => progress(db, reader, id, skill.details, now)),
   }
 }
 
-pub fn progress(db: State, reader: Reader, skill_id: Str, skill: SkillDetails) -> Progress {
+pub fn progress(
+  db: State,
+  reader: Reader,
+  skill_id: Str,
+  skill: SkillDetails,
+  now: Moment,
+) -> Progress {
   claim result.skill_id == skill_id
     and result.skill == skill
-    and result.is_true_of(db, reader.owner)
+    and result.is_true_of(db, reader.owner, now)
 
   history = db.history(reader, skill_id)
   confirming = signoff.confirming_passes(history, skill.gap_days)
   first = if confirming is some((earlier, _)) { some(earlier) } else { signoff.first_pass(history) }
+  hold = db.hold_on(reader.owner, now)
   Progress {
     skill_id,
     skill,
@@ -98,6 +111,11 @@ pub fn progress(db: State, reader: Reader, skill_id: Str, skill: SkillDetails) -
     second_pass: confirming.map(((_, later)) => remark(db, later)),
     second_showing_from: signoff.second_showing_from(history, skill.gap_days),
     is_requested: db.requests.has((reader.owner, skill_id)),
+    watcher: if hold?.skill_id == skill_id {
+      hold.map(it => db.name_of(it.observer_id))
+    } else {
+      none
+    },
     history: history.reversed().map(seen => remark(db, seen)),
   }
 }

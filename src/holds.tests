@@ -1,6 +1,7 @@
 // Taking a request. A test whose title begins with a number is that case of the ticket for holds.
 import tasks
-import server/scenarios { Reply, TestClient, kill, move_clock, start, wait }
+import test_tabs { BrowserTab, css }
+import server/scenarios { Reply, TestClient, becomes_true, kill, move_clock, start, wait }
 import ../share/inputs { Verdict }
 import ./account { signed_in }
 import ./checklist
@@ -427,5 +428,65 @@ test "a hold doesn't count if the clock is set back to before its gap was over" 
     move_clock(-10m)
     expect queue_of(cy) == ["Lea: Splices", "Kim: Knots"]
     hold(bo, "Kim: Knots")
+  })
+}
+
+// ## Who is told
+
+fn card_statuses(tab: BrowserTab) -> List<Text> { tab.texts(css(".skill .status")) }
+
+fn watchers(tab: BrowserTab) -> List<Text> {
+  tab.texts(css(".backlog tbody tr > :nth-child(4)")).map(it => it.replace("\u{202f}", " "))
+}
+
+test "1. a learner and an instructor are told who is watching, even after a restart"
+    with test_tabs {
+  play(() => {
+    Lab { ann, ida, lea, kim, .. } = Lab()
+    hold(ann, "Lea: Splices")
+    (card, office) = (lea.open_tab("/checklist"), ida.open_tab("/class"))
+    for _ in 0..2 {
+      expect card_statuses(card) == ["In the queue", "Ann is watching"]
+      expect not lea.post_call(Server.checklist.mine()).body.has('@')
+      expect not kim.post_call(Server.checklist.mine()).contains("Ann")
+      expect watchers(office) == [
+        "Waiting for Ann to finish",
+        "Ann is watching, until 9:30 AM Free",
+        "Instructor, Ann, Bo, Cy, or Ida",
+      ]
+
+      kill()
+      start([])
+      for tab in [card, office] { tab.reload() }
+    }
+  })
+}
+
+test "5. a freed, canceled or lapsed hold leaves the open screens by itself" with test_tabs {
+  play(() => {
+    Lab { ann, ida, lea, .. } = Lab()
+    set_zone("Asia/Kolkata")
+    hold(ann, "Lea: Knots")
+    (card, office) = (lea.open_tab("/checklist"), ida.open_tab("/class"))
+    expect watchers(office)[0] == "Ann is watching, until 3:00 PM Free"
+    match each("free", "cancel", "lapse") {
+      "free" => office.click("Free Lea: Knots")
+      "cancel" => card.click("Cancel the request for Knots")
+      else => wait(30m)
+    }
+
+    expect becomes_true(3s, () => [card, office].all(it => not it.screen().contains("is watching")))
+    expect not office.screen().contains("to finish") and held_by(ann).is_empty()
+  })
+}
+
+test "a held learner's other request still says when its gap ends" with test_tabs {
+  play(() => {
+    Lab { splices, ann, ida, lea, .. } = Lab()
+    answer(ann, "Lea: Splices", :pass)
+    ask(lea, splices)
+    hold(ann, "Lea: Knots")
+    expect watchers(ida.open_tab("/class"))[2]
+      == "Waiting for Ann to finish, and not before Mar 8, 2027"
   })
 }

@@ -1,7 +1,7 @@
 // What an instructor sees of the whole class.
 import calls
 import fields
-import time { Date }
+import time { Date, TimeOfDay }
 import server/backend { Now, Staff, User }
 import server/members { Member, Members }
 import ../share/status { Status }
@@ -66,7 +66,7 @@ fn overview_of(db: State, user: User, learners: [Member]) -> Overview {
 }
 
 export query checklist_of(staff: Staff, now: Now, db: State, learner_id: Text) -> Checklist {
-  claim if succeeds { result.is_true_of(db, learner_id) }
+  claim if succeeds { result.is_true_of(db, learner_id, now) }
 
   if not db.names.has(learner_id) { fail calls.not_found("There's no such person.") }
   checklist.checklist_for(db, access.reader(User.of_staff(staff), learner_id), now)
@@ -103,6 +103,10 @@ fn learner_row(db: State, user: User, member: Member) -> LearnerRow {
 
 // ## The backlog
 
+// Someone's hold on a request's learner, which may be for another of their requests. `until` is in
+// the course's time zone.
+pub data LearnerHold { id: Text, holder: Text, until: TimeOfDay, is_this_request: Bool }
+
 // `observers` are the names of those who have it in their queue. `not_before` is the day that its
 // gap ends, if that's still to come.
 pub data OpenRequest {
@@ -113,6 +117,7 @@ pub data OpenRequest {
   asked_at: Moment,
   observers: List<Text>,
   not_before: Date?,
+  hold: LearnerHold?,
 }
 
 pub OpenRequest is fields.Fields
@@ -137,6 +142,15 @@ spec fn OpenRequest.is_true_of(
         .filter(it => access.is_in_queue(db, it.id, it.role, learner_id, skill_id, now))
         .map(it => db.name_of(it.id))
     and @not_before == if opens is some(day) and today < day { opens } else { none }
+    and match db.standing_hold(learner_id, now) {
+      some(hold) => @hold == LearnerHold {
+        id: hold.id,
+        holder: db.names.row(hold.observer_id) else "",
+        until: db.course.time_of(hold.ends_at),
+        is_this_request: hold.skill_id == skill_id,
+      }
+      none => @hold is none
+    }
 }
 
 export query backlog(staff: Staff, now: Now) -> List<OpenRequest> {
@@ -196,5 +210,11 @@ fn open_request(
       )
       .map(it => db.name_of(it.id)),
     not_before: if opens is some(day) and day > today { day } else { none },
+    hold: hold.map(it => LearnerHold {
+      id: it.id,
+      holder: db.name_of(it.observer_id),
+      until: db.course.time_of(it.ends_at),
+      is_this_request: it.skill_id == skill_id,
+    }),
   }
 }

@@ -132,7 +132,7 @@ pub fn same_checklist(a: State, b: State, user: User, now: Now) -> Bool fails no
   prove identical(a.ordered_skills(), b.ordered_skills())
   prove first.skills.size == second.skills.size
   prove every at in 0..first.skills.size { first.skills[at] == second.skills[at] } by {
-    same_progress(a, b, user, first.skills[at], second.skills[at])
+    same_progress(a, b, user, now, first.skills[at], second.skills[at])
   }
 
   prove first.today == second.today
@@ -140,10 +140,10 @@ pub fn same_checklist(a: State, b: State, user: User, now: Now) -> Bool fails no
   first == second
 }
 
-proof fn same_progress(a: State, b: State, user: User, first: Progress, second: Progress) {
+proof fn same_progress(a: State, b: State, user: User, now: Moment, first: Progress, second: Progress) {
   require agree_on_own(a, b, user)
-    and first.is_true_of(a, user.id)
-    and second.is_true_of(b, user.id)
+    and first.is_true_of(a, user.id, now)
+    and second.is_true_of(b, user.id, now)
   require first.skill_id == second.skill_id and first.skill == second.skill
   claim first == second
 

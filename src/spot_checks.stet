@@ -57,7 +57,7 @@ export mutation record(
   if not db.names.has(learner_id) { fail calls.not_found("There's no such person.") }
   access.check_may_spot_check(db, user, learner_id, tx.now)
   reader = access.reader(user, learner_id)
-  progress = checklist.progress(db, reader, skill_id, db.current_skill(skill_id).details)
+  progress = checklist.progress(db, reader, skill_id, db.current_skill(skill_id).details, tx.now)
   seen.check_unchanged(outline_of(progress))
 
   // A request that's waiting for another day or another observer stays.

@@ -2,7 +2,8 @@
 import locale
 import extra/data_table
 import widgets/relative_time { RelativeTime }
-import ../../src/overview { OpenRequest }
+import ../../src/holds
+import ../../src/overview { LearnerHold, OpenRequest }
 import ./parts { NameWithEmail }
 
 pub view BacklogTable(requests: List<OpenRequest>) {
@@ -31,11 +32,35 @@ pub view BacklogTable(requests: List<OpenRequest>) {
 }
 
 view Watchers(request: OpenRequest) {
-  if request.not_before is some(day) {
+  if request.hold is some(hold) {
+    <Holder request={request} hold={hold}/>
+  } else if request.not_before is some(day) {
     <span class="muted">"Not before {locale.date(day)}"</span>
   } else if request.observers.is_empty() {
     <span class="badge danger">"Needs another assistant"</span>
   } else {
     "{locale.list(request.observers, :disjunction)}"
   }
+}
+
+view Holder(request: OpenRequest, hold: LearnerHold) {
+  if not hold.is_this_request {
+    <span class="muted">
+      "Waiting for {hold.holder} to finish"
+      if request.not_before is some(day) { ", and not before {locale.date(day)}" }
+    </span>
+    return
+  }
+
+  <div class="row">
+    <span>"{hold.holder} is watching, until {locale.time(hold.until)}"</span>
+    <button
+      class="small"
+      aria-label="Free {request.learner}: {request.skill}"
+      aria-description={request.email}
+      on.click={await Server.holds.free(hold.id)}
+    >
+      "Free"
+    </button>
+  </div>
 }

@@ -35,7 +35,9 @@ view RequestButtons(progress: Progress, today: Date) {
 
   if progress.is_requested {
     <span class="status primary">
-      if @opens is some(day) {
+      if progress.watcher is some(name) {
+        "{name} is watching"
+      } else if @opens is some(day) {
         "Queued for {locale.date(day, :month_and_day)}"
       } else {
         "In the queue"

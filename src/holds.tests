@@ -8,7 +8,7 @@ import ./checklist
 import ./course { set_zone }
 import ./main { play }
 import ./people { change_role, invited }
-import ./queue { Waiting, assistant, queue_of, statuses, watch }
+import ./queue { Waiting, assistant, fill_in, queue_of, statuses, watch }
 import ./recorded { withdraw_newest }
 import ./requests { requested }
 import ./roles { Role }
@@ -435,9 +435,12 @@ test "a hold doesn't count if the clock is set back to before its gap was over" 
 
 fn card_statuses(tab: BrowserTab) -> List<Text> { tab.texts(css(".skill .status")) }
 
-fn watchers(tab: BrowserTab) -> List<Text> {
-  tab.texts(css(".backlog tbody tr > :nth-child(4)")).map(it => it.replace("\u{202f}", " "))
+// A time may have a narrow space before its AM or PM.
+fn texts_of(tab: BrowserTab, selector: Str) -> List<Text> {
+  tab.texts(css(selector)).map(it => it.replace("\u{202f}", " "))
 }
+
+fn watchers(tab: BrowserTab) -> List<Text> { texts_of(tab, ".backlog tbody tr > :nth-child(4)") }
 
 test "1. a learner and an instructor are told who is watching, even after a restart"
     with test_tabs {
@@ -463,6 +466,7 @@ test "1. a learner and an instructor are told who is watching, even after a rest
 }
 
 test "5. a freed, canceled or lapsed hold leaves the open screens by itself" with test_tabs {
+  set_time_limit(2m)
   play(() => {
     Lab { ann, ida, lea, .. } = Lab()
     set_zone("Asia/Kolkata")
@@ -488,5 +492,125 @@ test "a held learner's other request still says when its gap ends" with test_tab
     hold(ann, "Lea: Knots")
     expect watchers(ida.open_tab("/class"))[2]
       == "Waiting for Ann to finish, and not before Mar 8, 2027"
+  })
+}
+
+// ## The queue's screen
+
+pub fn rows_on(tab: BrowserTab) -> List<Text> {
+  skills = tab.texts(css(".queue h2"))
+  learners = tab.texts(css(".queue strong"))
+  List.filled_by(skills.size, i => "{learners[i]}: {skills[i]}")
+}
+
+test "Watch takes a request, which stays first through a closed form and a reload" with test_tabs {
+  play(() => {
+    Lab { ann, bo, lea, .. } = Lab()
+    tab = ann.open_tab("/queue")
+    tab.click("Watch Lea: Splices")
+    expect texts_of(tab, "dialog .status") == ["Yours until 9:30 AM"]
+    tab.click("Close")
+    tab.reload()
+    expect rows_on(tab) == ["Lea: Splices", "Lea: Knots", "Kim: Knots"]
+    expect texts_of(tab, ".queue .status") == ["Yours until 9:30 AM"]
+    expect tab.texts(css(".held button")) == ["Record", "Keep watching", "Hand back"]
+    wait(2m)
+    tab.click("Keep watching")
+    expect texts_of(tab, ".queue .status") == ["Yours until 9:32 AM"]
+
+    tab.click("Record Lea: Splices")
+    fill_in(tab, "Pass", "It held.")
+    tab.click("Record")
+    expect statuses(lea) == [:unstarted, :seen_once] and queue_of(bo) == rows_on(tab)
+  })
+}
+
+test "4. a second Watch is refused until the first is handed back" with test_tabs {
+  play(() => {
+    tab = Lab().ann.open_tab("/queue")
+    tab.click("Watch Lea: Knots")
+    tab.click("Close")
+    wait(1s)
+    tab.click("Watch Kim: Knots")
+    expect tab.screen().contains("You already hold a request.") and tab.count(css("dialog")) == 0
+    tab.click("Hand back")
+    expect rows_on(tab) == all_three and tab.count(css(".held")) == 0
+    wait(1s)
+    tab.click("Watch Kim: Knots")
+    expect tab.has_text(css("dialog"), "You're watching Kim")
+  })
+}
+
+test "2. a Watch that loses the race opens no form, and says that the request has gone"
+    with test_tabs {
+  play(() => {
+    Lab { ann, bo, .. } = Lab()
+    tab = bo.open_tab("/queue")
+    tab.set_network(:lost_request(1))
+    tab.click("Watch Lea: Knots")
+    hold(ann, "Lea: Splices")
+    wait(5s)
+    expect tab.screen().contains("That request isn't in your queue now.")
+    expect tab.count(css("dialog")) == 0 and rows_on(tab) == ["Kim: Knots"]
+  })
+}
+
+test "a take is made once, whatever the network does" with test_tabs {
+  play(() => {
+    ann = Lab().ann
+    tab = ann.open_tab("/queue")
+    tab.set_network(each(:lost_request(1), :lost_reply(1)))
+    tab.click("Watch Lea: Knots")
+    wait(45s)
+    expect tab.has_text(css("dialog"), "You're watching Lea")
+    expect held_by(ann) == ["Lea: Knots until 9:30"]
+  })
+}
+
+test "3. a form keeps its note through Keep watching and a lapse, and open screens follow"
+    with test_tabs {
+  set_time_limit(2m)
+  play(() => {
+    Lab { ann, bo, lea, .. } = Lab()
+    tab = ann.open_tab("/queue")
+    tab.click("Watch Lea: Knots")
+    fill_in(tab, "Pass", "Quick hands.")
+    wait(20m)
+    tab.click(css("dialog button", text: "Keep watching"))
+    expect texts_of(tab, "dialog .status") == ["Yours until 9:50 AM"]
+    wait(30m - 5s)
+    other = bo.open_tab("/queue")
+    expect rows_on(other) == ["Kim: Knots"]
+    expect becomes_true(7s, () => rows_on(other) == all_three)
+
+    wait(2m)
+    expect tab.has_text(css("dialog"), "You no longer hold this request.")
+    is_taken = each(false, true)
+    if is_taken { other.click("Watch Lea: Splices") }
+    wait(3m)
+    if is_taken {
+      expect tab.is_disabled("Record") and tab.value("Note for the learner") == "Quick hands."
+      expect tab.has_text(css("dialog"), "has just left your queue") and history_size(lea) == 0
+    } else {
+      tab.click("Record")
+      expect lea.send(Server.checklist.mine()).skills[0].history.map(it => it.note)
+        == ["Quick hands."]
+    }
+  })
+}
+
+test "a verdict that's refused on its way keeps its note" with test_tabs {
+  play(() => {
+    Lab { ann, bo, ida, lea, .. } = Lab()
+    tab = ann.open_tab("/queue")
+    tab.click("Watch Lea: Knots")
+    fill_in(tab, "Pass", "Quick hands.")
+    tab.set_network(:lost_request(1))
+    tab.click("Record")
+    ida.send(Server.holds.free(hold_id(ann)))
+    hold(bo, "Lea: Splices")
+    wait(5s)
+    expect tab.has_text(css("dialog"), "That request isn't in your queue now.")
+    expect tab.value("Note for the learner") == "Quick hands." and history_size(lea) == 0
   })
 }

@@ -238,11 +238,13 @@ test "an assistant records a verdict once, whatever the network does" with test_
 }
 
 test "an assistant who is writing a note is told that someone else has answered" with test_tabs {
+  set_time_limit(2m)
   play(() => {
     joined("Lea").send(Server.requests.ask(new_skill("Knots"), ""))
     (bo, tab) = (assistant("Bo"), assistant("Ann").open_tab("/queue"))
     tab.click("Watch Lea: Knots")
     fill_in(tab, "Pass", "Quick hands.")
+    wait(30m)  // Nobody else can answer until her hold has lapsed.
     bo.send(Server.queue.record(first_waiting(bo), :pass, "Good."))
     expect becomes_true(5s, () => tab.has_text(css("dialog"), "has just left your queue"))
     expect tab.is_disabled("Record") and tab.value("Note for the learner") == "Quick hands."

@@ -2,10 +2,12 @@
 import avatar { Avatar }
 import calls
 import icons { Icon }
+import locale
 import widgets/dialog
 import widgets/relative_time { RelativeTime }
 import widgets/toasts
-import ../../src/queue { Waiting }
+import ../../src/holds
+import ../../src/queue { OwnHold, Waiting }
 import ./layout { Shell }
 import ./parts { CriteriaList, Empty, Heading }
 import ./verdict_fields { VerdictFields }
@@ -18,6 +20,11 @@ view QueueScreen() at "/queue" in Shell {
   // first.
   var watched: Waiting? = none
 
+  fn watch(waiting: Waiting) {
+    await Server.holds.take_request(waiting.learner_id, waiting.skill_id, waiting.asked_at)
+    @watched = waiting
+  }
+
   <Heading
     title="Waiting to be watched"
     lead="Only the requests that a pass from you would move on today, oldest first."
@@ -29,7 +36,7 @@ view QueueScreen() at "/queue" in Shell {
   }
   <ul class="queue">
     for waiting in @listed key (waiting.learner_id, waiting.skill_id) {
-      <QueueRow waiting={waiting} on.watch={@watched = waiting}/>
+      <QueueRow waiting={waiting} on.watch={await watch(waiting)} on.record={@watched = waiting}/>
     }
   </ul>
 
@@ -47,8 +54,10 @@ fn is_same_request(a: Waiting, b: Waiting) -> Bool {
   a.learner_id == b.learner_id and a.skill_id == b.skill_id and a.asked_at == b.asked_at
 }
 
-view QueueRow(waiting: Waiting, on.watch) {
-  <li class="card">
+view QueueRow(waiting: Waiting, on.watch, on.record) {
+  live subject = "{waiting.learner}: {waiting.skill.title}"
+
+  <li class="card" class.held={waiting.hold is not none}>
     <Avatar name={waiting.learner}/>
     <div class="about">
       <h2>{waiting.skill.title}</h2>
@@ -62,18 +71,45 @@ view QueueRow(waiting: Waiting, on.watch) {
     <span class="badge" class.success={waiting.would_confirm}>
       if waiting.would_confirm { "Second showing" } else { "First showing" }
     </span>
-    <button
-      aria-label="Watch {waiting.learner}: {waiting.skill.title}"
-      aria-description={waiting.email}
-      on.click={on.watch()}
-    >
-      <Icon name={icons.eye}/>"Watch"
-    </button>
+    if waiting.hold is some(hold) {
+      <div class="hold">
+        <HeldUntil hold={hold}/>
+        <div class="row">
+          <button
+            class="primary"
+            aria-label="Record {@subject}"
+            aria-description={waiting.email}
+            on.click={on.record()}
+          >
+            "Record"
+          </button>
+          <KeepButton hold={hold}/>
+          <button on.click={await Server.holds.hand_back(hold.id)}>"Hand back"</button>
+        </div>
+      </div>
+    } else {
+      <button
+        aria-label="Watch {@subject}"
+        aria-description={waiting.email}
+        on.click={await on.watch()}
+      >
+        <Icon name={icons.eye}/>"Watch"
+      </button>
+    }
   </li>
 }
 
+view HeldUntil(hold: OwnHold) {
+  <span class="status primary" role="status">"Yours until {locale.time(hold.until)}"</span>
+}
+
+view KeepButton(hold: OwnHold) {
+  <button type="button" on.click={await Server.holds.keep(hold.id)}>"Keep watching"</button>
+}
+
 view RecordDialog(waiting: Waiting, is_gone: Bool, on.close) {
-  live decision = calls.deciding_on(waiting)
+  // A verdict needs no hold, so one that's kept or has lapsed mustn't stop it.
+  live decision = calls.deciding_on(Waiting { ..waiting, hold: none })
   live has_left = is_gone and Server.queue.record.pending.is_empty()
   live email = if @has_left { none } else { some(waiting.email) }
 
@@ -97,11 +133,17 @@ view RecordDialog(waiting: Waiting, is_gone: Bool, on.close) {
         <p class="alert warning" role="alert">
           "This request has just left your queue. It may have been answered or canceled."
         </p>
+      } else if waiting.hold is some(hold) {
+        <div class="hold"><HeldUntil hold={hold}/><KeepButton hold={hold}/></div>
+      } else if not is_gone {
+        <p class="alert" role="status">
+          "You no longer hold this request. You can still record it while it's in your queue."
+        </p>
       }
       <CriteriaList criteria={waiting.skill.criteria}/>
       <VerdictFields/>
       <footer>
-        <button type="button" on.click={on.close()}>"Cancel"</button>
+        <button type="button" on.click={on.close()}>"Close"</button>
         <button class="primary" disabled={is_gone}>"Record"</button>
       </footer>
     </form>

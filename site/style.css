@@ -32,6 +32,11 @@ dialog h2, .sign-in h2 { font-size: 1.4rem }
 .criteria ul { margin: .35rem 0 0; padding-inline-start: 1.1rem; list-style: disc }
 .count { padding: 0 .45em; border-radius: 1em; background: var(--primary); color: var(--primary-foreground); font-size: .85em }
 .email { color: var(--muted-foreground); font-size: .85rem; font-weight: 400 }
+/* Every skill's count stays in view, and so does the way back to all of them. */
+.stations[role=tablist] { flex-wrap: wrap; row-gap: 0 }
+.stations [role=tab] { max-width: 100%; height: auto; white-space: normal; overflow-wrap: anywhere; text-align: start }
+.stations .muted { flex: none }
+.skill .status { min-width: 0; white-space: normal; overflow-wrap: anywhere }
 .stats { margin-bottom: 2rem }
 .badge { flex: none }
 .progress-bar { display: flex; gap: 2px; height: .6rem; overflow: hidden; border-radius: .3rem }

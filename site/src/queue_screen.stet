@@ -10,6 +10,7 @@ import ../../src/holds
 import ../../src/queue { OwnHold, Waiting }
 import ./layout { Shell }
 import ./parts { CriteriaList, Empty, Heading }
+import ./stations { Stations, is_for }
 import ./verdict_fields { VerdictFields }
 import ./wording { name_with_email }
 
@@ -29,16 +30,20 @@ view QueueScreen() at "/queue" in Shell {
     title="Waiting to be watched"
     lead="Only the requests that a pass from you would move on today, oldest first."
   />
-  if @listed.is_empty() {
-    <Empty icon={icons.coffee} title="Nobody is waiting for you">
-      "New requests appear here by themselves."
-    </Empty>
-  }
-  <ul class="queue">
-    for waiting in @listed key (waiting.learner_id, waiting.skill_id) {
-      <QueueRow waiting={waiting} on.watch={await watch(waiting)} on.record={@watched = waiting}/>
+  <Stations listed={@listed}>
+    view rows(shown, station) {
+      <ul class="queue">
+        for waiting in shown key (waiting.learner_id, waiting.skill_id) {
+          <QueueRow waiting={waiting} on.watch={await watch(waiting)} on.record={@watched = waiting}/>
+        }
+      </ul>
+      if not shown.any(it => is_for(it, station?.skill_id)) {
+        <Empty icon={icons.coffee} title="Nobody is waiting for {station?.title else "you"}">
+          "New requests appear here by themselves."
+        </Empty>
+      }
     }
-  </ul>
+  </Stations>
 
   if @watched is some(opened) {
     current = @listed.first_where(it => is_same_request(it, opened))

@@ -14,6 +14,7 @@ import ./requests { requested }
 import ./roles { Role }
 import ./skills { new_skill, set_gap }
 import ./spot_checks
+import ./overview
 
 with scenarios
 
@@ -74,7 +75,7 @@ pub fn taking(row: Waiting) -> calls.ExportCall<()> {
 
 pub fn hold(observer: TestClient, request: Str) { observer.send(taking(row_of(observer, request))) }
 
-fn hold_id(observer: TestClient) -> Text {
+pub fn hold_id(observer: TestClient) -> Text {
   observer.send(Server.queue.list())[0].hold?.id else panic("they hold nothing")
 }
 
@@ -214,6 +215,27 @@ test "a hold that's freed just as it's kept stays ended" {
     racing = [ann.new_call(Server.holds.keep(id)), ida.new_call(Server.holds.free(id))]
     replies = simulate(only: [], () => tasks.map_index(2, i => racing[i].send()))
     expect replies[1].status() == 200 and queue_of(bo) == all_three
+  })
+}
+
+// The ticket's trial: four assistants each go to the top of their queue, until all are seen.
+test "in a busy lab, no verdict on a request that was taken is refused" {
+  set_time_limit(3m)
+  play(() => {
+    skills = [new_skill("Knots"), new_skill("Splices"), new_skill("Rowing")]
+    assistants = ["Ann", "Bo", "Cy", "Di"].map(name => assistant(name))
+    for i in 0..24 {
+      learner = invited("Learner{i}").0
+      for skill_id in skills { ask(learner, skill_id) }
+    }
+
+    for _ in 0..18 {
+      for observer in assistants { hold(observer, queue_of(observer)[0]) }
+      wait(5m)
+      for observer in assistants { answer(observer, queue_of(observer)[0], :pass) }
+    }
+
+    expect signed_in("instructor").send(Server.overview.backlog()).is_empty()
   })
 }
 

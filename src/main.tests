@@ -1,12 +1,14 @@
 // Scenes run the real main on a simulated network, disk and clock.
 import calls { Edit, Seen }
 import random
+import time { TimeOfDay }
 import server/scenarios { TestClient, kill, start, wait }
 import ../share/inputs { SkillDetails, Verdict }
 import ./account { signed_in, take_name }
 import ./checklist { Checklist, Remark }
 import ./course { set_zone }
-import ./model { Ask, Mark, Model, Person, Topic, Zone, date_of }
+import ./holds { taking }
+import ./model { Ask, Mark, Model, Person, Taken, Topic, Zone, date_of }
 import ./overview
 import ./people { id_of, invited }
 import ./queue { Waiting }
@@ -34,12 +36,16 @@ pub fn play(scene: fn()) {
 
 type Gap = Int where 0 <= it <= 3
 type Hours = Int where 1 <= it <= 72
+type Press = keep | hand_back | free
 
 // `withdraw` counts back from the newest observation, and is tried by `by` or else its observer.
+// `press` does the same with the holds that there have been, whether or not they've ended.
 type Step =
   | ask(learner: Person, topic: Topic)
   | cancel(learner: Person, topic: Topic)
   | answer(observer: Person, learner: Person, topic: Topic, verdict: Verdict)
+  | take_request(observer: Person, learner: Person, topic: Topic)
+  | press(Press, back: u8, by: Person?)
   | spot_check(learner: Person, topic: Topic, verdict: Verdict)
   | withdraw(back: u8, by: Person?)
   | set_gap(Topic, Gap)
@@ -49,6 +55,7 @@ type Step =
   | disable_or_enable(Person)
   | move_to(Zone)
   | wait(Hours)
+  | wait_ten_minutes
   | restart
 
 // The lists are by person, by topic and by mark. `shown` has each request as it was last listed.
@@ -58,6 +65,7 @@ type Trial {
   person_ids: List<Text>,
   skill_ids: List<Text>,
   entry_ids: List<Text> = [],
+  takes: List<(Taken, Text)> = [],  // each with its hold's id
   shown: Map<(Text, Text), Waiting> = Map(),
 }
 
@@ -107,12 +115,40 @@ fn Trial.take_step(edit self, step: Step, number: Int) {
       if is_accepted(reply, ask is not none) { @model.asks.retain(it => ask != it) }
     }
     :answer(observer, learner, topic, verdict) => {
-      seen = Seen.of(@shown.get((@person_ids[Int(learner)], @skill_ids[Int(topic)])) else return)
+      seen = Seen.of(@last_shown(learner, topic) else return)
       is_allowed = @model.people().has(observer)
         and @model.queue(observer).any(it => it.learner == learner and it.topic == topic)
       reply = @post(observer, Server.queue.record(seen, verdict, note))
       if is_accepted(reply, is_allowed) {
         @record(Mark { learner, topic, observer, verdict, hour, note })
+      }
+    }
+    :take_request(observer, learner, topic) => {
+      request = taking(@last_shown(learner, topic) else return)
+      (ask, held) = (@model.ask_of(learner, topic), copy @model.taken_by(observer))
+      is_allowed = @model.people().has(observer)
+        and @model.queue(observer).any(it => ask == it)
+        and (held is none or held?.ask == ask)
+      if is_accepted(@post(observer, request), is_allowed) and held is none and ask is some(asked) {
+        taken = Taken { observer, ask: asked, take_number: number }
+        @model.taken.push(taken)
+        @takes.push((taken, holds.hold_id(@client(observer))))
+      }
+    }
+    :press(button, back, by) => {
+      if @takes.is_empty() { return }
+      (taken, id) = copy @takes[@takes.size - 1 - Int(back) % @takes.size]
+      (who, rightful) =
+        (by else taken.observer, if button == :free { Person.instructor } else { taken.observer })
+      at = @model.taken.find_where(it => it.take_number == taken.take_number)
+      reply = @post(who, match button {
+        :keep => Server.holds.keep(id)
+        :hand_back => Server.holds.hand_back(id)
+        :free => Server.holds.free(id)
+      })
+
+      if is_accepted(reply, who == rightful and at is not none) and at is some(i) {
+        @model.taken[i].minutes_left = if button == :keep { 30 } else { 0 }
       }
     }
     :spot_check(learner, topic, verdict) => {
@@ -121,7 +157,10 @@ fn Trial.take_step(edit self, step: Step, number: Int) {
       progress = listed.first_where(it => it.skill.title == topic.name) else return
       seen = Seen.of(spot_checks.outline_of(progress))
       reply = @post(:instructor, Server.spot_checks.record(id, seen, verdict, note))
-      if is_accepted(reply, learner != :instructor) {
+      if is_accepted(
+        reply,
+        learner != :instructor and not @model.is_busy_for(:instructor, learner),
+      ) {
         @record(Mark { learner, topic, observer: :instructor, verdict, hour, note })
       }
     }
@@ -173,7 +212,11 @@ fn Trial.take_step(edit self, step: Step, number: Int) {
     }
     :wait(hours) => {
       wait(1h * hours)
-      @model.hour += hours
+      @model.pass_time(60 * hours)
+    }
+    :wait_ten_minutes => {
+      wait(10m)
+      @model.pass_time(10)
     }
     :restart => {
       kill()
@@ -182,7 +225,15 @@ fn Trial.take_step(edit self, step: Step, number: Int) {
   }
 
   @model.drop_needless_asks()
+  @model.drop_ended_holds()
 }
+
+fn Trial.last_shown(self, learner: Person, topic: Topic) -> Waiting? {
+  Waiting { ..try @shown.get((@person_ids[Int(learner)], @skill_ids[Int(topic)])), hold: none }
+}
+
+// The model moves ten minutes at a time, and doesn't count the second that each step takes.
+fn roughly(until: TimeOfDay) -> (Int, Int) { (until.hour, until.minute / 10 * 10) }
 
 // A refusal has to be the route's own, and not the 500 of a broken rule.
 fn is_accepted(reply: scenarios.Reply, is_allowed: Bool) -> Bool {
@@ -223,6 +274,8 @@ fn Trial.compare_checklist(self, who: Person) {
     expect progress.second_pass == standing.second.map(it => @remark_of(it))
     expect progress.second_showing_from == @model.second_showing(who, topic).map(it => date_of(it))
     expect progress.is_requested == (@model.ask_of(who, topic) is not none)
+    taken = @model.taken.first_where(it => it.ask.learner == who and it.ask.topic == topic)
+    expect progress.watcher == taken.map(it => @model.name_of(it.observer))
     expect progress.history == @model.marks_of(who, topic).reversed().map(it => @remark_of(it))
   }
 }
@@ -241,6 +294,8 @@ fn Trial.compare_queue(edit self, who: Person) {
       "{@model.name_of(it.learner)} {it.topic.name} {it.place} {would_confirm}"
     })
 
+  expect listed.filter_map(it => roughly((try it.hold).until))
+    == @model.taken.filter(it => it.observer == who).map(it => @model.end_of(it))
   for waiting in listed { @shown[(waiting.learner_id, waiting.skill_id)] = waiting }
 }
 
@@ -270,6 +325,9 @@ fn Trial.compare_backlog(self) {
   for at, ask in asks {
     watchers = @model.people().filter(who => @model.queue(who).has(ask))
     expect backlog[at].observers == watchers.map(who => @model.name_of(who))
+    expect backlog[at].hold.map(it => (it.holder, roughly(it.until), it.is_this_request))
+      == @model.taken_of(ask.learner)
+        .map(it => (@model.name_of(it.observer), @model.end_of(it), it.ask == ask))
     opens = @model.second_showing(ask.learner, ask.topic) else @model.today()
     expect backlog[at].not_before
       == if opens > @model.today() { some(date_of(opens)) } else { none }
@@ -362,4 +420,51 @@ fn pick<T: Copy + Owned>(edit rng: random.Rng, choices: [T]) -> T {
 test "a busy course follows a plain model" (seed: u64, is_april: Bool) with scenarios {
   set_time_limit(5m)
   compare_with_model(busy_steps(seed), days_in: if is_april { 32 } else { 25 })
+}
+
+// These favor taking, and then whatever could end a hold or slip past one.
+fn lab_steps(seed: u64) -> List<Step> {
+  var rng = random.new(seed), steps = List<Step>()
+  steps.push(:move_to(pick(edit rng, Zone.all)))
+  while steps.size < 50 {
+    anyone = pick(edit rng, Person.all)
+    (learner, topic) = (pick(edit rng, [Person.lea, :lea, :ann]), pick(edit rng, Topic.all))
+    verdict = pick(edit rng, [Verdict.pass, :pass, :miss])
+    button = pick(edit rng, [Press.keep, :keep, :hand_back, :free])
+    match rng.below(24) {
+      0..=6 => steps.extend([:ask(learner, topic), :take_request(anyone, learner, topic)])
+      7..=10 => steps.push(:answer(anyone, learner, topic, verdict))
+      11..=13 =>
+        steps.push(:press(button, 0, if button == :free { Person.instructor } else { none }))
+      14 => steps.push(:press(button, pick(edit rng, [0, 1, 2]), anyone))
+      15..=17 => steps.extend([:wait_ten_minutes, :wait_ten_minutes])
+      18 => steps.push(:spot_check(learner, topic, verdict))
+      19 => steps.push(:withdraw(pick(edit rng, [0, 0, 1]), none))
+      20 => steps.push(:set_gap(topic, rng.below(2)))
+      21 => {
+        twice = pick(edit rng, [
+          Step.promote_or_demote(anyone),
+          :disable_or_enable(anyone),
+          :retire_or_restore(topic),
+        ])
+
+        steps.extend([twice, twice])
+      }
+      else => steps.push(pick(edit rng, [
+        Step.cancel(learner, topic),
+        :move_to(pick(edit rng, Zone.all)),
+        :rename(anyone, after: learner),
+        :wait(pick(edit rng, [3, 13])),
+        :wait_ten_minutes,
+        :restart,
+      ]))
+    }
+  }
+
+  steps
+}
+
+test "a busy lab follows a plain model" (seed: u64) with scenarios {
+  set_time_limit(5m)
+  compare_with_model(lab_steps(seed))
 }

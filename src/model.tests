@@ -31,10 +31,14 @@ pub data Mark {
   is_withdrawn: Bool = false,
 }
 
+// `take_number` is the step that took it.
+pub data Taken { observer: Person, ask: Ask, take_number: Int, minutes_left: Int = 30 }
+
 pub data Standing { status: Status = :unstarted, first: Mark? = none, second: Mark? = none }
 
 pub data Model {
   hour: Int,
+  minute: Int = 0,
   zone: Zone = :utc,
   names: List<Text> = Person.all.map(who => Text(who.name)),  // by person
   gaps: List<Int> = [2, 0],                                   // by topic
@@ -43,6 +47,7 @@ pub data Model {
   disabled: List<Person> = [],
   asks: List<Ask> = [],
   marks: List<Mark> = [],
+  taken: List<Taken> = [],
 }
 
 pub fn date_of(day: Int) -> Date {
@@ -51,9 +56,16 @@ pub fn date_of(day: Int) -> Date {
 
 // ## What's true
 
-pub fn Model.day_at(self, hour: Int) -> Int {
-  offset = if hour < @zone.changes_at { @zone.offset } else { @zone.new_offset }
-  (hour + offset).floor_div(24)
+fn Model.local_hour(self, hour: Int) -> Int {
+  hour + if hour < @zone.changes_at { @zone.offset } else { @zone.new_offset }
+}
+
+pub fn Model.day_at(self, hour: Int) -> Int { @local_hour(hour).floor_div(24) }
+
+// Returns the hour and the minute on the course's clocks.
+pub fn Model.end_of(self, taken: Taken) -> (Int, Int) {
+  minute = @minute + taken.minutes_left
+  (@local_hour(@hour + minute / 60).floor_mod(24), minute % 60)
 }
 
 pub fn Model.today(self) -> Int { @day_at(@hour) }
@@ -109,12 +121,24 @@ pub fn Model.status_after_pass(self, observer: Person, ask: Ask) -> Status {
   @standing_after(@marks_of(learner, topic) + [pass], @gaps[Int(topic)]).status
 }
 
+pub fn Model.taken_by(self, observer: Person) -> Taken? {
+  @taken.first_where(it => it.observer == observer)
+}
+
+pub fn Model.taken_of(self, learner: Person) -> Taken? {
+  @taken.first_where(it => it.ask.learner == learner)
+}
+
+pub fn Model.is_busy_for(self, observer: Person, learner: Person) -> Bool {
+  @taken.any(it => it.ask.learner == learner and it.observer != observer)
+}
+
 pub fn Model.queue(self, observer: Person) -> List<Ask> {
   if not @observers.has(observer) { return [] }
   @asks
-    .filter(it => it.learner != observer)
+    .filter(it => it.learner != observer and not @is_busy_for(observer, it.learner))
     .filter(it => @status_after_pass(observer, it) != @standing(it.learner, it.topic).status)
-    .sorted_by(it => it.place)
+    .sorted_by(it => if @taken_by(observer)?.ask == it { -1 } else { it.place })
 }
 
 pub fn Model.class(self) -> List<Person> {
@@ -154,4 +178,17 @@ pub fn Model.withdraw(edit self, at: Int) {
 // This follows every change, whether or not the server thinks that it could matter.
 pub fn Model.drop_needless_asks(edit self) {
   @asks = @asks.filter(it => @may_wait(it.learner, it.topic))
+}
+
+// So does this.
+pub fn Model.drop_ended_holds(edit self) {
+  @taken = @taken.filter(it => {
+    it.minutes_left > 0 and @people().has(it.observer) and @queue(it.observer).has(it.ask)
+  })
+}
+
+pub fn Model.pass_time(edit self, minutes: Int) {
+  @hour += (@minute + minutes) / 60
+  @minute = (@minute + minutes) % 60
+  for edit taken in @taken { taken.minutes_left -= minutes }
 }

@@ -7,7 +7,7 @@ import server/private_rows { Reader }
 import ../share/inputs { GapDays }
 import ./roles { Role }
 import ./signoff { Observation }
-import ./state { Entry, Hold, Request, State }
+import ./state { Entry, Hold, Present, Request, State }
 
 pub fn may_observe(user: User) -> Bool { user.role >= Role.assistant.rank() }
 pub fn is_instructor(user: User) -> Bool { user.role >= Role.instructor.rank() }
@@ -56,8 +56,8 @@ pub fn check_is_someone_else(observer_id: Str, learner_id: Str) {
 }
 
 // Unlike an assistant, an instructor may be told who holds what.
-pub fn check_may_spot_check(db: State, user: User, learner_id: Str, now: Moment) {
-  if db.hold_on(learner_id, now) is some(hold) and hold.observer_id != user.id {
+pub fn check_may_spot_check(db: State, user: User, learner_id: Str, present: Present) {
+  if db.hold_on(learner_id, present) is some(hold) and hold.observer_id != user.id {
     holder = db.name_of(hold.observer_id)
     fail calls.invalid("{holder} is watching this learner. Wait for them, or free their hold.")
   }
@@ -81,25 +81,25 @@ pub spec fn is_in_queue(
   role: Int,
   learner_id: Str,
   skill_id: Str,
-  now: Moment,
+  present: Present,
 ) -> Bool {
   role >= Role.assistant.rank()
     and user_id != learner_id
-    and not db.is_held_by_another(learner_id, user_id, now)
+    and not db.is_held_by_another(learner_id, user_id, present)
     and db.requests.has((learner_id, skill_id))
     and db.skills.row(skill_id) is some(skill)
     and signoff.would_advance(
       db.observations_of(learner_id, skill_id),
       skill.details.gap_days,
       user_id,
-      db.today(now),
+      present.day,
     )
 }
 
-pub spec fn Answerable.is_true_of(self, db: State, now: Moment) -> Bool {
+pub spec fn Answerable.is_true_of(self, db: State, present: Present) -> Bool {
   db.requests.row((@learner_id, @skill_id)) == @request
     and @would_confirm == signoff.is_started(db.observations_of(@learner_id, @skill_id))
-    and @hold == db.hold_of_request(@learner_id, @skill_id, now)
+    and @hold == db.hold_of_request(@learner_id, @skill_id, present)
 }
 
 // The queues and the instructor's backlog both decide by this.
@@ -118,33 +118,33 @@ pub fn could_watch(
     and signoff.could_advance(history, gap_days, user_id, today)
 }
 
-// Returns the request if it's in this user's queue. `today` saves working that out for each one.
+// Returns the request if it's in this user's queue.
 pub fn answerable(
   db: State,
   user: User,
   learner_id: Str,
   skill_id: Str,
-  now: Moment,
-  today: Date,
+  present: Present,
 ) -> Answerable? {
-  proved require today == db.today(now)
-  claim (result is not none) == is_in_queue(db, user.id, user.role, learner_id, skill_id, now)
+  claim (result is not none) == is_in_queue(db, user.id, user.role, learner_id, skill_id, present)
   claim if result is some(found) {
-    found.learner_id == learner_id and found.skill_id == skill_id and found.is_true_of(db, now)
+    found.learner_id == learner_id and found.skill_id == skill_id and found.is_true_of(db, present)
   }
 
   request = try db.requests.get((learner_id, skill_id))
   gap_days = (try db.skills.get(skill_id)).details.gap_days
   history = db.history(private_rows.read_as(learner_id), skill_id)
-  held = db.hold_on(learner_id, now)
-  if not could_watch(user.id, user.role, learner_id, held, history, gap_days, today) { return none }
+  held = db.hold_on(learner_id, present)
+  if not could_watch(user.id, user.role, learner_id, held, history, gap_days, present.day) {
+    return none
+  }
 
   would_confirm = signoff.status_of(history, gap_days) == :seen_once
   hold = if held?.skill_id == skill_id { held } else { none }
   Answerable { learner_id, skill_id, request, would_confirm, hold }
 }
 
-pub fn queue(db: State, user: User, now: Moment) -> List<Answerable> {
+pub fn queue(db: State, user: User, present: Present) -> List<Answerable> {
   claim every i in 0..result.size {
     every j in i + 1..result.size {
       (result[i].learner_id, result[i].skill_id) < (result[j].learner_id, result[j].skill_id)
@@ -152,20 +152,19 @@ pub fn queue(db: State, user: User, now: Moment) -> List<Answerable> {
   }
 
   claim every found in result {
-    is_in_queue(db, user.id, user.role, found.learner_id, found.skill_id, now)
-      and found.is_true_of(db, now)
+    is_in_queue(db, user.id, user.role, found.learner_id, found.skill_id, present)
+      and found.is_true_of(db, present)
   }
 
   claim every key: (Text, Text) {
-    if is_in_queue(db, user.id, user.role, key.0, key.1, now) {
+    if is_in_queue(db, user.id, user.role, key.0, key.1, present) {
       any found in result { found.learner_id == key.0 and found.skill_id == key.1 }
     }
   }
 
-  today = db.today(now)
-  db.requests.all().keys().filter_map(((learner_id, skill_id)) => {
-    answerable(db, user, learner_id, skill_id, now, today)
-  })
+  db.requests.all()
+    .keys()
+    .filter_map(((learner_id, skill_id)) => { answerable(db, user, learner_id, skill_id, present) })
 }
 
 // This is the same whether the request is gone or hidden, so that it gives nothing away.
@@ -178,22 +177,22 @@ pub fn request_to_answer(
   user: User,
   learner_id: Str,
   skill_id: Str,
-  now: Moment,
+  present: Present,
 ) -> Answerable {
   check_may_observe(user)
   check_is_someone_else(user.id, learner_id)
-  answerable(db, user, learner_id, skill_id, now, db.today(now)) else fail request_has_gone()
+  answerable(db, user, learner_id, skill_id, present) else fail request_has_gone()
 }
 
-pub fn is_holding(db: State, user: User, now: Moment) -> Bool {
-  db.find_hold(now, hold => hold.observer_id == user.id) is not none
+pub fn is_holding(db: State, user: User, present: Present) -> Bool {
+  db.find_hold(present, hold => hold.observer_id == user.id) is not none
 }
 
 // Returns this user's hold, with its learner's id. The refusal is the same whether it has ended or
 // is someone else's.
-pub fn own_hold(db: State, user: User, id: Str, now: Moment) -> (Text, Hold) {
+pub fn own_hold(db: State, user: User, id: Str, present: Present) -> (Text, Hold) {
   check_may_observe(user)
-  db.find_hold(now, hold => hold.id == id and hold.observer_id == user.id)
+  db.find_hold(present, hold => hold.id == id and hold.observer_id == user.id)
     else fail calls.not_found("You no longer hold that request.")
 }
 

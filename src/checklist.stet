@@ -6,7 +6,7 @@ import ../share/inputs { SkillDetails, Verdict }
 import ../share/status { Status }
 import ./access
 import ./signoff { Observation }
-import ./state { State }
+import ./state { Present, State }
 
 pub data Remark { observer: Text, verdict: Verdict, note: Text, day: Date, is_withdrawn: Bool }
 
@@ -34,11 +34,11 @@ spec fn tells_of(remark: Remark?, db: State, observation: Observation?) -> Bool 
     and shown.is_withdrawn == seen.is_withdrawn
 }
 
-pub spec fn watcher_of(db: State, learner_id: Str, skill_id: Str, now: Moment) -> Text? {
-  db.names.row((try db.hold_of_request(learner_id, skill_id, now)).observer_id) else ""
+pub spec fn watcher_of(db: State, learner_id: Str, skill_id: Str, present: Present) -> Text? {
+  db.names.row((try db.hold_of_request(learner_id, skill_id, present)).observer_id) else ""
 }
 
-pub spec fn Progress.is_true_of(self, db: State, learner_id: Str, now: Moment) -> Bool {
+pub spec fn Progress.is_true_of(self, db: State, learner_id: Str, present: Present) -> Bool {
   history = db.observations_of(learner_id, @skill_id)
   has_right_stamps = match signoff.confirming_passes(history, @skill.gap_days) {
     some((earlier, later)) =>
@@ -50,25 +50,25 @@ pub spec fn Progress.is_true_of(self, db: State, learner_id: Str, now: Moment) -
     and @status == signoff.status_of(history, @skill.gap_days)
     and @second_showing_from == signoff.second_showing_from(history, @skill.gap_days)
     and @is_requested == db.requests.has((learner_id, @skill_id))
-    and @watcher == watcher_of(db, learner_id, @skill_id, now)
+    and @watcher == watcher_of(db, learner_id, @skill_id, present)
     and @history.size == history.size
     and every at, shown in @history { tells_of(shown, db, history[history.size - 1 - at]) }
 }
 
 // It has every skill that isn't retired and no other, each as the learner's observations leave it.
-pub spec fn Checklist.is_true_of(self, db: State, learner_id: Str, now: Moment) -> Bool {
+pub spec fn Checklist.is_true_of(self, db: State, learner_id: Str, present: Present) -> Bool {
   listed = db.ordered_skills()
   @learner == (db.names.row(learner_id) else "")
     and @skills.size == listed.size
     and every at, shown in @skills {
       shown.skill_id == listed[at].0
         and shown.skill == listed[at].1.details
-        and shown.is_true_of(db, learner_id, now)
+        and shown.is_true_of(db, learner_id, present)
     }
 }
 
 export query mine(user: User, now: Now, db: State) -> Checklist {
-  claim succeeds and result.is_true_of(db, user.id, now)
+  claim succeeds and result.is_true_of(db, user.id, db.present(now))
   claim if succeeds {
     result.course == db.course.name and result.today == db.today(now)
   }
@@ -77,14 +77,16 @@ export query mine(user: User, now: Now, db: State) -> Checklist {
 }
 
 pub fn checklist_for(db: State, reader: Reader, now: Moment) -> Checklist {
-  claim result.is_true_of(db, reader.owner, now)
+  claim result.is_true_of(db, reader.owner, db.present(now))
   claim result.course == db.course.name and result.today == db.today(now)
 
+  present = db.present(now)
   Checklist {
     learner: db.name_of(reader.owner),
     course: db.course.name,
-    today: db.today(now),
-    skills: db.ordered_skills().map(((id, skill)) => progress(db, reader, id, skill.details, now)),
+    today: present.day,
+    skills: db.ordered_skills()
+      .map(((id, skill)) => progress(db, reader, id, skill.details, present)),
   }
 }
 
@@ -93,16 +95,16 @@ pub fn progress(
   reader: Reader,
   skill_id: Str,
   skill: SkillDetails,
-  now: Moment,
+  present: Present,
 ) -> Progress {
   claim result.skill_id == skill_id
     and result.skill == skill
-    and result.is_true_of(db, reader.owner, now)
+    and result.is_true_of(db, reader.owner, present)
 
   history = db.history(reader, skill_id)
   confirming = signoff.confirming_passes(history, skill.gap_days)
   first = if confirming is some((earlier, _)) { some(earlier) } else { signoff.first_pass(history) }
-  hold = db.hold_on(reader.owner, now)
+  hold = db.hold_on(reader.owner, present)
   Progress {
     skill_id,
     skill,

@@ -40,6 +40,8 @@ fn redate_entries(edit db: State, instructor: User) {
     every id: Text { db.entries.row(id) == redated_row(old db, id) }
   }
 
+  claim if succeeds { state.are_redated(old db.entries, db.entries, db.course) }
+
   ids = db.entries.all().keys()
   for done, id in ids {
     invariant every other: Text {
@@ -53,15 +55,10 @@ fn redate_entries(edit db: State, instructor: User) {
 
     stored = db.entries.get(id) else panic("its id was just listed")
     entry = stored.read(access.reader(instructor, stored.owner)) else panic("it's theirs")
-    db.entries.put(id, Private(stored.owner, redated(entry, db.course)))
+    db.entries.put(id, Private(stored.owner, entry.redated(db.course)))
   }
 }
 
 spec fn redated_row(db: State, id: Text) -> Private<Entry>? {
-  Private((try db.entries.row(id)).owner, redated(try db.entry(id), db.course))
-}
-
-fn redated(entry: Entry, course: Course) -> Entry {
-  day = course.date_of(entry.recorded_at else return entry)
-  Entry { ..entry, observation: Observation { ..entry.observation, day } }
+  Private((try db.entries.row(id)).owner, (try db.entry(id)).redated(db.course))
 }

@@ -83,5 +83,5 @@ test "an observation that an earlier release saved with no time keeps its date" 
   day = time.date(Moment.epoch())
   observation = Observation { observer_id: "ann", verdict: :pass, note: "Good.", day }
   entry = Entry { skill_id: "knots", observation }
-  expect redated(entry, Course { zone: "Pacific/Honolulu" }) == entry
+  expect entry.redated(Course { zone: "Pacific/Honolulu" }) == entry
 }

@@ -62,6 +62,8 @@ pub fn State.has_recorded(self, user_id: Str) -> Bool {
 
 // ## Words for claims
 
+pub type Entries = store.Table<Text, Private<Entry>, store.InMemory, EntryIndexes>
+
 pub spec fn State.is_still_to_show(self, learner_id: Str, skill_id: Str) -> Bool {
   opaque
   @skills.row(skill_id) is some(skill)
@@ -106,6 +108,17 @@ pub spec fn State.changes_only(
     and every other: Text {
       other == id or identical(@entries.row(other), before.entries.row(other))
     }
+}
+
+// Each entry is as it was, but dated in this course's zone if it has a time.
+pub spec fn are_redated(before: Entries, after: Entries, course: Course) -> Bool {
+  opaque
+  every id: Text {
+    match before.row(id) {
+      some(row) => after.row(id) == Private(row.owner, opened(row).redated(course))
+      none => after.row(id) is none
+    }
+  }
 }
 
 // Rule 13: a status comes from the entries and the skills alone, so every status is as it was.

@@ -314,7 +314,8 @@ test "a hold stops counting at its very end, even if its row is still saved" {
   db.requests.insert((learner, "knots"), state.Request { asked_at: taken_at, message: "" })
   ends_at = taken_at + 30m
   db.holds.insert(learner, Hold { id: "1", skill_id: "knots", observer_id: "ann", ends_at })
-  expect db.hold_on(learner, ends_at - 1ms) is not none and db.hold_on(learner, ends_at) is none
+  expect db.hold_on(learner, db.present(ends_at - 1ms)) is not none
+  expect db.hold_on(learner, db.present(ends_at)) is none
 }
 
 test "5. nobody else spot checks a learner who is held, until an instructor frees them" {

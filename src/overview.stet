@@ -9,7 +9,7 @@ import ./access
 import ./checklist { Checklist }
 import ./roles { Role }
 import ./signoff
-import ./state { database, Request, State }
+import ./state { database, Present, Request, State }
 
 pub data SkillColumn { key id: Text, title: Text }
 
@@ -66,7 +66,7 @@ fn overview_of(db: State, user: User, learners: [Member]) -> Overview {
 }
 
 export query checklist_of(staff: Staff, now: Now, db: State, learner_id: Text) -> Checklist {
-  claim if succeeds { result.is_true_of(db, learner_id, now) }
+  claim if succeeds { result.is_true_of(db, learner_id, db.present(now)) }
 
   if not db.names.has(learner_id) { fail calls.not_found("There's no such person.") }
   checklist.checklist_for(db, access.reader(User.of_staff(staff), learner_id), now)
@@ -128,9 +128,9 @@ spec fn OpenRequest.is_true_of(
   accounts: Members,
   key: (Text, Text),
   people: [Member],
-  now: Moment,
+  present: Present,
 ) -> Bool {
-  ((learner_id, skill_id), today) = (key, db.today(now))
+  ((learner_id, skill_id), today) = (key, present.day)
   skill = db.skills.row(skill_id)?.details else return false
   opens = signoff.second_showing_from(db.observations_of(learner_id, skill_id), skill.gap_days)
   @learner == (db.names.row(learner_id) else "")
@@ -139,10 +139,10 @@ spec fn OpenRequest.is_true_of(
     and db.requests.row(key)?.asked_at == @asked_at
     and @observers
       == people
-        .filter(it => access.is_in_queue(db, it.id, it.role, learner_id, skill_id, now))
+        .filter(it => access.is_in_queue(db, it.id, it.role, learner_id, skill_id, present))
         .map(it => db.name_of(it.id))
     and @not_before == if opens is some(day) and today < day { opens } else { none }
-    and match db.standing_hold(learner_id, now) {
+    and match db.standing_hold(learner_id, present) {
       some(hold) => @hold == LearnerHold {
         id: hold.id,
         holder: db.names.row(hold.observer_id) else "",
@@ -156,7 +156,7 @@ spec fn OpenRequest.is_true_of(
 export query backlog(staff: Staff, now: Now) -> List<OpenRequest> {
   db = database.state()
   observers = active_members().filter(it => it.role >= Role.assistant.rank())
-  open_requests(db, database.members(), User.of_staff(staff), observers, now)
+  open_requests(db, database.members(), User.of_staff(staff), observers, db.present(now))
 }
 
 fn open_requests(
@@ -164,18 +164,18 @@ fn open_requests(
   accounts: Members,
   user: User,
   people: [Member],
-  now: Moment,
+  present: Present,
 ) -> List<OpenRequest> {
   spec waiting = db.requests.entries()
   claim if succeeds {
-    result.size == waiting.size
-      and every at, shown in result { shown.is_true_of(db, accounts, waiting[at].0, people, now) }
+    result.size == waiting.size and every at, shown in result {
+      shown.is_true_of(db, accounts, waiting[at].0, people, present)
+    }
   }
 
-  today = db.today(now)
   db.requests.all()
     .to_list()
-    .map(((key, request)) => open_request(db, accounts, user, key, request, people, now, today))
+    .map(((key, request)) => open_request(db, accounts, user, key, request, people, present))
 }
 
 fn open_request(
@@ -185,19 +185,17 @@ fn open_request(
   key: (Text, Text),
   request: Request,
   people: [Member],
-  now: Moment,
-  today: Date,
+  present: Present,
 ) -> OpenRequest {
-  proved require today == db.today(now)
   claim if succeeds and db.requests.row(key) == request {
-    result.is_true_of(db, accounts, key, people, now)
+    result.is_true_of(db, accounts, key, people, present)
   }
 
-  (learner_id, skill_id) = key
+  ((learner_id, skill_id), today) = (key, present.day)
   skill = db.skill(skill_id).details
   history = db.history(access.reader(user, learner_id), skill_id)
   opens = signoff.second_showing_from(history, skill.gap_days)
-  hold = db.hold_on(learner_id, now)
+  hold = db.hold_on(learner_id, present)
   OpenRequest {
     id: "{learner_id}/{skill_id}",
     learner: db.name_of(learner_id),

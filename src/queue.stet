@@ -8,7 +8,7 @@ import ../share/inputs { Note, SkillDetails, Verdict }
 import ./access { Answerable }
 import ./roles { Role }
 import ./signoff { Observation }
-import ./state { Entry, State }
+import ./state { Entry, Present, State }
 
 // An observer's own hold. `until` is in the course's time zone.
 pub data OwnHold { id: Text, until: TimeOfDay }
@@ -25,7 +25,7 @@ pub data Waiting {
   hold: OwnHold?,
 }
 
-pub spec fn Waiting.is_true_of(self, db: State, accounts: Members, now: Moment) -> Bool {
+spec fn Waiting.describes(self, db: State, accounts: Members) -> Bool {
   db.requests.row((@learner_id, @skill_id)) is some(request)
     and @asked_at == request.asked_at
     and @message == request.message
@@ -33,10 +33,13 @@ pub spec fn Waiting.is_true_of(self, db: State, accounts: Members, now: Moment) 
     and access.email_of(accounts, @learner_id) == @email
     and db.skills.row(@skill_id)?.details == @skill
     and @would_confirm == signoff.is_started(db.observations_of(@learner_id, @skill_id))
-    and match db.hold_of_request(@learner_id, @skill_id, now) {
-      some(hold) => @hold == OwnHold { id: hold.id, until: db.course.time_of(hold.ends_at) }
-      none => @hold is none
-    }
+}
+
+pub spec fn Waiting.is_true_of(self, db: State, accounts: Members, present: Present) -> Bool {
+  @describes(db, accounts) and match db.hold_of_request(@learner_id, @skill_id, present) {
+    some(hold) => @hold == OwnHold { id: hold.id, until: db.course.time_of(hold.ends_at) }
+    none => @hold is none
+  }
 }
 
 pub spec fn Waiting.is_ahead_of(self, other: Waiting) -> Bool {
@@ -46,11 +49,24 @@ pub spec fn Waiting.is_ahead_of(self, other: Waiting) -> Bool {
       and (@learner_id, @skill_id) < (other.learner_id, other.skill_id))
 }
 
+// An observer is answered unless the server is overloaded, and only with `list_for` of what's
+// saved.
 export query list(user: User, now: Now) -> List<Waiting> {
   claim if succeeds {
     any list_for(caller, at, _, _) returned listed {
       identical((caller, at, listed), (user, now, result))
     }
+  }
+
+  claim before list_for(_, _, db, accounts) {
+    any state.fetch_saved() returned saved {
+      identical((db, accounts), (saved.0.value, saved.1.value))
+    }
+  }
+
+  claim if fails and user.role >= Role.assistant.rank() { state.overloaded called }
+  claim if succeeds {
+    user.role >= Role.assistant.rank() and state.overloaded never called
   }
 
   state.read_with_accounts((db, accounts) => list_for(user, now, db, accounts))
@@ -59,17 +75,18 @@ export query list(user: User, now: Now) -> List<Waiting> {
 // Gives every request that's in the user's queue and no other, with the one that they hold first,
 // and then the oldest.
 pub fn list_for(user: User, now: Now, db: State, accounts: Members) -> List<Waiting> {
+  spec present = db.present(now)
   claim succeeds == (user.role >= Role.assistant.rank())
   claim if succeeds {
     every shown in result {
-      access.is_in_queue(db, user.id, user.role, shown.learner_id, shown.skill_id, now)
-        and shown.is_true_of(db, accounts, now)
+      access.is_in_queue(db, user.id, user.role, shown.learner_id, shown.skill_id, present)
+        and shown.is_true_of(db, accounts, present)
     }
   }
 
   claim if succeeds {
     every key: (Text, Text) {
-      if access.is_in_queue(db, user.id, user.role, key.0, key.1, now) {
+      if access.is_in_queue(db, user.id, user.role, key.0, key.1, present) {
         any shown in result { shown.learner_id == key.0 and shown.skill_id == key.1 }
       }
     }
@@ -78,7 +95,7 @@ pub fn list_for(user: User, now: Now, db: State, accounts: Members) -> List<Wait
   claim if succeeds { result.strictly_sorted((a, b) => a.is_ahead_of(b)) }
 
   access.check_may_observe(user)
-  answerable = access.queue(db, user, now)
+  answerable = access.queue(db, user, db.present(now))
   rows = answerable.map(it => waiting(db, accounts, it))
   prove every i in 0..rows.size {
     every j in i + 1..rows.size {
@@ -110,11 +127,16 @@ export mutation record(
     })
   }
 
-  (learner_id, skill_id, day) = (seen.value.learner_id, seen.value.skill_id, db.today(tx.now))
-  answerable = access.request_to_answer(db, user, learner_id, skill_id, tx.now)
+  claim if access.is_in_queue(old db, user.id, user.role, key.0, key.1, (old db).present(tx.now))
+      and seen.value.describes(old db, (old tx).members) {
+    succeeds
+  }
+
+  (learner_id, skill_id, present) = (seen.value.learner_id, seen.value.skill_id, db.present(tx.now))
+  answerable = access.request_to_answer(db, user, learner_id, skill_id, present)
   seen.check_unchanged(Waiting { ..waiting(db, tx.members, answerable), hold: seen.value.hold })
 
-  observation = Observation { observer_id: user.id, verdict, note, day }
+  observation = Observation { observer_id: user.id, verdict, note, day: present.day }
   entry = Entry { skill_id, observation, answered: answerable.request, recorded_at: tx.now }
   id = tx.new_id()
   db.entries.insert(id, Private(learner_id, entry))
@@ -125,8 +147,8 @@ export mutation record(
 fn waiting(db: State, accounts: Members, answerable: Answerable) -> Waiting {
   claim succeeds == db.skills.has(answerable.skill_id)
   claim if succeeds {
-    every now: Moment {
-      if answerable.is_true_of(db, now) { result.is_true_of(db, accounts, now) }
+    every present: Present {
+      if answerable.is_true_of(db, present) { result.is_true_of(db, accounts, present) }
     }
   }
 

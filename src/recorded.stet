@@ -41,10 +41,20 @@ pub spec fn Recorded.is_true_of(self, db: State, accounts: Members, user: User) 
     and @is_withdrawn == entry.observation.is_withdrawn
 }
 
+// It's answered unless the server is overloaded, and only with `list_for` of what's saved.
 export query mine(user: User) -> List<Recorded> {
   claim if succeeds {
     any list_for(caller, _, _) returned listed { identical((caller, listed), (user, result)) }
   }
+
+  claim before list_for(_, db, accounts) {
+    any state.fetch_saved() returned saved {
+      identical((db, accounts), (saved.0.value, saved.1.value))
+    }
+  }
+
+  claim if fails { state.overloaded called }
+  claim if succeeds { state.overloaded never called }
 
   state.read_with_accounts((db, accounts) => list_for(user, db, accounts))
 }

@@ -9,7 +9,8 @@ pub State is saved_state.Stored {
 
   // A hold ends in the very change that ends its reason, whichever route or job makes that.
   fn add_to_change(_before: State, edit after: State, edit tx: saved_state.Tx) {
-    after.remove_ended_holds(tx.members, tx.now)
+    ended = after.ended_holds(tx.members, after.present(tx.now))
+    remove_holds(edit after.holds, ended)
   }
 
   // Each `proved require` has the prover show that no mutation can break its rule.
@@ -79,10 +80,7 @@ pub State is saved_state.Stored {
     // The days between two dates only measure a gap if both are from the same calendar.
     kept_calendar = tx.keeps_rule(
       "every observation is dated in the course's time zone",
-      course.zone == before.course.zone or entries.all().values().all(stored => {
-        Entry { observation, recorded_at, .. } = opened(stored)
-        observation.day == course.date_of(recorded_at else return true)
-      }),
+      course.zone == before.course.zone or is_dated_in_zone(before, after),
     )
     proved require kept_calendar
 
@@ -112,17 +110,16 @@ pub State is saved_state.Stored {
 
     kept_history = tx.keeps_rule(
       "an observation only changes when its observer withdraws it, or a new zone redates it",
-      entries.all_changes(before.entries, (_, earlier, stored) => {
-        was = earlier else return true
-        var entry = opened(was)
-        if course.zone != before.course.zone {
-          entry.observation.day = course.date_of(entry.recorded_at else return false)
-          return stored == Private(was.owner, entry)
-        }
-
-        entry.observation.is_withdrawn = true
-        entry.observation.observer_id == tx.user_id and stored == Private(was.owner, entry)
-      }),
+      if course.zone != before.course.zone {
+        is_only_redated(before, after)
+      } else {
+        entries.all_changes(before.entries, (_, earlier, stored) => {
+          was = earlier else return true
+          var entry = opened(was)
+          entry.observation.is_withdrawn = true
+          entry.observation.observer_id == tx.user_id and stored == Private(was.owner, entry)
+        })
+      },
     )
     proved require kept_history
 
@@ -132,10 +129,11 @@ pub State is saved_state.Stored {
     )
     proved require kept_sign_offs
 
+    (present, present_before) = (after.present(tx.now), before.present(tx.now))
     kept_watching = tx.keeps_rule(
       "while someone holds a learner's request, nobody else observes that learner",
       all_added(before, after, added => {
-        hold = before.hold_on(added.owner, tx.now) else return true
+        hold = before.hold_on(added.owner, present_before) else return true
         hold.observer_id == tx.user_id
       }),
     )
@@ -143,7 +141,7 @@ pub State is saved_state.Stored {
 
     kept_holds = tx.keeps_rule(
       "a hold is on a waiting request that its holder, who is an observer, could advance now",
-      after.ended_holds(tx.members, tx.now).is_empty(),
+      after.ended_holds(tx.members, present).is_empty(),
     )
     proved require kept_holds
 
@@ -151,12 +149,12 @@ pub State is saved_state.Stored {
       "a hold is the caller's own, for 30 minutes, and is taken from nobody",
       holds.all_changes(before.holds, (learner_id, _, stored) => {
         hold = stored else return true
-        if before.hold_on(learner_id, tx.now) is some(was)
+        if before.hold_on(learner_id, present_before) is some(was)
             and hold != Hold { ..was, ends_at: hold.ends_at } {
           return false
         }
 
-        hold.observer_id == tx.user_id and learner_id != tx.user_id and hold.ends_at == tx.now + 30m
+        hold.observer_id == tx.user_id and hold.ends_at == tx.now + 30m
       }),
     )
     proved require kept_taking
@@ -165,7 +163,7 @@ pub State is saved_state.Stored {
       "an observer holds at most one request",
       holds.all_changes(before.holds, (learner_id, _, stored) => {
         hold = stored else return true
-        before.hold_on(learner_id, tx.now) is not none or holds.all().keys().all(other => {
+        before.hold_on(learner_id, present_before) is not none or holds.all().keys().all(other => {
           other == learner_id or holds.get(other)?.observer_id != hold.observer_id
         })
       }),
@@ -176,7 +174,7 @@ pub State is saved_state.Stored {
       "only its holder or an instructor ends a hold that could go on",
       is_instructor or holds.all_changes(before.holds, (learner_id, earlier, stored) => {
         (some(was), none) = (earlier, stored) else return true
-        was.observer_id == tx.user_id or not after.may_hold(tx.members, learner_id, was, tx.now)
+        was.observer_id == tx.user_id or not after.may_hold(tx.members, learner_id, was, present)
       }),
     )
     proved require kept_holding
@@ -206,6 +204,7 @@ pub State is saved_state.Stored {
       }
 
       proved require if before.is_valid() { after.is_valid() }
+      proved require if before.has_one_hold_each() { after.has_one_hold_each() }
     }
   }
 
@@ -270,6 +269,31 @@ fn State.is_settled(self, learner_id: Str, skill_id: Str) -> Bool {
   skill = @skills.get(skill_id) else return true
   history = @history(private_rows.read_as(learner_id), skill_id)
   skill.is_retired or signoff.status_of(history, skill.details.gap_days) == :confirmed
+}
+
+fn is_dated_in_zone(_before: State, after: State) -> Bool {
+  claim if are_redated(_before.entries, after.entries, after.course) { result }
+
+  rows = after.entries.all().values()
+  prove every stored in rows {
+    any id: Text { identical(after.entries.row(id), some(stored)) }
+  }
+
+  rows.all(stored => {
+    Entry { observation, recorded_at, .. } = opened(stored)
+    observation.day == after.course.date_of(recorded_at else return true)
+  })
+}
+
+fn is_only_redated(before: State, after: State) -> Bool {
+  claim if are_redated(before.entries, after.entries, after.course) { result }
+
+  after.entries.all_changes(before.entries, (_, earlier, stored) => {
+    was = earlier else return true
+    var entry = opened(was)
+    entry.observation.day = after.course.date_of(entry.recorded_at else return false)
+    stored == Private(was.owner, entry)
+  })
 }
 
 // Tests each entry that this change adds.

@@ -79,6 +79,11 @@ export query effect_of_gap(staff: Staff, db: State, id: Text, gap_days: GapDays)
 // Puts a skill before another, or at the end if `before` is none. Retired skills keep their places
 // in the order, for when they're restored.
 export mutation move(_: Staff, edit db: State, id: Text, before: Text?) {
+  claim every skill_id: Text {
+    db.skills.row(skill_id)?.details == (old db).skills.row(skill_id)?.details
+      and db.skills.row(skill_id)?.is_retired == (old db).skills.row(skill_id)?.is_retired
+  }
+
   if before == id { return }
   var order = db.skills.all().to_list().filter(((other, _)) => other != id)
   order.sort_by(((_, skill)) => skill.position)

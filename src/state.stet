@@ -11,7 +11,6 @@ import error
 import time { Date, TimeOfDay }
 import tzdata
 import unicode
-import zone { LocalTime }
 import server/members { Members }
 import server/private_rows { Private, Reader }
 import server/saved_state
@@ -22,12 +21,18 @@ import ./signoff { Observation }
 
 pub data Course { name: Name = "Practical skills", zone: Text = "UTC" }
 
-fn Course.local(self, moment: Moment) -> LocalTime {
-  (tzdata.load(@zone) else panic("only a known time zone is saved")).to_local(moment)
+pub fn Course.date_of(self, moment: Moment) -> Date {
+  zone = tzdata.load(@zone) else panic("only a known time zone is saved")
+  zone.to_local(moment).date
 }
 
-pub fn Course.date_of(self, moment: Moment) -> Date { @local(moment).date }
-pub fn Course.time_of(self, moment: Moment) -> TimeOfDay { @local(moment).time }
+pub fn Course.time_of(self, moment: Moment) -> TimeOfDay {
+  zone = tzdata.load(@zone) else panic("only a known time zone is saved")
+  zone.to_local(moment).time
+}
+
+// The time, and its date in the course's zone, which is worked out once for each call.
+pub data Present { moment: Moment, day: Date }
 
 pub data Skill { details: SkillDetails, position: Int = 0, is_retired: Bool = false }
 pub data SkillIndexes { title: store.Index<Text> }
@@ -58,6 +63,11 @@ pub data Entry {
   observation: Observation,
   answered: Request? = none,
   recorded_at: Moment? = none,
+}
+
+pub fn Entry.redated(self, course: Course) -> Entry {
+  day = course.date_of(@recorded_at else return self)
+  Entry { ..self, observation: Observation { ..@observation, day } }
 }
 
 pub data EntryIndexes { history: store.Index<(Text, Text)>, observer: store.Index<Text> }
@@ -91,6 +101,8 @@ pub fn State.name_of(self, user_id: Str) -> Text { @names.get(user_id) else "" }
 
 pub fn State.today(self, now: Moment) -> Date { @course.date_of(now) }
 
+pub fn State.present(self, now: Moment) -> Present { Present { moment: now, day: @today(now) } }
+
 pub fn State.skill(self, id: Str) -> Skill {
   @skills.get(id) else fail calls.not_found("There's no such skill.")
 }
@@ -119,12 +131,37 @@ pub fn State.ordered_skills(self) -> List<(Text, Skill)> {
 pub const database = saved_state.Database<State>.new()
 
 // For a query that needs email addresses, and so can't take `db`. Other requests are served while
-// it runs. The accounts are fetched last, so that they have even the State's newest learner.
+// it runs.
 pub fn read_with_accounts<T: Copy + Owned>(
   reply: pure fn(State, Members) -> T fails calls.CallError,
 ) -> T {
-  (db, accounts) = (database.state(), database.members())
-  cores.compute(() => reply(db, accounts)) else fail error.unavailable("too many long reads")
+  (db, accounts) = fetch_saved()
+  match cores.compute(() => outcome(() => reply(db, accounts))) {
+    some(:replied(listed)) => listed
+    some(:refused(refusal)) => fail refusal
+    none => fail overloaded()
+  }
+}
+
+// The accounts are fetched last, so that they have even the State's newest learner.
+pub fn fetch_saved() -> (Frozen<State>, Frozen<Members>) {
+  claim any saved_state.Database<State>.state(_) returned db { identical(result.0, db) }
+  claim any saved_state.Database<State>.members(_) returned accounts {
+    identical(result.1, accounts)
+  }
+
+  (database.state(), database.members())
+}
+
+// Too many long reads are waiting, or the call is canceled or out of time. This has a name so that
+// a claim can ask about it, which it can't of `cores.compute`.
+pub fn overloaded() -> error.Error { error.unavailable("too many long reads") }
+
+// A proof can follow a refusal out of a closure if it's a value.
+pub type Outcome<T, E> = replied(T) | refused(E)
+
+pub fn outcome<T, E>(call: fn() -> T fails E) -> Outcome<T, E> {
+  :replied(call() catch refusal { return :refused(refusal) })
 }
 
 // Users sign in with an email address that they've shown is theirs. Their session is in a cookie.

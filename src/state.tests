@@ -280,7 +280,7 @@ fn ended_by(make_edit: fn(edit Bench)) -> List<Text> {
   expect broken_at_bench("ines", make_edit) == ""
   var after = bench("ines")
   make_edit(edit after)
-  after.db.ended_holds(after.tx.members, now)
+  after.db.ended_holds(after.tx.members, after.db.present(now))
 }
 
 test "a hold is on a waiting request that its holder, who is an observer, could advance now" {
@@ -289,6 +289,7 @@ test "a hold is on a waiting request that its holder, who is an observer, could 
   expect ended_by(it => set_knots(edit it.db, gap_days: 8)) == ["lea"]
   expect ended_by(it => it.db.holds.put("max", hold_by("lea"))) == ["max"]
   expect ended_by(it => it.db.holds.put("lea", hold_by(it.ann, 0s))) == ["lea"]
+  expect ended_by(it => it.db.holds.put(it.bo, hold_by(it.bo))).size == 1
   demoted = ended_by(it => {
     members.set_role(edit it.tx, it.ann, Role.learner.rank(), members.allowed_by_app(), database)
   })
@@ -304,7 +305,6 @@ test "a hold is the caller's own, for 30 minutes, and is taken from nobody" {
   expect broken_at_bench("ines", it => it.db.holds.put("max", hold_by(it.bo))) == rule
   expect broken_at_bench("bo", it => it.db.holds.put("max", hold_by(it.bo, 31m))) == rule
   expect broken_at_bench("bo", it => it.db.holds.put("lea", hold_by(it.bo))) == rule
-  expect broken_at_bench("bo", it => it.db.holds.put(it.bo, hold_by(it.bo))) == rule
 }
 
 test "an observer holds at most one request" {

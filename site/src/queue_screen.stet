@@ -34,7 +34,11 @@ view QueueScreen() at "/queue" in Shell {
     view rows(shown, station) {
       <ul class="queue">
         for waiting in shown key (waiting.learner_id, waiting.skill_id) {
-          <QueueRow waiting={waiting} on.watch={await watch(waiting)} on.record={@watched = waiting}/>
+          <QueueRow
+            waiting={waiting}
+            on.watch={await watch(waiting)}
+            on.record={@watched = waiting}
+          />
         }
       </ul>
       if not shown.any(it => is_for(it, station?.skill_id)) {

@@ -41,5 +41,7 @@ fn stations_of(listed: [Waiting], current: Station?) -> List<Station> {
   var titles = Map<Text, Text>()
   if current is some(station) { titles[station.skill_id] = station.title }
   for waiting in listed { titles[waiting.skill_id] = waiting.skill.title }
-  titles.map((skill_id, title) => Station { skill_id, title }).sorted_by(it => it.title.lower_ascii())
+  titles
+    .map((skill_id, title) => Station { skill_id, title })
+    .sorted_by(it => it.title.lower_ascii())
 }

@@ -1,13 +1,17 @@
+import error
 import tasks
 import test_tabs { BrowserTab, css }
 import time
-import server/scenarios { TestClient, becomes_true, kill, move_clock, start, wait }
+import server/backend
+import server/saved_state
+import server/scenarios { TestClient, becomes_true, kill, move_clock, set_disk_fault, start, wait }
 import ../share/status { Status }
 import ./account { joined, signed_in }
 import ./checklist
 import ./course { set_zone }
 import ./main { play }
 import ./people { invited }
+import ./recorded
 import ./requests { requested }
 import ./skills { new_skill }
 import ./spot_checks { first_skill_of, spot_check }
@@ -189,6 +193,45 @@ test "a pass is saved once through a crash or a failed disk, and outlasts a rest
     start([])
     expect lea.send(Server.checklist.mine()).skills[0].history.size == 1
     expect statuses(lea) == [:seen_once] and requested(lea).is_empty()
+  })
+}
+
+// ## Fetching what's saved
+// test/overload.py floods the built server too.
+
+// `cores.compute` gives up in the same way when time is up as when too many reads are waiting.
+test "a read that's given up on is refused with 503, and isn't answered with an empty list" {
+  (user, now) = (backend.fake_user("ann"), saved_state.fake_tx("ann", Moment.epoch()).now)
+  with saved_state.Store = state.database.open_in("data", state.store_options) {
+    expect recorded.mine(user).is_empty()
+    expect list(user, now) fails calls.CallError(e) and e.kind is :forbidden
+    expect tasks.limit_waits(0s, () => recorded.mine(user)) fails error.Error(e) and e.status == 503
+    expect tasks.limit_waits(0s, () => list(user, now)) fails error.Error(e) and e.status == 503
+  }
+}
+
+test "a verdict is in neither list until it's on the disk" {
+  play(() => {
+    (knots, lea, ann) = (new_skill("Knots"), joined("Lea"), assistant("Ann"))
+    lea.send(Server.requests.ask(knots, ""))
+    passing = ann.new_call(Server.queue.record(first_waiting(ann), :pass, "Good."))
+    set_disk_fault(:full)
+    expect passing.send().status() >= 500
+    expect queue_of(ann) == ["Lea: Knots"] and ann.send(Server.recorded.mine()).is_empty()
+    set_disk_fault(:ok)
+  })
+}
+
+test "a queue is answered while its newest learner joins and asks" {
+  play(() => {
+    (knots, ann) = (new_skill("Knots"), assistant("Ann"))
+    _ = simulate(only: [], () => tasks.map_index(2, i => {
+      if i == 0 { return joined("Lea").send(Server.requests.ask(knots, "")) }
+      expect becomes_true(
+        30s,
+        () => ann.send(Server.queue.list()).map(it => it.email) == ["lea@example.com"],
+      )
+    }))
   })
 }
 

@@ -3,7 +3,7 @@ import server/access_test { Customer }
 import server/scenarios { Reply, TestClient, anonymous, wait }
 import server/two_worlds
 import ./account { joined, signed_in }
-import ./holds { taking }
+import ./holds { row_of, taking }
 import ./main { play }
 import ./people { change_role, invited, invited_at }
 import ./queue { assistant, first_waiting, watch }
@@ -141,6 +141,24 @@ test "an assistant can't tell that there's a request which they couldn't advance
     },
     except: ["POST /_calls/recorded/withdraw"],
   )
+}
+
+test "another learner or assistant can't tell a request that's held from one that's canceled"
+    with scenarios {
+  set_time_limit(5m)
+  two_worlds.run(play, worlds => {
+    (knots, lea, kim) = (new_skill("Knots"), joined("Lea"), joined("Kim"))
+    (ann, bo) = (assistant("Ann"), assistant("Bo"))
+    for learner in [lea, kim] { learner.send(Server.requests.ask(knots, "")) }
+    bo.send(taking(row_of(bo, "Kim: Knots")))
+    request = taking(row_of(ann, "Lea: Knots"))
+    _ = worlds.secretly_either(
+      owner: lea,
+      outsiders: [bo, kim],
+      () => ann.post_call(request),
+      () => lea.post_call(Server.requests.cancel(knots)),
+    )
+  })
 }
 
 // What a role may use comes after `except`, so that a route that's added later is refused too.

@@ -53,6 +53,17 @@ def invited(instructor, name, role):
     return sign_in(email)
 
 
+# The server is paused, so that the calls arrive together however fast this machine is.
+def flood(reads):
+    server.send_signal(signal.SIGSTOP)
+    try:
+        connections = [send(*read) for read in reads]
+    finally:
+        server.send_signal(signal.SIGCONT)
+    with ThreadPoolExecutor(len(reads)) as pool:
+        return list(zip(reads, pool.map(receive, connections)))
+
+
 def main():
     until(lambda: b"listening" in open("log", "rb").read())
     instructor = sign_in("instructor@example.com")
@@ -79,23 +90,17 @@ def main():
         waiting = (LEARNERS - OBSERVERS + 1) * SKILLS - RECORDED
         assert len(listed) == (waiting if name == "queue/list" else RECORDED)
 
-    # The server is paused, so that the calls arrive together however fast this machine is.
-    flood = reads * CALLS_EACH
-    server.send_signal(signal.SIGSTOP)
-    try:
-        connections = [send(*read) for read in flood]
-    finally:
-        server.send_signal(signal.SIGCONT)
-    with ThreadPoolExecutor(len(flood)) as pool:
-        replies = list(pool.map(receive, connections))
-
     outcomes = collections.Counter()
-    for read, (status, body, _) in zip(flood, replies):
-        outcomes[read[1], status] += 1
-        if status == 200:
-            assert json.loads(body) == right[read], f"a wrong list from {read[1]}"
-        else:
-            assert status == 503 and json.loads(body)["kind"] == "unreachable", (status, body)
+    for _ in range(5):
+        for read, (status, body, _) in flood(reads * CALLS_EACH):
+            outcomes[read[1], status] += 1
+            if status == 200:
+                assert json.loads(body) == right[read], f"a wrong list from {read[1]}"
+            else:
+                assert status == 503 and json.loads(body)["kind"] == "unreachable", (status, body)
+        if len(outcomes) == 4:
+            break
+        time.sleep(5)  # so that no account reaches its own limit on calls
 
     print(outcomes)
     assert len(outcomes) == 4, "each list should have been both answered and refused"

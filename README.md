@@ -33,7 +33,7 @@ The proofs take Stet's store and its sign-in on trust. They're about calls that 
 - A checklist has every skill that isn't retired and no other, with that status, those passes, that date, whether it's requested, the name of whoever holds that request, and each observation, newest first.
 - A queue has exactly the other people's requests that its observer could advance, apart from those of a learner whom someone else holds. Each is there once, with the one that they hold first and then the oldest. It says rightly whether a pass would confirm, and when their hold ends.
 - An observer's own list has exactly their observations, newest first.
-- Every observer is given their queue, and no learner is. Everyone is given their own list. The only other refusal is the one for an overloaded server. Each of those two lists is worked out from the data and the accounts that the store gave as saved during that call.
+- Every observer is given their queue, and no learner is. Everyone is given their own list. The only other refusal is the 503 for an overloaded server, and when that's given is only tested. Each of those two lists is worked out from the data and the accounts that the store gave as saved during that call.
 - Each row of a queue, of that list and of the backlog has its own learner's email address. A former observer's list has none.
 - The class overview has the same statuses as the checklists. The backlog has every request, with the day that its gap ends, and who holds its learner, for which request and until when. It names just the observers who have it in their queue. Choosing whom those two list or consider is only tested.
 - The warning about a new gap counts exactly the people who would gain or lose a confirmation.

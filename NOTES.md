@@ -1,7 +1,7 @@
 # Notes
 
 ## Open questions
-There are none.
+- Should a send be able to move an observer who already holds a request, or take a learner from their holder? The ticket doesn't say, and rules 14 and 15 allow only one hold. For now such a send is refused, and the instructor frees that hold first.
 
 ## Rules that always hold
 1. A skill is confirmed exactly when two different people have passed it, at least its gap in days apart, and no miss was recorded after the earlier pass. A withdrawn observation counts for nothing.
@@ -19,20 +19,22 @@ There are none.
 13. Changing someone's name or role never changes the status of anyone's skill.
 14. At most one observer holds a request of mine, and while they do, nobody else records an observation of me.
 15. An observer holds at most one request, and only one that their pass could advance now.
-16. Taking, keeping, handing back, freeing and lapsing never change anyone's status, or end a request, or cost it its place.
+16. Taking, sending, keeping, handing back, freeing and lapsing never change anyone's status, or end a request, or cost it its place.
 17. A hold that has ended never comes back, even if its cause is undone.
 18. Who holds my request is told only to them, to me and to the instructors. To any other assistant, it's just as if my requests had gone.
+19. Only an instructor sends an observer to a request, and in their own name.
+20. Who sent an observer is told only to that observer and to the instructors.
 
 | Who | Sees | Does |
 |-|-|-|
 | A visitor | The sign-in form | Joins as a learner |
 | A learner | Their own checklist, with each observation of them and the name of whoever is watching, and any that they recorded as an observer | Asks to be watched, and cancels that |
-| An assistant | Also the requests that they could advance, unless someone else holds that learner, and what they've recorded, with those learners' email addresses | Also takes a request, keeps it or hands it back, records a pass or a miss, and withdraws their own |
-| An instructor | Also everyone's checklist, request, hold and email address | Also spot checks, frees a hold, and manages the skills, the course and the people |
+| An assistant | Also the requests that they could advance, unless someone else holds that learner, and what they've recorded, with those learners' email addresses, and the name of whoever sent them | Also takes a request, keeps it or hands it back, records a pass or a miss, and withdraws their own |
+| An instructor | Also everyone's checklist, request, hold and email address, and who sent each holder | Also spot checks, sends an observer, frees a hold, and manages the skills, the course and the people |
 
 ## Other rules that a user would notice
 - Anyone with an email address may join, as a learner. One server holds one course.
-- People choose their own names, and may share one. So a learner's email address is always shown with their name in a queue and its verdict form, in an observer's Recorded list and the question before a withdrawal, and in the instructor's list of waiting requests, their view of a checklist and their spot check form. The form for asking tells the learner so.
+- People choose their own names, and may share one. So a learner's email address is always shown with their name in a queue and its verdict form, in an observer's Recorded list and the question before a withdrawal, and in the instructor's list of waiting requests, their view of a checklist and their forms for a spot check and for sending. The form for asking tells the learner so.
 - If a request leaves the queue while its form is open, the form keeps what was typed, and stops showing the address.
 - A day is a calendar day in the course's time zone, which is UTC until an instructor sets it. An observation that an earlier release saved has no time of day, so it keeps its date if the zone changes.
 - A new time zone redates the other observations, so that a gap is counted on one calendar. That can give or take a confirmation, which the form says, with no count.
@@ -49,12 +51,17 @@ There are none.
 - If two assistants answer or take at once, the second is told that it has gone.
 - Watch takes a request that's in the observer's queue, and opens its form. It's refused while they hold another. Taking the one that they already hold only opens its form, and doesn't move its end.
 - While someone holds one of a learner's requests, all that learner's requests are out of everyone else's queue, instructors included. Anyone else's spot check of that learner, at any skill, is refused and names the holder.
-- A hold lapses exactly 30 minutes after it was taken, or after its holder last pressed Keep watching, which is in the form too. Closing the form, reloading or a restart doesn't end it.
+- A hold lapses exactly 30 minutes after it was taken or sent, or after its holder last pressed Keep watching, which is in the form too. Closing the form, reloading or a restart doesn't end it.
 - A hold also ends when its holder hands it back, an instructor frees it, its request ends, or its holder could no longer advance it, is made a learner or is disabled.
 - Keep watching, Hand back and Free are for the hold that was on the screen. Once that has ended they're refused, even if the request has been taken again.
 - A verdict needs no hold, only a request that's in that observer's queue. So a showing that runs over can be recorded, unless someone else now holds that learner or has answered it. A verdict on another request leaves its observer's hold as it is.
 - A learner's card names who is watching that skill, and they can still cancel. The instructor's list of waiting requests has the holder and the end time, and shows the learner's other requests as waiting for that holder. End times are in the course's zone.
-- An observer can narrow their queue to one skill. The counts are of their whole queue, with what they hold, and that is shown whichever skill they choose. The choice lasts until they change it or reload, even if nobody is left waiting for that skill.
+- A waiting request has a Send button while it's in someone's queue. The choice lists every assistant and instructor who isn't disabled or still only invited, the sender too, by name and with their email address. Anyone who can't be sent to that request is grayed out, with the reason.
+- A send gives its observer an ordinary hold. So it's refused if the request is their own, if their pass wouldn't move it on today, if they hold any request, or if anyone holds that learner. A refused send changes nothing, and says why.
+- A send is for the request that was on the screen, and is refused once that has ended, even if the learner has asked again. As with Watch, one that a withdrawal has put back counts as the same request.
+- The holder's queue and the instructors' list say "Sent by" and the sender's current name, for as long as that hold lasts. Demoting or disabling the sender doesn't end another's hold. The learner's card only says who is watching.
+- A send opens and closes no form of its observer's. The instructor's choice of observer stays open until they send or cancel, even if the request ends.
+- An observer can narrow their queue to one skill, from a drop-down list that has a count for each and for all. The counts are of their whole queue, with what they hold, and that is shown whichever skill they choose. The choice lasts until they change it or reload, even if nobody is left waiting for that skill.
 - Withdrawing an observation on the day that it was recorded puts its request back in its old place, unless the learner is waiting again, has been observed since, or is disabled. So a slip of the finger can be put right. It comes back untaken, and even if they have since asked again and canceled.
 - A former observer can still read their Recorded list, which has no Withdraw button and says why. If they're made an observer again, they can withdraw those observations again.
 - A withdrawn observation stays in the learner's history, marked as withdrawn.

@@ -2,7 +2,7 @@
 import calls
 import time { Date }
 import server/backend { User }
-import server/members { Members }
+import server/members { Member, Members }
 import server/private_rows { Reader }
 import ../share/inputs { GapDays }
 import ./roles { Role }
@@ -184,8 +184,8 @@ pub fn request_to_answer(
   answerable(db, user, learner_id, skill_id, present) else fail request_has_gone()
 }
 
-pub fn is_holding(db: State, user: User, present: Present) -> Bool {
-  db.find_hold(present, hold => hold.observer_id == user.id) is not none
+pub fn is_holding(db: State, observer_id: Str, present: Present) -> Bool {
+  db.find_hold(present, hold => hold.observer_id == observer_id) is not none
 }
 
 // Returns this user's hold, with its learner's id. The refusal is the same whether it has ended or
@@ -213,6 +213,32 @@ pub fn own_entry(db: State, user: User, id: Str) -> OwnEntry {
   }
 
   fail calls.not_found("That isn't one of your observations.")
+}
+
+// ## Being sent
+
+pub fn is_active_observer(person: Member) -> Bool {
+  person.role >= Role.assistant.rank() and not person.disabled and not person.invited
+}
+
+// Returns why this observer couldn't hold that request, even if it's waiting and nobody holds its
+// learner. It tells of the learner's history, so `sender` has to be allowed to read that.
+pub fn hindrance(
+  db: State,
+  sender: User,
+  observer_id: Str,
+  learner_id: Str,
+  skill_id: Str,
+  present: Present,
+) -> Text? {
+  history = db.history(reader(sender, learner_id), skill_id)
+  gap_days = db.skill(skill_id).details.gap_days
+  if observer_id == learner_id { return "It's their own request." }
+  if not signoff.could_advance(history, gap_days, observer_id, present.day) {
+    return "Their pass wouldn't move this skill on today."
+  }
+
+  if is_holding(db, observer_id, present) { "They already hold a request." } else { none }
 }
 
 // ## Email addresses

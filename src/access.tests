@@ -192,8 +192,8 @@ fn set_up_users(name: Str) -> Customer {
     staff: [copy instructor, copy aide],  // They may see every user's data.
     staff_only: [
       "/_calls/course/*", "/_calls/holds/*", "/_calls/overview/*", "/_calls/people/*",
-      "/_calls/queue/*", "/_calls/recorded/withdraw", "/_calls/skills/*", "/_calls/spot_checks/*",
-      "/sign-offs.csv",
+      "/_calls/queue/*", "/_calls/recorded/withdraw", "/_calls/sending/*", "/_calls/skills/*",
+      "/_calls/spot_checks/*", "/sign-offs.csv",
     ],
     refused: [
       (signed_out, "/_calls/account/me"),

@@ -60,7 +60,7 @@ pub fn ask(learner: TestClient, skill_id: Str) {
   learner.send(Server.requests.ask(skill_id, ""))
 }
 
-fn id_of(client: TestClient) -> Text { client.send(Server.account.me()).id }
+pub fn id_of(client: TestClient) -> Text { client.send(Server.account.me()).id }
 
 // `request` is as `queue_of` gives it.
 pub fn row_of(observer: TestClient, request: Str) -> Waiting {
@@ -79,7 +79,7 @@ pub fn hold_id(observer: TestClient) -> Text {
   observer.send(Server.queue.list())[0].hold?.id else panic("they hold nothing")
 }
 
-fn answering(row: Waiting, verdict: Verdict = :pass) -> calls.ExportCall<()> {
+pub fn answering(row: Waiting, verdict: Verdict = :pass) -> calls.ExportCall<()> {
   Server.queue.record(calls.Seen.of(row), verdict, "Seen.")
 }
 
@@ -94,7 +94,7 @@ pub fn held_by(observer: TestClient) -> List<Text> {
   })
 }
 
-fn history_size(learner: TestClient) -> Int {
+pub fn history_size(learner: TestClient) -> Int {
   learner.send(Server.checklist.mine()).skills.sum(it => it.history.size)
 }
 

@@ -111,8 +111,10 @@ pub data LearnerHold { id: Text, holder: Text, until: TimeOfDay, is_this_request
 // gap ends, if that's still to come.
 pub data OpenRequest {
   id: Text,
+  learner_id: Text,
   learner: Text,
   email: Text?,
+  skill_id: Text,
   skill: Text,
   asked_at: Moment,
   observers: List<Text>,
@@ -133,7 +135,8 @@ spec fn OpenRequest.is_true_of(
   ((learner_id, skill_id), today) = (key, present.day)
   skill = db.skills.row(skill_id)?.details else return false
   opens = signoff.second_showing_from(db.observations_of(learner_id, skill_id), skill.gap_days)
-  @learner == (db.names.row(learner_id) else "")
+  (@learner_id, @skill_id) == key
+    and @learner == (db.names.row(learner_id) else "")
     and @email == access.email_of(accounts, learner_id)
     and @skill == skill.title
     and db.requests.row(key)?.asked_at == @asked_at
@@ -198,8 +201,10 @@ fn open_request(
   hold = db.hold_on(learner_id, present)
   OpenRequest {
     id: "{learner_id}/{skill_id}",
+    learner_id,
     learner: db.name_of(learner_id),
     email: accounts.get(learner_id)?.name,
+    skill_id,
     skill: skill.title,
     asked_at: request.asked_at,
     observers: people

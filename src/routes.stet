@@ -15,6 +15,7 @@ import ./queue
 import ./recorded
 import ./requests
 import ./reset
+import ./sending
 import ./skills
 import ./spot_checks
 import ./state { database }
@@ -41,6 +42,7 @@ pub fn add(edit router: backend.Router) {
   recorded.add_routes(edit router)
   requests.add_routes(edit router)
   reset.add_routes(edit router)
+  sending.add_routes(edit router)
   skills.add_routes(edit router)
   spot_checks.add_routes(edit router)
   router.read("GET /sign-offs.csv", class_sheet.download)

@@ -146,18 +146,26 @@ pub State is saved_state.Stored {
     proved require kept_holds
 
     kept_taking = tx.keeps_rule(
-      "a hold is the caller's own, for 30 minutes, and is taken from nobody",
+      "a hold is the caller's own or newly sent, for 30 minutes, and is taken from nobody",
       holds.all_changes(before.holds, (learner_id, _, stored) => {
         hold = stored else return true
-        if before.hold_on(learner_id, present_before) is some(was)
-            and hold != Hold { ..was, ends_at: hold.ends_at } {
-          return false
-        }
-
-        hold.observer_id == tx.user_id and hold.ends_at == tx.now + 30m
+        standing = before.hold_on(learner_id, present_before)
+        if standing is some(was) and hold != Hold { ..was, ends_at: hold.ends_at } { return false }
+        is_newly_sent = standing is none and hold.sender_id is not none
+        (hold.observer_id == tx.user_id or is_newly_sent) and hold.ends_at == tx.now + 30m
       }),
     )
     proved require kept_taking
+
+    kept_sending = tx.keeps_rule(
+      "only an instructor sends anyone, and in their own name",
+      holds.all_changes(before.holds, (learner_id, _, stored) => {
+        sender_id = stored?.sender_id else return true
+        before.hold_on(learner_id, present_before) is not none
+          or (is_instructor and sender_id == tx.user_id)
+      }),
+    )
+    proved require kept_sending
 
     kept_one_each = tx.keeps_rule(
       "an observer holds at most one request",

@@ -47,9 +47,16 @@ pub SkillIndexes is store.Indexes<Text, Skill> {
 // entry's id.
 pub data Request { asked_at: Moment, message: Message, put_back_from: Text? = none }
 
-// An observer has taken a learner's request for this skill. Each take has a new `id`, so that a
-// late press can't keep or end a newer hold.
-pub data Hold { id: Text, skill_id: Text, observer_id: Text, ends_at: Moment }
+// An observer has taken a learner's request for this skill, or been sent to it if there's a
+// `sender_id`. Each hold has a new `id`, so that a late press can't keep or end a newer one.
+pub data Hold {
+  id: Text,
+  skill_id: Text,
+  observer_id: Text,
+  ends_at: Moment,
+  sender_id: Text? = none,
+}
+
 pub data HoldIndexes { lapses: store.Due }
 
 pub HoldIndexes is store.Indexes<Text, Hold> {

@@ -298,17 +298,37 @@ test "a hold is on a waiting request that its holder, who is an observer, could 
   expect demoted == ["lea"] and disabled == ["lea"]
 }
 
-test "a hold is the caller's own, for 30 minutes, and is taken from nobody" {
-  rule = "a hold is the caller's own, for 30 minutes, and is taken from nobody"
+fn sent(hold: Hold, by: Str) -> Hold { Hold { ..hold, sender_id: by } }
+
+test "a hold is the caller's own or newly sent, for 30 minutes, and is taken from nobody" {
+  rule = "a hold is the caller's own or newly sent, for 30 minutes, and is taken from nobody"
   expect broken_at_bench("bo", it => it.db.holds.put("max", hold_by(it.bo))) == ""
   expect broken_at_bench("ann", it => it.db.holds.put("lea", hold_by(it.ann))) == ""
   expect broken_at_bench("ines", it => it.db.holds.put("max", hold_by(it.bo))) == rule
   expect broken_at_bench("bo", it => it.db.holds.put("max", hold_by(it.bo, 31m))) == rule
   expect broken_at_bench("bo", it => it.db.holds.put("lea", hold_by(it.bo))) == rule
+
+  expect rule == broken_at_bench("ines", it => it.db.holds.put("lea", hold_by(it.ann)))
+  expect rule
+    == broken_at_bench("ines", it => it.db.holds.put("max", sent(hold_by(it.bo, 31m), "ines")))
+  expect rule == broken_at_bench("ines", it => it.db.holds.put("lea", sent(hold_by(it.bo), "ines")))
+  expect rule == broken_at_bench("ann", it => it.db.holds.put("lea", sent(hold_by(it.ann), "ines")))
+}
+
+test "only an instructor sends anyone, and in their own name" {
+  rule = "only an instructor sends anyone, and in their own name"
+  (caller, is_own_name) = (each("ines", "ann", "bo", "max"), each(true, false))
+  broken = broken_at_bench(caller, it => {
+    it.db.holds.put("max", sent(hold_by(it.bo), if is_own_name { it.tx.user_id } else { "jo" }))
+  })
+
+  expect broken == if caller == "ines" and is_own_name { "" } else { rule }
 }
 
 test "an observer holds at most one request" {
   expect broken_at_bench("ann", it => it.db.holds.put("max", hold_by(it.ann)))
+    == "an observer holds at most one request"
+  expect broken_at_bench("ines", it => it.db.holds.put("max", sent(hold_by(it.ann), "ines")))
     == "an observer holds at most one request"
 }
 

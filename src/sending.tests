@@ -1,0 +1,180 @@
+// Sending an observer. A test whose title begins with a number is that case of the ticket for it.
+import tasks
+import server/scenarios { TestClient, wait }
+import ./account { signed_in }
+import ./holds {
+  Lab, all_three, answer, answering, ask, held_by, history_size, hold, hold_id, id_of, row_of,
+  taking,
+}
+import ./main { play }
+import ./overview { OpenRequest }
+import ./people { change_role, invited }
+import ./queue { queue_of, statuses }
+import ./recorded { withdraw_newest }
+import ./requests
+
+with scenarios
+
+fn backlog() -> List<OpenRequest> { signed_in("instructor").send(Server.overview.backlog()) }
+
+// `request` is as `queue_of` gives it.
+pub fn listed(request: Str) -> OpenRequest {
+  backlog().first_where(it => "{it.learner}: {it.skill}" == request) else panic("it isn't waiting")
+}
+
+pub fn sending(observer_id: Str, to: OpenRequest) -> calls.ExportCall<()> {
+  Server.sending.send(to.learner_id, to.skill_id, to.asked_at, observer_id)
+}
+
+fn send_to(sender: TestClient, observer: TestClient, request: Str) {
+  sender.send(sending(id_of(observer), listed(request)))
+}
+
+fn hold_count() -> Int { backlog().count(it => it.hold?.is_this_request == true) }
+
+// Returns the reason that's given, having checked that nothing changed.
+fn refusal_of(sender: TestClient, call: calls.ExportCall<()>) -> Text {
+  before = backlog()
+  sender.send(call) catch e {
+    expect backlog() == before
+    return e.message
+  }
+
+  panic("it was accepted")
+}
+
+test "3. a sent hold is handed back or freed as usual, and an instructor can send themselves" {
+  play(() => {
+    (lab, jo) = (Lab(), invited("Jo", :instructor).0)
+    Lab { cy, ida, lea, .. } = lab
+    send_to(ida, cy, "Lea: Knots")
+    expect held_by(cy) == ["Lea: Knots until 9:30"] and queue_of(jo) == ["Kim: Knots"]
+    cy.send(Server.holds.hand_back(hold_id(cy)))
+    for observer in lab.observers() + [jo] { expect queue_of(observer) == all_three }
+    expect history_size(lea) == 0
+
+    send_to(ida, jo, "Lea: Knots")
+    ida.send(Server.holds.free(hold_id(jo)))
+    expect hold_count() == 0
+    send_to(ida, ida, "Kim: Knots")
+    expect held_by(ida) == ["Kim: Knots until 9:30"]
+  })
+}
+
+test "4. an assistant or a learner sends nobody" {
+  play(() => {
+    Lab { ann, bo, kim, .. } = Lab()
+    for (sender, observer) in [(ann, bo), (kim, ann), (ann, ann)] {
+      expect send_to(sender, observer, "Kim: Knots") fails e and e.kind is :forbidden
+    }
+
+    expect hold_count() == 0
+  })
+}
+
+test "a send is only for the request that was shown, which a withdrawal may put back" {
+  play(() => {
+    Lab { knots, ann, bo, ida, kim, .. } = Lab()
+    (late, ended) = (sending(id_of(ann), listed("Kim: Knots")), "That request has ended.")
+    answer(bo, "Kim: Knots", :miss)
+    expect refusal_of(ida, late).starts_with(ended)
+    withdraw_newest(bo)
+    ida.send(late)
+
+    kim.send(Server.requests.cancel(knots))
+    ask(kim, knots)
+    expect refusal_of(ida, late).starts_with(ended) and hold_count() == 0
+  })
+}
+
+test "a send takes no learner from their holder, and gives nobody a second hold" {
+  play(() => {
+    Lab { ann, bo, ida, .. } = Lab()
+    hold(ann, "Lea: Knots")
+    wait(5m)
+    for observer in [ann, bo] {
+      for request in ["Lea: Knots", "Lea: Splices"] {
+        expect refusal_of(ida, sending(id_of(observer), listed(request)))
+          == "Ann is already watching this learner. Wait, or free their hold."
+      }
+    }
+
+    expect refusal_of(ida, sending(id_of(ann), listed("Kim: Knots")))
+      == "Ann can't be sent. They already hold a request."
+    wait(25m)
+    send_to(ida, ann, "Kim: Knots")
+    send_to(ida, bo, "Lea: Splices")
+  })
+}
+
+test "nobody is sent to their own request, or to one that they couldn't advance today" {
+  play(() => {
+    Lab { knots, splices, ann, bo, ida, lea, .. } = Lab()
+    ask(ann, knots)
+    expect refusal_of(ida, sending(id_of(ann), listed("Ann: Knots")))
+      == "Ann can't be sent. It's their own request."
+
+    for request in ["Lea: Knots", "Lea: Splices"] { answer(ann, request, :pass) }
+    for skill_id in [knots, splices] { ask(lea, skill_id) }
+    expect refusal_of(ida, sending(id_of(ann), listed("Lea: Knots")))
+      == "Ann can't be sent. Their pass wouldn't move this skill on today."
+    wait(6 * 24h)
+    expect refusal_of(ida, sending(id_of(bo), listed("Lea: Splices")))
+      == "Bo can't be sent. Their pass wouldn't move this skill on today."
+    wait(24h)
+    send_to(ida, bo, "Lea: Splices")
+  })
+}
+
+// Returns the id of an assistant who hasn't accepted their invitation.
+fn invitee(ida: TestClient) -> Text {
+  ida.send(Server.people.invite("Di", "di@example.com", :assistant))
+  people.id_of(ida, "di")
+}
+
+test "a learner isn't sent, and nor is anyone who can't sign in" {
+  play(() => {
+    Lab { bo, ida, lea, .. } = Lab()
+    bo_id = id_of(bo)
+    ida.send(Server.people.set_disabled(bo_id, true))
+    for id in [id_of(lea), bo_id, invitee(ida), "nobody"] {
+      expect refusal_of(ida, sending(id, listed("Kim: Knots")))
+        == "Only an assistant or an instructor who can sign in can be sent."
+    }
+  })
+}
+
+test "of a send and a rival for its learner or its observer, just one is accepted" {
+  set_time_limit(2m)
+  play(() => {
+    (Lab { ann, bo, ida, .. }, jo) = (Lab(), invited("Jo", :instructor).0)
+    rival = match each(0..4) {
+      0 => jo.new_call(sending(id_of(bo), listed("Lea: Splices")))
+      1 => jo.new_call(sending(id_of(ann), listed("Kim: Knots")))
+      2 => bo.new_call(taking(row_of(bo, "Lea: Splices")))
+      else => ann.new_call(taking(row_of(ann, "Kim: Knots")))
+    }
+
+    racing = [ida.new_call(sending(id_of(ann), listed("Lea: Knots"))), rival]
+    replies = simulate(only: [], () => tasks.map_index(2, i => racing[i].send()))
+    expect replies.count(it => it.status() == 200) == 1 and replies.all(it => it.status() < 500)
+    expect hold_count() == 1
+  })
+}
+
+test "a send races a verdict on its request, or its observer's demotion" {
+  play(() => {
+    Lab { ann, bo, ida, lea, .. } = Lab()
+    (ann_id, is_demoted) = (id_of(ann), each(false, true))
+    rival = if is_demoted {
+      ida.new_call(Server.people.set_role(ann_id, :learner))
+    } else {
+      bo.new_call(answering(row_of(bo, "Lea: Knots")))
+    }
+
+    racing = [ida.new_call(sending(ann_id, listed("Lea: Knots"))), rival]
+    replies = simulate(only: [], () => tasks.map_index(2, i => racing[i].send()))
+    expect replies.all(it => it.status() < 500)
+    expect hold_count() + history_size(lea) == if is_demoted { 0 } else { 1 }
+  })
+}

@@ -18,7 +18,7 @@
 .is-confirmed { --stage: var(--confirmed) }
 
 h1 { font-size: 2rem }
-h1, h2, h3, p, li, .wrap .email { overflow-wrap: anywhere }
+h1, h2, h3, p, li, .wrap .email, .sent-by { overflow-wrap: anywhere }
 h2 { font-size: 1.3rem; font-family: var(--font-heading); letter-spacing: 0 }
 dialog h2, .sign-in h2 { font-size: 1.4rem }
 .brand { font-family: var(--font-heading); font-size: 1.25rem }

@@ -3,12 +3,13 @@ import server/access_test { Customer }
 import server/scenarios { Reply, TestClient, anonymous, wait }
 import server/two_worlds
 import ./account { joined, signed_in }
-import ./holds { row_of, taking }
+import ./holds { answering, id_of, row_of, taking }
 import ./main { play }
 import ./people { change_role, invited, invited_at }
 import ./queue { assistant, first_waiting, watch }
 import ./recorded { withdraw_newest }
 import ./requests
+import ./sending { listed, sending }
 import ./skills { new_skill }
 import ./spot_checks { first_skill_of }
 
@@ -158,6 +159,24 @@ test "another learner or assistant can't tell a request that's held from one tha
       () => ann.post_call(request),
       () => lea.post_call(Server.requests.cancel(knots)),
     )
+  })
+}
+
+test "its learner or another assistant can't tell that a holder was sent" with scenarios {
+  set_time_limit(5m)
+  two_worlds.run(play, worlds => {
+    (knots, lea, kim) = (new_skill("Knots"), joined("Lea"), joined("Kim"))
+    (ann, bo, (ida, _)) = (assistant("Ann"), assistant("Bo"), invited("Ida", :instructor))
+    for learner in [lea, kim] { learner.send(Server.requests.ask(knots, "")) }
+    ida.send(sending(id_of(bo), listed("Kim: Knots")))
+    (sent, shown) = (sending(id_of(ann), listed("Lea: Knots")), row_of(ann, "Lea: Knots"))
+    _ = worlds.secretly_either(
+      owner: ann,
+      outsiders: [lea, bo, kim],
+      () => ida.post_call(sent),
+      () => ann.post_call(taking(shown)),
+    )
+    for outsider in [lea, bo, kim] { _ = outsider.post_call(answering(shown)) }
   })
 }
 

@@ -456,14 +456,16 @@ test "a hold doesn't count if the clock is set back to before its gap was over" 
 
 // ## Who is told
 
-fn card_statuses(tab: BrowserTab) -> List<Text> { tab.texts(css(".skill .status")) }
+pub fn card_statuses(tab: BrowserTab) -> List<Text> { tab.texts(css(".skill .status")) }
 
 // A time may have a narrow space before its AM or PM.
-fn texts_of(tab: BrowserTab, selector: Str) -> List<Text> {
+pub fn texts_of(tab: BrowserTab, selector: Str) -> List<Text> {
   tab.texts(css(selector)).map(it => it.replace("\u{202f}", " "))
 }
 
-fn watchers(tab: BrowserTab) -> List<Text> { texts_of(tab, ".backlog tbody tr > :nth-child(4)") }
+pub fn watchers(tab: BrowserTab) -> List<Text> {
+  texts_of(tab, ".backlog tbody tr > :nth-child(4)")
+}
 
 test "1. a learner and an instructor are told who is watching, even after a restart"
     with test_tabs {

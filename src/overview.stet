@@ -104,8 +104,14 @@ fn learner_row(db: State, user: User, member: Member) -> LearnerRow {
 // ## The backlog
 
 // Someone's hold on a request's learner, which may be for another of their requests. `until` is in
-// the course's time zone.
-pub data LearnerHold { id: Text, holder: Text, until: TimeOfDay, is_this_request: Bool }
+// the course's time zone, and `holder` and `sent_by` are names.
+pub data LearnerHold {
+  id: Text,
+  holder: Text,
+  until: TimeOfDay,
+  sent_by: Text?,
+  is_this_request: Bool,
+}
 
 // `observers` are the names of those who have it in their queue. `not_before` is the day that its
 // gap ends, if that's still to come.
@@ -150,6 +156,7 @@ spec fn OpenRequest.is_true_of(
         id: hold.id,
         holder: db.names.row(hold.observer_id) else "",
         until: db.course.time_of(hold.ends_at),
+        sent_by: hold.sender_id.map(id => db.names.row(id) else ""),
         is_this_request: hold.skill_id == skill_id,
       }
       none => @hold is none
@@ -217,6 +224,7 @@ fn open_request(
       id: it.id,
       holder: db.name_of(it.observer_id),
       until: db.course.time_of(it.ends_at),
+      sent_by: it.sender_id.map(id => db.name_of(id)),
       is_this_request: it.skill_id == skill_id,
     }),
   }

@@ -10,8 +10,8 @@ import ./roles { Role }
 import ./signoff { Observation }
 import ./state { Entry, Present, State }
 
-// An observer's own hold. `until` is in the course's time zone.
-pub data OwnHold { id: Text, until: TimeOfDay }
+// An observer's own hold. `until` is in the course's time zone, and `sent_by` is a name.
+pub data OwnHold { id: Text, until: TimeOfDay, sent_by: Text? }
 
 pub data Waiting {
   learner_id: Text,
@@ -37,7 +37,11 @@ spec fn Waiting.describes(self, db: State, accounts: Members) -> Bool {
 
 pub spec fn Waiting.is_true_of(self, db: State, accounts: Members, present: Present) -> Bool {
   @describes(db, accounts) and match db.hold_of_request(@learner_id, @skill_id, present) {
-    some(hold) => @hold == OwnHold { id: hold.id, until: db.course.time_of(hold.ends_at) }
+    some(hold) => @hold == OwnHold {
+      id: hold.id,
+      until: db.course.time_of(hold.ends_at),
+      sent_by: hold.sender_id.map(id => db.names.row(id) else ""),
+    }
     none => @hold is none
   }
 }
@@ -166,6 +170,10 @@ fn waiting(db: State, accounts: Members, answerable: Answerable) -> Waiting {
     asked_at: request.asked_at,
     message: request.message,
     would_confirm,
-    hold: hold.map(it => OwnHold { id: it.id, until: db.course.time_of(it.ends_at) }),
+    hold: hold.map(it => OwnHold {
+      id: it.id,
+      until: db.course.time_of(it.ends_at),
+      sent_by: it.sender_id.map(id => db.name_of(id)),
+    }),
   }
 }

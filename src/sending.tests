@@ -1,17 +1,20 @@
 // Sending an observer. A test whose title begins with a number is that case of the ticket for it.
 import tasks
-import server/scenarios { TestClient, wait }
-import ./account { signed_in }
+import test_tabs { css }
+import server/scenarios { TestClient, becomes_true, kill, start, wait }
+import ./account { signed_in, take_name }
+import ./checklist
 import ./holds {
-  Lab, all_three, answer, answering, ask, held_by, history_size, hold, hold_id, id_of, row_of,
-  taking,
+  Lab, all_three, answer, answering, ask, card_statuses, rows_on, texts_of, watchers, held_by,
+  history_size, hold, hold_id, id_of, row_of, taking,
 }
 import ./main { play }
 import ./overview { OpenRequest }
 import ./people { change_role, invited }
-import ./queue { queue_of, statuses }
+import ./queue { fill_in, queue_of, statuses }
 import ./recorded { withdraw_newest }
 import ./requests
+import ./stations { choose }
 
 with scenarios
 
@@ -28,6 +31,13 @@ pub fn sending(observer_id: Str, to: OpenRequest) -> calls.ExportCall<()> {
 
 fn send_to(sender: TestClient, observer: TestClient, request: Str) {
   sender.send(sending(id_of(observer), listed(request)))
+}
+
+// The holder's queue and the instructors' list have to agree on it.
+fn sender_of(holder: TestClient, request: Str) -> Text? {
+  sent_by = row_of(holder, request).hold?.sent_by
+  expect listed(request).hold?.sent_by == sent_by
+  sent_by
 }
 
 fn hold_count() -> Int { backlog().count(it => it.hold?.is_this_request == true) }
@@ -57,7 +67,7 @@ test "3. a sent hold is handed back or freed as usual, and an instructor can sen
     ida.send(Server.holds.free(hold_id(jo)))
     expect hold_count() == 0
     send_to(ida, ida, "Kim: Knots")
-    expect held_by(ida) == ["Kim: Knots until 9:30"]
+    expect held_by(ida) == ["Kim: Knots until 9:30"] and sender_of(ida, "Kim: Knots") == "Ida"
   })
 }
 
@@ -176,5 +186,104 @@ test "a send races a verdict on its request, or its observer's demotion" {
     replies = simulate(only: [], () => tasks.map_index(2, i => racing[i].send()))
     expect replies.all(it => it.status() < 500)
     expect hold_count() + history_size(lea) == if is_demoted { 0 } else { 1 }
+  })
+}
+
+// ## Who is told
+
+test "1. a sent observer's open queue has the request first, and only instructors are told too"
+    with test_tabs {
+  set_time_limit(2m)
+  play(() => {
+    (Lab { ann, bo, ida, lea, kim, .. }, jo) = (Lab(), invited("Jo", :instructor).0)
+    wait(5m)
+    (tab, office, card) =
+      (ann.open_tab("/queue"), jo.open_tab("/class"), kim.open_tab("/checklist"))
+    choose(tab, "Splices")
+    send_to(ida, ann, "Kim: Knots")
+    expect becomes_true(3s, () => rows_on(tab) == ["Kim: Knots", "Lea: Splices"])
+    expect texts_of(tab, ".held .status, .sent-by") == ["Yours until 9:35 AM", "Sent by Ida"]
+    expect tab.count(css("dialog")) == 0 and queue_of(bo) == ["Lea: Knots", "Lea: Splices"]
+    wait(2s)
+    expect watchers(office)[2] == "Ann is watching, until 9:35 AM Sent by Ida Free"
+    expect card_statuses(card) == ["Ann is watching"]
+    for other in [kim, lea, bo] {
+      replies = other.post_call(Server.queue.list()).body
+        + other.post_call(Server.checklist.mine()).body
+        + other.post_call(Server.recorded.mine()).body
+        + other.post_call(Server.overview.backlog()).body
+      for secret in ["Ida", "ida@", id_of(ida)] { expect not replies.contains(secret) }
+    }
+
+    expect not ann.post_call(Server.queue.list()).contains("ida@")
+    tab.click("Record Kim: Knots")
+    fill_in(tab, "Pass", "It held.")
+    tab.click("Record")
+    knots = kim.send(Server.checklist.mine()).skills[0]
+    expect knots.status == :seen_once and knots.history.map(it => it.observer) == ["Ann"]
+    expect hold_count() == 0
+  })
+}
+
+test "2. who sent a hold lasts through Keep watching and a restart, and ends with it" {
+  play(() => {
+    lab = Lab()
+    Lab { bo, ida, .. } = lab
+    send_to(ida, bo, "Lea: Splices")
+    wait(20m)
+    hold(bo, "Lea: Splices")  // This is Watch, on a screen that's behind.
+    bo.send(Server.holds.keep(hold_id(bo)))
+    ends_at = Clock.now() + 30m
+    kill()
+    start([])
+    wait(ends_at - 1s - Clock.now())
+    expect held_by(bo) == ["Lea: Splices until 9:50"] and sender_of(bo, "Lea: Splices") == "Ida"
+    wait(1s)
+    for observer in lab.observers() { expect queue_of(observer) == all_three }
+    expect held_by(bo).is_empty()
+
+    wait(1m)
+    hold(bo, "Lea: Splices")
+    expect sender_of(bo, "Lea: Splices") is none
+  })
+}
+
+test "6. a hold outlasts its sender's demotion or disabling, and they can send nobody else" {
+  play(() => {
+    (Lab { ann, bo, ida, .. }, jo) = (Lab(), invited("Jo", :instructor).0)
+    (ida_id, another) = (id_of(ida), sending(id_of(bo), listed("Lea: Knots")))
+    send_to(ida, ann, "Kim: Knots")
+    is_disabled = each(false, true)
+    jo.send(
+      if is_disabled {
+        Server.people.set_disabled(ida_id, true)
+      } else {
+        Server.people.set_role(ida_id, :learner)
+      }
+    )
+
+    expect held_by(ann) == ["Kim: Knots until 9:30"] and sender_of(ann, "Kim: Knots") == "Ida"
+    expect ida.post_call(another).status() == if is_disabled { 401 } else { 403 }
+    ann.send(Server.holds.keep(hold_id(ann)))
+    expect hold_count() == 1 and sender_of(ann, "Kim: Knots") == "Ida"
+  })
+}
+
+test "a form that's open stays open when its observer is sent, and can still be recorded"
+    with test_tabs {
+  play(() => {
+    Lab { ann, ida, lea, .. } = Lab()
+    tab = ann.open_tab("/queue")
+    tab.click("Watch Lea: Knots")
+    fill_in(tab, "Pass", "Quick hands.")
+    ida.send(Server.holds.free(hold_id(ann)))
+    request = each("Kim: Knots", "Lea: Knots")
+    send_to(ida, ann, request)
+    expect becomes_true(3s, () => tab.count(css(".sent-by")) == 1)
+    expect tab.has_text(css("dialog"), "You're watching Lea")
+    expect tab.value("Note for the learner") == "Quick hands."
+    tab.click("Record")
+    expect statuses(lea) == [:seen_once, :unstarted]
+    expect hold_count() == if request == "Kim: Knots" { 1 } else { 0 }
   })
 }

@@ -12,7 +12,7 @@ with scenarios, test_tabs
 
 fn counts(tab: BrowserTab) -> List<Text> { tab.texts(css("[role=tab]")) }
 
-fn choose(tab: BrowserTab, title: Str) {
+pub fn choose(tab: BrowserTab, title: Str) {
   wait(1s)
   tab.click(css("[role=tab]", showing: title))
 }

@@ -4,7 +4,7 @@ import extra/data_table
 import widgets/relative_time { RelativeTime }
 import ../../src/holds
 import ../../src/overview { LearnerHold, OpenRequest }
-import ./parts { NameWithEmail }
+import ./parts { NameWithEmail, SentBy }
 
 pub view BacklogTable(requests: List<OpenRequest>) {
   live columns = [
@@ -54,6 +54,7 @@ view Holder(request: OpenRequest, hold: LearnerHold) {
 
   <div class="row">
     <span>"{hold.holder} is watching, until {locale.time(hold.until)}"</span>
+    <SentBy sender={hold.sent_by}/>
     <button
       class="small"
       aria-label="Free {request.learner}: {request.skill}"

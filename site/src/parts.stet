@@ -33,6 +33,11 @@ pub view NameWithEmail(name: Str, email: Str?) {
   </div>
 }
 
+// Draws nothing for a hold that its observer took themselves.
+pub view SentBy(sender: Str?) {
+  if sender is some(name) { <span class="sent-by muted">"Sent by {name}"</span> }
+}
+
 pub view StatusBadge(status: Status) {
   <span class="badge" class.warning={status == :seen_once} class.success={status == :confirmed}>
     {status.label}

@@ -9,7 +9,7 @@ import widgets/toasts
 import ../../src/holds
 import ../../src/queue { OwnHold, Waiting }
 import ./layout { Shell }
-import ./parts { CriteriaList, Empty, Heading }
+import ./parts { CriteriaList, Empty, Heading, SentBy }
 import ./stations { Stations, is_for }
 import ./verdict_fields { VerdictFields }
 import ./wording { name_with_email }
@@ -82,7 +82,7 @@ view QueueRow(waiting: Waiting, on.watch, on.record) {
     </span>
     if waiting.hold is some(hold) {
       <div class="hold">
-        <HeldUntil hold={hold}/>
+        <div class="row"><HeldUntil hold={hold}/><SentBy sender={hold.sent_by}/></div>
         <div class="row">
           <button
             class="primary"

@@ -1,8 +1,33 @@
 // An instructor sends an observer to a request, which that observer then holds.
 import calls
-import server/backend { Staff, Tx, User }
+import unicode
+import server/backend { Now, Staff, Tx, User }
 import ./access
-import ./state { Hold, State }
+import ./state { database, Hold, State }
+
+// `hindrance` is why they can't be sent to the request in question.
+pub data Candidate { key id: Text, name: Text, email: Text, hindrance: Text? }
+
+// Lists every observer by name. It still answers once the request has ended, so that the choice
+// stays on the screen, and the send says what's wrong.
+export query candidates(
+  staff: Staff,
+  now: Now,
+  learner_id: Text,
+  skill_id: Text,
+) -> List<Candidate> {
+  (db, sender) = (database.state(), User.of_staff(staff))
+  present = db.present(now)
+  observers = database.members().list().items.filter(access.is_active_observer)
+  listed = observers.map(it => Candidate {
+    id: it.id,
+    name: db.name_of(it.id),
+    email: it.name,
+    hindrance: access.hindrance(db, sender, it.id, learner_id, skill_id, present),
+  })
+
+  listed.sorted_by(it => (unicode.lower(it.name), it.email[..]))
+}
 
 // `asked_at` tells the request that the instructor was shown from a newer one.
 export mutation send(

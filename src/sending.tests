@@ -1,6 +1,6 @@
 // Sending an observer. A test whose title begins with a number is that case of the ticket for it.
 import tasks
-import test_tabs { css }
+import test_tabs { BrowserTab, css }
 import server/scenarios { TestClient, becomes_true, kill, start, wait }
 import ./account { signed_in, take_name }
 import ./checklist
@@ -11,7 +11,7 @@ import ./holds {
 import ./main { play }
 import ./overview { OpenRequest }
 import ./people { change_role, invited }
-import ./queue { fill_in, queue_of, statuses }
+import ./queue { fill_in, queue_of, statuses, watch }
 import ./recorded { withdraw_newest }
 import ./requests
 import ./stations { choose }
@@ -285,5 +285,129 @@ test "a form that's open stays open when its observer is sent, and can still be 
     tab.click("Record")
     expect statuses(lea) == [:seen_once, :unstarted]
     expect hold_count() == if request == "Kim: Knots" { 1 } else { 0 }
+  })
+}
+
+// ## The instructor's screen
+
+// Opens the choice of observer.
+pub fn choosing_for(sender: TestClient, request: Str) -> BrowserTab {
+  tab = sender.open_tab("/class")
+  tab.click("Send an observer to {request}")
+  tab
+}
+
+fn choices(tab: BrowserTab) -> List<Text> { tab.texts(css("dialog label")) }
+
+pub fn pick(tab: BrowserTab, email: Str) { tab.click(css("dialog label", showing: email)) }
+
+pub fn press_send(tab: BrowserTab) { tab.click(css("dialog button", text: "Send")) }
+
+test "7. observers who share a name are told apart by their addresses" with test_tabs {
+  play(() => {
+    Lab { ann, bo, ida, .. } = Lab()
+    take_name(bo, "Ann")
+    tab = choosing_for(ida, "Kim: Knots")
+    expect tab.has_text(css("dialog"), "Kim (kim@example.com)")
+    expect choices(tab) == [
+      "Ann ann@example.com",
+      "Ann bo@example.com",
+      "Cy cy@example.com",
+      "Ida ida@example.com",
+      "Instructor instructor@example.com",
+    ]
+
+    pick(tab, "bo@example.com")
+    press_send(tab)
+    expect held_by(bo) == ["Kim: Knots until 9:30"]
+    expect queue_of(ann) == ["Lea: Knots", "Lea: Splices"] and tab.count(css("dialog")) == 0
+    expect watchers(tab)[2] == "Ann is watching, until 9:30 AM Sent by Ida Free"
+  })
+}
+
+test "5. a choice that's open stays open when its request ends, and its send is refused"
+    with test_tabs {
+  play(() => {
+    Lab { knots, ann, ida, kim, .. } = Lab()
+    tab = choosing_for(ida, "Kim: Knots")
+    kim.send(Server.requests.cancel(knots))
+    expect becomes_true(3s, () => watchers(tab).size == 2)
+    ask(kim, knots)
+    expect becomes_true(3s, () => watchers(tab).size == 3)
+    pick(tab, "ann@example.com")
+    press_send(tab)
+    expect tab.has_text(css("dialog"), "That request has ended.")
+    expect hold_count() == 0 and queue_of(ann) == all_three
+
+    tab.click("Cancel")
+    wait(1s)
+    tab.click("Send an observer to Kim: Knots")
+    pick(tab, "ann@example.com")
+    press_send(tab)
+    expect held_by(ann) == ["Kim: Knots until 9:30"]
+  })
+}
+
+test "the choice says who can't be sent, and leaves out whoever can't sign in" with test_tabs {
+  play(() => {
+    Lab { knots, ann, bo, cy, ida, .. } = Lab()
+    ida.send(Server.people.set_disabled(invited("Ed", :assistant).1, true))
+    _ = invitee(ida)
+    ask(ann, knots)
+    answer(bo, "Ann: Knots", :pass)
+    ask(ann, knots)
+    hold(cy, "Kim: Knots")
+    tab = choosing_for(ida, "Ann: Knots")
+    expect choices(tab) == [
+      "Ann ann@example.com It's their own request.",
+      "Bo bo@example.com Their pass wouldn't move this skill on today.",
+      "Cy cy@example.com They already hold a request.",
+      "Ida ida@example.com",
+      "Instructor instructor@example.com",
+    ]
+
+    expect tab.texts(css("label:has(:disabled) .person > :first-child")) == ["Ann", "Bo", "Cy"]
+    cy.send(Server.holds.hand_back(hold_id(cy)))
+    expect becomes_true(3s, () => choices(tab)[2] == "Cy cy@example.com")
+  })
+}
+
+test "a send is refused with its reason if its observer has become busy since being chosen"
+    with test_tabs {
+  play(() => {
+    Lab { ann, ida, .. } = Lab()
+    tab = choosing_for(ida, "Kim: Knots")
+    press_send(tab)
+    expect tab.count(css("dialog .field-error")) == 1 and hold_count() == 0
+    pick(tab, "ann@example.com")
+    hold(ann, "Lea: Knots")
+    wait(3s)
+    press_send(tab)
+    expect tab.has_text(css("dialog"), "Ann can't be sent. They already hold a request.")
+    expect held_by(ann) == ["Lea: Knots until 9:30"]
+  })
+}
+
+test "a request has no Send button while its learner is held, or nobody could advance it"
+    with test_tabs {
+  play(() => {
+    Lab { splices, ann, ida, kim, .. } = Lab()
+    watch(ann, kim, splices, :pass)
+    ask(kim, splices)
+    hold(ann, "Lea: Knots")
+    expect ida.open_tab("/class").texts(css(".backlog tbody tr > :nth-child(5)"))
+      == ["", "", "Send", ""]
+  })
+}
+
+test "a send is made once, whatever the network does" with test_tabs {
+  play(() => {
+    Lab { ann, ida, .. } = Lab()
+    tab = choosing_for(ida, "Kim: Knots")
+    pick(tab, "ann@example.com")
+    tab.set_network(each(:lost_request(1), :lost_reply(1)))
+    press_send(tab)
+    wait(45s)
+    expect tab.count(css("dialog")) == 0 and held_by(ann) == ["Kim: Knots until 9:30"]
   })
 }

@@ -6,12 +6,13 @@ import ../../src/holds
 import ../../src/overview { LearnerHold, OpenRequest }
 import ./parts { NameWithEmail, SentBy }
 
-pub view BacklogTable(requests: List<OpenRequest>) {
+pub view BacklogTable(requests: List<OpenRequest>, on.send: OpenRequest) {
   live columns = [
     data_table.column("learner", "Learner", cell_class: "wrap", also_shows: ["email"]),
     data_table.column("skill", "Skill", cell_class: "wrap"),
     data_table.column("asked_at", "Asked"),
     data_table.column("watchers", "Who can watch", cell_class: "wrap", has_data: false),
+    data_table.actions_column("Actions", width: 80),
   ]
   live table = data_table.table(requests, it => it.id, @columns, default_sort: "asked_at")
 
@@ -23,12 +24,26 @@ pub view BacklogTable(requests: List<OpenRequest>) {
           "learner" => <NameWithEmail name={request.learner} email={request.email}/>
           "asked_at" => <RelativeTime at={request.asked_at} is_past={true}/>
           "watchers" => <Watchers request={request}/>
+          "actions" => <SendButton request={request} on.click={on.send(request)}/>
           else => "{@table.cell_text(request, field)}"
         }
       }
     </data_table.Table>
     if @table.page_count > 1 { <data_table.Footer table={@table}/> }
   </section>
+}
+
+// It's only drawn while someone could be sent. Otherwise the row says why nobody can.
+view SendButton(request: OpenRequest, on.click) {
+  if request.hold is not none or request.observers.is_empty() { return }
+  <button
+    class="small"
+    aria-label="Send an observer to {request.learner}: {request.skill}"
+    aria-description={request.email}
+    on.click={on.click()}
+  >
+    "Send"
+  </button>
 }
 
 view Watchers(request: OpenRequest) {

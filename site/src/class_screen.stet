@@ -1,15 +1,19 @@
 // The instructor's overview of everyone's progress.
 import icons { Icon }
 import ../../share/status { Status }
-import ../../src/overview { Overview }
+import ../../src/overview { OpenRequest, Overview }
 import ./backlog_table { BacklogTable }
 import ./class_table { ClassTable }
 import ./layout { Shell }
 import ./parts { Empty, Heading }
+import ./send_dialog { SendDialog }
 
 view ClassScreen() at "/class" in Shell {
   live everyone = await Server.overview.whole_class()
   live backlog = await Server.overview.backlog()
+
+  // This is a copy, so that a send is for the request that was shown, and its dialog outlasts the row.
+  var sending_to: OpenRequest? = none
 
   <Heading
     title={@everyone.course}
@@ -34,8 +38,10 @@ view ClassScreen() at "/class" in Shell {
   } else {
     <Totals everyone={@everyone}/>
     <ClassTable everyone={@everyone}/>
-    <BacklogTable requests={@backlog}/>
+    <BacklogTable requests={@backlog} on.send={@sending_to = value}/>
   }
+
+  if @sending_to is some(request) { <SendDialog request={request} on.close={@sending_to = none}/> }
 }
 
 view Totals(everyone: Overview) {

@@ -32,10 +32,12 @@ dialog h2, .sign-in h2 { font-size: 1.4rem }
 .criteria ul { margin: .35rem 0 0; padding-inline-start: 1.1rem; list-style: disc }
 .count { padding: 0 .45em; border-radius: 1em; background: var(--primary); color: var(--primary-foreground); font-size: .85em }
 .email { color: var(--muted-foreground); font-size: .85rem; font-weight: 400 }
-/* Every skill's count stays in view, and so does the way back to all of them. */
-.stations[role=tablist] { flex-wrap: wrap; row-gap: 0 }
-.stations [role=tab] { max-width: 100%; height: auto; white-space: normal; overflow-wrap: anywhere; text-align: start }
-.stations .muted { flex: none }
+/* A long title is cut short on the button and wraps in the list, and its count always shows. */
+.stations > button { width: 100%; max-width: 24rem }
+.stations > button .station-title { overflow: hidden; text-overflow: ellipsis; white-space: nowrap }
+.station-list [role=option] { height: auto; white-space: normal; overflow-wrap: anywhere }
+.station-title { flex: 1; min-width: 0; text-align: start }
+.station-title + .muted { flex: none }
 .skill .status { min-width: 0; white-space: normal; overflow-wrap: anywhere }
 .stats { margin-bottom: 2rem }
 .badge { flex: none }

@@ -4,17 +4,29 @@ import server/scenarios { becomes_true, wait }
 import ./account { joined, take_name }
 import ./holds { Lab, ask, hold, rows_on }
 import ./main { play }
+import ./people { invited_at }
 import ./queue { fill_in }
+import ./sending { pick, press_send }
 import ./skills { new_skill }
 import ./requests
 
 with scenarios, test_tabs
 
-fn counts(tab: BrowserTab) -> List<Text> { tab.texts(css("[role=tab]")) }
+fn open_choice(tab: BrowserTab) {
+  wait(1s)
+  tab.click("Skill")
+}
+
+fn counts(tab: BrowserTab) -> List<Text> {
+  open_choice(tab)
+  shown = tab.texts(css("[role=option]"))
+  tab.press("escape")
+  shown
+}
 
 pub fn choose(tab: BrowserTab, title: Str) {
-  wait(1s)
-  tab.click(css("[role=tab]", showing: title))
+  open_choice(tab)
+  tab.click(css("[role=option]", showing: title))
 }
 
 fn expect_to_fit(tab: BrowserTab) { expect not tab.overflows_horizontally(css("html")) }
@@ -32,14 +44,14 @@ test "on a phone, an assistant stays at one skill while they take and record" {
     ask(joined("Max"), splices)
     tab = ann.open_tab("/queue")
     tab.resize(390, 844)
-    expect counts(tab) == ["All 4", "Knots 2", "Splices 2"]
+    expect counts(tab) == ["All skills 4", "Knots 2", "Splices 2"]
     expect_to_fit(tab)
     choose(tab, "Splices")
     expect rows_on(tab) == ["Lea: Splices", "Max: Splices"]
 
     hold(bo, "Lea: Knots")
     expect becomes_true(5s, () => rows_on(tab) == ["Max: Splices"])
-    expect counts(tab) == ["All 2", "Knots 1", "Splices 1"]
+    expect counts(tab) == ["All skills 2", "Knots 1", "Splices 1"]
     wait(1s)
     tab.click("Watch Max: Splices")
     expect_to_fit(tab)
@@ -47,7 +59,7 @@ test "on a phone, an assistant stays at one skill while they take and record" {
     tab.click("Record")
     expect tab.is_visible("Nobody is waiting for Splices") and rows_on(tab).is_empty()
     choose(tab, "All")
-    expect rows_on(tab) == ["Kim: Knots"] and counts(tab) == ["All 1", "Knots 1"]
+    expect rows_on(tab) == ["Kim: Knots"] and counts(tab) == ["All skills 1", "Knots 1"]
   })
 }
 
@@ -60,7 +72,7 @@ test "what an observer holds is shown at any skill, and their choice outlasts an
     tab.click("Recorded")
     tab.back()
     expect rows_on(tab) == ["Kim: Knots", "Lea: Splices"]
-    expect counts(tab) == ["All 3", "Knots 2", "Splices 1"]
+    expect counts(tab) == ["All skills 3", "Knots 2", "Splices 1"]
 
     lea.send(Server.requests.cancel(splices))
     expect becomes_true(5s, () => tab.is_visible("Nobody is waiting for Splices"))
@@ -79,8 +91,11 @@ test "many long titles and a held request fit on a phone" {
     choose(tab, "7www")
     expect rows_on(tab) == ["Lea: Knots", "Kim: 7{"w".repeat(79)}"]
     expect_to_fit(tab)
-    expect not tab.overflows_horizontally(css("[role=tablist]"))
     for label in ["Record Lea: Knots", "Keep watching", "Hand back"] { expect_in_reach(tab, label) }
+    expect_in_reach(tab, css(".stations > button .muted"))
+    open_choice(tab)
+    expect not tab.overflows_horizontally(css("[role=listbox]"))
+    expect_in_reach(tab, css("[role=listbox]"))
   })
 }
 
@@ -99,5 +114,69 @@ test "a holder's long name fits on a phone, and pushes no button off it" {
       expect_to_fit(tab)
       expect_in_reach(tab, label)
     }
+  })
+}
+
+// It has to be above the bar at the foot of the screen.
+fn expect_in_view(tab: BrowserTab, target: Str) {
+  expect_in_reach(tab, target)
+  box = tab.bounding_box(target)
+  expect box.y >= 0.0 and box.y + box.height <= tab.bounding_box(css("nav[aria-label=Main]")).y
+}
+
+// This is case 8 of the ticket for sending.
+test "with 30 skills waiting, an observer is sent on a phone and sees the request at once" {
+  set_time_limit(5m)
+  play(() => {
+    Lab { ann, ida, kim, .. } = Lab()
+    titles = List.filled_by(28, i => "Urinary catheter insertion {i + 10}")
+    for title in titles { ask(kim, new_skill(title)) }
+    office = ida.open_tab("/class")
+    office.resize(390, 800)
+    expect_to_fit(office)
+    office.click("Send an observer to Lea: Splices")
+    pick(office, "ann@example.com")
+    expect_to_fit(office)
+    expect not office.overflows_horizontally(css("dialog"))
+    press_send(office)
+    expect_to_fit(office)
+
+    tab = ann.open_tab("/queue")
+    tab.resize(390, 800)
+    expect rows_on(tab)[0] == "Lea: Splices" and tab.is_visible("Sent by Ida")
+    for target in [css(".held"), "Record Lea: Splices", "Keep watching", "Hand back"] {
+      expect_in_view(tab, target)
+    }
+
+    expect_to_fit(tab)
+    expect counts(tab) == ["All skills 31", "Knots 2", "Splices 1"] + titles.map(it => "{it} 1")
+    for title in titles {
+      choose(tab, title)
+      expect rows_on(tab) == ["Lea: Splices", "Kim: {title}"]
+      expect tab.texts(css(".stations > button")) == ["{title} 1"]
+    }
+  })
+}
+
+test "a sender's long name and an observer's long address fit on a phone" {
+  set_time_limit(3m)
+  play(() => {
+    ida = Lab().ida
+    email = "{"w".repeat(60)}@example.com"
+    observer = invited_at(email, "w".repeat(100), :assistant)
+    take_name(ida, "m".repeat(100))
+    office = ida.open_tab("/class")
+    office.resize(390, 800)
+    office.click("Send an observer to Kim: Knots")
+    pick(office, email)
+    expect not office.overflows_horizontally(css("dialog"))
+    press_send(office)
+    expect_to_fit(office)
+    expect_in_reach(office, "Free Kim: Knots")
+
+    tab = observer.open_tab("/queue")
+    tab.resize(390, 800)
+    expect_to_fit(tab)
+    for target in [css(".sent-by"), "Hand back"] { expect_in_view(tab, target) }
   })
 }

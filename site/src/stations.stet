@@ -1,5 +1,5 @@
 // Narrowing a queue to one skill, for an observer who stays at one bench.
-import widgets/tabs
+import widgets/menus
 import ../../src/queue { Waiting }
 
 // It has its own title, since it stays chosen when the queue has nothing left for that skill.
@@ -12,24 +12,25 @@ var chosen: Station? = none
 pub view Stations(listed: List<Waiting>, rows: view(List<Waiting>, Station?)) {
   live stations = stations_of(listed, @chosen)
   live selected = @stations.first_where(it => it.skill_id == @chosen?.skill_id)
-  live skill_ids: List<Text?> = [none] + @stations.map(it => some(it.skill_id))
+  live choices: List<Station?> = [none] + @stations.map(it => some(it))
 
-  <tabs.Tabs
-    id="station"
-    class="stations"
-    aria-label="Skill"
-    items={@skill_ids}
-    selected={@chosen?.skill_id}
-    on.select={@chosen = @stations.first_where(it => it.skill_id == value)}
-  >
-    view label(skill_id) {
-      "{@stations.first_where(it => it.skill_id == skill_id)?.title else "All"} "
-      <span class="muted">"{listed.count(it => is_for(it, skill_id))}"</span>
-    }
-  </tabs.Tabs>
-  <tabs.Panel id="station">
-    rows(listed.filter(it => it.hold is not none or is_for(it, @chosen?.skill_id)), @selected)
-  </tabs.Panel>
+  // This takes one line however many skills there are, so that a held request stays in view.
+  <div class="stations">
+    <menus.Select aria-label="Skill" popup_label="Skill" popup_class="station-list">
+      view label() { <Counted listed={listed} station={@selected}/> }
+      for station in @choices key station?.skill_id else "" {
+        <menus.Option selected={station == @selected} on.click={@chosen = station}>
+          <Counted listed={listed} station={station}/>
+        </menus.Option>
+      }
+    </menus.Select>
+  </div>
+  rows(listed.filter(it => it.hold is not none or is_for(it, @chosen?.skill_id)), @selected)
+}
+
+view Counted(listed: List<Waiting>, station: Station?) {
+  <span class="station-title">"{station?.title else "All skills"} "</span>
+  <span class="muted">"{listed.count(it => is_for(it, station?.skill_id))}"</span>
 }
 
 pub fn is_for(waiting: Waiting, skill_id: Text?) -> Bool {

@@ -9,11 +9,12 @@ import ./checklist { Checklist, Remark }
 import ./course { set_zone }
 import ./holds { taking }
 import ./model { Ask, Mark, Model, Person, Taken, Topic, Zone, date_of }
-import ./overview
+import ./overview { OpenRequest }
 import ./people { id_of, invited }
 import ./queue { Waiting }
 import ./recorded { newest_id }
 import ./requests
+import ./sending { sending }
 import ./skills { new_skill }
 import ./spot_checks
 
@@ -39,12 +40,14 @@ type Hours = Int where 1 <= it <= 72
 type Press = keep | hand_back | free
 
 // `withdraw` counts back from the newest observation, and is tried by `by` or else its observer.
-// `press` does the same with the holds that there have been, whether or not they've ended.
+// `press` does the same with the holds that there have been, whether or not they've ended, and
+// `send` with the requests.
 type Step =
   | ask(learner: Person, topic: Topic)
   | cancel(learner: Person, topic: Topic)
   | answer(observer: Person, learner: Person, topic: Topic, verdict: Verdict)
   | take_request(observer: Person, learner: Person, topic: Topic)
+  | send(observer: Person, back: u8, by: Person)
   | press(Press, back: u8, by: Person?)
   | spot_check(learner: Person, topic: Topic, verdict: Verdict)
   | withdraw(back: u8, by: Person?)
@@ -65,7 +68,8 @@ type Trial {
   person_ids: List<Text>,
   skill_ids: List<Text>,
   entry_ids: List<Text> = [],
-  takes: List<(Taken, Text)> = [],  // each with its hold's id
+  takes: List<(Taken, Text)> = [],        // each with its hold's id
+  listed: List<(Ask, OpenRequest)> = [],  // each as the instructor was first shown it
   shown: Map<(Text, Text), Waiting> = Map(),
 }
 
@@ -131,6 +135,16 @@ fn Trial.take_step(edit self, step: Step, number: Int) {
         and (held is none or held?.ask == ask)
       if is_accepted(@post(observer, request), is_allowed) and held is none and ask is some(asked) {
         taken = Taken { observer, ask: asked, take_number: number }
+        @model.taken.push(taken)
+        @takes.push((taken, holds.hold_id(@client(observer))))
+      }
+    }
+    :send(observer, back, by) => {
+      if @listed.is_empty() { return }
+      (ask, request) = copy @listed[@listed.size - 1 - Int(back) % @listed.size]
+      reply = @post(by, sending(@person_ids[Int(observer)], request))
+      if is_accepted(reply, by == :instructor and @model.may_be_sent(observer, ask)) {
+        taken = Taken { observer, ask, take_number: number, sender: by }
         @model.taken.push(taken)
         @takes.push((taken, holds.hold_id(@client(observer))))
       }
@@ -296,6 +310,8 @@ fn Trial.compare_queue(edit self, who: Person) {
 
   expect listed.filter_map(it => roughly((try it.hold).until))
     == @model.taken.filter(it => it.observer == who).map(it => @model.end_of(it))
+  expect listed.filter_map(it => it.hold?.sent_by)
+    == @model.taken.filter(it => it.observer == who).filter_map(it => @model.sender_of(it))
   for waiting in listed { @shown[(waiting.learner_id, waiting.skill_id)] = waiting }
 }
 
@@ -316,7 +332,7 @@ fn Trial.compare_class(self) {
     == @model.class().map(who => @model.topics().map(topic => @model.standing(who, topic).status))
 }
 
-fn Trial.compare_backlog(self) {
+fn Trial.compare_backlog(edit self) {
   addresses = @model.asks.map(it => it.learner).sorted_by(who => @person_ids[Int(who)])
   backlog = @fetch(:instructor, Server.overview.backlog(), addresses).sorted_by(it => it.asked_at)
   asks = @model.asks.sorted_by(it => it.place)
@@ -328,10 +344,26 @@ fn Trial.compare_backlog(self) {
     expect backlog[at].hold.map(it => (it.holder, roughly(it.until), it.is_this_request))
       == @model.taken_of(ask.learner)
         .map(it => (@model.name_of(it.observer), @model.end_of(it), it.ask == ask))
+    expect backlog[at].hold?.sent_by
+      == (if @model.taken_of(ask.learner) is some(taken) { @model.sender_of(taken) } else { none })
+    if not @listed.any(it => it.0 == ask) { @listed.push((ask, backlog[at])) }
+    if @model.taken_of(ask.learner) is none { @compare_candidates(ask, backlog[at]) }
     opens = @model.second_showing(ask.learner, ask.topic) else @model.today()
     expect backlog[at].not_before
       == if opens > @model.today() { some(date_of(opens)) } else { none }
   }
+}
+
+fn Trial.compare_candidates(self, ask: Ask, request: OpenRequest) {
+  observers = @model.people()
+    .filter(who => @model.observers.has(who))
+    .sorted_by(who => (@model.name_of(who), who.name))
+  query = Server.sending.candidates(request.learner_id, request.skill_id)
+  expect @fetch(:instructor, query, addresses: observers)
+      .map(it => (it.id, it.name, it.hindrance is none))
+    == observers.map(
+      who => (@person_ids[Int(who)], @model.name_of(who), @model.may_be_sent(who, ask))
+    )
 }
 
 fn compare_with_model(steps: [Step], days_in: Int = 0) {
@@ -422,16 +454,16 @@ test "a busy course follows a plain model" (seed: u64, is_april: Bool) with scen
   compare_with_model(busy_steps(seed), days_in: if is_april { 32 } else { 25 })
 }
 
-// These favor taking, and then whatever could end a hold or slip past one.
+// These favor taking and sending, and then whatever could end a hold or slip past one.
 fn lab_steps(seed: u64) -> List<Step> {
   var rng = random.new(seed), steps = List<Step>()
   steps.push(:move_to(pick(edit rng, Zone.all)))
-  while steps.size < 50 {
+  while steps.size < 64 {
     anyone = pick(edit rng, Person.all)
     (learner, topic) = (pick(edit rng, [Person.lea, :lea, :ann]), pick(edit rng, Topic.all))
     verdict = pick(edit rng, [Verdict.pass, :pass, :miss])
     button = pick(edit rng, [Press.keep, :keep, :hand_back, :free])
-    match rng.below(24) {
+    match rng.below(30) {
       0..=6 => steps.extend([:ask(learner, topic), :take_request(anyone, learner, topic)])
       7..=10 => steps.push(:answer(anyone, learner, topic, verdict))
       11..=13 =>
@@ -449,6 +481,11 @@ fn lab_steps(seed: u64) -> List<Step> {
         ])
 
         steps.extend([twice, twice])
+      }
+      22..=25 => steps.extend([:ask(learner, topic), :send(anyone, 0, by: :instructor)])
+      26..=27 => {
+        by = pick(edit rng, [Person.instructor, :instructor, :ann, :lea])
+        steps.push(:send(anyone, pick(edit rng, [0, 1, 2, 3]), by))
       }
       else => steps.push(pick(edit rng, [
         Step.cancel(learner, topic),

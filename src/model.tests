@@ -31,8 +31,14 @@ pub data Mark {
   is_withdrawn: Bool = false,
 }
 
-// `take_number` is the step that took it.
-pub data Taken { observer: Person, ask: Ask, take_number: Int, minutes_left: Int = 30 }
+// `take_number` is the step that took it, or that sent its observer.
+pub data Taken {
+  observer: Person,
+  ask: Ask,
+  take_number: Int,
+  sender: Person? = none,
+  minutes_left: Int = 30,
+}
 
 pub data Standing { status: Status = :unstarted, first: Mark? = none, second: Mark? = none }
 
@@ -139,6 +145,13 @@ pub fn Model.queue(self, observer: Person) -> List<Ask> {
     .filter(it => it.learner != observer and not @is_busy_for(observer, it.learner))
     .filter(it => @status_after_pass(observer, it) != @standing(it.learner, it.topic).status)
     .sorted_by(it => if @taken_by(observer)?.ask == it { -1 } else { it.place })
+}
+
+pub fn Model.sender_of(self, taken: Taken) -> Text? { taken.sender.map(it => @name_of(it)) }
+
+// Whoever is sent has to be someone who could have taken it, with no hold yet.
+pub fn Model.may_be_sent(self, observer: Person, ask: Ask) -> Bool {
+  @people().has(observer) and @queue(observer).has(ask) and @taken_by(observer) is none
 }
 
 pub fn Model.class(self) -> List<Person> {

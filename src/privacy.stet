@@ -180,6 +180,24 @@ pub proof fn a_hold_is_hidden(a: State, b: State, learner_id: Text, user: User, 
   claim agree_on_watchers(a, b, user, present)
 }
 
+// Rule 20: nobody but its holder can tell who sent a hold, or whether anyone did. That includes its
+// learner.
+pub proof fn a_sender_is_hidden(
+  a: State,
+  b: State,
+  learner_id: Text,
+  user: User,
+  present: Present,
+) {
+  require b.differs_only_in_holds(a) and b.holds.differs_only_at(a.holds, learner_id)
+  require a.holds.row(learner_id) is some(first)
+    and b.holds.row(learner_id) is some(second)
+    and second == Hold { ..first, sender_id: second.sender_id }
+    and first.observer_id != user.id
+  claim agree_on_own(a, b, user) and agree_on_queue(a, b, user, present)
+  claim agree_on_watchers(a, b, user, present)
+}
+
 // ## Every query that isn't only for instructors
 
 pub fn same_checklist(a: State, b: State, user: User, now: Now, present: Present) -> Bool

@@ -2,8 +2,10 @@
 import calls
 import unicode
 import server/backend { Now, Staff, Tx, User }
+import server/members { Members }
 import ./access
-import ./state { database, Hold, State }
+import ./roles { Role }
+import ./state { database, Hold, Present, State }
 
 // `hindrance` is why they can't be sent to the request in question.
 pub data Candidate { key id: Text, name: Text, email: Text, hindrance: Text? }
@@ -29,6 +31,23 @@ export query candidates(
   listed.sorted_by(it => (unicode.lower(it.name), it.email[..]))
 }
 
+// They can sign in, the request is in their queue, and neither they nor its learner has a hold.
+spec fn may_be_sent(
+  db: State,
+  accounts: Members,
+  observer_id: Str,
+  learner_id: Str,
+  skill_id: Str,
+  present: Present,
+) -> Bool {
+  accounts.get(observer_id) is some(person)
+    and not person.disabled
+    and not person.invited
+    and access.is_in_queue(db, observer_id, person.role, learner_id, skill_id, present)
+    and db.standing_hold(learner_id, present) is none
+    and not db.is_holder(observer_id, present)
+}
+
 // `asked_at` tells the request that the instructor was shown from a newer one.
 export mutation send(
   staff: Staff,
@@ -39,6 +58,27 @@ export mutation send(
   asked_at: Moment,
   observer_id: Text,
 ) {
+  spec then = (old db).present((old tx).now)
+  claim db.differs_only_in_holds(old db) and db.holds.differs_only_at(old db.holds, learner_id)
+  claim if staff.role >= Role.instructor.rank() {
+    succeeds
+      == (may_be_sent(old db, (old tx).members, observer_id, learner_id, skill_id, then)
+        and (old db).requests.row((learner_id, skill_id))?.asked_at == asked_at)
+  }
+
+  claim if fails {
+    identical(db, old db)
+  } else {
+    db.standing_hold(learner_id, then) is some(hold)
+      and hold
+        == Hold { id: hold.id, skill_id, observer_id, ends_at: tx.now + 30m, sender_id: tx.user_id }
+  }
+
+  // Nobody who is watching loses their hold to a send.
+  claim every id: Text {
+    if (old db).standing_hold(id, then) is some(hold) { db.standing_hold(id, then) == hold }
+  }
+
   present = db.present(tx.now)
   if db.requests.get((learner_id, skill_id))?.asked_at != asked_at {
     fail calls.not_found("That request has ended. It may have been answered or canceled.")
@@ -59,5 +99,5 @@ export mutation send(
   }
 
   (id, ends_at) = (tx.new_id(), tx.now + state.hold_time)
-  db.holds.put(learner_id, Hold { id, skill_id, observer_id, ends_at, sender_id: staff.id })
+  db.holds.put(learner_id, Hold { id, skill_id, observer_id, ends_at, sender_id: tx.user_id })
 }

@@ -12,7 +12,8 @@ view ClassScreen() at "/class" in Shell {
   live everyone = await Server.overview.whole_class()
   live backlog = await Server.overview.backlog()
 
-  // This is a copy, so that a send is for the request that was shown, and its dialog outlasts the row.
+  // This is a copy, so that a send is for the request that was shown, and its dialog outlasts the
+  // row.
   var sending_to: OpenRequest? = none
 
   <Heading
@@ -41,7 +42,9 @@ view ClassScreen() at "/class" in Shell {
     <BacklogTable requests={@backlog} on.send={@sending_to = value}/>
   }
 
-  if @sending_to is some(request) { <SendDialog request={request} on.close={@sending_to = none}/> }
+  if @sending_to is some(request) {
+    <SendDialog request={request} on.close={@sending_to = none}/>
+  }
 }
 
 view Totals(everyone: Overview) {

@@ -9,6 +9,7 @@ pub view SendDialog(request: OpenRequest, on.close) {
   live candidates = Server.sending.candidates(request.learner_id, request.skill_id)
 
   <dialog.AlertDialog aria-label="Send an observer" on.close={on.close()}>
+    // allow(unchecked-edit): Nobody is chosen at first, and a send replaces no hold.
     <form
       data-never-store=""
       on.submit={

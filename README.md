@@ -4,7 +4,7 @@ A checklist of practical skills, where a skill only counts once two different ob
 
 - **Learners** see which skills are unstarted, seen once or confirmed, and the first date on which a second showing would count. They ask to be watched, see who is watching, and read the notes.
 - **Assistants** have a live queue of just the requests that they could advance. Each has the learner's email address, since people may share a name. They can narrow it to one skill. Watch takes a request, which keeps that learner out of everyone else's queue for 30 minutes at a time. They record a pass or a miss, and can withdraw their own for as long as they're an observer.
-- **Instructors** list the skills and their gaps, follow the whole class, spot check, free a hold, download the results, and give out roles. Any instructor can demote or disable another.
+- **Instructors** list the skills and their gaps, follow the whole class, spot check, send an observer to a request, free a hold, download the results, and give out roles. Any instructor can demote or disable another.
 
 NOTES.md has the rules in full.
 
@@ -31,18 +31,19 @@ The proofs take Stet's store and its sign-in on trust. They're about calls that 
 
 **What people are sent,** given the time and today's date:
 - A checklist has every skill that isn't retired and no other, with that status, those passes, that date, whether it's requested, the name of whoever holds that request, and each observation, newest first.
-- A queue has exactly the other people's requests that its observer could advance, apart from those of a learner whom someone else holds. Each is there once, with the one that they hold first and then the oldest. It says rightly whether a pass would confirm, and when their hold ends.
+- A queue has exactly the other people's requests that its observer could advance, apart from those of a learner whom someone else holds. Each is there once, with the one that they hold first and then the oldest. It says rightly whether a pass would confirm, when their hold ends, and who sent them, if anyone did.
 - An observer's own list has exactly their observations, newest first.
 - Every observer is given their queue, and no learner is. Everyone is given their own list. The only other refusal is the 503 for an overloaded server, and when that's given is only tested. Each of those two lists is worked out from the data and the accounts that the store gave as saved during that call.
 - Each row of a queue, of that list and of the backlog has its own learner's email address. A former observer's list has none.
-- The class overview has the same statuses as the checklists. The backlog has every request, with the day that its gap ends, and who holds its learner, for which request and until when. It names just the observers who have it in their queue. Choosing whom those two list or consider is only tested.
+- The class overview has the same statuses as the checklists. The backlog has every request, with the day that its gap ends, and who holds its learner, for which request, until when and sent by whom. It names just the observers who have it in their queue. Choosing whom those two list or consider is only tested.
 - The warning about a new gap counts exactly the people who would gain or lose a confirmation.
 
 **What a learner or an assistant can't learn** (src/privacy.stet):
-- Their checklist, queue, own list and account depend only on the course, its skills, people's names, their own requests with the name of whoever holds one, observations of them or by them, and the requests in their queue, with whether each is a second showing and their own hold, and the addresses in the next line. So does the reply when they ask, cancel, take, keep, hand back, record or withdraw, even if it's a refusal.
+- Their checklist, queue, own list and account depend only on the course, its skills, people's names, their own requests with the name of whoever holds one, observations of them or by them, and the requests in their queue, with whether each is a second showing and their own hold and its sender, and the addresses in the next line. So does the reply when they ask, cancel, take, keep, hand back, record or withdraw, even if it's a refusal.
 - Of other people's email addresses, an assistant's replies depend only on those of learners who are in their queue or whom they have observed. A learner's depend on none, even if they were once an observer.
 - So anyone else's note makes no difference to those replies, and nor does someone else's request that they couldn't advance, while nobody holds it.
 - To an assistant, a learner whom someone else holds is the same as one who isn't waiting, whoever holds which request until when. A learner can't tell anything of another's requests or hold.
+- Who sent an observer, or whether anyone did, makes no difference to those replies for anyone but that observer. That includes the learner.
 - That's about one call at a time, and not how long it takes. It covers only the exports that the file lists, so add any new one there.
 
 **Every change that the server can make** (src/rules.stet). Each change is checked against these as it's saved, too.
@@ -55,7 +56,8 @@ The proofs take Stet's store and its sign-in on trust. They're about calls that 
 - No request waits on a retired or confirmed skill. Data that an earlier release saved is checked for that when this one first starts.
 - At most one observer holds a request of a learner's, and while they do, nobody else records an observation of that learner.
 - An observer holds at most one request. After each change, every hold that's saved has time left, and is on someone else's waiting request that its holder could advance, and its holder is an observer who isn't disabled. So a hold is deleted by the change that ends it, and undoing that change can't bring it back. Between changes, one stops counting as soon as its time is up.
-- A hold is only taken or kept by its own holder, for 30 minutes from then, and never over someone else's. Only its holder or an instructor ends one that could go on.
+- A hold is only taken or kept by its own holder, or else newly sent. It's for 30 minutes from then, and never over someone else's. Only its holder or an instructor ends one that could go on.
+- Only an instructor sends anyone, and in their own name. While a hold stands, nothing in it changes but its end, so nor does its sender.
 - Only an instructor changes the skills, the course or someone else's name, and no skill is deleted.
 - A name is only removed if no observation of or by that person was found. Finding those of them is only tested.
 - Only an instructor sets a role (src/main.stet), apart from the one that INSTRUCTOR_EMAIL gives.
@@ -64,7 +66,8 @@ The proofs take Stet's store and its sign-in on trust. They're about calls that 
 - A verdict or a spot check that's accepted saves exactly one observation, as it was typed.
 - A verdict is accepted whenever its request is in that observer's queue, as they were shown it, with or without a hold.
 - A take is accepted exactly when the request that was shown is in the caller's queue, and they hold no other. Keeping and handing back are accepted exactly for an observer's own hold, and freeing for any hold, while it stands. Each does just that to that hold.
-- Taking, keeping, handing back, freeing and lapsing change no observation, skill or request, and so nobody's status or place.
+- An instructor's send is accepted exactly when the request that was shown is in the chosen observer's queue, that observer isn't disabled or still only invited, and neither they nor the learner has a hold. It gives them that hold for 30 minutes, with the caller as its sender, and ends no other. One that's refused changes nothing.
+- Taking, sending, keeping, handing back, freeing and lapsing change no observation, skill or request, and so nobody's status or place.
 - A withdrawal is accepted exactly when the caller is an assistant or an instructor, and the observation is theirs and isn't yet withdrawn. It withdraws that one, and changes no other.
 - Renaming, inviting and giving a role change no observation, skill or request, and so nobody's status.
 - The check for a checklist passes exactly its learner and the instructors.
@@ -73,15 +76,16 @@ The proofs take Stet's store and its sign-in on trust. They're about calls that 
 - That a new observation's id puts it last in its history.
 
 ## What's only tested
-src/main.tests compares the whole server with a plain model, in src/model.tests. It has five people and two skills, with requests, holds, verdicts, spot checks, withdrawals, new gaps, zones, names and roles, retiring, disabling and restarts.
+src/main.tests compares the whole server with a plain model, in src/model.tests. It has five people and two skills, with requests, holds, sends, verdicts, spot checks, withdrawals, new gaps, zones, names and roles, retiring, disabling and restarts.
 - Working out a date or a time of day in the course's zone, including when summer time begins and ends.
 - That a rightful change other than those under Single calls is accepted, that an instructor's queries are answered, and that a request or a skill is saved as it was typed.
 - When a withdrawal puts a request back, and that disabling someone ends theirs.
 - That an overloaded server refuses a queue or a Recorded list with 503, never gives a wrong one, and then answers again. test/overload.py floods the built server, which turns calls away before they start. src/queue.tests has a read given up once it has started, by running it out of time.
 - That working out those two lists doesn't panic, as it would if a learner who has asked had no account, and that they don't show a change that couldn't be saved.
 - That a lapsed hold is deleted by itself, so that setting the clock back can't revive it, and that a refused spot check names the holder.
+- Who is offered in the choice of observer, with which address, and the reason that's given when someone can't be sent.
 - Who is listed in the class, the address on a checklist that an instructor opens, moving a skill, and the CSV.
-- That only instructors can use their routes, and that no reply leaks an email address to a visitor, a learner or an assistant (src/access.tests). Apart from the exceptions that they name, those tests try every route, including any that's added later, and look for leaked notes, requests and holds too. Observations are private rows, and the compiler checks that only the functions listed in src/main.stet can unlock them.
+- That only instructors can use their routes, and that no reply leaks an email address to a visitor, a learner or an assistant (src/access.tests). Apart from the exceptions that they name, those tests try every route, including any that's added later, and look for leaked notes, requests, holds and senders too. Observations are private rows, and the compiler checks that only the functions listed in src/main.stet can unlock them.
 - Accounts, the limit on an account's calls, races, stale screens, lost replies and crashes.
 - Everything that the page shows, including the queue's counts and its choice of one skill.
 
@@ -90,13 +94,13 @@ The app can't tell that two accounts are two people, so an instructor should kno
 ## Reading the code
 Start with src/signoff.stet, and then state, histories, holding, rules and access.stet. Most other files in src/ export what a screen in site/src/ calls, and have their tests beside them. share/ has the types that both sides use.
 
-The page uses Stet's look, data_table, sortable, dialog, toasts, tabs, menus, tooltips and combobox. The checklist and the queue are cards and not data tables, since they're used on a phone, in a fixed order, with few things to do on each.
+The page uses Stet's look, data_table, sortable, dialog, toasts, tabs, menus, tooltips and combobox. The checklist and the queue are cards and not data tables, since they're used on a phone, in a fixed order, with few things to do on each. The choice of observer is radio buttons and not a combobox, since a course has few observers, and the instructor needs to see at a glance who is free.
 
 ## Putting it online
 Stet's pages are experimental, and `stet doc KNOWN.pages` lists their known bugs.
 
 For a hosting service, run `stet release --verify --target x86_64-linux-gnu` and then `stet deploy docker`, which adds a Dockerfile and out/backup. Ship everything in out/, and give it these settings. `stet doc DEPLOY BACKUPS` has the rest.
-- Back up before you upgrade. A release from before observations had a time of day refuses this one's data, and one from before holds may too.
+- Back up before you upgrade. A release from before observers could be sent refuses this one's data.
 - HOST=0.0.0.0 serves other machines, and PORT is 8080 by default. HOSTS lists the names that people call it by, separated by commas, such as notes.example.com or a router's nas.lan or nas.fritz.box. The server refuses any other, apart from an address or a local name such as localhost.
 - STET_BEHIND_PROXY=https says that a proxy in front of it handles TLS. With no proxy, as on a local network, set it to `none`. Passwords and cookies then travel unencrypted.
 - DATA is the folder that it saves in, which has to be on a disk that lasts. After the first start, set DATA_THERE=1, so that it won't start empty if that disk is missing. Back it up with `out/backup --from FOLDER --to NEW_FOLDER`, and never with cp.

@@ -116,7 +116,6 @@ pub data LearnerHold {
 // `observers` are the names of those who have it in their queue. `not_before` is the day that its
 // gap ends, if that's still to come.
 pub data OpenRequest {
-  id: Text,
   learner_id: Text,
   learner: Text,
   email: Text?,
@@ -207,7 +206,6 @@ fn open_request(
   opens = signoff.second_showing_from(history, skill.gap_days)
   hold = db.hold_on(learner_id, present)
   OpenRequest {
-    id: "{learner_id}/{skill_id}",
     learner_id,
     learner: db.name_of(learner_id),
     email: accounts.get(learner_id)?.name,

@@ -30,12 +30,20 @@ test "only an instructor can tell what address was invited" with scenarios {
   set_time_limit(5m)
   two_worlds.run(play, worlds => {
     (instructor, (bo, _)) = (signed_in("instructor"), invited("bo"))
+    outsiders = [copy bo, assistant("Cy"), anonymous()]
+    bo.send(Server.requests.ask(new_skill("Knots"), ""))
     _ = worlds.secretly_either(
       owner: instructor,
-      outsiders: [bo, assistant("Cy"), anonymous()],
+      outsiders: outsiders,
       () => instructor.post_call(Server.people.invite("Ann", "ann@example.com", :learner)),
       () => instructor.post_call(Server.people.invite("Ann", "amy@example.com", :learner)),
     )
+
+    // The test can't make up these two calls by itself.
+    spot_check = Server.spot_checks.record(id_of(bo), first_skill_of(id_of(bo)), :pass, "It held.")
+    for call in [spot_check, answering(row_of(instructor, "bo: Knots"))] {
+      for outsider in outsiders { _ = outsider.post_call(call) }
+    }
   })
 }
 

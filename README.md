@@ -19,32 +19,38 @@ Open http://127.0.0.1:8081 and sign in. Name the course, choose its time zone, a
     stet accept             # records the saved types, after they change
 
 ## What's proved
-The proofs take Stet's store and its sign-in on trust. They're about calls that return, and stop at the value that the server sends, so they don't cover the page.
+The proofs take Stet's store and its sign-in on trust. They're about calls that return, and stop at the value that the server sends, so they don't cover the page. A *hold* is an observer's 30 minutes with a request that they've taken or been sent to.
 
 **The sign-off rule** (src/signoff.stet), for a learner's observations of a skill:
 - It's confirmed exactly when two different people have passed it, at least the gap apart, with no miss after the earlier pass. Otherwise it's seen once exactly when it has a pass with no miss after it. Withdrawn observations don't count.
 - One observer is never enough, and a fresh miss always leaves it unstarted.
 - The two passes that are named are the first pair to confirm it. Until then, the one that's named is the earliest that still counts.
-- A date for a second showing is given exactly when it's been seen once, unless that would be after the year 9999. No pass counts before that date, and from then on anyone's does, unless they gave the pass that's named.
-- "Could advance" is true exactly when that observer's pass would raise the status.
-- The observations that are used are all those saved for that learner and skill, and no others, in the order of their ids (src/histories.stet).
+- A skill that's seen once is given a date for a second showing (up to the year 9999), and no other skill is. No pass confirms it before that date. From then on, a pass does from anyone but the observer who is named.
+- An observer "could advance" a request exactly when their pass would raise the skill's status.
+- A status comes from all the observations saved for that learner and skill, and no others (src/histories.stet).
 
-**What people are sent,** given the time and today's date:
-- A checklist has every skill that isn't retired and no other, with that status, those passes, that date, whether it's requested, the name of whoever holds that request, and each observation, newest first.
+**What the server tells people,** given the time and today's date:
+- A checklist has every skill that isn't retired, and no other. Each has the right status, passes and date for a second showing, and its observations, newest first. It says whether the learner has asked, and who is watching.
 - A queue has exactly the other people's requests that its observer could advance, apart from those of a learner whom someone else holds. Each is there once, with the one that they hold first and then the oldest. It says rightly whether a pass would confirm, when their hold ends, and who sent them, if anyone did.
-- An observer's own list has exactly their observations, newest first.
-- Every observer is given their queue, and no learner is. Everyone is given their own list. The only other refusal is the 503 for an overloaded server, and when that's given is only tested. Each of those two lists is worked out from the data and the accounts that the store gave as saved during that call.
-- Each row of a queue, of that list and of the backlog has its own learner's email address. A former observer's list has none.
-- The class overview has the same statuses as the checklists. The backlog has every request, with the day that its gap ends, and who holds its learner, for which request, until when and sent by whom. It names just the observers who have it in their queue. Choosing whom those two list or consider is only tested.
+- An observer's Recorded list has exactly their observations, newest first.
+- Every observer gets their queue, and no learner does. Everyone gets their Recorded list. Both come from saved data, and are otherwise refused only if the server says that it's overloaded. When it says so is only tested.
+- Each row of a queue or a Recorded list has its own learner's email address. A former observer's Recorded list has none.
+- The class overview's statuses are worked out as the checklists' are.
+- The instructors' list of waiting requests is built with every request, its learner's address, the day that its gap ends, and any hold on that learner, with its holder, end and sender. It names only observers who have the request in their queue.
+- For that list and the class overview, it's only tested that the right people are considered, and that every row is then sent.
 - The warning about a new gap counts exactly the people who would gain or lose a confirmation.
 
 **What a learner or an assistant can't learn** (src/privacy.stet):
-- Their checklist, queue, own list and account depend only on the course, its skills, people's names, their own requests with the name of whoever holds one, observations of them or by them, and the requests in their queue, with whether each is a second showing and their own hold and its sender, and the addresses in the next line. So does the reply when they ask, cancel, take, keep, hand back, record or withdraw, even if it's a refusal.
-- Of other people's email addresses, an assistant's replies depend only on those of learners who are in their queue or whom they have observed. A learner's depend on none, even if they were once an observer.
-- So anyone else's note makes no difference to those replies, and nor does someone else's request that they couldn't advance, while nobody holds it.
-- To an assistant, a learner whom someone else holds is the same as one who isn't waiting, whoever holds which request until when. A learner can't tell anything of another's requests or hold.
-- Who sent an observer, or whether anyone did, makes no difference to those replies for anyone but that observer. That includes the learner.
-- That's about one call at a time, and not how long it takes. It covers only the exports that the file lists, so add any new one there.
+- Their checklist, queue, Recorded list and account tell them nothing beyond the following. Nor does the reply when they ask, cancel, take, keep, hand back, record or withdraw, even if it's a refusal.
+  - The course, its skills and people's names.
+  - Their own requests, and the name of whoever holds one.
+  - Observations of them or by them.
+  - The requests in their queue, whether each is a second showing, and their own hold and who sent them.
+  - For an assistant, the email addresses of learners who are in their queue or whom they have observed. A learner gets nobody else's, even if they were once an observer.
+- So they can't read a note that's neither about them nor by them. Nor can they tell that someone else has a request that they couldn't advance, while nobody holds it.
+- To an assistant, a learner whom someone else holds looks the same as one who isn't waiting. A learner can't tell anything of another's requests or hold.
+- Only the observer who was sent can tell who sent them, or that anyone did. The learner can't.
+- All this is about one reply at a time, and not how long it takes. It covers only the calls named above, so add any new one to that file. That the instructors' routes refuse everyone else is only tested.
 
 **Every change that the server can make** (src/rules.stet). Each change is checked against these as it's saved, too.
 - Nobody records an observation of themselves.
@@ -55,25 +61,26 @@ The proofs take Stet's store and its sign-in on trust. They're about calls that 
 - A request is made by its learner, or is theirs put back by a withdrawal. Unless its learner or an instructor ends it, it only ends with an observation, or when there's nothing left to show.
 - No request waits on a retired or confirmed skill. Data that an earlier release saved is checked for that when this one first starts.
 - At most one observer holds a request of a learner's, and while they do, nobody else records an observation of that learner.
-- An observer holds at most one request. After each change, every hold that's saved has time left, and is on someone else's waiting request that its holder could advance, and its holder is an observer who isn't disabled. So a hold is deleted by the change that ends it, and undoing that change can't bring it back. Between changes, one stops counting as soon as its time is up.
-- A hold is only taken or kept by its own holder, or else newly sent. It's for 30 minutes from then, and never over someone else's. Only its holder or an instructor ends one that could go on.
-- Only an instructor sends anyone, and in their own name. While a hold stands, nothing in it changes but its end, so nor does its sender.
+- An observer holds at most one request. A hold only counts while it has time left, and is on someone else's waiting request that its holder could advance.
+- Every change deletes the holds that are found to have ended, so they can't come back. Only its holder or an instructor ends any other hold. Finding the right ones is only tested: that a demoted or disabled holder loses theirs, and that a good hold, even a new one, is left alone.
+- Nobody takes or keeps a hold for someone else, except by sending them. A hold runs for 30 minutes from being taken, sent or kept, and never replaces someone else's.
+- Only an instructor sends anyone, and in their own name. While a hold lasts, only its end can change, so its sender stays the same.
 - Only an instructor changes the skills, the course or someone else's name, and no skill is deleted.
-- A name is only removed if no observation of or by that person was found. Finding those of them is only tested.
+- A person's name is only removed if no observation of them or by them was found. Finding the observations of them is only tested.
 - Only an instructor sets a role (src/main.stet), apart from the one that INSTRUCTOR_EMAIL gives.
 
 **Single calls:**
 - A verdict or a spot check that's accepted saves exactly one observation, as it was typed.
 - A verdict is accepted whenever its request is in that observer's queue, as they were shown it, with or without a hold.
-- A take is accepted exactly when the request that was shown is in the caller's queue, and they hold no other. Keeping and handing back are accepted exactly for an observer's own hold, and freeing for any hold, while it stands. Each does just that to that hold.
+- A take is accepted exactly when the request that was shown is in the caller's queue, and they hold no other. While a hold lasts, just its holder can keep it or hand it back, and an instructor can free it. Each does just that to that hold.
 - An instructor's send is accepted exactly when the request that was shown is in the chosen observer's queue, that observer isn't disabled or still only invited, and neither they nor the learner has a hold. It gives them that hold for 30 minutes, with the caller as its sender, and ends no other. One that's refused changes nothing.
 - Taking, sending, keeping, handing back, freeing and lapsing change no observation, skill or request, and so nobody's status or place.
 - A withdrawal is accepted exactly when the caller is an assistant or an instructor, and the observation is theirs and isn't yet withdrawn. It withdraws that one, and changes no other.
 - Renaming, inviting and giving a role change no observation, skill or request, and so nobody's status.
-- The check for a checklist passes exactly its learner and the instructors.
+- The check on who may read a checklist lets in its learner and the instructors, and nobody else.
 
 ## What's only checked as it runs
-- That a new observation's id puts it last in its history.
+- That a new observation comes last in its history. Histories go by id, and "after" in the sign-off rule rests on that.
 
 ## What's only tested
 src/main.tests compares the whole server with a plain model, in src/model.tests. It has five people and two skills, with requests, holds, sends, verdicts, spot checks, withdrawals, new gaps, zones, names and roles, retiring, disabling and restarts.
@@ -81,7 +88,7 @@ src/main.tests compares the whole server with a plain model, in src/model.tests.
 - That a rightful change other than those under Single calls is accepted, that an instructor's queries are answered, and that a request or a skill is saved as it was typed.
 - When a withdrawal puts a request back, and that disabling someone ends theirs.
 - That an overloaded server refuses a queue or a Recorded list with 503, never gives a wrong one, and then answers again. test/overload.py floods the built server, which turns calls away before they start. src/queue.tests has a read given up once it has started, by running it out of time.
-- That working out those two lists doesn't panic, as it would if a learner who has asked had no account, and that they don't show a change that couldn't be saved.
+- That working out a queue or a Recorded list doesn't panic, as it would if a learner who has asked had no account, and that they don't show a change that couldn't be saved.
 - That a lapsed hold is deleted by itself, so that setting the clock back can't revive it, and that a refused spot check names the holder.
 - Who is offered in the choice of observer, with which address, and the reason that's given when someone can't be sent.
 - Who is listed in the class, the address on a checklist that an instructor opens, moving a skill, and the CSV.

@@ -30,3 +30,31 @@ I saw each of these. They look deliberate, but could hurt someone.
 I made two deliberate mistakes in a copy, and `stet prove` still passed. README.md now calls these only tested.
 - In `State.may_hold`, I let a demoted or disabled holder keep their hold, and ended every instructor's at once. The rules about which holds end use that same function.
 - In `overview.backlog`, I left out the requests whose gap isn't over. The claims are about the function that it calls, and not about its reply.
+
+## 2027-01-08, second review, at 6343778
+Two small bugs, both in what the page shows. I found no wrong status, lost data, leak or panic. The bug and the questions above are still open.
+
+### What I tried
+I kept to what the first review left out, on the built server, in Chromium and in scenes:
+- Twelve kills while three observers were recording. All 3,482 verdicts that it had accepted were there, once each.
+- Each data file cut short or removed, damage in the log, a linked data folder, one replaced while in use, and a second server on the same data. It either had everything, or refused to start or to save.
+- A mail relay that refused some addresses, stalled, or was down through a kill. Then 150 invitations and 150 codes to join. Every good mail arrived.
+- Joining with a taken, invited or odd address. A link after its invitation was repeated, canceled or disabled. Sessions after a new password, and INSTRUCTOR_EMAIL set to someone who had been demoted or was a learner.
+- A verdict's form while offline, on a slow network, and while its learner was renamed. Two instructors editing one skill. Skills moved and retired under an open class table.
+- Ten tabs in one browser, Back after signing out, and random presses in each role.
+- The page at size: with 4,000 requests a queue opened in 2 s, and Watch and Record each took under 1 s.
+
+### Bugs
+1. **One learner's long name hides everyone's statuses in the class table.**
+   - Input: a learner names herself "María Fernanda de los Ángeles Rodríguez-Villanueva", which is 50 of the 100 characters allowed. An instructor opens Class on a screen 390 by 800.
+   - Right answer: the statuses can be read, by scrolling the table sideways if need be. README.md says that instructors "follow the whole class".
+   - What it did: the names filled the table's width, and stayed there while the rest scrolled behind them. None of the 8 statuses, for her or for the other learner, could be seen at any scroll position. A name of 41 characters left room for one column at a time. A name of 100 Ws hid them all on a screen 1,280 wide too, and anyone who joins can choose that.
+2. **A learner's card rules out an observer whose pass would confirm the skill.** It's minor, since the queues and the status are right.
+   - Input: Splices has a gap of 7. Ann passes Lea on March 1, and Ida passes her in a spot check on March 2. On March 9 Lea asks again, and Ann takes the request.
+   - Right answer: the card doesn't rule Ann out. By SPEC.md, Ida's pass and a new one from Ann confirm the skill.
+   - What it did: it said "A second showing counts from Mar 8, 2027, with someone other than Ann. The wait is over.", right above "Ann is watching". Ann's pass then confirmed it. The same happened with no spot check, once a longer gap had taken a confirmation away.
+
+### For the owner to decide
+I saw both of these.
+1. **Should a learner be able to cancel while they're being watched?** NOTES.md allows it, but it lets them dodge a miss. Lea had one pass at Knots, and canceled while Bo held her request. His miss was refused, so her pass stood. She asked again, and Cy confirmed the skill. The history that an instructor sees has the two passes, and no sign of Bo's showing.
+2. **Should addresses that only look alike be told apart?** The address is all that separates two people with one name, in a queue and when an instructor gives a role. `lea@exаmple.com`, with a Cyrillic "а", can join beside `lea@example.com`. With both named Lea, the two looked the same in the queue, the class table and People. It takes a mailbox at the lookalike address, and anyone who has one may join.

@@ -1,7 +1,7 @@
 # Notes
 
 ## Open questions
-- Should a send be able to move an observer who already holds a request, or take a learner from their holder? The ticket doesn't say, and rules 14 and 15 allow only one hold. For now such a send is refused, and the instructor frees that hold first.
+None.
 
 ## Rules that always hold
 1. A skill is confirmed exactly when two different people have passed it, at least its gap in days apart, and no miss was recorded after the earlier pass. A withdrawn observation counts for nothing.
@@ -24,11 +24,12 @@
 18. Who holds my request is told only to them, to me and to the instructors. To any other assistant, it's just as if my requests had gone.
 19. Only an instructor sends an observer to a request, and in their own name.
 20. Who sent an observer is told only to that observer and to the instructors.
+21. While someone holds my request, I can't cancel it.
 
 | Who | Sees | Does |
 |-|-|-|
 | A visitor | The sign-in form | Joins as a learner |
-| A learner | Their own checklist, with each observation of them and the name of whoever is watching, and any that they recorded as an observer | Asks to be watched, and cancels that |
+| A learner | Their own checklist, with each observation of them and the name of whoever is watching, and any that they recorded as an observer | Asks to be watched, and cancels a request that nobody holds |
 | An assistant | Also the requests that they could advance, unless someone else holds that learner, and what they've recorded, with those learners' email addresses, and the name of whoever sent them | Also takes a request, keeps it or hands it back, records a pass or a miss, and withdraws their own |
 | An instructor | Also everyone's checklist, request, hold and email address, and who sent each holder | Also spot checks, sends an observer, frees a hold, and manages the skills, the course and the people |
 
@@ -55,11 +56,14 @@
 - A hold also ends when its holder hands it back, an instructor frees it, its request ends, or its holder could no longer advance it, is made a learner or is disabled.
 - Keep watching, Hand back and Free are for the hold that was on the screen. Once that has ended they're refused, even if the request has been taken again.
 - A verdict needs no hold, only a request that's in that observer's queue. So a showing that runs over can be recorded, unless someone else now holds that learner or has answered it. A verdict on another request leaves its observer's hold as it is.
-- A learner's card names who is watching that skill, and they can still cancel. The instructor's list of waiting requests has the holder and the end time, and shows the learner's other requests as waiting for that holder. End times are in the course's zone.
+- A learner's card names who is watching that skill. It then has no Cancel, and says to ask them to hand it back. A cancel that's sent anyway is refused and names the holder, in the same words whether they took it or were sent, and even if the learner is an instructor. Their other requests can still be canceled.
+- The instructor's list of waiting requests has the holder and the end time, and shows the learner's other requests as waiting for that holder. End times are in the course's zone.
 - A waiting request has a Send button while it's in someone's queue and nobody holds its learner. The choice lists every assistant and instructor who isn't disabled or still only invited, the sender too, by name and with their email address. Anyone who can't be sent to that request is grayed out, with the reason.
 - A send gives its observer an ordinary hold. So it's refused if the request is their own, if their pass wouldn't move it on today, if they hold any request, or if anyone holds that learner. A refused send changes nothing, and says why.
 - A send is for the request that was on the screen, and is refused once that has ended, even if the learner has asked again. As with Watch, one that a withdrawal has put back counts as the same request.
 - The holder's queue and the instructors' list say "Sent by" and the sender's current name, for as long as that hold lasts. Demoting or disabling the sender doesn't end another's hold. The learner's card only says who is watching.
+- An observer whom someone else has sent gets a notice within five seconds, on any screen that has the main menu, naming the learner, the skill and the sender. Its button brings the request into view in their queue. Taking a request, or sending oneself, gives none.
+- That notice stays until they press its button or dismiss it, or the hold ends. Each tab has its own, and only a reload brings it back. It's out of sight while a form or a question is open over the screen, and while their session has ended.
 - A send opens and closes no form of its observer's. The instructor's choice of observer stays open until they send or cancel, even if the request ends.
 - An observer can narrow their queue to one skill, from a drop-down list that has a count for each and for all. The counts are of their whole queue, with what they hold, and that is shown whichever skill they choose. The choice lasts until they change it or reload, even if nobody is left waiting for that skill.
 - Withdrawing an observation on the day that it was recorded puts its request back in its old place, unless the learner is waiting again, has been observed since, or is disabled. So a slip of the finger can be put right. It comes back untaken, and even if they have since asked again and canceled.

@@ -8,6 +8,12 @@ A checklist of practical skills, where a skill only counts once two different ob
 
 NOTES.md has the rules in full.
 
+## Limits
+- A send never moves a busy observer or replaces a holder. Free that hold first.
+- An invitation outlives its sender's role, even one to be an instructor. So after you demote or disable an instructor, check the invitations in People, and cancel any that you don't want.
+- Disabling someone ends their requests, and shortening a gap ends the requests of those whom it confirms. There's no further warning, and undoing the change doesn't bring them back.
+- Instructors are trusted with second accounts and lookalike addresses. The app can't tell that two accounts are two people, or point out an address that only looks like another, so know whom you give a role.
+
 ## Starting it
 
     INSTRUCTOR_EMAIL=you@example.com INSTRUCTOR_PASSWORD=… stet run --watch
@@ -95,8 +101,6 @@ src/main.tests compares the whole server with a plain model, in src/model.tests.
 - That only instructors can use their routes, and that no reply leaks an email address to a visitor, a learner or an assistant (src/access.tests). Apart from the exceptions that they name, those tests try every route, including any that's added later, and look for leaked notes, requests, holds and senders too. Observations are private rows, and the compiler checks that only the functions listed in src/main.stet can unlock them.
 - Accounts, the limit on an account's calls, races, stale screens, lost replies and crashes.
 - Everything that the page shows, including the queue's counts and its choice of one skill.
-
-The app can't tell that two accounts are two people, so an instructor should know whom they make an assistant.
 
 ## Reading the code
 Start with src/signoff.stet, and then state, histories, holding, rules and access.stet. Most other files in src/ export what a screen in site/src/ calls, and have their tests beside them. share/ has the types that both sides use.

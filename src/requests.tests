@@ -1,8 +1,13 @@
-import test_tabs
-import server/scenarios { TestClient }
+import tasks
+import test_tabs { css }
+import server/scenarios { TestClient, becomes_true, wait }
 import ./account { joined, signed_in }
+import ./holds { Lab, answer, ask, held_by, hold, hold_id, id_of, row_of, taking }
 import ./main { play }
+import ./overview
 import ./people { invited }
+import ./queue { statuses }
+import ./sending { listed, sending }
 import ./skills { new_skill }
 import ./checklist
 
@@ -50,5 +55,94 @@ test "disabling someone cancels their requests, and nobody else's" {
     }
 
     expect requested(signed_in("lea")).is_empty() and requested(kim) == ["Knots"]
+  })
+}
+
+// ## A request that's held
+// A test whose title begins with a number is that case of the ticket about dodging a miss.
+
+test "1. a learner can't dodge a miss by canceling, but can cancel another request" with test_tabs {
+  play(() => {
+    Lab { knots, splices, ann, bo, lea, .. } = Lab()
+    answer(ann, "Lea: Knots", :pass)
+    ask(lea, knots)
+    tab = lea.open_tab("/checklist")
+    expect tab.is_visible("Cancel the request for Knots")
+    hold(bo, "Lea: Knots")
+    expect lea.send(Server.requests.cancel(knots)) fails e
+      and e.message == "Bo is watching. To cancel, ask them to hand this request back."
+    expect becomes_true(3s, () => not tab.is_visible("Cancel the request for Knots"))
+    expect tab.texts(css(".skill > footer")) == [
+      "Bo is watching To cancel, ask them to hand it back. Details",
+      "In the queue Cancel Details",
+    ]
+
+    lea.send(Server.requests.cancel(splices))
+    expect requested(lea) == ["Knots"] and held_by(bo) == ["Lea: Knots until 9:30"]
+    answer(bo, "Lea: Knots", :miss)
+    expect statuses(lea) == [:unstarted, :unstarted]
+  })
+}
+
+test "2. a cancel is refused alike for a sent and a taken hold, and accepted once that has ended" {
+  play(() => {
+    Lab { knots, splices, ann, bo, cy, ida, lea, kim, .. } = Lab()
+    jo = invited("Jo", :instructor).0
+    hold(bo, "Kim: Knots")
+    if_taken = kim.post_call(Server.requests.cancel(knots))
+    bo.send(Server.holds.hand_back(hold_id(bo)))
+
+    ida.send(sending(id_of(bo), listed("Kim: Knots")))
+    wait(30m - 1s)
+    if_sent = kim.post_call(Server.requests.cancel(knots))
+    expect 400 <= if_sent.status() < 500
+    expect (if_sent.status(), if_sent.body) == (if_taken.status(), if_taken.body)
+    wait(1s)
+    kim.send(Server.requests.cancel(knots))
+
+    hold(ann, "Lea: Knots")
+    ann.send(Server.holds.hand_back(hold_id(ann)))
+    lea.send(Server.requests.cancel(knots))
+    hold(cy, "Lea: Splices")
+    jo.send(Server.holds.free(hold_id(cy)))
+    lea.send(Server.requests.cancel(splices))
+    expect ida.send(Server.overview.backlog()).is_empty()
+  })
+}
+
+test "3. of a cancel and a take or a send at the same moment, exactly one is accepted" {
+  play(() => {
+    Lab { knots, ann, ida, kim, .. } = Lab()
+    rival = if each(false, true) {
+      ida.new_call(sending(id_of(ann), listed("Kim: Knots")))
+    } else {
+      ann.new_call(taking(row_of(ann, "Kim: Knots")))
+    }
+
+    racing = [kim.new_call(Server.requests.cancel(knots)), rival]
+    replies = simulate(only: [], () => tasks.map_index(2, i => racing[i].send()))
+    expect replies.count(it => it.status() == 200) == 1 and replies.all(it => it.status() < 500)
+    left = if replies[0].status() == 200 { 0 } else { 1 }
+    expect requested(kim).size == left and held_by(ann).size == left
+  })
+}
+
+test "3. disabling a learner still ends a request that's held" {
+  play(() => {
+    Lab { bo, ida, lea, .. } = Lab()
+    hold(bo, "Lea: Knots")
+    ida.send(Server.people.set_disabled(id_of(lea), true))
+    expect ida.send(Server.overview.backlog()).map(it => it.learner) == ["Kim"]
+    expect held_by(bo).is_empty()
+  })
+}
+
+test "an instructor can't cancel their own request while it's held" {
+  play(() => {
+    Lab { knots, ann, ida, .. } = Lab()
+    ask(ida, knots)
+    hold(ann, "Ida: Knots")
+    expect ida.send(Server.requests.cancel(knots)) fails e and e.message.contains("Ann is watching")
+    expect held_by(ann) == ["Ida: Knots until 9:30"]
   })
 }

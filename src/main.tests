@@ -116,7 +116,8 @@ fn Trial.take_step(edit self, step: Step, number: Int) {
     :cancel(learner, topic) => {
       ask = @model.ask_of(learner, topic)
       reply = @post(learner, Server.requests.cancel(@skill_ids[Int(topic)]))
-      if is_accepted(reply, ask is not none) { @model.asks.retain(it => ask != it) }
+      is_allowed = ask is not none and not @model.taken.any(it => ask == it.ask)
+      if is_accepted(reply, is_allowed) { @model.asks.retain(it => ask != it) }
     }
     :answer(observer, learner, topic, verdict) => {
       seen = Seen.of(@last_shown(learner, topic) else return)
@@ -463,7 +464,7 @@ fn lab_steps(seed: u64) -> List<Step> {
     (learner, topic) = (pick(edit rng, [Person.lea, :lea, :ann]), pick(edit rng, Topic.all))
     verdict = pick(edit rng, [Verdict.pass, :pass, :miss])
     button = pick(edit rng, [Press.keep, :keep, :hand_back, :free])
-    match rng.below(30) {
+    match rng.below(32) {
       0..=6 => steps.extend([:ask(learner, topic), :take_request(anyone, learner, topic)])
       7..=10 => steps.push(:answer(anyone, learner, topic, verdict))
       11..=13 =>
@@ -487,9 +488,9 @@ fn lab_steps(seed: u64) -> List<Step> {
         by = pick(edit rng, [Person.instructor, :instructor, :ann, :lea])
         steps.push(:send(anyone, pick(edit rng, [0, 1, 2, 3]), by))
       }
+      28..=29 => steps.push(:cancel(learner, topic))
       else => steps.push(pick(edit rng, [
-        Step.cancel(learner, topic),
-        :move_to(pick(edit rng, Zone.all)),
+        Step.move_to(pick(edit rng, Zone.all)),
         :rename(anyone, after: learner),
         :wait(pick(edit rng, [3, 13])),
         :wait_ten_minutes,

@@ -139,6 +139,17 @@ pub State is saved_state.Stored {
     )
     proved require kept_watching
 
+    // Otherwise a learner could dodge a miss. That goes for one who is an instructor too.
+    kept_showing = tx.keeps_rule(
+      "a learner doesn't end their own request while it's held",
+      requests.all_changes(before.requests, (key, _, _) => {
+        key.0 != tx.user_id
+          or before.hold_on(key.0, present_before)?.skill_id != key.1
+          or after.is_settled(key.0, key.1)
+      }),
+    )
+    proved require kept_showing
+
     kept_holds = tx.keeps_rule(
       "a hold is on a waiting request that its holder, who is an observer, could advance now",
       after.ended_holds(tx.members, present).is_empty(),

@@ -275,6 +275,14 @@ test "while someone holds a learner's request, nobody else observes that learner
   expect broken == if caller == "ann" { "" } else { rule }
 }
 
+test "a learner doesn't end their own request while it's held" {
+  rule = "a learner doesn't end their own request while it's held"
+  expect rule == broken_at_bench("lea", it => it.db.requests.remove(("lea", "knots")))
+  expect rule == broken_at_bench("lea", it => it.db.requests.put(("lea", "knots"), asking("Anew")))
+  expect broken_at_bench("max", it => it.db.requests.remove(("max", "knots"))) == ""
+  expect broken_at_bench("ines", it => it.db.requests.remove(("lea", "knots"))) == ""
+}
+
 // Returns whose holds the edit has ended. Those are removed before the rules run, so none breaks.
 fn ended_by(make_edit: fn(edit Bench)) -> List<Text> {
   expect broken_at_bench("ines", make_edit) == ""

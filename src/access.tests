@@ -167,6 +167,8 @@ test "another learner or assistant can't tell a request that's held from one tha
       () => ann.post_call(request),
       () => lea.post_call(Server.requests.cancel(knots)),
     )
+    for outsider in [bo, kim] { _ = outsider.post_call(Server.requests.cancel(knots)) }
+    bo.send(Server.requests.ask(knots, ""))  // This one isn't held, so it can be canceled.
   })
 }
 
@@ -184,7 +186,9 @@ test "its learner or another assistant can't tell that a holder was sent" with s
       () => ida.post_call(sent),
       () => ann.post_call(taking(shown)),
     )
-    for outsider in [lea, bo, kim] { _ = outsider.post_call(answering(shown)) }
+    for call in [answering(shown), Server.requests.cancel(knots)] {
+      for outsider in [lea, bo, kim] { _ = outsider.post_call(call) }
+    }
   })
 }
 

@@ -374,6 +374,7 @@ test "7. a request that's put back or asked for again is untaken" {
     expect held_by(bo) == ["Lea: Splices until 9:30"]
     expect queue_of(ann) == ["Kim: Knots"] and queue_of(cy) == ["Kim: Knots"]
 
+    bo.send(Server.holds.hand_back(hold_id(bo)))
     lea.send(Server.requests.cancel(splices))
     ask(lea, splices)
     expect held_by(bo).is_empty()
@@ -490,7 +491,8 @@ test "1. a learner and an instructor are told who is watching, even after a rest
   })
 }
 
-test "5. a freed, canceled or lapsed hold leaves the open screens by itself" with test_tabs {
+test "5. a hold that's freed, handed back or lapsed leaves the open screens by itself"
+    with test_tabs {
   set_time_limit(2m)
   play(() => {
     Lab { ann, ida, lea, .. } = Lab()
@@ -498,14 +500,17 @@ test "5. a freed, canceled or lapsed hold leaves the open screens by itself" wit
     hold(ann, "Lea: Knots")
     (card, office) = (lea.open_tab("/checklist"), ida.open_tab("/class"))
     expect watchers(office)[0] == "Ann is watching, until 3:00 PM Free"
-    match each("free", "cancel", "lapse") {
+    match each("free", "hand back", "lapse") {
       "free" => office.click("Free Lea: Knots")
-      "cancel" => card.click("Cancel the request for Knots")
+      "hand back" => ann.send(Server.holds.hand_back(hold_id(ann)))
       else => wait(30m)
     }
 
     expect becomes_true(3s, () => [card, office].all(it => not it.screen().contains("is watching")))
     expect not office.screen().contains("to finish") and held_by(ann).is_empty()
+    wait(1s)
+    card.click("Cancel the request for Knots")
+    expect requested(lea) == ["Splices"]
   })
 }
 

@@ -104,6 +104,7 @@ export mutation set_disabled(
 ) {
   if is_disabled {
     members.disable(edit tx, id, members.as_staff(staff), database)
+    if id == tx.user_id { panic("nobody can disable themselves") }  // A proof isn't told so.
     requests.cancel_all_by(edit db, id)
   } else {
     members.enable(edit tx, id, members.as_staff(staff), database)

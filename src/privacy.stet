@@ -385,15 +385,19 @@ pub fn same_reply_to_asking(
 pub fn same_reply_to_canceling(
   edit a: State,
   edit b: State,
+  edit tx: Tx,
+  edit other_tx: Tx,
   user: User,
   skill_id: Text,
 ) -> ProofOnly<Bool> fails nothing {
-  proved require agree_on_own(a, b, user)
+  proved require agree_on_own(a, b, user) and tx.now == other_tx.now
   claim result
 
-  first = outcome(() => requests.cancel(user, edit a, skill_id))
-  second = outcome(() => requests.cancel(user, edit b, skill_id))
-  proof_only(identical(first, second))
+  present = a.present(tx.now)
+  spec do_agree = agree_on_watchers(a, b, user, present)
+  first = outcome(() => requests.cancel(user, edit a, edit tx, skill_id))
+  second = outcome(() => requests.cancel(user, edit b, edit other_tx, skill_id))
+  proof_only(if do_agree { identical(first, second) })
 }
 
 pub fn same_reply_to_recording(

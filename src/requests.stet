@@ -1,6 +1,6 @@
 // Asking to be watched.
 import calls
-import server/backend { Now, User }
+import server/backend { Now, Tx, User }
 import ../share/inputs { Message }
 import ./access
 import ./state { Request, State }
@@ -19,9 +19,26 @@ export mutation ask(user: User, now: Now, edit db: State, skill_id: Text, messag
   db.requests.insert((user.id, skill_id), Request { asked_at: now, message })
 }
 
-export mutation cancel(user: User, edit db: State, skill_id: Text) {
+export mutation cancel(user: User, edit db: State, edit tx: Tx, skill_id: Text) {
+  spec key = (user.id, skill_id)
+  spec then = (old db).present((old tx).now)
+  spec is_held = (old db).hold_of_request(user.id, skill_id, then) is not none
+  claim succeeds == ((old db).requests.has(key) and not is_held)
+  claim if fails {
+    identical(db, old db)
+  } else {
+    identical(db, State { ..old db, requests: db.requests })
+      and db.requests.differs_only_at(old db.requests, key)
+      and not db.requests.has(key)
+  }
+
   if not db.requests.has((user.id, skill_id)) {
     fail calls.not_found("That request has already been answered or canceled.")
+  }
+
+  if db.hold_on(user.id, db.present(tx.now)) is some(hold) and hold.skill_id == skill_id {
+    holder = db.name_of(hold.observer_id)
+    fail calls.invalid("{holder} is watching. To cancel, ask them to hand this request back.")
   }
 
   db.requests.remove((user.id, skill_id))

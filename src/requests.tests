@@ -143,6 +143,7 @@ test "an instructor can't cancel their own request while it's held" {
     ask(ida, knots)
     hold(ann, "Ida: Knots")
     expect ida.send(Server.requests.cancel(knots)) fails e and e.message.contains("Ann is watching")
+    expect ida.post_call(Server.people.set_disabled(id_of(ida), true)).status() == 403
     expect held_by(ann) == ["Ida: Knots until 9:30"]
   })
 }

@@ -91,6 +91,7 @@ test "a send is only for the request that was shown, which a withdrawal may put 
     withdraw_newest(bo)
     ida.send(late)
 
+    ann.send(Server.holds.hand_back(hold_id(ann)))
     kim.send(Server.requests.cancel(knots))
     ask(kim, knots)
     expect refusal_of(ida, late).starts_with(ended) and hold_count() == 0

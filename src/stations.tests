@@ -106,7 +106,8 @@ test "a holder's long name fits on a phone, and pushes no button off it" {
     take_name(ann, "w".repeat(100))
     hold(ann, "Lea: Knots")
     for (client, address, label) in [
-      (lea, "/checklist", "Cancel the request for Knots"),
+      (lea, "/checklist", "Details of Knots"),
+      (lea, "/checklist", "Cancel the request for Splices"),
       (ida, "/class", "Free Lea: Knots"),
     ] {
       tab = client.open_tab(address)

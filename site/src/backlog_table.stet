@@ -14,7 +14,12 @@ pub view BacklogTable(requests: List<OpenRequest>, on.send: OpenRequest) {
     data_table.column("watchers", "Who can watch", cell_class: "wrap", has_data: false),
     data_table.actions_column("Actions", width: 80),
   ]
-  live table = data_table.table(requests, it => "{it.learner_id}/{it.skill_id}", @columns, default_sort: "asked_at")
+  live table = data_table.table(
+    requests,
+    it => "{it.learner_id}/{it.skill_id}",
+    @columns,
+    default_sort: "asked_at",
+  )
 
   <section class="backlog">
     <h2>"All waiting requests"</h2>

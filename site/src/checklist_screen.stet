@@ -33,11 +33,12 @@ view RequestButtons(progress: Progress, today: Date) {
 
   var is_asking = false
 
-  if progress.is_requested {
+  if progress.watcher is some(name) {
+    <span class="status primary">"{name} is watching"</span>
+    <small class="muted">"To cancel, ask them to hand it back."</small>
+  } else if progress.is_requested {
     <span class="status primary">
-      if progress.watcher is some(name) {
-        "{name} is watching"
-      } else if @opens is some(day) {
+      if @opens is some(day) {
         "Queued for {locale.date(day, :month_and_day)}"
       } else {
         "In the queue"

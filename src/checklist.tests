@@ -1,9 +1,11 @@
 import test_tabs { css, open_tab }
-import server/scenarios { becomes_true, wait }
-import ./account { join_by_form, joined }
+import server/scenarios { TestClient, becomes_true, wait }
+import ./account { join_by_form, joined, take_name }
+import ./holds { Lab, answer, ask, id_of }
 import ./main { play }
-import ./queue { assistant, watch }
-import ./skills { new_skill }
+import ./queue { assistant, queue_of, statuses, watch }
+import ./recorded { withdraw_newest }
+import ./skills { new_skill, set_gap }
 
 with scenarios
 
@@ -80,5 +82,81 @@ test "a skill's details have every note, newest first" with test_tabs {
     expect tab.texts(css(".history .row > *"))
       == ["Pass", "Bo", "Mar 2, 2027", "Miss", "Ann", "Mar 1, 2027"]
     expect tab.texts(css(".history p")) == ["It held.", "It slipped."]
+  })
+}
+
+// ## Who could confirm a skill
+// A test whose title begins with a number is that case of the ticket about dodging a miss.
+
+// The learner's card and the instructor's view of it have to agree.
+fn Lab.next_step(self, learner: TestClient, title: Str) -> Text {
+  tabs = [learner.open_tab("/checklist"), @ida.open_tab("/class/{id_of(learner)}")]
+  shown = tabs.map(tab => tab.texts(css("[aria-label={title}] .next-step"))[0])
+  for tab in tabs { tab.close() }
+  expect shown[0] == shown[1]
+  shown[0]
+}
+
+// Ann passes Lea's Splices on March 1. On March 2 Ida does in a spot check, and Lea asks again.
+fn Lab.pass_splices_twice(self) {
+  answer(@ann, "Lea: Splices", :pass)
+  wait(24h)
+  @spot_check_splices(@lea)
+  ask(@lea, @splices)
+}
+
+test "6. a card with passes from two people rules out nobody once anyone's pass would confirm"
+    with test_tabs {
+  set_time_limit(2m)
+  play(() => {
+    lab = Lab()
+    Lab { ann, ida, lea, .. } = lab
+    lab.pass_splices_twice()
+    if each(false, true) { take_name(ida, "Ann") }  // They're still two people.
+    expect lab.next_step(lea, "Splices")
+      == "A second showing counts from Mar 8, 2027, with someone other than Ann. That's in 6 days. It counts from Mar 9, 2027, with anyone."
+    wait(6 * 24h)
+    expect lab.next_step(lea, "Splices")
+      == "A second showing counts from Mar 8, 2027, with someone other than Ann. The wait is over. It counts from Mar 9, 2027, with anyone."
+    wait(24h)
+    expect lab.next_step(lea, "Splices")
+      == "A second showing counts from Mar 8, 2027, and from Mar 9, 2027, with anyone. The wait is over."
+    answer(ann, "Lea: Splices", :pass)
+    expect statuses(lea) == [:unstarted, :confirmed]
+  })
+}
+
+test "6. a card rules out its first observer again once the other's pass is withdrawn"
+    with test_tabs {
+  play(() => {
+    lab = Lab()
+    lab.pass_splices_twice()
+    withdraw_newest(lab.ida)
+    wait(7 * 24h)
+    expect lab.next_step(lab.lea, "Splices")
+      == "A second showing counts from Mar 8, 2027, with someone other than Ann. The wait is over."
+    expect not queue_of(lab.ann).has("Lea: Splices") and queue_of(lab.bo).has("Lea: Splices")
+  })
+}
+
+test "7. once a longer gap takes a confirmation away, a card says when anyone could give it back"
+    with test_tabs {
+  play(() => {
+    lab = Lab()
+    Lab { knots, splices, ann, bo, lea, kim, .. } = lab
+    answer(ann, "Kim: Knots", :pass)
+    watch(bo, kim, knots, :pass)
+    expect statuses(kim)[0] == :confirmed
+    set_gap(knots, 7)
+    expect statuses(kim)[0] == :seen_once
+    expect lab.next_step(kim, "Knots")
+      == "A second showing counts from Mar 8, 2027, with anyone. That's in 7 days."
+
+    answer(ann, "Lea: Splices", :pass)
+    wait(7 * 24h)
+    watch(bo, lea, splices, :pass)
+    set_gap(splices, 14)
+    expect lab.next_step(lea, "Splices")
+      == "A second showing counts from Mar 15, 2027, with someone other than Ann. That's in 7 days. It counts from Mar 22, 2027, with anyone."
   })
 }

@@ -98,7 +98,7 @@ pub fn history_size(learner: TestClient) -> Int {
   learner.send(Server.checklist.mine()).skills.sum(it => it.history.size)
 }
 
-fn Lab.spot_check_splices(self, learner: TestClient) {
+pub fn Lab.spot_check_splices(self, learner: TestClient) {
   seen = calls.Seen.of(spot_checks.outline_of(learner.send(Server.checklist.mine()).skills[1]))
   @ida.send(Server.spot_checks.record(id_of(learner), seen, :pass, "Seen."))
 }

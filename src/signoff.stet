@@ -165,6 +165,15 @@ pub fn second_showing_from(history: [Observation], gap_days: GapDays) -> Date? {
   (try first_pass(history)).day.plus_days(gap_days)
 }
 
+// Returns the id of the observer whom the learner is told not to go back to.
+pub fn ruled_out(history: [Observation], gap_days: GapDays, _today: Date) -> Text? {
+  // Nobody is ruled out whose pass today would confirm the skill.
+  claim if result is some(id) { not would_advance(history, gap_days, id, _today) }
+
+  if status_of(history, gap_days) != :seen_once { return none }
+  first_pass(history)?.observer_id
+}
+
 // Returns whether a pass by this observer on this day would move the skill on.
 pub fn could_advance(
   history: [Observation],

@@ -74,7 +74,8 @@ fn next_step(progress: Progress, today: Date) -> Text {
   opens = progress.second_showing_from else return "The gap runs past the end of the calendar."
   left = time.days_between(today, opens)
   wait = if left > 0 { "That's in {wording.days(left)}." } else { "The wait is over." }
-  "A second showing counts from {locale.date(opens)}, with someone other than {first.observer}. {wait}"
+  who = if progress.ruled_out is some(name) { "someone other than {name}" } else { "anyone" }
+  "A second showing counts from {locale.date(opens)}, with {who}. {wait}"
 }
 
 // An unstarted skill has no standing pass, so the latest observation that counts can only be a

@@ -1,7 +1,7 @@
 # Notes
 
 ## Open questions
-None.
+- Should a card tell apart two observers who share a name? It says "with someone other than Ann" of the Ann who gave the pass, though another Ann's pass would confirm. A learner is told no observer's address, and the owner asked for that card to stay as it is, so for now it gives just the name.
 
 ## Rules that always hold
 1. A skill is confirmed exactly when two different people have passed it, at least its gap in days apart, and no miss was recorded after the earlier pass. A withdrawn observation counts for nothing.
@@ -25,6 +25,7 @@ None.
 19. Only an instructor sends an observer to a request, and in their own name.
 20. Who sent an observer is told only to that observer and to the instructors.
 21. While someone holds my request, I can't cancel it.
+22. My card never rules out an observer whose pass today would confirm the skill.
 
 | Who | Sees | Does |
 |-|-|-|
@@ -44,6 +45,7 @@ None.
 - A gap can be 0. It then takes two observers, who may watch on the same day.
 - A skill is "seen once" while it has a pass since its last miss, but isn't confirmed.
 - A confirmed skill names the first pair of passes that confirmed it. One that's seen once names its earliest pass since the last miss.
+- While the passes that count are all one person's, the card says that the second showing has to be with someone else. Otherwise it also gives the first date on which anyone's pass would confirm. From that date, or if the two dates are the same, it rules out nobody. An instructor's view of the card says the same.
 - Everyone has a checklist, so an assistant can be a learner too. The class overview lists an assistant or an instructor once they have a request or have been observed.
 - A learner has at most one request for each skill.
 - A learner may ask before the gap is over. Assistants see the request from the day that it would count.

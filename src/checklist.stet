@@ -17,6 +17,7 @@ pub data Progress {
   first_pass: Remark?,
   second_pass: Remark?,
   second_showing_from: Date?,
+  anyone_from: Date?,
   ruled_out: Text?,  // the name of an observer whose pass wouldn't count as the second
   is_requested: Bool,
   watcher: Text?,         // the name of whoever holds that request
@@ -50,6 +51,7 @@ pub spec fn Progress.is_true_of(self, db: State, learner_id: Str, present: Prese
   has_right_stamps
     and @status == signoff.status_of(history, @skill.gap_days)
     and @second_showing_from == signoff.second_showing_from(history, @skill.gap_days)
+    and @anyone_from == signoff.anyone_from(history, @skill.gap_days)
     and @ruled_out == signoff.ruled_out(history, @skill.gap_days, present.day)
       .map(id => db.names.row(id) else "")
     and @is_requested == db.requests.has((learner_id, @skill_id))
@@ -115,6 +117,7 @@ pub fn progress(
     first_pass: first.map(seen => remark(db, seen)),
     second_pass: confirming.map(((_, later)) => remark(db, later)),
     second_showing_from: signoff.second_showing_from(history, skill.gap_days),
+    anyone_from: signoff.anyone_from(history, skill.gap_days),
     ruled_out: signoff.ruled_out(history, skill.gap_days, present.day).map(id => db.name_of(id)),
     is_requested: db.requests.has((reader.owner, skill_id)),
     watcher: if hold?.skill_id == skill_id {

@@ -288,6 +288,8 @@ fn Trial.compare_checklist(self, who: Person) {
     expect progress.first_pass == standing.first.map(it => @remark_of(it))
     expect progress.second_pass == standing.second.map(it => @remark_of(it))
     expect progress.second_showing_from == @model.second_showing(who, topic).map(it => date_of(it))
+    expect progress.anyone_from == @model.anyone_from(who, topic).map(it => date_of(it))
+    expect progress.ruled_out == @model.ruled_out(who, topic).map(it => @model.name_of(it))
     expect progress.is_requested == (@model.ask_of(who, topic) is not none)
     taken = @model.taken.first_where(it => it.ask.learner == who and it.ask.topic == topic)
     expect progress.watcher == taken.map(it => @model.name_of(it.observer))

@@ -121,6 +121,28 @@ pub fn Model.second_showing(self, learner: Person, topic: Topic) -> Int? {
   if status == :seen_once { @day_at((try first).hour) + @gaps[Int(topic)] } else { none }
 }
 
+// Returns those whose pass on this day wouldn't confirm a skill that's been seen once.
+fn Model.too_soon_for(self, learner: Person, topic: Topic, day: Int) -> List<Person> {
+  noon = 24 * day + 12 - @zone.offset
+  Person.all.filter(observer => {
+    pass = Mark { learner, topic, observer, verdict: :pass, hour: noon }
+    @standing_after(@marks_of(learner, topic) + [pass], @gaps[Int(topic)]).status != :confirmed
+  })
+}
+
+pub fn Model.anyone_from(self, learner: Person, topic: Topic) -> Int? {
+  for day in (try @second_showing(learner, topic))..=@today() + @gaps[Int(topic)] {
+    if @too_soon_for(learner, topic, day).is_empty() { return day }
+  }
+
+  none
+}
+
+pub fn Model.ruled_out(self, learner: Person, topic: Topic) -> Person? {
+  day = max(@today(), try @second_showing(learner, topic))
+  @too_soon_for(learner, topic, day).first()
+}
+
 pub fn Model.status_after_pass(self, observer: Person, ask: Ask) -> Status {
   Ask { learner, topic, .. } = ask
   pass = Mark { learner, topic, observer, verdict: :pass, hour: @hour }

@@ -57,6 +57,10 @@ pub spec fn would_advance(
   }
 }
 
+spec fn anyone_would_advance(history: [Observation], gap_days: Int, day: Date) -> Bool {
+  every observer_id: Text { would_advance(history, gap_days, observer_id, day) }
+}
+
 // Of the pairs that confirm a skill, this one was complete first, and of those it began first.
 spec fn is_first_pair(history: [Observation], gap_days: Int, first: Int, second: Int) -> Bool {
   is_confirming_pair(history, gap_days, first, second) and every a in 0..history.size {
@@ -165,13 +169,49 @@ pub fn second_showing_from(history: [Observation], gap_days: GapDays) -> Date? {
   (try first_pass(history)).day.plus_days(gap_days)
 }
 
-// Returns the id of the observer whom the learner is told not to go back to.
-pub fn ruled_out(history: [Observation], gap_days: GapDays, _today: Date) -> Text? {
-  // Nobody is ruled out whose pass today would confirm the skill.
-  claim if result is some(id) { not would_advance(history, gap_days, id, _today) }
+// Returns the first date on which anyone's pass would confirm a skill that's been seen once.
+// There's none while the passes that count are all one person's.
+pub fn anyone_from(history: [Observation], gap_days: GapDays) -> Date? {
+  claim every day: Date {
+    (result is some(given) and given.day_number() <= day.day_number())
+      == (is_started(history) and anyone_would_advance(history, gap_days, day))
+  }
 
   if status_of(history, gap_days) != :seen_once { return none }
-  first_pass(history)?.observer_id
+  first = try first_pass(history)
+  others = standing_passes(history).filter(at => history[at].observer_id != first.observer_id)
+  given = if others.min_by(at => history[at].day.day_number()) is some(at) {
+    history[at].day.plus_days(gap_days)
+  } else {
+    none
+  }
+
+  // The first observer is the last to be able to confirm it.
+  prove every day: Date {
+    (given is some(date) and date.day_number() <= day.day_number())
+      == would_advance(history, gap_days, first.observer_id, day)
+  }
+
+  given
+}
+
+// Returns the id of the observer whom the learner is told not to go back to.
+pub fn ruled_out(history: [Observation], gap_days: GapDays, today: Date) -> Text? {
+  // Nobody is ruled out whose pass today would confirm the skill.
+  claim if result is some(id) { not would_advance(history, gap_days, id, today) }
+
+  // Anyone else's would, today or on the date for a second showing if that's still to come.
+  claim if second_showing_from(history, gap_days) is some(opens) {
+    day = if today < opens { opens } else { today }
+    every id: Text { (result == id) != would_advance(history, gap_days, id, day) }
+  } else {
+    result is none
+  }
+
+  opens = try second_showing_from(history, gap_days)
+  observer_id = (try first_pass(history)).observer_id
+  day = if today < opens { opens } else { today }
+  if could_advance(history, gap_days, observer_id, day) { none } else { observer_id }
 }
 
 // Returns whether a pass by this observer on this day would move the skill on.

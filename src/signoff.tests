@@ -39,6 +39,19 @@ test "any standing pass can be the earlier one" {
   expect confirming_passes(history + [pass("ann", 11)], 7) == (pass("bo", 4), pass("ann", 11))
 }
 
+test "anyone's pass confirms from the gap after a second person's earliest pass" {
+  history = [pass("ann", 1), pass("ann", 2), pass("bo", 4), pass("cy", 5)]
+  expect anyone_from(history, 7) == march(11)
+  expect ruled_out(history, 7, march(each(1, 8, 10))) == "ann"
+  expect ruled_out(history, 7, march(11)) is none
+  expect anyone_from(history[..2], 7) is none and ruled_out(history[..2], 7, march(31)) == "ann"
+  expect anyone_from([pass("bo", 1), miss("cy", 1), pass("ann", 2)], 7) is none
+  expect ruled_out([pass("ann", 1), pass("bo", 1)], 7, march(1)) is none
+
+  set_back = [pass("ann", 3), pass("bo", 1)]
+  expect anyone_from(set_back, 7) == march(10) and ruled_out(set_back, 7, march(9)) == "bo"
+}
+
 test "the pair that's named is the first to confirm the skill since its last miss" {
   undone = [pass("ann", 1), pass("bo", 8), miss("cy", 9)]
   since = [pass("cy", 10), pass("bo", 11), pass("cy", 17), pass("ann", 18), pass("bo", 19)]

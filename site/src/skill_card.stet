@@ -74,8 +74,19 @@ fn next_step(progress: Progress, today: Date) -> Text {
   opens = progress.second_showing_from else return "The gap runs past the end of the calendar."
   left = time.days_between(today, opens)
   wait = if left > 0 { "That's in {wording.days(left)}." } else { "The wait is over." }
-  who = if progress.ruled_out is some(name) { "someone other than {name}" } else { "anyone" }
-  "A second showing counts from {locale.date(opens)}, with {who}. {wait}"
+  counts = "A second showing counts from {locale.date(opens)}"
+  later = if progress.anyone_from is some(day) and day > opens {
+    some("from {locale.date(day)}, with anyone.")
+  } else {
+    none
+  }
+
+  match (progress.ruled_out, later) {
+    (some(name), none) => "{counts}, with someone other than {name}. {wait}"
+    (some(name), some(then)) => "{counts}, with someone other than {name}. {wait} It counts {then}"
+    (none, some(then)) => "{counts}, and {then} {wait}"
+    (none, none) => "{counts}, with anyone. {wait}"
+  }
 }
 
 // An unstarted skill has no standing pass, so the latest observation that counts can only be a

@@ -373,6 +373,32 @@ test "the choice says who can't be sent, and leaves out whoever can't sign in" w
   })
 }
 
+// Returns the reason under each observer who is grayed out.
+fn grayed_out(tab: BrowserTab) -> List<Text> { tab.texts(css("label:has(:disabled) small")) }
+
+// This is case 8 of the ticket about dodging a miss.
+test "an open choice grays out everyone while its learner is held, or once its request has ended"
+    with test_tabs {
+  play(() => {
+    Lab { knots, bo, ida, lea, .. } = Lab()
+    tab = choosing_for(ida, "Lea: Knots")
+    everyone = choices(tab)
+    hold(bo, "Lea: Splices")
+    wait(3s)
+    expect grayed_out(tab) == List<Text>.filled(5, "Bo is watching Lea.")
+    bo.send(Server.holds.hand_back(hold_id(bo)))
+    wait(3s)
+    expect choices(tab) == everyone and tab.count(css("dialog :disabled")) == 0
+
+    lea.send(Server.requests.cancel(knots))
+    if each(false, true) { ask(lea, knots) }
+    wait(3s)
+    expect grayed_out(tab) == List<Text>.filled(5, "This request has ended.")
+    press_send(tab)
+    expect hold_count() == 0 and tab.count(css("dialog")) == 1
+  })
+}
+
 test "a send is refused with its reason if its observer has become busy since being chosen"
     with test_tabs {
   play(() => {

@@ -350,7 +350,6 @@ fn Trial.compare_backlog(edit self) {
     expect backlog[at].hold?.sent_by
       == (if @model.taken_of(ask.learner) is some(taken) { @model.sender_of(taken) } else { none })
     if not @listed.any(it => it.0 == ask) { @listed.push((ask, backlog[at])) }
-    if @model.taken_of(ask.learner) is none { @compare_candidates(ask, backlog[at]) }
     opens = @model.second_showing(ask.learner, ask.topic) else @model.today()
     expect backlog[at].not_before
       == if opens > @model.today() { some(date_of(opens)) } else { none }
@@ -361,7 +360,7 @@ fn Trial.compare_candidates(self, ask: Ask, request: OpenRequest) {
   observers = @model.people()
     .filter(who => @model.observers.has(who))
     .sorted_by(who => (@model.name_of(who), who.name))
-  query = Server.sending.candidates(request.learner_id, request.skill_id)
+  query = Server.sending.candidates(request.learner_id, request.skill_id, request.asked_at)
   expect @fetch(:instructor, query, addresses: observers)
       .map(it => (it.id, it.name, it.hindrance is none))
     == observers.map(
@@ -383,6 +382,13 @@ fn compare_with_model(steps: [Step], days_in: Int = 0) {
 
       trial.compare_class()
       trial.compare_backlog()
+
+      // A choice stays open whatever becomes of its request, so the newest few are tried too.
+      for at, (ask, request) in trial.listed {
+        if trial.model.asks.has(ask) or at >= trial.listed.size - 3 {
+          trial.compare_candidates(ask, request)
+        }
+      }
     }
   })
 }

@@ -2,7 +2,7 @@
 import calls
 import unicode
 import server/backend { Now, Staff, Tx, User }
-import server/members { Members }
+import server/members { Member }
 import ./access
 import ./roles { Role }
 import ./state { database, Hold, Present, State }
@@ -17,32 +17,50 @@ export query candidates(
   now: Now,
   learner_id: Text,
   skill_id: Text,
+  asked_at: Moment,
 ) -> List<Candidate> {
   (db, sender) = (database.state(), User.of_staff(staff))
   present = db.present(now)
   observers = database.members().list().items.filter(access.is_active_observer)
-  listed = observers.map(it => Candidate {
-    id: it.id,
-    name: db.name_of(it.id),
-    email: it.name,
-    hindrance: access.hindrance(db, sender, it.id, learner_id, skill_id, present),
-  })
-
-  listed.sorted_by(it => (unicode.lower(it.name), it.email[..]))
+  observers
+    .map(it => candidate(db, sender, it, learner_id, skill_id, asked_at, present))
+    .sorted_by(it => (unicode.lower(it.name), it.email[..]))
 }
 
-// They can sign in, the request is in their queue, and neither they nor its learner has a hold.
+fn candidate(
+  db: State,
+  sender: User,
+  person: Member,
+  learner_id: Text,
+  skill_id: Text,
+  _asked_at: Moment,
+  present: Present,
+) -> Candidate {
+  // Someone is grayed out exactly when a send of them would be refused.
+  claim if succeeds and access.is_active_observer(person) {
+    result.id == person.id
+      and (result.hindrance is none)
+        == may_be_sent(db, person.id, person, learner_id, skill_id, _asked_at, present)
+  }
+
+  hindrance = access.hindrance(db, sender, person.id, learner_id, skill_id, present)
+  Candidate { id: person.id, name: db.name_of(person.id), email: person.name, hindrance }
+}
+
+// They can sign in, the request that was shown is in their queue, and neither they nor its learner
+// has a hold.
 spec fn may_be_sent(
   db: State,
-  accounts: Members,
   observer_id: Str,
+  person: Member,
   learner_id: Str,
   skill_id: Str,
+  asked_at: Moment,
   present: Present,
 ) -> Bool {
-  accounts.get(observer_id) is some(person)
-    and not person.disabled
+  not person.disabled
     and not person.invited
+    and db.requests.row((learner_id, skill_id))?.asked_at == asked_at
     and access.is_in_queue(db, observer_id, person.role, learner_id, skill_id, present)
     and db.standing_hold(learner_id, present) is none
     and not db.is_holder(observer_id, present)
@@ -62,8 +80,8 @@ export mutation send(
   claim db.differs_only_in_holds(old db) and db.holds.differs_only_at(old db.holds, learner_id)
   claim if staff.role >= Role.instructor.rank() {
     succeeds
-      == (may_be_sent(old db, (old tx).members, observer_id, learner_id, skill_id, then)
-        and (old db).requests.row((learner_id, skill_id))?.asked_at == asked_at)
+      == ((old tx).members.get(observer_id) is some(chosen)
+        and may_be_sent(old db, observer_id, chosen, learner_id, skill_id, asked_at, then))
   }
 
   claim if fails {

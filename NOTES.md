@@ -60,7 +60,7 @@
 - A verdict needs no hold, only a request that's in that observer's queue. So a showing that runs over can be recorded, unless someone else now holds that learner or has answered it. A verdict on another request leaves its observer's hold as it is.
 - A learner's card names who is watching that skill. It then has no Cancel, and says to ask them to hand it back. A cancel that's sent anyway is refused and names the holder, in the same words whether they took it or were sent, and even if the learner is an instructor. Their other requests can still be canceled.
 - The instructor's list of waiting requests has the holder and the end time, and shows the learner's other requests as waiting for that holder. End times are in the course's zone.
-- A waiting request has a Send button while it's in someone's queue and nobody holds its learner. The choice lists every assistant and instructor who isn't disabled or still only invited, the sender too, by name and with their email address. Anyone who can't be sent to that request is grayed out, with the reason.
+- A waiting request has a Send button while it's in someone's queue and nobody holds its learner. The choice lists every assistant and instructor who isn't disabled or still only invited, the sender too, by name and with their email address. Anyone who can't be sent to that request is grayed out, with the reason, and that follows changes with no reload. It's everyone while the learner is held, or once the request has ended.
 - A send gives its observer an ordinary hold. So it's refused if the request is their own, if their pass wouldn't move it on today, if they hold any request, or if anyone holds that learner. A refused send changes nothing, and says why.
 - A send is for the request that was on the screen, and is refused once that has ended, even if the learner has asked again. As with Watch, one that a withdrawal has put back counts as the same request.
 - The holder's queue and the instructors' list say "Sent by" and the sender's current name, for as long as that hold lasts. Demoting or disabling the sender doesn't end another's hold. The learner's card only says who is watching.

@@ -11,7 +11,7 @@ import ./state { database, Hold, Present, State }
 pub data Candidate { key id: Text, name: Text, email: Text, hindrance: Text? }
 
 // Lists every observer by name. It still answers once the request has ended, so that the choice
-// stays on the screen, and the send says what's wrong.
+// stays on the screen and says so.
 export query candidates(
   staff: Staff,
   now: Now,
@@ -33,18 +33,38 @@ fn candidate(
   person: Member,
   learner_id: Text,
   skill_id: Text,
-  _asked_at: Moment,
+  asked_at: Moment,
   present: Present,
 ) -> Candidate {
   // Someone is grayed out exactly when a send of them would be refused.
   claim if succeeds and access.is_active_observer(person) {
     result.id == person.id
       and (result.hindrance is none)
-        == may_be_sent(db, person.id, person, learner_id, skill_id, _asked_at, present)
+        == may_be_sent(db, person.id, person, learner_id, skill_id, asked_at, present)
   }
 
-  hindrance = access.hindrance(db, sender, person.id, learner_id, skill_id, present)
+  hindrance: Text? = match obstacle(db, learner_id, skill_id, asked_at, present) {
+    some(:ended) => "This request has ended."
+    some(:held_by(holder)) => "{holder} is watching {db.name_of(learner_id)}."
+    none => access.hindrance(db, sender, person.id, learner_id, skill_id, present)
+  }
+
   Candidate { id: person.id, name: db.name_of(person.id), email: person.name, hindrance }
+}
+
+// Why nobody at all can be sent to a request.
+type Obstacle = ended | held_by(name: Text)
+
+// `asked_at` tells the request that the instructor was shown from a newer one.
+fn obstacle(
+  db: State,
+  learner_id: Text,
+  skill_id: Text,
+  asked_at: Moment,
+  present: Present,
+) -> Obstacle? {
+  if db.requests.get((learner_id, skill_id))?.asked_at != asked_at { return :ended }
+  :held_by(db.name_of((try db.hold_on(learner_id, present)).observer_id))
 }
 
 // They can sign in, the request that was shown is in their queue, and neither they nor its learner
@@ -66,7 +86,6 @@ spec fn may_be_sent(
     and not db.is_holder(observer_id, present)
 }
 
-// `asked_at` tells the request that the instructor was shown from a newer one.
 export mutation send(
   staff: Staff,
   edit db: State,
@@ -98,13 +117,12 @@ export mutation send(
   }
 
   present = db.present(tx.now)
-  if db.requests.get((learner_id, skill_id))?.asked_at != asked_at {
-    fail calls.not_found("That request has ended. It may have been answered or canceled.")
-  }
-
-  if db.hold_on(learner_id, present) is some(hold) {
-    holder = db.name_of(hold.observer_id)
-    fail calls.invalid("{holder} is already watching this learner. Wait, or free their hold.")
+  match obstacle(db, learner_id, skill_id, asked_at, present) {
+    some(:ended) =>
+      fail calls.not_found("That request has ended. It may have been answered or canceled.")
+    some(:held_by(holder)) =>
+      fail calls.invalid("{holder} is already watching this learner. Wait, or free their hold.")
+    none => {}
   }
 
   if not (tx.members.get(observer_id) is some(person) and access.is_active_observer(person)) {

@@ -331,11 +331,11 @@ test "5. a choice that's open stays open when its request ends, and its send is 
   play(() => {
     Lab { knots, ann, ida, kim, .. } = Lab()
     tab = choosing_for(ida, "Kim: Knots")
+    pick(tab, "ann@example.com")
     kim.send(Server.requests.cancel(knots))
     expect becomes_true(3s, () => watchers(tab).size == 2)
     ask(kim, knots)
     expect becomes_true(3s, () => watchers(tab).size == 3)
-    pick(tab, "ann@example.com")
     press_send(tab)
     expect tab.has_text(css("dialog"), "That request has ended.")
     expect hold_count() == 0 and queue_of(ann) == all_three

@@ -1,10 +1,14 @@
 // No name or address may hide a status or a button, on a screen 390 pixels wide or more.
 import test_tabs { BoundingBox, BrowserTab, css }
-import server/scenarios { wait }
+import server/scenarios { TestClient, wait }
 import ./account { take_name }
-import ./holds { Lab, ask }
+import ./holds { Lab, ask, hold, id_of }
+import ./overview
 import ./main { play }
 import ./people { invited_at }
+import ./queue { fill_in, watch }
+import ./roles { Role }
+import ./sending { listed, sending }
 import ./skills { new_skill }
 
 with scenarios, test_tabs
@@ -78,5 +82,107 @@ test "with long names and a long address, every status can be seen and every but
     }
 
     expect office.count(css("tbody .badge", text: "learner")) == 0
+  })
+}
+
+// ## Every screen, with the widest names and addresses that are allowed
+
+// These are a phone's, a desktop's, and those around which the layout changes.
+const widths = [390, 767, 769, 844, 1024, 1280]
+
+// Only the class table and the row of tabs may scroll sideways.
+const controls = "button, a, .badge, .status, .ring, input"
+const may_scroll = ".class-table *, [role=tab]"
+
+// These could spill over their neighbors, or cut a name short.
+const boxes = "html, dialog, header, nav, td, tbody th, .card, .stamp, .toast, .backlog > div"
+
+fn expect_nothing_hidden(tab: BrowserTab) {
+  for width in widths {
+    tab.resize(width, 800)
+    overflowing = boxes.split(',')
+      .list()
+      .filter(it => tab.count(css(it)) > 0 and tab.overflows_horizontally(css(it)))
+    expect (width, overflowing.join(",")) == (width, "")
+    for box in tab.bounding_boxes(css(":is({controls}):not({may_scroll})")) {
+      expect is_between(box, 0.0, F64(width))
+    }
+
+    if tab.address() == "/class" and tab.count(css("dialog")) == 0 {
+      expect statuses_in_reach(tab) == tab.count(css(".class-table tbody .rings"))
+      tab.scroll_by(css(".class-table"), -1000.0, 0.0)
+    }
+  }
+}
+
+// The name is 100 characters long, and the address 254.
+fn widest(letter: Str, role: Role) -> TestClient {
+  (name, label) = ("W".repeat(99) + letter, "w".repeat(61))
+  invited_at("{"w".repeat(63)}{letter}@{label}.{label}.{label}.com", name, role)
+}
+
+test "no name or address hides a status or a button, on any screen or in any form" {
+  set_time_limit(5m)
+  play(() => {
+    (knots, splices, w) = (new_skill("Knots", 0), new_skill("Splices", 0), "W".repeat(99))
+    (ann, bo, ida) = (widest("a", :assistant), widest("b", :assistant), widest("i", :instructor))
+    (lea, kim) = (widest("l", :learner), widest("k", :learner))
+    watch(bo, lea, knots, :pass)
+    watch(ann, kim, splices, :pass)
+    for (learner, skill_id) in [(lea, knots), (lea, splices), (kim, knots)] {
+      ask(learner, skill_id)
+    }
+
+    ida.send(sending(id_of(ann), listed("{w}l: Knots")))
+
+    // Each screen is checked, and then again after each of these presses.
+    screens: List<(TestClient, Text, List<Text>)> = [
+      (lea, "/checklist", ["Details of Knots"]),
+      (ann, "/queue", ["Watch {w}k: Knots", "Record {w}l: Knots"]),
+      (bo, "/recorded", ["Withdraw the pass for {w}l: Knots"]),
+      (ida, "/class", ["Send an observer to {w}k: Knots"]),
+      (ida, "/class/{id_of(lea)}", ["Spot check Knots"]),
+      (ida, "/people", []),
+      (ida, "/account", ["Account menu"]),
+    ]
+
+    (client, address, labels) = screens[each(0..7)]
+    tab = client.open_tab(address)
+    expect_nothing_hidden(tab)
+    for label in labels {
+      wait(1s)
+      tab.click(label)
+      expect_nothing_hidden(tab)
+    }
+  })
+}
+
+test "a long name in a refusal or a toast hides no button" {
+  set_time_limit(5m)
+  play(() => {
+    (Lab { ann, ida, lea, .. }, ws) = (Lab(), "W".repeat(100))
+    for person in [ann, lea] { take_name(person, ws) }
+    card = lea.open_tab("/checklist")
+    card.set_network(:late_request(3s))
+    card.click("Cancel the request for Knots")
+    hold(ann, "{ws}: Knots")
+    wait(5s)
+    expect card.screen()
+      .contains("{ws} is watching. To cancel, ask them to hand this request back.")
+    expect_nothing_hidden(card)
+
+    office = ida.open_tab("/class/{id_of(lea)}")
+    office.click("Spot check Knots")
+    fill_in(office, "Pass", "It held.")
+    office.click("Record")
+    expect office.has_text(css("dialog"), "{ws} is watching this learner.")
+    expect_nothing_hidden(office)
+
+    tab = ann.open_tab("/queue")
+    tab.click("Record {ws}: Knots")
+    fill_in(tab, "Pass", "It held.")
+    tab.click("Record")
+    expect tab.has_text(css(".toast"), "Recorded for {ws}.")
+    expect_nothing_hidden(tab)
   })
 }

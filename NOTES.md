@@ -37,6 +37,7 @@
 ## Other rules that a user would notice
 - Anyone with an email address may join, as a learner. One server holds one course.
 - People choose their own names, and may share one. So a learner's email address is always shown with their name in a queue and its verdict form, in an observer's Recorded list and the question before a withdrawal, and in the instructor's list of waiting requests, their view of a checklist and their forms for a spot check and for sending. The form for asking tells the learner so.
+- On a screen 390 pixels wide or more, no name or address hides a status or a button. Long ones wrap, apart from one's own name in the top bar, which is in full under Your account. The class table scrolls sideways, and its names stay in view.
 - If a request leaves the queue while its form is open, the form keeps what was typed, and stops showing the address.
 - A day is a calendar day in the course's time zone, which is UTC until an instructor sets it. An observation that an earlier release saved has no time of day, so it keeps its date if the zone changes.
 - A new time zone redates the other observations, so that a gap is counted on one calendar. That can give or take a confirmation, which the form says, with no count.

@@ -18,12 +18,16 @@
 .is-confirmed { --stage: var(--confirmed) }
 
 h1 { font-size: 2rem }
-h1, h2, h3, p, li, .wrap .email, .sent-by { overflow-wrap: anywhere }
+h1, h2, h3, p, li, .wrap, .toast { overflow-wrap: anywhere }
 h2 { font-size: 1.3rem; font-family: var(--font-heading); letter-spacing: 0 }
 dialog h2, .sign-in h2 { font-size: 1.4rem }
 .brand { font-family: var(--font-heading); font-size: 1.25rem }
 .short-form { max-width: 30rem }
 .short-form [role=combobox] { width: 100%; margin-top: .4rem }
+/* One's own name gets only the room that the menu leaves. */
+.shell > header > nav { flex: none }
+.account { flex: 1 1 0; justify-content: end; min-width: 3rem }
+.account > button { max-width: 100% }
 .own-name { max-width: 12rem; overflow: hidden; text-overflow: ellipsis; white-space: nowrap }
 
 .card-grid { display: grid; grid-template-columns: repeat(auto-fill, minmax(min(100%, 20rem), 1fr)); gap: 1rem }
@@ -43,6 +47,13 @@ dialog h2, .sign-in h2 { font-size: 1.4rem }
 .badge { flex: none }
 .progress-bar { display: flex; gap: 2px; height: .6rem; overflow: hidden; border-radius: .3rem }
 .progress-bar > span { flex: 1; background: var(--stage) }
+
+/* With any more, a row's button is cut off on a tablet. */
+@media (min-width: 48rem) { td.wrap { min-width: 7rem } }
+
+/* The names stay in view while the statuses scroll, so they mustn't take the whole width. */
+.class-table tbody .wrap { min-width: 0 }
+.class-table .learner { width: max-content; max-width: min(35vw, 20rem) }
 
 /* Skills' titles wrap, so that more of their columns fit. */
 .class-table tr > :nth-child(n + 3) { min-width: 5.5rem; padding-inline: .4rem; text-align: center }

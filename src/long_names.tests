@@ -19,7 +19,7 @@ fn is_between(box: BoundingBox, left: F64, right: F64) -> Bool {
   box.x >= left - 0.5 and right_of(box) <= right + 0.5
 }
 
-// Scrolls the class table from end to end, and returns how many statuses came fully into view
+// Scrolls the class table sideways, and returns how many statuses came fully into view
 // beside their learner's whole name.
 fn statuses_in_reach(tab: BrowserTab) -> Int {
   (table, name_cells) = (css(".class-table"), ".class-table tbody tr > :first-child")
@@ -28,10 +28,12 @@ fn statuses_in_reach(tab: BrowserTab) -> Int {
   for _ in 0..12 {
     names = tab.bounding_boxes(css(name_cells))
     expect names.all(it => is_between(it, frame.x, right_of(frame)))
-    for at, status in tab.bounding_boxes(css(".class-table tbody .rings")) {
+    statuses = tab.bounding_boxes(css(".class-table tbody .rings"))
+    for at, status in statuses {
       if is_between(status, right_of(names[0]), right_of(frame)) { seen.add(at) }
     }
 
+    if seen.size == statuses.size { break }
     tab.scroll_by(table, 80.0, 0.0)
   }
 
@@ -94,15 +96,24 @@ const widths = [390, 767, 769, 844, 1024, 1280]
 const controls = "button, a, .badge, .status, .ring, input"
 const may_scroll = ".class-table *, [role=tab]"
 
-// These could spill over their neighbors, or cut a name short.
-const boxes = "html, dialog, header, nav, td, tbody th, .card, .stamp, .toast, .backlog > div"
+// These could spill over their neighbors, or cut something short. A row's last cell is left out,
+// since its button is meant to overhang it.
+const boxes = [
+  "html",
+  "dialog",
+  "header",
+  "nav",
+  ".card",
+  ".stamp",
+  ".toast",
+  "tbody tr > :not(:last-child)",
+  "div:has(> table):not(.class-table)",
+]
 
 fn expect_nothing_hidden(tab: BrowserTab) {
   for width in widths {
     tab.resize(width, 800)
-    overflowing = boxes.split(',')
-      .list()
-      .filter(it => tab.count(css(it)) > 0 and tab.overflows_horizontally(css(it)))
+    overflowing = boxes.filter(it => tab.count(css(it)) > 0 and tab.overflows_horizontally(css(it)))
     expect (width, overflowing.join(",")) == (width, "")
     for box in tab.bounding_boxes(css(":is({controls}):not({may_scroll})")) {
       expect is_between(box, 0.0, F64(width))

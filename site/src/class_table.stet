@@ -19,8 +19,10 @@ pub view ClassTable(everyone: Overview) {
           data-tip="{everyone.skills[at].title}: {status.label}"
         />
       } else if field == "name" {
-        <a href="/class/{learner.id}">{learner.name}</a>
-        <div class="email wide-only">{learner.email}</div>
+        <div class="learner">
+          <a href="/class/{learner.id}">{learner.name}</a>
+          <div class="email wide-only">{learner.email}</div>
+        </div>
       } else {
         "{learner.confirmed} of {learner.statuses.size}"
       }
@@ -30,7 +32,7 @@ pub view ClassTable(everyone: Overview) {
 
 fn columns_for(everyone: Overview) -> List<Column> {
   var columns: List<Column> = [
-    data_table.column("name", "Learner", also_shows: ["email"]),
+    data_table.column("name", "Learner", cell_class: "wrap", also_shows: ["email"]),
     data_table.column("confirmed", "Confirmed", searchable: false),
   ]
   for skill in everyone.skills {

@@ -81,7 +81,7 @@ view QueueLink() {
 }
 
 view AccountMenu(me: Me) {
-  <div class="row">
+  <div class="row account">
     <menus.Menu aria-label="Account menu" class="ghost">
       view label() {
         <Avatar name={me.name}/>

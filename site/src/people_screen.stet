@@ -12,7 +12,7 @@ import ./parts { Field, Heading }
 view PeopleScreen() at "/people" in Shell {
   live everyone = await Server.people.list()
   live columns = [
-    data_table.column("name", "Name", also_shows: ["email"]),
+    data_table.column("name", "Name", cell_class: "wrap", also_shows: ["email"]),
     data_table.column("role", "Role", filter: true, cell_class: "card-top"),
     data_table.actions_column("Actions"),
   ]

@@ -3,7 +3,6 @@ import test_tabs { BoundingBox, BrowserTab, css }
 import server/scenarios { TestClient, wait }
 import ./account { take_name }
 import ./holds { Lab, ask, hold, id_of }
-import ./overview
 import ./main { play }
 import ./people { invited_at }
 import ./queue { fill_in, watch }
@@ -113,7 +112,8 @@ const boxes = [
 fn expect_nothing_hidden(tab: BrowserTab) {
   for width in widths {
     tab.resize(width, 800)
-    overflowing = boxes.filter(it => tab.count(css(it)) > 0 and tab.overflows_horizontally(css(it)))
+    overflowing =
+      boxes.filter(it => tab.is_visible(css(it)) and tab.overflows_horizontally(css(it)))
     expect (width, overflowing.join(",")) == (width, "")
     for box in tab.bounding_boxes(css(":is({controls}):not({may_scroll})")) {
       expect is_between(box, 0.0, F64(width))

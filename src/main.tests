@@ -315,6 +315,8 @@ fn Trial.compare_queue(edit self, who: Person) {
     == @model.taken.filter(it => it.observer == who).map(it => @model.end_of(it))
   expect listed.filter_map(it => it.hold?.sent_by)
     == @model.taken.filter(it => it.observer == who).filter_map(it => @model.sender_of(it))
+  expect listed.any(it => it.hold?.is_sent_by_another == true)
+    == @model.taken.any(it => it.observer == who and it.sender is some(by) and by != who)
   for waiting in listed { @shown[(waiting.learner_id, waiting.skill_id)] = waiting }
 }
 

@@ -11,7 +11,7 @@ import ./signoff { Observation }
 import ./state { Entry, Present, State }
 
 // An observer's own hold. `until` is in the course's time zone, and `sent_by` is a name.
-pub data OwnHold { id: Text, until: TimeOfDay, sent_by: Text? }
+pub data OwnHold { id: Text, until: TimeOfDay, sent_by: Text?, is_sent_by_another: Bool }
 
 pub data Waiting {
   learner_id: Text,
@@ -41,6 +41,7 @@ pub spec fn Waiting.is_true_of(self, db: State, accounts: Members, present: Pres
       id: hold.id,
       until: db.course.time_of(hold.ends_at),
       sent_by: hold.sender_id.map(id => db.names.row(id) else ""),
+      is_sent_by_another: hold.sender_id is some(sender_id) and sender_id != hold.observer_id,
     }
     none => @hold is none
   }
@@ -174,6 +175,7 @@ fn waiting(db: State, accounts: Members, answerable: Answerable) -> Waiting {
       id: it.id,
       until: db.course.time_of(it.ends_at),
       sent_by: it.sender_id.map(id => db.name_of(id)),
+      is_sent_by_another: it.sender_id is not none and it.sender_id != it.observer_id,
     }),
   }
 }

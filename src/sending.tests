@@ -29,7 +29,7 @@ pub fn sending(observer_id: Str, to: OpenRequest) -> calls.ExportCall<()> {
   Server.sending.send(to.learner_id, to.skill_id, to.asked_at, observer_id)
 }
 
-fn send_to(sender: TestClient, observer: TestClient, request: Str) {
+pub fn send_to(sender: TestClient, observer: TestClient, request: Str) {
   sender.send(sending(id_of(observer), listed(request)))
 }
 

@@ -119,7 +119,7 @@ test "a holder's long name fits on a phone, and pushes no button off it" {
 }
 
 // It has to be above the bar at the foot of the screen.
-fn expect_in_view(tab: BrowserTab, target: Str) {
+pub fn expect_in_view(tab: BrowserTab, target: Str) {
   expect_in_reach(tab, target)
   box = tab.bounding_box(target)
   expect box.y >= 0.0 and box.y + box.height <= tab.bounding_box(css("nav[aria-label=Main]")).y

@@ -8,6 +8,7 @@ import widgets/toasts
 import widgets/tooltips
 import ../../src/account { Me }
 import ../../src/queue
+import ./sent_notice { SentNotice }
 import ./sign_in { SignInAgain }
 
 // Goes around every screen, including the sign-in form.
@@ -66,6 +67,7 @@ view NavLink(section: Str, children: view()) {
   </a>
 }
 
+// This is on every screen of an observer's, so it also brings their notice.
 view QueueLink() {
   live listed = Server.queue.list()
 
@@ -78,6 +80,7 @@ view QueueLink() {
       }
     </span>
   </NavLink>
+  <SentNotice listed={@listed else []}/>
 }
 
 view AccountMenu(me: Me) {

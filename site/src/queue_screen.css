@@ -8,3 +8,6 @@
 .queue > .held { border-color: var(--primary) }
 .hold { display: flex; flex-wrap: wrap; align-items: center; justify-content: space-between; gap: .5rem 1rem; width: 100% }
 .hold .row { --gap: .5rem }
+
+/* These keep what's scrolled to clear of the bars at the top and the foot of the window. */
+.held, .hold .row { scroll-margin-block: 4.5rem }

@@ -10,6 +10,7 @@ import ../../src/holds
 import ../../src/queue { OwnHold, Waiting }
 import ./layout { Shell }
 import ./parts { CriteriaList, Empty, Heading, SentBy }
+import ./sent_notice
 import ./stations { Stations, is_for }
 import ./verdict_fields { VerdictFields }
 import ./wording { name_with_email }
@@ -66,7 +67,22 @@ fn is_same_request(a: Waiting, b: Waiting) -> Bool {
 view QueueRow(waiting: Waiting, on.watch, on.record) {
   live subject = "{waiting.learner}: {waiting.skill.title}"
 
-  <li class="card" class.held={waiting.hold is not none}>
+  // Long names can make a row taller than the window, and then its buttons matter most.
+  task come_into_view {
+    run while waiting.hold is some(hold) and sent_notice.going_to == hold.id
+
+    Window.focus("held")
+    Window.scroll_into_view("held")
+    Window.scroll_into_view("held-buttons")
+    sent_notice.arrive()
+  }
+
+  <li
+    class="card"
+    class.held={waiting.hold is not none}
+    id={if waiting.hold is not none { "held" }}
+    tabindex={if waiting.hold is not none { "-1" }}
+  >
     <Avatar name={waiting.learner}/>
     <div class="about">
       <h2>{waiting.skill.title}</h2>
@@ -83,7 +99,7 @@ view QueueRow(waiting: Waiting, on.watch, on.record) {
     if waiting.hold is some(hold) {
       <div class="hold">
         <div class="row"><HeldUntil hold={hold}/><SentBy sender={hold.sent_by}/></div>
-        <div class="row">
+        <div class="row" id="held-buttons">
           <button
             class="primary"
             aria-label="Record {@subject}"

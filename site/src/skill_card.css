@@ -2,7 +2,7 @@
 .skill > :is(header, div, p) { margin: 0 }
 .skill > header { display: flex; flex-wrap: nowrap; align-items: start; justify-content: space-between; gap: .75rem }
 .skill > header h2 { font-size: 1.25rem; margin: 0 }
-.skill > footer { display: flex; flex-wrap: wrap; align-items: center; gap: .5rem; margin-top: auto }
+.skill > footer { display: flex; flex-wrap: wrap; align-items: center; justify-content: start; gap: .5rem; margin-top: auto }
 .next-step { color: var(--muted-foreground) }
 .is-seen_once .next-step { color: inherit }
 .advice { font-style: italic }

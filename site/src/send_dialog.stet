@@ -6,7 +6,8 @@ import ../../src/sending { Candidate }
 import ./wording { name_with_email }
 
 pub view SendDialog(request: OpenRequest, on.close) {
-  live candidates = Server.sending.candidates(request.learner_id, request.skill_id, request.asked_at)
+  live candidates =
+    Server.sending.candidates(request.learner_id, request.skill_id, request.asked_at)
 
   <dialog.AlertDialog aria-label="Send an observer" on.close={on.close()}>
     // allow(unchecked-edit): Nobody is chosen at first, and a send replaces no hold.

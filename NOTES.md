@@ -59,7 +59,7 @@
 - A hold also ends when its holder hands it back, an instructor frees it, its request ends, or its holder could no longer advance it, is made a learner or is disabled.
 - Keep watching, Hand back and Free are for the hold that was on the screen. Once that has ended they're refused, even if the request has been taken again.
 - A verdict needs no hold, only a request that's in that observer's queue. So a showing that runs over can be recorded, unless someone else now holds that learner or has answered it. A verdict on another request leaves its observer's hold as it is.
-- A learner's card names who is watching that skill. It then has no Cancel, and says to ask them to hand it back. A cancel that's sent anyway is refused and names the holder, in the same words whether they took it or were sent, and even if the learner is an instructor. Their other requests can still be canceled.
+- A learner's card names who is watching that skill. It then has no Cancel, and says to ask them to hand it back. A cancel that's sent anyway is refused and names the holder, in the same words whether they took it or were sent, and even if the learner is an instructor, who can free the hold first. Their other requests can still be canceled.
 - The instructor's list of waiting requests has the holder and the end time, and shows the learner's other requests as waiting for that holder. End times are in the course's zone.
 - A waiting request has a Send button while it's in someone's queue and nobody holds its learner. The choice lists every assistant and instructor who isn't disabled or still only invited, the sender too, by name and with their email address. Anyone who can't be sent to that request is grayed out, with the reason, and that follows changes with no reload. It's everyone while the learner is held, or once the request has ended.
 - A send gives its observer an ordinary hold. So it's refused if the request is their own, if their pass wouldn't move it on today, if they hold any request, or if anyone holds that learner. A refused send changes nothing, and says why.
@@ -69,7 +69,7 @@
 - That notice stays until they press its button or dismiss it, or the hold ends. Each tab has its own, and only a reload brings it back. It's out of sight while a form or a question is open over the screen, and while their session has ended.
 - A send opens and closes no form of its observer's. The instructor's choice of observer stays open until they send or cancel, even if the request ends.
 - An observer can narrow their queue to one skill, from a drop-down list that has a count for each and for all. The counts are of their whole queue, with what they hold, and that is shown whichever skill they choose. The choice lasts until they change it or reload, even if nobody is left waiting for that skill.
-- Withdrawing an observation on the day that it was recorded puts its request back in its old place, unless the learner is waiting again, has been observed since, or is disabled. So a slip of the finger can be put right. It comes back untaken, and even if they have since asked again and canceled.
+- Withdrawing an observation on the day that it was recorded puts its request back in its old place, unless the learner is waiting again, has been observed at that skill since, or is disabled. So a slip of the finger can be put right. It comes back untaken, and even if they have since asked again and canceled.
 - A former observer can still read their Recorded list, which has no Withdraw button and says why. If they're made an observer again, they can withdraw those observations again.
 - A withdrawn observation stays in the learner's history, marked as withdrawn.
 - An instructor observes as an assistant does, and can also record a spot check, which needs no request. It answers a waiting request only if that request was in the instructor's queue.

@@ -2,8 +2,8 @@
 
 A checklist of practical skills, where a skill only counts once two different observers have seen it done well, on days far enough apart.
 
-- **Learners** see which skills are unstarted, seen once or confirmed, and the first date on which a second showing would count. They ask to be watched, see who is watching, and read the notes.
-- **Assistants** have a live queue of just the requests that they could advance. Each has the learner's email address, since people may share a name. They can narrow it to one skill. Watch takes a request, which keeps that learner out of everyone else's queue for 30 minutes at a time. They record a pass or a miss, and can withdraw their own for as long as they're an observer.
+- **Learners** see which skills are unstarted, seen once or confirmed, and the first date on which a second showing would count. They ask to be watched, see who is watching, and read the notes. They can't cancel a request while someone holds it.
+- **Assistants** have a live queue of just the requests that they could advance. Each has the learner's email address, since people may share a name. They can narrow it to one skill. Watch takes a request, which keeps that learner out of everyone else's queue for 30 minutes at a time. If an instructor sends them to one, they get a notice. They record a pass or a miss, and can withdraw their own for as long as they're an observer.
 - **Instructors** list the skills and their gaps, follow the whole class, spot check, send an observer to a request, free a hold, download the results, and give out roles. Any instructor can demote or disable another.
 
 NOTES.md has the rules in full.
@@ -31,19 +31,22 @@ The proofs take Stet's store and its sign-in on trust. They're about calls that 
 - It's confirmed exactly when two different people have passed it, at least the gap apart, with no miss after the earlier pass. Otherwise it's seen once exactly when it has a pass with no miss after it. Withdrawn observations don't count.
 - One observer is never enough, and a fresh miss always leaves it unstarted.
 - The two passes that are named are the first pair to confirm it. Until then, the one that's named is the earliest that still counts.
-- A skill that's seen once is given a date for a second showing (up to the year 9999), and no other skill is. No pass confirms it before that date. From then on, a pass does from anyone but the observer who is named.
+- A skill that's seen once is given a date for a second showing (up to the year 9999), and no other skill is. No pass confirms it before that date. From then on, a pass does from anyone but the observer of that earliest pass.
+- If there's a date from which anyone's pass would confirm it, it's given the first such date, and otherwise none.
+- An observer is ruled out exactly when their pass wouldn't confirm it today, or on the date for a second showing if that's still to come. So nobody is ruled out whose pass today would confirm it. The card's words for that are only tested.
 - An observer "could advance" a request exactly when their pass would raise the skill's status.
 - A status comes from all the observations saved for that learner and skill, and no others (src/histories.stet).
 
 **What the server tells people,** given the time and today's date:
-- A checklist has every skill that isn't retired, and no other. Each has the right status, passes and date for a second showing, and its observations, newest first. It says whether the learner has asked, and who is watching.
-- A queue has exactly the other people's requests that its observer could advance, apart from those of a learner whom someone else holds. Each is there once, with the one that they hold first and then the oldest. It says rightly whether a pass would confirm, when their hold ends, and who sent them, if anyone did.
+- A checklist has every skill that isn't retired, and no other. Each has the right status, passes and dates for a second showing, the name of any observer who is ruled out, and its observations, newest first. It says whether the learner has asked, and who is watching.
+- A queue has exactly the other people's requests that its observer could advance, apart from those of a learner whom someone else holds. Each is there once, with the one that they hold first and then the oldest. It says rightly whether a pass would confirm, when their hold ends, who sent them if anyone did, and whether that was someone else.
 - An observer's Recorded list has exactly their observations, newest first.
 - Every observer gets their queue, and no learner does. Everyone gets their Recorded list. Both come from saved data, and are otherwise refused only if the server says that it's overloaded. When it says so is only tested.
 - Each row of a queue or a Recorded list has its own learner's email address. A former observer's Recorded list has none.
 - The class overview's statuses are worked out as the checklists' are.
 - The instructors' list of waiting requests is built with every request, its learner's address, the day that its gap ends, and any hold on that learner, with its holder, end and sender. It names only observers who have the request in their queue.
 - For that list and the class overview, it's only tested that the right people are considered, and that every row is then sent.
+- In the choice of observer, someone is given a reason why they can't be sent exactly when a send of them would be refused.
 - The warning about a new gap counts exactly the people who would gain or lose a confirmation.
 
 **What a learner or an assistant can't learn** (src/privacy.stet):
@@ -65,6 +68,7 @@ The proofs take Stet's store and its sign-in on trust. They're about calls that 
 - An observation is never deleted, and only changes when its own observer withdraws it, or in its date when the time zone changes. Someone whose role is now learner changes none.
 - A new time zone dates every observation in that zone, apart from any that an earlier release saved with no time of day.
 - A request is made by its learner, or is theirs put back by a withdrawal. Unless its learner or an instructor ends it, it only ends with an observation, or when there's nothing left to show.
+- While a request is held, its learner can't end or replace it, unless they're an instructor who makes a change that leaves nothing to show, such as retiring that skill. That an instructor can't disable themselves is checked on every call.
 - No request waits on a retired or confirmed skill. Data that an earlier release saved is checked for that when this one first starts.
 - At most one observer holds a request of a learner's, and while they do, nobody else records an observation of that learner.
 - An observer holds at most one request. A hold only counts while it has time left, and is on someone else's waiting request that its holder could advance.
@@ -76,6 +80,7 @@ The proofs take Stet's store and its sign-in on trust. They're about calls that 
 - Only an instructor sets a role (src/main.stet), apart from the one that INSTRUCTOR_EMAIL gives.
 
 **Single calls:**
+- A cancel is accepted exactly when the caller has that request and nobody holds it. It ends that request and no other. One that's refused changes nothing.
 - A verdict or a spot check that's accepted saves exactly one observation, as it was typed.
 - A verdict is accepted whenever its request is in that observer's queue, as they were shown it, with or without a hold.
 - A take is accepted exactly when the request that was shown is in the caller's queue, and they hold no other. While a hold lasts, just its holder can keep it or hand it back, and an instructor can free it. Each does just that to that hold.
@@ -95,12 +100,13 @@ src/main.tests compares the whole server with a plain model, in src/model.tests.
 - When a withdrawal puts a request back, and that disabling someone ends theirs.
 - That an overloaded server refuses a queue or a Recorded list with 503, never gives a wrong one, and then answers again. test/overload.py floods the built server, which turns calls away before they start. src/queue.tests has a read given up once it has started, by running it out of time.
 - That working out a queue or a Recorded list doesn't panic, as it would if a learner who has asked had no account, and that they don't show a change that couldn't be saved.
-- That a lapsed hold is deleted by itself, so that setting the clock back can't revive it, and that a refused spot check names the holder.
-- Who is offered in the choice of observer, with which address, and the reason that's given when someone can't be sent.
+- That a lapsed hold is deleted by itself, so that setting the clock back can't revive it, and that a refused spot check or cancel names the holder.
+- Who is offered in the choice of observer, with which address, and which reason is given when someone can't be sent.
 - Who is listed in the class, the address on a checklist that an instructor opens, moving a skill, and the CSV.
 - That only instructors can use their routes, and that no reply leaks an email address to a visitor, a learner or an assistant (src/access.tests). Apart from the exceptions that they name, those tests try every route, including any that's added later, and look for leaked notes, requests, holds and senders too. Observations are private rows, and the compiler checks that only the functions listed in src/main.stet can unlock them.
 - Accounts, the limit on an account's calls, races, stale screens, lost replies and crashes.
-- Everything that the page shows, including the queue's counts and its choice of one skill.
+- Everything that the page shows, including the queue's counts, its choice of one skill and a sent observer's notice.
+- That no name or address hides a status or a button. src/long_names.tests measures the screens that show people, and their forms, in Chromium, at six widths from 390 to 1,280 pixels.
 
 ## Reading the code
 Start with src/signoff.stet, and then state, histories, holding, rules and access.stet. Most other files in src/ export what a screen in site/src/ calls, and have their tests beside them. share/ has the types that both sides use.

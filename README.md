@@ -45,7 +45,7 @@ The proofs take Stet's store and its sign-in on trust. They're about calls that 
 - Each row of a queue or a Recorded list has its own learner's email address. A former observer's Recorded list has none.
 - The class overview's statuses are worked out as the checklists' are.
 - The instructors' list of waiting requests is built with every request, its learner's address, the day that its gap ends, and any hold on that learner, with its holder, end and sender. It names only observers who have the request in their queue.
-- For that list and the class overview, it's only tested that the right people are considered, and that every row is then sent.
+- For that list, the class overview and the choice of observer, it's only tested that the right people are considered, and that every row is then sent.
 - In the choice of observer, someone is given a reason why they can't be sent exactly when a send of them would be refused.
 - The warning about a new gap counts exactly the people who would gain or lose a confirmation.
 

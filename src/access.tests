@@ -186,8 +186,9 @@ test "its learner or another assistant can't tell that a holder was sent" with s
       () => ida.post_call(sent),
       () => ann.post_call(taking(shown)),
     )
-    for call in [answering(shown), Server.requests.cancel(knots)] {
-      for outsider in [lea, bo, kim] { _ = outsider.post_call(call) }
+    for outsider in [lea, bo, kim] {
+      _ = outsider.post_call(Server.sending.candidates(shown.learner_id, knots, shown.asked_at))
+      for call in [answering(shown), Server.requests.cancel(knots)] { _ = outsider.post_call(call) }
     }
   })
 }

@@ -64,9 +64,8 @@ dialog h2, .sign-in h2 { font-size: 1.4rem }
 .toast[data-kind=info] { flex-wrap: wrap; justify-content: end; border: 2px solid var(--primary) }
 .toast[data-kind=info] > :not(button) { flex-basis: 100%; max-height: 45dvh; overflow-y: auto }
 
-/* It stays, so it mustn't keep anyone from a form, the end of the page or a phone's menu. */
-:root:has(dialog form, dialog.confirm) .toast[data-kind=info] { display: none }
-:root:has(.toast[data-kind=info]) main { padding-bottom: calc(45dvh + 6rem) }
+/* It stays, so it mustn't keep anyone from the end of the page or a phone's menu. */
+body:has(.toast[data-kind=info]) { padding-bottom: calc(45dvh + 6rem) }
 @media (max-width: 48rem) { .toasts { --toasts-inset: auto 1rem 4.5rem auto } }
 
 .sign-in { width: 100%; max-width: 24rem; margin-inline: auto }

@@ -197,6 +197,7 @@ test "a notice isn't left on the screen once its observer's session has ended" {
     tab = ann.open_tab("/recorded")
     send_to(ida, ann, "Kim: Knots")
     expect_notice(tab, "Ida sent you to watch Kim: Knots")
+    tab.click("My checklist")  // A page that nobody has touched would just reload as a visitor's.
     signed_in("Ann").send(Server.account.change_password("a-password", "a-newer-password"))
     expect becomes_true(10s, () => tab.is_visible("Your session has ended."))
     expect tab.count(css(".toast")) == 0 and not tab.screen().contains("Ida")
@@ -217,6 +218,7 @@ test "with the longest names, a notice fits, covers nothing for good, and leads 
     tab.scroll_by(css("h1"), 0.0, 20_000.0)
     last = tab.bounding_box("Watch {name}: Knots")
     expect last.y + last.height <= tab.bounding_box(css(".toast")).y
+    expect_in_view(tab, "Account menu")
     if each(false, true) { tab.click("Recorded") }
     go_to_request(tab, "{name}: {title}")
   })

@@ -12,13 +12,26 @@ pub fn arrive() { @going_to = none }
 
 data Notice { hold_id: Text, text: Text }
 
+// A toast would cover their buttons, and leaving by it would lose what's typed.
+const forms = "dialog form, dialog.confirm"
+
 // It draws nothing itself. A toast goes when its task stops, and so when its hold ends.
 pub view SentNotice(listed: List<Waiting>) {
   live notice = notice_for(listed)
+  var is_form_open = false
+
+  task follow_forms {
+    run while @notice is not none
+
+    loop {
+      @is_form_open = not Window.find(forms, "open").is_empty()
+      await Window.wait_for_match(forms)
+    }
+  }
 
   task tell {
-    // A toast would show above the form for signing in again, to whoever has the device.
-    run while not Server.session_ended
+    // Once the session has ended, someone else may have the device.
+    run while not @is_form_open and not Server.session_ended
     restart on @notice
 
     Notice { hold_id, text } = copy @notice else return

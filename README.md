@@ -9,6 +9,9 @@ A checklist of practical skills, where a skill only counts once two different ob
 NOTES.md has the rules in full.
 
 ## Limits
+- One server holds one course, and anyone with an email address may join it as a learner.
+- A learner's card gives just an observer's name, even if two observers share it. So "with someone other than Ann" means the Ann who gave the first pass, and another Ann's pass would count.
+- A learner can't cancel while they're being watched, with two exceptions. An instructor who is being watched can free that hold and then cancel. And anyone can cancel once a hold has lapsed, though the observer's form is still open.
 - A send never moves a busy observer or replaces a holder. Free that hold first.
 - An invitation outlives its sender's role, even one to be an instructor. So after you demote or disable an instructor, check the invitations in People, and cancel any that you don't want.
 - Disabling someone ends their requests, and shortening a gap ends the requests of those whom it confirms. There's no further warning, and undoing the change doesn't bring them back.

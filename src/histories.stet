@@ -121,7 +121,7 @@ pub spec fn are_redated(before: Entries, after: Entries, course: Course) -> Bool
   }
 }
 
-// Rule 13: a status comes from the entries and the skills alone, so every status is as it was.
+// Rule 8: a status comes from the entries and the skills alone, so every status is as it was.
 pub spec fn State.differs_only_in_names(self, before: State) -> Bool {
   identical(self, State { ..before, names: @names })
 }

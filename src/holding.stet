@@ -41,7 +41,7 @@ pub spec fn State.is_holder(self, user_id: Str, present: Present) -> Bool {
   any learner_id: Text { @standing_hold(learner_id, present)?.observer_id == user_id }
 }
 
-// Rule 15. That a learner has one holder at most follows from the table's key.
+// Rule 11. That a learner has one holder at most follows from the table's key.
 spec fn State.has_one_hold_each(self) -> Bool {
   every a: Text {
     every b: Text {
@@ -52,7 +52,7 @@ spec fn State.has_one_hold_each(self) -> Bool {
 
 pub proof fn new_state_has_one_hold_each() { claim State {}.has_one_hold_each() }
 
-// Rule 16: every observation, skill and request is as it was, and so is every status and place.
+// Rule 12: every observation, skill and request is as it was, and so is every status and place.
 pub spec fn State.differs_only_in_holds(self, before: State) -> Bool {
   identical(self, State { ..before, holds: @holds })
 }

@@ -64,7 +64,7 @@ spec fn agree_on_queue(a: State, b: State, user: User, present: Present) -> Bool
   }
 }
 
-// Rule 12: besides their own, a learner may know no email address, and an assistant just those of
+// Rule 10: besides their own, a learner may know no email address, and an assistant just those of
 // the people who are in their queue or whom they have observed.
 spec fn may_know_email(db: State, user: User, person_id: Str, present: Present) -> Bool {
   is_queued = any skill_id: Text {
@@ -164,7 +164,7 @@ spec fn is_held_or_gone(db: State, learner_id: Str, user: User, present: Present
     or every skill_id: Text { not db.requests.has((learner_id, skill_id)) }
 }
 
-// Rule 18: a learner whom someone else holds can't be told from one who isn't waiting, whoever
+// Rule 13: a learner whom someone else holds can't be told from one who isn't waiting, whoever
 // holds whichever request until whenever. Another learner can't tell anything of them.
 pub proof fn a_hold_is_hidden(a: State, b: State, learner_id: Text, user: User, present: Present) {
   require identical(b, State { ..a, requests: b.requests, holds: b.holds })
@@ -180,7 +180,7 @@ pub proof fn a_hold_is_hidden(a: State, b: State, learner_id: Text, user: User, 
   claim agree_on_watchers(a, b, user, present)
 }
 
-// Rule 20: nobody but its holder can tell who sent a hold, or whether anyone did. That includes its
+// Rule 13: nobody but its holder can tell who sent a hold, or whether anyone did. That includes its
 // learner.
 pub proof fn a_sender_is_hidden(
   a: State,

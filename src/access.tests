@@ -2,16 +2,16 @@ import calls { Seen }
 import server/access_test { Customer }
 import server/scenarios { Reply, TestClient, anonymous, wait }
 import server/two_worlds
-import ./account { joined, signed_in }
-import ./holds { answering, id_of, row_of, taking }
-import ./main { play }
-import ./people { change_role, invited, invited_at }
-import ./queue { assistant, first_waiting, watch }
+import ./holds { answering, row_of, taking }
+import ./people
+import ./queue { first_waiting, watch }
 import ./recorded { withdraw_newest }
 import ./requests
 import ./sending { listed, sending }
 import ./skills { new_skill }
 import ./spot_checks { first_skill_of }
+import ./testing/accounts { assistant, change_role, id_of, invited, invited_at, joined, signed_in }
+import ./testing/scenes { play }
 
 // This fails if a learner can see or change what's another's, or if anyone can use what's above
 // their role. It finds each export by itself.
@@ -29,7 +29,7 @@ test "each route keeps users apart" with scenarios {
 test "only an instructor can tell what address was invited" with scenarios {
   set_time_limit(5m)
   two_worlds.run(play, worlds => {
-    (instructor, (bo, _)) = (signed_in("instructor"), invited("bo"))
+    (instructor, bo) = (signed_in("instructor"), invited("bo"))
     outsiders = [copy bo, assistant("Cy"), anonymous()]
     bo.send(Server.requests.ask(new_skill("Knots"), ""))
     _ = worlds.secretly_either(
@@ -94,7 +94,8 @@ test "a learner can't tell the address of their observer, or of someone whom the
   two_worlds.run(
     play,
     worlds => {
-      (knots, (ida, ida_id)) = (new_skill("Knots"), invited("Ida", :instructor))
+      (knots, ida) = (new_skill("Knots"), invited("Ida", :instructor))
+      ida_id = id_of(ida)
       _ = worlds.secretly_either(
         owner: signed_in("instructor"),
         outsiders: [ida],
@@ -111,7 +112,7 @@ test "a learner can't tell the address of their observer, or of someone whom the
 fn watch_each_other(ida: TestClient, email: Str, skill_id: Str) -> Reply {
   ann = invited_at(email, "Ann", :assistant)
   watch(ann, ida, skill_id, :pass)
-  id = ann.send(Server.account.me()).id
+  id = id_of(ann)
   ida.post_call(Server.spot_checks.record(id, first_skill_of(id), :pass, "It held."))
 }
 
@@ -176,7 +177,7 @@ test "its learner or another assistant can't tell that a holder was sent" with s
   set_time_limit(5m)
   two_worlds.run(play, worlds => {
     (knots, lea, kim) = (new_skill("Knots"), joined("Lea"), joined("Kim"))
-    (ann, bo, (ida, _)) = (assistant("Ann"), assistant("Bo"), invited("Ida", :instructor))
+    (ann, bo, ida) = (assistant("Ann"), assistant("Bo"), invited("Ida", :instructor))
     for learner in [lea, kim] { learner.send(Server.requests.ask(knots, "")) }
     ida.send(sending(id_of(bo), listed("Kim: Knots")))
     (sent, shown) = (sending(id_of(ann), listed("Lea: Knots")), row_of(ann, "Lea: Knots"))
@@ -205,9 +206,8 @@ const not_for_assistants = """
 fn set_up_users(name: Str) -> Customer {
   (user, signed_out, instructor) = (signed_in(name), joined("old-{name}"), signed_in("instructor"))
   expect signed_out.post("/_calls/sign_out", "").status() == 204
-  ((aide, _), (leaver, leaver_id)) =
-    (invited("assistant-{name}", :assistant), invited("left-{name}", :instructor))
-  former = signed_in("former-{name}")
+  (aide, leaver) = (assistant("assistant-{name}"), invited("left-{name}", :instructor))
+  (leaver_id, former) = (id_of(leaver), signed_in("former-{name}"))
   for skill in instructor.send(Server.skills.list()) {
     for learner in [former, user] {
       learner.send(Server.requests.ask(skill.id, "{name} is at the dock"))
@@ -242,9 +242,9 @@ fn play_with_observers(scene: fn()) {
   play(() => {
     (knots, _, _) = (new_skill("Knots"), new_skill("Rowing"), new_skill("Splices"))
     for name in access_test.names {
-      (observer, id) = invited("former-{name}", :assistant)
+      observer = assistant("former-{name}")
       watch(observer, joined(name), knots, :miss, "{name} dropped it.")
-      signed_in("instructor").send(Server.people.set_role(id, :learner))
+      change_role(id_of(observer), :learner)
     }
 
     scene()

@@ -1,11 +1,11 @@
 import test_tabs { css, open_tab }
 import server/scenarios { TestClient, becomes_true, wait }
-import ./account { join_by_form, joined, take_name }
-import ./holds { Lab, answer, ask, id_of }
-import ./main { play }
-import ./queue { assistant, queue_of, statuses, watch }
+import ./holds { Lab, answer, ask }
+import ./queue { queue_of, statuses, watch }
 import ./recorded { withdraw_newest }
 import ./skills { new_skill, set_gap }
+import ./testing/accounts { assistant, id_of, join_by_form, joined, take_name }
+import ./testing/scenes { play }
 
 with scenarios
 

@@ -1,13 +1,12 @@
 import test_tabs { css }
 import time
 import server/scenarios { wait }
-import ./account { joined, signed_in }
-import ./main { play }
-import ./people { invited }
-import ./queue { assistant, queue_of, statuses, watch }
+import ./queue { queue_of, statuses, watch }
 import ./requests { requested }
 import ./skills { new_skill }
 import ./spot_checks { first_skill_of, spot_check }
+import ./testing/accounts { assistant, id_of, invited, joined, signed_in }
+import ./testing/scenes { play }
 
 with scenarios
 
@@ -57,20 +56,20 @@ test "setting the time zone late doesn't cut a gap short" {
 
 test "two observers confirm a skill that has no gap, even if a new zone has moved today back" {
   play(() => {
-    (knots, (lea, lea_id)) = (new_skill("Knots", 0), invited("Lea"))
+    (knots, lea) = (new_skill("Knots", 0), invited("Lea"))
     watch(assistant("Ann"), lea, knots, :pass)
     set_zone("Pacific/Honolulu")
-    spot_check(lea_id, first_skill_of(lea_id), :pass)
+    spot_check(id_of(lea), first_skill_of(id_of(lea)), :pass)
     expect statuses(lea) == [:confirmed]
   })
 }
 
 test "a new time zone can confirm a skill, which ends its request, and can take that back" {
   play(() => {
-    (knots, (lea, lea_id)) = (new_skill("Knots", 1), invited("Lea"))
+    (knots, lea) = (new_skill("Knots", 1), invited("Lea"))
     watch(assistant("Ann"), lea, knots, :pass)
     wait(3h)  // Midnight has passed in Auckland, but not in UTC.
-    spot_check(lea_id, first_skill_of(lea_id), :pass)
+    spot_check(id_of(lea), first_skill_of(id_of(lea)), :pass)
     lea.send(Server.requests.ask(knots, ""))
     set_zone("Pacific/Auckland")
     expect statuses(lea) == [:confirmed] and requested(lea).is_empty()

@@ -3,18 +3,18 @@ import tasks
 import test_tabs { BrowserTab, css }
 import server/scenarios { Reply, TestClient, becomes_true, kill, move_clock, start, wait }
 import ../share/inputs { Verdict }
-import ./account { signed_in }
 import ./checklist
 import ./course { set_zone }
-import ./main { play }
-import ./people { change_role, invited }
-import ./queue { Waiting, assistant, fill_in, queue_of, statuses, watch }
+import ./overview
+import ./people
+import ./queue { Waiting, fill_in, queue_of, statuses, watch }
 import ./recorded { withdraw_newest }
 import ./requests { requested }
 import ./roles { Role }
 import ./skills { new_skill, set_gap }
 import ./spot_checks
-import ./overview
+import ./testing/accounts { assistant, change_role, id_of, invited, signed_in }
+import ./testing/scenes { play }
 
 with scenarios
 
@@ -40,9 +40,9 @@ pub fn Lab.new() -> Lab {
     ann: assistant("Ann"),
     bo: assistant("Bo"),
     cy: assistant("Cy"),
-    ida: invited("Ida", :instructor).0,
-    lea: invited("Lea").0,
-    kim: invited("Kim").0,
+    ida: invited("Ida", :instructor),
+    lea: invited("Lea"),
+    kim: invited("Kim"),
   }
 
   for (learner, skill_id) in [(lab.lea, lab.knots), (lab.lea, lab.splices), (lab.kim, lab.knots)] {
@@ -59,8 +59,6 @@ pub fn ask(learner: TestClient, skill_id: Str) {
   wait(10ms)
   learner.send(Server.requests.ask(skill_id, ""))
 }
-
-pub fn id_of(client: TestClient) -> Text { client.send(Server.account.me()).id }
 
 // `request` is as `queue_of` gives it.
 pub fn row_of(observer: TestClient, request: Str) -> Waiting {
@@ -225,7 +223,7 @@ test "in a busy lab, no verdict on a request that was taken is refused" {
     skills = [new_skill("Knots"), new_skill("Splices"), new_skill("Rowing")]
     assistants = ["Ann", "Bo", "Cy", "Di"].map(name => assistant(name))
     for i in 0..24 {
-      learner = invited("Learner{i}").0
+      learner = invited("Learner{i}")
       for skill_id in skills { ask(learner, skill_id) }
     }
 

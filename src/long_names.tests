@@ -1,14 +1,13 @@
 // No name or address may hide a status or a button, on a screen 390 pixels wide or more.
 import test_tabs { BoundingBox, BrowserTab, css }
 import server/scenarios { TestClient, wait }
-import ./account { take_name }
-import ./holds { Lab, ask, hold, id_of }
-import ./main { play }
-import ./people { invited_at }
+import ./holds { Lab, ask, hold }
 import ./queue { fill_in, watch }
 import ./roles { Role }
 import ./sending { listed, sending }
 import ./skills { new_skill }
+import ./testing/accounts { id_of, invited_at, take_name }
+import ./testing/scenes { play }
 
 with scenarios, test_tabs
 

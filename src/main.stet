@@ -35,7 +35,7 @@ claim never uses private_rows.read_as except [
 claim never uses members.set_role except [people.give_role]
 claim before people.give_role(tx, _, _, _) { tx.role >= Role.instructor.rank() }
 
-fn main() {
+pub fn main() {
   system.private_file_modes()  // so that this machine's other users can't read what it saves
   host = settings.host("HOST") else "127.0.0.1"
   port = settings.port("PORT") else 8080

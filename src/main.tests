@@ -1,39 +1,24 @@
-// Scenes run the real main on a simulated network, disk and clock.
+// The whole server against a plain model. Each step is taken on both, which have to agree on
+// whether it's allowed, and then on all that everyone is shown.
 import calls { Edit, Seen }
 import random
 import time { TimeOfDay }
 import server/scenarios { TestClient, kill, start, wait }
 import ../share/inputs { SkillDetails, Verdict }
-import ./account { signed_in, take_name }
-import ./checklist { Checklist, Remark }
+import ./checklist { Remark }
 import ./course { set_zone }
 import ./holds { taking }
 import ./model { Ask, Mark, Model, Person, Taken, Topic, Zone, date_of }
 import ./overview { OpenRequest }
-import ./people { id_of, invited }
+import ./people
 import ./queue { Waiting }
 import ./recorded { newest_id }
 import ./requests
 import ./sending { sending }
 import ./skills { new_skill }
 import ./spot_checks
-
-// Starts the server and runs a scene.
-pub fn play(scene: fn()) {
-  settings: [Str] = [
-    "INSTRUCTOR_EMAIL=instructor@example.com",
-    "INSTRUCTOR_PASSWORD=a-password",
-    "SMTP={scenarios.mail_relay_address("smtp")}",
-    "MAIL_FROM=app@example.com",
-    "SITE_URL=https://app.example",
-  ]
-
-  scenarios.run(main, settings: settings, scene)
-}
-
-// ## The whole server against a plain model
-// Each step is taken on both, which have to agree on whether it's allowed, and then on all that
-// everyone is shown.
+import ./testing/accounts { assistant, id_of, invited, signed_in, take_name }
+import ./testing/scenes { play }
 
 type Gap = Int where 0 <= it <= 3
 type Hours = Int where 1 <= it <= 72
@@ -76,15 +61,16 @@ type Trial {
 fn Trial.new(days_in: Int) -> Trial {
   wait(24h * days_in)
   model = Model { hour: 9 + 24 * days_in }
-  people = Person.all.map(who => match who {
-    :instructor => (signed_in(who.name), id_of(signed_in(who.name), who.name))
+  clients = Person.all.map(who => match who {
+    :instructor => signed_in(who.name)
     :lea => invited(who.name)
-    else => invited(who.name, :assistant)
+    else => assistant(who.name)
   })
 
-  take_name(people[0].0, "instructor")
+  take_name(clients[0], "instructor")
   skill_ids = Topic.all.map(topic => new_skill(topic.name, model.gaps[Int(topic)]))
-  Trial { model, clients: people.map(it => it.0), person_ids: people.map(it => it.1), skill_ids }
+  person_ids = clients.map(it => id_of(it))
+  Trial { model, clients, person_ids, skill_ids }
 }
 
 fn Trial.client(self, who: Person) -> TestClient { @clients[Int(who)] }

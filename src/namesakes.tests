@@ -1,14 +1,13 @@
 // People may share a name, so an observer is shown a learner's email address with it.
 import test_tabs { BrowserTab, css, in_row }
 import server/scenarios { TestClient, wait }
-import ./account { joined, signed_in, take_name }
-import ./main { play }
-import ./people { invited_at }
-import ./queue { assistant, fill_in, first_waiting, statuses, watch }
+import ./checklist
+import ./queue { fill_in, first_waiting, statuses, watch }
+import ./recorded
 import ./requests { requested }
 import ./skills { new_skill }
-import ./recorded
-import ./checklist
+import ./testing/accounts { assistant, invited_at, joined, signed_in, take_name }
+import ./testing/scenes { play }
 
 with scenarios
 

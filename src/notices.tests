@@ -1,14 +1,14 @@
 // The notice that a sent observer gets.
 import test_tabs { BrowserTab, css }
-import server/scenarios { TestClient, becomes_true, wait }
-import ./account { signed_in, take_name }
-import ./holds { Lab, answer, ask, held_by, hold, hold_id, id_of }
-import ./main { play }
-import ./people { change_role, invited }
+import server/scenarios { becomes_true, wait }
+import ./account
+import ./holds { Lab, answer, ask, held_by, hold, hold_id }
 import ./queue { fill_in, statuses }
 import ./sending { send_to }
 import ./skills { new_skill }
 import ./stations { choose, expect_in_view }
+import ./testing/accounts { change_role, id_of, invited, signed_in, take_name }
+import ./testing/scenes { play }
 
 with scenarios, test_tabs
 
@@ -58,7 +58,7 @@ test "far down a long queue, a sent observer gets a notice that leads to the req
 test "a notice goes with its hold or when it's dismissed, and nobody else gets one" {
   set_time_limit(2m)
   play(() => {
-    (Lab { bo, cy, lea, kim, .. }, jo) = (Lab(), invited("Jo", :instructor).0)
+    (Lab { bo, cy, lea, kim, .. }, jo) = (Lab(), invited("Jo", :instructor))
     (tab, others) = (bo.open_tab("/recorded"), [cy, lea, kim, jo].map(it => it.open_tab("/")))
     send_to(jo, bo, "Kim: Knots")
     expect_notice(tab, "Jo sent you to watch Kim: Knots")
@@ -145,7 +145,7 @@ test "a notice goes however its hold ends" {
 
 test "taking a request or sending oneself gives no notice, but a namesake's send does" {
   play(() => {
-    (ida, jo) = (Lab().ida, invited("Jo", :instructor).0)
+    (ida, jo) = (Lab().ida, invited("Jo", :instructor))
     take_name(jo, "Ida")
     tab = ida.open_tab("/class")
     if each(false, true) { hold(ida, "Kim: Knots") } else { send_to(ida, ida, "Kim: Knots") }

@@ -1,11 +1,11 @@
 import test_tabs { css }
 import server/scenarios { becomes_true, wait }
-import ./account { joined, signed_in }
-import ./main { play }
-import ./people { invited }
-import ./queue { assistant, watch }
-import ./skills { new_skill }
+import ./people
+import ./queue { watch }
 import ./requests
+import ./skills { new_skill }
+import ./testing/accounts { assistant, id_of, invited, joined, leave_invited, signed_in }
+import ./testing/scenes { play }
 
 with scenarios
 
@@ -31,8 +31,8 @@ test "the overview has each learner's statuses and the totals, and opens a check
 
     // Ann is learning too. Someone who has left, or hasn't accepted, isn't.
     watch(bo, ann, knots, :pass)
-    instructor.send(Server.people.set_disabled(invited("gone").1, true))
-    instructor.send(Server.people.invite("new", "new@example.com", :learner))
+    instructor.send(Server.people.set_disabled(id_of(invited("gone")), true))
+    _ = leave_invited("new", :learner)
 
     tab = instructor.open_tab("/class")
     expect tab.texts(css(".stats dt"))
@@ -60,7 +60,7 @@ test "the overview has each learner's statuses and the totals, and opens a check
 
 test "only an instructor sees the class, or someone else's checklist" {
   play(() => {
-    lea_id = invited("Lea").1
+    lea_id = id_of(invited("Lea"))
     for other in [joined("Kim"), assistant("Ann")] {
       expect other.send(Server.overview.whole_class()) fails e and e.kind is :forbidden
       expect other.get("/sign-offs.csv").status() == 403
@@ -95,7 +95,7 @@ test "an assistant joins the class by asking, and one who is disabled can't watc
   play(() => {
     (knots, _, instructor) = (new_skill("Knots"), new_skill("Rowing"), signed_in("instructor"))
     assistant("Ann").send(Server.requests.ask(knots, ""))
-    instructor.send(Server.people.set_disabled(invited("Bo", :assistant).1, true))
+    instructor.send(Server.people.set_disabled(id_of(assistant("Bo")), true))
     tab = instructor.open_tab("/class")
     expect tab.texts(css(".backlog tbody tr > :nth-child(4)")) == ["Instructor"]
     tab.click("Ann")

@@ -6,19 +6,16 @@ import server/backend
 import server/saved_state
 import server/scenarios { TestClient, becomes_true, kill, move_clock, set_disk_fault, start, wait }
 import ../share/status { Status }
-import ./account { joined, signed_in }
 import ./checklist
 import ./course { set_zone }
-import ./main { play }
-import ./people { invited }
 import ./recorded
 import ./requests { requested }
 import ./skills { new_skill }
 import ./spot_checks { first_skill_of, spot_check }
+import ./testing/accounts { assistant, id_of, invited, joined, signed_in }
+import ./testing/scenes { play }
 
 with scenarios
-
-pub fn assistant(name: Str) -> TestClient { invited(name, :assistant).0 }
 
 // Has a learner ask, and an observer answer.
 pub fn watch(
@@ -120,7 +117,8 @@ test "a change of time zone moves today, and redates a pass" {
 
 test "a miss comes after the pass before it, even if the clock is set back in between" {
   play(() => {
-    (knots, (lea, lea_id)) = (new_skill("Knots"), invited("Lea"))
+    (knots, lea) = (new_skill("Knots"), invited("Lea"))
+    lea_id = id_of(lea)
     watch(assistant("Ann"), lea, knots, :pass)
     kill()
     move_clock(-1h)

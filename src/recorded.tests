@@ -1,14 +1,14 @@
 import tasks
 import test_tabs { css }
 import server/scenarios { Call, TestClient, wait }
-import ./account { joined, signed_in }
 import ./checklist
-import ./main { play }
-import ./people { change_role, invited }
-import ./queue { assistant, queue_of, statuses, watch }
+import ./people
+import ./queue { queue_of, statuses, watch }
 import ./requests { requested }
 import ./skills { new_skill }
 import ./spot_checks { first_skill_of }
+import ./testing/accounts { assistant, change_role, id_of, invited, joined, signed_in }
+import ./testing/scenes { play }
 
 with scenarios
 
@@ -74,9 +74,9 @@ test "a request doesn't come back on a later day, or once another observer has w
 
 test "a request doesn't come back for someone who has been disabled" {
   play(() => {
-    ((lea, lea_id), ann) = (invited("Lea"), assistant("Ann"))
+    (lea, ann) = (invited("Lea"), assistant("Ann"))
     watch(ann, lea, new_skill("Knots"), :miss)
-    signed_in("instructor").send(Server.people.set_disabled(lea_id, true))
+    signed_in("instructor").send(Server.people.set_disabled(id_of(lea), true))
     withdraw_newest(ann)
     expect queue_of(ann).is_empty()
   })
@@ -97,9 +97,9 @@ test "withdrawing a miss can confirm a skill, which ends its request" {
 test "a former observer's pass counts, and their list says why they can't withdraw it"
     with test_tabs {
   play(() => {
-    (lea, (ann, ann_id)) = (joined("Lea"), invited("Ann", :assistant))
+    (lea, ann) = (joined("Lea"), assistant("Ann"))
     watch(ann, lea, new_skill("Knots"), :pass, "It held.")
-    change_role(ann_id, :learner)
+    change_role(id_of(ann), :learner)
     expect statuses(lea) == [:seen_once]
     expect queue_of(ann) fails e and e.kind is :forbidden
 
@@ -109,7 +109,7 @@ test "a former observer's pass counts, and their list says why they can't withdr
     expect tab.has_text(css("hgroup"), "only assistants and instructors can withdraw")
     expect tab.received_text().contains("It held.") and not tab.received_text().contains("lea@")
 
-    change_role(ann_id, :assistant)
+    change_role(id_of(ann), :assistant)
     wait(1s)
     expect tab.is_visible("lea@example.com")
     for target in ["Withdraw the pass for Lea: Knots", "Withdraw"] { tab.click(target) }
@@ -119,13 +119,13 @@ test "a former observer's pass counts, and their list says why they can't withdr
 
 test "a former observer can't undo a confirmation until they're an observer again" {
   play(() => {
-    (knots, lea, (ann, ann_id)) = (new_skill("Knots", 0), joined("Lea"), invited("Ann", :assistant))
+    (knots, lea, ann) = (new_skill("Knots", 0), joined("Lea"), assistant("Ann"))
     for observer in [ann, assistant("Bo")] { watch(observer, lea, knots, :pass) }
-    change_role(ann_id, :learner)
+    change_role(id_of(ann), :learner)
     expect withdraw_newest(ann) fails e and e.kind is :forbidden
     expect statuses(lea) == [:confirmed]
 
-    change_role(ann_id, each(:assistant, :instructor))
+    change_role(id_of(ann), each(:assistant, :instructor))
     withdraw_newest(ann)
     progress = lea.send(Server.checklist.mine()).skills[0]
     expect progress.status == :seen_once and progress.first_pass?.observer == "Bo"
@@ -134,9 +134,9 @@ test "a former observer can't undo a confirmation until they're an observer agai
 
 test "a former observer's miss stands, and its request isn't put back" {
   play(() => {
-    (lea, (ann, ann_id)) = (joined("Lea"), invited("Ann", :assistant))
+    (lea, ann) = (joined("Lea"), assistant("Ann"))
     watch(ann, lea, new_skill("Knots", 0), :miss)
-    change_role(ann_id, :learner)
+    change_role(id_of(ann), :learner)
     expect withdraw_newest(ann) fails e and e.kind is :forbidden
     history = lea.send(Server.checklist.mine()).skills[0].history
     expect history.map(it => (it.verdict, it.is_withdrawn)) == [(:miss, false)]
@@ -147,10 +147,9 @@ test "a former observer's miss stands, and its request isn't put back" {
 test "an instructor who is made an assistant can withdraw a spot check, and keeps its address"
     with test_tabs {
   play(() => {
-    (_, (kim, kim_id), (ida, ida_id)) =
-      (new_skill("Knots", 0), invited("Kim"), invited("Ida", :instructor))
-    ida.send(Server.spot_checks.record(kim_id, first_skill_of(kim_id), :pass, "It held."))
-    change_role(ida_id, :assistant)
+    (_, kim, ida) = (new_skill("Knots", 0), invited("Kim"), invited("Ida", :instructor))
+    ida.send(Server.spot_checks.record(id_of(kim), first_skill_of(id_of(kim)), :pass, "It held."))
+    change_role(id_of(ida), :assistant)
     tab = ida.open_tab("/recorded")
     expect tab.is_visible("kim@example.com")
     for target in ["Withdraw the pass for Kim: Knots", "Withdraw"] { tab.click(target) }
@@ -161,10 +160,10 @@ test "an instructor who is made an assistant can withdraw a spot check, and keep
 
 test "a withdrawal that's on its way when its observer is demoted is refused" {
   play(() => {
-    (lea, (ann, ann_id)) = (joined("Lea"), invited("Ann", :assistant))
+    (lea, ann) = (joined("Lea"), assistant("Ann"))
     watch(ann, lea, new_skill("Knots"), :pass)
     withdrawing = ann.new_call(Server.recorded.withdraw(newest_id(ann)))
-    demoting = signed_in("instructor").new_call(Server.people.set_role(ann_id, :learner))
+    demoting = signed_in("instructor").new_call(Server.people.set_role(id_of(ann), :learner))
     racing = [Call { ..withdrawing, send_duration: 2s }, Call { ..demoting, send_duration: 1s }]
     expect tasks.map_index(2, i => racing[i].send().status()) == [403, 200]
     expect statuses(lea) == [:seen_once]

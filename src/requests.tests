@@ -1,15 +1,15 @@
 import tasks
 import test_tabs { css }
 import server/scenarios { TestClient, becomes_true, wait }
-import ./account { joined, signed_in }
-import ./holds { Lab, answer, ask, held_by, hold, hold_id, id_of, row_of, taking }
-import ./main { play }
+import ./checklist
+import ./holds { Lab, answer, ask, held_by, hold, hold_id, row_of, taking }
 import ./overview
-import ./people { invited }
+import ./people
 import ./queue { statuses }
 import ./sending { listed, sending }
 import ./skills { new_skill }
-import ./checklist
+import ./testing/accounts { id_of, invited, joined, signed_in }
+import ./testing/scenes { play }
 
 with scenarios
 
@@ -48,7 +48,8 @@ test "asking twice, asking for an unknown skill and canceling nothing are explai
 
 test "disabling someone cancels their requests, and nobody else's" {
   play(() => {
-    (knots, (lea, lea_id), kim) = (new_skill("Knots"), invited("lea"), joined("Kim"))
+    (knots, lea, kim) = (new_skill("Knots"), invited("lea"), joined("Kim"))
+    lea_id = id_of(lea)
     for learner in [lea, kim] { learner.send(Server.requests.ask(knots, "")) }
     for is_disabled in [true, false] {
       signed_in("instructor").send(Server.people.set_disabled(lea_id, is_disabled))
@@ -87,7 +88,7 @@ test "1. a learner can't dodge a miss by canceling, but can cancel another reque
 test "2. a cancel is refused alike for a sent and a taken hold, and accepted once that has ended" {
   play(() => {
     Lab { knots, splices, ann, bo, cy, ida, lea, kim, .. } = Lab()
-    jo = invited("Jo", :instructor).0
+    jo = invited("Jo", :instructor)
     hold(bo, "Kim: Knots")
     if_taken = kim.post_call(Server.requests.cancel(knots))
     bo.send(Server.holds.hand_back(hold_id(bo)))

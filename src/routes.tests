@@ -1,9 +1,9 @@
 import test_tabs
 import server/scenarios { becomes_true, wait }
-import ./account { joined, signed_in }
-import ./main { play }
 import ./requests { requested }
 import ./skills { new_skill }
+import ./testing/accounts { joined, signed_in }
+import ./testing/scenes { play }
 
 test "one account's flood of calls is cut off, and nobody else's calls are" with scenarios {
   play(() => {

@@ -2,19 +2,19 @@
 import tasks
 import test_tabs { BrowserTab, css }
 import server/scenarios { TestClient, becomes_true, kill, start, wait }
-import ./account { signed_in, take_name }
 import ./checklist
 import ./holds {
-  Lab, all_three, answer, answering, ask, card_statuses, rows_on, texts_of, watchers, held_by,
-  history_size, hold, hold_id, id_of, row_of, taking,
+  Lab, all_three, answer, answering, ask, card_statuses, held_by, history_size, hold, hold_id,
+  row_of, rows_on, taking, texts_of, watchers,
 }
-import ./main { play }
 import ./overview { OpenRequest }
-import ./people { change_role, invited }
+import ./people
 import ./queue { fill_in, queue_of, statuses, watch }
 import ./recorded { withdraw_newest }
 import ./requests
 import ./stations { choose }
+import ./testing/accounts { assistant, id_of, invited, leave_invited, signed_in, take_name }
+import ./testing/scenes { play }
 
 with scenarios
 
@@ -55,7 +55,7 @@ fn refusal_of(sender: TestClient, call: calls.ExportCall<()>) -> Text {
 
 test "3. a sent hold is handed back or freed as usual, and an instructor can send themselves" {
   play(() => {
-    (lab, jo) = (Lab(), invited("Jo", :instructor).0)
+    (lab, jo) = (Lab(), invited("Jo", :instructor))
     Lab { cy, ida, lea, .. } = lab
     send_to(ida, cy, "Lea: Knots")
     expect held_by(cy) == ["Lea: Knots until 9:30"] and queue_of(jo) == ["Kim: Knots"]
@@ -137,18 +137,12 @@ test "nobody is sent to their own request, or to one that they couldn't advance 
   })
 }
 
-// Returns the id of an assistant who hasn't accepted their invitation.
-fn invitee(ida: TestClient) -> Text {
-  ida.send(Server.people.invite("Di", "di@example.com", :assistant))
-  people.id_of(ida, "di")
-}
-
 test "a learner isn't sent, and nor is anyone who can't sign in" {
   play(() => {
     Lab { bo, ida, lea, .. } = Lab()
     bo_id = id_of(bo)
     ida.send(Server.people.set_disabled(bo_id, true))
-    for id in [id_of(lea), bo_id, invitee(ida), "nobody"] {
+    for id in [id_of(lea), bo_id, leave_invited("Di", :assistant), "nobody"] {
       expect refusal_of(ida, sending(id, listed("Kim: Knots")))
         == "Only an assistant or an instructor who can sign in can be sent."
     }
@@ -158,7 +152,7 @@ test "a learner isn't sent, and nor is anyone who can't sign in" {
 test "of a send and a rival for its learner or its observer, just one is accepted" {
   set_time_limit(2m)
   play(() => {
-    (Lab { ann, bo, ida, .. }, jo) = (Lab(), invited("Jo", :instructor).0)
+    (Lab { ann, bo, ida, .. }, jo) = (Lab(), invited("Jo", :instructor))
     rival = match each(0..4) {
       0 => jo.new_call(sending(id_of(bo), listed("Lea: Splices")))
       1 => jo.new_call(sending(id_of(ann), listed("Kim: Knots")))
@@ -196,7 +190,7 @@ test "1. a sent observer's open queue has the request first, and only instructor
     with test_tabs {
   set_time_limit(2m)
   play(() => {
-    (Lab { ann, bo, ida, lea, kim, .. }, jo) = (Lab(), invited("Jo", :instructor).0)
+    (Lab { ann, bo, ida, lea, kim, .. }, jo) = (Lab(), invited("Jo", :instructor))
     wait(5m)
     (tab, office, card) =
       (ann.open_tab("/queue"), jo.open_tab("/class"), kim.open_tab("/checklist"))
@@ -251,7 +245,7 @@ test "2. who sent a hold lasts through Keep watching and a restart, and ends wit
 
 test "6. a hold outlasts its sender's demotion or disabling, and they can send nobody else" {
   play(() => {
-    (Lab { ann, bo, ida, .. }, jo) = (Lab(), invited("Jo", :instructor).0)
+    (Lab { ann, bo, ida, .. }, jo) = (Lab(), invited("Jo", :instructor))
     (ida_id, another) = (id_of(ida), sending(id_of(bo), listed("Lea: Knots")))
     send_to(ida, ann, "Kim: Knots")
     is_disabled = each(false, true)
@@ -352,8 +346,8 @@ test "5. a choice that's open stays open when its request ends, and its send is 
 test "the choice says who can't be sent, and leaves out whoever can't sign in" with test_tabs {
   play(() => {
     Lab { knots, ann, bo, cy, ida, .. } = Lab()
-    ida.send(Server.people.set_disabled(invited("Ed", :assistant).1, true))
-    _ = invitee(ida)
+    ida.send(Server.people.set_disabled(id_of(assistant("Ed")), true))
+    _ = leave_invited("Di", :assistant)
     ask(ann, knots)
     answer(bo, "Ann: Knots", :pass)
     ask(ann, knots)

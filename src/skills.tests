@@ -1,11 +1,11 @@
 import test_tabs { BrowserTab, css }
 import server/scenarios { TestClient }
 import ../share/inputs { GapDays, SkillTitle }
-import ./account { joined, signed_in }
-import ./main { play }
-import ./queue { assistant, queue_of, statuses, watch }
+import ./queue { queue_of, statuses, watch }
 import ./recorded { withdraw_newest }
 import ./requests { requested }
+import ./testing/accounts { assistant, joined, signed_in }
+import ./testing/scenes { play }
 
 with scenarios
 

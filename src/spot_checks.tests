@@ -1,13 +1,12 @@
 import test_tabs
 import server/scenarios
-import ./account { signed_in }
-import ./main { play }
 import ./overview
-import ./people { id_of, invited }
-import ./queue { assistant, fill_in, statuses, watch }
+import ./queue { fill_in, statuses, watch }
 import ./recorded { withdraw_newest }
 import ./requests { requested }
 import ./skills { new_skill }
+import ./testing/accounts { assistant, id_of, invited, signed_in }
+import ./testing/scenes { play }
 
 with scenarios
 
@@ -22,10 +21,9 @@ pub fn spot_check(learner_id: Str, seen: Seen<Outline>, verdict: Verdict) {
 
 test "a missed spot check undoes a confirmed skill, unless it's withdrawn" with test_tabs {
   play(() => {
-    (knots, (lea, lea_id), instructor) =
-      (new_skill("Knots", 0), invited("Lea"), signed_in("instructor"))
+    (knots, lea, instructor) = (new_skill("Knots", 0), invited("Lea"), signed_in("instructor"))
     for name in ["Ann", "Bo"] { watch(assistant(name), lea, knots, :pass) }
-    tab = instructor.open_tab("/class/{lea_id}")
+    tab = instructor.open_tab("/class/{id_of(lea)}")
     tab.click("Spot check Knots")
     fill_in(tab, "Miss", "It slipped.")
     tab.click("Record")
@@ -37,10 +35,10 @@ test "a missed spot check undoes a confirmed skill, unless it's withdrawn" with 
 
 test "a spot check only answers a request that's in the instructor's queue" {
   play(() => {
-    (knots, (lea, lea_id)) = (new_skill("Knots", 0), invited("Lea"))
+    (knots, lea) = (new_skill("Knots", 0), invited("Lea"))
     for requests_left in [0, 1] {
       lea.send(Server.requests.ask(knots, ""))
-      spot_check(lea_id, first_skill_of(lea_id), :pass)
+      spot_check(id_of(lea), first_skill_of(id_of(lea)), :pass)
       expect statuses(lea) == [:seen_once] and requested(lea).size == requests_left
     }
   })
@@ -48,23 +46,23 @@ test "a spot check only answers a request that's in the instructor's queue" {
 
 test "a spot check from a screen that's out of date is refused" {
   play(() => {
-    (knots, (lea, lea_id)) = (new_skill("Knots"), invited("Lea"))
-    stale = first_skill_of(lea_id)
+    (knots, lea) = (new_skill("Knots"), invited("Lea"))
+    stale = first_skill_of(id_of(lea))
     watch(assistant("Ann"), lea, knots, :pass)
-    expect spot_check(lea_id, stale, :miss) fails e and e.code == "changed_elsewhere"
+    expect spot_check(id_of(lea), stale, :miss) fails e and e.code == "changed_elsewhere"
   })
 }
 
 test "a verdict or a withdrawal that leaves the status alone still outdates a screen"
     with test_tabs {
   play(() => {
-    (knots, (lea, lea_id), ann) = (new_skill("Knots"), invited("Lea"), assistant("Ann"))
+    (knots, lea, ann) = (new_skill("Knots"), invited("Lea"), assistant("Ann"))
     for observer in [ann, assistant("Bo")] { watch(observer, lea, knots, :miss) }
-    stale = first_skill_of(lea_id)
+    stale = first_skill_of(id_of(lea))
     if each(true, false) { withdraw_newest(ann) } else { watch(ann, lea, knots, :miss) }
-    expect spot_check(lea_id, stale, :pass) fails e and e.code == "changed_elsewhere"
+    expect spot_check(id_of(lea), stale, :pass) fails e and e.code == "changed_elsewhere"
 
-    tab = signed_in("instructor").open_tab("/class/{lea_id}")
+    tab = signed_in("instructor").open_tab("/class/{id_of(lea)}")
     tab.click("Spot check Knots")
     fill_in(tab, "Pass", "It held.")
     tab.click("Record")
@@ -76,7 +74,7 @@ test "an instructor can't spot check themselves, and an assistant can't spot che
     with test_tabs {
   play(() => {
     (_, instructor) = (new_skill("Knots"), signed_in("instructor"))
-    id = id_of(instructor, "instructor")
+    id = id_of(instructor)
     expect not instructor.open_tab("/class/{id}").is_visible("Spot check Knots")
     passing = Server.spot_checks.record(id, first_skill_of(id), :pass, "Good.")
     expect instructor.send(passing) fails e and e.message.contains("of yourself")
@@ -86,19 +84,20 @@ test "an instructor can't spot check themselves, and an assistant can't spot che
 
 test "a retired skill can't be spot checked" {
   play(() => {
-    (knots, (_, lea_id)) = (new_skill("Knots"), invited("Lea"))
-    seen = first_skill_of(lea_id)
+    (knots, lea) = (new_skill("Knots"), invited("Lea"))
+    seen = first_skill_of(id_of(lea))
     signed_in("instructor").send(Server.skills.set_retired(knots, true))
-    expect spot_check(lea_id, seen, :pass) fails e and e.message == "That skill has been retired."
+    expect spot_check(id_of(lea), seen, :pass) fails e
+      and e.message == "That skill has been retired."
   })
 }
 
 // The server refuses a call of over 2 MB, and nothing limits a history.
 test "a spot check's call doesn't grow with the skill's history" {
   play(() => {
-    (knots, (lea, lea_id), ann) = (new_skill("Knots"), invited("Lea"), assistant("Ann"))
+    (knots, lea, ann) = (new_skill("Knots"), invited("Lea"), assistant("Ann"))
     for _ in 0..20 { watch(ann, lea, knots, :miss, "x".repeat(280)) }
-    passing = Server.spot_checks.record(lea_id, first_skill_of(lea_id), :pass, "Seen.")
+    passing = Server.spot_checks.record(id_of(lea), first_skill_of(id_of(lea)), :pass, "Seen.")
     call = signed_in("instructor").new_call(passing)
     expect call.body.size < 400
     expect call.send().status() == 200 and statuses(lea) == [:seen_once]

@@ -1,14 +1,13 @@
 // An observer narrows their queue to one skill.
 import test_tabs { BrowserTab, css }
 import server/scenarios { becomes_true, wait }
-import ./account { joined, take_name }
 import ./holds { Lab, ask, hold, rows_on }
-import ./main { play }
-import ./people { invited_at }
 import ./queue { fill_in }
+import ./requests
 import ./sending { pick, press_send }
 import ./skills { new_skill }
-import ./requests
+import ./testing/accounts { invited_at, joined, take_name }
+import ./testing/scenes { play }
 
 with scenarios, test_tabs
 

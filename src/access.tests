@@ -2,16 +2,17 @@ import calls { Seen }
 import server/access_test { Customer }
 import server/scenarios { Reply, TestClient, anonymous, wait }
 import server/two_worlds
-import ./holds { answering, row_of, taking }
 import ./people
-import ./queue { first_waiting, watch }
-import ./recorded { withdraw_newest }
+import ./queue
 import ./requests
-import ./sending { listed, sending }
-import ./skills { new_skill }
-import ./spot_checks { first_skill_of }
+import ./sending
+import ./skills
 import ./testing/accounts { assistant, change_role, id_of, invited, invited_at, joined, signed_in }
 import ./testing/scenes { play }
+import ./testing/steps {
+  answering, first_waiting, listed, new_skill, row_of, sending_to, spot_checking, taking, watch,
+  withdraw_newest,
+}
 
 // This fails if a learner can see or change what's another's, or if anyone can use what's above
 // their role. It finds each export by itself.
@@ -40,8 +41,10 @@ test "only an instructor can tell what address was invited" with scenarios {
     )
 
     // The test can't make up these two calls by itself.
-    spot_check = Server.spot_checks.record(id_of(bo), first_skill_of(id_of(bo)), :pass, "It held.")
-    for call in [spot_check, answering(row_of(instructor, "bo: Knots"))] {
+    for call in [
+      spot_checking(id_of(bo), "Knots", :pass),
+      answering(row_of(instructor, "bo: Knots")),
+    ] {
       for outsider in outsiders { _ = outsider.post_call(call) }
     }
   })
@@ -112,8 +115,7 @@ test "a learner can't tell the address of their observer, or of someone whom the
 fn watch_each_other(ida: TestClient, email: Str, skill_id: Str) -> Reply {
   ann = invited_at(email, "Ann", :assistant)
   watch(ann, ida, skill_id, :pass)
-  id = id_of(ann)
-  ida.post_call(Server.spot_checks.record(id, first_skill_of(id), :pass, "It held."))
+  ida.post_call(spot_checking(id_of(ann), "Knots", :pass))
 }
 
 test "another learner or assistant can't tell what an observer recorded" with scenarios {
@@ -179,8 +181,8 @@ test "its learner or another assistant can't tell that a holder was sent" with s
     (knots, lea, kim) = (new_skill("Knots"), joined("Lea"), joined("Kim"))
     (ann, bo, ida) = (assistant("Ann"), assistant("Bo"), invited("Ida", :instructor))
     for learner in [lea, kim] { learner.send(Server.requests.ask(knots, "")) }
-    ida.send(sending(id_of(bo), listed("Kim: Knots")))
-    (sent, shown) = (sending(id_of(ann), listed("Lea: Knots")), row_of(ann, "Lea: Knots"))
+    ida.send(sending_to(id_of(bo), listed("Kim: Knots")))
+    (sent, shown) = (sending_to(id_of(ann), listed("Lea: Knots")), row_of(ann, "Lea: Knots"))
     _ = worlds.secretly_either(
       owner: ann,
       outsiders: [lea, bo, kim],

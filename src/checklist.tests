@@ -1,11 +1,11 @@
 import test_tabs { css, open_tab }
 import server/scenarios { TestClient, becomes_true, wait }
-import ./holds { Lab, answer, ask }
-import ./queue { queue_of, statuses, watch }
-import ./recorded { withdraw_newest }
-import ./skills { new_skill, set_gap }
 import ./testing/accounts { assistant, id_of, join_by_form, joined, take_name }
+import ./testing/lab { Lab }
 import ./testing/scenes { play }
+import ./testing/steps {
+  answer, ask, new_skill, queue_of, set_gap, spot_check, statuses, watch, withdraw_newest,
+}
 
 with scenarios
 
@@ -89,8 +89,8 @@ test "a skill's details have every note, newest first" with test_tabs {
 // A test whose title begins with a number is that case of the ticket about dodging a miss.
 
 // The learner's card and the instructor's view of it have to agree.
-fn Lab.next_step(self, learner: TestClient, title: Str) -> Text {
-  tabs = [learner.open_tab("/checklist"), @ida.open_tab("/class/{id_of(learner)}")]
+fn next_step(lab: Lab, learner: TestClient, title: Str) -> Text {
+  tabs = [learner.open_tab("/checklist"), lab.ida.open_tab("/class/{id_of(learner)}")]
   shown = tabs.map(tab => tab.texts(css("[aria-label={title}] .next-step"))[0])
   for tab in tabs { tab.close() }
   expect shown[0] == shown[1]
@@ -98,11 +98,12 @@ fn Lab.next_step(self, learner: TestClient, title: Str) -> Text {
 }
 
 // Ann passes Lea's Splices on March 1. On March 2 Ida does in a spot check, and Lea asks again.
-fn Lab.pass_splices_twice(self) {
-  answer(@ann, "Lea: Splices", :pass)
+fn pass_splices_twice(lab: Lab) {
+  Lab { splices, ann, ida, lea, .. } = lab
+  answer(ann, "Lea: Splices", :pass)
   wait(24h)
-  @spot_check_splices(@lea)
-  ask(@lea, @splices)
+  spot_check(ida, id_of(lea), "Splices", :pass)
+  ask(lea, splices)
 }
 
 test "6. a card with passes from two people rules out nobody once anyone's pass would confirm"
@@ -111,15 +112,15 @@ test "6. a card with passes from two people rules out nobody once anyone's pass 
   play(() => {
     lab = Lab()
     Lab { ann, ida, lea, .. } = lab
-    lab.pass_splices_twice()
+    pass_splices_twice(lab)
     if each(false, true) { take_name(ida, "Ann") }  // They're still two people.
-    expect lab.next_step(lea, "Splices")
+    expect next_step(lab, lea, "Splices")
       == "A second showing counts from Mar 8, 2027, with someone other than Ann. That's in 6 days. It counts from Mar 9, 2027, with anyone."
     wait(6 * 24h)
-    expect lab.next_step(lea, "Splices")
+    expect next_step(lab, lea, "Splices")
       == "A second showing counts from Mar 8, 2027, with someone other than Ann. The wait is over. It counts from Mar 9, 2027, with anyone."
     wait(24h)
-    expect lab.next_step(lea, "Splices")
+    expect next_step(lab, lea, "Splices")
       == "A second showing counts from Mar 8, 2027, and from Mar 9, 2027, with anyone. The wait is over."
     answer(ann, "Lea: Splices", :pass)
     expect statuses(lea) == [:unstarted, :confirmed]
@@ -130,10 +131,10 @@ test "6. a card rules out its first observer again once the other's pass is with
     with test_tabs {
   play(() => {
     lab = Lab()
-    lab.pass_splices_twice()
+    pass_splices_twice(lab)
     withdraw_newest(lab.ida)
     wait(7 * 24h)
-    expect lab.next_step(lab.lea, "Splices")
+    expect next_step(lab, lab.lea, "Splices")
       == "A second showing counts from Mar 8, 2027, with someone other than Ann. The wait is over."
     expect not queue_of(lab.ann).has("Lea: Splices") and queue_of(lab.bo).has("Lea: Splices")
   })
@@ -149,14 +150,14 @@ test "7. once a longer gap takes a confirmation away, a card says when anyone co
     expect statuses(kim)[0] == :confirmed
     set_gap(knots, 7)
     expect statuses(kim)[0] == :seen_once
-    expect lab.next_step(kim, "Knots")
+    expect next_step(lab, kim, "Knots")
       == "A second showing counts from Mar 8, 2027, with anyone. That's in 7 days."
 
     answer(ann, "Lea: Splices", :pass)
     wait(7 * 24h)
     watch(bo, lea, splices, :pass)
     set_gap(splices, 14)
-    expect lab.next_step(lea, "Splices")
+    expect next_step(lab, lea, "Splices")
       == "A second showing counts from Mar 15, 2027, with someone other than Ann. That's in 7 days. It counts from Mar 22, 2027, with anyone."
   })
 }

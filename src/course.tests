@@ -1,20 +1,12 @@
 import test_tabs { css }
 import time
 import server/scenarios { wait }
-import ./queue { queue_of, statuses, watch }
-import ./requests { requested }
-import ./skills { new_skill }
-import ./spot_checks { first_skill_of, spot_check }
+import ./requests
 import ./testing/accounts { assistant, id_of, invited, joined, signed_in }
 import ./testing/scenes { play }
+import ./testing/steps { new_skill, queue_of, requested, set_zone, spot_check, statuses, watch }
 
 with scenarios
-
-pub fn set_zone(zone: Str) {
-  instructor = signed_in("instructor")
-  was = instructor.send(Server.course.settings())
-  _ = instructor.send(Server.course.update(Edit.of(was, Settings { ..was, zone })))
-}
 
 test "an instructor names the course and chooses its time zone" with test_tabs {
   play(() => {
@@ -59,7 +51,7 @@ test "two observers confirm a skill that has no gap, even if a new zone has move
     (knots, lea) = (new_skill("Knots", 0), invited("Lea"))
     watch(assistant("Ann"), lea, knots, :pass)
     set_zone("Pacific/Honolulu")
-    spot_check(id_of(lea), first_skill_of(id_of(lea)), :pass)
+    spot_check(signed_in("instructor"), id_of(lea), "Knots", :pass)
     expect statuses(lea) == [:confirmed]
   })
 }
@@ -69,7 +61,7 @@ test "a new time zone can confirm a skill, which ends its request, and can take 
     (knots, lea) = (new_skill("Knots", 1), invited("Lea"))
     watch(assistant("Ann"), lea, knots, :pass)
     wait(3h)  // Midnight has passed in Auckland, but not in UTC.
-    spot_check(id_of(lea), first_skill_of(id_of(lea)), :pass)
+    spot_check(signed_in("instructor"), id_of(lea), "Knots", :pass)
     lea.send(Server.requests.ask(knots, ""))
     set_zone("Pacific/Auckland")
     expect statuses(lea) == [:confirmed] and requested(lea).is_empty()

@@ -1,105 +1,23 @@
 // Taking a request. A test whose title begins with a number is that case of the ticket for holds.
 import tasks
 import test_tabs { BrowserTab, css }
-import server/scenarios { Reply, TestClient, becomes_true, kill, move_clock, start, wait }
-import ../share/inputs { Verdict }
+import server/scenarios { Reply, becomes_true, kill, move_clock, start, wait }
+import ../share/inputs
 import ./checklist
-import ./course { set_zone }
-import ./overview
 import ./people
-import ./queue { Waiting, fill_in, queue_of, statuses, watch }
-import ./recorded { withdraw_newest }
-import ./requests { requested }
+import ./queue { fill_in }
+import ./requests
 import ./roles { Role }
-import ./skills { new_skill, set_gap }
-import ./spot_checks
+import ./skills
 import ./testing/accounts { assistant, change_role, id_of, invited, signed_in }
+import ./testing/lab { Lab, all_three }
 import ./testing/scenes { play }
+import ./testing/steps {
+  answer, answering, ask, backlog, held_by, history_size, hold, hold_id, new_skill, queue_of,
+  requested, row_of, set_gap, set_zone, spot_check, statuses, taking, watch, withdraw_newest,
+}
 
 with scenarios
-
-// Ann, Bo and Cy are assistants, and Ida is an instructor.
-pub data Lab {
-  knots: Text,
-  splices: Text,
-  ann: TestClient,
-  bo: TestClient,
-  cy: TestClient,
-  ida: TestClient,
-  lea: TestClient,
-  kim: TestClient,
-}
-
-pub const all_three: List<Text> = ["Lea: Knots", "Lea: Splices", "Kim: Knots"]
-
-// Knots has a gap of 0 and Splices of 7, and `all_three` are waiting.
-pub fn Lab.new() -> Lab {
-  lab = Lab {
-    knots: new_skill("Knots", 0),
-    splices: new_skill("Splices", 7),
-    ann: assistant("Ann"),
-    bo: assistant("Bo"),
-    cy: assistant("Cy"),
-    ida: invited("Ida", :instructor),
-    lea: invited("Lea"),
-    kim: invited("Kim"),
-  }
-
-  for (learner, skill_id) in [(lab.lea, lab.knots), (lab.lea, lab.splices), (lab.kim, lab.knots)] {
-    ask(learner, skill_id)
-  }
-
-  lab
-}
-
-pub fn Lab.observers(self) -> List<TestClient> { [@ann, @bo, @cy, @ida] }
-
-// No two requests are made at the same moment.
-pub fn ask(learner: TestClient, skill_id: Str) {
-  wait(10ms)
-  learner.send(Server.requests.ask(skill_id, ""))
-}
-
-// `request` is as `queue_of` gives it.
-pub fn row_of(observer: TestClient, request: Str) -> Waiting {
-  listed = observer.send(Server.queue.list())
-  listed.first_where(it => "{it.learner}: {it.skill.title}" == request)
-    else panic("it isn't in their queue")
-}
-
-pub fn taking(row: Waiting) -> calls.ExportCall<()> {
-  Server.holds.take_request(row.learner_id, row.skill_id, row.asked_at)
-}
-
-pub fn hold(observer: TestClient, request: Str) { observer.send(taking(row_of(observer, request))) }
-
-pub fn hold_id(observer: TestClient) -> Text {
-  observer.send(Server.queue.list())[0].hold?.id else panic("they hold nothing")
-}
-
-pub fn answering(row: Waiting, verdict: Verdict = :pass) -> calls.ExportCall<()> {
-  Server.queue.record(calls.Seen.of(row), verdict, "Seen.")
-}
-
-pub fn answer(observer: TestClient, request: Str, verdict: Verdict) {
-  observer.send(answering(row_of(observer, request), verdict))
-}
-
-pub fn held_by(observer: TestClient) -> List<Text> {
-  observer.send(Server.queue.list()).filter_map(it => {
-    until = (try it.hold).until
-    "{it.learner}: {it.skill.title} until {until.hour}:{until.minute.zero_pad(2)}"
-  })
-}
-
-pub fn history_size(learner: TestClient) -> Int {
-  learner.send(Server.checklist.mine()).skills.sum(it => it.history.size)
-}
-
-pub fn Lab.spot_check_splices(self, learner: TestClient) {
-  seen = calls.Seen.of(spot_checks.outline_of(learner.send(Server.checklist.mine()).skills[1]))
-  @ida.send(Server.spot_checks.record(id_of(learner), seen, :pass, "Seen."))
-}
 
 test "1. a learner who is taken is out of everyone else's queue, even after a restart" {
   play(() => {
@@ -233,7 +151,7 @@ test "in a busy lab, no verdict on a request that was taken is refused" {
       for observer in assistants { answer(observer, queue_of(observer)[0], :pass) }
     }
 
-    expect signed_in("instructor").send(Server.overview.backlog()).is_empty()
+    expect backlog().is_empty()
   })
 }
 
@@ -318,14 +236,14 @@ test "a hold stops counting at its very end, even if its row is still saved" {
 
 test "5. nobody else spot checks a learner who is held, until an instructor frees them" {
   play(() => {
-    lab = Lab()
-    Lab { ann, bo, ida, lea, kim, .. } = lab
+    Lab { ann, bo, ida, lea, kim, .. } = Lab()
     hold(ann, "Lea: Knots")
-    expect lab.spot_check_splices(lea) fails e and e.message.starts_with("Ann is watching")
+    expect spot_check(ida, id_of(lea), "Splices", :pass) fails e
+      and e.message.starts_with("Ann is watching")
     expect history_size(lea) == 0
-    lab.spot_check_splices(kim)
+    spot_check(ida, id_of(kim), "Splices", :pass)
     ida.send(Server.holds.free(hold_id(ann)))
-    lab.spot_check_splices(lea)
+    spot_check(ida, id_of(lea), "Splices", :pass)
     expect requested(lea) == ["Knots"] and queue_of(bo) == ["Lea: Knots", "Kim: Knots"]
   })
 }
@@ -334,7 +252,7 @@ test "an instructor may spot check the learner whom they hold" {
   play(() => {
     lab = Lab()
     hold(lab.ida, "Lea: Knots")
-    lab.spot_check_splices(lab.lea)
+    spot_check(lab.ida, id_of(lab.lea), "Splices", :pass)
     expect held_by(lab.ida) == ["Lea: Knots until 9:30"] and requested(lab.lea) == ["Knots"]
   })
 }

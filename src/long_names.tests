@@ -1,13 +1,12 @@
 // No name or address may hide a status or a button, on a screen 390 pixels wide or more.
 import test_tabs { BoundingBox, BrowserTab, css }
 import server/scenarios { TestClient, wait }
-import ./holds { Lab, ask, hold }
-import ./queue { fill_in, watch }
+import ./queue { fill_in }
 import ./roles { Role }
-import ./sending { listed, sending }
-import ./skills { new_skill }
 import ./testing/accounts { id_of, invited_at, take_name }
+import ./testing/lab { Lab }
 import ./testing/scenes { play }
+import ./testing/steps { ask, hold, listed, new_skill, sending_to, watch }
 
 with scenarios, test_tabs
 
@@ -143,7 +142,7 @@ test "no name or address hides a status or a button, on any screen or in any for
       ask(learner, skill_id)
     }
 
-    ida.send(sending(id_of(ann), listed("{w}l: Knots")))
+    ida.send(sending_to(id_of(ann), listed("{w}l: Knots")))
 
     // Each screen is checked, and then again after each of these presses.
     screens: List<(TestClient, Text, List<Text>)> = [

@@ -6,19 +6,19 @@ import time { TimeOfDay }
 import server/scenarios { TestClient, kill, start, wait }
 import ../share/inputs { SkillDetails, Verdict }
 import ./checklist { Remark }
-import ./course { set_zone }
-import ./holds { taking }
+import ./holds
 import ./model { Ask, Mark, Model, Person, Taken, Topic, Zone, date_of }
 import ./overview { OpenRequest }
 import ./people
 import ./queue { Waiting }
-import ./recorded { newest_id }
+import ./recorded
 import ./requests
-import ./sending { sending }
-import ./skills { new_skill }
+import ./sending
+import ./skills
 import ./spot_checks
 import ./testing/accounts { assistant, id_of, invited, signed_in, take_name }
 import ./testing/scenes { play }
+import ./testing/steps { hold_id, new_skill, newest_id, sending_to, set_zone, taking }
 
 type Gap = Int where 0 <= it <= 3
 type Hours = Int where 1 <= it <= 72
@@ -123,17 +123,17 @@ fn Trial.take_step(edit self, step: Step, number: Int) {
       if is_accepted(@post(observer, request), is_allowed) and held is none and ask is some(asked) {
         taken = Taken { observer, ask: asked, take_number: number }
         @model.taken.push(taken)
-        @takes.push((taken, holds.hold_id(@client(observer))))
+        @takes.push((taken, hold_id(@client(observer))))
       }
     }
     :send(observer, back, by) => {
       if @listed.is_empty() { return }
       (ask, request) = copy @listed[@listed.size - 1 - Int(back) % @listed.size]
-      reply = @post(by, sending(@person_ids[Int(observer)], request))
+      reply = @post(by, sending_to(@person_ids[Int(observer)], request))
       if is_accepted(reply, by == :instructor and @model.may_be_sent(observer, ask)) {
         taken = Taken { observer, ask, take_number: number, sender: by }
         @model.taken.push(taken)
-        @takes.push((taken, holds.hold_id(@client(observer))))
+        @takes.push((taken, hold_id(@client(observer))))
       }
     }
     :press(button, back, by) => {

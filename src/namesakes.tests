@@ -2,12 +2,12 @@
 import test_tabs { BrowserTab, css, in_row }
 import server/scenarios { TestClient, wait }
 import ./checklist
-import ./queue { fill_in, first_waiting, statuses, watch }
+import ./queue { fill_in }
 import ./recorded
-import ./requests { requested }
-import ./skills { new_skill }
+import ./requests
 import ./testing/accounts { assistant, invited_at, joined, signed_in, take_name }
 import ./testing/scenes { play }
+import ./testing/steps { first_waiting, new_skill, requested, statuses, watch }
 
 with scenarios
 

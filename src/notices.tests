@@ -2,13 +2,13 @@
 import test_tabs { BrowserTab, css }
 import server/scenarios { becomes_true, wait }
 import ./account
-import ./holds { Lab, answer, ask, held_by, hold, hold_id }
-import ./queue { fill_in, statuses }
-import ./sending { send_to }
-import ./skills { new_skill }
+import ./holds
+import ./queue { fill_in }
 import ./stations { choose, expect_in_view }
 import ./testing/accounts { change_role, id_of, invited, signed_in, take_name }
+import ./testing/lab { Lab }
 import ./testing/scenes { play }
+import ./testing/steps { answer, ask, held_by, hold, hold_id, new_skill, send_to, statuses }
 
 with scenarios, test_tabs
 

@@ -1,11 +1,10 @@
 import test_tabs { css }
 import server/scenarios { becomes_true, wait }
 import ./people
-import ./queue { watch }
 import ./requests
-import ./skills { new_skill }
 import ./testing/accounts { assistant, id_of, invited, joined, leave_invited, signed_in }
 import ./testing/scenes { play }
+import ./testing/steps { new_skill, watch }
 
 with scenarios
 

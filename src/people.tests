@@ -6,10 +6,9 @@ import ./people
 import ./recorded
 import ./requests
 import ./reset
-import ./skills { new_skill }
-import ./spot_checks { first_skill_of, spot_check }
 import ./testing/accounts { assistant, id_of, invited, leave_invited, mailed_code, signed_in }
 import ./testing/scenes { play }
+import ./testing/steps { new_skill, spot_check }
 
 test "an instructor invites another, demotes them, and disables them" with scenarios, test_tabs {
   play(() => {
@@ -61,7 +60,7 @@ test "an invitation can be canceled, unless its learner has been observed" with 
   play(() => {
     (_, instructor) = (new_skill("Knots"), signed_in("instructor"))
     (lea_id, kim_id) = (leave_invited("lea", :learner), leave_invited("kim", :learner))
-    spot_check(lea_id, first_skill_of(lea_id), :pass)
+    spot_check(instructor, lea_id, "Knots", :pass)
     instructor.send(Server.people.withdraw(kim_id))
     reply = instructor.post_call(Server.people.withdraw(lea_id))
     expect instructor.send(Server.recorded.mine()).map(it => it.learner) == ["lea"]

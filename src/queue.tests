@@ -4,43 +4,18 @@ import test_tabs { BrowserTab, css }
 import time
 import server/backend
 import server/saved_state
-import server/scenarios { TestClient, becomes_true, kill, move_clock, set_disk_fault, start, wait }
-import ../share/status { Status }
+import server/scenarios { becomes_true, kill, move_clock, set_disk_fault, start, wait }
 import ./checklist
-import ./course { set_zone }
 import ./recorded
-import ./requests { requested }
-import ./skills { new_skill }
-import ./spot_checks { first_skill_of, spot_check }
+import ./requests
+import ./skills
 import ./testing/accounts { assistant, id_of, invited, joined, signed_in }
 import ./testing/scenes { play }
+import ./testing/steps {
+  first_waiting, new_skill, queue_of, requested, set_zone, spot_check, statuses, watch,
+}
 
 with scenarios
-
-// Has a learner ask, and an observer answer.
-pub fn watch(
-  observer: TestClient,
-  learner: TestClient,
-  skill_id: Str,
-  verdict: Verdict,
-  note: Note = "Seen.",
-) {
-  learner.send(Server.requests.ask(skill_id, ""))
-  newest = observer.send(Server.queue.list()).last() else panic("it isn't in their queue")
-  observer.send(Server.queue.record(Seen.of(newest), verdict, note))
-}
-
-pub fn queue_of(observer: TestClient) -> List<Text> {
-  observer.send(Server.queue.list()).map(it => "{it.learner}: {it.skill.title}")
-}
-
-pub fn statuses(learner: TestClient) -> List<Status> {
-  learner.send(Server.checklist.mine()).skills.map(it => it.status)
-}
-
-pub fn first_waiting(observer: TestClient) -> Seen<Waiting> {
-  Seen.of(observer.send(Server.queue.list())[0])
-}
 
 test "a second showing is only offered to another observer, once the gap is over" {
   play(() => {
@@ -123,7 +98,7 @@ test "a miss comes after the pass before it, even if the clock is set back in be
     kill()
     move_clock(-1h)
     start([])
-    spot_check(lea_id, first_skill_of(lea_id), :miss)
+    spot_check(signed_in("instructor"), lea_id, "Knots", :miss)
     expect statuses(signed_in("Lea")) == [:unstarted]
   })
 }

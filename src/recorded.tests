@@ -1,22 +1,16 @@
 import tasks
 import test_tabs { css }
-import server/scenarios { Call, TestClient, wait }
+import server/scenarios { Call, wait }
 import ./checklist
 import ./people
-import ./queue { queue_of, statuses, watch }
-import ./requests { requested }
-import ./skills { new_skill }
-import ./spot_checks { first_skill_of }
+import ./requests
 import ./testing/accounts { assistant, change_role, id_of, invited, joined, signed_in }
 import ./testing/scenes { play }
+import ./testing/steps {
+  new_skill, newest_id, queue_of, requested, spot_check, statuses, watch, withdraw_newest,
+}
 
 with scenarios
-
-pub fn newest_id(observer: TestClient) -> Text { observer.send(Server.recorded.mine())[0].id }
-
-pub fn withdraw_newest(observer: TestClient) {
-  observer.send(Server.recorded.withdraw(newest_id(observer)))
-}
 
 test "an observer sees just their own observations, and withdraws one" with test_tabs {
   play(() => {
@@ -148,7 +142,7 @@ test "an instructor who is made an assistant can withdraw a spot check, and keep
     with test_tabs {
   play(() => {
     (_, kim, ida) = (new_skill("Knots", 0), invited("Kim"), invited("Ida", :instructor))
-    ida.send(Server.spot_checks.record(id_of(kim), first_skill_of(id_of(kim)), :pass, "It held."))
+    spot_check(ida, id_of(kim), "Knots", :pass)
     change_role(id_of(ida), :assistant)
     tab = ida.open_tab("/recorded")
     expect tab.is_visible("kim@example.com")

@@ -1,24 +1,18 @@
 import tasks
 import test_tabs { css }
-import server/scenarios { TestClient, becomes_true, wait }
-import ./checklist
-import ./holds { Lab, answer, ask, held_by, hold, hold_id, row_of, taking }
+import server/scenarios { becomes_true, wait }
+import ./holds
 import ./overview
 import ./people
-import ./queue { statuses }
-import ./sending { listed, sending }
-import ./skills { new_skill }
 import ./testing/accounts { id_of, invited, joined, signed_in }
+import ./testing/lab { Lab }
 import ./testing/scenes { play }
+import ./testing/steps {
+  answer, ask, held_by, hold, hold_id, listed, new_skill, requested, row_of, sending_to, statuses,
+  taking,
+}
 
 with scenarios
-
-// Returns the titles of the skills that a learner is waiting to show.
-pub fn requested(learner: TestClient) -> List<Text> {
-  learner.send(Server.checklist.mine()).skills
-    .filter(it => it.is_requested)
-    .map(it => it.skill.title)
-}
 
 test "a learner asks to be watched, and then cancels" with test_tabs {
   play(() => {
@@ -93,7 +87,7 @@ test "2. a cancel is refused alike for a sent and a taken hold, and accepted onc
     if_taken = kim.post_call(Server.requests.cancel(knots))
     bo.send(Server.holds.hand_back(hold_id(bo)))
 
-    ida.send(sending(id_of(bo), listed("Kim: Knots")))
+    ida.send(sending_to(id_of(bo), listed("Kim: Knots")))
     wait(30m - 1s)
     if_sent = kim.post_call(Server.requests.cancel(knots))
     expect 400 <= if_sent.status() < 500
@@ -115,7 +109,7 @@ test "3. of a cancel and a take or a send at the same moment, exactly one is acc
   play(() => {
     Lab { knots, ann, ida, kim, .. } = Lab()
     rival = if each(false, true) {
-      ida.new_call(sending(id_of(ann), listed("Kim: Knots")))
+      ida.new_call(sending_to(id_of(ann), listed("Kim: Knots")))
     } else {
       ann.new_call(taking(row_of(ann, "Kim: Knots")))
     }

@@ -1,9 +1,9 @@
 import test_tabs
 import server/scenarios { becomes_true, wait }
-import ./requests { requested }
-import ./skills { new_skill }
+import ./requests
 import ./testing/accounts { joined, signed_in }
 import ./testing/scenes { play }
+import ./testing/steps { new_skill, requested }
 
 test "one account's flood of calls is cut off, and nobody else's calls are" with scenarios {
   play(() => {

@@ -3,35 +3,22 @@ import tasks
 import test_tabs { BrowserTab, css }
 import server/scenarios { TestClient, becomes_true, kill, start, wait }
 import ./checklist
-import ./holds {
-  Lab, all_three, answer, answering, ask, card_statuses, held_by, history_size, hold, hold_id,
-  row_of, rows_on, taking, texts_of, watchers,
-}
-import ./overview { OpenRequest }
+import ./holds { card_statuses, rows_on, texts_of, watchers }
+import ./overview
 import ./people
-import ./queue { fill_in, queue_of, statuses, watch }
-import ./recorded { withdraw_newest }
+import ./queue { fill_in }
+import ./recorded
 import ./requests
 import ./stations { choose }
-import ./testing/accounts { assistant, id_of, invited, leave_invited, signed_in, take_name }
+import ./testing/accounts { assistant, id_of, invited, leave_invited, take_name }
+import ./testing/lab { Lab, all_three }
 import ./testing/scenes { play }
+import ./testing/steps {
+  answer, answering, ask, backlog, held_by, history_size, hold, hold_id, listed, queue_of, row_of,
+  send_to, sending_to, statuses, taking, watch, withdraw_newest,
+}
 
 with scenarios
-
-fn backlog() -> List<OpenRequest> { signed_in("instructor").send(Server.overview.backlog()) }
-
-// `request` is as `queue_of` gives it.
-pub fn listed(request: Str) -> OpenRequest {
-  backlog().first_where(it => "{it.learner}: {it.skill}" == request) else panic("it isn't waiting")
-}
-
-pub fn sending(observer_id: Str, to: OpenRequest) -> calls.ExportCall<()> {
-  Server.sending.send(to.learner_id, to.skill_id, to.asked_at, observer_id)
-}
-
-pub fn send_to(sender: TestClient, observer: TestClient, request: Str) {
-  sender.send(sending(id_of(observer), listed(request)))
-}
 
 // The holder's queue and the instructors' list have to agree on it.
 fn sender_of(holder: TestClient, request: Str) -> Text? {
@@ -85,7 +72,7 @@ test "4. an assistant or a learner sends nobody" {
 test "a send is only for the request that was shown, which a withdrawal may put back" {
   play(() => {
     Lab { knots, ann, bo, ida, kim, .. } = Lab()
-    (late, ended) = (sending(id_of(ann), listed("Kim: Knots")), "That request has ended.")
+    (late, ended) = (sending_to(id_of(ann), listed("Kim: Knots")), "That request has ended.")
     answer(bo, "Kim: Knots", :miss)
     expect refusal_of(ida, late).starts_with(ended)
     withdraw_newest(bo)
@@ -105,12 +92,12 @@ test "a send takes no learner from their holder, and gives nobody a second hold"
     wait(5m)
     for observer in [ann, bo] {
       for request in ["Lea: Knots", "Lea: Splices"] {
-        expect refusal_of(ida, sending(id_of(observer), listed(request)))
+        expect refusal_of(ida, sending_to(id_of(observer), listed(request)))
           == "Ann is already watching this learner. Wait, or free their hold."
       }
     }
 
-    expect refusal_of(ida, sending(id_of(ann), listed("Kim: Knots")))
+    expect refusal_of(ida, sending_to(id_of(ann), listed("Kim: Knots")))
       == "Ann can't be sent. They already hold a request."
     wait(25m)
     send_to(ida, ann, "Kim: Knots")
@@ -122,15 +109,15 @@ test "nobody is sent to their own request, or to one that they couldn't advance 
   play(() => {
     Lab { knots, splices, ann, bo, ida, lea, .. } = Lab()
     ask(ann, knots)
-    expect refusal_of(ida, sending(id_of(ann), listed("Ann: Knots")))
+    expect refusal_of(ida, sending_to(id_of(ann), listed("Ann: Knots")))
       == "Ann can't be sent. It's their own request."
 
     for request in ["Lea: Knots", "Lea: Splices"] { answer(ann, request, :pass) }
     for skill_id in [knots, splices] { ask(lea, skill_id) }
-    expect refusal_of(ida, sending(id_of(ann), listed("Lea: Knots")))
+    expect refusal_of(ida, sending_to(id_of(ann), listed("Lea: Knots")))
       == "Ann can't be sent. Their pass wouldn't move this skill on today."
     wait(6 * 24h)
-    expect refusal_of(ida, sending(id_of(bo), listed("Lea: Splices")))
+    expect refusal_of(ida, sending_to(id_of(bo), listed("Lea: Splices")))
       == "Bo can't be sent. Their pass wouldn't move this skill on today."
     wait(24h)
     send_to(ida, bo, "Lea: Splices")
@@ -143,7 +130,7 @@ test "a learner isn't sent, and nor is anyone who can't sign in" {
     bo_id = id_of(bo)
     ida.send(Server.people.set_disabled(bo_id, true))
     for id in [id_of(lea), bo_id, leave_invited("Di", :assistant), "nobody"] {
-      expect refusal_of(ida, sending(id, listed("Kim: Knots")))
+      expect refusal_of(ida, sending_to(id, listed("Kim: Knots")))
         == "Only an assistant or an instructor who can sign in can be sent."
     }
   })
@@ -154,13 +141,13 @@ test "of a send and a rival for its learner or its observer, just one is accepte
   play(() => {
     (Lab { ann, bo, ida, .. }, jo) = (Lab(), invited("Jo", :instructor))
     rival = match each(0..4) {
-      0 => jo.new_call(sending(id_of(bo), listed("Lea: Splices")))
-      1 => jo.new_call(sending(id_of(ann), listed("Kim: Knots")))
+      0 => jo.new_call(sending_to(id_of(bo), listed("Lea: Splices")))
+      1 => jo.new_call(sending_to(id_of(ann), listed("Kim: Knots")))
       2 => bo.new_call(taking(row_of(bo, "Lea: Splices")))
       else => ann.new_call(taking(row_of(ann, "Kim: Knots")))
     }
 
-    racing = [ida.new_call(sending(id_of(ann), listed("Lea: Knots"))), rival]
+    racing = [ida.new_call(sending_to(id_of(ann), listed("Lea: Knots"))), rival]
     replies = simulate(only: [], () => tasks.map_index(2, i => racing[i].send()))
     expect replies.count(it => it.status() == 200) == 1 and replies.all(it => it.status() < 500)
     expect hold_count() == 1
@@ -177,7 +164,7 @@ test "a send races a verdict on its request, or its observer's demotion" {
       bo.new_call(answering(row_of(bo, "Lea: Knots")))
     }
 
-    racing = [ida.new_call(sending(ann_id, listed("Lea: Knots"))), rival]
+    racing = [ida.new_call(sending_to(ann_id, listed("Lea: Knots"))), rival]
     replies = simulate(only: [], () => tasks.map_index(2, i => racing[i].send()))
     expect replies.all(it => it.status() < 500)
     expect hold_count() + history_size(lea) == if is_demoted { 0 } else { 1 }
@@ -246,7 +233,7 @@ test "2. who sent a hold lasts through Keep watching and a restart, and ends wit
 test "6. a hold outlasts its sender's demotion or disabling, and they can send nobody else" {
   play(() => {
     (Lab { ann, bo, ida, .. }, jo) = (Lab(), invited("Jo", :instructor))
-    (ida_id, another) = (id_of(ida), sending(id_of(bo), listed("Lea: Knots")))
+    (ida_id, another) = (id_of(ida), sending_to(id_of(bo), listed("Lea: Knots")))
     send_to(ida, ann, "Kim: Knots")
     is_disabled = each(false, true)
     jo.send(

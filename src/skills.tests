@@ -1,25 +1,11 @@
 import test_tabs { BrowserTab, css }
 import server/scenarios { TestClient }
-import ../share/inputs { GapDays, SkillTitle }
-import ./queue { queue_of, statuses, watch }
-import ./recorded { withdraw_newest }
-import ./requests { requested }
+import ./requests
 import ./testing/accounts { assistant, joined, signed_in }
 import ./testing/scenes { play }
+import ./testing/steps { new_skill, queue_of, requested, statuses, watch, withdraw_newest }
 
 with scenarios
-
-// Has the instructor add a skill, and returns its id.
-pub fn new_skill(title: SkillTitle, gap_days: GapDays = 7) -> Text {
-  signed_in("instructor").send(Server.skills.add(SkillDetails { title, gap_days }))
-}
-
-pub fn set_gap(id: Str, gap_days: GapDays) {
-  instructor = signed_in("instructor")
-  was = instructor.send(Server.skills.list()).first_where(it => it.id == id)?.details
-    else panic("there's no such skill")
-  _ = instructor.send(Server.skills.update(id, Edit.of(was, SkillDetails { ..was, gap_days })))
-}
 
 fn titles(tab: BrowserTab) -> List<Text> { tab.texts(css(".skill-row h2")) }
 

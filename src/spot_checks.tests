@@ -1,23 +1,15 @@
 import test_tabs
 import server/scenarios
-import ./overview
-import ./queue { fill_in, statuses, watch }
-import ./recorded { withdraw_newest }
-import ./requests { requested }
-import ./skills { new_skill }
+import ./queue { fill_in }
+import ./requests
+import ./skills
 import ./testing/accounts { assistant, id_of, invited, signed_in }
 import ./testing/scenes { play }
+import ./testing/steps {
+  new_skill, requested, spot_check, spot_checking, statuses, watch, withdraw_newest,
+}
 
 with scenarios
-
-pub fn first_skill_of(learner_id: Str) -> Seen<Outline> {
-  theirs = signed_in("instructor").send(Server.overview.checklist_of(learner_id))
-  Seen.of(outline_of(theirs.skills[0]))
-}
-
-pub fn spot_check(learner_id: Str, seen: Seen<Outline>, verdict: Verdict) {
-  signed_in("instructor").send(Server.spot_checks.record(learner_id, seen, verdict, "Seen."))
-}
 
 test "a missed spot check undoes a confirmed skill, unless it's withdrawn" with test_tabs {
   play(() => {
@@ -38,7 +30,7 @@ test "a spot check only answers a request that's in the instructor's queue" {
     (knots, lea) = (new_skill("Knots", 0), invited("Lea"))
     for requests_left in [0, 1] {
       lea.send(Server.requests.ask(knots, ""))
-      spot_check(id_of(lea), first_skill_of(id_of(lea)), :pass)
+      spot_check(signed_in("instructor"), id_of(lea), "Knots", :pass)
       expect statuses(lea) == [:seen_once] and requested(lea).size == requests_left
     }
   })
@@ -47,9 +39,9 @@ test "a spot check only answers a request that's in the instructor's queue" {
 test "a spot check from a screen that's out of date is refused" {
   play(() => {
     (knots, lea) = (new_skill("Knots"), invited("Lea"))
-    stale = first_skill_of(id_of(lea))
+    stale = spot_checking(id_of(lea), "Knots", :miss)
     watch(assistant("Ann"), lea, knots, :pass)
-    expect spot_check(id_of(lea), stale, :miss) fails e and e.code == "changed_elsewhere"
+    expect signed_in("instructor").send(stale) fails e and e.code == "changed_elsewhere"
   })
 }
 
@@ -58,9 +50,9 @@ test "a verdict or a withdrawal that leaves the status alone still outdates a sc
   play(() => {
     (knots, lea, ann) = (new_skill("Knots"), invited("Lea"), assistant("Ann"))
     for observer in [ann, assistant("Bo")] { watch(observer, lea, knots, :miss) }
-    stale = first_skill_of(id_of(lea))
+    stale = spot_checking(id_of(lea), "Knots", :pass)
     if each(true, false) { withdraw_newest(ann) } else { watch(ann, lea, knots, :miss) }
-    expect spot_check(id_of(lea), stale, :pass) fails e and e.code == "changed_elsewhere"
+    expect signed_in("instructor").send(stale) fails e and e.code == "changed_elsewhere"
 
     tab = signed_in("instructor").open_tab("/class/{id_of(lea)}")
     tab.click("Spot check Knots")
@@ -76,7 +68,7 @@ test "an instructor can't spot check themselves, and an assistant can't spot che
     (_, instructor) = (new_skill("Knots"), signed_in("instructor"))
     id = id_of(instructor)
     expect not instructor.open_tab("/class/{id}").is_visible("Spot check Knots")
-    passing = Server.spot_checks.record(id, first_skill_of(id), :pass, "Good.")
+    passing = spot_checking(id, "Knots", :pass)
     expect instructor.send(passing) fails e and e.message.contains("of yourself")
     expect assistant("Ann").send(passing) fails e and e.kind is :forbidden
   })
@@ -85,9 +77,9 @@ test "an instructor can't spot check themselves, and an assistant can't spot che
 test "a retired skill can't be spot checked" {
   play(() => {
     (knots, lea) = (new_skill("Knots"), invited("Lea"))
-    seen = first_skill_of(id_of(lea))
+    passing = spot_checking(id_of(lea), "Knots", :pass)
     signed_in("instructor").send(Server.skills.set_retired(knots, true))
-    expect spot_check(id_of(lea), seen, :pass) fails e
+    expect signed_in("instructor").send(passing) fails e
       and e.message == "That skill has been retired."
   })
 }
@@ -97,7 +89,7 @@ test "a spot check's call doesn't grow with the skill's history" {
   play(() => {
     (knots, lea, ann) = (new_skill("Knots"), invited("Lea"), assistant("Ann"))
     for _ in 0..20 { watch(ann, lea, knots, :miss, "x".repeat(280)) }
-    passing = Server.spot_checks.record(id_of(lea), first_skill_of(id_of(lea)), :pass, "Seen.")
+    passing = spot_checking(id_of(lea), "Knots", :pass)
     call = signed_in("instructor").new_call(passing)
     expect call.body.size < 400
     expect call.send().status() == 200 and statuses(lea) == [:seen_once]

@@ -1,13 +1,14 @@
 // An observer narrows their queue to one skill.
 import test_tabs { BrowserTab, css }
 import server/scenarios { becomes_true, wait }
-import ./holds { Lab, ask, hold, rows_on }
+import ./holds { rows_on }
 import ./queue { fill_in }
 import ./requests
 import ./sending { pick, press_send }
-import ./skills { new_skill }
 import ./testing/accounts { invited_at, joined, take_name }
+import ./testing/lab { Lab }
 import ./testing/scenes { play }
+import ./testing/steps { ask, hold, new_skill }
 
 with scenarios, test_tabs
 

@@ -3,9 +3,7 @@ import server/scenarios { TestClient, becomes_true, wait }
 import ./testing/accounts { assistant, id_of, join_by_form, joined, take_name }
 import ./testing/lab { Lab }
 import ./testing/scenes { play }
-import ./testing/steps {
-  answer, ask, new_skill, queue_of, set_gap, spot_check, statuses, watch, withdraw_newest,
-}
+import ./testing/steps { answer, ask, new_skill, queue_of, set_gap, spot_check, statuses, watch, withdraw_newest }
 
 with scenarios
 

@@ -1,17 +1,18 @@
 // Taking a request. A test whose title begins with a number is that case of the ticket for holds.
 import tasks
-import test_tabs { BrowserTab, css }
+import test_tabs { css }
 import server/scenarios { Reply, becomes_true, kill, move_clock, start, wait }
 import ../share/inputs
 import ./checklist
 import ./people
-import ./queue { fill_in }
+import ./queue
 import ./requests
 import ./roles { Role }
 import ./skills
 import ./testing/accounts { assistant, change_role, id_of, invited, signed_in }
 import ./testing/lab { Lab, all_three }
 import ./testing/scenes { play }
+import ./testing/screens { card_statuses, fill_in, rows_on, texts_of, watchers }
 import ./testing/steps {
   answer, answering, ask, backlog, held_by, history_size, hold, hold_id, new_skill, queue_of,
   requested, row_of, set_gap, set_zone, spot_check, statuses, taking, watch, withdraw_newest,
@@ -373,17 +374,6 @@ test "a hold doesn't count if the clock is set back to before its gap was over" 
 
 // ## Who is told
 
-pub fn card_statuses(tab: BrowserTab) -> List<Text> { tab.texts(css(".skill .status")) }
-
-// A time may have a narrow space before its AM or PM.
-pub fn texts_of(tab: BrowserTab, selector: Str) -> List<Text> {
-  tab.texts(css(selector)).map(it => it.replace("\u{202f}", " "))
-}
-
-pub fn watchers(tab: BrowserTab) -> List<Text> {
-  texts_of(tab, ".backlog tbody tr > :nth-child(4)")
-}
-
 test "1. a learner and an instructor are told who is watching, even after a restart"
     with test_tabs {
   play(() => {
@@ -442,12 +432,6 @@ test "a held learner's other request still says when its gap ends" with test_tab
 }
 
 // ## The queue's screen
-
-pub fn rows_on(tab: BrowserTab) -> List<Text> {
-  skills = tab.texts(css(".queue h2"))
-  learners = tab.texts(css(".queue strong"))
-  List.filled_by(skills.size, i => "{learners[i]}: {skills[i]}")
-}
 
 test "Watch takes a request, which stays first through a closed form and a reload" with test_tabs {
   play(() => {

@@ -1,11 +1,11 @@
 // No name or address may hide a status or a button, on a screen 390 pixels wide or more.
 import test_tabs { BoundingBox, BrowserTab, css }
 import server/scenarios { TestClient, wait }
-import ./queue { fill_in }
 import ./roles { Role }
 import ./testing/accounts { id_of, invited_at, take_name }
 import ./testing/lab { Lab }
 import ./testing/scenes { play }
+import ./testing/screens { fill_in }
 import ./testing/steps { ask, hold, listed, new_skill, sending_to, watch }
 
 with scenarios, test_tabs

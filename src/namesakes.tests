@@ -2,11 +2,12 @@
 import test_tabs { BrowserTab, css, in_row }
 import server/scenarios { TestClient, wait }
 import ./checklist
-import ./queue { fill_in }
+import ./queue
 import ./recorded
 import ./requests
 import ./testing/accounts { assistant, invited_at, joined, signed_in, take_name }
 import ./testing/scenes { play }
+import ./testing/screens { fill_in }
 import ./testing/steps { first_waiting, new_skill, requested, statuses, watch }
 
 with scenarios

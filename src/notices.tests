@@ -3,11 +3,11 @@ import test_tabs { BrowserTab, css }
 import server/scenarios { becomes_true, wait }
 import ./account
 import ./holds
-import ./queue { fill_in }
-import ./stations { choose, expect_in_view }
+import ./stations { expect_in_view }
 import ./testing/accounts { change_role, id_of, invited, signed_in, take_name }
 import ./testing/lab { Lab }
 import ./testing/scenes { play }
+import ./testing/screens { choose_skill, fill_in }
 import ./testing/steps { answer, ask, held_by, hold, hold_id, new_skill, send_to, statuses }
 
 with scenarios, test_tabs
@@ -92,7 +92,7 @@ test "a notice follows its observer from screen to screen, and leads to the requ
     Lab { ann, ida, kim, .. } = Lab()
     tab = ann.open_tab("/queue")
     tab.resize(390, 800)
-    choose(tab, "Splices")
+    choose_skill(tab, "Splices")
     send_to(ida, ann, "Kim: Knots")
     for screen in ["Recorded", "My checklist"] {
       tab.click(screen)

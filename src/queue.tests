@@ -1,6 +1,6 @@
 import error
 import tasks
-import test_tabs { BrowserTab, css }
+import test_tabs { css }
 import time
 import server/backend
 import server/saved_state
@@ -11,6 +11,7 @@ import ./requests
 import ./skills
 import ./testing/accounts { assistant, id_of, invited, joined, signed_in }
 import ./testing/scenes { play }
+import ./testing/screens { fill_in }
 import ./testing/steps {
   first_waiting, new_skill, queue_of, requested, set_zone, spot_check, statuses, watch,
 }
@@ -209,11 +210,6 @@ test "a queue is answered while its newest learner joins and asks" {
 }
 
 // ## Through the page
-
-pub fn fill_in(tab: BrowserTab, verdict: Str, note: Str) {
-  tab.click(verdict)
-  tab.type("Note for the learner", note)
-}
 
 test "the queue shows what its observer could advance, oldest first" with test_tabs {
   play(() => {

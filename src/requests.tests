@@ -7,10 +7,7 @@ import ./people
 import ./testing/accounts { id_of, invited, joined, signed_in }
 import ./testing/lab { Lab }
 import ./testing/scenes { play }
-import ./testing/steps {
-  answer, ask, held_by, hold, hold_id, listed, new_skill, requested, row_of, sending_to, statuses,
-  taking,
-}
+import ./testing/steps { answer, ask, held_by, hold, hold_id, listed, new_skill, requested, row_of, sending_to, statuses, taking }
 
 with scenarios
 

@@ -3,16 +3,18 @@ import tasks
 import test_tabs { BrowserTab, css }
 import server/scenarios { TestClient, becomes_true, kill, start, wait }
 import ./checklist
-import ./holds { card_statuses, rows_on, texts_of, watchers }
+import ./holds
 import ./overview
 import ./people
-import ./queue { fill_in }
+import ./queue
 import ./recorded
 import ./requests
-import ./stations { choose }
 import ./testing/accounts { assistant, id_of, invited, leave_invited, take_name }
 import ./testing/lab { Lab, all_three }
 import ./testing/scenes { play }
+import ./testing/screens {
+  card_statuses, choose_skill, fill_in, pick_observer, press_send, rows_on, texts_of, watchers,
+}
 import ./testing/steps {
   answer, answering, ask, backlog, held_by, history_size, hold, hold_id, listed, queue_of, row_of,
   send_to, sending_to, statuses, taking, watch, withdraw_newest,
@@ -181,7 +183,7 @@ test "1. a sent observer's open queue has the request first, and only instructor
     wait(5m)
     (tab, office, card) =
       (ann.open_tab("/queue"), jo.open_tab("/class"), kim.open_tab("/checklist"))
-    choose(tab, "Splices")
+    choose_skill(tab, "Splices")
     send_to(ida, ann, "Kim: Knots")
     expect becomes_true(3s, () => rows_on(tab) == ["Kim: Knots", "Lea: Splices"])
     expect texts_of(tab, ".held .status, .sent-by") == ["Yours until 9:35 AM", "Sent by Ida"]
@@ -273,17 +275,13 @@ test "a form that's open stays open when its observer is sent, and can still be 
 // ## The instructor's screen
 
 // Opens the choice of observer.
-pub fn choosing_for(sender: TestClient, request: Str) -> BrowserTab {
+fn choosing_for(sender: TestClient, request: Str) -> BrowserTab {
   tab = sender.open_tab("/class")
   tab.click("Send an observer to {request}")
   tab
 }
 
 fn choices(tab: BrowserTab) -> List<Text> { tab.texts(css("dialog label")) }
-
-pub fn pick(tab: BrowserTab, email: Str) { tab.click(css("dialog label", showing: email)) }
-
-pub fn press_send(tab: BrowserTab) { tab.click(css("dialog button", text: "Send")) }
 
 test "7. observers who share a name are told apart by their addresses" with test_tabs {
   play(() => {
@@ -299,7 +297,7 @@ test "7. observers who share a name are told apart by their addresses" with test
       "Instructor instructor@example.com",
     ]
 
-    pick(tab, "bo@example.com")
+    pick_observer(tab, "bo@example.com")
     press_send(tab)
     expect held_by(bo) == ["Kim: Knots until 9:30"]
     expect queue_of(ann) == ["Lea: Knots", "Lea: Splices"] and tab.count(css("dialog")) == 0
@@ -312,7 +310,7 @@ test "5. a choice that's open stays open when its request ends, and its send is 
   play(() => {
     Lab { knots, ann, ida, kim, .. } = Lab()
     tab = choosing_for(ida, "Kim: Knots")
-    pick(tab, "ann@example.com")
+    pick_observer(tab, "ann@example.com")
     kim.send(Server.requests.cancel(knots))
     expect becomes_true(3s, () => watchers(tab).size == 2)
     ask(kim, knots)
@@ -324,7 +322,7 @@ test "5. a choice that's open stays open when its request ends, and its send is 
     tab.click("Cancel")
     wait(1s)
     tab.click("Send an observer to Kim: Knots")
-    pick(tab, "ann@example.com")
+    pick_observer(tab, "ann@example.com")
     press_send(tab)
     expect held_by(ann) == ["Kim: Knots until 9:30"]
   })
@@ -387,7 +385,7 @@ test "a send is refused with its reason if its observer has become busy since be
     tab = choosing_for(ida, "Kim: Knots")
     press_send(tab)
     expect tab.count(css("dialog .field-error")) == 1 and hold_count() == 0
-    pick(tab, "ann@example.com")
+    pick_observer(tab, "ann@example.com")
     hold(ann, "Lea: Knots")
     wait(3s)
     press_send(tab)
@@ -412,7 +410,7 @@ test "a send is made once, whatever the network does" with test_tabs {
   play(() => {
     Lab { ann, ida, .. } = Lab()
     tab = choosing_for(ida, "Kim: Knots")
-    pick(tab, "ann@example.com")
+    pick_observer(tab, "ann@example.com")
     tab.set_network(each(:lost_request(1), :lost_reply(1)))
     press_send(tab)
     wait(45s)

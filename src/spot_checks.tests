@@ -1,10 +1,10 @@
 import test_tabs
 import server/scenarios
-import ./queue { fill_in }
 import ./requests
 import ./skills
 import ./testing/accounts { assistant, id_of, invited, signed_in }
 import ./testing/scenes { play }
+import ./testing/screens { fill_in }
 import ./testing/steps {
   new_skill, requested, spot_check, spot_checking, statuses, watch, withdraw_newest,
 }

@@ -1,32 +1,20 @@
 // An observer narrows their queue to one skill.
 import test_tabs { BrowserTab, css }
 import server/scenarios { becomes_true, wait }
-import ./holds { rows_on }
-import ./queue { fill_in }
 import ./requests
-import ./sending { pick, press_send }
 import ./testing/accounts { invited_at, joined, take_name }
 import ./testing/lab { Lab }
 import ./testing/scenes { play }
+import ./testing/screens { choose_skill, fill_in, open_skills, pick_observer, press_send, rows_on }
 import ./testing/steps { ask, hold, new_skill }
 
 with scenarios, test_tabs
 
-fn open_choice(tab: BrowserTab) {
-  wait(1s)
-  tab.click("Skill")
-}
-
 fn counts(tab: BrowserTab) -> List<Text> {
-  open_choice(tab)
+  open_skills(tab)
   shown = tab.texts(css("[role=option]"))
   tab.press("escape")
   shown
-}
-
-pub fn choose(tab: BrowserTab, title: Str) {
-  open_choice(tab)
-  tab.click(css("[role=option]", showing: title))
 }
 
 fn expect_to_fit(tab: BrowserTab) { expect not tab.overflows_horizontally(css("html")) }
@@ -46,7 +34,7 @@ test "on a phone, an assistant stays at one skill while they take and record" {
     tab.resize(390, 844)
     expect counts(tab) == ["All skills 4", "Knots 2", "Splices 2"]
     expect_to_fit(tab)
-    choose(tab, "Splices")
+    choose_skill(tab, "Splices")
     expect rows_on(tab) == ["Lea: Splices", "Max: Splices"]
 
     hold(bo, "Lea: Knots")
@@ -58,7 +46,7 @@ test "on a phone, an assistant stays at one skill while they take and record" {
     fill_in(tab, "Pass", "It held.")
     tab.click("Record")
     expect tab.is_visible("Nobody is waiting for Splices") and rows_on(tab).is_empty()
-    choose(tab, "All")
+    choose_skill(tab, "All")
     expect rows_on(tab) == ["Kim: Knots"] and counts(tab) == ["All skills 1", "Knots 1"]
   })
 }
@@ -68,7 +56,7 @@ test "what an observer holds is shown at any skill, and their choice outlasts an
     Lab { splices, ann, lea, .. } = Lab()
     hold(ann, "Kim: Knots")
     tab = ann.open_tab("/queue")
-    choose(tab, "Splices")
+    choose_skill(tab, "Splices")
     tab.click("Recorded")
     tab.back()
     expect rows_on(tab) == ["Kim: Knots", "Lea: Splices"]
@@ -88,12 +76,12 @@ test "many long titles and a held request fit on a phone" {
     hold(ann, "Lea: Knots")
     tab = ann.open_tab("/queue")
     tab.resize(390, 844)
-    choose(tab, "7www")
+    choose_skill(tab, "7www")
     expect rows_on(tab) == ["Lea: Knots", "Kim: 7{"w".repeat(79)}"]
     expect_to_fit(tab)
     for label in ["Record Lea: Knots", "Keep watching", "Hand back"] { expect_in_reach(tab, label) }
     expect_in_reach(tab, css(".stations > button .muted"))
-    open_choice(tab)
+    open_skills(tab)
     expect not tab.overflows_horizontally(css("[role=listbox]"))
     expect_in_reach(tab, css("[role=listbox]"))
   })
@@ -136,7 +124,7 @@ test "with 30 skills waiting, an observer is sent on a phone and sees the reques
     office.resize(390, 800)
     expect_to_fit(office)
     office.click("Send an observer to Lea: Splices")
-    pick(office, "ann@example.com")
+    pick_observer(office, "ann@example.com")
     expect_to_fit(office)
     expect not office.overflows_horizontally(css("dialog"))
     press_send(office)
@@ -152,7 +140,7 @@ test "with 30 skills waiting, an observer is sent on a phone and sees the reques
     expect_to_fit(tab)
     expect counts(tab) == ["All skills 31", "Knots 2", "Splices 1"] + titles.map(it => "{it} 1")
     for title in titles {
-      choose(tab, title)
+      choose_skill(tab, title)
       expect rows_on(tab) == ["Lea: Splices", "Kim: {title}"]
       expect tab.texts(css(".stations > button")) == ["{title} 1"]
     }
@@ -169,7 +157,7 @@ test "a sender's long name and an observer's long address fit on a phone" {
     office = ida.open_tab("/class")
     office.resize(390, 800)
     office.click("Send an observer to Kim: Knots")
-    pick(office, email)
+    pick_observer(office, email)
     expect not office.overflows_horizontally(css("dialog"))
     press_send(office)
     expect_to_fit(office)

@@ -13,10 +13,7 @@ import ./testing/accounts { assistant, change_role, id_of, invited, signed_in }
 import ./testing/lab { Lab, all_three }
 import ./testing/scenes { play }
 import ./testing/screens { card_statuses, fill_in, rows_on, texts_of, watchers }
-import ./testing/steps {
-  answer, answering, ask, backlog, held_by, history_size, hold, hold_id, new_skill, queue_of,
-  requested, row_of, set_gap, set_zone, spot_check, statuses, taking, watch, withdraw_newest,
-}
+import ./testing/steps { answer, answering, ask, backlog, held_by, history_size, hold, hold_id, new_skill, queue_of, requested, row_of, set_gap, set_zone, spot_check, statuses, taking, watch, withdraw_newest }
 
 with scenarios
 

@@ -1,17 +1,20 @@
 // No name or address may hide a status or a button, on a screen 390 pixels wide or more.
 import test_tabs { BoundingBox, BrowserTab, css }
 import server/scenarios { TestClient, wait }
+import ./requests
 import ./roles { Role }
-import ./testing/accounts { id_of, invited_at, take_name }
+import ./testing/accounts { assistant, id_of, invited_at, signed_in, take_name }
+import ./testing/fit { expect_boxes_to_fit, expect_in_view, expect_to_fit, right_of }
 import ./testing/lab { Lab }
 import ./testing/scenes { play }
-import ./testing/screens { fill_in }
-import ./testing/steps { ask, hold, listed, new_skill, sending_to, watch }
+import ./testing/screens { expect_notice, fill_in, go_to_request, pick_observer, press_send }
+import ./testing/steps { ask, hold, listed, new_skill, send_to, sending_to, statuses, watch }
 
 with scenarios, test_tabs
 
-fn right_of(box: BoundingBox) -> F64 { box.x + box.width }
+const long_email = "alexandria.konstantinopoulou-featherstonehaugh@students.nursing.example.com"
 
+// This allows half a pixel for rounding.
 fn is_between(box: BoundingBox, left: F64, right: F64) -> Bool {
   box.x >= left - 0.5 and right_of(box) <= right + 0.5
 }
@@ -41,8 +44,7 @@ fn statuses_in_reach(tab: BrowserTab) -> Int {
 // A click would scroll a table sideways to its button, so this first checks that there's no need.
 fn press(tab: BrowserTab, label: Str) {
   wait(1s)
-  expect not tab.overflows_horizontally(css("html"))
-  expect is_between(tab.bounding_box(label), 0.0, tab.bounding_box(css("html")).width)
+  expect_to_fit(tab, [label])
   tab.click(label)
 }
 
@@ -54,10 +56,9 @@ test "with long names and a long address, every status can be seen and every but
     Lab { ann, ida, lea, kim, .. } = Lab()
     for i in 0..6 { _ = new_skill("Skill {i}") }
     (maria, ws) = ("María Fernanda de los Ángeles Rodríguez-Villanueva", "W".repeat(100))
-    address = "alexandria.konstantinopoulou-featherstonehaugh@students.nursing.example.com"
     take_name(kim, maria)
     take_name(lea, ws)
-    _ = invited_at(address, "Alexandria")
+    _ = invited_at(long_email, "Alexandria")
     requests = ["{ws}: Knots", "{ws}: Splices", "{maria}: Knots"]
 
     office = ida.open_tab("/class")
@@ -76,11 +77,110 @@ test "with long names and a long address, every status can be seen and every but
       for label in ["Watch {request}", "Close", "Hand back"] { press(tab, label) }
     }
 
-    for email in [address, "kim@example.com", "lea@example.com"] {
+    for email in [long_email, "kim@example.com", "lea@example.com"] {
       for label in ["Change {email}", "Make assistant"] { press(office, label) }
     }
 
     expect office.count(css("tbody .badge", text: "learner")) == 0
+  })
+}
+
+// ## On a phone
+
+// `selector` finds the element that shows the address.
+fn expect_address_in_full(tab: BrowserTab, selector: Str, button: Str) {
+  address = css(selector, showing: long_email)
+  expect not tab.overflows_horizontally(address)
+  expect_to_fit(tab, [address, button])
+}
+
+// A table's rows are cards on an upright phone, but not on one that's held sideways.
+test "a long address can be read in full on a phone, and pushes no button off it" {
+  set_time_limit(3m)
+  (width, height) = each((390, 844), (844, 390))
+  play(() => {
+    learner = invited_at(long_email, "Alexandria")
+    learner.send(Server.requests.ask(new_skill("Knots", 0), ""))
+    office = signed_in("instructor").open_tab("/class")
+    office.resize(width, height)
+    expect_address_in_full(office, ".backlog .email", "Download CSV")
+    office.click(css("a", text: "Alexandria"))
+    expect_address_in_full(office, "hgroup p", "Back to the class")
+    office.click("Spot check Knots")
+    expect_address_in_full(office, "dialog p", "Record")
+
+    tab = assistant("Ann").open_tab("/queue")
+    tab.resize(width, height)
+    expect_address_in_full(tab, ".queue .email", "Watch Alexandria: Knots")
+    tab.click("Watch Alexandria: Knots")
+    expect_address_in_full(tab, "dialog p", "Record")
+    fill_in(tab, "Pass", "It held.")
+    tab.click("Record")
+    expect statuses(learner) == [:seen_once]
+
+    tab.visit("/recorded")
+    expect_address_in_full(tab, "tbody .email", "Withdraw the pass for Alexandria: Knots")
+    tab.click("Withdraw the pass for Alexandria: Knots")
+    expect_address_in_full(tab, "dialog p", css("dialog button", text: "Withdraw"))
+  })
+}
+
+test "a holder's long name fits on a phone, and pushes no button off it" {
+  set_time_limit(3m)
+  play(() => {
+    Lab { ann, ida, lea, .. } = Lab()
+    take_name(ann, "w".repeat(100))
+    hold(ann, "Lea: Knots")
+    for (client, address, label) in [
+      (lea, "/checklist", "Details of Knots"),
+      (lea, "/checklist", "Cancel the request for Splices"),
+      (ida, "/class", "Free Lea: Knots"),
+    ] {
+      tab = client.open_tab(address)
+      tab.resize(390, 844)
+      expect_to_fit(tab, [label])
+    }
+  })
+}
+
+test "a sender's long name and an observer's long address fit on a phone" {
+  set_time_limit(3m)
+  play(() => {
+    ida = Lab().ida
+    email = "{"w".repeat(60)}@example.com"
+    observer = invited_at(email, "w".repeat(100), :assistant)
+    take_name(ida, "m".repeat(100))
+    office = ida.open_tab("/class")
+    office.resize(390, 800)
+    office.click("Send an observer to Kim: Knots")
+    pick_observer(office, email)
+    expect not office.overflows_horizontally(css("dialog"))
+    press_send(office)
+    expect_to_fit(office, ["Free Kim: Knots"])
+
+    tab = observer.open_tab("/queue")
+    tab.resize(390, 800)
+    for target in [css(".sent-by"), "Hand back"] { expect_in_view(tab, target) }
+  })
+}
+
+test "with the longest names, a notice fits, covers nothing for good, and leads to the buttons" {
+  set_time_limit(5m)
+  play(() => {
+    (Lab { ann, ida, kim, .. }, name, title) = (Lab(), "W".repeat(100), "W".repeat(80))
+    ask(kim, new_skill(title))
+    for person in [ida, kim] { take_name(person, name) }
+    tab = ann.open_tab("/queue")
+    tab.resize(390, 800)
+    send_to(ida, ann, "{name}: {title}")
+    expect_notice(tab, "{name} sent you to watch {name}: {title}")
+    expect_in_view(tab, css(".toast"))
+    tab.scroll_by(css("h1"), 0.0, 20_000.0)
+    last = tab.bounding_box("Watch {name}: Knots")
+    expect last.y + last.height <= tab.bounding_box(css(".toast")).y
+    expect_in_view(tab, "Account menu")
+    if each(false, true) { tab.click("Recorded") }
+    go_to_request(tab, "{name}: {title}")
   })
 }
 
@@ -113,10 +213,7 @@ fn expect_nothing_hidden(tab: BrowserTab) {
     overflowing =
       boxes.filter(it => tab.is_visible(css(it)) and tab.overflows_horizontally(css(it)))
     expect (width, overflowing.join(",")) == (width, "")
-    for box in tab.bounding_boxes(css(":is({controls}):not({may_scroll})")) {
-      expect is_between(box, 0.0, F64(width))
-    }
-
+    expect_boxes_to_fit(tab, tab.bounding_boxes(css(":is({controls}):not({may_scroll})")))
     if tab.address() == "/class" and tab.count(css("dialog")) == 0 {
       expect statuses_in_reach(tab) == tab.count(css(".class-table tbody .rings"))
       tab.scroll_by(css(".class-table"), -1000.0, 0.0)

@@ -1,11 +1,11 @@
 // People may share a name, so an observer is shown a learner's email address with it.
-import test_tabs { BrowserTab, css, in_row }
+import test_tabs { css, in_row }
 import server/scenarios { TestClient, wait }
 import ./checklist
 import ./queue
 import ./recorded
 import ./requests
-import ./testing/accounts { assistant, invited_at, joined, signed_in, take_name }
+import ./testing/accounts { assistant, joined, signed_in, take_name }
 import ./testing/scenes { play }
 import ./testing/screens { fill_in }
 import ./testing/steps { first_waiting, new_skill, requested, statuses, watch }
@@ -87,49 +87,5 @@ test "an assistant is told an address while its request is in their queue, or on
 
     expect lea.send(Server.checklist.mine()).skills[0].history.map(it => it.observer)
       == ["Cy", "Ann"]
-  })
-}
-
-// ## On a phone
-
-const long_email = "alexandria.konstantinopoulou-featherstonehaugh@students.nursing.example.com"
-
-// `selector` finds the element that shows the address.
-fn expect_on_screen(tab: BrowserTab, selector: Str, button: Str) {
-  address = css(selector, showing: long_email)
-  expect not tab.overflows_horizontally(css("html")) and not tab.overflows_horizontally(address)
-  for box in [tab.bounding_box(address), tab.bounding_box(button)] {
-    expect box.x >= 0.0 and box.x + box.width <= tab.bounding_box(css("html")).width
-  }
-}
-
-// A table's rows are cards on an upright phone, but not on one that's held sideways.
-test "a long address can be read in full on a phone, and pushes no button off it" with test_tabs {
-  set_time_limit(3m)
-  (width, height) = each((390, 844), (844, 390))
-  play(() => {
-    learner = invited_at(long_email, "Alexandria")
-    learner.send(Server.requests.ask(new_skill("Knots", 0), ""))
-    office = signed_in("instructor").open_tab("/class")
-    office.resize(width, height)
-    expect_on_screen(office, ".backlog .email", "Download CSV")
-    office.click(css("a", text: "Alexandria"))
-    expect_on_screen(office, "hgroup p", "Back to the class")
-    office.click("Spot check Knots")
-    expect_on_screen(office, "dialog p", "Record")
-
-    tab = assistant("Ann").open_tab("/queue")
-    tab.resize(width, height)
-    expect_on_screen(tab, ".queue .email", "Watch Alexandria: Knots")
-    tab.click("Watch Alexandria: Knots")
-    expect_on_screen(tab, "dialog p", "Record")
-    fill_in(tab, "Pass", "It held.")
-    tab.click("Record")
-    expect statuses(learner) == [:seen_once]
-
-    tab.visit("/recorded")
-    expect_on_screen(tab, "tbody .email", "Withdraw the pass for Alexandria: Knots")
-    tab.click("Withdraw the pass for Alexandria: Knots")
-    expect_on_screen(tab, "dialog p", css("dialog button", text: "Withdraw"))
   })
 }

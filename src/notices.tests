@@ -1,37 +1,18 @@
 // The notice that a sent observer gets.
-import test_tabs { BrowserTab, css }
+import test_tabs { css }
 import server/scenarios { becomes_true, wait }
 import ./account
 import ./holds
-import ./stations { expect_in_view }
 import ./testing/accounts { change_role, id_of, invited, signed_in, take_name }
+import ./testing/fit { expect_in_view }
 import ./testing/lab { Lab }
 import ./testing/scenes { play }
-import ./testing/screens { choose_skill, fill_in }
+import ./testing/screens {
+  choose_skill, expect_no_notice, expect_notice, fill_in, go_to_request, notices,
+}
 import ./testing/steps { answer, ask, held_by, hold, hold_id, new_skill, send_to, statuses }
 
 with scenarios, test_tabs
-
-fn notices(tab: BrowserTab) -> List<Text> {
-  tab.texts(css(".toast", showing: "sent you")).map(it => Text(it.cut_text(". Go to").0))
-}
-
-fn expect_notice(tab: BrowserTab, text: Str) {
-  expect becomes_true(5s, () => notices(tab) == [Text(text)])
-}
-
-fn expect_no_notice(tab: BrowserTab) {
-  wait(5s)
-  expect notices(tab).is_empty()
-}
-
-fn go_to_request(tab: BrowserTab, request: Str) {
-  wait(1s)
-  tab.click("Go to the request")
-  expect tab.address() == "/queue" and tab.is_focused(css(".held"))
-  for label in ["Record {request}", "Keep watching", "Hand back"] { expect_in_view(tab, label) }
-  expect_no_notice(tab)
-}
 
 // This test and the next are case 5 of the ticket about dodging a miss.
 test "far down a long queue, a sent observer gets a notice that leads to the request" {
@@ -201,25 +182,5 @@ test "a notice isn't left on the screen once its observer's session has ended" {
     signed_in("Ann").send(Server.account.change_password("a-password", "a-newer-password"))
     expect becomes_true(10s, () => tab.is_visible("Your session has ended."))
     expect tab.count(css(".toast")) == 0 and not tab.screen().contains("Ida")
-  })
-}
-
-test "with the longest names, a notice fits, covers nothing for good, and leads to the buttons" {
-  set_time_limit(5m)
-  play(() => {
-    (Lab { ann, ida, kim, .. }, name, title) = (Lab(), "W".repeat(100), "W".repeat(80))
-    ask(kim, new_skill(title))
-    for person in [ida, kim] { take_name(person, name) }
-    tab = ann.open_tab("/queue")
-    tab.resize(390, 800)
-    send_to(ida, ann, "{name}: {title}")
-    expect_notice(tab, "{name} sent you to watch {name}: {title}")
-    expect_in_view(tab, css(".toast"))
-    tab.scroll_by(css("h1"), 0.0, 20_000.0)
-    last = tab.bounding_box("Watch {name}: Knots")
-    expect last.y + last.height <= tab.bounding_box(css(".toast")).y
-    expect_in_view(tab, "Account menu")
-    if each(false, true) { tab.click("Recorded") }
-    go_to_request(tab, "{name}: {title}")
   })
 }

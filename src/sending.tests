@@ -12,13 +12,8 @@ import ./requests
 import ./testing/accounts { assistant, id_of, invited, leave_invited, take_name }
 import ./testing/lab { Lab, all_three }
 import ./testing/scenes { play }
-import ./testing/screens {
-  card_statuses, choose_skill, fill_in, pick_observer, press_send, rows_on, texts_of, watchers,
-}
-import ./testing/steps {
-  answer, answering, ask, backlog, held_by, history_size, hold, hold_id, listed, queue_of, row_of,
-  send_to, sending_to, statuses, taking, watch, withdraw_newest,
-}
+import ./testing/screens { card_statuses, choose_skill, fill_in, pick_observer, press_send, rows_on, texts_of, watchers }
+import ./testing/steps { answer, answering, ask, backlog, held_by, history_size, hold, hold_id, listed, queue_of, row_of, send_to, sending_to, statuses, taking, watch, withdraw_newest }
 
 with scenarios
 

@@ -2,7 +2,8 @@
 import test_tabs { BrowserTab, css }
 import server/scenarios { becomes_true, wait }
 import ./requests
-import ./testing/accounts { invited_at, joined, take_name }
+import ./testing/accounts { joined }
+import ./testing/fit { expect_in_view, expect_to_fit }
 import ./testing/lab { Lab }
 import ./testing/scenes { play }
 import ./testing/screens { choose_skill, fill_in, open_skills, pick_observer, press_send, rows_on }
@@ -15,13 +16,6 @@ fn counts(tab: BrowserTab) -> List<Text> {
   shown = tab.texts(css("[role=option]"))
   tab.press("escape")
   shown
-}
-
-fn expect_to_fit(tab: BrowserTab) { expect not tab.overflows_horizontally(css("html")) }
-
-fn expect_in_reach(tab: BrowserTab, label: Str) {
-  box = tab.bounding_box(label)
-  expect box.x >= 0.0 and box.x + box.width <= 390.0
 }
 
 // This is case 8 of the ticket for holds.
@@ -78,39 +72,12 @@ test "many long titles and a held request fit on a phone" {
     tab.resize(390, 844)
     choose_skill(tab, "7www")
     expect rows_on(tab) == ["Lea: Knots", "Kim: 7{"w".repeat(79)}"]
-    expect_to_fit(tab)
-    for label in ["Record Lea: Knots", "Keep watching", "Hand back"] { expect_in_reach(tab, label) }
-    expect_in_reach(tab, css(".stations > button .muted"))
+    expect_to_fit(tab, ["Record Lea: Knots", "Keep watching", "Hand back"])
+    expect_to_fit(tab, [css(".stations > button .muted")])
     open_skills(tab)
     expect not tab.overflows_horizontally(css("[role=listbox]"))
-    expect_in_reach(tab, css("[role=listbox]"))
+    expect_to_fit(tab, [css("[role=listbox]")])
   })
-}
-
-test "a holder's long name fits on a phone, and pushes no button off it" {
-  set_time_limit(3m)
-  play(() => {
-    Lab { ann, ida, lea, .. } = Lab()
-    take_name(ann, "w".repeat(100))
-    hold(ann, "Lea: Knots")
-    for (client, address, label) in [
-      (lea, "/checklist", "Details of Knots"),
-      (lea, "/checklist", "Cancel the request for Splices"),
-      (ida, "/class", "Free Lea: Knots"),
-    ] {
-      tab = client.open_tab(address)
-      tab.resize(390, 844)
-      expect_to_fit(tab)
-      expect_in_reach(tab, label)
-    }
-  })
-}
-
-// It has to be above the bar at the foot of the screen.
-pub fn expect_in_view(tab: BrowserTab, target: Str) {
-  expect_in_reach(tab, target)
-  box = tab.bounding_box(target)
-  expect box.y >= 0.0 and box.y + box.height <= tab.bounding_box(css("nav[aria-label=Main]")).y
 }
 
 // This is case 8 of the ticket for sending.
@@ -144,28 +111,5 @@ test "with 30 skills waiting, an observer is sent on a phone and sees the reques
       expect rows_on(tab) == ["Lea: Splices", "Kim: {title}"]
       expect tab.texts(css(".stations > button")) == ["{title} 1"]
     }
-  })
-}
-
-test "a sender's long name and an observer's long address fit on a phone" {
-  set_time_limit(3m)
-  play(() => {
-    ida = Lab().ida
-    email = "{"w".repeat(60)}@example.com"
-    observer = invited_at(email, "w".repeat(100), :assistant)
-    take_name(ida, "m".repeat(100))
-    office = ida.open_tab("/class")
-    office.resize(390, 800)
-    office.click("Send an observer to Kim: Knots")
-    pick_observer(office, email)
-    expect not office.overflows_horizontally(css("dialog"))
-    press_send(office)
-    expect_to_fit(office)
-    expect_in_reach(office, "Free Kim: Knots")
-
-    tab = observer.open_tab("/queue")
-    tab.resize(390, 800)
-    expect_to_fit(tab)
-    for target in [css(".sent-by"), "Hand back"] { expect_in_view(tab, target) }
   })
 }

@@ -1,6 +1,7 @@
 // Reading and using the screens that more than one file tests.
 import test_tabs { BrowserTab, css }
-import server/scenarios { wait }
+import server/scenarios { becomes_true, wait }
+import ./fit { expect_in_view }
 
 // A time may have a narrow space before its AM or PM.
 pub fn texts_of(tab: BrowserTab, selector: Str) -> List<Text> {
@@ -44,3 +45,26 @@ pub fn watchers(tab: BrowserTab) -> List<Text> {
 pub fn pick_observer(tab: BrowserTab, email: Str) { tab.click(css("dialog label", showing: email)) }
 
 pub fn press_send(tab: BrowserTab) { tab.click(css("dialog button", text: "Send")) }
+
+// ## A sent observer's notice
+
+pub fn notices(tab: BrowserTab) -> List<Text> {
+  tab.texts(css(".toast", showing: "sent you")).map(it => Text(it.cut_text(". Go to").0))
+}
+
+pub fn expect_notice(tab: BrowserTab, text: Str) {
+  expect becomes_true(5s, () => notices(tab) == [Text(text)])
+}
+
+pub fn expect_no_notice(tab: BrowserTab) {
+  wait(5s)
+  expect notices(tab).is_empty()
+}
+
+pub fn go_to_request(tab: BrowserTab, request: Str) {
+  wait(1s)
+  tab.click("Go to the request")
+  expect tab.address() == "/queue" and tab.is_focused(css(".held"))
+  for label in ["Record {request}", "Keep watching", "Hand back"] { expect_in_view(tab, label) }
+  expect_no_notice(tab)
+}

@@ -9,7 +9,10 @@ import ./sending
 import ./skills
 import ./testing/accounts { assistant, change_role, id_of, invited, invited_at, joined, signed_in }
 import ./testing/scenes { play }
-import ./testing/steps { answering, first_waiting, listed, new_skill, row_of, sending_to, spot_checking, taking, watch, withdraw_newest }
+import ./testing/steps {
+  answering, first_waiting, listed, new_skill, row_of, sending_to, spot_checking, taking, watch,
+  withdraw_newest,
+}
 
 // This fails if a learner can see or change what's another's, or if anyone can use what's above
 // their role. It finds each export by itself.

@@ -3,7 +3,9 @@ import server/scenarios { TestClient, becomes_true, wait }
 import ./testing/accounts { assistant, id_of, join_by_form, joined, take_name }
 import ./testing/lab { Lab }
 import ./testing/scenes { play }
-import ./testing/steps { answer, ask, new_skill, queue_of, set_gap, spot_check, statuses, watch, withdraw_newest }
+import ./testing/steps {
+  answer, ask, new_skill, queue_of, set_gap, spot_check, statuses, watch, withdraw_newest,
+}
 
 with scenarios
 
@@ -84,7 +86,6 @@ test "a skill's details have every note, newest first" with test_tabs {
 }
 
 // ## Who could confirm a skill
-// A test whose title begins with a number is that case of the ticket about dodging a miss.
 
 // The learner's card and the instructor's view of it have to agree.
 fn next_step(lab: Lab, learner: TestClient, title: Str) -> Text {
@@ -104,7 +105,7 @@ fn pass_splices_twice(lab: Lab) {
   ask(lea, splices)
 }
 
-test "6. a card with passes from two people rules out nobody once anyone's pass would confirm"
+test "a card with passes from two people rules out nobody once anyone's pass would confirm"
     with test_tabs {
   set_time_limit(2m)
   play(() => {
@@ -125,8 +126,7 @@ test "6. a card with passes from two people rules out nobody once anyone's pass 
   })
 }
 
-test "6. a card rules out its first observer again once the other's pass is withdrawn"
-    with test_tabs {
+test "a card rules out its first observer again once the other's pass is withdrawn" with test_tabs {
   play(() => {
     lab = Lab()
     pass_splices_twice(lab)
@@ -138,7 +138,7 @@ test "6. a card rules out its first observer again once the other's pass is with
   })
 }
 
-test "7. once a longer gap takes a confirmation away, a card says when anyone could give it back"
+test "once a longer gap takes a confirmation away, a card says when anyone could give it back"
     with test_tabs {
   play(() => {
     lab = Lab()

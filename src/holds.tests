@@ -1,4 +1,4 @@
-// Taking a request. A test whose title begins with a number is that case of the ticket for holds.
+// Taking a request, and each way in which its hold ends.
 import tasks
 import test_tabs { css }
 import server/scenarios { Reply, becomes_true, kill, move_clock, start, wait }
@@ -13,11 +13,14 @@ import ./testing/accounts { assistant, change_role, id_of, invited, signed_in }
 import ./testing/lab { Lab, all_three }
 import ./testing/scenes { play }
 import ./testing/screens { card_statuses, fill_in, rows_on, texts_of, watchers }
-import ./testing/steps { answer, answering, ask, backlog, held_by, history_size, hold, hold_id, new_skill, queue_of, requested, row_of, set_gap, set_zone, spot_check, statuses, taking, watch, withdraw_newest }
+import ./testing/steps {
+  answer, answering, ask, backlog, held_by, history_size, hold, hold_id, new_skill, queue_of,
+  requested, row_of, set_gap, set_zone, spot_check, statuses, taking, watch, withdraw_newest,
+}
 
 with scenarios
 
-test "1. a learner who is taken is out of everyone else's queue, even after a restart" {
+test "a learner who is taken is out of everyone else's queue, even after a restart" {
   play(() => {
     Lab { ann, bo, ida, lea, .. } = Lab()
     hold(ann, "Lea: Splices")
@@ -39,7 +42,7 @@ test "1. a learner who is taken is out of everyone else's queue, even after a re
 
 fn refusal(reply: Reply) -> (Int, Text) { (reply.status(), reply.body) }
 
-test "2. of two who take one learner at once, the other is told that the request has gone" {
+test "of two who take one learner at once, the other is told that the request has gone" {
   play(() => {
     Lab { knots, ann, bo, cy, lea, kim, .. } = Lab()
     (rivals, rows) = ([ann, bo], [row_of(ann, "Lea: Knots"), row_of(bo, "Lea: Splices")])
@@ -59,7 +62,7 @@ test "2. of two who take one learner at once, the other is told that the request
   })
 }
 
-test "3. a hold that's kept lapses 30 minutes later, and a verdict can still follow" {
+test "a hold that's kept lapses 30 minutes later, and a verdict can still follow" {
   play(() => {
     Lab { ann, bo, lea, .. } = Lab()
     hold(ann, "Lea: Knots")
@@ -86,7 +89,7 @@ fn changes_to(id: Str) -> List<calls.ExportCall<()>> {
   [Server.holds.hand_back(id), Server.holds.free(id), Server.holds.keep(id)]
 }
 
-test "4. an observer holds one request, which only they can keep or hand back" {
+test "an observer holds one request, which only they can keep or hand back" {
   play(() => {
     lab = Lab()
     Lab { ann, bo, ida, lea, kim, .. } = lab
@@ -132,7 +135,7 @@ test "a hold that's freed just as it's kept stays ended" {
   })
 }
 
-// The ticket's trial: four assistants each go to the top of their queue, until all are seen.
+// Four assistants each go to the top of their queue, until all are seen.
 test "in a busy lab, no verdict on a request that was taken is refused" {
   set_time_limit(3m)
   play(() => {
@@ -232,7 +235,7 @@ test "a hold stops counting at its very end, even if its row is still saved" {
   expect db.hold_on(learner, db.present(ends_at)) is none
 }
 
-test "5. nobody else spot checks a learner who is held, until an instructor frees them" {
+test "nobody else spot checks a learner who is held, until an instructor frees them" {
   play(() => {
     Lab { ann, bo, ida, lea, kim, .. } = Lab()
     hold(ann, "Lea: Knots")
@@ -255,7 +258,7 @@ test "an instructor may spot check the learner whom they hold" {
   })
 }
 
-test "6. a new gap or role ends a hold, and undoing that doesn't bring it back" {
+test "a new gap or role ends a hold, and undoing that doesn't bring it back" {
   play(() => {
     Lab { knots, ann, bo, cy, lea, .. } = Lab()
     hold(ann, "Lea: Knots")
@@ -275,7 +278,7 @@ test "6. a new gap or role ends a hold, and undoing that doesn't bring it back" 
   })
 }
 
-test "7. a request that's put back or asked for again is untaken" {
+test "a request that's put back or asked for again is untaken" {
   play(() => {
     lab = Lab()
     Lab { splices, ann, bo, cy, lea, .. } = lab
@@ -371,8 +374,7 @@ test "a hold doesn't count if the clock is set back to before its gap was over" 
 
 // ## Who is told
 
-test "1. a learner and an instructor are told who is watching, even after a restart"
-    with test_tabs {
+test "a learner and an instructor are told who is watching, even after a restart" with test_tabs {
   play(() => {
     Lab { ann, ida, lea, kim, .. } = Lab()
     hold(ann, "Lea: Splices")
@@ -394,8 +396,7 @@ test "1. a learner and an instructor are told who is watching, even after a rest
   })
 }
 
-test "5. a hold that's freed, handed back or lapsed leaves the open screens by itself"
-    with test_tabs {
+test "a hold that's freed, handed back or lapsed leaves the open screens by itself" with test_tabs {
   set_time_limit(2m)
   play(() => {
     Lab { ann, ida, lea, .. } = Lab()
@@ -452,7 +453,7 @@ test "Watch takes a request, which stays first through a closed form and a reloa
   })
 }
 
-test "4. a second Watch is refused until the first is handed back" with test_tabs {
+test "a second Watch is refused until the first is handed back" with test_tabs {
   play(() => {
     tab = Lab().ann.open_tab("/queue")
     tab.click("Watch Lea: Knots")
@@ -468,7 +469,7 @@ test "4. a second Watch is refused until the first is handed back" with test_tab
   })
 }
 
-test "2. a Watch that loses the race opens no form, and says that the request has gone"
+test "a Watch that loses the race opens no form, and says that the request has gone"
     with test_tabs {
   play(() => {
     Lab { ann, bo, .. } = Lab()
@@ -494,7 +495,7 @@ test "a take is made once, whatever the network does" with test_tabs {
   })
 }
 
-test "3. a form keeps its note through Keep watching and a lapse, and open screens follow"
+test "a form keeps its note through Keep watching and a lapse, and open screens follow"
     with test_tabs {
   set_time_limit(2m)
   play(() => {

@@ -48,7 +48,6 @@ fn press(tab: BrowserTab, label: Str) {
   tab.click(label)
 }
 
-// This is case 4 of the ticket about dodging a miss.
 test "with long names and a long address, every status can be seen and every button pressed" {
   set_time_limit(5m)
   width = each(390, 1280)

@@ -14,7 +14,6 @@ import ./testing/steps { answer, ask, held_by, hold, hold_id, new_skill, send_to
 
 with scenarios, test_tabs
 
-// This test and the next are case 5 of the ticket about dodging a miss.
 test "far down a long queue, a sent observer gets a notice that leads to the request" {
   set_time_limit(5m)
   play(() => {

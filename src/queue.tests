@@ -12,7 +12,9 @@ import ./skills
 import ./testing/accounts { assistant, id_of, invited, joined, signed_in }
 import ./testing/scenes { play }
 import ./testing/screens { fill_in }
-import ./testing/steps { first_waiting, new_skill, queue_of, requested, set_zone, spot_check, statuses, watch }
+import ./testing/steps {
+  first_waiting, new_skill, queue_of, requested, set_zone, spot_check, statuses, watch,
+}
 
 with scenarios
 

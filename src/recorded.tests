@@ -6,7 +6,9 @@ import ./people
 import ./requests
 import ./testing/accounts { assistant, change_role, id_of, invited, joined, signed_in }
 import ./testing/scenes { play }
-import ./testing/steps { new_skill, newest_id, queue_of, requested, spot_check, statuses, watch, withdraw_newest }
+import ./testing/steps {
+  new_skill, newest_id, queue_of, requested, spot_check, statuses, watch, withdraw_newest,
+}
 
 with scenarios
 

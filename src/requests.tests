@@ -7,7 +7,10 @@ import ./people
 import ./testing/accounts { id_of, invited, joined, signed_in }
 import ./testing/lab { Lab }
 import ./testing/scenes { play }
-import ./testing/steps { answer, ask, held_by, hold, hold_id, listed, new_skill, requested, row_of, sending_to, statuses, taking }
+import ./testing/steps {
+  answer, ask, held_by, hold, hold_id, listed, new_skill, requested, row_of, sending_to, statuses,
+  taking,
+}
 
 with scenarios
 
@@ -51,9 +54,8 @@ test "disabling someone cancels their requests, and nobody else's" {
 }
 
 // ## A request that's held
-// A test whose title begins with a number is that case of the ticket about dodging a miss.
 
-test "1. a learner can't dodge a miss by canceling, but can cancel another request" with test_tabs {
+test "a learner can't dodge a miss by canceling, but can cancel another request" with test_tabs {
   play(() => {
     Lab { knots, splices, ann, bo, lea, .. } = Lab()
     answer(ann, "Lea: Knots", :pass)
@@ -76,7 +78,7 @@ test "1. a learner can't dodge a miss by canceling, but can cancel another reque
   })
 }
 
-test "2. a cancel is refused alike for a sent and a taken hold, and accepted once that has ended" {
+test "a cancel is refused alike for a sent and a taken hold, and accepted once that has ended" {
   play(() => {
     Lab { knots, splices, ann, bo, cy, ida, lea, kim, .. } = Lab()
     jo = invited("Jo", :instructor)
@@ -102,7 +104,7 @@ test "2. a cancel is refused alike for a sent and a taken hold, and accepted onc
   })
 }
 
-test "3. of a cancel and a take or a send at the same moment, exactly one is accepted" {
+test "of a cancel and a take or a send at the same moment, exactly one is accepted" {
   play(() => {
     Lab { knots, ann, ida, kim, .. } = Lab()
     rival = if each(false, true) {
@@ -119,7 +121,7 @@ test "3. of a cancel and a take or a send at the same moment, exactly one is acc
   })
 }
 
-test "3. disabling a learner still ends a request that's held" {
+test "disabling a learner ends even a request that's held" {
   play(() => {
     Lab { bo, ida, lea, .. } = Lab()
     hold(bo, "Lea: Knots")

@@ -1,4 +1,4 @@
-// Sending an observer. A test whose title begins with a number is that case of the ticket for it.
+// Sending an observer to a request, and who is told of that.
 import tasks
 import test_tabs { BrowserTab, css }
 import server/scenarios { TestClient, becomes_true, kill, start, wait }
@@ -12,8 +12,13 @@ import ./requests
 import ./testing/accounts { assistant, id_of, invited, leave_invited, take_name }
 import ./testing/lab { Lab, all_three }
 import ./testing/scenes { play }
-import ./testing/screens { card_statuses, choose_skill, fill_in, pick_observer, press_send, rows_on, texts_of, watchers }
-import ./testing/steps { answer, answering, ask, backlog, held_by, history_size, hold, hold_id, listed, queue_of, row_of, send_to, sending_to, statuses, taking, watch, withdraw_newest }
+import ./testing/screens {
+  card_statuses, choose_skill, fill_in, pick_observer, press_send, rows_on, texts_of, watchers,
+}
+import ./testing/steps {
+  answer, answering, ask, backlog, held_by, history_size, hold, hold_id, listed, queue_of, row_of,
+  send_to, sending_to, statuses, taking, watch, withdraw_newest,
+}
 
 with scenarios
 
@@ -37,7 +42,7 @@ fn refusal_of(sender: TestClient, call: calls.ExportCall<()>) -> Text {
   panic("it was accepted")
 }
 
-test "3. a sent hold is handed back or freed as usual, and an instructor can send themselves" {
+test "a sent hold is handed back or freed as usual, and an instructor can send themselves" {
   play(() => {
     (lab, jo) = (Lab(), invited("Jo", :instructor))
     Lab { cy, ida, lea, .. } = lab
@@ -55,7 +60,7 @@ test "3. a sent hold is handed back or freed as usual, and an instructor can sen
   })
 }
 
-test "4. an assistant or a learner sends nobody" {
+test "an assistant or a learner sends nobody" {
   play(() => {
     Lab { ann, bo, kim, .. } = Lab()
     for (sender, observer) in [(ann, bo), (kim, ann), (ann, ann)] {
@@ -170,7 +175,7 @@ test "a send races a verdict on its request, or its observer's demotion" {
 
 // ## Who is told
 
-test "1. a sent observer's open queue has the request first, and only instructors are told too"
+test "a sent observer's open queue has the request first, and only instructors are told too"
     with test_tabs {
   set_time_limit(2m)
   play(() => {
@@ -204,7 +209,7 @@ test "1. a sent observer's open queue has the request first, and only instructor
   })
 }
 
-test "2. who sent a hold lasts through Keep watching and a restart, and ends with it" {
+test "who sent a hold lasts through Keep watching and a restart, and ends with it" {
   play(() => {
     lab = Lab()
     Lab { bo, ida, .. } = lab
@@ -227,7 +232,7 @@ test "2. who sent a hold lasts through Keep watching and a restart, and ends wit
   })
 }
 
-test "6. a hold outlasts its sender's demotion or disabling, and they can send nobody else" {
+test "a hold outlasts its sender's demotion or disabling, and they can send nobody else" {
   play(() => {
     (Lab { ann, bo, ida, .. }, jo) = (Lab(), invited("Jo", :instructor))
     (ida_id, another) = (id_of(ida), sending_to(id_of(bo), listed("Lea: Knots")))
@@ -278,7 +283,7 @@ fn choosing_for(sender: TestClient, request: Str) -> BrowserTab {
 
 fn choices(tab: BrowserTab) -> List<Text> { tab.texts(css("dialog label")) }
 
-test "7. observers who share a name are told apart by their addresses" with test_tabs {
+test "observers who share a name are told apart by their addresses" with test_tabs {
   play(() => {
     Lab { ann, bo, ida, .. } = Lab()
     take_name(bo, "Ann")
@@ -300,7 +305,7 @@ test "7. observers who share a name are told apart by their addresses" with test
   })
 }
 
-test "5. a choice that's open stays open when its request ends, and its send is refused"
+test "a choice that's open stays open when its request ends, and its send is refused"
     with test_tabs {
   play(() => {
     Lab { knots, ann, ida, kim, .. } = Lab()
@@ -350,7 +355,6 @@ test "the choice says who can't be sent, and leaves out whoever can't sign in" w
 // Returns the reason under each observer who is grayed out.
 fn grayed_out(tab: BrowserTab) -> List<Text> { tab.texts(css("label:has(:disabled) small")) }
 
-// This is case 8 of the ticket about dodging a miss.
 test "an open choice grays out everyone while its learner is held, or once its request has ended"
     with test_tabs {
   play(() => {

@@ -5,7 +5,9 @@ import ./skills
 import ./testing/accounts { assistant, id_of, invited, signed_in }
 import ./testing/scenes { play }
 import ./testing/screens { fill_in }
-import ./testing/steps { new_skill, requested, spot_check, spot_checking, statuses, watch, withdraw_newest }
+import ./testing/steps {
+  new_skill, requested, spot_check, spot_checking, statuses, watch, withdraw_newest,
+}
 
 with scenarios
 

@@ -18,7 +18,6 @@ fn counts(tab: BrowserTab) -> List<Text> {
   shown
 }
 
-// This is case 8 of the ticket for holds.
 test "on a phone, an assistant stays at one skill while they take and record" {
   set_time_limit(3m)
   play(() => {
@@ -80,7 +79,6 @@ test "many long titles and a held request fit on a phone" {
   })
 }
 
-// This is case 8 of the ticket for sending.
 test "with 30 skills waiting, an observer is sent on a phone and sees the request at once" {
   set_time_limit(5m)
   play(() => {

@@ -3,7 +3,9 @@
 // whole reply.
 import calls { Edit }
 import test_tabs { BrowserTab }
-import server/scenarios { Checkpoint, Reply, TestClient, anonymous, as_user, becomes_true, checkpoint, last_as_reply }
+import server/scenarios {
+  Checkpoint, Reply, TestClient, anonymous, as_user, becomes_true, checkpoint, last_as_reply,
+}
 import ../../share/inputs { Name }
 import ../../share/joining { anyone_may_join }
 import ../account

@@ -3,6 +3,7 @@ import server/scenarios { TestClient, becomes_true, wait }
 import ./testing/accounts { assistant, id_of, join_by_form, joined, take_name }
 import ./testing/lab { Lab }
 import ./testing/scenes { play }
+import ./testing/screens { card_statuses, watchers }
 import ./testing/steps {
   answer, ask, new_skill, queue_of, set_gap, spot_check, statuses, watch, withdraw_newest,
 }
@@ -157,5 +158,42 @@ test "once a longer gap takes a confirmation away, a card says when anyone could
     set_gap(splices, 14)
     expect next_step(lab, lea, "Splices")
       == "A second showing counts from Mar 15, 2027, with someone other than Ann. That's in 7 days. It counts from Mar 22, 2027, with anyone."
+  })
+}
+
+test "a card gives just a name, though another observer with that name can confirm the skill"
+    with test_tabs {
+  play(() => {
+    lab = Lab()
+    Lab { knots, ann, bo, lea, .. } = lab
+    take_name(bo, "Ann")
+    answer(ann, "Lea: Knots", :pass)
+    ask(lea, knots)
+    expect next_step(lab, lea, "Knots")
+      == "A second showing counts from Mar 1, 2027, with someone other than Ann. The wait is over."
+    expect queue_of(bo).has("Lea: Knots") and not queue_of(ann).has("Lea: Knots")
+
+    answer(bo, "Lea: Knots", :pass)
+    expect lea.open_tab("/checklist").texts(css(".given .signer")) == ["Ann", "Ann"]
+    expect next_step(lab, lea, "Knots") == "Seen by two people, on the same day."
+  })
+}
+
+test "the longest gap puts a waiting request off until a leap day, and nobody can be sent to it"
+    with test_tabs {
+  play(() => {
+    lab = Lab()
+    Lab { splices, ann, ida, lea, .. } = lab
+    answer(ann, "Lea: Splices", :pass)
+    ask(lea, splices)
+    set_gap(splices, 365)
+    expect next_step(lab, lea, "Splices")
+      == "A second showing counts from Feb 29, 2028, with someone other than Ann. That's in 365 days."
+    expect card_statuses(lea.open_tab("/checklist")) == ["In the queue", "Queued for Feb 29"]
+
+    office = ida.open_tab("/class")
+    expect watchers(office)[2] == "Not before Feb 29, 2028"
+    expect office.is_visible("Send an observer to Lea: Knots")
+      and not office.is_visible("Send an observer to Lea: Splices")
   })
 }

@@ -66,6 +66,22 @@ test "a notice goes with its hold or when it's dismissed, and nobody else gets o
   })
 }
 
+test "a dismissed notice stays away when its sender is renamed, and a reload brings it back" {
+  play(() => {
+    Lab { ann, ida, .. } = Lab()
+    tab = ann.open_tab("/recorded")
+    send_to(ida, ann, "Kim: Knots")
+    expect_notice(tab, "Ida sent you to watch Kim: Knots")
+    wait(1s)
+    tab.click("Dismiss")
+    take_name(ida, "Ida B")
+    expect_no_notice(tab)
+    tab.reload()
+    expect_notice(tab, "Ida B sent you to watch Kim: Knots")
+    expect held_by(ann) == ["Kim: Knots until 9:30"]
+  })
+}
+
 test "a notice follows its observer from screen to screen, and leads to the request from any" {
   set_time_limit(5m)
   play(() => {

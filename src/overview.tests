@@ -2,9 +2,11 @@ import test_tabs { css }
 import server/scenarios { becomes_true, wait }
 import ./people
 import ./requests
-import ./testing/accounts { assistant, id_of, invited, joined, leave_invited, signed_in }
+import ./skills
+import ./testing/accounts { assistant, id_of, invited, joined, leave_invited, signed_in, take_name }
+import ./testing/lab { Lab }
 import ./testing/scenes { play }
-import ./testing/steps { new_skill, watch }
+import ./testing/steps { answer, new_skill, watch }
 
 with scenarios
 
@@ -54,6 +56,24 @@ test "the overview has each learner's statuses and the totals, and opens a check
 
     tab.click("kim")
     expect tab.texts(css(".skill .badge")) == ["Unstarted", "Confirmed"]
+  })
+}
+
+test "the CSV quotes a name, defuses a formula and leaves out a retired skill" {
+  play(() => {
+    Lab { splices, ann, ida, kim, .. } = Lab()
+    answer(ann, "Lea: Knots", :pass)
+    take_name(kim, `Kim "K", Jr`)
+    _ = new_skill("=1+1")
+    ida.send(Server.skills.set_retired(splices, true))
+    sheet = ida.get("/sign-offs.csv")
+    text = sheet.body.strip_prefix("\u{feff}") else panic("it has no byte order mark")
+    expect text.split_text("\r\n").list() == [
+      `"Learner","Email","Confirmed","Knots","'=1+1"`,
+      `"Lea","lea@example.com","0","Seen once","Unstarted"`,
+      `"Kim ""K"", Jr","kim@example.com","0","Unstarted","Unstarted"`,
+      "",
+    ]
   })
 }
 

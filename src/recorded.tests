@@ -5,9 +5,11 @@ import ./checklist
 import ./people
 import ./requests
 import ./testing/accounts { assistant, change_role, id_of, invited, joined, signed_in }
+import ./testing/lab { Lab }
 import ./testing/scenes { play }
 import ./testing/steps {
-  new_skill, newest_id, queue_of, requested, spot_check, statuses, watch, withdraw_newest,
+  answer, ask, held_by, new_skill, newest_id, queue_of, requested, spot_check, statuses, watch,
+  withdraw_newest,
 }
 
 with scenarios
@@ -53,6 +55,19 @@ test "a slip that's withdrawn on the day puts the request back in its place" {
     joined("Kim").send(Server.requests.ask(knots, ""))
     withdraw_newest(ann)
     expect queue_of(ann) == ["Lea: Knots", "Kim: Knots"]
+  })
+}
+
+test "a request is put back in its place even if its learner has since asked again and canceled" {
+  play(() => {
+    Lab { knots, ann, bo, lea, .. } = Lab()
+    answer(ann, "Lea: Knots", :miss)
+    ask(lea, knots)
+    lea.send(Server.requests.cancel(knots))
+    answer(bo, "Lea: Splices", :pass)
+    withdraw_newest(ann)
+    expect queue_of(ann) == ["Lea: Knots", "Kim: Knots"] and held_by(ann).is_empty()
+    expect statuses(lea) == [:unstarted, :seen_once]
   })
 }
 

@@ -7,9 +7,10 @@ import ./people
 import ./testing/accounts { id_of, invited, joined, signed_in }
 import ./testing/lab { Lab }
 import ./testing/scenes { play }
+import ./testing/screens { fill_in }
 import ./testing/steps {
-  answer, ask, held_by, hold, hold_id, listed, new_skill, requested, row_of, sending_to, statuses,
-  taking,
+  answer, answering, ask, held_by, history_size, hold, hold_id, listed, new_skill, requested,
+  row_of, sending_to, statuses, taking,
 }
 
 with scenarios
@@ -139,5 +140,37 @@ test "an instructor can't cancel their own request while it's held" {
     expect ida.send(Server.requests.cancel(knots)) fails e and e.message.contains("Ann is watching")
     expect ida.post_call(Server.people.set_disabled(id_of(ida), true)).status() == 403
     expect held_by(ann) == ["Ida: Knots until 9:30"]
+  })
+}
+
+test "an instructor who is being watched can free that hold, and then cancel" {
+  play(() => {
+    Lab { knots, ann, ida, .. } = Lab()
+    ask(ida, knots)
+    hold(ann, "Ida: Knots")
+    missing = answering(row_of(ann, "Ida: Knots"), :miss)
+    expect ida.send(Server.requests.cancel(knots)) fails e and e.message.contains("Ann is watching")
+    ida.send(Server.holds.free(hold_id(ann)))
+    ida.send(Server.requests.cancel(knots))
+    expect ann.send(missing) fails e and e.message.contains("isn't in your queue")
+    expect history_size(ida) == 0
+  })
+}
+
+test "a learner can cancel once a hold has lapsed, though the observer's form is still open"
+    with test_tabs {
+  set_time_limit(2m)
+  play(() => {
+    Lab { knots, ann, lea, .. } = Lab()
+    tab = ann.open_tab("/queue")
+    tab.click("Watch Lea: Knots")
+    fill_in(tab, "Miss", "It slipped.")
+    expect tab.has_text(css("dialog"), "lea@example.com")
+    wait(31m)
+    lea.send(Server.requests.cancel(knots))
+    expect becomes_true(5s, () => tab.has_text(css("dialog"), "has just left your queue"))
+    expect tab.value("Note for the learner") == "It slipped."
+    expect not tab.has_text(css("dialog"), "lea@example.com")
+    expect tab.is_disabled("Record") and history_size(lea) == 0
   })
 }

@@ -1,6 +1,11 @@
 // Finding one learner's observations of one skill among the saved entries.
 part of state
 
+// This looks inside anyone's entry. So it's only for the rules, and for claims, which never run.
+fn opened(stored: Private<Entry>) -> Entry {
+  stored.read(private_rows.read_as(stored.owner)) else panic("an owner can read their row")
+}
+
 spec fn is_about(row: Private<Entry>, learner_id: Str, skill_id: Str) -> Bool {
   row.owner == learner_id and opened(row).skill_id == skill_id
 }

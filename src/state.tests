@@ -52,16 +52,16 @@ fn is_allowed(user_id: Str, make_edit: fn(edit State)) -> Bool {
   broken_by(user_id, make_edit) == ""
 }
 
-test "only an instructor sets someone else's name" {
-  expect is_allowed(each("lea", "ines"), db => db.names.put("lea", "Lea"))
-  expect not is_allowed(each("max", "ann"), db => db.names.put("lea", "Lea"))
+// Like `broken_by`, where `prepare` has first changed the sample.
+fn broken_after(prepare: fn(edit State), user_id: Str, make_edit: fn(edit State)) -> Text {
+  var before = sample_state()
+  prepare(edit before)
+  var after = copy before
+  make_edit(edit after)
+  broken_between(before, after, user_id)
 }
 
-test "an observation's learner and observer keep their names" {
-  id = each("lea", "ann", "max")
-  broken = broken_after(db => db.names.put(id, "A name"), "ines", db => db.names.remove(id))
-  expect (broken == "") == (id == "max")
-}
+// ## The course and its skills
 
 test "only an instructor changes the skills" {
   easier = Skill { details: SkillDetails { title: "Knots", gap_days: 0 } }
@@ -79,15 +79,7 @@ test "only an instructor changes the course" {
   expect not is_allowed(each("lea", "ann"), db => { db.course.zone = "Asia/Tokyo" })
 }
 
-test "only an instructor changes anyone's role" {
-  user_id = each("lea", "ann", "ines")
-  var tx = saved_state.fake_tx(user_id, now, role_of(user_id).rank())
-  max = members.add_account(edit tx, "max", members.no_password(), database)
-  members.set_role(edit tx, max.id, Role.assistant.rank(), members.allowed_by_app(), database)
-  db = sample_state()
-  saved_state.run_rules(db, db, edit tx)
-  expect (tx.broken_rule is none) == (user_id == "ines")
-}
+// ## Requests
 
 fn withdraw_and_ask(edit db: State, learner_id: Str, message: Message) {
   var entry = opened(db.entries.get("1") else panic("it's in the sample"))
@@ -120,6 +112,16 @@ test "nobody loses their place in the queue without a reason" {
     == "nobody loses their place in the queue without a reason"
 }
 
+test "a learner doesn't end their own request while it's held" {
+  rule = "a learner doesn't end their own request while it's held"
+  expect rule == broken_at_bench("lea", it => it.db.requests.remove(("lea", "knots")))
+  expect rule == broken_at_bench("lea", it => it.db.requests.put(("lea", "knots"), asking("Anew")))
+  expect broken_at_bench("max", it => it.db.requests.remove(("max", "knots"))) == ""
+  expect broken_at_bench("ines", it => it.db.requests.remove(("lea", "knots"))) == ""
+}
+
+// ## Recording an observation
+
 // Saves an entry as the answer to the learner's request, if they have one.
 fn broken_by_recording(user_id: Str, learner_id: Str, entry: Entry) -> Text {
   broken_by(user_id, db => {
@@ -139,12 +141,6 @@ test "only observers record, in their own name and dated today" {
   expect broken_by_recording("bo", "lea", mistimed) == rule
 }
 
-// At midnight in UTC, it's still the day before in Honolulu.
-test "every observation is dated in the course's time zone" {
-  expect broken_by("ines", db => { db.course.zone = "Pacific/Honolulu" })
-    == "every observation is dated in the course's time zone"
-}
-
 test "nobody records an observation of themselves" {
   expect broken_by_recording("bo", "ann", pass_by("bo")) == ""
   user_id = each("ann", "ines")
@@ -156,6 +152,18 @@ test "an assistant only answers a request that they could advance" {
   expect broken_by_recording("ines", "max", pass_by("ines")) == ""
   expect broken_by_recording("ann", each("lea", "max"), pass_by("ann"))
     == "an assistant only answers a request that they could advance"
+}
+
+test "while someone holds a learner's request, nobody else observes that learner" {
+  rule = "while someone holds a learner's request, nobody else observes that learner"
+  caller = each("ann", "bo", "ines")
+  broken = broken_at_bench(caller, it => {
+    it.db.entries.put("2", Private("lea", Entry { ..pass_by(it.tx.user_id), answered: asking("") }))
+    it.db.requests.remove(("lea", "knots"))
+    it.db.holds.remove("lea")
+  })
+
+  expect broken == if caller == "ann" { "" } else { rule }
 }
 
 test "a verdict ends the request that it answers, and keeps a true copy" {
@@ -178,6 +186,8 @@ test "a new observation comes last in its history" {
     db.requests.remove(("lea", "knots"))
   })
 }
+
+// ## Changing an observation
 
 fn may_edit_entry(user_id: Str, owner: Str = "lea", change: fn(edit Observation)) -> Bool {
   var entry = opened(sample_state().entries.get("1") else panic("it's in the sample"))
@@ -224,6 +234,12 @@ test "a withdrawn observation can't be restored" {
     == "an observation only changes when its observer withdraws it, or a new zone redates it"
 }
 
+// At midnight in UTC, it's still the day before in Honolulu.
+test "every observation is dated in the course's time zone" {
+  expect broken_by("ines", db => { db.course.zone = "Pacific/Honolulu" })
+    == "every observation is dated in the course's time zone"
+}
+
 // ## Holds
 
 // Accounts get ids of their own, so these tests name people by them.
@@ -261,26 +277,6 @@ fn broken_at_bench(caller: Str, make_edit: fn(edit Bench)) -> Text {
 
   // A fake change is blamed for the roles that set it up, but only after the other rules pass.
   if broken == "only an instructor changes anyone's role" { "" } else { broken }
-}
-
-test "while someone holds a learner's request, nobody else observes that learner" {
-  rule = "while someone holds a learner's request, nobody else observes that learner"
-  caller = each("ann", "bo", "ines")
-  broken = broken_at_bench(caller, it => {
-    it.db.entries.put("2", Private("lea", Entry { ..pass_by(it.tx.user_id), answered: asking("") }))
-    it.db.requests.remove(("lea", "knots"))
-    it.db.holds.remove("lea")
-  })
-
-  expect broken == if caller == "ann" { "" } else { rule }
-}
-
-test "a learner doesn't end their own request while it's held" {
-  rule = "a learner doesn't end their own request while it's held"
-  expect rule == broken_at_bench("lea", it => it.db.requests.remove(("lea", "knots")))
-  expect rule == broken_at_bench("lea", it => it.db.requests.put(("lea", "knots"), asking("Anew")))
-  expect broken_at_bench("max", it => it.db.requests.remove(("max", "knots"))) == ""
-  expect broken_at_bench("ines", it => it.db.requests.remove(("lea", "knots"))) == ""
 }
 
 // Returns whose holds the edit has ended. Those are removed before the rules run, so none breaks.
@@ -346,6 +342,29 @@ test "only its holder or an instructor ends a hold that could go on" {
     == "only its holder or an instructor ends a hold that could go on"
 }
 
+// ## People
+
+test "only an instructor sets someone else's name" {
+  expect is_allowed(each("lea", "ines"), db => db.names.put("lea", "Lea"))
+  expect not is_allowed(each("max", "ann"), db => db.names.put("lea", "Lea"))
+}
+
+test "an observation's learner and observer keep their names" {
+  id = each("lea", "ann", "max")
+  broken = broken_after(db => db.names.put(id, "A name"), "ines", db => db.names.remove(id))
+  expect (broken == "") == (id == "max")
+}
+
+test "only an instructor changes anyone's role" {
+  user_id = each("lea", "ann", "ines")
+  var tx = saved_state.fake_tx(user_id, now, role_of(user_id).rank())
+  max = members.add_account(edit tx, "max", members.no_password(), database)
+  members.set_role(edit tx, max.id, Role.assistant.rank(), members.allowed_by_app(), database)
+  db = sample_state()
+  saved_state.run_rules(db, db, edit tx)
+  expect (tx.broken_rule is none) == (user_id == "ines")
+}
+
 // ## No request waits on a retired or confirmed skill
 
 fn add_second_pass(edit db: State) {
@@ -354,15 +373,6 @@ fn add_second_pass(edit db: State) {
 
 fn set_knots(edit db: State, gap_days: GapDays = 7, is_retired: Bool = false) {
   db.skills.put("knots", Skill { details: SkillDetails { title: "Knots", gap_days }, is_retired })
-}
-
-// Like `broken_by`, where `prepare` has first changed the sample.
-fn broken_after(prepare: fn(edit State), user_id: Str, make_edit: fn(edit State)) -> Text {
-  var before = sample_state()
-  prepare(edit before)
-  var after = copy before
-  make_edit(edit after)
-  broken_between(before, after, user_id)
 }
 
 test "nobody asks for a retired or confirmed skill" {

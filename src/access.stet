@@ -140,7 +140,7 @@ pub fn answerable(
   }
 
   would_confirm = signoff.status_of(history, gap_days) == :seen_once
-  hold = if held?.skill_id == skill_id { held } else { none }
+  hold = db.hold_on_request(learner_id, skill_id, present)
   Answerable { learner_id, skill_id, request, would_confirm, hold }
 }
 

@@ -109,7 +109,6 @@ pub fn progress(
   history = db.history(reader, skill_id)
   confirming = signoff.confirming_passes(history, skill.gap_days)
   first = if confirming is some((earlier, _)) { some(earlier) } else { signoff.first_pass(history) }
-  hold = db.hold_on(reader.owner, present)
   Progress {
     skill_id,
     skill,
@@ -120,11 +119,8 @@ pub fn progress(
     anyone_from: signoff.anyone_from(history, skill.gap_days),
     ruled_out: signoff.ruled_out(history, skill.gap_days, present.day).map(id => db.name_of(id)),
     is_requested: db.requests.has((reader.owner, skill_id)),
-    watcher: if hold?.skill_id == skill_id {
-      hold.map(it => db.name_of(it.observer_id))
-    } else {
-      none
-    },
+    watcher: db.hold_on_request(reader.owner, skill_id, present)
+      .map(it => db.name_of(it.observer_id)),
     history: history.reversed().map(seen => remark(db, seen)),
   }
 }

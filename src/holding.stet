@@ -75,6 +75,14 @@ pub fn State.hold_on(self, learner_id: Str, present: Present) -> Hold? {
   if @supports(learner_id, hold, present) { hold } else { none }
 }
 
+// Returns the hold on this learner, if it's for this request of theirs.
+pub fn State.hold_on_request(self, learner_id: Str, skill_id: Str, present: Present) -> Hold? {
+  claim identical(result, @hold_of_request(learner_id, skill_id, present))
+
+  hold = try @holds.get(learner_id)
+  if hold.skill_id == skill_id and @supports(learner_id, hold, present) { hold } else { none }
+}
+
 // Returns a hold that stands, with its learner's id.
 pub fn State.find_hold(self, present: Present, is_wanted: fn(Hold) -> Bool) -> (Text, Hold)? {
   learner_id = try @holds.all()

@@ -36,7 +36,7 @@ export mutation cancel(user: User, edit db: State, edit tx: Tx, skill_id: Text) 
     fail calls.not_found("That request has already been answered or canceled.")
   }
 
-  if db.hold_on(user.id, db.present(tx.now)) is some(hold) and hold.skill_id == skill_id {
+  if db.hold_on_request(user.id, skill_id, db.present(tx.now)) is some(hold) {
     holder = db.name_of(hold.observer_id)
     fail calls.invalid("{holder} is watching. To cancel, ask them to hand this request back.")
   }

@@ -12,6 +12,12 @@ import ./state { Entry, Hold, Present, Request, State }
 pub fn may_observe(user: User) -> Bool { user.role >= Role.assistant.rank() }
 pub fn is_instructor(user: User) -> Bool { user.role >= Role.instructor.rank() }
 
+pub fn can_sign_in(person: Member) -> Bool { not person.disabled and not person.invited }
+
+pub fn is_active_observer(person: Member) -> Bool {
+  person.role >= Role.assistant.rank() and can_sign_in(person)
+}
+
 // Returns the right to read every observation of a learner.
 pub fn reader(user: User, learner_id: Str) -> Reader {
   claim succeeds == (user.id == learner_id or user.role >= Role.instructor.rank())
@@ -184,10 +190,6 @@ pub fn request_to_answer(
   answerable(db, user, learner_id, skill_id, present) else fail request_has_gone()
 }
 
-pub fn is_holding(db: State, observer_id: Str, present: Present) -> Bool {
-  db.find_hold(present, hold => hold.observer_id == observer_id) is not none
-}
-
 // Returns this user's hold, with its learner's id. The refusal is the same whether it has ended or
 // is someone else's.
 pub fn own_hold(db: State, user: User, id: Str, present: Present) -> (Text, Hold) {
@@ -213,32 +215,6 @@ pub fn own_entry(db: State, user: User, id: Str) -> OwnEntry {
   }
 
   fail calls.not_found("That isn't one of your observations.")
-}
-
-// ## Being sent
-
-pub fn is_active_observer(person: Member) -> Bool {
-  person.role >= Role.assistant.rank() and not person.disabled and not person.invited
-}
-
-// Returns why this observer couldn't hold that request, even if it's waiting and nobody holds its
-// learner. It tells of the learner's history, so `sender` has to be allowed to read that.
-pub fn hindrance(
-  db: State,
-  sender: User,
-  observer_id: Str,
-  learner_id: Str,
-  skill_id: Str,
-  present: Present,
-) -> Text? {
-  history = db.history(reader(sender, learner_id), skill_id)
-  gap_days = db.skill(skill_id).details.gap_days
-  if observer_id == learner_id { return "It's their own request." }
-  if not signoff.could_advance(history, gap_days, observer_id, present.day) {
-    return "Their pass wouldn't move this skill on today."
-  }
-
-  if is_holding(db, observer_id, present) { "They already hold a request." } else { none }
 }
 
 // ## Email addresses

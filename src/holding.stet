@@ -91,6 +91,10 @@ pub fn State.find_hold(self, present: Present, is_wanted: fn(Hold) -> Bool) -> (
   (learner_id, try @holds.get(learner_id))
 }
 
+pub fn State.is_holding(self, observer_id: Str, present: Present) -> Bool {
+  @find_hold(present, hold => hold.observer_id == observer_id) is not none
+}
+
 fn State.may_hold(self, accounts: Members, learner_id: Str, hold: Hold, present: Present) -> Bool {
   holder = accounts.get(hold.observer_id) else return false
   holder.role >= Role.assistant.rank()

@@ -53,7 +53,7 @@ export mutation take_request(
 
   // A press on a screen that's behind mustn't move the hold's end.
   if answerable.hold is not none { return }
-  if access.is_holding(db, user.id, present) {
+  if db.is_holding(user.id, present) {
     fail calls.invalid("You already hold a request. Record it or hand it back first.")
   }
 

@@ -41,7 +41,8 @@ spec fn LearnerRow.is_true_of(self, db: State, member: Member) -> Bool {
 
 export query whole_class(staff: Staff) -> Overview {
   db = database.state()
-  learners = active_members().filter(member => is_learning(db, member))
+  learners =
+    database.members().list().items.filter(it => access.can_sign_in(it) and is_learning(db, it))
   overview_of(db, User.of_staff(staff), learners)
 }
 
@@ -70,10 +71,6 @@ export query checklist_of(staff: Staff, now: Now, db: State, learner_id: Text) -
 
   if not db.names.has(learner_id) { fail calls.not_found("There's no such person.") }
   checklist.checklist_for(db, access.reader(User.of_staff(staff), learner_id), now)
-}
-
-fn active_members() -> List<Member> {
-  database.members().list().items.filter(member => not member.disabled and not member.invited)
 }
 
 // An assistant or an instructor joins the class by asking to be watched.
@@ -164,7 +161,7 @@ spec fn OpenRequest.is_true_of(
 
 export query backlog(staff: Staff, now: Now) -> List<OpenRequest> {
   db = database.state()
-  observers = active_members().filter(it => it.role >= Role.assistant.rank())
+  observers = database.members().list().items.filter(access.is_active_observer)
   open_requests(db, database.members(), User.of_staff(staff), observers, db.present(now))
 }
 

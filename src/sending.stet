@@ -5,6 +5,7 @@ import server/backend { Now, Staff, Tx, User }
 import server/members { Member }
 import ./access
 import ./roles { Role }
+import ./signoff
 import ./state { database, Hold, Present, State }
 
 // `hindrance` is why they can't be sent to the request in question.
@@ -43,28 +44,9 @@ fn candidate(
         == may_be_sent(db, person.id, person, learner_id, skill_id, asked_at, present)
   }
 
-  hindrance: Text? = match obstacle(db, learner_id, skill_id, asked_at, present) {
-    some(:ended) => "This request has ended."
-    some(:held_by(holder)) => "{holder} is watching {db.name_of(learner_id)}."
-    none => access.hindrance(db, sender, person.id, learner_id, skill_id, present)
-  }
-
+  found = find_hindrance(db, sender, person, learner_id, skill_id, asked_at, present)
+  hindrance = found.map(it => it.reason(learner: db.name_of(learner_id)))
   Candidate { id: person.id, name: db.name_of(person.id), email: person.name, hindrance }
-}
-
-// Why nobody at all can be sent to a request.
-type Obstacle = ended | held_by(name: Text)
-
-// `asked_at` tells the request that the instructor was shown from a newer one.
-fn obstacle(
-  db: State,
-  learner_id: Text,
-  skill_id: Text,
-  asked_at: Moment,
-  present: Present,
-) -> Obstacle? {
-  if db.requests.get((learner_id, skill_id))?.asked_at != asked_at { return :ended }
-  :held_by(db.name_of((try db.hold_on(learner_id, present)).observer_id))
 }
 
 // They can sign in, the request that was shown is in their queue, and neither they nor its learner
@@ -116,24 +98,76 @@ export mutation send(
     if (old db).standing_hold(id, then) is some(hold) { db.standing_hold(id, then) == hold }
   }
 
-  present = db.present(tx.now)
-  match obstacle(db, learner_id, skill_id, asked_at, present) {
-    some(:ended) =>
-      fail calls.not_found("That request has ended. It may have been answered or canceled.")
-    some(:held_by(holder)) =>
-      fail calls.invalid("{holder} is already watching this learner. Wait, or free their hold.")
-    none => {}
-  }
-
-  if not (tx.members.get(observer_id) is some(person) and access.is_active_observer(person)) {
-    fail calls.invalid("Only an assistant or an instructor who can sign in can be sent.")
-  }
-
-  sender = User.of_staff(staff)
-  if access.hindrance(db, sender, observer_id, learner_id, skill_id, present) is some(reason) {
-    fail calls.invalid("{db.name_of(observer_id)} can't be sent. {reason}")
+  (sender, person, present) =
+    (User.of_staff(staff), tx.members.get(observer_id), db.present(tx.now))
+  if find_hindrance(db, sender, person, learner_id, skill_id, asked_at, present) is some(found) {
+    fail found.refusal(observer: db.name_of(observer_id), learner: db.name_of(learner_id))
   }
 
   (id, ends_at) = (tx.new_id(), tx.now + state.hold_time)
   db.holds.put(learner_id, Hold { id, skill_id, observer_id, ends_at, sender_id: tx.user_id })
+}
+
+// ## Why someone can't be sent
+
+type Hindrance =
+  | request_ended
+  | learner_held(holder: Text)
+  | not_an_observer
+  | own_request
+  | could_not_advance
+  | already_holding
+
+// The choice of observer and a send both go by this. `asked_at` tells the request that the sender
+// was shown from a newer one. The answer tells of the learner's history, so `sender` has to be
+// allowed to read that.
+fn find_hindrance(
+  db: State,
+  sender: User,
+  observer: Member?,
+  learner_id: Text,
+  skill_id: Text,
+  asked_at: Moment,
+  present: Present,
+) -> Hindrance? {
+  if db.requests.get((learner_id, skill_id))?.asked_at != asked_at { return :request_ended }
+  if db.hold_on(learner_id, present) is some(hold) {
+    return :learner_held(db.name_of(hold.observer_id))
+  }
+
+  person = observer else return :not_an_observer
+  if not access.is_active_observer(person) { return :not_an_observer }
+  if person.id == learner_id { return :own_request }
+
+  history = db.history(access.reader(sender, learner_id), skill_id)
+  gap_days = db.skill(skill_id).details.gap_days
+  if not signoff.could_advance(history, gap_days, person.id, present.day) {
+    return :could_not_advance
+  }
+
+  if db.is_holding(person.id, present) { :already_holding } else { none }
+}
+
+// What the choice of observer says under their name.
+fn Hindrance.reason(self, learner: Str) -> Text {
+  match self {
+    :request_ended => "This request has ended."
+    :learner_held(holder) => "{holder} is watching {learner}."
+    :not_an_observer => "Only an assistant or an instructor who can sign in can be sent."
+    :own_request => "It's their own request."
+    :could_not_advance => "Their pass wouldn't move this skill on today."
+    :already_holding => "They already hold a request."
+  }
+}
+
+fn Hindrance.refusal(self, observer: Str, learner: Str) -> calls.CallError {
+  match self {
+    :request_ended =>
+      calls.not_found("That request has ended. It may have been answered or canceled.")
+    :learner_held(holder) =>
+      calls.invalid("{holder} is already watching this learner. Wait, or free their hold.")
+    :not_an_observer => calls.invalid("{@reason(learner)}")
+    :own_request | :could_not_advance | :already_holding =>
+      calls.invalid("{observer} can't be sent. {@reason(learner)}")
+  }
 }

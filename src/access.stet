@@ -150,29 +150,6 @@ pub fn answerable(
   Answerable { learner_id, skill_id, request, would_confirm, hold }
 }
 
-pub fn queue(db: State, user: User, present: Present) -> List<Answerable> {
-  claim every i in 0..result.size {
-    every j in i + 1..result.size {
-      (result[i].learner_id, result[i].skill_id) < (result[j].learner_id, result[j].skill_id)
-    }
-  }
-
-  claim every found in result {
-    is_in_queue(db, user.id, user.role, found.learner_id, found.skill_id, present)
-      and found.is_true_of(db, present)
-  }
-
-  claim every key: (Text, Text) {
-    if is_in_queue(db, user.id, user.role, key.0, key.1, present) {
-      any found in result { found.learner_id == key.0 and found.skill_id == key.1 }
-    }
-  }
-
-  db.requests.all()
-    .keys()
-    .filter_map(((learner_id, skill_id)) => { answerable(db, user, learner_id, skill_id, present) })
-}
-
 // This is the same whether the request is gone or hidden, so that it gives nothing away.
 pub fn request_has_gone() -> calls.CallError {
   calls.not_found("That request isn't in your queue now. It may have been answered or canceled.")

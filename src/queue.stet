@@ -100,7 +100,7 @@ pub fn list_for(user: User, now: Now, db: State, accounts: Members) -> List<Wait
   claim if succeeds { result.strictly_sorted((a, b) => a.is_ahead_of(b)) }
 
   access.check_may_observe(user)
-  answerable = access.queue(db, user, db.present(now))
+  answerable = all_answerable(db, user, db.present(now))
   rows = answerable.map(it => waiting(db, accounts, it))
   prove every i in 0..rows.size {
     every j in i + 1..rows.size {
@@ -109,6 +109,32 @@ pub fn list_for(user: User, now: Now, db: State, accounts: Members) -> List<Wait
   }
 
   rows.sorted_by(it => (it.hold is none, it.asked_at))
+}
+
+// Returns the requests in this user's queue, by learner and skill.
+fn all_answerable(db: State, user: User, present: Present) -> List<Answerable> {
+  claim every i in 0..result.size {
+    every j in i + 1..result.size {
+      (result[i].learner_id, result[i].skill_id) < (result[j].learner_id, result[j].skill_id)
+    }
+  }
+
+  claim every found in result {
+    access.is_in_queue(db, user.id, user.role, found.learner_id, found.skill_id, present)
+      and found.is_true_of(db, present)
+  }
+
+  claim every key: (Text, Text) {
+    if access.is_in_queue(db, user.id, user.role, key.0, key.1, present) {
+      any found in result { found.learner_id == key.0 and found.skill_id == key.1 }
+    }
+  }
+
+  db.requests.all()
+    .keys()
+    .filter_map(
+      ((learner_id, skill_id)) => access.answerable(db, user, learner_id, skill_id, present)
+    )
 }
 
 // `seen` is the request as the observer was shown it, so that their verdict can't land on a newer

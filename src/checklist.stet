@@ -2,27 +2,11 @@
 import time { Date }
 import server/backend { Now, User }
 import server/private_rows { Reader }
-import ../share/inputs { SkillDetails, Verdict }
-import ../share/status { Status }
+import ../share/inputs { SkillDetails }
+import ../share/progress { Progress, Remark }
 import ./access
 import ./signoff { Observation }
 import ./state { Present, State }
-
-pub data Remark { observer: Text, verdict: Verdict, note: Text, day: Date, is_withdrawn: Bool }
-
-pub data Progress {
-  key skill_id: Text,
-  skill: SkillDetails,
-  status: Status,
-  first_pass: Remark?,
-  second_pass: Remark?,
-  second_showing_from: Date?,
-  anyone_from: Date?,
-  ruled_out: Text?,  // the name of an observer whose pass wouldn't count as the second
-  is_requested: Bool,
-  watcher: Text?,         // the name of whoever holds that request
-  history: List<Remark>,  // newest first
-}
 
 pub data Checklist { learner: Text, course: Text, today: Date, skills: List<Progress> }
 
@@ -40,24 +24,30 @@ pub spec fn watcher_of(db: State, learner_id: Str, skill_id: Str, present: Prese
   db.names.row((try db.hold_of_request(learner_id, skill_id, present)).observer_id) else ""
 }
 
-pub spec fn Progress.is_true_of(self, db: State, learner_id: Str, present: Present) -> Bool {
-  history = db.observations_of(learner_id, @skill_id)
-  has_right_stamps = match signoff.confirming_passes(history, @skill.gap_days) {
+pub spec fn is_true_progress(
+  shown: Progress,
+  db: State,
+  learner_id: Str,
+  present: Present,
+) -> Bool {
+  history = db.observations_of(learner_id, shown.skill_id)
+  has_right_stamps = match signoff.confirming_passes(history, shown.skill.gap_days) {
     some((earlier, later)) =>
-      tells_of(@first_pass, db, earlier) and tells_of(@second_pass, db, later)
-    none => tells_of(@first_pass, db, signoff.first_pass(history)) and @second_pass is none
+      tells_of(shown.first_pass, db, earlier) and tells_of(shown.second_pass, db, later)
+    none =>
+      tells_of(shown.first_pass, db, signoff.first_pass(history)) and shown.second_pass is none
   }
 
   has_right_stamps
-    and @status == signoff.status_of(history, @skill.gap_days)
-    and @second_showing_from == signoff.second_showing_from(history, @skill.gap_days)
-    and @anyone_from == signoff.anyone_from(history, @skill.gap_days)
-    and @ruled_out == signoff.ruled_out(history, @skill.gap_days, present.day)
+    and shown.status == signoff.status_of(history, shown.skill.gap_days)
+    and shown.second_showing_from == signoff.second_showing_from(history, shown.skill.gap_days)
+    and shown.anyone_from == signoff.anyone_from(history, shown.skill.gap_days)
+    and shown.ruled_out == signoff.ruled_out(history, shown.skill.gap_days, present.day)
       .map(id => db.names.row(id) else "")
-    and @is_requested == db.requests.has((learner_id, @skill_id))
-    and @watcher == watcher_of(db, learner_id, @skill_id, present)
-    and @history.size == history.size
-    and every at, shown in @history { tells_of(shown, db, history[history.size - 1 - at]) }
+    and shown.is_requested == db.requests.has((learner_id, shown.skill_id))
+    and shown.watcher == watcher_of(db, learner_id, shown.skill_id, present)
+    and shown.history.size == history.size
+    and every at, told in shown.history { tells_of(told, db, history[history.size - 1 - at]) }
 }
 
 // It has every skill that isn't retired and no other, each as the learner's observations leave it.
@@ -68,7 +58,7 @@ pub spec fn Checklist.is_true_of(self, db: State, learner_id: Str, present: Pres
     and every at, shown in @skills {
       shown.skill_id == listed[at].0
         and shown.skill == listed[at].1.details
-        and shown.is_true_of(db, learner_id, present)
+        and is_true_progress(shown, db, learner_id, present)
     }
 }
 
@@ -104,7 +94,7 @@ pub fn progress(
 ) -> Progress {
   claim result.skill_id == skill_id
     and result.skill == skill
-    and result.is_true_of(db, reader.owner, present)
+    and is_true_progress(result, db, reader.owner, present)
 
   history = db.history(reader, skill_id)
   confirming = signoff.confirming_passes(history, skill.gap_days)

@@ -1,5 +1,6 @@
 import test_tabs { css, open_tab }
 import server/scenarios { TestClient, becomes_true, wait }
+import ../share/status { Status }
 import ./testing/accounts { assistant, id_of, join_by_form, joined, take_name }
 import ./testing/lab { Lab }
 import ./testing/scenes { play }

@@ -5,7 +5,8 @@ import random
 import time { TimeOfDay }
 import server/scenarios { TestClient, kill, start, wait }
 import ../share/inputs { SkillDetails, Verdict }
-import ./checklist { Remark }
+import ../share/progress { Remark, outline_of }
+import ./checklist
 import ./holds
 import ./model { Ask, Mark, Model, Person, Taken, Topic, Zone, date_of }
 import ./overview { OpenRequest }
@@ -156,7 +157,7 @@ fn Trial.take_step(edit self, step: Step, number: Int) {
       id = @person_ids[Int(learner)]
       listed = instructor.send(Server.overview.checklist_of(id)).skills
       progress = listed.first_where(it => it.skill.title == topic.name) else return
-      seen = Seen.of(spot_checks.outline_of(progress))
+      seen = Seen.of(outline_of(progress))
       reply = @post(:instructor, Server.spot_checks.record(id, seen, verdict, note))
       if is_accepted(
         reply,

@@ -4,9 +4,10 @@ import calls { Seen }
 import server/backend { Now, Tx, User }
 import server/members { Members }
 import ../share/inputs { Message, Note, Verdict }
+import ../share/progress { Progress }
 import ./access
 import ./account
-import ./checklist { Progress }
+import ./checklist
 import ./holds
 import ./queue { Waiting }
 import ./recorded
@@ -228,8 +229,8 @@ proof fn same_progress(
   second: Progress,
 ) {
   require agree_on_own(a, b, user)
-    and first.is_true_of(a, user.id, present)
-    and second.is_true_of(b, user.id, present)
+    and checklist.is_true_progress(first, a, user.id, present)
+    and checklist.is_true_progress(second, b, user.id, present)
   require agree_on_watchers(a, b, user, present)
   require first.skill_id == second.skill_id and first.skill == second.skill
   claim first == second

@@ -2,31 +2,14 @@
 import calls { Seen }
 import server/backend { Staff, Tx, User }
 import server/private_rows { Private }
-import ../share/inputs { Note, SkillDetails, Verdict }
-import ../share/status { Status }
+import ../share/inputs { Note, Verdict }
+import ../share/progress { Outline, outline_of }
 import ./access
-import ./checklist { Progress }
+import ./checklist
 import ./requests
 import ./roles { Role }
 import ./signoff { Observation }
 import ./state { Entry, State }
-
-// What an instructor was shown of a skill, without the notes, which could outgrow a call. An
-// observation is never removed or restored, so any new verdict or withdrawal changes a count.
-pub data Outline {
-  skill_id: Text,
-  skill: SkillDetails,
-  status: Status,
-  is_requested: Bool,
-  recorded: Int,
-  withdrawn: Int,
-}
-
-pub fn outline_of(progress: Progress) -> Outline {
-  Progress { skill_id, skill, status, is_requested, history, .. } = progress
-  withdrawn = history.count(it => it.is_withdrawn)
-  Outline { skill_id, skill, status, is_requested, recorded: history.size, withdrawn }
-}
 
 export mutation record(
   staff: Staff,

@@ -3,7 +3,8 @@ import icons { Icon }
 import locale
 import time { Date }
 import widgets/dialog
-import ../../src/checklist { Progress }
+import ../../share/progress { Progress }
+import ../../src/checklist
 import ../../src/requests
 import ./checklist_view { ChecklistView }
 import ./layout { Shell }

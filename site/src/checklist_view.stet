@@ -1,8 +1,9 @@
 // A checklist, as both its learner and an instructor see it.
 import icons
 import widgets/tabs
+import ../../share/progress { Progress }
 import ../../share/status { Status }
-import ../../src/checklist { Checklist, Progress }
+import ../../src/checklist { Checklist }
 import ./parts { Empty, ProgressBar }
 import ./skill_card { SkillCard }
 

@@ -2,7 +2,7 @@
 import icons { Icon }
 import locale
 import widgets/dialog
-import ../../src/checklist { Progress, Remark }
+import ../../share/progress { Progress, Remark }
 import ./parts { CriteriaList, StatusBadge, VerdictBadge }
 import ./wording
 

@@ -1,11 +1,11 @@
 // One learner's checklist, as an instructor sees it.
 import calls
 import widgets/dialog
+import ../../share/progress { Progress, outline_of }
 import ../../src/account
-import ../../src/checklist { Progress }
 import ../../src/overview
 import ../../src/people
-import ../../src/spot_checks { Outline }
+import ../../src/spot_checks
 import ./checklist_view { ChecklistView }
 import ./layout { Shell }
 import ./parts { CriteriaList, Heading }
@@ -35,15 +35,7 @@ view LearnerScreen(id: Text) at "/class/{id}" in Shell {
 }
 
 view SpotCheck(learner_id: Str, learner: Str, progress: Progress) {
-  live decision = calls.deciding_on(Outline {
-    skill_id: progress.skill_id,
-    skill: progress.skill,
-    status: progress.status,
-    is_requested: progress.is_requested,
-    recorded: progress.history.size,
-    withdrawn: progress.history.count(it => it.is_withdrawn),
-  })
-
+  live decision = calls.deciding_on(outline_of(progress))
   var is_open = false
 
   <button class="small" aria-label="Spot check {progress.skill.title}" on.click={@is_open = true}>

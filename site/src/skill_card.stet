@@ -2,7 +2,7 @@
 import icons { Icon }
 import locale
 import time { Date }
-import ../../src/checklist { Progress, Remark }
+import ../../share/progress { Progress, Remark }
 import ./history_sheet { HistorySheet }
 import ./parts { StatusBadge }
 import ./wording

@@ -4,6 +4,7 @@
 import calls { Edit, Seen }
 import server/scenarios { TestClient, wait }
 import ../../share/inputs { GapDays, Note, SkillDetails, SkillTitle, Verdict }
+import ../../share/progress { outline_of }
 import ../../share/status { Status }
 import ../checklist
 import ../course { Settings }
@@ -101,7 +102,7 @@ pub fn watch(
 pub fn spot_checking(learner_id: Str, title: Str, verdict: Verdict) -> calls.ExportCall<()> {
   theirs = signed_in("instructor").send(Server.overview.checklist_of(learner_id))
   progress = theirs.skills.first_where(it => it.skill.title == title) else panic("it isn't listed")
-  Server.spot_checks.record(learner_id, Seen.of(spot_checks.outline_of(progress)), verdict, "Seen.")
+  Server.spot_checks.record(learner_id, Seen.of(outline_of(progress)), verdict, "Seen.")
 }
 
 pub fn spot_check(instructor: TestClient, learner_id: Str, title: Str, verdict: Verdict) {

@@ -7,7 +7,7 @@ import widgets/toasts
 import ../../src/people { Person }
 import ../../src/roles { Role }
 import ./layout { Shell }
-import ./parts { Field, Heading }
+import ./parts { Field, Heading, NameWithEmail }
 
 view PeopleScreen() at "/people" in Shell {
   live everyone = await Server.people.list()
@@ -30,7 +30,7 @@ view PeopleScreen() at "/people" in Shell {
   <DataTable table={@table} label="Accounts">
     view cell(person, field) {
       match field {
-        "name" => <div>{person.name}<div class="email">{person.email}</div></div>
+        "name" => <NameWithEmail name={person.name} email={person.email}/>
         "role" => <RoleBadges person={person}/>
         "actions" => if person.may_change { <PersonMenu person={person}/> }
         else => "{@table.cell_text(person, field)}"

@@ -65,28 +65,10 @@ fn percent_waited(progress: Progress, today: Date) -> Int {
 
 fn next_step(progress: Progress, today: Date) -> Text {
   first = progress.first_pass else return first_step(progress.history)
-  if progress.second_pass is some(second) {
-    apart = time.days_between(first.day, second.day)
-    when = if apart == 0 { "on the same day" } else { "{wording.days(apart)} apart" }
-    return "Seen by two people, {when}."
-  }
-
-  opens = progress.second_showing_from else return "The gap runs past the end of the calendar."
-  left = time.days_between(today, opens)
-  wait = if left > 0 { "That's in {wording.days(left)}." } else { "The wait is over." }
-  counts = "A second showing counts from {locale.date(opens)}"
-  later = if progress.anyone_from is some(day) and day > opens {
-    some("from {locale.date(day)}, with anyone.")
-  } else {
-    none
-  }
-
-  match (progress.ruled_out, later) {
-    (some(name), none) => "{counts}, with someone other than {name}. {wait}"
-    (some(name), some(then)) => "{counts}, with someone other than {name}. {wait} It counts {then}"
-    (none, some(then)) => "{counts}, and {then} {wait}"
-    (none, none) => "{counts}, with anyone. {wait}"
-  }
+  second = progress.second_pass else return second_step(progress, today)
+  apart = time.days_between(first.day, second.day)
+  if apart == 0 { return "Seen by two people, on the same day." }
+  "Seen by two people, {wording.days(apart)} apart."
 }
 
 // An unstarted skill has no standing pass, so the latest observation that counts can only be a
@@ -96,6 +78,26 @@ fn first_step(history: [Remark]) -> Text {
     some(miss) =>
       "{miss.observer} recorded a miss on {locale.date(miss.day)}, so it takes two new passes."
     none => "A first showing counts on any day."
+  }
+}
+
+fn second_step(progress: Progress, today: Date) -> Text {
+  opens = progress.second_showing_from else return "The gap runs past the end of the calendar."
+  (date, left) = (locale.date(opens), time.days_between(today, opens))
+  wait = if left > 0 { "That's in {wording.days(left)}." } else { "The wait is over." }
+
+  // Anyone's pass would confirm it, but only from a later date.
+  if progress.anyone_from is some(day) and day > opens {
+    later = locale.date(day)
+    return match progress.ruled_out {
+      some(name) => "A second showing counts from {date}, with someone other than {name}. {wait} It counts from {later}, with anyone."
+      none => "A second showing counts from {date}, and from {later}, with anyone. {wait}"
+    }
+  }
+
+  match progress.ruled_out {
+    some(name) => "A second showing counts from {date}, with someone other than {name}. {wait}"
+    none => "A second showing counts from {date}, with anyone. {wait}"
   }
 }
 

@@ -60,12 +60,7 @@ dialog h2, .sign-in h2 { font-size: 1.4rem }
 .class-table thead th:nth-child(n + 3), .class-table thead th:nth-child(n + 3) * { justify-content: center; white-space: normal; line-height: 1.2 }
 .class-table thead th { padding-block: .5rem; vertical-align: bottom }
 
-/* A sent observer's notice is the only toast of this kind. Its text may be long, so it gets a row. */
-.toast[data-kind=info] { flex-wrap: wrap; justify-content: end; border: 2px solid var(--primary) }
-.toast[data-kind=info] > :not(button) { flex-basis: 100%; max-height: 45dvh; overflow-y: auto }
-
-/* It stays, so it mustn't keep anyone from the end of the page or a phone's menu. */
-body:has(.toast[data-kind=info]) { padding-bottom: calc(45dvh + 6rem) }
+/* On a phone, toasts sit above the menu. */
 @media (max-width: 48rem) { .toasts { --toasts-inset: auto 1rem 4.5rem auto } }
 
 .sign-in { width: 100%; max-width: 24rem; margin-inline: auto }

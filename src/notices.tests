@@ -173,6 +173,20 @@ test "a notice waits for an open form or question, and leaves it as it is" {
   })
 }
 
+test "of two toasts, only the notice is marked for its look" {
+  play(() => {
+    Lab { ann, ida, .. } = Lab()
+    send_to(ida, ann, "Kim: Knots")
+    tab = ann.open_tab("/account")
+    expect_notice(tab, "Ida sent you to watch Kim: Knots")
+    tab.type("Name", "Anna")
+    tab.click("Change name")
+    expect tab.count(css(".toast")) == 2
+    marked = tab.texts(css(".toast:has(> .sent-notice)"))
+    expect marked.size == 1 and marked[0].starts_with("Ida sent you")
+  })
+}
+
 test "a skill's details aren't a form, so a notice shows over them" {
   set_time_limit(2m)
   play(() => {

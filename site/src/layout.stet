@@ -8,7 +8,7 @@ import widgets/toasts
 import widgets/tooltips
 import ../../src/account { Me }
 import ../../src/queue
-import ./sent_notice { SentNotice }
+import ./sent_notice { NoticeMark, SentNotice }
 import ./sign_in { SignInAgain }
 
 // Goes around every screen, including the sign-in form.
@@ -57,7 +57,10 @@ pub view Shell(children: view()) in Layout {
     <main class="flow">children()</main>
   </div>
   <dialog.ConfirmDialog/>
-  <toasts.ToastList/>
+  <toasts.ToastList>
+    view icon(_) { <NoticeMark/> }
+  </toasts.ToastList>
+  if @me.may_observe { <SentNotice/> }
   <tooltips.Tooltips/>
 }
 
@@ -67,7 +70,6 @@ view NavLink(section: Str, children: view()) {
   </a>
 }
 
-// This is on every screen of an observer's, so it also brings their notice.
 view QueueLink() {
   live listed = Server.queue.list()
 
@@ -80,7 +82,6 @@ view QueueLink() {
       }
     </span>
   </NavLink>
-  <SentNotice listed={@listed else []}/>
 }
 
 view AccountMenu(me: Me) {

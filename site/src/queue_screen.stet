@@ -10,7 +10,7 @@ import ../../src/holds
 import ../../src/queue { OwnHold, Waiting }
 import ./layout { Shell }
 import ./parts { CriteriaList, Empty, Heading, SentBy }
-import ./sent_notice
+import ./sent_notice { NoticeTarget }
 import ./stations { Stations, is_for }
 import ./verdict_fields { VerdictFields }
 import ./wording { name_with_email }
@@ -67,16 +67,6 @@ fn is_same_request(a: Waiting, b: Waiting) -> Bool {
 view QueueRow(waiting: Waiting, on.watch, on.record) {
   live subject = "{waiting.learner}: {waiting.skill.title}"
 
-  // Long names can make a row taller than the window, and then its buttons matter most.
-  task come_into_view {
-    run while waiting.hold is some(hold) and sent_notice.going_to == hold.id
-
-    Window.focus("held")
-    Window.scroll_into_view("held")
-    Window.scroll_into_view("held-buttons")
-    sent_notice.arrive()
-  }
-
   <li
     class="card"
     class.held={waiting.hold is not none}
@@ -112,6 +102,7 @@ view QueueRow(waiting: Waiting, on.watch, on.record) {
           <button on.click={await Server.holds.hand_back(hold.id)}>"Hand back"</button>
         </div>
       </div>
+      <NoticeTarget hold_id={hold.id} row_id="held" buttons_id="held-buttons"/>
     } else {
       <button
         aria-label="Watch {@subject}"

@@ -3,6 +3,7 @@
 .skill > header { display: flex; flex-wrap: nowrap; align-items: start; justify-content: space-between; gap: .75rem }
 .skill > header h2 { font-size: 1.25rem; margin: 0 }
 .skill > footer { display: flex; flex-wrap: wrap; align-items: center; justify-content: start; gap: .5rem; margin-top: auto }
+.skill :global(.status) { min-width: 0; white-space: normal; overflow-wrap: anywhere }
 .next-step { color: var(--muted-foreground) }
 .is-seen_once .next-step { color: inherit }
 .advice { font-style: italic }

@@ -1,0 +1,1 @@
+.stats { margin-bottom: 2rem }

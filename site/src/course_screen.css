@@ -1,0 +1,1 @@
+form :global([role=combobox]) { width: 100%; margin-top: .4rem }

@@ -1,12 +1,33 @@
 # Twice Seen
 
-A checklist of practical skills, where a skill only counts once two different observers have seen it done well, on days far enough apart.
+Twice Seen is a web app for signing off practical skills in a course, such as a nursing lab or a sailing school. A skill only counts once two different people have seen it done well, on days far enough apart, with no miss since the first.
 
-- **Learners** see which skills are unstarted, seen once or confirmed, and the first date on which a second showing would count. They ask to be watched, see who is watching, and read the notes. They can't cancel a request while someone holds it.
-- **Assistants** have a live queue of just the requests that they could advance. Each has the learner's email address, since people may share a name. They can narrow it to one skill. Watch takes a request, which keeps that learner out of everyone else's queue for 30 minutes at a time. If an instructor sends them to one, they get a notice. They record a pass or a miss, and can withdraw their own for as long as they're an observer.
-- **Instructors** list the skills and their gaps, follow the whole class, spot check, send an observer to a request, free a hold, download the results, and give out roles. Any instructor can demote or disable another.
+- **Learners** have a checklist, which shows each skill as unstarted, seen once or confirmed, and the first date on which a second showing would count. They ask to be watched, and read their observers' notes.
+- **Assistants** have a live queue of just the requests that a pass from them would move on. Pressing Watch gives them a *hold*, which keeps that learner out of everyone else's queue for 30 minutes. They record a pass or a miss with a note, and can withdraw their own.
+- **Instructors** can observe too. They also list the skills and their gaps, follow the whole class, record a spot check with no request, send an observer to a request, free a hold, download the results and give out roles. Any instructor can demote or disable another.
 
-NOTES.md has the rules in full.
+SPEC.md is the owner's brief, and NOTES.md has the rest of the rules.
+
+## Confirming your first skill
+With Stet installed, start the server from this folder:
+
+    INSTRUCTOR_EMAIL=ida@example.com INSTRUCTOR_PASSWORD=a-trial-password stet run
+
+When it says that it's listening, open http://127.0.0.1:8080. It sends no mail here, but prints it in the terminal, on lines that have `mail:` in them. You'll play three people, and can give them all the same password. To change person, choose Sign out from the menu at the top right.
+
+1. Sign in as `ida@example.com`, with the password `a-trial-password`. She is the instructor.
+2. Under Skills, press Add a skill. Give it the title Knots, set the days between the two passes to 0 so that you needn't wait, and press Add.
+3. Under People, press Invite someone. Enter Ann and `ann@example.com`, choose the role assistant, and press Invite.
+4. Open the link that's printed in the terminal, without its quotation marks. Set Ann's password, and press Sign in with it, which signs Ida out.
+5. Press Create an account, and join as Lea, at `lea@example.com`. Enter the code that's printed in the terminal, and press Join again.
+6. On Lea's checklist, press Ask to be watched, and then Ask.
+7. Sign in as Ann. Press Watch, choose Pass, write a note and press Record.
+8. Sign in as Lea, whose card now says "Seen once". Ask to be watched again.
+9. Sign in as Ida, since the second pass has to be someone else's. Open Queue, and record a pass as Ann did.
+
+Lea's checklist now says "1 of 1 confirmed", and her card says "Seen by two people, on the same day."
+
+Ctrl-C stops the server. It keeps everything in the folder data, so delete that to start afresh. For a real course, first give its name and time zone under Course settings, in the instructor's menu.
 
 ## Limits
 - One server holds one course, and anyone with an email address may join it as a learner.
@@ -17,112 +38,46 @@ NOTES.md has the rules in full.
 - Disabling someone ends their requests, and shortening a gap ends the requests of those whom it confirms. There's no further warning, and undoing the change doesn't bring them back.
 - Instructors are trusted with second accounts and lookalike addresses. The app can't tell that two accounts are two people, or point out an address that only looks like another, so know whom you give a role.
 
-## Starting it
-
-    INSTRUCTOR_EMAIL=you@example.com INSTRUCTOR_PASSWORD=… stet run --watch
-
-Open http://127.0.0.1:8081 and sign in. Name the course, choose its time zone, add some skills and invite two assistants. Learners create their own accounts. Here, mail is printed and not sent. This needs Node 22.15 or later.
-
-    stet prove              # proves the claims
-    stet test --scripts     # runs the tests, opens the built page in Chromium, and floods the server (with Python 3)
-    stet accept             # records the saved types, after they change
-
 ## What's proved
-The proofs take Stet's store and its sign-in on trust. They're about calls that return, and stop at the value that the server sends, so they don't cover the page. A *hold* is an observer's 30 minutes with a request that they've taken or been sent to.
+The proofs are about the server, and not the page. They cover calls that return, and take Stet's store and its sign-in on trust.
 
-**The sign-off rule** (src/signoff.stet), for a learner's observations of a skill:
-- It's confirmed exactly when two different people have passed it, at least the gap apart, with no miss after the earlier pass. Otherwise it's seen once exactly when it has a pass with no miss after it. Withdrawn observations don't count.
-- One observer is never enough, and a fresh miss always leaves it unstarted.
-- The two passes that are named are the first pair to confirm it. Until then, the one that's named is the earliest that still counts.
-- A skill that's seen once is given a date for a second showing (up to the year 9999), and no other skill is. No pass confirms it before that date. From then on, a pass does from anyone but the observer of that earliest pass.
-- If there's a date from which anyone's pass would confirm it, it's given the first such date, and otherwise none.
-- An observer is ruled out exactly when their pass wouldn't confirm it today, or on the date for a second showing if that's still to come. So nobody is ruled out whose pass today would confirm it. The card's words for that are only tested.
-- An observer "could advance" a request exactly when their pass would raise the skill's status.
-- A status comes from all the observations saved for that learner and skill, and no others (src/histories.stet).
+- **The sign-off rule is followed exactly** (src/signoff.stet). One observer is never enough, a miss starts the skill again, and a withdrawn observation counts for nothing. The date for a second showing is the first that would count, and nobody is ruled out whose pass today would confirm the skill.
+- **A checklist, a queue and a Recorded list have exactly what they should,** given what's saved, the time and today's date.
+- **A learner or an assistant is told no note, email address, holder or sender that NOTES.md keeps from them** (src/privacy.stet). That covers their checklist, queue, Recorded list and account, and the replies when they act on a request, a hold or an observation. It's about one reply at a time, and not how long that takes.
+- **No change can break the rules in src/rules.stet,** apart from one that's named below. Among them, only observers record, in their own name and never of themselves. An observation is never deleted, and only its observer withdraws it. A learner has at most one holder, and nobody else observes them meanwhile. Only an instructor changes the skills or the course, sends an observer or gives a role, other than the one that INSTRUCTOR_EMAIL gives.
+- **Canceling, taking, keeping, handing back, freeing, sending and withdrawing are accepted exactly when they should be.** The choice of observer gives a reason for just those of its people whose send would be refused. An accepted verdict or spot check saves one observation, as it was typed.
 
-**What the server tells people,** given the time and today's date:
-- A checklist has every skill that isn't retired, and no other. Each has the right status, passes and dates for a second showing, the name of any observer who is ruled out, and its observations, newest first. It says whether the learner has asked, and who is watching.
-- A queue has exactly the other people's requests that its observer could advance, apart from those of a learner whom someone else holds. Each is there once, with the one that they hold first and then the oldest. It says rightly whether a pass would confirm, when their hold ends, who sent them if anyone did, and whether that was someone else.
-- An observer's Recorded list has exactly their observations, newest first.
-- Every observer gets their queue, and no learner does. Everyone gets their Recorded list. Both come from saved data, and are otherwise refused only if the server says that it's overloaded. When it says so is only tested.
-- Each row of a queue or a Recorded list has its own learner's email address. A former observer's Recorded list has none.
-- The class overview's statuses are worked out as the checklists' are.
-- The instructors' list of waiting requests is built with every request, its learner's address, the day that its gap ends, and any hold on that learner, with its holder, end and sender. It names only observers who have the request in their queue.
-- For that list, the class overview and the choice of observer, it's only tested that the right people are considered, and that every row is then sent.
-- In the choice of observer, someone is given a reason why they can't be sent exactly when a send of them would be refused.
-- The warning about a new gap counts exactly the people who would gain or lose a confirmation.
-
-**What a learner or an assistant can't learn** (src/privacy.stet):
-- Their checklist, queue, Recorded list and account tell them nothing beyond the following. Nor does the reply when they ask, cancel, take, keep, hand back, record or withdraw, even if it's a refusal.
-  - The course, its skills and people's names.
-  - Their own requests, and the name of whoever holds one.
-  - Observations of them or by them.
-  - The requests in their queue, whether each is a second showing, and their own hold and who sent them.
-  - For an assistant, the email addresses of learners who are in their queue or whom they have observed. A learner gets nobody else's, even if they were once an observer.
-- So they can't read a note that's neither about them nor by them. Nor can they tell that someone else has a request that they couldn't advance, while nobody holds it.
-- To an assistant, a learner whom someone else holds looks the same as one who isn't waiting. A learner can't tell anything of another's requests or hold.
-- Only the observer who was sent can tell who sent them, or that anyone did. The learner can't.
-- All this is about one reply at a time, and not how long it takes. It covers only the calls named above, so add any new one to that file. That the instructors' routes refuse everyone else is only tested.
-
-**Every change that the server can make** (src/rules.stet). Each change is checked against these as it's saved, too.
-- Nobody records an observation of themselves.
-- Only assistants and instructors record, in their own name, and with the course's current date.
-- An assistant only records against a waiting request that they could advance. A verdict ends the request that it answers.
-- An observation is never deleted, and only changes when its own observer withdraws it, or in its date when the time zone changes. Someone whose role is now learner changes none.
-- A new time zone dates every observation in that zone, apart from any that an earlier release saved with no time of day.
-- A request is made by its learner, or is theirs put back by a withdrawal. Unless its learner or an instructor ends it, it only ends with an observation, or when there's nothing left to show.
-- While a request is held, its learner can't end or replace it, unless they're an instructor who makes a change that leaves nothing to show, such as retiring that skill. That an instructor can't disable themselves is checked on every call.
-- No request waits on a retired or confirmed skill. Data that an earlier release saved is checked for that when this one first starts.
-- At most one observer holds a request of a learner's, and while they do, nobody else records an observation of that learner.
-- An observer holds at most one request. A hold only counts while it has time left, and is on someone else's waiting request that its holder could advance.
-- Every change deletes the holds that are found to have ended, so they can't come back. Only its holder or an instructor ends any other hold. Finding the right ones is only tested: that a demoted or disabled holder loses theirs, and that a good hold, even a new one, is left alone.
-- Nobody takes or keeps a hold for someone else, except by sending them. A hold runs for 30 minutes from being taken, sent or kept, and never replaces someone else's.
-- Only an instructor sends anyone, and in their own name. While a hold lasts, only its end can change, so its sender stays the same.
-- Only an instructor changes the skills, the course or someone else's name, and no skill is deleted.
-- A person's name is only removed if no observation of them or by them was found. Finding the observations of them is only tested.
-- Only an instructor sets a role (src/main.stet), apart from the one that INSTRUCTOR_EMAIL gives.
-
-**Single calls:**
-- A cancel is accepted exactly when the caller has that request and nobody holds it. It ends that request and no other. One that's refused changes nothing.
-- A verdict or a spot check that's accepted saves exactly one observation, as it was typed.
-- A verdict is accepted whenever its request is in that observer's queue, as they were shown it, with or without a hold.
-- A take is accepted exactly when the request that was shown is in the caller's queue, and they hold no other. While a hold lasts, just its holder can keep it or hand it back, and an instructor can free it. Each does just that to that hold.
-- An instructor's send is accepted exactly when the request that was shown is in the chosen observer's queue, that observer isn't disabled or still only invited, and neither they nor the learner has a hold. It gives them that hold for 30 minutes, with the caller as its sender, and ends no other. One that's refused changes nothing.
-- Taking, sending, keeping, handing back, freeing and lapsing change no observation, skill or request, and so nobody's status or place.
-- A withdrawal is accepted exactly when the caller is an assistant or an instructor, and the observation is theirs and isn't yet withdrawn. It withdraws that one, and changes no other.
-- Renaming, inviting and giving a role change no observation, skill or request, and so nobody's status.
-- The check on who may read a checklist lets in its learner and the instructors, and nobody else.
-
-## What's only checked as it runs
-- That a new observation comes last in its history. Histories go by id, and "after" in the sign-off rule rests on that.
+Two things aren't proved, but are checked on every call: that a new observation comes last in its history, and that an instructor can't disable themselves.
 
 ## What's only tested
-src/main.tests compares the whole server with a plain model, in src/model.tests. It has five people and two skills, with requests, holds, sends, verdicts, spot checks, withdrawals, new gaps, zones, names and roles, retiring, disabling and restarts.
-- Working out a date or a time of day in the course's zone, including when summer time begins and ends.
-- That a rightful change other than those under Single calls is accepted, that an instructor's queries are answered, and that a request or a skill is saved as it was typed.
-- When a withdrawal puts a request back, and that disabling someone ends theirs.
-- That an overloaded server refuses a queue or a Recorded list with 503, never gives a wrong one, and then answers again. test/overload.py floods the built server, which turns calls away before they start. src/queue.tests has a read given up once it has started, by running it out of time.
-- That working out a queue or a Recorded list doesn't panic, as it would if a learner who has asked had no account, and that they don't show a change that couldn't be saved.
-- That a lapsed hold is deleted by itself, so that setting the clock back can't revive it, and that a refused spot check or cancel names the holder.
-- Who is offered in the choice of observer, with which address, and which reason is given when someone can't be sent.
-- Who is listed in the class, the address on a checklist that an instructor opens, moving a skill, and the CSV.
-- That only instructors can use their routes, and that no reply leaks an email address to a visitor, a learner or an assistant (src/access.tests). Apart from the exceptions that they name, those tests try every route, including any that's added later, and look for leaked notes, requests, holds and senders too. Observations are private rows, and the compiler checks that only the functions listed in src/main.stet can unlock them.
-- Accounts, the limit on an account's calls, races, stale screens, lost replies and crashes.
-- Everything that the page shows, including the queue's counts, its choice of one skill and a sent observer's notice.
-- That no name or address hides a status or a button. src/long_names.tests measures the screens that show people, and their forms, in Chromium, at six widths from 390 to 1,280 pixels.
+Everything else is only tested. src/main.tests compares the whole server with a plain model, and the other tests use the real server and page in a simulation, or in Chromium. The main things that rest on tests are these:
 
-## Reading the code
-Start with src/signoff.stet, and then state, histories, holding, rules and access.stet. Most other files in src/ export what a screen in site/src/ calls, and have their tests beside them. share/ has the types that both sides use.
+- The page shows the right words, and no long name hides a status or a button.
+- Dates and times are worked out rightly in the course's time zone.
+- The instructors' routes refuse everyone else. Their screens and the CSV list the right people, and a refusal gives the right reason.
+- The right holds are found to have ended, such as a demoted observer's, and a withdrawal puts a request back when it should.
+- Accounts and mail work, and the server copes with races, stale screens, lost replies, crashes and overload.
+
+## Working on it
+Start reading at src/signoff.stet, and go on to state, histories, holding, rules and access.stet. Most other files in src/ export what a screen in site/src/ calls, and have their tests beside them. The tests' helpers are in src/testing/, and share/ has what both sides use. AGENTS.md says what to keep in mind when you change something.
+
+    stet prove              # proves the claims
+    stet test --scripts     # runs the tests, which need Chromium and Python 3
+    stet accept             # records the saved types, after they change
+
+If you add `--watch` to `stet run`, the page at http://127.0.0.1:8081 follows your edits. That needs Node 22.15 or later.
 
 The page uses Stet's look, data_table, sortable, dialog, toasts, tabs, menus, tooltips and combobox. The checklist and the queue are cards and not data tables, since they're used on a phone, in a fixed order, with few things to do on each. The choice of observer is radio buttons and not a combobox, since a course has few observers, and the instructor needs to see at a glance who is free.
 
 ## Putting it online
-Stet's pages are experimental, and `stet doc KNOWN.pages` lists their known bugs.
+Stet's pages are still experimental, so try the app in the browsers that your class uses.
 
-For a hosting service, run `stet release --verify --target x86_64-linux-gnu` and then `stet deploy docker`, which adds a Dockerfile and out/backup. Ship everything in out/, and give it these settings. `stet doc DEPLOY BACKUPS` has the rest.
-- Back up before you upgrade. A release from before observers could be sent refuses this one's data.
+Build the server with `stet release --verify --target x86_64-linux-gnu`. Ship everything in out/, and start out/main with the settings below. For a hosting service, `stet deploy docker` then adds a Dockerfile and out/backup. Both that command and the check that `--verify` makes need Stet's extra tools, which are a separate download.
+
 - HOST=0.0.0.0 serves other machines, and PORT is 8080 by default. HOSTS lists the names that people call it by, separated by commas, such as notes.example.com or a router's nas.lan or nas.fritz.box. The server refuses any other, apart from an address or a local name such as localhost.
 - STET_BEHIND_PROXY=https says that a proxy in front of it handles TLS. With no proxy, as on a local network, set it to `none`. Passwords and cookies then travel unencrypted.
-- DATA is the folder that it saves in, which has to be on a disk that lasts. After the first start, set DATA_THERE=1, so that it won't start empty if that disk is missing. Back it up with `out/backup --from FOLDER --to NEW_FOLDER`, and never with cp.
+- DATA is the folder that it saves in, which has to be on a disk that lasts. After the first start, set DATA_THERE=1, so that it won't start empty if that disk is missing.
 - INSTRUCTOR_EMAIL and INSTRUCTOR_PASSWORD add the first instructor. Use an address that's yours, since its mail can reset the password. If no instructor can sign in, a new address adds another.
 - SMTP is the mail relay's HOST:PORT, and SMTP_LOGIN is user:password@HOST if it needs a login. MAIL_FROM is the sender's address, and SITE_URL is where a mail's links lead. Without mail, the server starts but nobody can join. To try a built server on your own machine, SMTP=log prints the mail.
+
+Back the data up with `out/backup --from FOLDER --to NEW_FOLDER`, and never with cp. Do so before each upgrade, since a release from before observers could be sent refuses this one's data.

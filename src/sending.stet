@@ -130,6 +130,13 @@ fn find_hindrance(
   asked_at: Moment,
   present: Present,
 ) -> Hindrance? {
+  claim if sender.role >= Role.instructor.rank() and db.skills.has(skill_id) { succeeds }
+  claim if succeeds {
+    (result is none)
+      == (observer is some(chosen)
+        and may_be_sent(db, chosen.id, chosen, learner_id, skill_id, asked_at, present))
+  }
+
   if db.requests.get((learner_id, skill_id))?.asked_at != asked_at { return :request_ended }
   if db.hold_on(learner_id, present) is some(hold) {
     return :learner_held(db.name_of(hold.observer_id))

@@ -18,8 +18,11 @@ import ./sending
 import ./skills
 import ./spot_checks
 import ./testing/accounts { assistant, id_of, invited, signed_in, take_name }
-import ./testing/scenes { play }
+import ./testing/scenes
 import ./testing/steps { hold_id, new_skill, newest_id, sending_to, set_zone, taking }
+
+// `stet eval src/main.stet` looks in this file for how to start a scene.
+fn play(scene: fn()) { scenes.play(scene) }
 
 type Gap = Int where 0 <= it <= 3
 type Hours = Int where 1 <= it <= 72
